@@ -1,0 +1,3 @@
+# lineup
+
+A Stet package that lines up overlapping recordings which started at unknown moments.
