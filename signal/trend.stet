@@ -1,0 +1,110 @@
+// Removes slow trends from a recording that may have gaps.
+
+// Returns how far each sample lies from the trend of the samples within `radius` of it.
+pub fn remove(samples: [F64?], radius: Size) -> List<F64?> {
+  // No gap is filled, and no sample is lost.
+  claim has_same_gaps(result, samples)
+
+  unit = unit_of(samples)
+  scaled = samples.map(sample => sample.map(value => value / unit))
+
+  // One pass leaves a step where a spike enters its window, and such steps match one another.
+  trend = smooth(smooth(scaled, radius), radius)
+  rounding = 32.0 * F64.epsilon() * F64(min(radius, samples.size) + 1).sqrt()
+  List.filled_by(
+    samples.size,
+    at => residual(scaled[at], trend[at], rounding).map(rest => rest * unit),
+  )
+}
+
+pub spec fn has_same_gaps(a: [F64?], b: [F64?]) -> Bool {
+  a.size == b.size and every at in 0..a.size { (a[at] is none) == (b[at] is none) }
+}
+
+// Returns a divisor that brings the largest sample to 1, so that squares can't overflow.
+pub fn unit_of(samples: [F64?]) -> F64 {
+  var largest = F64.smallest_normal()
+  for sample in samples {
+    if sample is some(value) { largest = max(largest, value.abs()) }
+  }
+
+  largest
+}
+
+// Rounding errors have patterns, so two straight lines would seem to match if they were kept.
+fn residual(sample: F64?, trend: F64?, rounding: F64) -> F64? {
+  rest = (try sample) - (try trend)
+  if rest.abs() < rounding { 0.0 } else { rest }
+}
+
+// Moves each sample onto the straight line that best fits its window. Unlike a mean, a line follows
+// a slope right up to a gap or an end.
+//
+// Each window is the tail of one block and the head of the next. So nothing is ever subtracted from
+// a running sum, where a huge sample would leave its rounding error behind.
+fn smooth(samples: [F64?], radius: Size) -> List<F64?> {
+  claim has_same_gaps(result, samples)
+
+  reach = min(radius, samples.size)
+  width = 2 * reach + 1
+  var smoothed = List<F64?>(), tails = List.filled(width, Line {}), head = Line {}
+  for at, sample in samples {
+    if at % width == 0 {
+      fit_tails(edit tails, samples, at - reach)
+      head = Line {}
+    } else {
+      head = head.merged(Line.through(samples, at + reach))
+    }
+
+    smoothed.push(sample.map(_ => tails[at % width].merged(head).value_at(F64(at))))
+  }
+
+  smoothed
+}
+
+// Fits a line to each tail of the block that begins at `start`.
+fn fit_tails(edit tails: [Line], samples: [F64?], start: Int) {
+  var tail = Line {}
+  for at in reverse 0..tails.size {
+    tail = tail.merged(Line.through(samples, start + at))
+    tails[at] = tail
+  }
+}
+
+// A least-squares line. Its sums are taken about the means, which keeps them accurate.
+type Line {
+  count: F64 = 0.0,
+  mean_time: F64 = 0.0,
+  mean_value: F64 = 0.0,
+  time_squares: F64 = 0.0,
+  products: F64 = 0.0,
+}
+
+// The fit of one sample, which is empty in a gap or beyond the ends.
+fn Line.through(samples: [F64?], at: Int) -> Line {
+  if 0 <= at < samples.size and samples[at] is some(value) {
+    Line { count: 1.0, mean_time: F64(at), mean_value: value }
+  } else {
+    Line {}
+  }
+}
+
+fn Line.merged(self, other: Line) -> Line {
+  if other.count == 0.0 { return self }
+  count = @count + other.count
+  share = other.count / count
+  time_step = other.mean_time - @mean_time
+  value_step = other.mean_value - @mean_value
+  Line {
+    count,
+    mean_time: @mean_time + time_step * share,
+    mean_value: @mean_value + value_step * share,
+    time_squares: @time_squares + other.time_squares + time_step * time_step * @count * share,
+    products: @products + other.products + time_step * value_step * @count * share,
+  }
+}
+
+fn Line.value_at(self, time: F64) -> F64 {
+  if @count < 2.0 { return @mean_value }
+  @mean_value + (time - @mean_time) * @products / @time_squares
+}

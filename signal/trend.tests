@@ -1,0 +1,53 @@
+// Solves each window's normal equations from scratch, with time counted from its middle.
+fn plain_smooth(samples: [F64?], radius: Int) -> List<F64?> {
+  List.filled_by(samples.size, middle => samples[middle].map(own => {
+    var n = 0.0, t = 0.0, tt = 0.0, x = 0.0, tx = 0.0
+    for at, sample in samples {
+      if (at - middle).abs() <= radius and sample is some(value) {
+        time = F64(at - middle)
+        n += 1.0
+        t += time
+        tt += time * time
+        x += value
+        tx += time * value
+      }
+    }
+
+    if n == 1.0 { own } else { (x * tt - t * tx) / (n * tt - t * t) }
+  }))
+}
+
+test "it agrees with fitting each window from scratch" (readings: List<i8?>, radius: Size) {
+  samples = readings.map(reading => reading.map(value => F64(value)))
+  trend = plain_smooth(plain_smooth(samples, radius), radius)
+  rests = remove(samples, radius)
+  expect rests.size == samples.size
+  for at, rest in rests {
+    if samples[at] is some(value) and trend[at] is some(level) {
+      expect rest is some(found) and (found - (value - level)).abs() < 1.0e-9
+    } else {
+      expect rest is none
+    }
+  }
+}
+
+test "nothing is left of a straight line, at any scale, even beside a gap" {
+  scale = each(0.0, 1.0e-300, 0.1, 1.0e300)
+  var line = List<F64?>()
+  for at in 0..2000 {
+    line.push(if 90 <= at < 130 { none } else { (F64(at) - 70.3) * scale })
+  }
+
+  expect remove(line, each(1, 20, 5000)).all(rest => rest is none or rest == 0.0)
+}
+
+test "a spike outlasts the slow wave that it rides on" {
+  var samples = List<F64?>()
+  for at in 0..400 {
+    samples.push(50.0 * (F64(at) / 200.0).sin() + F64(Int(at == 200)))
+  }
+
+  for at, rest in remove(samples, 10) {
+    expect rest is some(value) and (value - F64(Int(at == 200))).abs() < 0.1
+  }
+}
