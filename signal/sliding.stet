@@ -1,0 +1,129 @@
+// Slides one recording past another, and adds up their overlap at every offset.
+//
+// At offset k, sample j of the second lies beside sample j + k of the first.
+
+import ./fourier { Plan, Spectrum }
+import ./trend
+
+// A recording that's ready to slide. Its mean square is 1, or else it's all zeros.
+pub type Signal {
+  pub readonly samples: List<F64?>,
+  pub readonly present: Size,
+  // How many samples it takes to say as much as one independent sample would. It's 1 for white
+  // noise.
+  pub readonly blur: F64,
+}
+
+// Sums over the moments at which both signals have a sample.
+pub data Overlap {
+  count: Int = 0,
+  first: Sums = Sums {},
+  second: Sums = Sums {},
+  products: F64 = 0.0,
+  squared_products: F64 = 0.0,
+}
+
+// A sample's step is its difference from the last one that was recorded.
+pub data Sums { values: F64 = 0.0, squares: F64 = 0.0, squared_steps: F64 = 0.0 }
+
+// The samples should be free of trends.
+pub fn Signal.new(samples: [F64?]) -> Signal {
+  claim trend.has_same_gaps(result.samples, samples)
+
+  present = samples.count(sample => sample is not none)
+  unit = trend.unit_of(samples)
+  squares = terms(samples, value => (value / unit).powi(2)).sum()
+  gain = if squares > 0.0 { (F64(present) / squares).sqrt() } else { 1.0 }
+  scaled = samples.map(sample => sample.map(value => value / unit * gain))
+  Signal { blur: blur_of(scaled), samples: scaled, present }
+}
+
+// Visits, in order, every offset at which the two have a moment in common, recorded or not.
+pub fn slide(first: Signal, second: Signal, visit: fn(Int, Overlap)) {
+  if first.samples.is_empty() or second.samples.is_empty() { return }
+  offsets = first.samples.size + second.samples.size - 1
+  plan = Plan(offsets)
+  a = Spectra(first.samples, values => plan.spectrum(values))
+  b = Spectra(second.samples, values => plan.spectrum(values.reversed()))
+
+  counts = plan.convolve(a.presence, b.presence)
+  a_sums = a.sums_beside(b, plan)
+  b_sums = b.sums_beside(a, plan)
+  products = plan.convolve(a.values, b.values)
+  squared_products = plan.convolve(a.squares, b.squares)
+  for at in 0..offsets {
+    overlap = Overlap {
+      count: counts[at].round().to_int() else panic("a count of samples is a finite number"),
+      first: a_sums.at(at),
+      second: b_sums.at(at),
+      products: products[at],
+      squared_products: squared_products[at],
+    }
+
+    visit(at + 1 - second.samples.size, overlap)
+  }
+}
+
+type Spectra { presence: Spectrum, values: Spectrum, squares: Spectrum, squared_steps: Spectrum }
+
+fn Spectra.new(samples: [F64?], transform: fn([F64]) -> Spectrum) -> Spectra {
+  Spectra {
+    presence: transform(terms(samples, _ => 1.0)),
+    values: transform(terms(samples, value => value)),
+    squares: transform(terms(samples, value => value * value)),
+    squared_steps: transform(squared_steps_of(samples)),
+  }
+}
+
+// One signal's sums at every offset.
+type SlidingSums { values: List<F64>, squares: List<F64>, squared_steps: List<F64> }
+
+fn Spectra.sums_beside(self, other: Spectra, plan: Plan) -> SlidingSums {
+  SlidingSums {
+    values: plan.convolve(@values, other.presence),
+    squares: plan.convolve(@squares, other.presence),
+    squared_steps: plan.convolve(@squared_steps, other.presence),
+  }
+}
+
+fn SlidingSums.at(self, at: Size) -> Sums {
+  Sums { values: @values[at], squares: @squares[at], squared_steps: @squared_steps[at] }
+}
+
+// A missing sample's term is 0, so it adds nothing to a sum, and nor does the sample beside it.
+fn terms(samples: [F64?], term: fn(F64) -> F64) -> List<F64> {
+  samples.map(sample => if sample is some(value) { term(value) } else { 0.0 })
+}
+
+fn squared_steps_of(samples: [F64?]) -> List<F64> {
+  var previous: F64? = none
+  terms(samples, value => {
+    step = value - (previous else value)
+    previous = value
+    step * step
+  })
+}
+
+// Bartlett's formula, which adds up the squared autocorrelations. It stops where they first reach
+// zero, so that a signal which repeats is found to be ambiguous, and not to be empty of evidence.
+fn blur_of(samples: [F64?]) -> F64 {
+  plan = Plan(2 * samples.size)
+  counts = lagged_products(terms(samples, _ => 1.0), plan)
+  products = lagged_products(terms(samples, value => value), plan)
+  var blur = 1.0
+  for lag in 1..samples.size {
+    // Gaps can leave a lag with too few pairs to judge by.
+    if counts[lag] <= counts[0] / 16.0 { continue }
+    if products[lag] <= 0.0 { break }
+    blur += 2.0 * (products[lag] / products[0]).powi(2) * counts[0] / counts[lag]
+  }
+
+  blur
+}
+
+// Item k is the sum of values[i] * values[i + k].
+fn lagged_products(values: [F64], plan: Plan) -> List<F64> {
+  if values.is_empty() { return [] }
+  var sums = plan.convolve(plan.spectrum(values), plan.spectrum(values.reversed()))
+  sums.split_off(values.size - 1)
+}

@@ -1,0 +1,60 @@
+import random
+
+fn Sums.add(edit self, samples: [F64?], at: Int) {
+  recorded = samples[..at + 1].filter_map(sample => sample).reversed()
+  @values += recorded[0]
+  @squares += recorded[0].powi(2)
+  if recorded.size > 1 { @squared_steps += (recorded[0] - recorded[1]).powi(2) }
+}
+
+fn plain_overlap(first: [F64?], second: [F64?], offset: Int) -> Overlap {
+  var overlap = Overlap {}
+  for j, sample in second {
+    if 0 <= j + offset < first.size and first[j + offset] is some(x) and sample is some(y) {
+      overlap.count += 1
+      overlap.first.add(first, j + offset)
+      overlap.second.add(second, j)
+      overlap.products += x * y
+      overlap.squared_products += (x * y).powi(2)
+    }
+  }
+
+  overlap
+}
+
+fn Overlap.numbers(self) -> List<F64> {
+  var numbers: List<F64> = [F64(@count), @products, @squared_products]
+  for sums in [@first, @second] {
+    numbers.extend([sums.values, sums.squares, sums.squared_steps])
+  }
+
+  numbers
+}
+
+fn signal_of(readings: [i8?]) -> Signal {
+  Signal(readings.map(reading => reading.map(value => F64(value))))
+}
+
+test "each sum is over just the moments that both recorded" (a: List<i8?>, b: List<i8?>) {
+  first = signal_of(a)
+  second = signal_of(b)
+  var pairs = 0
+  slide(first, second, (offset, overlap) => {
+    expected = plain_overlap(first.samples, second.samples, offset).numbers()
+    for at, number in overlap.numbers() { expect (number - expected[at]).abs() < 1.0e-9 }
+    pairs += overlap.count
+  })
+
+  // Every sample of one has met every sample of the other, so no offset was skipped.
+  expect pairs == first.present * second.present
+}
+
+test "a signal that holds each value is blurred, and gaps thin the blur out" {
+  var rng = random.new(1)
+  noise = List.filled_by(30_000, _ => some(rng.normal()))
+  held = List.filled_by(30_000, at => noise[at / 12])
+  thinned = List.filled_by(30_000, at => if at % 2 == 0 { held[at] } else { none })
+  expect 1.0 <= Signal(noise).blur < 1.05
+  expect 7.0 < Signal(held).blur < 9.0
+  expect 3.5 < Signal(thinned).blur < 4.5
+}
