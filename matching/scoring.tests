@@ -1,0 +1,66 @@
+import random
+import ../scenes
+import ../signal/trend
+
+fn plain_correlation(pairs: [(F64, F64)]) -> F64 {
+  mean_x = pairs.sum(((x, _)) => x) / F64(pairs.size)
+  mean_y = pairs.sum(((_, y)) => y) / F64(pairs.size)
+  squares =
+    pairs.sum(((x, _)) => (x - mean_x).powi(2)) * pairs.sum(((_, y)) => (y - mean_y).powi(2))
+  pairs.sum(((x, y)) => (x - mean_x) * (y - mean_y)) / squares.sqrt()
+}
+
+type Minimum = Int where 2 <= it <= 6
+
+test "just the offsets with enough varied samples get a correlation" (
+  a: List<i8?>,
+  b: List<i8?>,
+  minimum: Minimum,
+) {
+  first = a.map(reading => reading.map(value => F64(value)))
+  second = b.map(reading => reading.map(value => F64(value)))
+  matches = score_offsets(Signal(first), Signal(second), minimum)
+  for offset in -b.size..=a.size {
+    var pairs = List<(F64, F64)>()
+    for j, sample in second {
+      if 0 <= j + offset < a.size and first[j + offset] is some(x) and sample is some(y) {
+        pairs.push((x, y))
+      }
+    }
+
+    is_varied = pairs.any(((x, _)) => x != pairs[0].0) and pairs.any(((_, y)) => y != pairs[0].1)
+    scored = matches.first_where(each => each.offset == offset)
+    expect (scored is not none) == (pairs.size >= minimum and is_varied)
+    if scored is some(found) {
+      expect found.overlap == pairs.size and found.score.is_finite()
+      expect (found.correlation - plain_correlation(pairs)).abs() < 1.0e-7
+    }
+  }
+}
+
+test "an overlap has a correlation even if a gap hides its only step" {
+  [found] =
+    score_offsets(Signal([0.0, none, 1.0]), Signal([0.0, 1.0, 1.0]), 2) else panic("one match")
+  expect found.correlation > 0.999 and found.score == 0.0
+}
+
+fn top_score(a: [F64?], b: [F64?]) -> F64 {
+  matches = score_offsets(Signal(trend.remove(a, 50)), Signal(trend.remove(b, 50)), 20)
+  matches.max_by(each => each.score)?.score else 0.0
+}
+
+test "unrelated signals score low, whether they're rough, smooth or spiky" {
+  var rng = random.new(each(0..4))
+  rough = scenes.record(edit rng, scenes.noise(edit rng, 2000))
+  smooth = scenes.record(edit rng, scenes.swell(edit rng, 2000))
+  spiky = scenes.record(edit rng, scenes.pulses(edit rng, 2000), each(0.0, 0.1))
+  for samples in [rough, smooth, spiky] { expect top_score(samples[..1000], samples[1000..]) < 6.0 }
+}
+
+test "one clap is convincing if it's all that the recordings heard" {
+  var rng = random.new(1), world = List.filled(400, 0.0)
+  scenes.add_pulse(edit world, 200, 10.0)
+  a = scenes.record(edit rng, world[..300])
+  b = scenes.record(edit rng, world[100..])
+  expect top_score(a, b) > 10.0
+}
