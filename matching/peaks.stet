@@ -1,0 +1,61 @@
+// Picks the offsets at which two signals could belong together.
+
+import ../options { Options }
+import ../signal/sliding { Signal }
+import ./scoring { Match }
+
+// Noise alone moves a score by about 1, so a lead this small means nothing.
+const score_noise = 2.0
+
+// Two offsets are separate placements if the correlation between them dips under this share of
+// both.
+const valley_depth = 0.8
+
+// Returns the best match, and then the ones that are nearly as good. There are none if even the
+// best isn't convincing.
+pub fn find(first: Signal, second: Signal, options: Options) -> List<Match> {
+  claim every found in result { found.overlap >= options.min_overlap }
+
+  matches = scoring.score_offsets(first, second, options.min_overlap)
+  top = matches.max_by(each => each.score) else return []
+  if top.score < options.min_score { return [] }
+  contenders(matches, top, options.ambiguity_margin).sorted_by(peak => -peak.score)
+}
+
+pub fn is_nearly_as_high(score: F64, best: F64, margin: F64) -> Bool {
+  best - score <= max(margin * best, score_noise)
+}
+
+// A repeating signal fits as closely one period along, where the shorter overlap lowers its score.
+// That's no reason to prefer either, so a close fit contends with just half of the top score.
+fn is_contender(candidate: Match, top: Match, margin: F64) -> Bool {
+  candidate.score >= top.score * min(0.5, 1.0 - margin)
+    and (is_nearly_as_high(candidate.score, top.score, margin)
+      or candidate.correlation >= (1.0 - margin) * top.correlation)
+}
+
+// Returns the closest fit on each hill that has a contender.
+fn contenders(matches: [Match], top: Match, margin: F64) -> List<Match> {
+  claim every peak in result {
+    any each in matches { identical(each, peak) }
+  }
+
+  var peaks = List<Match>(), valley = 1.0
+  for at, each in matches {
+    // Nothing connects the offsets on either side of ones that couldn't be judged.
+    follows_on = at > 0 and matches[at - 1].offset == each.offset - 1
+    valley = if follows_on { min(valley, each.correlation) } else { -1.0 }
+    if not is_contender(each, top, margin) { continue }
+
+    if peaks.last() is some(last)
+        and valley >= valley_depth * min(last.correlation, each.correlation) {
+      if each.correlation <= last.correlation { continue }
+      _ = peaks.pop()
+    }
+
+    peaks.push(each)
+    valley = each.correlation
+  }
+
+  peaks
+}

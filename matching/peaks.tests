@@ -1,0 +1,71 @@
+import math { tau }
+import random
+import ../scenes
+import ../signal/trend
+
+fn offsets(a: [F64?], b: [F64?], options: Options = Options {}) -> List<Int> {
+  find(Signal(trend.remove(a, 50)), Signal(trend.remove(b, 50)), options).map(peak => peak.offset)
+}
+
+test "a shift is found from either side, in rough, smooth and spiky signals" {
+  var rng = random.new(each(0..3))
+  hiss = each(0.0, 0.1)
+  worlds = [
+    scenes.noise(edit rng, 1200),
+    scenes.swell(edit rng, 1200),
+    scenes.pulses(edit rng, 1200),
+  ]
+  for world in worlds {
+    a = scenes.record(edit rng, world[..900], hiss)
+    b = scenes.record(edit rng, world[317..], hiss)
+    expect offsets(a, b) == [317] and offsets(b, a) == [-317]
+  }
+}
+
+test "an overlap of just the minimum wins, and one with a sample missing doesn't" {
+  var rng = random.new(1)
+  world = scenes.record(edit rng, scenes.noise(edit rng, 360))
+  var late = copy world[160..]
+  expect offsets(world[..200], late, Options { min_overlap: 40 }) == [160]
+  late[7] = none
+  expect offsets(world[..200], late, Options { min_overlap: 40 }) == []
+}
+
+test "an exact copy that's too short loses to a noisy overlap that's long enough" {
+  var rng = random.new(1)
+  world = scenes.noise(edit rng, 500)
+  a = scenes.record(edit rng, world[..300], 0.6)
+  b = scenes.record(edit rng, world[200..], 0.6) + a[..49]
+  expect offsets(a, b, Options { min_overlap: 49 }) == [-300]
+  expect offsets(a, b, Options { min_overlap: 50 }) == [200]
+}
+
+test "gaps that line up aren't a match" {
+  var rng = random.new(1)
+  is_lost = List.filled_by(30, _ => rng.chance(0.5))
+  a = List.filled_by(600, at => if is_lost[at / 20] { none } else { some(100.0 + rng.normal()) })
+  b = List.filled_by(600, at => if is_lost[at / 20] { none } else { some(100.0 + rng.normal()) })
+  expect offsets(a, b) == []
+}
+
+test "something that happened twice has two placements" {
+  var rng = random.new(each(0..5))
+  motif = scenes.swell(edit rng, 150)
+  world = scenes.swell(edit rng, 100) + motif + scenes.swell(edit rng, 200) + motif
+  found = offsets(scenes.record(edit rng, world), scenes.record(edit rng, motif))
+  expect found.sorted() == [100, 450]
+}
+
+test "two placements are told apart with only a gap between them" {
+  var rng = random.new(1)
+  motif = scenes.record(edit rng, scenes.noise(edit rng, 60))
+  twice = motif + List<F64?>.filled(200, none) + motif
+  expect offsets(twice, motif, Options { min_overlap: 60 }).sorted() == [0, 260]
+}
+
+test "a hum has rival placements, however few periods were recorded" {
+  var rng = random.new(1)
+  hum = List.filled_by(each(75, 100, 1000), at => (tau * F64(at) / 25.0).sin())
+  found = offsets(scenes.record(edit rng, hum), scenes.record(edit rng, hum))
+  expect found.has(0) and found.has(25) and found.has(-25)
+}
