@@ -16,10 +16,15 @@ const valley_depth = 0.8
 pub fn find(first: Signal, second: Signal, options: Options) -> List<Match> {
   claim every found in result { found.overlap >= options.min_overlap }
 
-  matches = scoring.score_offsets(first, second, options.min_overlap)
-  top = matches.max_by(each => each.score) else return []
-  if top.score < options.min_score { return [] }
-  contenders(matches, top, options.ambiguity_margin).sorted_by(peak => -peak.score)
+  matches = scoring.score_offsets(first, second)
+  top = matches.max_by(each => (each.overlap >= options.min_overlap, each.score)) else return []
+
+  // Short overlaps are dropped last. Otherwise the flank of a peak that's just too short would win,
+  // a few samples from the truth.
+  peaks = contenders(matches, top, options.ambiguity_margin)
+    .filter(peak => peak.overlap >= options.min_overlap)
+  if not peaks.any(peak => peak.score >= options.min_score) { return [] }
+  peaks.sorted_by(peak => -peak.score)
 }
 
 pub fn is_nearly_as_high(score: F64, best: F64, margin: F64) -> Bool {
@@ -36,10 +41,6 @@ fn is_contender(candidate: Match, top: Match, margin: F64) -> Bool {
 
 // Returns the closest fit on each hill that has a contender.
 fn contenders(matches: [Match], top: Match, margin: F64) -> List<Match> {
-  claim every peak in result {
-    any each in matches { identical(each, peak) }
-  }
-
   var peaks = List<Match>(), valley = 1.0
   for at, each in matches {
     // Nothing connects the offsets on either side of ones that couldn't be judged.

@@ -31,6 +31,13 @@ test "an overlap of just the minimum wins, and one with a sample missing doesn't
   expect offsets(world[..200], late, Options { min_overlap: 40 }) == []
 }
 
+test "an overlap that's one sample short isn't stretched to fit" {
+  var rng = random.new(1)
+  world = scenes.record(edit rng, scenes.swell(edit rng, 900))
+  expect offsets(world[..600], world[300..], Options { min_overlap: 300 }) == [300]
+  expect offsets(world[..600], world[300..], Options { min_overlap: 301 }) == []
+}
+
 test "an exact copy that's too short loses to a noisy overlap that's long enough" {
   var rng = random.new(1)
   world = scenes.noise(edit rng, 500)

@@ -22,14 +22,10 @@ pub data Match {
 }
 
 // Returns a match for each offset that can be judged, in order.
-pub fn score_offsets(first: Signal, second: Signal, min_overlap: Int) -> List<Match> {
-  claim every found in result { found.overlap >= min_overlap }
-
+pub fn score_offsets(first: Signal, second: Signal) -> List<Match> {
   var matches = List<Match>()
   sliding.slide(first, second, (offset, overlap) => {
-    if overlap.count >= min_overlap and judge(offset, overlap, first, second) is some(found) {
-      matches.push(found)
-    }
+    if judge(offset, overlap, first, second) is some(found) { matches.push(found) }
   })
 
   matches
@@ -37,6 +33,7 @@ pub fn score_offsets(first: Signal, second: Signal, min_overlap: Int) -> List<Ma
 
 // The score is Fisher's z statistic. There's none if either signal is flat in the overlap.
 fn judge(offset: Int, overlap: Overlap, first: Signal, second: Signal) -> Match? {
+  if overlap.count < 2 { return none }
   count = F64(overlap.count)
   a = try Stretch.of(overlap.first, count, first)
   b = try Stretch.of(overlap.second, count, second)

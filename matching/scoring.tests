@@ -10,16 +10,10 @@ fn plain_correlation(pairs: [(F64, F64)]) -> F64 {
   pairs.sum(((x, y)) => (x - mean_x) * (y - mean_y)) / squares.sqrt()
 }
 
-type Minimum = Int where 2 <= it <= 6
-
-test "just the offsets with enough varied samples get a correlation" (
-  a: List<i8?>,
-  b: List<i8?>,
-  minimum: Minimum,
-) {
+test "just the offsets with varied samples get a correlation" (a: List<i8?>, b: List<i8?>) {
   first = a.map(reading => reading.map(value => F64(value)))
   second = b.map(reading => reading.map(value => F64(value)))
-  matches = score_offsets(Signal(first), Signal(second), minimum)
+  matches = score_offsets(Signal(first), Signal(second))
   for offset in -b.size..=a.size {
     var pairs = List<(F64, F64)>()
     for j, sample in second {
@@ -30,7 +24,7 @@ test "just the offsets with enough varied samples get a correlation" (
 
     is_varied = pairs.any(((x, _)) => x != pairs[0].0) and pairs.any(((_, y)) => y != pairs[0].1)
     scored = matches.first_where(each => each.offset == offset)
-    expect (scored is not none) == (pairs.size >= minimum and is_varied)
+    expect (scored is not none) == is_varied
     if scored is some(found) {
       expect found.overlap == pairs.size and found.score.is_finite()
       expect (found.correlation - plain_correlation(pairs)).abs() < 1.0e-7
@@ -39,13 +33,12 @@ test "just the offsets with enough varied samples get a correlation" (
 }
 
 test "an overlap has a correlation even if a gap hides its only step" {
-  [found] =
-    score_offsets(Signal([0.0, none, 1.0]), Signal([0.0, 1.0, 1.0]), 2) else panic("one match")
+  [found] = score_offsets(Signal([0.0, none, 1.0]), Signal([0.0, 1.0, 1.0])) else panic("one match")
   expect found.correlation > 0.999 and found.score == 0.0
 }
 
 fn top_score(a: [F64?], b: [F64?]) -> F64 {
-  matches = score_offsets(Signal(trend.remove(a, 50)), Signal(trend.remove(b, 50)), 20)
+  matches = score_offsets(Signal(trend.remove(a, 50)), Signal(trend.remove(b, 50)))
   matches.max_by(each => each.score)?.score else 0.0
 }
 
