@@ -1,0 +1,61 @@
+// Joins recordings into groups, by the offsets between them. A recording is known by its index.
+
+// Says that `second` started `offset` samples after `first`.
+pub data Link { first: Size, second: Size, offset: Int, score: F64 }
+
+// Starts can only be compared within a group.
+pub data Spot { group: Size, start: Int }
+
+// Each recording has one start, so the offsets between them add up around any loop.
+pub data Layout { spots: List<Spot> }
+
+// Follows the links in order, passing over each one that would close a loop.
+pub fn Layout.join(count: Size, links: [Link]) -> Layout {
+  claim result.spots.size == count
+
+  var layout = Layout { spots: List.filled_by(count, index => Spot { group: index, start: 0 }) }
+  for link in links { layout.add(link) }
+  layout
+}
+
+pub fn Layout.add(edit self, link: Link) {
+  claim @spots.size == old @spots.size and @connects(link)
+
+  // A link between two groups is met exactly, and one that closes a loop moves nothing.
+  claim if (old self).connects(link) { self == old self } else { @misfit(link) == 0 }
+
+  // What earlier links settled stays settled.
+  claim every i, a in old @spots {
+    every j, b in old @spots {
+      if a.group == b.group {
+        @spots[i].group == @spots[j].group
+          and @spots[j].start - @spots[i].start == b.start - a.start
+      }
+    }
+  }
+
+  if @connects(link) { return }
+  staying = @spots[link.first].group
+  moving = @spots[link.second].group
+  shift = @misfit(link)
+  for edit spot in @spots {
+    if spot.group == moving { spot = Spot { group: staying, start: spot.start + shift } }
+  }
+}
+
+pub fn Layout.connects(self, link: Link) -> Bool {
+  @spots[link.first].group == @spots[link.second].group
+}
+
+// How much later the link would have its second recording start. For a link that closes a loop,
+// this is what the offsets around that loop add up to.
+pub fn Layout.misfit(self, link: Link) -> Int {
+  link.offset - (@spots[link.second].start - @spots[link.first].start)
+}
+
+// Some of the recordings, as a flag for each.
+pub type Members = List<Bool>
+
+pub fn Layout.group_of(self, recording: Size) -> Members {
+  @spots.map(spot => spot.group == @spots[recording].group)
+}
