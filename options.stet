@@ -10,6 +10,9 @@ pub data Options {
   min_score: MinScore = 6.0,
   // Two placements are nearly equal if the weaker falls short by no more than this fraction.
   ambiguity_margin: Margin = 0.1,
+  // How far a loop may be from adding up before a pairing is rejected. Instruments don't tick at
+  // the same instants, so rounding alone can put a loop out by 1.
+  loop_tolerance: Size = 1,
 }
 
 pub type TrendRadius = Size where it >= 1

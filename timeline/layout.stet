@@ -7,7 +7,11 @@ pub data Link { first: Size, second: Size, offset: Int, score: F64 }
 pub data Spot { group: Size, start: Int }
 
 // Each recording has one start, so the offsets between them add up around any loop.
-pub data Layout { spots: List<Spot> }
+pub data Layout {
+  spots: List<Spot>,
+  // The links that set those starts. They have no loops.
+  joins: List<Link> = [],
+}
 
 // Follows the links in order, passing over each one that would close a loop.
 pub fn Layout.join(count: Size, links: [Link]) -> Layout {
@@ -35,6 +39,7 @@ pub fn Layout.add(edit self, link: Link) {
   }
 
   if @connects(link) { return }
+  @joins.push(link)
   staying = @spots[link.first].group
   moving = @spots[link.second].group
   shift = @misfit(link)
@@ -58,4 +63,16 @@ pub type Members = List<Bool>
 
 pub fn Layout.group_of(self, recording: Size) -> Members {
   @spots.map(spot => spot.group == @spots[recording].group)
+}
+
+pub fn head_count(members: Members) -> Size { members.count(is_member => is_member) }
+
+// The result has no joins, since the shift may break them.
+pub fn Layout.shifted(self, members: Members, shift: Int) -> Layout {
+  var spots = @spots
+  for index, edit spot in spots {
+    if members[index] { spot.start += shift }
+  }
+
+  Layout { spots }
 }

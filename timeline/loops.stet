@@ -1,0 +1,84 @@
+// Checks offsets around loops, and settles those that disagree.
+
+import ../matching/peaks
+import ../options { Options }
+import ./layout { Layout, Link, Members }
+
+// A shift of some recordings that a rejected link asks for, with the total scores of the links that
+// it would mend and break.
+pub data Move { members: Members, shift: Int, mended: F64, broken: F64 }
+
+// Joins the most convincing links first. One of those may still be false, so recordings are then
+// moved for as long as that satisfies more than it upsets.
+pub fn reconcile(count: Size, links: [Link], options: Options) -> Layout {
+  claim result.spots.size == count
+
+  ranked = links.sorted_by(link => -link.score)
+  var current = Layout.join(count, ranked)
+
+  // The support rises with each pass, so no layout comes up twice.
+  while improved(current, ranked, options) is some(better) { current = better }
+  current
+}
+
+// Returns the moves that would leave a layout nearly as well supported as it is.
+pub fn rival_moves(current: Layout, links: [Link], options: Options) -> List<Move> {
+  moves(current, links, options).filter(move => {
+    peaks.is_nearly_as_high(move.mended, move.broken, options.ambiguity_margin)
+  })
+}
+
+pub fn is_accepted(current: Layout, link: Link, options: Options) -> Bool {
+  current.misfit(link).abs() <= options.loop_tolerance
+}
+
+fn support(current: Layout, links: [Link], options: Options) -> F64 {
+  links.sum(link => if is_accepted(current, link, options) { link.score } else { 0.0 })
+}
+
+fn improved(current: Layout, ranked: [Link], options: Options) -> Layout? {
+  gains = moves(current, ranked, options).filter(move => move.mended > move.broken)
+  for move in gains.sorted_by(each => each.broken - each.mended) {
+    moved = current.shifted(move.members, move.shift)
+    accepted_first = ranked.sorted_by(link => not is_accepted(moved, link, options))
+    rejoined = Layout.join(current.spots.size, accepted_first)
+    if support(rejoined, ranked, options) > support(current, ranked, options) { return rejoined }
+  }
+
+  none
+}
+
+fn moves(current: Layout, links: [Link], options: Options) -> List<Move> {
+  var found = List<Move>()
+  for members in movable_parts(current) {
+    crossing = links.filter(link => members[link.first] != members[link.second])
+    accepted = crossing.filter(link => is_accepted(current, link, options))
+    rejected = crossing.filter(link => not is_accepted(current, link, options))
+    shifts = rejected.map(link => current.misfit(link) * if members[link.second] { 1 } else { -1 })
+    for shift in Set.of(shifts) {
+      moved = current.shifted(members, shift)
+      broken = support(current, accepted, options) - support(moved, accepted, options)
+      found.push(Move { members, shift, mended: support(moved, rejected, options), broken })
+    }
+  }
+
+  found
+}
+
+// Each recording alone, and the smaller side of each join.
+fn movable_parts(current: Layout) -> Set<Members> {
+  count = current.spots.size
+  var parts = Set<Members>()
+  for recording in 0..count {
+    parts.add(List.filled_by(count, index => index == recording))
+  }
+
+  for at, cut in current.joins {
+    apart = Layout.join(count, current.joins[..at] + current.joins[at + 1..])
+    near = apart.group_of(cut.first)
+    far = apart.group_of(cut.second)
+    parts.add(if layout.head_count(near) < layout.head_count(far) { near } else { far })
+  }
+
+  parts
+}

@@ -1,0 +1,60 @@
+fn links_of(rows: [(Int, Int, Int, F64)]) -> List<Link> {
+  rows.map(((first, second, offset, score)) => Link { first, second, offset, score })
+}
+
+fn starts(count: Size, links: [Link]) -> List<Int> {
+  spots = reconcile(count, links, Options {}).spots
+  spots.map(spot => spot.start - spots[0].start)
+}
+
+fn rivals(count: Size, links: [Link]) -> List<(Members, Int)> {
+  settled = reconcile(count, links, Options {})
+  rival_moves(settled, links, Options {}).map(move => (move.members, move.shift))
+}
+
+test "the weakest link of a loop of three gives way" {
+  links = links_of([(0, 2, 99, 10.0), (0, 1, 10, 30.0), (1, 2, 5, 20.0)])
+  expect starts(3, links) == [0, 10, 15] and rivals(3, links) == []
+}
+
+test "a loop of four is checked, though it holds no triangle" {
+  links = links_of([(0, 1, 10, 30.0), (1, 2, 77, 9.0), (2, 3, 10, 30.0), (0, 3, 30, 20.0)])
+  expect starts(4, links) == [0, 10, 20, 30] and rivals(4, links) == []
+}
+
+test "two links that disagree and are nearly equal leave a rival" {
+  links = links_of([(0, 1, 10, 50.0), (1, 2, 5, 20.0), (0, 2, 99, each(19.0, 20.0))])
+  expect rivals(3, links) == [([false, false, true], 84)]
+}
+
+test "a tight pair of recordings can have a rival placement together" {
+  trio = links_of([(0, 1, 1, 90.0), (1, 2, 1, 90.0)])
+  links = trio + links_of([(3, 4, 1, 90.0), (2, 3, 1, 20.0), (0, 4, 54, 19.0)])
+  expect rivals(5, links) == [([false, false, false, true, true], 50)]
+}
+
+test "a loop that's out by one sample is no cause for doubt" {
+  links = links_of([(0, 1, 10, 20.0), (1, 2, 10, 20.0), (0, 2, 21, 20.0)])
+  expect starts(3, links) == [0, 10, 20] and rivals(3, links) == []
+}
+
+test "any one false link is outvoted, even if it's the most convincing" {
+  truth: List<Int> = [0, 40, -25, 300, 7]
+  var links = List<Link>()
+  for second in 0..5 {
+    for first in 0..second {
+      links.push(Link { first, second, offset: truth[second] - truth[first], score: 20.0 })
+    }
+  }
+
+  edit liar = links[each(0..10)]
+  liar.offset += each(-500, 3)
+  liar.score = each(8.0, 20.0, 40.0)
+  expect starts(5, links) == truth and rivals(5, links) == []
+}
+
+test "a tight pair that's held by a false link is moved together" {
+  pairs = links_of([(0, 1, 1, 90.0), (2, 3, 1, 90.0)])
+  links = pairs + links_of([(0, 2, 70, 30.0), (0, 3, 11, 20.0), (1, 2, 9, 20.0), (1, 3, 10, 20.0)])
+  expect starts(4, links) == [0, 1, 10, 11]
+}
