@@ -26,7 +26,7 @@ pub fn Layout.add(edit self, link: Link) {
   claim @spots.size == old @spots.size and @connects(link)
 
   // A link between two groups is met exactly, and one that closes a loop moves nothing.
-  claim if (old self).connects(link) { self == old self } else { @misfit(link) == 0 }
+  claim if (old self).connects(link) { @spots == old @spots } else { @misfit(link) == 0 }
 
   // What earlier links settled stays settled.
   claim every i, a in old @spots {
