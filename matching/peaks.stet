@@ -1,5 +1,6 @@
 // Picks the offsets at which two signals could belong together.
 
+import parallel
 import ../options { Options }
 import ../signal/sliding { Signal }
 import ./scoring { Match }
@@ -11,9 +12,27 @@ const score_noise = 2.0
 // both.
 const valley_depth = 0.8
 
+// Two recordings, by their indexes, and their matches with the best first.
+pub data Pair { first: Size, second: Size, matches: List<Match> }
+
+pub fn match_pairs(signals: [Signal], options: Options) -> List<Pair> {
+  claim every pair in result {
+    every found in pair.matches { found.overlap >= options.min_overlap }
+  }
+
+  var indexes = List<(Size, Size)>()
+  for first in 0..signals.size {
+    for second in first + 1..signals.size { indexes.push((first, second)) }
+  }
+
+  parallel.map(indexes, ((first, second)) => {
+    Pair { first, second, matches: find(signals[first], signals[second], options) }
+  })
+}
+
 // Returns the best match, and then the ones that are nearly as good. There are none if even the
 // best isn't convincing.
-pub fn find(first: Signal, second: Signal, options: Options) -> List<Match> {
+fn find(first: Signal, second: Signal, options: Options) -> List<Match> {
   claim every found in result { found.overlap >= options.min_overlap }
 
   matches = scoring.score_offsets(first, second)

@@ -1,0 +1,69 @@
+import ../matching/scoring { Match }
+
+// Each row has two recordings, their offsets, and a score. Earlier recordings are longer.
+fn placed_by(count: Size, rows: [(Int, Int, List<Int>, F64)]) -> List<Placement> {
+  signals = List.filled_by(count, index => Signal(List<F64?>.filled(count - index, 0.0)))
+  pairs = rows.map(((first, second, offsets, score)) => {
+    matches = offsets.map(offset => Match { offset, overlap: 100, correlation: 0.9, score })
+    Pair { first, second, matches }
+  })
+
+  place(signals, pairs, Options {})
+}
+
+test "the timeline begins with the earliest recording of the largest group" {
+  found = placed_by(6, [(0, 1, [7], 99.0), (2, 3, [-10], 20.0), (3, 4, [4], 20.0)])
+  expect found == [:detached, :detached, :placed(10), :placed(0), :placed(4), :unmatched]
+}
+
+test "without a match, only a lone recording is placed" {
+  expect placed_by(0, []) == []
+  expect placed_by(1, []) == [:placed(0)]
+  expect placed_by(2, [(0, 1, [], 0.0)]) == [:unmatched, :unmatched]
+}
+
+test "of a pair with rival offsets, the shorter is ambiguous" {
+  expect placed_by(3, [(1, 2, [50, -5], 20.0)]) == [:unmatched, :placed(0), :ambiguous([-5, 50])]
+}
+
+test "a tied loop makes a recording ambiguous, and the one that hangs from it" {
+  found = placed_by(5, [
+    (0, 1, [1], 90.0),
+    (1, 2, [1], 90.0),
+    (2, 3, [8], 20.0),
+    (0, 3, [50], 19.0),
+    (3, 4, [5], 30.0),
+  ])
+  expect found == [:placed(0), :placed(1), :placed(2), :ambiguous([10, 50]), :ambiguous([15, 55])]
+}
+
+test "if any link of a loop could be the false one, just one recording is placed" {
+  found = placed_by(3, [(0, 1, [10], 20.0), (1, 2, [10], 20.0), (0, 2, [50], 20.0)])
+  expect found == [:ambiguous([-40, -10]), :placed(0), :ambiguous([10, 40])]
+}
+
+type Index = Int where 0 <= it < 5
+
+test "however the pairs conflict, accepted links connect all that's placed" (
+  rows: List<(Index, Index, i8, u8)>,
+) {
+  edges = rows.filter(row => row.0 != row.1)
+  found = placed_by(
+    5,
+    edges.map(row => (Int(row.0), Int(row.1), List.filled(1, Int(row.2)), 6.0 + F64(row.3))),
+  )
+  var reached = Set<Int>()
+  if found.find(:placed(0)) is some(earliest) { reached.add(earliest) }
+  for _ in 0..5 {
+    for (first, second, offset, _) in edges {
+      :placed(from) = found[first] else continue
+      :placed(to) = found[second] else continue
+      if (to - from - offset).abs() <= 1 and (reached.has(first) or reached.has(second)) {
+        reached.extend([first, second])
+      }
+    }
+  }
+
+  expect reached.size == found.count(each => each is :placed(_))
+  expect reached.is_empty() == edges.is_empty()
+}
