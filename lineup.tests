@@ -1,0 +1,114 @@
+import random
+import ./scenes
+
+fn Alignment.verdicts(self) -> List<Verdict> { @pairings.map(pairing => pairing.verdict) }
+
+test "a chain is lined up, whatever its order, baselines, drifts, gains and gaps" (seed: u32) {
+  var rng = random.new(seed)
+  world = scenes.noise(edit rng, 500)
+  var starts: List<Size> = [0, rng.between(80, 120), rng.between(200, 240)]
+  rng.shuffle(edit starts)
+  recordings = starts.map(start => {
+    gain = (10.0).powi(rng.between(-200, 200))
+    baseline = 1.0e6 * rng.normal()
+    drift = rng.normal()
+    List.filled_by(250, at => {
+      value = world[start + at] + 0.1 * rng.normal() + baseline + drift * F64(at)
+      if rng.chance(0.1) { none } else { some(gain * value) }
+    })
+  })
+
+  expect align(recordings).placements == starts.map(start => Placement.placed(start))
+}
+
+test "the curve follows what happened, and has a gap only where every recording does" {
+  var rng = random.new(1)
+  world = scenes.noise(edit rng, 600)
+  var a = scenes.record(edit rng, world[..400]), b = scenes.record(edit rng, world[200..])
+  a[250..270].fill(none)
+  b[60..80].fill(none)
+  points = align([a, b], Options { trend_radius: 200 }).curve
+  expect points.size == 600
+  expect [0, 200, 250, 260, 270, 280, 400].map(at => points[at].count) == [1, 2, 1, 0, 1, 2, 1]
+  for at, point in points {
+    expect (point.value is none) == (260 <= at < 270)
+    if point.value is some(value) { expect (value - world[at]).abs() < 0.5 }
+  }
+}
+
+test "a false pairing between the ends of a chain is rejected" {
+  var rng = random.new(1)
+  echo = scenes.noise(edit rng, each(60, 120))
+  world = echo + scenes.noise(edit rng, 800 - 2 * echo.size) + echo
+  alignment = align([0, 200, 400].map(start => scenes.record(edit rng, world[start..start + 400])))
+  expect alignment.placements == [:placed(0), :placed(200), :placed(400)]
+  expect alignment.verdicts() == [:agrees, :rejected, :agrees]
+  expect alignment.offset(2, 0) == -400
+}
+
+test "offsets that round different ways are adjusted to add up" {
+  var rng = random.new(1)
+  fine = scenes.noise(edit rng, 3020)
+
+  // These start at 0, 0.4 and 0.8 of a sample.
+  alignment = align([0, 2, 4].map(lag => {
+    List.filled_by(600, at => some(fine[5 * at + lag..5 * at + lag + 10].sum()))
+  }))
+
+  expect alignment.pairings.map(pairing => pairing.matches[0].offset) == [0, 1, 0]
+  expect alignment.verdicts().count(verdict => verdict == :agrees) == 2
+  expect alignment.verdicts().has(:adjusted)
+}
+
+test "ambiguous and unmatched recordings leave the curve as it was" {
+  var rng = random.new(1)
+  motif = scenes.noise(edit rng, 100)
+  world = motif + scenes.noise(edit rng, 100) + motif + scenes.noise(edit rng, 200)
+  whole = scenes.record(edit rng, world)
+  tail = scenes.record(edit rng, world[300..])
+  stranger = scenes.record(edit rng, scenes.noise(edit rng, 600))
+  alignment = align([scenes.record(edit rng, motif), whole, stranger, tail])
+  expect alignment.placements == [:ambiguous([0, 200]), :placed(0), :unmatched, :placed(300)]
+  expect alignment.ambiguous() == [0] and alignment.offset(0, 1) is none
+  expect alignment.verdicts()[..2] == [:rival_matches, :no_match]
+  expect alignment.curve == align([whole, tail]).curve
+}
+
+test "a smaller group of its own is detached, and keeps its match" {
+  var rng = random.new(1)
+  world = scenes.noise(edit rng, 800)
+  alignment = align([500, 530, 0, 10, 20].map(at => scenes.record(edit rng, world[at..at + 200])))
+  expect alignment.placements == [:detached, :detached, :placed(0), :placed(10), :placed(20)]
+  expect alignment.pairings[0].verdict == :unused and alignment.pairings[0].matches[0].offset == 30
+}
+
+test "recordings with nothing in them match nothing, not even themselves" {
+  ramp = List.filled_by(300, at => some(0.1 * F64(at)))
+  for blank in [Recording(), Recording.filled(300, none), Recording.filled(300, 7.3), ramp] {
+    alignment = align([blank, blank])
+    expect alignment.placements == [:unmatched, :unmatched] and alignment.curve == []
+  }
+}
+
+test "a sample that isn't a usable number is refused" {
+  bad = each(F64.nan(), F64.infinity())
+  huge = F64.max_value()
+  expect align([[1.0], [1.0, none, bad]]) fails BadSample { recording: 1, sample: 2 }
+  expect align([[-huge, huge, -huge]]) fails BadSample { recording: 0, sample: 1 }
+}
+
+expect from_floats([1.0, F64.nan()]) == [1.0, none]
+
+test "any input gives a finite curve, unless a sample is to blame" (
+  recordings: List<Recording>,
+  options: Options,
+) {
+  alignment = align(recordings, options) catch bad {
+    expect recordings[bad.recording].any(
+      each => each is some(value) and not (value.abs() < 1.0e300)
+    )
+    return
+  }
+
+  expect alignment.curve.all(point => (point.value else 0.0).is_finite())
+}
