@@ -74,6 +74,33 @@ test "ambiguous and unmatched recordings leave the curve as it was" {
   expect alignment.curve == align([whole, tail]).curve
 }
 
+test "a repeat is ambiguous, however many more instruments saw it the first time" {
+  var rng = random.new(each(0..3))
+  hiss = each(0.1, 0.6)
+  motif = scenes.noise(edit rng, 150)
+  world = motif + scenes.noise(edit rng, 400) + motif
+  var recordings: List<Recording> = [scenes.record(edit rng, motif, hiss)]
+  for _ in 0..3 { recordings.push(scenes.record(edit rng, world[..550], hiss)) }
+
+  // The last instrument saw both times, or just the second.
+  from = each(0, 150)
+  recordings.push(scenes.record(edit rng, world[from..], hiss))
+  found = align(recordings).placements
+  expect found == [:ambiguous([0, 550]), :placed(0), :placed(0), :placed(0), :placed(from)]
+}
+
+test "another instrument can settle which of two times a recording caught" {
+  var rng = random.new(1)
+  motif = scenes.noise(edit rng, 100)
+  world = scenes.noise(edit rng, 300) + motif + scenes.noise(edit rng, 200) + motif
+  var gappy = scenes.record(edit rng, world)
+  gappy[400..600].fill(none)
+  short = scenes.record(edit rng, world[300..600])
+  alignment = align([gappy, short, scenes.record(edit rng, world[..600])])
+  expect alignment.placements == [:placed(0), :placed(300), :placed(0)]
+  expect alignment.verdicts() == [:rival_matches, :agrees, :agrees]
+}
+
 test "a smaller group of its own is detached, and keeps its match" {
   var rng = random.new(1)
   world = scenes.noise(edit rng, 800)

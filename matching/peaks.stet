@@ -51,9 +51,9 @@ pub fn is_nearly_as_high(score: F64, best: F64, margin: F64) -> Bool {
 }
 
 // A repeating signal fits as closely one period along, where the shorter overlap lowers its score.
-// That's no reason to prefer either, so a close fit contends with just half of the top score.
+// That's no reason to prefer either, so a close fit contends with two thirds of the top score.
 fn is_contender(candidate: Match, top: Match, margin: F64) -> Bool {
-  candidate.score >= top.score * min(0.5, 1.0 - margin)
+  candidate.score >= top.score * min(2.0 / 3.0, 1.0 - margin)
     and (is_nearly_as_high(candidate.score, top.score, margin)
       or candidate.correlation >= (1.0 - margin) * top.correlation)
 }

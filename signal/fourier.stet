@@ -60,6 +60,10 @@ pub fn Plan.convolve(self, a: Spectrum, b: Spectrum) -> List<F64> {
   terms
 }
 
+pub fn Plan.convolve_lists(self, a: [F64], b: [F64]) -> List<F64> {
+  @convolve(@spectrum(a), @spectrum(b))
+}
+
 fn Plan.levels(self) -> Int { u64(@cosines.size).trailing_zeros() }
 
 simd fn Plan.split_blocks(self, edit real: [F64], edit imaginary: [F64], blocks: Size) {

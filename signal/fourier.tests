@@ -1,6 +1,6 @@
 fn convolved(a: [F64], b: [F64]) -> List<F64> {
   plan = Plan(max(a.size, 1) + max(b.size, 1) - 1)
-  plan.convolve(plan.spectrum(a), plan.spectrum(b))
+  plan.convolve_lists(a, b)
 }
 
 test "it agrees with long multiplication" (a: List<i8>, b: List<i8>) {

@@ -91,7 +91,7 @@ fn SlidingSums.at(self, at: Size) -> Sums {
 }
 
 // A missing sample's term is 0, so it adds nothing to a sum, and nor does the sample beside it.
-fn terms(samples: [F64?], term: fn(F64) -> F64) -> List<F64> {
+pub fn terms(samples: [F64?], term: fn(F64) -> F64) -> List<F64> {
   samples.map(sample => if sample is some(value) { term(value) } else { 0.0 })
 }
 
@@ -124,6 +124,6 @@ fn blur_of(samples: [F64?]) -> F64 {
 // Item k is the sum of values[i] * values[i + k].
 fn lagged_products(values: [F64], plan: Plan) -> List<F64> {
   if values.is_empty() { return [] }
-  var sums = plan.convolve(plan.spectrum(values), plan.spectrum(values.reversed()))
+  var sums = plan.convolve_lists(values, values.reversed())
   sums.split_off(values.size - 1)
 }

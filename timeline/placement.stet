@@ -4,7 +4,8 @@ import ../matching/peaks { Pair }
 import ../options { Options }
 import ../signal/sliding { Signal }
 import ./layout { Layout, Link, Members }
-import ./loops
+import ./loops { Move }
+import ./repeats
 
 // What became of a recording. Only a placed one is part of the combined curve.
 pub type Placement =
@@ -36,7 +37,12 @@ pub fn place(signals: [Signal], pairs: [Pair], options: Options) -> List<Placeme
 
   links = matched.filter_map(link_of)
   joined = loops.reconcile(count, links, options)
-  rivals = rival_starts(joined, links, options)
+  moves = loops.rival_moves(joined, links, options)
+  rivals = List.filled_by(count, index => {
+    rivals_from_loops(index, joined, moves)
+      + rivals_from_repeats(index, joined, signals, matched, options)
+  })
+
   members = choose_timeline(joined, links, rivals, signals, matched, options)
   origin = earliest_start(joined, members)
   in_frame = joined.group_of(members.find(true) else panic("the timeline has a recording"))
@@ -75,12 +81,31 @@ fn link_of(pair: Pair) -> Link? {
   Link { first: pair.first, second: pair.second, offset: only.offset, score: only.score }
 }
 
-// For each recording, the other starts that are nearly as good as the one that it has.
-fn rival_starts(joined: Layout, links: [Link], options: Options) -> List<List<Int>> {
-  moves = loops.rival_moves(joined, links, options)
-  List.filled_by(joined.spots.size, index => {
-    moves.filter(move => move.members[index]).map(move => joined.spots[index].start + move.shift)
+fn rivals_from_loops(recording: Size, joined: Layout, moves: [Move]) -> List<Int> {
+  start = joined.spots[recording].start
+  moves.filter(move => move.members[recording]).map(move => start + move.shift)
+}
+
+fn rivals_from_repeats(
+  recording: Size,
+  joined: Layout,
+  signals: [Signal],
+  pairs: [Pair],
+  options: Options,
+) -> List<Int> {
+  var others = joined.group_of(recording)
+  origin = earliest_start(joined, others)
+  others[recording] = false
+  start = joined.spots[recording].start - origin
+  suggested = Set.of(suggested_starts(recording, others, joined, pairs)).map(each => each - origin)
+  candidates = suggested.filter(each => (each - start).abs() > options.loop_tolerance)
+  starts = List<Size?>.filled_by(signals.size, index => {
+    if others[index] { joined.spots[index].start - origin } else { none }
   })
+
+  rivals =
+    repeats.rivals(signals[recording], start, candidates, signals, starts, options.ambiguity_margin)
+  rivals.map(each => each + origin)
 }
 
 // Where a recording would start, going by each of its matches with one of `others`.

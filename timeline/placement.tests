@@ -1,8 +1,9 @@
 import ../matching/scoring { Match }
 
-// Each row has two recordings, their offsets, and a score. Earlier recordings are longer.
+// Each row has two recordings, their offsets, and a score. Earlier recordings are longer, and all
+// are long enough to overlap at those offsets.
 fn placed_by(count: Size, rows: [(Int, Int, List<Int>, F64)]) -> List<Placement> {
-  signals = List.filled_by(count, index => Signal(List<F64?>.filled(count - index, 0.0)))
+  signals = List.filled_by(count, index => Signal(List<F64?>.filled(150 - index, 0.0)))
   pairs = rows.map(((first, second, offsets, score)) => {
     matches = offsets.map(offset => Match { offset, overlap: 100, correlation: 0.9, score })
     Pair { first, second, matches }
