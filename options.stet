@@ -13,6 +13,10 @@ pub data Options {
   // How far a loop may be from adding up before a pairing is rejected. Instruments don't tick at
   // the same instants, so rounding alone can put a loop out by 1.
   loop_tolerance: Size = 1,
+  // Whether one event can make a match, if it's most of what a recording saw. Set this if you made
+  // a mark for every instrument, such as a clap. Otherwise it would match unrelated bangs and
+  // glitches.
+  trust_lone_event: Bool = false,
 }
 
 pub type TrendRadius = Size where it >= 1

@@ -37,8 +37,8 @@ test "an overlap has a correlation even if a gap hides its only step" {
   expect found.correlation > 0.999 and found.score == 0.0
 }
 
-fn top_score(a: [F64?], b: [F64?]) -> F64 {
-  matches = score_offsets(Signal(trend.remove(a, 50)), Signal(trend.remove(b, 50)))
+fn top_score(a: [F64?], b: [F64?], options: Options = Options {}) -> F64 {
+  matches = score_offsets(Signal(trend.remove(a, 50)), Signal(trend.remove(b, 50)), options)
   matches.max_by(each => each.score)?.score else 0.0
 }
 
@@ -50,10 +50,35 @@ test "unrelated signals score low, whether they're rough, smooth or spiky" {
   for samples in [rough, smooth, spiky] { expect top_score(samples[..1000], samples[1000..]) < 6.0 }
 }
 
-test "one clap is convincing if it's all that the recordings heard" {
+test "two spikes that each fall in the other's gap leave nothing to match" {
+  var a = List<F64?>.filled(300, 0.0), b = List<F64?>.filled(300, 0.0)
+  (a[150], a[151]) = (9.0, none)
+  (b[150], b[151]) = (none, 9.0)
+  matches = score_offsets(Signal(trend.remove(a, 50)), Signal(trend.remove(b, 50)))
+  expect matches.first_where(each => each.offset == 0) is some(found) and found.score < 6.0
+}
+
+test "one clap is only convincing to a caller who trusts it" {
   var rng = random.new(1), world = List.filled(400, 0.0)
   scenes.add_pulse(edit world, 200, 10.0)
   a = scenes.record(edit rng, world[..300])
   b = scenes.record(edit rng, world[100..])
-  expect top_score(a, b) > 10.0
+  expect top_score(a, b) < 6.0
+  expect top_score(a, b, Options { trust_lone_event: true }) > 10.0
+}
+
+test "a glitch in each recording doesn't outscore what they share" {
+  var rng = random.new(1)
+  world = scenes.noise(edit rng, 900)
+  var a = scenes.record(edit rng, world[..600]), b = scenes.record(edit rng, world[300..])
+  height = each(30.0, 10_000.0)
+  (a[100], b[500]) = (height, height)
+  matches = score_offsets(Signal(trend.remove(a, 50)), Signal(trend.remove(b, 50)))
+  expect matches.filter(each => each.score >= 6.0).map(each => each.offset) == [300]
+}
+
+test "a handful of clicks is convincing through noise" {
+  var rng = random.new(1), world = List.filled(600, 0.0)
+  for at in [40, 170, 215, 330, 480, 555] { world[at] = 10.0 }
+  expect top_score(scenes.record(edit rng, world, 0.5), scenes.record(edit rng, world, 0.5)) > 8.0
 }

@@ -12,6 +12,8 @@ pub type Signal {
   // How many samples it takes to say as much as one independent sample would. It's 1 for white
   // noise.
   pub readonly blur: F64,
+  // How many samples its loudest events last.
+  pub readonly event_width: F64,
 }
 
 // Sums over the moments at which both signals have a sample.
@@ -23,7 +25,8 @@ pub data Overlap {
   squared_products: F64 = 0.0,
 }
 
-// A sample's step is its difference from the last one that was recorded.
+// A step is the difference between two successive recorded samples. It belongs to the larger one,
+// so that a gap which hides a spike hides its steps too.
 pub data Sums { values: F64 = 0.0, squares: F64 = 0.0, squared_steps: F64 = 0.0 }
 
 // The samples should be free of trends.
@@ -35,7 +38,7 @@ pub fn Signal.new(samples: [F64?]) -> Signal {
   squares = terms(samples, value => (value / unit).powi(2)).sum()
   gain = if squares > 0.0 { (F64(present) / squares).sqrt() } else { 1.0 }
   scaled = samples.map(sample => sample.map(value => value / unit * gain))
-  Signal { blur: blur_of(scaled), samples: scaled, present }
+  Signal { blur: blur_of(scaled), event_width: event_width_of(scaled), samples: scaled, present }
 }
 
 // Visits, in order, every offset at which the two have a moment in common, recorded or not.
@@ -96,12 +99,17 @@ pub fn terms(samples: [F64?], term: fn(F64) -> F64) -> List<F64> {
 }
 
 fn squared_steps_of(samples: [F64?]) -> List<F64> {
-  var previous: F64? = none
-  terms(samples, value => {
-    step = value - (previous else value)
-    previous = value
-    step * step
-  })
+  var squares = List.filled(samples.size, 0.0), previous: (Int, F64)? = none
+  for at, sample in samples {
+    value = sample else continue
+    if previous is some((last_at, last)) {
+      squares[if last.abs() > value.abs() { last_at } else { at }] += (value - last).powi(2)
+    }
+
+    previous = (at, value)
+  }
+
+  squares
 }
 
 // Bartlett's formula, which adds up the squared autocorrelations. It stops where they first reach
@@ -119,6 +127,19 @@ fn blur_of(samples: [F64?]) -> F64 {
   }
 
   blur
+}
+
+// Adds up the autocorrelations of the power, as far as their first zero. For a lone pulse, that
+// gives its width.
+fn event_width_of(samples: [F64?]) -> F64 {
+  products = lagged_products(terms(samples, value => value * value - 1.0), Plan(2 * samples.size))
+  var width = 1.0
+  for lag in 1..samples.size {
+    if products[lag] <= 0.0 { break }
+    width += 2.0 * products[lag] / products[0]
+  }
+
+  width
 }
 
 // Item k is the sum of values[i] * values[i + k].

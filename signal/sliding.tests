@@ -1,10 +1,13 @@
 import random
 
 fn Sums.add(edit self, samples: [F64?], at: Int) {
-  recorded = samples[..at + 1].filter_map(sample => sample).reversed()
-  @values += recorded[0]
-  @squares += recorded[0].powi(2)
-  if recorded.size > 1 { @squared_steps += (recorded[0] - recorded[1]).powi(2) }
+  value = samples[at] else panic("only recorded samples are added")
+  before = samples[..at].filter_map(sample => sample).last() else value
+  after = samples[at + 1..].filter_map(sample => sample).first() else value
+  @values += value
+  @squares += value.powi(2)
+  if value.abs() >= before.abs() { @squared_steps += (value - before).powi(2) }
+  if value.abs() > after.abs() { @squared_steps += (value - after).powi(2) }
 }
 
 fn plain_overlap(first: [F64?], second: [F64?], offset: Int) -> Overlap {
