@@ -89,6 +89,32 @@ test "a repeat is ambiguous, however many more instruments saw it the first time
   expect found == [:ambiguous([0, 550]), :placed(0), :placed(0), :placed(0), :placed(from)]
 }
 
+test "an ambiguous recording can't help a false pairing to outvote a true one" {
+  var rng = random.new(each(0..3))
+  echo = scenes.noise(edit rng, 100)
+  world = echo + scenes.noise(edit rng, 600) + echo
+  chain = [0, 200, 400].map(start => scenes.record(edit rng, world[start..start + 400]))
+  found = align(chain + [scenes.record(edit rng, echo)]).placements
+  expect found == [:placed(0), :placed(200), :placed(400), :ambiguous([0, 700])]
+}
+
+test "crosstalk between two instruments is outvoted, though it's the best match of all" {
+  var rng = random.new(1)
+  world = scenes.noise(edit rng, 700)
+  crosstalk = scenes.noise(edit rng, 600)
+  alignment = align([0, 20, 40, 60, 80].map(start => {
+    mixed = List.filled_by(
+      600,
+      at => world[start + at] + 1.2 * if start <= 20 { crosstalk[at] } else { rng.normal() },
+    )
+    scenes.record(edit rng, mixed)
+  }))
+
+  expect alignment.placements == [:placed(0), :placed(20), :placed(40), :placed(60), :placed(80)]
+  expect alignment.pairings.find_max_by(each => each.matches.first()?.score else 0.0) == 0
+  expect alignment.pairings[0].verdict == :rejected
+}
+
 test "another instrument can settle which of two times a recording caught" {
   var rng = random.new(1)
   motif = scenes.noise(edit rng, 100)

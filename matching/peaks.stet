@@ -15,6 +15,8 @@ const valley_depth = 0.8
 // Two recordings, by their indexes, and their matches with the best first.
 pub data Pair { first: Size, second: Size, matches: List<Match> }
 
+pub fn Pair.has(self, recording: Size) -> Bool { @first == recording or @second == recording }
+
 pub fn match_pairs(signals: [Signal], options: Options) -> List<Pair> {
   claim every pair in result {
     every found in pair.matches { found.overlap >= options.min_overlap }

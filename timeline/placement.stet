@@ -40,7 +40,8 @@ pub fn place(signals: [Signal], pairs: [Pair], options: Options) -> List<Placeme
 
   evidence = Evidence { signals, pairs: matched, options }
   links = matched.filter_map(link_of)
-  joined = loops.reconcile(count, links, options)
+  draft = Layout.join(count, links.sorted_by(link => -link.score))
+  joined = loops.reconcile(count, evidence.as_votes(links, draft), options)
   rivals = evidence.rival_starts(joined, links)
   members = evidence.choose_timeline(joined, links, rivals.map(starts => starts.is_empty()))
   evidence.report(joined, members, rivals)
@@ -52,9 +53,27 @@ fn link_of(pair: Pair) -> Link? {
   Link { first: pair.first, second: pair.second, offset: only.offset, score: only.score }
 }
 
+// If most of a recording fits in two places, its links would vote for dragging those places
+// together. So they keep only enough of their scores to rank among themselves.
+fn Evidence.as_votes(self, links: [Link], joined: Layout) -> List<Link> {
+  repeated = List.filled_by(@signals.size, index => @is_mostly_a_repeat(index, joined))
+  links.map(link => {
+    weight = if repeated[link.first] or repeated[link.second] { 1.0e-6 } else { 1.0 }
+    Link { ..link, score: weight * link.score }
+  })
+}
+
+fn Evidence.is_mostly_a_repeat(self, recording: Size, joined: Layout) -> Bool {
+  covering = @pairs.filter(pair => {
+    pair.has(recording) and 2 * pair.matches[0].overlap > @signals[recording].present
+  })
+
+  not Evidence { ..self, pairs: covering }.second_look(recording, joined).is_empty()
+}
+
 // For each recording, the other starts that are nearly as good as the one that it has.
 fn Evidence.rival_starts(self, joined: Layout, links: [Link]) -> List<List<Int>> {
-  moves = loops.rival_moves(joined, links, @options)
+  moves = loops.rival_moves(joined, @as_votes(links, joined), @options)
   List.filled_by(@signals.size, index => {
     start = joined.spots[index].start
     moved = moves.filter(move => move.members[index]).map(move => start + move.shift)
@@ -128,9 +147,7 @@ fn Evidence.report(self, joined: Layout, members: Members, rivals: [List<Int>]) 
   })
 }
 
-fn Evidence.has_match(self, recording: Size) -> Bool {
-  @pairs.any(pair => pair.first == recording or pair.second == recording)
-}
+fn Evidence.has_match(self, recording: Size) -> Bool { @pairs.any(pair => pair.has(recording)) }
 
 fn earliest_start(joined: Layout, members: Members) -> Int {
   var earliest = Int.max_value()
