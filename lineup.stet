@@ -80,14 +80,27 @@ pub fn align(recordings: [Recording], options: Options = Options {}) -> Alignmen
     }
   }
 
-  var detrended = List<Recording>()
-  for index, samples in recordings {
-    check_finite(samples, index)
-    rests = trend.remove(samples, options.trend_radius)
-    check_finite(rests, index)
-    detrended.push(rests)
+  // Each verdict is true to the final offsets.
+  claim if succeeds {
+    every pairing in result.pairings { is_fair(pairing, result.placements, options.loop_tolerance) }
   }
 
+  // The curve counts no missing sample, and none from a recording that wasn't placed.
+  claim if succeeds {
+    every moment, point in result.curve {
+      point.count == placed_samples_at(moment, recordings, result.placements)
+        and (point.value is none) == (point.count == 0)
+    }
+  }
+
+  // The curve reaches the end of every placed recording.
+  claim if succeeds {
+    every index, each in result.placements {
+      if each is :placed(start) { start + recordings[index].size <= result.curve.size }
+    }
+  }
+
+  detrended = without_trends(recordings, options.trend_radius)
   signals = detrended.map(samples => Signal(samples))
   pairs = peaks.match_pairs(signals, options)
   placements = placement.place(signals, pairs, options)
@@ -112,6 +125,23 @@ pub fn Alignment.ambiguous(self) -> List<Size> {
     .filter(index => @placements[index] is :ambiguous(_))
 }
 
+fn without_trends(recordings: [Recording], radius: Size) -> List<Recording> {
+  claim if succeeds {
+    result.size == recordings.size
+      and every index, rests in result { trend.has_same_gaps(rests, recordings[index]) }
+  }
+
+  var detrended = List<Recording>()
+  for index, samples in recordings {
+    check_finite(samples, index)
+    rests = trend.remove(samples, radius)
+    check_finite(rests, index)
+    detrended.push(rests)
+  }
+
+  detrended
+}
+
 fn check_finite(samples: [F64?], recording: Size) {
   if samples.find_where(each => each is some(value) and not value.is_finite()) is some(sample) {
     fail BadSample { recording, sample }
@@ -134,4 +164,23 @@ fn verdict_on(matches: [Match], final_offset: Int?, tolerance: Size) -> Verdict 
   offset = final_offset else return :unused
   misfit = (only.offset - offset).abs()
   if misfit == 0 { :agrees } else if misfit <= tolerance { :adjusted } else { :rejected }
+}
+
+spec fn is_fair(pairing: Pairing, placements: [Placement], tolerance: Int) -> Bool {
+  if pairing.matches is [only]
+      and placements.get(pairing.first) is some(:placed(from))
+      and placements.get(pairing.second) is some(:placed(to)) {
+    miss = (from + only.offset - to).abs()
+    (pairing.verdict == :agrees) == (miss == 0)
+      and (pairing.verdict == :rejected) == (miss > tolerance)
+  } else {
+    pairing.verdict is :unused | :rival_matches | :no_match
+  }
+}
+
+spec fn placed_samples_at(moment: Int, recordings: [Recording], placements: [Placement]) -> Int {
+  range_list(0, recordings.size).count(
+    index => placements[index] is :placed(start)
+      and curve.is_recorded(recordings[index], moment - start)
+  )
 }

@@ -12,6 +12,10 @@ pub fn combine(recordings: [List<F64?>], starts: [Size?]) -> List<Point> {
       and (point.value is none) == (point.count == 0)
   }
 
+  claim every index, each in starts {
+    if each is some(start) { start + recordings[index].size <= result.size }
+  }
+
   var points = List.filled(length(recordings, starts), Point {})
   for index, samples in recordings {
     invariant every moment, point in points {
