@@ -36,6 +36,40 @@ test "the curve follows what happened, and has a gap only where every recording 
   }
 }
 
+test "padding with missing samples moves a start, and adds no evidence" (before: u8, after: u8) {
+  var rng = random.new(1)
+  world = scenes.swell(edit rng, 400)
+  a = scenes.record(edit rng, world[..300])
+  b = scenes.record(edit rng, world[100..])
+  padded = Recording.filled(before, none) + a + Recording.filled(after, none)
+  plain = align([a, b]).pairings[0].matches[0]
+  found = align([padded, b]).pairings[0].matches[0]
+  expect found.offset == 100 + Int(before) and found.overlap == 200
+  expect (found.score - plain.score).abs() < 1.0e-6
+}
+
+test "a trusted clap places a recording, unless it could be either of two" {
+  var rng = random.new(1), world = List.filled(900, 0.0)
+  for middle in [200, 700] { scenes.add_pulse(edit world, middle, 10.0) }
+  hiss = each(0.0, 0.1)
+  long = scenes.record(edit rng, world, hiss)
+  short = scenes.record(edit rng, world[100..350], hiss)
+  options = Options { trust_lone_event: true }
+  expect align([long[..300], short], options).placements == [:placed(0), :placed(100)]
+  expect align([long, short], options).placements == [:placed(0), :ambiguous([100, 600])]
+}
+
+test "the margin decides whether a rougher repeat is a rival" {
+  var rng = random.new(1)
+  motif = scenes.noise(edit rng, 300)
+
+  // The second copy's noise costs it about 35% of its score.
+  long = scenes.record(edit rng, motif, 0.4) + scenes.record(edit rng, motif, 0.8)
+  recordings = [long, scenes.record(edit rng, motif)]
+  expect align(recordings).placements[1] == :placed(0)
+  expect align(recordings, Options { ambiguity_margin: 0.45 }).placements[1] == :ambiguous([0, 300])
+}
+
 test "a false pairing between the ends of a chain is rejected" {
   var rng = random.new(1)
   echo = scenes.noise(edit rng, each(60, 120))

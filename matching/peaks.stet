@@ -37,7 +37,7 @@ pub fn match_pairs(signals: [Signal], options: Options) -> List<Pair> {
 fn find(first: Signal, second: Signal, options: Options) -> List<Match> {
   claim every found in result { found.overlap >= options.min_overlap }
 
-  matches = scoring.score_offsets(first, second)
+  matches = scoring.score_offsets(first, second, options)
   top = matches.max_by(each => (each.overlap >= options.min_overlap, each.score)) else return []
 
   // Short overlaps are dropped last. Otherwise the flank of a peak that's just too short would win,

@@ -26,7 +26,7 @@ pub data Match {
 }
 
 // Returns a match for each offset that can be judged, in order.
-pub fn score_offsets(first: Signal, second: Signal, options: Options = Options {}) -> List<Match> {
+pub fn score_offsets(first: Signal, second: Signal, options: Options) -> List<Match> {
   var matches = List<Match>()
   sliding.slide(first, second, (offset, overlap) => {
     if judge(offset, overlap, first, second, options) is some(found) { matches.push(found) }

@@ -13,7 +13,7 @@ fn plain_correlation(pairs: [(F64, F64)]) -> F64 {
 test "just the offsets with varied samples get a correlation" (a: List<i8?>, b: List<i8?>) {
   first = a.map(reading => reading.map(value => F64(value)))
   second = b.map(reading => reading.map(value => F64(value)))
-  matches = score_offsets(Signal(first), Signal(second))
+  matches = score_offsets(Signal(first), Signal(second), Options {})
   for offset in -b.size..=a.size {
     var pairs = List<(F64, F64)>()
     for j, sample in second {
@@ -33,7 +33,8 @@ test "just the offsets with varied samples get a correlation" (a: List<i8?>, b: 
 }
 
 test "an overlap has a correlation even if a gap hides its only step" {
-  [found] = score_offsets(Signal([0.0, none, 1.0]), Signal([0.0, 1.0, 1.0])) else panic("one match")
+  [found] = score_offsets(Signal([0.0, none, 1.0]), Signal([0.0, 1.0, 1.0]), Options {})
+    else panic("one match")
   expect found.correlation > 0.999 and found.score == 0.0
 }
 
@@ -54,7 +55,7 @@ test "two spikes that each fall in the other's gap leave nothing to match" {
   var a = List<F64?>.filled(300, 0.0), b = List<F64?>.filled(300, 0.0)
   (a[150], a[151]) = (9.0, none)
   (b[150], b[151]) = (none, 9.0)
-  matches = score_offsets(Signal(trend.remove(a, 50)), Signal(trend.remove(b, 50)))
+  matches = score_offsets(Signal(trend.remove(a, 50)), Signal(trend.remove(b, 50)), Options {})
   expect matches.first_where(each => each.offset == 0) is some(found) and found.score < 6.0
 }
 
@@ -73,7 +74,7 @@ test "a glitch in each recording doesn't outscore what they share" {
   var a = scenes.record(edit rng, world[..600]), b = scenes.record(edit rng, world[300..])
   height = each(30.0, 10_000.0)
   (a[100], b[500]) = (height, height)
-  matches = score_offsets(Signal(trend.remove(a, 50)), Signal(trend.remove(b, 50)))
+  matches = score_offsets(Signal(trend.remove(a, 50)), Signal(trend.remove(b, 50)), Options {})
   expect matches.filter(each => each.score >= 6.0).map(each => each.offset) == [300]
 }
 
