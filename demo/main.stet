@@ -23,12 +23,8 @@ fn main() {
 }
 
 fn describe(placement: Placement, samples: Recording) -> Text {
-  match placement {
-    :placed(start) => "{" ".repeat(start / samples_per_column)}{bar(samples)} starts at {start}"
-    :ambiguous(starts) => "left out: it could start at any of {starts}"
-    :detached => "left out: nothing ties it to the timeline"
-    :unmatched => "left out: it matches nothing"
-  }
+  :placed(start) = placement else return "{placement}"
+  "{" ".repeat(start / samples_per_column)}{bar(samples)} {placement}"
 }
 
 fn bar(samples: Recording) -> Text {

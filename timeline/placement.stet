@@ -18,6 +18,17 @@ pub type Placement =
   // It matches no other recording.
   | unmatched
 
+pub Placement is Shown {
+  fn text(self) -> Text {
+    match self {
+      :placed(start) => "starts at {start}"
+      :ambiguous(starts) => "left out: it could start at any of {starts}"
+      :detached => "left out: nothing ties it to the timeline"
+      :unmatched => "left out: it matches nothing"
+    }
+  }
+}
+
 pub fn Placement.start(self) -> Size? {
   claim match self {
     :placed(start) => result == start
