@@ -3,6 +3,7 @@
 ## Open questions
 - Should the combined curve keep the slow trends? It doesn't, since each instrument's own drift would leave a step wherever one starts or stops.
 - When the recordings fall into groups that don't overlap, which is the shared timeline? The group with the most recordings is, and the rest are reported and left out.
+- Is a single shared event enough to place a recording? Only if the caller sets `trust_lone_event`, since unrelated bangs and glitches match one another just as well.
 
 ## Rules that must always hold
 1. A missing sample never counts as evidence, and never adds to the combined curve.
@@ -10,4 +11,17 @@
 3. The final offsets add up to zero around every loop of recordings.
 4. A recording with two nearly equal placements is reported as ambiguous, and left out of the combined curve.
 5. A pairing that disagrees with the rest is rejected, and moves nothing.
-6. A recording is put where it belongs or not at all, whatever its baseline, drift or gain.
+6. A recording is placed only on convincing evidence, and its baseline, drift and gain don't move it.
+
+## Other rules
+- Moment 0 is the first sample of the earliest placed recording, even if that sample is missing. A rival start may be negative.
+- Of two groups with as many recordings, the one whose fullest recording has more samples is the timeline.
+- Ambiguity is relative, so one recording is always placed if any pair matches. Of two that only match each other, in rival ways, that's the one with more samples.
+- A recording that's given alone is placed at 0. If there are several and no pair matches, none is placed, and the curve is empty.
+- Scores within 2 of each other are nearly equal whatever the margin, since noise alone moves them that far.
+- In a pair, an offset with nearly the best correlation is a rival if it has two thirds of the best score. So a hum is ambiguous, though one of its offsets has the longest overlap.
+- A pair with rival matches places nothing. Either recording can still be placed by a clear match with a third.
+- When a loop is tied, the recordings on its smaller side are the ambiguous ones.
+- A recording that's tied to the timeline only through an ambiguous one is left out too.
+- A negative correlation isn't a match, so an instrument that's wired backward has to be negated first.
+- A constant or a straight line matches nothing.

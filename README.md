@@ -1,3 +1,82 @@
 # lineup
 
-A Stet package that lines up overlapping recordings which started at unknown moments.
+Several instruments recorded the same happenings, but each started at an unknown moment, and some have gaps. This Stet package finds their offsets by correlation. It returns a shared timeline, a combined curve, and the recordings that have rival placements.
+
+## Using it
+
+Add it to your program with `stet add PATH/TO/THIS/FOLDER local/lineup`.
+
+```stet
+import local/lineup
+import random
+
+fn main() {
+  var rng = random.new(1)
+  ground = List.filled_by(500, _ => rng.normal())
+
+  // A recording is a List<F64?>, with none for a missing sample. from_floats turns NaN into none.
+  early = lineup.from_floats(ground[..300])
+  var late = lineup.from_floats(ground[120..])
+  late[40..60].fill(none)
+
+  alignment = lineup.align([late, early], lineup.Options { min_overlap: 50 })
+  for placement in alignment.placements { Console.print("{placement}") }  // starts at 120, starts at 0
+  Console.print("{alignment.curve.size} moments")  // 500 moments
+}
+```
+
+The recordings must have the same sample rate. Every start, offset and length is in whole samples. `align` fails with `BadSample` if a sample is NaN, infinite, or so large that removing its trend overflows.
+
+| In an `Alignment` | What it holds |
+|-|-|
+| `placements` | For each recording: `placed(start)`, `ambiguous(starts)`, `detached` (it has a match, but nothing ties it to the timeline) or `unmatched` |
+| `offset(a, b)` | How long after recording a recording b started, if both were placed |
+| `ambiguous()` | The indexes of the recordings with rival placements |
+| `curve` | For each moment, the mean `value` of the placed recordings without their trends, and the `count` of samples in it |
+| `pairings` | For each pair, its `matches` (offset, overlap, correlation and score) and a `verdict`: `agrees`, `adjusted`, `rejected`, `unused`, `rival_matches` or `no_match` |
+
+Offsets don't depend on an instrument's gain. The curve does, so convert to one unit first if you'll use it.
+
+| Option | Default | What it sets |
+|-|-|-|
+| `trend_radius` | 50 | A sample's trend is fitted to those within this distance. Keep it well above the length of a happening |
+| `min_overlap` | 30 | The fewest moments at which both recordings must have a sample |
+| `min_score` | 6 | How far above chance a match must be, roughly in standard deviations. Lower it for very short or smooth recordings, at more risk of a false match |
+| `ambiguity_margin` | 0.1 | Placements within this fraction of each other are nearly equal |
+| `loop_tolerance` | 1 | How many samples a pairing may miss the timeline by, and be `adjusted` rather than `rejected` |
+| `trust_lone_event` | false | Whether one event can make a match. **Set it if all you have is a single clap or flash.** It's off because any bang matches any other |
+
+[demo/main.stet](demo/main.stet) is a whole program to start from. Build it with `stet build demo/main.stet -o tmp/demo`, and `tmp/demo` prints:
+
+```text
+roof     ━━━━━━━━━━━━━━━━━━━━━━━━ starts at 0
+cellar              ━━━━··━━━━━━━━━━━━━━━━━━━━ starts at 275
+porch                    ━━━━━━━━━━━━━━━━━━━ starts at 412
+garden                            ━━━━━━━━━━━━━━━━━━━━━━━ starts at 630
+shed     left out: it could start at any of [0, 1100]
+van      left out: it matches nothing
+combined ▆▇█▆▄█████▅▅▄▂▂▂▃▄▄▆█▆█▅█▅▆▃▄▄▂▂▃▄▆▄▇▅██▇▄▃▂▆██▇
+rejected roof and garden at an offset of -470
+```
+
+## How it works
+
+1. **signal/** removes trends with a sliding straight-line fit, and adds up each pair's overlap at every offset by Fourier transforms.
+2. **matching/** scores each offset by its correlation and by how much independent evidence that rests on. It keeps the best peak, and any that are nearly as good.
+3. **timeline/** joins the most convincing offsets first, and rejects those that don't add up around a loop. Several pairings that agree can outvote a stronger one. A tied vote, or a recording that fits the others in two places, is ambiguous.
+
+Time grows with the number of pairs. On four cores, 10 recordings of 100,000 samples took 1 s, 10 of a million took 13 s and 1.7 GB, and 300 of 1,000 took 4 s.
+
+## What's proved, and what's tested
+
+Proved, for every call that returns:
+- The final offsets add up to zero around any loop of placed recordings.
+- No match has an `overlap` below the minimum. That `overlap` is the true number of shared moments is only tested.
+- For a pair of placed recordings with one match, the verdict is `agrees` just when the match equals their final offset, and `rejected` just when it misses by more than the tolerance.
+- The curve reaches the end of every placed recording. Each point's `count` is exactly the number of placed recordings with a sample there, so it includes no missing sample and no ambiguous recording. A point has no value just when its count is 0.
+
+Only tested:
+- Trends, correlations and the curve's values, against plain versions on generated input with gaps. This is what shows that missing samples aren't evidence.
+- That the right offsets are found, false pairings rejected and ambiguity noticed, on made-up recordings. These are statistical judgments. Noise can move a smooth signal's offset by a few samples, and recordings with only a handful of events occasionally match by chance.
+
+Indexes, integer overflow and the options' ranges are checked at run time where they aren't proved.
