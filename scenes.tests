@@ -29,3 +29,24 @@ pub fn add_pulse(edit world: [F64], middle: Int, height: F64) {
 pub fn record(edit rng: Rng, world: [F64], hiss: F64 = 0.1) -> List<F64?> {
   world.map(value => some(value + hiss * rng.normal()))
 }
+
+// Even noise from Lehmer's generator, which a bug report can reproduce in any language.
+pub fn lehmer(seed: Int, size: Size) -> List<F64> {
+  var state = seed, samples = List<F64>()
+  for _ in 0..size {
+    state = state * 48271 % 2147483647
+    samples.push(F64(state) / 2147483647.0 - 0.5)
+  }
+
+  samples
+}
+
+pub fn record_lehmer(world: [F64], hiss: F64, seed: Int) -> List<F64?> {
+  hisses = lehmer(seed, world.size)
+  List.filled_by(world.size, at => some(world[at] + hiss * hisses[at]))
+}
+
+// Makes `size` samples from `first` happen again at `second`.
+pub fn repeat(edit world: [F64], first: Size, second: Size, size: Size) {
+  for at in 0..size { world[second + at] = world[first + at] }
+}
