@@ -1,6 +1,7 @@
 // Clips of something that happened twice, where different instruments saw each time.
 
-import ./lineup { Recording, align }
+import random { Rng }
+import ./lineup { Options, Placement, Recording, align }
 import ./scenes
 
 // Two long recordings: one up to `end`, and the other from `start`.
@@ -34,4 +35,54 @@ test "a clip that's too faint to convince anywhere is unmatched" {
   (a, b) = early_and_late(world, 900, 600)
   clip = scenes.record_lehmer(world[1200..1300], 3.0, 5152)
   expect align([a, b, clip]).placements == [:placed(0), :placed(600), :unmatched]
+}
+
+type Texture = rough | smooth
+
+fn Texture.world(self, edit rng: Rng, size: Size) -> List<F64> {
+  match self {
+    :rough => scenes.noise(edit rng, size)
+    :smooth => scenes.swell(edit rng, size)
+  }
+}
+
+// Aligns the recordings in a random order, and returns their placements in the order given.
+fn placed_in_any_order(
+  edit rng: Rng,
+  recordings: [Recording],
+  options: Options,
+) -> List<Placement> {
+  var order = List.filled_by(recordings.size, index => index)
+  rng.shuffle(edit order)
+  found = align(order.map(index => recordings[index]), options).placements
+  List.filled_by(order.size, index => found[order.find(index) else panic("it's a permutation")])
+}
+
+// Noise can move a smooth signal's best fit by a sample.
+fn is_about(starts: [Int], truth: [Int]) -> Bool {
+  starts.size == truth.size and truth.all(time => starts.any(start => (start - time).abs() <= 1))
+}
+
+// Scores are seldom either side of 6 by luck, so this puts the least score just under the best one.
+test "a clip that's barely convincing gets every time that it could be, and no other" (seed: u32) {
+  set_time_limit(120s)
+  var rng = random.new(seed)
+  texture = each(Texture.all)
+  var world = texture.world(edit rng, 1500)
+  times: List<Int> = each([50], [650], [50, 1000], [50, 650], [50, 350, 1000])
+  for time in times[1..] { scenes.repeat(edit world, times[0], time, 200) }
+  a = scenes.record(edit rng, world[..900])
+  b = scenes.record(edit rng, world[600..])
+  hiss = if texture == :rough { 1.2 } else { 0.5 }
+  recordings = [a, b, scenes.record(edit rng, world[times[0]..times[0] + 200], hiss)]
+
+  matches = align(recordings).pairings[1..].flat_map(pairing => pairing.matches)
+  best = matches.max_by(found => found.score) else panic("the clip is clear enough to match")
+  found = placed_in_any_order(edit rng, recordings, Options { min_score: best.score - 1.0e-6 })
+  expect found[..2] == [:placed(0), :placed(600)]
+  if times.size == 1 {
+    expect found[2] is :placed(start) and is_about([start], times)
+  } else {
+    expect found[2] is :ambiguous(starts) and is_about(starts, times)
+  }
 }
