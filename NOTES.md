@@ -9,7 +9,7 @@
 1. A missing sample never counts as evidence, and never adds to the combined curve.
 2. An overlap below the minimum never wins.
 3. The final offsets add up to zero around every loop of recordings.
-4. A recording with two nearly equal placements is reported as ambiguous, and left out of the combined curve.
+4. A recording with two nearly equal placements is reported as ambiguous, and left out of the combined curve, whether one instrument saw both times or different ones saw each.
 5. A pairing that disagrees with the rest is rejected, and moves nothing.
 6. A recording is placed only on convincing evidence, and its baseline, drift and gain don't move it.
 
@@ -20,6 +20,7 @@
 - A recording that's given alone is placed at 0. If there are several and no pair matches, none is placed, and the curve is empty.
 - Scores within 2 of each other are nearly equal whatever the margin, since noise alone moves them that far.
 - In a pair, an offset with nearly the best correlation is a rival if it has two thirds of the best score. So a hum is ambiguous, though one of its offsets has the longest overlap.
+- Once a recording has a convincing match, a nearly equal placement on any placed recording is a rival, even if its own score is under the least score. That pairing's verdict is still `no_match`.
 - A pair with rival matches places nothing. Either recording can still be placed by a clear match with a third.
 - When a loop is tied, the recordings on its smaller side are the ambiguous ones.
 - A recording that's tied to the timeline only through an ambiguous one is left out too.

@@ -62,7 +62,7 @@ rejected roof and garden at an offset of -470
 ## How it works
 
 1. **signal/** removes trends with a sliding straight-line fit, and adds up each pair's overlap at every offset by Fourier transforms.
-2. **matching/** scores each offset by its correlation and by how much independent evidence that rests on. It keeps the best peak, and any that are nearly as good.
+2. **matching/** scores each offset by its correlation and by how much independent evidence that rests on. It keeps the best peak, and any that are nearly as good. Peaks that fall just short of `min_score` place nothing, but can still rival a match with another recording.
 3. **timeline/** joins the most convincing offsets first, and rejects those that don't add up around a loop. Several pairings that agree can outvote a stronger one. A tied vote, or a recording that fits the others in two places, is ambiguous.
 
 Time grows with the number of pairs. On four cores, 10 recordings of 100,000 samples took 1 s, 10 of a million took 13 s and 1.7 GB, and 300 of 1,000 took 4 s.

@@ -86,3 +86,15 @@ test "a clip that's barely convincing gets every time that it could be, and no o
     expect found[2] is :ambiguous(starts) and is_about(starts, times)
   }
 }
+
+test "a faint rival counts for a recording that was only partly seen" {
+  var world = scenes.lehmer(1, 1500)
+  scenes.repeat(edit world, 100, 1200, 100)
+  var (a, b) = early_and_late(world, 900, 600)
+  a[200..300].fill(none)
+  b[700..800].fill(none)
+  partly_seen = scenes.record_lehmer(world[1200..1400], 1.5, 5152)
+  alignment = align([a, b, partly_seen])
+  expect alignment.pairings[1..].count(pairing => pairing.verdict == :no_match) == 1
+  expect alignment.placements == [:placed(0), :placed(600), :ambiguous([100, 1200])]
+}

@@ -10,10 +10,19 @@ const score_noise = 2.0
 
 // Two offsets are separate placements if the correlation between them dips under this share of
 // both.
-const valley_depth = 0.8
+pub const valley_depth = 0.8
 
-// Two recordings, by their indexes, and their matches with the best first.
-pub data Pair { first: Size, second: Size, matches: List<Match> }
+// Two recordings, by their indexes.
+pub data Pair {
+  first: Size,
+  second: Size,
+  // The best match, and then the ones that are nearly as good. There are none if even the best
+  // isn't convincing.
+  matches: List<Match>,
+  // If there are none, the peaks that came close. They place nothing, but can rival a match that
+  // either recording has with a third.
+  faint: List<Match> = [],
+}
 
 pub fn Pair.has(self, recording: Size) -> Bool { @first == recording or @second == recording }
 
@@ -28,24 +37,31 @@ pub fn match_pairs(signals: [Signal], options: Options) -> List<Pair> {
   }
 
   parallel.map(indexes, ((first, second)) => {
-    Pair { first, second, matches: find(signals[first], signals[second], options) }
+    (matches, faint) = find(signals[first], signals[second], options)
+    Pair { first, second, matches, faint }
   })
 }
 
-// Returns the best match, and then the ones that are nearly as good. There are none if even the
-// best isn't convincing.
-fn find(first: Signal, second: Signal, options: Options) -> List<Match> {
-  claim every found in result { found.overlap >= options.min_overlap }
+// Returns a Pair's matches and its faint peaks.
+fn find(first: Signal, second: Signal, options: Options) -> (List<Match>, List<Match>) {
+  claim every found in result.0 { found.overlap >= options.min_overlap }
 
   matches = scoring.score_offsets(first, second, options)
-  top = matches.max_by(each => (each.overlap >= options.min_overlap, each.score)) else return []
+  top = matches.max_by(each => (each.overlap >= options.min_overlap, each.score))
+    else return ([], [])
 
   // Short overlaps are dropped last. Otherwise the flank of a peak that's just too short would win,
   // a few samples from the truth.
   peaks = contenders(matches, top, options.ambiguity_margin)
     .filter(peak => peak.overlap >= options.min_overlap)
-  if not peaks.any(peak => peak.score >= options.min_score) { return [] }
-  peaks.sorted_by(peak => -peak.score)
+    .sorted_by(peak => -peak.score)
+  if peaks.any(peak => peak.score >= options.min_score) { return (peaks, []) }
+  (
+    [],
+    peaks.filter(
+      peak => peak.score >= least_contending(options.min_score, options.ambiguity_margin)
+    ),
+  )
 }
 
 pub fn is_nearly_as_high(score: F64, best: F64, margin: F64) -> Bool {
@@ -54,10 +70,14 @@ pub fn is_nearly_as_high(score: F64, best: F64, margin: F64) -> Bool {
 
 // A repeating signal fits as closely one period along, where the shorter overlap lowers its score.
 // That's no reason to prefer either, so a close fit contends with two thirds of the top score.
-fn is_contender(candidate: Match, top: Match, margin: F64) -> Bool {
-  candidate.score >= top.score * min(2.0 / 3.0, 1.0 - margin)
+pub fn is_contender(candidate: Match, top: Match, margin: F64) -> Bool {
+  candidate.score >= least_contending(top.score, margin)
     and (is_nearly_as_high(candidate.score, top.score, margin)
       or candidate.correlation >= (1.0 - margin) * top.correlation)
+}
+
+pub fn least_contending(top_score: F64, margin: F64) -> F64 {
+  top_score * min(2.0 / 3.0, 1.0 - margin)
 }
 
 // Returns the closest fit on each hill that has a contender.

@@ -4,7 +4,8 @@ import ../scenes
 import ../signal/trend
 
 fn offsets(a: [F64?], b: [F64?], options: Options = Options {}) -> List<Int> {
-  find(Signal(trend.remove(a, 50)), Signal(trend.remove(b, 50)), options).map(peak => peak.offset)
+  (matches, _) = find(Signal(trend.remove(a, 50)), Signal(trend.remove(b, 50)), options)
+  matches.map(peak => peak.offset)
 }
 
 test "a shift is found from either side, in rough, smooth and spiky signals" {

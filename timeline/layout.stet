@@ -67,6 +67,15 @@ pub fn Layout.group_of(self, recording: Size) -> Members {
 
 pub fn head_count(members: Members) -> Size { members.count(is_member => is_member) }
 
+pub fn Layout.earliest_start(self, members: Members) -> Int {
+  var earliest = Int.max_value()
+  for index, spot in @spots {
+    if members[index] { earliest = min(earliest, spot.start) }
+  }
+
+  earliest
+}
+
 // The result has no joins, since the shift may break them.
 pub fn Layout.shifted(self, members: Members, shift: Int) -> Layout {
   var spots = @spots

@@ -3,9 +3,10 @@
 import ../matching/peaks { Pair }
 import ../options { Options }
 import ../signal/sliding { Signal }
+import ./clues { Clues }
 import ./layout { Layout, Link, Members }
 import ./loops
-import ./repeats
+import ./repeats { Fits }
 
 // What became of a recording. Only a placed one is part of the combined curve.
 pub type Placement =
@@ -38,19 +39,19 @@ pub fn Placement.start(self) -> Size? {
   if self is :placed(start) { start } else { none }
 }
 
-// What the decisions go by. It has only the pairs that match.
+// What the decisions go by. It has only the pairs with a match or a faint peak.
 type Evidence { signals: [Signal], pairs: [Pair], options: Options }
 
 pub fn place(signals: [Signal], pairs: [Pair], options: Options) -> List<Placement> {
   claim result.size == signals.size
 
   count = signals.size
-  matched = pairs.filter(pair => not pair.matches.is_empty())
   if count == 1 { return [:placed(0)] }
-  if matched.is_empty() { return List.filled(count, Placement.unmatched) }
+  if pairs.all(pair => pair.matches.is_empty()) { return List.filled(count, Placement.unmatched) }
 
-  evidence = Evidence { signals, pairs: matched, options }
-  links = matched.filter_map(link_of)
+  telling = pairs.filter(pair => not (pair.matches.is_empty() and pair.faint.is_empty()))
+  evidence = Evidence { signals, pairs: telling, options }
+  links = telling.filter_map(link_of)
   draft = Layout.join(count, links.sorted_by(link => -link.score))
   joined = loops.reconcile(count, evidence.as_votes(links, draft), options)
   rivals = evidence.rival_starts(joined, links)
@@ -76,7 +77,9 @@ fn Evidence.as_votes(self, links: [Link], joined: Layout) -> List<Link> {
 
 fn Evidence.is_mostly_a_repeat(self, recording: Size, joined: Layout) -> Bool {
   covering = @pairs.filter(pair => {
-    pair.has(recording) and 2 * pair.matches[0].overlap > @signals[recording].present
+    pair.has(recording)
+      and pair.matches.first() is some(best)
+      and 2 * best.overlap > @signals[recording].present
   })
 
   not Evidence { ..self, pairs: covering }.second_look(recording, joined).is_empty()
@@ -88,7 +91,8 @@ fn Evidence.rival_starts(self, joined: Layout, links: [Link]) -> List<List<Int>>
   List.filled_by(@signals.size, index => {
     start = joined.spots[index].start
     moved = moves.filter(move => move.members[index]).map(move => start + move.shift)
-    moved + @second_look(index, joined)
+    faint = @clues(index, joined.group_of(index)).faint_starts(joined)
+    moved + @second_look(index, joined) + faint
   })
 }
 
@@ -96,18 +100,15 @@ fn Evidence.rival_starts(self, joined: Layout, links: [Link]) -> List<List<Int>>
 // well.
 fn Evidence.second_look(self, recording: Size, joined: Layout) -> List<Int> {
   var others = joined.group_of(recording)
-  origin = earliest_start(joined, others)
   others[recording] = false
-  start = joined.spots[recording].start - origin
-  suggested = @suggested_starts(recording, others, joined).map(each => each - origin)
+  start = joined.spots[recording].start
+  suggested = @suggested_starts(recording, others, joined).keys()
   candidates = suggested.filter(each => (each - start).abs() > @options.loop_tolerance)
-  starts = List<Size?>.filled_by(@signals.size, index => {
-    if others[index] { joined.spots[index].start - origin } else { none }
-  })
-
-  own = @signals[recording]
-  rivals = repeats.rivals(own, start, candidates, @signals, starts, @options.ambiguity_margin)
-  rivals.map(each => each + origin)
+  if candidates.is_empty() { return [] }
+  fits = Fits(@signals[recording], @signals, joined, others)
+  candidates.filter(
+    other => peaks.is_nearly_as_high(fits.at(other), fits.at(start), @options.ambiguity_margin)
+  )
 }
 
 // Where a recording would start, going by each of its matches with one of `others`.
@@ -139,7 +140,7 @@ fn Evidence.choose_timeline(self, joined: Layout, links: [Link], sure: Members) 
 }
 
 fn Evidence.report(self, joined: Layout, members: Members, rivals: [List<Int>]) -> List<Placement> {
-  origin = earliest_start(joined, members)
+  origin = joined.earliest_start(members)
   group = joined.group_of(members.find(true) else panic("the timeline has a recording"))
   List.filled_by(@signals.size, index => {
     start = joined.spots[index].start
@@ -147,7 +148,8 @@ fn Evidence.report(self, joined: Layout, members: Members, rivals: [List<Int>]) 
     starts = if group[index] and not rivals[index].is_empty() {
       Set.of(rivals[index] + [start])
     } else {
-      @suggested_starts(index, members, joined)
+      faint = @clues(index, members).faint_starts(joined)
+      @suggested_starts(index, members, joined).union(Set.of(faint))
     }
 
     if starts.size >= 2 {
@@ -158,13 +160,10 @@ fn Evidence.report(self, joined: Layout, members: Members, rivals: [List<Int>]) 
   })
 }
 
-fn Evidence.has_match(self, recording: Size) -> Bool { @pairs.any(pair => pair.has(recording)) }
+fn Evidence.clues(self, recording: Size, hosts: Members) -> Clues {
+  Clues(recording, hosts, @signals, @pairs, @options)
+}
 
-fn earliest_start(joined: Layout, members: Members) -> Int {
-  var earliest = Int.max_value()
-  for index, spot in joined.spots {
-    if members[index] { earliest = min(earliest, spot.start) }
-  }
-
-  earliest
+fn Evidence.has_match(self, recording: Size) -> Bool {
+  @pairs.any(pair => pair.has(recording) and not pair.matches.is_empty())
 }

@@ -8,23 +8,26 @@ import ../matching/peaks
 import ../signal/fourier { Plan }
 import ../signal/sliding { Signal, terms }
 import ./curve
+import ./layout { Layout, Members }
 
-// Returns the candidate starts at which `own` fits the others nearly as well as it does at `start`.
-// The others are the signals that have a start.
-pub fn rivals(
-  own: Signal,
-  start: Int,
-  candidates: [Int],
-  signals: [Signal],
-  starts: [Size?],
-  margin: F64,
-) -> List<Int> {
-  if candidates.is_empty() { return [] }
-  fits = fits_along(own, signals, starts)
-  lead = own.samples.size - 1
-  candidates.filter(
-    other => peaks.is_nearly_as_high(fits[lead + other], fits[lead + start], margin)
-  )
+// How well a signal fits some others, at each start at which it would overlap them.
+pub type Fits { first_start: Int, values: List<F64> }
+
+pub fn Fits.new(own: Signal, signals: [Signal], joined: Layout, others: Members) -> Fits {
+  origin = joined.earliest_start(others)
+  starts = List<Size?>.filled_by(signals.size, index => {
+    if others[index] { joined.spots[index].start - origin } else { none }
+  })
+
+  Fits { first_start: origin + 1 - own.samples.size, values: fits_along(own, signals, starts) }
+}
+
+pub fn Fits.at(self, start: Int) -> F64 { @values[start - @first_start] }
+
+// Whether the fit stays high all the way from one start to a later one.
+pub fn Fits.is_one_hill(self, from: Int, to: Int) -> Bool {
+  floor = peaks.valley_depth * min(@at(from), @at(to))
+  @values[from - @first_start..to - @first_start].all(fit => fit >= floor)
 }
 
 // Returns the correlation at each start, times the root of the overlap. The first is where the last

@@ -1,0 +1,194 @@
+// Gathers every place at which one recording fits some others, which are called its hosts.
+//
+// A pair's matches only rival each other. Here they're compared across pairs, so that it makes no
+// difference whether one instrument saw two places or different ones saw each.
+
+import ../matching/peaks { Pair }
+import ../matching/scoring { Match }
+import ../options { Options }
+import ../signal/sliding { Signal }
+import ./layout { Layout, Members }
+import ./repeats { Fits }
+
+// How much of a recording a place covers is counted in this many stretches of its samples, so that
+// a host's scattered gaps don't count against it.
+const stretch_count = 20
+
+// A match or a faint peak. Its offset is how long after the host the recording would start.
+type Sighting { host: Size, found: Match, kind: Kind }
+
+// Whether it's its pair's only match, one of several, or short of convincing.
+type Kind = sole | rival | faint
+
+// Sightings that agree on a start, with the best first.
+type Place { start: Int, fit: F64, sightings: List<Sighting> }
+
+// The positions from one of the recording's samples to just after another.
+type Stretch { from: Size, to: Size }
+
+pub type Clues {
+  own: read Signal,
+  stretches: List<Stretch>,
+  hosts: Members,
+  // The best come first.
+  sightings: List<Sighting>,
+  signals: [Signal],
+  options: Options,
+}
+
+// There are no sightings unless one is convincing. A recording is never its own host.
+pub fn Clues.new(
+  recording: Size,
+  take hosts: Members,
+  signals: [Signal],
+  pairs: [Pair],
+  options: Options,
+) -> Clues {
+  hosts[recording] = false
+  var sightings = List<Sighting>()
+  for pair in pairs {
+    if not pair.has(recording) { continue }
+    (host, sign) = if pair.second == recording { (pair.first, 1) } else { (pair.second, -1) }
+    if not hosts[host] { continue }
+    kind: Kind = if pair.matches.is_empty() {
+      :faint
+    } else if pair.matches.size == 1 {
+      :sole
+    } else {
+      :rival
+    }
+
+    for found in pair.matches + pair.faint {
+      sightings.push(Sighting { host, found: Match { ..found, offset: sign * found.offset }, kind })
+    }
+  }
+
+  sightings.sort_by(each => -each.found.score)
+  if sightings.first() is some(best) and best.kind != :faint {
+    least = peaks.least_contending(best.found.score, options.ambiguity_margin)
+    sightings.retain(each => each.kind != :faint or each.found.score >= least)
+  } else {
+    sightings.clear()
+  }
+
+  own = signals[recording]
+  Clues { own, stretches: stretches_of(own), hosts, sightings, signals, options }
+}
+
+// The nearly equal places at which no match is convincing.
+pub fn Clues.faint_starts(self, joined: Layout) -> List<Int> {
+  if not @sightings.any(each => each.kind == :faint) { return [] }
+  @nearly_equal(@places(joined), joined)
+    .filter(place => place.sightings[0].kind == :faint)
+    .map(place => place.start)
+}
+
+// Returns the places with the closest fit first. Noise moves a smooth signal's peak, so sightings
+// on one hill are one place.
+fn Clues.places(self, joined: Layout) -> List<Place> {
+  fits = Fits(@own, @signals, joined, @hosts)
+  var hills = List<List<Sighting>>(), previous: Int? = none
+  for sighting in @sightings.sorted_by(each => each.start(joined)) {
+    start = sighting.start(joined)
+    follows_on = previous is some(last)
+      and (start - last <= @options.loop_tolerance or fits.is_one_hill(last, start))
+    if not follows_on { hills.push([]) }
+    hills[hills.size - 1].push(sighting)
+    previous = start
+  }
+
+  hills
+    .map(hill => {
+      sightings = hill.sorted_by(each => -each.found.score)
+      start = sightings[0].start(joined)
+      Place { start, fit: fits.at(start), sightings }
+    })
+    .sorted_by(place => -place.fit)
+}
+
+// Keeps the places that are nearly equal to the first. That may be by their fit to all the hosts at
+// once, which a noisy host lowers, or by their best match, which is lower if no host saw it all.
+fn Clues.nearly_equal(self, places: [Place], joined: Layout) -> List<Place> {
+  best = places.first() else return []
+  margin = @options.ambiguity_margin
+
+  // This is what the best match would score if one host had seen all that they did together.
+  spread = @share_seen(best.sightings) / @share_seen(best.sightings[..1])
+  top = Match { ..best.sightings[0].found, score: best.sightings[0].found.score * spread.sqrt() }
+  witnesses = @sightings.filter(each => each.kind == :sole)
+  places.filter(place => {
+    found = place.sightings[0].found
+    is_close = peaks.is_nearly_as_high(place.fit, best.fit, margin)
+      or peaks.is_nearly_as_high(found.score, top.score, margin)
+      or (peaks.is_contender(found, top, margin)
+        and @share_seen(place.sightings[..1]) >= 1.0 - margin)
+    is_close and not @is_contradicted(place, witnesses, joined)
+  })
+}
+
+// Whether a host that clearly matches the recording elsewhere was here too, and saw something else.
+// That's what a false pairing between two hosts looks like, and a repeat doesn't.
+fn Clues.is_contradicted(self, place: Place, witnesses: [Sighting], joined: Layout) -> Bool {
+  agreeing = Set.of(place.sightings.map(each => each.host))
+  witnesses.any(other => {
+    offset = place.start - joined.spots[other.host].start
+    not agreeing.has(other.host)
+      and rules_out(@signals[other.host], @own, offset, other.found, @options)
+  })
+}
+
+// Whether enough of `own` lies beside `host` for a convincing match as close as `known`, and yet
+// they're not half that close.
+fn rules_out(host: Signal, own: Signal, offset: Int, known: Match, options: Options) -> Bool {
+  var count = 0, products = 0.0, host_squares = 0.0, own_squares = 0.0
+  for at in max(0, -offset)..min(own.samples.size, host.samples.size - offset) {
+    if own.samples[at] is some(x) and host.samples[at + offset] is some(y) {
+      count += 1
+      products += x * y
+      own_squares += x * x
+      host_squares += y * y
+    }
+  }
+
+  // This goes by squares, which average 1, since a quiet part of the recording is no evidence.
+  expected_score = known.score * (own_squares / F64(known.overlap)).sqrt()
+  count >= options.min_overlap
+    and expected_score >= options.min_score
+    and products < 0.5 * known.correlation * (own_squares * host_squares).sqrt()
+}
+
+// The share of the recording that lies beside a sample in any of these sightings.
+fn Clues.share_seen(self, sightings: [Sighting]) -> F64 {
+  F64(@stretches.count(stretch => @is_seen(stretch, sightings))) / F64(@stretches.size)
+}
+
+fn Clues.is_seen(self, stretch: Stretch, sightings: [Sighting]) -> Bool {
+  for sighting in sightings {
+    host = @signals[sighting.host].samples
+    offset = sighting.found.offset
+    for at in max(stretch.from, -offset)..min(stretch.to, host.size - offset) {
+      if @own.samples[at] is not none and host[at + offset] is not none { return true }
+    }
+  }
+
+  false
+}
+
+// Each stretch has about as many samples as the next.
+fn stretches_of(signal: Signal) -> List<Stretch> {
+  var stretches = List<Stretch>(), passed = 0
+  count = min(stretch_count, signal.present)
+  for at, sample in signal.samples {
+    if sample is none { continue }
+    if passed * count >= stretches.size * signal.present {
+      stretches.push(Stretch { from: at, to: at })
+    }
+
+    stretches[stretches.size - 1].to = at + 1
+    passed += 1
+  }
+
+  stretches
+}
+
+fn Sighting.start(self, joined: Layout) -> Int { joined.spots[@host].start + @found.offset }
