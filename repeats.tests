@@ -98,3 +98,23 @@ test "a faint rival counts for a recording that was only partly seen" {
   expect alignment.pairings[1..].count(pairing => pairing.verdict == :no_match) == 1
   expect alignment.placements == [:placed(0), :placed(600), :ambiguous([100, 1200])]
 }
+
+test "a clear clip leaves the long recordings as they were, however little they share" {
+  var world = scenes.lehmer(1, 1900)
+  scenes.repeat(edit world, 200, 1400, 300)
+  start = each(900, 850, 800, 700)
+  (a, b) = early_and_late(world, 1000, start)
+  clip = scenes.record_lehmer(world[1400..1700], 0.3, 4000037)
+  alignment = align([a, b, clip])
+  expect alignment.placements == [:placed(0), :placed(start), :ambiguous([200, 1400])]
+  expect alignment.pairings[0].verdict == :agrees
+  expect alignment.curve.size == 1900 and alignment.curve == align([a, b]).curve
+  expect align([clip, b, a]).placements == [:ambiguous([200, 1400]), :placed(start), :placed(0)]
+}
+
+test "a clear clip that fits in one place is placed" {
+  world = scenes.lehmer(1, 1900)
+  (a, b) = early_and_late(world, 1000, 900)
+  clip = scenes.record_lehmer(world[1400..1700], 0.3, 4000037)
+  expect align([a, b, clip]).placements == [:placed(0), :placed(900), :placed(1400)]
+}
