@@ -118,3 +118,52 @@ test "a clear clip that fits in one place is placed" {
   clip = scenes.record_lehmer(world[1400..1700], 0.3, 4000037)
   expect align([a, b, clip]).placements == [:placed(0), :placed(900), :placed(1400)]
 }
+
+// Who saw a world of 2,600 samples, in which 200..500 happened again at 1400.
+type Cast = one | two | gappy | across_a_seam | with_a_noisy_third | tied_by_a_short_one
+
+fn Cast.spans(self) -> List<(Size, Size)> {
+  match self {
+    :one => [(0, 1900)]
+    :two | :gappy => [(0, 1000), (780, 1900)]
+    :across_a_seam => [(0, 1650), (1450, 2600)]
+    :with_a_noisy_third => [(0, 1000), (780, 1900), (0, 1100)]
+    :tied_by_a_short_one => [(0, 1000), (860, 1140), (1000, 2600)]
+  }
+}
+
+fn Cast.record(self, edit rng: Rng, world: [F64]) -> List<Recording> {
+  var recordings = @spans().map(((from, to)) => scenes.record(edit rng, world[from..to], 0.2))
+  if self == :with_a_noisy_third { recordings[2] = scenes.record(edit rng, world[..1100], 0.8) }
+  if self == :gappy {
+    recordings[0][260..300].fill(none)
+    for edit sample in recordings[1] {
+      if rng.chance(0.15) { sample = none }
+    }
+  }
+
+  recordings
+}
+
+test "clips of a repeat get both times, and change nothing else" (seed: u32) {
+  set_time_limit(120s)
+  var rng = random.new(seed)
+  var world = each(Texture.all).world(edit rng, 2600)
+  scenes.repeat(edit world, 200, 1400, 300)
+  cast = each(Cast.all)
+  longs = cast.record(edit rng, world)
+  times = List.filled_by(1 + rng.below(3), _ => 200 + 20 * rng.below(3))
+  clips = times.map(time => scenes.record(edit rng, world[time..500], 0.3 * rng.float()))
+
+  // Now and then a smooth overlap is too weak to tie the long ones together. A clip can then be the
+  // only tie between them, and nothing shows that it's a repeat.
+  before = align(longs)
+  if before.placements != cast.spans().map(span => Placement.placed(span.0)) { return }
+
+  expect align(longs + clips).curve == before.curve
+  after = placed_in_any_order(edit rng, longs + clips, Options {})
+  expect after[..longs.size] == before.placements
+  for index, time in times {
+    expect after[longs.size + index] is :ambiguous(starts) and is_about(starts, [time, time + 1200])
+  }
+}
