@@ -4,6 +4,8 @@
 - Should the combined curve keep the slow trends? It doesn't, since each instrument's own drift would leave a step wherever one starts or stops.
 - When the recordings fall into groups that don't overlap, which is the shared timeline? The group with the most recordings is, and the rest are reported and left out.
 - Is a single shared event enough to place a recording? Only if the caller sets `trust_lone_event`, since unrelated bangs and glitches match one another just as well.
+- Can a shorter recording settle where an ambiguous longer one goes? Not if it would be a clip of a repeat at one of that one's starts, since a clip of either time would settle it just as well, in opposite ways. It's reported as ambiguous too.
+- What if a shorter recording fits twice only because two longer ones are falsely paired? If one of them covers the other's place and saw something else there, it's no repeat, and rule 5 wins: the recording keeps its vote against the pairing.
 
 ## Rules that must always hold
 1. A missing sample never counts as evidence, and never adds to the combined curve.
@@ -12,6 +14,7 @@
 4. A recording with two nearly equal placements is reported as ambiguous, and left out of the combined curve, whether one instrument saw both times or different ones saw each.
 5. A pairing that disagrees with the rest is rejected, and moves nothing.
 6. A recording is placed only on convincing evidence, and its baseline, drift and gain don't move it.
+7. If the whole of a shorter recording fits nearly equally at two places on the timeline that longer ones make without it, it's the ambiguous one, however high its matches score. The longer ones keep the starts and the curve that they have without it.
 
 ## Other rules
 - Moment 0 is the first sample of the earliest placed recording, even if that sample is missing. A rival start may be negative.
@@ -19,9 +22,11 @@
 - Ambiguity is relative, so one recording is always placed if any pair matches. Of two that only match each other, in rival ways, that's the one with more samples.
 - A recording that's given alone is placed at 0. If there are several and no pair matches, none is placed, and the curve is empty.
 - Scores within 2 of each other are nearly equal whatever the margin, since noise alone moves them that far.
-- In a pair, an offset with nearly the best correlation is a rival if it has two thirds of the best score. So a hum is ambiguous, though one of its offsets has the longest overlap.
+- In a pair, an offset with nearly the best correlation is a rival if it has two thirds of the best score. So a hum is ambiguous, though one of its offsets has the longest overlap. Between pairs, that holds only for a match that covers nearly all of the recording.
 - Once a recording has a convincing match, a nearly equal placement on any placed recording is a rival, even if its own score is under the least score. That pairing's verdict is still `no_match`.
-- A pair with rival matches places nothing. Either recording can still be placed by a clear match with a third.
+- A pair with rival matches places nothing. Either recording can still be placed by a clear match with a third, unless the third is a clip of a repeat.
+- The shorter of two recordings is the one with fewer samples. The whole of it fits at two places if one place holds both its ends, and more than two thirds of it was seen at both. Scattered missing samples don't count against that.
+- A clip of a repeat doesn't count toward the size of a group. If its group isn't the timeline, it's detached.
 - When a loop is tied, the recordings on its smaller side are the ambiguous ones.
 - A recording that's tied to the timeline only through an ambiguous one is left out too.
 - A negative correlation isn't a match, so an instrument that's wired backward has to be negated first.

@@ -167,3 +167,59 @@ test "clips of a repeat get both times, and change nothing else" (seed: u32) {
     expect after[longs.size + index] is :ambiguous(starts) and is_about(starts, [time, time + 1200])
   }
 }
+
+test "a clip can't settle a doubt that its own repeat caused" {
+  var world = scenes.lehmer(1, 1900)
+  scenes.repeat(edit world, 200, 1400, 300)
+  (a, b) = early_and_late(world, 1000, 950)
+  clip = scenes.record_lehmer(world[1400..1700], 0.3, 4000037)
+  expect align([a, b]).placements == [:placed(0), :ambiguous([-250, 950])]
+  expect align([a, b, clip]).placements
+    == [:placed(0), :ambiguous([-250, 950]), :ambiguous([200, 1400])]
+}
+
+test "clips on a smaller group don't make it the timeline" {
+  var world = scenes.lehmer(1, 3000)
+  scenes.repeat(edit world, 200, 1400, 300)
+  (a, b) = early_and_late(world[..1900], 1000, 900)
+  clips = [4000037, 5152].map(seed => scenes.record_lehmer(world[1400..1700], 0.3, seed))
+  trio = [0, 100, 200].map(at => scenes.record_lehmer(world[2000 + at..2500 + at], 0.3, 77 + at))
+  found = align(trio + [a, b] + clips).placements
+  expect found[..3] == [:placed(0), :placed(100), :placed(200)]
+  expect found[3..].all(each => each == :detached)
+}
+
+test "a recording that caught a repeat and more is placed" {
+  var rng = random.new(each(0..3))
+  var world = scenes.noise(edit rng, 1900)
+  scenes.repeat(edit world, 200, 1400, 300)
+
+  // The third sees only the repeat in the last one, and so matches it closely at the wrong time.
+  spans = [(0, 1200), (600, 1900), (900, 1700), (200, 680)]
+  found = align(spans.map(((from, to)) => scenes.record(edit rng, world[from..to], 0.3))).placements
+  expect found == [:placed(0), :placed(600), :placed(900), :placed(200)]
+}
+
+test "a short recording that bridges two long ones outvotes their false pairing" {
+  var rng = random.new(each(0..3))
+  var world = scenes.noise(edit rng, 1900)
+  scenes.repeat(edit world, 0, 1780, 120)
+  spans = [(0, 960), (940, 1900), (650, 1250)]
+  alignment = align(spans.map(((from, to)) => scenes.record(edit rng, world[from..to], 0.3)))
+  expect alignment.placements == [:placed(0), :placed(940), :placed(650)]
+  expect alignment.pairings[0].verdict == :rejected
+}
+
+test "short recordings that lie within two long ones outvote their crosstalk" {
+  var rng = random.new(each(0..3))
+  world = scenes.noise(edit rng, 740)
+  crosstalk = scenes.noise(edit rng, 700)
+  longs = [0, 40].map(start => {
+    scenes.record(edit rng, List.filled_by(700, at => world[start + at] + 1.3 * crosstalk[at]))
+  })
+
+  shorts = [60, 70, 80].map(start => scenes.record(edit rng, world[start..690], 0.6))
+  alignment = align(longs + shorts)
+  expect alignment.placements == [:placed(0), :placed(40), :placed(60), :placed(70), :placed(80)]
+  expect alignment.pairings[0].verdict == :rejected
+}

@@ -83,6 +83,31 @@ pub fn Clues.faint_starts(self, joined: Layout) -> List<Int> {
     .map(place => place.start)
 }
 
+// Whether the recording could be a repeat, on some layout of its hosts.
+pub fn Clues.may_be_a_repeat(self) -> Bool {
+  @is_all_seen_twice(@sightings.map(each => List.filled(1, each)))
+}
+
+// If the whole recording fits nearly equally at two places, returns its rival starts.
+pub fn Clues.repeat_starts(self, joined: Layout) -> List<Int> {
+  starts = @sightings.map(each => each.start(joined))
+  if starts.all(start => (start - starts[0]).abs() <= @options.loop_tolerance) { return [] }
+  places = @places(joined)
+  close = @nearly_equal(places, joined)
+
+  // A recording that bridges two hosts has an end on each, and is no repeat.
+  ends = [@stretches[0], @stretches[@stretches.size - 1]]
+  if not close.any(place => ends.all(end => @is_seen(end, place.sightings))) { return [] }
+  if not @is_all_seen_twice(close.map(place => place.sightings)) { return [] }
+
+  // What rivals the best match in its own pair is a rival here too.
+  paired = places.filter(place => place.sightings.any(each => each.host == @sightings[0].host))
+  Set.of((close + paired).map(place => place.start)).keys()
+}
+
+// The host of the best match.
+pub fn Clues.best_host(self) -> Size? { @sightings.first()?.host }
+
 // Returns the places with the closest fit first. Noise moves a smooth signal's peak, so sightings
 // on one hill are one place.
 fn Clues.places(self, joined: Layout) -> List<Place> {
@@ -172,6 +197,12 @@ fn Clues.is_seen(self, stretch: Stretch, sightings: [Sighting]) -> Bool {
   }
 
   false
+}
+
+// Up to a third may be lost in the hosts' gaps, or off their ends.
+fn Clues.is_all_seen_twice(self, places: [List<Sighting>]) -> Bool {
+  twice = @stretches.count(stretch => places.count(place => @is_seen(stretch, place)) >= 2)
+  3 * twice > 2 * @stretches.size
 }
 
 // Each stretch has about as many samples as the next.

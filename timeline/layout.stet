@@ -3,6 +3,15 @@
 // Says that `second` started `offset` samples after `first`.
 pub data Link { first: Size, second: Size, offset: Int, score: F64 }
 
+// The same link, seen from its second recording.
+pub fn Link.reversed(self) -> Link {
+  Link { ..self, first: @second, second: @first, offset: -@offset }
+}
+
+pub fn Link.other_than(self, recording: Size) -> Size? {
+  if @first == recording { @second } else if @second == recording { @first } else { none }
+}
+
 // Starts can only be compared within a group.
 pub data Spot { group: Size, start: Int }
 
@@ -74,6 +83,13 @@ pub fn Layout.earliest_start(self, members: Members) -> Int {
   }
 
   earliest
+}
+
+// Keeps every start, but groups only the recordings that these links connect. It has no joins.
+pub fn Layout.split(self, links: [Link]) -> Layout {
+  var spots = Layout.join(@spots.size, links).spots
+  for index, edit spot in spots { spot.start = @spots[index].start }
+  Layout { spots }
 }
 
 // The result has no joins, since the shift may break them.

@@ -1,5 +1,7 @@
 // Decides which recordings go on the shared timeline, and where.
 
+part clips
+
 import ../matching/peaks { Pair }
 import ../options { Options }
 import ../signal/sliding { Signal }
@@ -39,8 +41,28 @@ pub fn Placement.start(self) -> Size? {
   if self is :placed(start) { start } else { none }
 }
 
-// What the decisions go by. It has only the pairs with a match or a faint peak.
-type Evidence { signals: [Signal], pairs: [Pair], options: Options }
+// What the decisions go by.
+type Evidence {
+  signals: [Signal],
+  // Only those with a match or a faint peak.
+  pairs: [Pair],
+  // The most convincing come first.
+  links: [Link],
+  options: Options,
+}
+
+type Timeline {
+  // The groups that hold together with only the recordings whose start is sure.
+  firm: Layout,
+  // This recording's group is the one that's placed.
+  anchor: Size,
+  // Where each recording could start, counting from the anchor's start.
+  starts: List<List<Int>>,
+}
+
+fn Timeline.members(self) -> Members { @firm.group_of(@anchor) }
+
+fn Timeline.is_ambiguous(self, recording: Size) -> Bool { @starts[recording].size >= 2 }
 
 pub fn place(signals: [Signal], pairs: [Pair], options: Options) -> List<Placement> {
   claim result.size == signals.size
@@ -50,13 +72,24 @@ pub fn place(signals: [Signal], pairs: [Pair], options: Options) -> List<Placeme
   if pairs.all(pair => pair.matches.is_empty()) { return List.filled(count, Placement.unmatched) }
 
   telling = pairs.filter(pair => not (pair.matches.is_empty() and pair.faint.is_empty()))
-  evidence = Evidence { signals, pairs: telling, options }
-  links = telling.filter_map(link_of)
-  draft = Layout.join(count, links.sorted_by(link => -link.score))
-  joined = loops.reconcile(count, evidence.as_votes(links, draft), options)
-  rivals = evidence.rival_starts(joined, links)
-  members = evidence.choose_timeline(joined, links, rivals.map(starts => starts.is_empty()))
-  evidence.report(joined, members, rivals)
+  links = telling.filter_map(link_of).sorted_by(link => -link.score)
+  evidence = Evidence { signals, pairs: telling, links, options }
+  (timeline, clips) = evidence.without_clips()
+  evidence.report(timeline, clips)
+}
+
+// The recordings that are set aside have no say in it.
+fn Evidence.timeline(self, aside: Members) -> Timeline {
+  count = @signals.size
+  links = @links.filter(link => not aside[link.first] and not aside[link.second])
+  draft = Layout.join(count, links)
+  joined = loops.reconcile(count, @as_votes(links, draft), @options)
+  rivals = @rival_starts(joined, links)
+  sure = rivals.map(starts => starts.is_empty())
+  accepted = links.filter(link => loops.is_accepted(joined, link, @options))
+  firm = joined.split(accepted.filter(link => sure[link.first] and sure[link.second]))
+  anchor = @choose_anchor(joined, firm, sure, aside)
+  Timeline { firm, anchor, starts: @possible_starts(joined, firm.group_of(anchor), anchor, rivals) }
 }
 
 // A pair with rival matches places nothing.
@@ -125,38 +158,59 @@ fn Evidence.suggested_starts(self, recording: Size, others: Members, joined: Lay
   starts
 }
 
-// Returns the largest group that holds together with only the recordings whose start is sure. If
-// none is, one is the timeline by itself, so that the others' rival starts mean something.
-fn Evidence.choose_timeline(self, joined: Layout, links: [Link], sure: Members) -> Members {
-  accepted = links.filter(link => loops.is_accepted(joined, link, @options))
-  firm = Layout.join(@signals.size, accepted.filter(link => sure[link.first] and sure[link.second]))
+// Returns a recording of the largest firm group. If no start is sure, one recording is the timeline
+// by itself, so that the others' rival starts mean something.
+fn Evidence.choose_anchor(
+  self,
+  joined: Layout,
+  firm: Layout,
+  sure: Members,
+  aside: Members,
+) -> Size {
+  kept = @pairs.filter(pair => not aside[pair.first] and not aside[pair.second])
   merits = List.filled_by(@signals.size, index => {
     firm_count = layout.head_count(firm.group_of(index))
     full_count = layout.head_count(joined.group_of(index))
-    (firm_count, full_count, @has_match(index), sure[index], @signals[index].present)
+    matched = (has_match(index, kept), has_match(index, @pairs))
+    (firm_count, full_count, matched, sure[index], @signals[index].present)
   })
 
-  firm.group_of(merits.find_max_by(merit => merit) else panic("a match has recordings"))
+  merits.find_max_by(merit => merit) else panic("a match has recordings")
 }
 
-fn Evidence.report(self, joined: Layout, members: Members, rivals: [List<Int>]) -> List<Placement> {
-  origin = joined.earliest_start(members)
-  group = joined.group_of(members.find(true) else panic("the timeline has a recording"))
+fn Evidence.possible_starts(
+  self,
+  joined: Layout,
+  members: Members,
+  anchor: Size,
+  rivals: [List<Int>],
+) -> List<List<Int>> {
+  group = joined.group_of(anchor)
   List.filled_by(@signals.size, index => {
     start = joined.spots[index].start
-    if members[index] { return Placement.placed(start - origin) }
-    starts = if group[index] and not rivals[index].is_empty() {
-      Set.of(rivals[index] + [start])
+    starts: List<Int> = if members[index] {
+      [start]
+    } else if group[index] and not rivals[index].is_empty() {
+      rivals[index] + [start]
     } else {
-      faint = @clues(index, members).faint_starts(joined)
-      @suggested_starts(index, members, joined).union(Set.of(faint))
+      @suggested_starts(index, members, joined).keys() + @clues(index, members).faint_starts(joined)
     }
 
+    Set.of(starts).map(each => each - joined.spots[anchor].start)
+  })
+}
+
+fn Evidence.report(self, timeline: Timeline, clips: Clips) -> List<Placement> {
+  members = timeline.members()
+  origin = timeline.firm.earliest_start(members) - timeline.firm.spots[timeline.anchor].start
+  List.filled_by(@signals.size, index => {
+    if members[index] { return Placement.placed(timeline.starts[index][0] - origin) }
+    starts = @starts_with_clips(index, timeline, clips)
     if starts.size >= 2 {
       return Placement.ambiguous(starts.map(each => each - origin).sorted())
     }
 
-    if @has_match(index) { Placement.detached } else { Placement.unmatched }
+    if has_match(index, @pairs) { Placement.detached } else { Placement.unmatched }
   })
 }
 
@@ -164,6 +218,6 @@ fn Evidence.clues(self, recording: Size, hosts: Members) -> Clues {
   Clues(recording, hosts, @signals, @pairs, @options)
 }
 
-fn Evidence.has_match(self, recording: Size) -> Bool {
-  @pairs.any(pair => pair.has(recording) and not pair.matches.is_empty())
+fn has_match(recording: Size, pairs: [Pair]) -> Bool {
+  pairs.any(pair => pair.has(recording) and not pair.matches.is_empty())
 }

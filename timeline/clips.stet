@@ -1,0 +1,126 @@
+// Keeps a clip of something that happened twice from moving the recordings that are longer.
+//
+// Such a clip matches whoever saw either time, often better than they match each other, and its
+// links would pull the two times together. So it's judged on the timeline that's made without it.
+
+part of placement
+
+// The recordings that caught only a repeat, with their starts from the anchor's. One has no starts
+// if it lies on some other group.
+type Clips = Map<Size, List<Int>>
+
+// Sets aside every recording that could be a clip, and lets back in those that turn out not to be.
+// That can change the timeline, so the rest are judged again.
+fn Evidence.without_clips(self) -> (Timeline, Clips) {
+  var aside = List.filled_by(@signals.size, index => {
+    @clues(index, @signals.map(host => host.present > @signals[index].present)).may_be_a_repeat()
+  })
+
+  loop {
+    timeline = @timeline(aside)
+    clips = @clips_among(aside, timeline)
+    if clips.size == layout.head_count(aside) { return (timeline, clips) }
+    aside = List.filled_by(@signals.size, index => clips.has(index))
+  }
+}
+
+// Goes from the longest to the shortest. One that isn't a clip is joined on by its best links,
+// since a shorter one may lie on it. Whether it settles an ambiguous recording is left to the next
+// vote.
+fn Evidence.clips_among(self, suspects: Members, timeline: Timeline) -> Clips {
+  var clips = Clips(), growing = copy timeline
+  var joinable =
+    List.filled_by(@signals.size, index => not suspects[index] and not timeline.is_ambiguous(index))
+  longest_first = List
+    .filled_by(@signals.size, index => index)
+    .filter(index => suspects[index])
+    .sorted_by(index => -@signals[index].present)
+
+  // These had no vote, so their rival starts don't show that they're ambiguous.
+  for index in longest_first { growing.starts[index].clear() }
+
+  // Those of one length are all judged before any is joined on, so that their order can't matter.
+  for equals in longest_first.chunks_by(index => @signals[index].present) {
+    for index in equals {
+      if @as_clip(index, growing, joinable) is some(starts) { clips[index] = starts }
+    }
+
+    for index in equals.filter(each => not clips.has(each)) { joinable[index] = true }
+    for link in @links {
+      if joinable[link.first]
+          and joinable[link.second]
+          and (suspects[link.first] or suspects[link.second]) {
+        growing.firm.add(link)
+      }
+    }
+  }
+
+  clips
+}
+
+// Returns a recording's starts, if it's a clip.
+fn Evidence.as_clip(self, recording: Size, timeline: Timeline, hosts: Members) -> List<Int>? {
+  var starts = @repeat_starts(recording, timeline.firm, timeline.anchor)
+  if starts.is_empty() { starts = @starts_on_ambiguous(recording, timeline) }
+  if not starts.is_empty() { return starts }
+
+  // A clip on some other group could make that group the largest.
+  if @clues(recording, timeline.members()).best_host() is not none { return none }
+  host = try @clues(recording, hosts).best_host()
+  if @repeat_starts(recording, timeline.firm, host).is_empty() { none } else { some([]) }
+}
+
+// A longer recording may be ambiguous because of the same repeat, and a clip that lies on it would
+// seem to settle that. So the clip is tried with that recording at each of its starts.
+fn Evidence.starts_on_ambiguous(self, recording: Size, timeline: Timeline) -> List<Int> {
+  hosts = @links
+    .filter_map(link => link.other_than(recording))
+    .filter(
+      host => timeline.is_ambiguous(host) and @signals[host].present > @signals[recording].present
+    )
+  var starts = Set<Int>()
+  for host in hosts {
+    for start in timeline.starts[host] {
+      var supposed = copy timeline
+      supposed.suppose(host, start)
+      for other in hosts { supposed.suppose(other, timeline.starts[other][0]) }
+      starts.extend(@repeat_starts(recording, supposed.firm, timeline.anchor))
+    }
+  }
+
+  starts.keys()
+}
+
+// Puts a recording on the timeline, unless it's there already.
+fn Timeline.suppose(edit self, recording: Size, start: Int) {
+  @firm.add(Link { first: @anchor, second: recording, offset: start, score: 0.0 })
+}
+
+// A recording's starts from the anchor's, if the whole of it fits twice on the anchor's group.
+fn Evidence.repeat_starts(self, recording: Size, firm: Layout, anchor: Size) -> List<Int> {
+  starts = @clues(recording, firm.group_of(anchor)).repeat_starts(firm)
+  starts.map(start => start - firm.spots[anchor].start)
+}
+
+// Where a recording that isn't placed could start. If only a clip ties it to the timeline, it has a
+// start for each of the clip's.
+fn Evidence.starts_with_clips(
+  self,
+  recording: Size,
+  timeline: Timeline,
+  clips: Clips,
+) -> List<Int> {
+  if clips.get(recording) is some(starts) { return starts }
+  if not timeline.starts[recording].is_empty() { return timeline.starts[recording] }
+  spots = timeline.firm.spots
+  for each in @links {
+    link = if clips.has(each.second) { each.reversed() } else { each }
+    if clips.get(link.first) is some(starts)
+        and spots[link.second].group == spots[recording].group {
+      lag = link.offset + spots[recording].start - spots[link.second].start
+      return starts.map(start => start + lag)
+    }
+  }
+
+  []
+}
