@@ -182,7 +182,9 @@ test "clips on a smaller group don't make it the timeline" {
   var world = scenes.lehmer(1, 3000)
   scenes.repeat(edit world, 200, 1400, 300)
   (a, b) = early_and_late(world[..1900], 1000, 900)
-  clips = [4000037, 5152].map(seed => scenes.record_lehmer(world[1400..1700], 0.3, seed))
+  clips = [4000037, 5152, 6000011, 7000003].map(
+    seed => scenes.record_lehmer(world[1400..1700], 0.3, seed)
+  )
   trio = [0, 100, 200].map(at => scenes.record_lehmer(world[2000 + at..2500 + at], 0.3, 77 + at))
   found = align(trio + [a, b] + clips).placements
   expect found[..3] == [:placed(0), :placed(100), :placed(200)]
