@@ -45,6 +45,7 @@ pub fn match_pairs(signals: [Signal], options: Options) -> List<Pair> {
 // Returns a Pair's matches and its faint peaks.
 fn find(first: Signal, second: Signal, options: Options) -> (List<Match>, List<Match>) {
   claim every found in result.0 { found.overlap >= options.min_overlap }
+  claim every found in result.1 { found.overlap >= options.min_overlap }
 
   matches = scoring.score_offsets(first, second, options)
   top = matches.max_by(each => (each.overlap >= options.min_overlap, each.score))
@@ -56,12 +57,8 @@ fn find(first: Signal, second: Signal, options: Options) -> (List<Match>, List<M
     .filter(peak => peak.overlap >= options.min_overlap)
     .sorted_by(peak => -peak.score)
   if peaks.any(peak => peak.score >= options.min_score) { return (peaks, []) }
-  (
-    [],
-    peaks.filter(
-      peak => peak.score >= least_contending(options.min_score, options.ambiguity_margin)
-    ),
-  )
+  least = least_contending(options.min_score, options.ambiguity_margin)
+  ([], peaks.filter(peak => peak.score >= least))
 }
 
 pub fn is_nearly_as_high(score: F64, best: F64, margin: F64) -> Bool {
@@ -76,6 +73,7 @@ pub fn is_contender(candidate: Match, top: Match, margin: F64) -> Bool {
       or candidate.correlation >= (1.0 - margin) * top.correlation)
 }
 
+// No score under this can contend with the top one.
 pub fn least_contending(top_score: F64, margin: F64) -> F64 {
   top_score * min(2.0 / 3.0, 1.0 - margin)
 }
