@@ -145,12 +145,15 @@ fn Cast.record(self, edit rng: Rng, world: [F64]) -> List<Recording> {
   recordings
 }
 
-test "clips of a repeat get both times, and change nothing else" (seed: u32) {
+test "clips of a repeat get both times, and change nothing else" (
+  seed: u32,
+  texture: Texture,
+  cast: Cast,
+) {
   set_time_limit(120s)
   var rng = random.new(seed)
-  var world = each(Texture.all).world(edit rng, 2600)
+  var world = texture.world(edit rng, 2600)
   scenes.repeat(edit world, 200, 1400, 300)
-  cast = each(Cast.all)
   longs = cast.record(edit rng, world)
   times = List.filled_by(1 + rng.below(3), _ => 200 + 20 * rng.below(3))
   clips = times.map(time => scenes.record(edit rng, world[time..500], 0.3 * rng.float()))
