@@ -10,6 +10,13 @@ pub fn swell(edit rng: Rng, size: Size) -> List<F64> {
   List.filled_by(size, at => white[at..at + 6].sum() / 2.5)
 }
 
+// Where a walk is after each of its steps.
+pub fn summed(steps: [F64]) -> List<F64> {
+  var walk = copy steps
+  for at in 1..walk.size { walk[at] += walk[at - 1] }
+  walk
+}
+
 // Silence, with a short pulse in every hundred samples.
 pub fn pulses(edit rng: Rng, size: Size) -> List<F64> {
   var world = List.filled(size, 0.0)
