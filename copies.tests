@@ -1,6 +1,7 @@
 // Clips that are the same at two places, though what happened around those places isn't.
 
-import ./lineup { Recording, align }
+import random { Rng }
+import ./lineup { Placement, Recording, align }
 import ./scenes
 
 // A walk of 3,000 steps, in which some from 300 on are taken again from 1800.
@@ -59,4 +60,117 @@ test "a bang in a clip's gap doesn't choose its place" {
   var (a, c) = whole_and_clip(noise_with_a_bang(445), 0.1)
   c[140..160].fill(none)
   expect align([a, c]).placements == [:placed(0), :ambiguous([300, 1800])]
+}
+
+// The drawn tests have a world of 2,000 samples. Clips are of the 500 from `home`, and some or all
+// of those happened again from `away`.
+const home = 100
+const away = 1400
+const clip_size = 500
+
+type Texture = rough | smooth | wandering
+
+// The second time has its own baseline, drift and gain.
+fn Texture.world(self, edit rng: Rng, repeated: Size) -> List<F64> {
+  var world = match self {
+    :rough => scenes.noise(edit rng, 2000)
+    :smooth => scenes.swell(edit rng, 2000)
+    :wandering => scenes.summed(scenes.noise(edit rng, 2000))
+  }
+
+  baseline = world[away] + 3.0 * rng.normal()
+  drift = 0.02 * rng.normal()
+  gain = 0.5 + rng.float()
+  for at in 0..repeated {
+    world[away + at] = baseline + drift * F64(at) + gain * (world[home + at] - world[home])
+  }
+
+  world
+}
+
+// Something that a clip misses, because of when it happens.
+type Bang = nothing | just_before | just_after | in_a_gap
+
+// It happens at either time, and its height is a power of ten up to `most_zeros`.
+fn Bang.add_to(self, edit rng: Rng, edit world: [F64], most_zeros: Size) {
+  start = if rng.chance(0.5) { home } else { away }
+  from = match self {
+    :nothing => return
+    :just_before => start - 10
+    :just_after => start + clip_size
+    :in_a_gap => start + 105
+  }
+
+  height = (10.0).powi(1 + rng.below(most_zeros))
+  for edit value in world[from..from + 10] { value += height }
+}
+
+fn Bang.clip(self, edit rng: Rng, world: [F64], hiss: F64) -> Recording {
+  var clip = scenes.record(edit rng, world[home..home + clip_size], hiss)
+  if self == :in_a_gap { clip[100..120].fill(none) }
+  clip
+}
+
+// Who saw the second time. They all start at 0, and the first saw the first time.
+type Cast = the_same | another | two_halves | three_thirds
+
+fn Cast.record(self, edit rng: Rng, world: [F64], hiss: F64) -> List<Recording> {
+  count = match self {
+    :the_same => 1
+    :another | :two_halves => 2
+    :three_thirds => 3
+  }
+
+  var longs = List.filled_by(count, _ => scenes.record(edit rng, world, hiss))
+  if self == :another {
+    longs[0].truncate(away - 50)
+    longs[1][..home + clip_size + 50].fill(none)
+    return longs
+  }
+
+  for index, edit long in longs {
+    long[away..away + index * clip_size / count].fill(none)
+    long[away + (index + 1) * clip_size / count..away + clip_size].fill(none)
+  }
+
+  longs
+}
+
+test "a clip that's the same at two places gets both, whatever it didn't record" (
+  seed: u32,
+  texture: Texture,
+  bang: Bang,
+  cast: Cast,
+) {
+  set_time_limit(120s)
+  var rng = random.new(seed)
+  var world = texture.world(edit rng, clip_size)
+
+  // Long recordings that share a far louder bang have only that lone event to line up by.
+  bang.add_to(edit rng, edit world, if cast is :two_halves | :three_thirds { 1 } else { 9 })
+  hiss = 0.02 * F64(rng.below(2))
+  longs = cast.record(edit rng, world, hiss)
+  clips = List.filled_by(1 + rng.below(2), _ => bang.clip(edit rng, world, hiss))
+
+  alignment = align(clips + longs)
+  expect alignment.placements
+    == clips.map(_ => Placement.ambiguous([home, away])) + longs.map(_ => Placement.placed(0))
+  expect alignment.curve == align(longs).curve
+}
+
+test "a clip that fits in one place is put there, whatever it didn't record" (
+  seed: u32,
+  texture: Texture,
+  bang: Bang,
+) {
+  set_time_limit(120s)
+  var rng = random.new(seed)
+  var world = texture.world(edit rng, clip_size / 2 * rng.below(2))
+  bang.add_to(edit rng, edit world, 9)
+  hiss = 0.02 * F64(rng.below(2))
+  cast = if rng.chance(0.5) { Cast.the_same } else { Cast.another }
+  longs = cast.record(edit rng, world, hiss)
+
+  expect align(longs + [bang.clip(edit rng, world, hiss)]).placements
+    == longs.map(_ => Placement.placed(0)) + [Placement.placed(home)]
 }
