@@ -3,6 +3,7 @@
 // At offset k, sample j of the second lies beside sample j + k of the first.
 
 import ./fourier { Plan, Spectrum }
+import ./runs { Runs }
 import ./trend
 
 // A recording that's ready to slide. Its mean square is 1, or else it's all zeros.
@@ -46,46 +47,94 @@ pub fn slide(first: Signal, second: Signal, visit: fn(Int, Overlap)) {
   if first.samples.is_empty() or second.samples.is_empty() { return }
   offsets = first.samples.size + second.samples.size - 1
   plan = Plan(offsets)
-  a = Spectra(first.samples, values => plan.spectrum(values))
-  b = Spectra(second.samples, values => plan.spectrum(values.reversed()))
-
-  counts = plan.convolve(a.presence, b.presence)
-  a_sums = a.sums_beside(b, plan)
-  b_sums = b.sums_beside(a, plan)
-  products = plan.convolve(a.values, b.values)
-  squared_products = plan.convolve(a.squares, b.squares)
+  a = Terms(first.samples, values => values)
+  b = Terms(second.samples, values => values.reversed())
+  sums = by_runs(a, b, plan) else by_spectra(a, b, plan)
   for at in 0..offsets {
     overlap = Overlap {
-      count: counts[at].round().to_int() else panic("a count of samples is a finite number"),
-      first: a_sums.at(at),
-      second: b_sums.at(at),
-      products: products[at],
-      squared_products: squared_products[at],
+      count: sums.counts[at].round().to_int() else panic("a count of samples is a finite number"),
+      first: sums.first.at(at),
+      second: sums.second.at(at),
+      products: sums.products[at],
+      squared_products: sums.squared_products[at],
     }
 
     visit(at + 1 - second.samples.size, overlap)
   }
 }
 
-type Spectra { presence: Spectrum, values: Spectrum, squares: Spectrum, squared_steps: Spectrum }
+// What each of a signal's samples adds to each sum.
+type Terms { presence: List<F64>, values: List<F64>, squares: List<F64>, squared_steps: List<F64> }
 
-fn Spectra.new(samples: [F64?], transform: fn([F64]) -> Spectrum) -> Spectra {
-  Spectra {
-    presence: transform(terms(samples, _ => 1.0)),
-    values: transform(terms(samples, value => value)),
-    squares: transform(terms(samples, value => value * value)),
-    squared_steps: transform(squared_steps_of(samples)),
+fn Terms.new(samples: [F64?], arrange: fn([F64]) -> List<F64>) -> Terms {
+  Terms {
+    presence: arrange(terms(samples, _ => 1.0)),
+    values: arrange(terms(samples, value => value)),
+    squares: arrange(terms(samples, value => value * value)),
+    squared_steps: arrange(squared_steps_of(samples)),
   }
 }
 
-// One signal's sums at every offset.
+// An Overlap's numbers at every offset.
+type Overlaps {
+  counts: List<F64>,
+  first: SlidingSums,
+  second: SlidingSums,
+  products: List<F64>,
+  squared_products: List<F64>,
+}
+
 type SlidingSums { values: List<F64>, squares: List<F64>, squared_steps: List<F64> }
+
+fn by_spectra(first: Terms, second: Terms, plan: Plan) -> Overlaps {
+  a = Spectra(first, plan)
+  b = Spectra(second, plan)
+  Overlaps {
+    counts: plan.convolve(a.presence, b.presence),
+    first: a.sums_beside(b, plan),
+    second: b.sums_beside(a, plan),
+    products: plan.convolve(a.values, b.values),
+    squared_products: plan.convolve(a.squares, b.squares),
+  }
+}
+
+type Spectra { presence: Spectrum, values: Spectrum, squares: Spectrum, squared_steps: Spectrum }
+
+fn Spectra.new(of: Terms, plan: Plan) -> Spectra {
+  Spectra {
+    presence: plan.spectrum(of.presence),
+    values: plan.spectrum(of.values),
+    squares: plan.spectrum(of.squares),
+    squared_steps: plan.spectrum(of.squared_steps),
+  }
+}
 
 fn Spectra.sums_beside(self, other: Spectra, plan: Plan) -> SlidingSums {
   SlidingSums {
     values: plan.convolve(@values, other.presence),
     squares: plan.convolve(@squares, other.presence),
     squared_steps: plan.convolve(@squared_steps, other.presence),
+  }
+}
+
+// Gives what by_spectra would, with a third of its transforms, if both have few gaps.
+fn by_runs(first: Terms, second: Terms, plan: Plan) -> Overlaps? {
+  a = try Runs.of(first.presence)
+  b = try Runs.of(second.presence)
+  Overlaps {
+    counts: b.convolve(first.presence),
+    first: first.sums_beside(b),
+    second: second.sums_beside(a),
+    products: plan.convolve_lists(first.values, second.values),
+    squared_products: plan.convolve_lists(first.squares, second.squares),
+  }
+}
+
+fn Terms.sums_beside(self, other: Runs) -> SlidingSums {
+  SlidingSums {
+    values: other.convolve(@values),
+    squares: other.convolve(@squares),
+    squared_steps: other.convolve(@squared_steps),
   }
 }
 

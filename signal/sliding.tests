@@ -39,7 +39,9 @@ fn signal_of(readings: [i8?]) -> Signal {
 }
 
 test "each sum is over just the moments that both recorded" (a: List<i8?>, b: List<i8?>) {
-  first = signal_of(a)
+  // Many gaps are dealt with in another way than a few.
+  gappy_tail = List<i8?>.filled_by(each(0, 20), at => if at % 2 == 0 { 1 } else { none })
+  first = signal_of(a + gappy_tail)
   second = signal_of(b)
   var pairs = 0
   slide(first, second, (offset, overlap) => {
