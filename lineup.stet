@@ -10,6 +10,7 @@ import ./matching/peaks { Pair }
 import ./matching/scoring
 import ./options as tuning
 import ./signal/sliding { Signal }
+import ./signal/track { Track }
 import ./signal/trend
 import ./timeline/curve
 import ./timeline/placement
@@ -101,9 +102,12 @@ pub fn align(recordings: [Recording], options: Options = Options {}) -> Alignmen
   }
 
   detrended = without_trends(recordings, options.trend_radius)
-  signals = detrended.map(samples => Signal(samples))
-  pairs = peaks.match_pairs(signals, options)
-  placements = placement.place(signals, pairs, options)
+  tracks = List.filled_by(recordings.size, index => {
+    Track { recorded: recordings[index], signal: Signal(detrended[index]) }
+  })
+
+  pairs = peaks.match_pairs(tracks, options)
+  placements = placement.place(tracks, pairs, options)
   Alignment {
     pairings: pairs.map(pair => pairing_of(pair, placements, options.loop_tolerance)),
     curve: curve.combine(detrended, placements.map(each => each.start())),

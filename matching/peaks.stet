@@ -2,7 +2,7 @@
 
 import parallel
 import ../options { Options }
-import ../signal/sliding { Signal }
+import ../signal/track { Track }
 import ./scoring { Match }
 
 // Noise alone moves a score by about 1, so a lead this small means nothing.
@@ -26,28 +26,28 @@ pub data Pair {
 
 pub fn Pair.has(self, recording: Size) -> Bool { @first == recording or @second == recording }
 
-pub fn match_pairs(signals: [Signal], options: Options) -> List<Pair> {
+pub fn match_pairs(tracks: [Track], options: Options) -> List<Pair> {
   claim every pair in result {
     every found in pair.matches { found.overlap >= options.min_overlap }
   }
 
   var indexes = List<(Size, Size)>()
-  for first in 0..signals.size {
-    for second in first + 1..signals.size { indexes.push((first, second)) }
+  for first in 0..tracks.size {
+    for second in first + 1..tracks.size { indexes.push((first, second)) }
   }
 
   parallel.map(indexes, ((first, second)) => {
-    (matches, faint) = find(signals[first], signals[second], options)
+    (matches, faint) = find(tracks[first], tracks[second], options)
     Pair { first, second, matches, faint }
   })
 }
 
 // Returns a Pair's matches and its faint peaks.
-fn find(first: Signal, second: Signal, options: Options) -> (List<Match>, List<Match>) {
+fn find(first: Track, second: Track, options: Options) -> (List<Match>, List<Match>) {
   claim every found in result.0 { found.overlap >= options.min_overlap }
   claim every found in result.1 { found.overlap >= options.min_overlap }
 
-  matches = scoring.score_offsets(first, second, options)
+  matches = scoring.score_offsets(first.signal, second.signal, options)
   top = matches.max_by(each => (each.overlap >= options.min_overlap, each.score))
     else return ([], [])
 

@@ -1,10 +1,15 @@
 import math { tau }
 import random
 import ../scenes
+import ../signal/sliding { Signal }
 import ../signal/trend
 
+fn track_of(recorded: [F64?]) -> Track {
+  Track { recorded, signal: Signal(trend.remove(recorded, 50)) }
+}
+
 fn offsets(a: [F64?], b: [F64?], options: Options = Options {}) -> List<Int> {
-  (matches, _) = find(Signal(trend.remove(a, 50)), Signal(trend.remove(b, 50)), options)
+  (matches, _) = find(track_of(a), track_of(b), options)
   matches.map(peak => peak.offset)
 }
 

@@ -13,6 +13,8 @@ pub type Signal {
   // How many samples it takes to say as much as one independent sample would. It's 1 for white
   // noise.
   pub readonly blur: F64,
+  // How far apart its samples are when they're only half as alike as neighbors.
+  pub readonly memory: Size,
   // How many samples its loudest events last.
   pub readonly event_width: F64,
 }
@@ -24,6 +26,15 @@ pub data Overlap {
   second: Sums = Sums {},
   products: F64 = 0.0,
   squared_products: F64 = 0.0,
+}
+
+// Pearson's correlation, or 0 if either is flat.
+pub fn Overlap.correlation(self) -> F64 {
+  count = F64(@count)
+  a = @first.squares - @first.values * @first.values / count
+  b = @second.squares - @second.values * @second.values / count
+  if not (a > 0.0 and b > 0.0) { return 0.0 }
+  ((@products - @first.values * @second.values / count) / (a * b).sqrt()).clamp(-1.0, 1.0)
 }
 
 // A step is the difference between two successive recorded samples. It belongs to the larger one,
@@ -39,7 +50,18 @@ pub fn Signal.new(samples: [F64?]) -> Signal {
   squares = terms(samples, value => (value / unit).powi(2)).sum()
   gain = if squares > 0.0 { (F64(present) / squares).sqrt() } else { 1.0 }
   scaled = samples.map(sample => sample.map(value => value / unit * gain))
-  Signal { blur: blur_of(scaled), event_width: event_width_of(scaled), samples: scaled, present }
+  (blur, memory) = blur_and_memory_of(scaled)
+  Signal { blur, memory, event_width: event_width_of(scaled), samples: scaled, present }
+}
+
+// Adds up the squares of the samples that lie beside one of `other`, which begins at sample `from`.
+pub fn Signal.squares_beside(self, other: [F64?], from: Size) -> F64 {
+  var squares = 0.0
+  for at, sample in other {
+    if sample is not none and @samples[from + at] is some(value) { squares += value * value }
+  }
+
+  squares
 }
 
 // Visits, in order, every offset at which the two have a moment in common, recorded or not.
@@ -60,6 +82,28 @@ pub fn slide(first: Signal, second: Signal, visit: fn(Int, Overlap)) {
     }
 
     visit(at + 1 - second.samples.size, overlap)
+  }
+}
+
+// The overlap of two lists that have the same gaps, with neither shifted.
+pub fn side_by_side(first: [F64?], second: [F64?]) -> Overlap {
+  var overlap = Overlap { first: Sums.of(first), second: Sums.of(second) }
+  for at, sample in first {
+    if sample is some(x) and second[at] is some(y) {
+      overlap.count += 1
+      overlap.products += x * y
+      overlap.squared_products += (x * y).powi(2)
+    }
+  }
+
+  overlap
+}
+
+fn Sums.of(samples: [F64?]) -> Sums {
+  Sums {
+    values: terms(samples, value => value).sum(),
+    squares: terms(samples, value => value * value).sum(),
+    squared_steps: squared_steps_of(samples).sum(),
   }
 }
 
@@ -161,21 +205,24 @@ fn squared_steps_of(samples: [F64?]) -> List<F64> {
   squares
 }
 
-// Bartlett's formula, which adds up the squared autocorrelations. It stops where they first reach
-// zero, so that a signal which repeats is found to be ambiguous, and not to be empty of evidence.
-fn blur_of(samples: [F64?]) -> F64 {
+// The blur is by Bartlett's formula, which adds up the squared autocorrelations. It stops where
+// they first reach zero, so that a signal which repeats is ambiguous, and not empty of evidence.
+fn blur_and_memory_of(samples: [F64?]) -> (F64, Size) {
   plan = Plan(2 * samples.size)
   counts = lagged_products(terms(samples, _ => 1.0), plan)
   products = lagged_products(terms(samples, value => value), plan)
-  var blur = 1.0
+  var blur = 1.0, closest = 0.0, memory: Size? = none
   for lag in 1..samples.size {
     // Gaps can leave a lag with too few pairs to judge by.
     if counts[lag] <= counts[0] / 16.0 { continue }
+    likeness = products[lag] / counts[lag]
+    closest = max(closest, likeness)
+    if memory is none and likeness <= 0.5 * closest { memory = lag }
     if products[lag] <= 0.0 { break }
     blur += 2.0 * (products[lag] / products[0]).powi(2) * counts[0] / counts[lag]
   }
 
-  blur
+  (blur, memory else 1)
 }
 
 // Adds up the autocorrelations of the power, as far as their first zero. For a lone pulse, that

@@ -62,4 +62,5 @@ test "a signal that holds each value is blurred, and gaps thin the blur out" {
   expect 1.0 <= Signal(noise).blur < 1.05
   expect 7.0 < Signal(held).blur < 9.0
   expect 3.5 < Signal(thinned).blur < 4.5
+  expect 6 <= Signal(held).memory <= 8 and 6 <= Signal(thinned).memory <= 8
 }

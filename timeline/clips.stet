@@ -12,15 +12,16 @@ type Clips = Map<Size, List<Int>>
 // Sets aside every recording that could be a clip, and lets back in those that turn out not to be.
 // That can change the timeline, so the rest are judged again.
 fn Evidence.without_clips(self) -> (Timeline, Clips) {
-  var aside = List.filled_by(@signals.size, index => {
-    @clues(index, @signals.map(host => host.present > @signals[index].present)).may_be_a_repeat()
+  var aside = List.filled_by(@tracks.size, index => {
+    @clues(index, @tracks.map(host => host.signal.present > @tracks[index].signal.present))
+      .may_be_a_repeat()
   })
 
   loop {
     timeline = @timeline(aside)
     clips = @clips_among(aside, timeline)
     if clips.size == layout.head_count(aside) { return (timeline, clips) }
-    aside = List.filled_by(@signals.size, index => clips.has(index))
+    aside = List.filled_by(@tracks.size, index => clips.has(index))
   }
 }
 
@@ -30,17 +31,17 @@ fn Evidence.without_clips(self) -> (Timeline, Clips) {
 fn Evidence.clips_among(self, suspects: Members, timeline: Timeline) -> Clips {
   var clips = Clips(), growing = copy timeline
   var joinable =
-    List.filled_by(@signals.size, index => not suspects[index] and not timeline.is_ambiguous(index))
+    List.filled_by(@tracks.size, index => not suspects[index] and not timeline.is_ambiguous(index))
   longest_first = List
-    .filled_by(@signals.size, index => index)
+    .filled_by(@tracks.size, index => index)
     .filter(index => suspects[index])
-    .sorted_by(index => -@signals[index].present)
+    .sorted_by(index => -@tracks[index].signal.present)
 
   // These had no vote, so their rival starts don't show that they're ambiguous.
   for index in longest_first { growing.starts[index].clear() }
 
   // Those of one length are all judged before any is joined on, so that their order can't matter.
-  for equals in longest_first.chunks_by(index => @signals[index].present) {
+  for equals in longest_first.chunks_by(index => @tracks[index].signal.present) {
     for index in equals {
       if @as_clip(index, growing, joinable) is some(starts) { clips[index] = starts }
     }
@@ -76,7 +77,8 @@ fn Evidence.starts_on_ambiguous(self, recording: Size, timeline: Timeline) -> Li
   hosts = @links
     .filter_map(link => link.other_than(recording))
     .filter(
-      host => timeline.is_ambiguous(host) and @signals[host].present > @signals[recording].present
+      host => timeline.is_ambiguous(host)
+        and @tracks[host].signal.present > @tracks[recording].signal.present
     )
   var starts = Set<Int>()
   for host in hosts {

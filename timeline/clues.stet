@@ -7,6 +7,7 @@ import ../matching/peaks { Pair }
 import ../matching/scoring { Match }
 import ../options { Options }
 import ../signal/sliding { Signal }
+import ../signal/track { Shared, Track }
 import ./layout { Layout, Members }
 import ./repeats { Fits }
 
@@ -27,12 +28,12 @@ type Place { start: Int, fit: F64, sightings: List<Sighting> }
 type Stretch { from: Size, to: Size }
 
 pub type Clues {
-  own: read Signal,
+  own: read Track,
   stretches: List<Stretch>,
   hosts: Members,
   // The best come first.
   sightings: List<Sighting>,
-  signals: [Signal],
+  tracks: [Track],
   options: Options,
 }
 
@@ -40,7 +41,7 @@ pub type Clues {
 pub fn Clues.new(
   recording: Size,
   take hosts: Members,
-  signals: [Signal],
+  tracks: [Track],
   pairs: [Pair],
   options: Options,
 ) -> Clues {
@@ -71,8 +72,8 @@ pub fn Clues.new(
     sightings.clear()
   }
 
-  own = signals[recording]
-  Clues { own, stretches: stretches_of(own), hosts, sightings, signals, options }
+  own = tracks[recording]
+  Clues { own, stretches: stretches_of(own.signal), hosts, sightings, tracks, options }
 }
 
 // The nearly equal places at which no match is convincing.
@@ -111,7 +112,7 @@ pub fn Clues.best_host(self) -> Size? { @sightings.first()?.host }
 // Returns the places with the closest fit first. Noise moves a smooth signal's peak, so sightings
 // on one hill are one place.
 fn Clues.places(self, joined: Layout) -> List<Place> {
-  fits = Fits(@own, @signals, joined, @hosts)
+  fits = Fits(@own, @tracks, joined, @hosts)
   var hills = List<List<Sighting>>(), previous: Int? = none
   for sighting in @sightings.sorted_by(each => each.start(joined)) {
     start = sighting.start(joined)
@@ -122,11 +123,12 @@ fn Clues.places(self, joined: Layout) -> List<Place> {
     previous = start
   }
 
+  for edit hill in hills { hill.sort_by(each => -each.found.score) }
+  fit_at = fits.at_each(hills.map(hill => hill[0].start(joined)), @options.trend_radius)
   hills
-    .map(hill => {
-      sightings = hill.sorted_by(each => -each.found.score)
+    .map(sightings => {
       start = sightings[0].start(joined)
-      Place { start, fit: fits.at(start), sightings }
+      Place { start, fit: fit_at[start], sightings }
     })
     .sorted_by(place => -place.fit)
 }
@@ -158,28 +160,22 @@ fn Clues.is_contradicted(self, place: Place, witnesses: [Sighting], joined: Layo
   witnesses.any(other => {
     offset = place.start - joined.spots[other.host].start
     not agreeing.has(other.host)
-      and rules_out(@signals[other.host], @own, offset, other.found, @options)
+      and rules_out(@tracks[other.host], @own, offset, other.found, @options)
   })
 }
 
 // Whether enough of `own` lies beside `host` for a convincing match as close as `known`, and yet
 // they're not half that close.
-fn rules_out(host: Signal, own: Signal, offset: Int, known: Match, options: Options) -> Bool {
-  var count = 0, products = 0.0, host_squares = 0.0, own_squares = 0.0
-  for at in max(0, -offset)..min(own.samples.size, host.samples.size - offset) {
-    if own.samples[at] is some(x) and host.samples[at + offset] is some(y) {
-      count += 1
-      products += x * y
-      own_squares += x * x
-      host_squares += y * y
-    }
-  }
+fn rules_out(host: Track, own: Track, offset: Int, known: Match, options: Options) -> Bool {
+  shared = Shared(host, own, offset, options.trend_radius)
+  count = shared.second.count(rest => rest is not none)
+  own_squares = own.signal.squares_beside(shared.second, shared.from)
 
   // This goes by squares, which average 1, since a quiet part of the recording is no evidence.
   expected_score = known.score * (own_squares / F64(known.overlap)).sqrt()
   count >= options.min_overlap
     and expected_score >= options.min_score
-    and products < 0.5 * known.correlation * (own_squares * host_squares).sqrt()
+    and shared.correlation() < 0.5 * known.correlation
 }
 
 // The share of the recording that lies beside a sample in any of these sightings.
@@ -189,10 +185,10 @@ fn Clues.share_seen(self, sightings: [Sighting]) -> F64 {
 
 fn Clues.is_seen(self, stretch: Stretch, sightings: [Sighting]) -> Bool {
   for sighting in sightings {
-    host = @signals[sighting.host].samples
+    host = @tracks[sighting.host].recorded
     offset = sighting.found.offset
     for at in max(stretch.from, -offset)..min(stretch.to, host.size - offset) {
-      if @own.samples[at] is not none and host[at + offset] is not none { return true }
+      if @own.recorded[at] is not none and host[at + offset] is not none { return true }
     }
   }
 

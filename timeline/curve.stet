@@ -52,7 +52,7 @@ fn mix_in(edit points: [Point], samples: [F64?], start: Size) {
   }
 }
 
-fn Point.add(edit self, sample: F64) {
+internal fn Point.add(edit self, sample: F64) {
   mean = @value else 0.0
   @count += 1
 

@@ -4,7 +4,7 @@ part clips
 
 import ../matching/peaks { Pair }
 import ../options { Options }
-import ../signal/sliding { Signal }
+import ../signal/track { Track }
 import ./clues { Clues }
 import ./layout { Layout, Link, Members }
 import ./loops
@@ -43,7 +43,7 @@ pub fn Placement.start(self) -> Size? {
 
 // What the decisions go by.
 type Evidence {
-  signals: [Signal],
+  tracks: [Track],
   // Only those with a match or a faint peak.
   pairs: [Pair],
   // The most convincing come first.
@@ -64,23 +64,23 @@ fn Timeline.members(self) -> Members { @firm.group_of(@anchor) }
 
 fn Timeline.is_ambiguous(self, recording: Size) -> Bool { @starts[recording].size >= 2 }
 
-pub fn place(signals: [Signal], pairs: [Pair], options: Options) -> List<Placement> {
-  claim result.size == signals.size
+pub fn place(tracks: [Track], pairs: [Pair], options: Options) -> List<Placement> {
+  claim result.size == tracks.size
 
-  count = signals.size
+  count = tracks.size
   if count == 1 { return [:placed(0)] }
   if pairs.all(pair => pair.matches.is_empty()) { return List.filled(count, Placement.unmatched) }
 
   telling = pairs.filter(pair => not (pair.matches.is_empty() and pair.faint.is_empty()))
   links = telling.filter_map(link_of).sorted_by(link => -link.score)
-  evidence = Evidence { signals, pairs: telling, links, options }
+  evidence = Evidence { tracks, pairs: telling, links, options }
   (timeline, clips) = evidence.without_clips()
   evidence.report(timeline, clips)
 }
 
 // The recordings that are set aside have no say in it.
 fn Evidence.timeline(self, aside: Members) -> Timeline {
-  count = @signals.size
+  count = @tracks.size
   links = @links.filter(link => not aside[link.first] and not aside[link.second])
   draft = Layout.join(count, links)
   joined = loops.reconcile(count, @as_votes(links, draft), @options)
@@ -101,7 +101,7 @@ fn link_of(pair: Pair) -> Link? {
 // If most of a recording fits in two places, its links would vote for dragging those places
 // together. So they keep only enough of their scores to rank among themselves.
 fn Evidence.as_votes(self, links: [Link], joined: Layout) -> List<Link> {
-  repeated = List.filled_by(@signals.size, index => @is_mostly_a_repeat(index, joined))
+  repeated = List.filled_by(@tracks.size, index => @is_mostly_a_repeat(index, joined))
   links.map(link => {
     weight = if repeated[link.first] or repeated[link.second] { 1.0e-6 } else { 1.0 }
     Link { ..link, score: weight * link.score }
@@ -112,7 +112,7 @@ fn Evidence.is_mostly_a_repeat(self, recording: Size, joined: Layout) -> Bool {
   covering = @pairs.filter(pair => {
     pair.has(recording)
       and pair.matches.first() is some(best)
-      and 2 * best.overlap > @signals[recording].present
+      and 2 * best.overlap > @tracks[recording].signal.present
   })
 
   not Evidence { ..self, pairs: covering }.second_look(recording, joined).is_empty()
@@ -121,7 +121,7 @@ fn Evidence.is_mostly_a_repeat(self, recording: Size, joined: Layout) -> Bool {
 // For each recording, the other starts that are nearly as good as the one that it has.
 fn Evidence.rival_starts(self, joined: Layout, links: [Link]) -> List<List<Int>> {
   moves = loops.rival_moves(joined, @as_votes(links, joined), @options)
-  List.filled_by(@signals.size, index => {
+  List.filled_by(@tracks.size, index => {
     start = joined.spots[index].start
     moved = moves.filter(move => move.members[index]).map(move => start + move.shift)
     faint = @clues(index, joined.group_of(index)).faint_starts(joined)
@@ -138,9 +138,10 @@ fn Evidence.second_look(self, recording: Size, joined: Layout) -> List<Int> {
   suggested = @suggested_starts(recording, others, joined).keys()
   candidates = suggested.filter(each => (each - start).abs() > @options.loop_tolerance)
   if candidates.is_empty() { return [] }
-  fits = Fits(@signals[recording], @signals, joined, others)
+  fits = Fits(@tracks[recording], @tracks, joined, others)
+  fit_at = fits.at_each(candidates + [start], @options.trend_radius)
   candidates.filter(
-    other => peaks.is_nearly_as_high(fits.at(other), fits.at(start), @options.ambiguity_margin)
+    other => peaks.is_nearly_as_high(fit_at[other], fit_at[start], @options.ambiguity_margin)
   )
 }
 
@@ -168,11 +169,11 @@ fn Evidence.choose_anchor(
   aside: Members,
 ) -> Size {
   kept = @pairs.filter(pair => not aside[pair.first] and not aside[pair.second])
-  merits = List.filled_by(@signals.size, index => {
+  merits = List.filled_by(@tracks.size, index => {
     firm_count = layout.head_count(firm.group_of(index))
     full_count = layout.head_count(joined.group_of(index))
     matched = (has_match(index, kept), has_match(index, @pairs))
-    (firm_count, full_count, matched, sure[index], @signals[index].present)
+    (firm_count, full_count, matched, sure[index], @tracks[index].signal.present)
   })
 
   merits.find_max_by(merit => merit) else panic("a match has recordings")
@@ -186,7 +187,7 @@ fn Evidence.possible_starts(
   rivals: [List<Int>],
 ) -> List<List<Int>> {
   group = joined.group_of(anchor)
-  List.filled_by(@signals.size, index => {
+  List.filled_by(@tracks.size, index => {
     start = joined.spots[index].start
     starts: List<Int> = if members[index] {
       [start]
@@ -203,7 +204,7 @@ fn Evidence.possible_starts(
 fn Evidence.report(self, timeline: Timeline, clips: Clips) -> List<Placement> {
   members = timeline.members()
   origin = timeline.firm.earliest_start(members) - timeline.firm.spots[timeline.anchor].start
-  List.filled_by(@signals.size, index => {
+  List.filled_by(@tracks.size, index => {
     if members[index] { return Placement.placed(timeline.starts[index][0] - origin) }
     starts = @starts_with_clips(index, timeline, clips)
     if starts.size >= 2 {
@@ -215,7 +216,7 @@ fn Evidence.report(self, timeline: Timeline, clips: Clips) -> List<Placement> {
 }
 
 fn Evidence.clues(self, recording: Size, hosts: Members) -> Clues {
-  Clues(recording, hosts, @signals, @pairs, @options)
+  Clues(recording, hosts, @tracks, @pairs, @options)
 }
 
 fn has_match(recording: Size, pairs: [Pair]) -> Bool {

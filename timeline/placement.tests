@@ -1,15 +1,21 @@
 import ../matching/scoring { Match }
+import ../signal/sliding { Signal }
 
 // Each row has two recordings, their offsets, and a score. Earlier recordings are longer, and all
 // are long enough to overlap at those offsets.
 fn placed_by(count: Size, rows: [(Int, Int, List<Int>, F64)]) -> List<Placement> {
-  signals = List.filled_by(count, index => Signal(List<F64?>.filled(150 - index, 0.0)))
+  zeros = List<F64?>.filled(150, 0.0)
+  tracks = List.filled_by(count, index => Track {
+    recorded: zeros[index..],
+    signal: Signal(zeros[index..]),
+  })
+
   pairs = rows.map(((first, second, offsets, score)) => {
     matches = offsets.map(offset => Match { offset, overlap: 100, correlation: 0.9, score })
     Pair { first, second, matches }
   })
 
-  place(signals, pairs, Options {})
+  place(tracks, pairs, Options {})
 }
 
 test "the timeline begins with the earliest recording of the largest group" {

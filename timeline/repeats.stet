@@ -7,27 +7,83 @@
 import ../matching/peaks
 import ../signal/fourier { Plan }
 import ../signal/sliding { Signal, terms }
-import ./curve
+import ../signal/track { Shared, Track }
+import ./curve { Point }
 import ./layout { Layout, Members }
 
-// How well a signal fits some others, at each start at which it would overlap them.
-pub type Fits { first_start: Int, values: List<F64> }
+// How many times over a recording's starts may cover the timeline, and still be tried one by one.
+const most_passes = 8
 
-pub fn Fits.new(own: Signal, signals: [Signal], joined: Layout, others: Members) -> Fits {
+// How well a recording fits some others, at each start at which it would overlap them.
+pub type Fits {
+  own: read Track,
+  hosts: List<Host>,
+  first_start: Int,
+  // These are found all at once, and so with each recording's own trend.
+  rough: List<F64>,
+}
+
+type Host { track: read Track, start: Int }
+
+pub fn Fits.new(own: Track, tracks: [Track], joined: Layout, others: Members) -> Fits {
   origin = joined.earliest_start(others)
-  starts = List<Size?>.filled_by(signals.size, index => {
+  starts = List<Size?>.filled_by(tracks.size, index => {
     if others[index] { joined.spots[index].start - origin } else { none }
   })
 
-  Fits { first_start: origin + 1 - own.samples.size, values: fits_along(own, signals, starts) }
+  var hosts = List<Host>()
+  for index, track in tracks {
+    if others[index] { hosts.push(Host { track, start: joined.spots[index].start }) }
+  }
+
+  first_start = origin + 1 - own.recorded.size
+  Fits { own, hosts, first_start, rough: fits_along(own.signal, tracks, starts) }
 }
 
-pub fn Fits.at(self, start: Int) -> F64 { @values[start - @first_start] }
+// Returns the fit at each of these starts. A cycle can have one in every period, and gets rough
+// fits, since trying them one by one would take quadratic time.
+pub fn Fits.at_each(self, starts: [Int], trend_radius: Size) -> Map<Int, F64> {
+  are_few = starts.size * @own.recorded.size <= most_passes * @rough.size
+  Map.of(
+    starts,
+    start => (start, if are_few { @at(start, trend_radius) } else { @roughly_at(start) }),
+  )
+}
+
+// The correlation times the root of the overlap, going by just the moments that the recording
+// shares with each host. A moment counts by how loud it is, and the hosts that saw it split its
+// weight.
+fn Fits.at(self, start: Int, trend_radius: Size) -> F64 {
+  var correlations = List.filled(@own.recorded.size, Point {})
+  for host in @hosts {
+    shared = Shared(host.track, @own, start - host.start, trend_radius)
+    correlation = shared.correlation()
+    for at, rest in shared.second {
+      if rest is not none { correlations[shared.from + at].add(correlation) }
+    }
+  }
+
+  var total = 0.0, squares = 0.0, count = 0
+  for at, point in correlations {
+    if point.value is some(correlation) and @own.signal.samples[at] is some(value) {
+      total += value * value * correlation
+      squares += value * value
+      count += 1
+    }
+  }
+
+  total / squares * F64(count).sqrt()
+}
+
+fn Fits.roughly_at(self, start: Int) -> F64 { @rough[start - @first_start] }
 
 // Whether the fit stays high all the way from one start to a later one.
 pub fn Fits.is_one_hill(self, from: Int, to: Int) -> Bool {
-  floor = peaks.valley_depth * min(@at(from), @at(to))
-  @values[from - @first_start..to - @first_start].all(fit => fit >= floor)
+  floor = peaks.valley_depth * min(@roughly_at(from), @roughly_at(to))
+
+  // A host's trend can hide the hill, and then there's only the distance to go by.
+  if not (floor > 0.0) { return to - from <= @own.signal.memory }
+  @rough[from - @first_start..to - @first_start].all(fit => fit >= floor)
 }
 
 // Returns the correlation at each start, times the root of the overlap. The first is where the last
@@ -35,9 +91,9 @@ pub fn Fits.is_one_hill(self, from: Int, to: Int) -> Bool {
 //
 // The others are squared before they're averaged. Averaging first would cancel their noise, and
 // make a moment seem a better fit just because more of them recorded it.
-fn fits_along(own: Signal, signals: [Signal], starts: [Size?]) -> List<F64> {
-  means = mean_of(signals, starts, value => value)
-  mean_squares = mean_of(signals, starts, value => value * value)
+fn fits_along(own: Signal, tracks: [Track], starts: [Size?]) -> List<F64> {
+  means = mean_of(tracks, starts, value => value)
+  mean_squares = mean_of(tracks, starts, value => value * value)
   backward = own.samples.reversed()
   plan = Plan(means.size + backward.size)
   counts = plan.convolve_lists(terms(means, _ => 1.0), terms(backward, _ => 1.0))
@@ -49,7 +105,8 @@ fn fits_along(own: Signal, signals: [Signal], starts: [Size?]) -> List<F64> {
   })
 }
 
-fn mean_of(signals: [Signal], starts: [Size?], term: fn(F64) -> F64) -> List<F64?> {
-  recordings = signals.map(signal => signal.samples.map(sample => sample.map(value => term(value))))
+fn mean_of(tracks: [Track], starts: [Size?], term: fn(F64) -> F64) -> List<F64?> {
+  recordings =
+    tracks.map(track => track.signal.samples.map(sample => sample.map(value => term(value))))
   curve.combine(recordings, starts).map(point => point.value)
 }
