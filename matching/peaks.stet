@@ -1,7 +1,10 @@
 // Picks the offsets at which two signals could belong together.
 
+part leads
+
 import parallel
 import ../options { Options }
+import ../signal/sliding { Signal }
 import ../signal/track { Track }
 import ./scoring { Match }
 
@@ -12,6 +15,9 @@ const score_noise = 2.0
 // both.
 pub const valley_depth = 0.8
 
+// A place may be split among hosts that each saw only a piece, of at least one part in this many.
+const most_pieces = 5
+
 // Two recordings, by their indexes.
 pub data Pair {
   first: Size,
@@ -19,8 +25,8 @@ pub data Pair {
   // The best match, and then the ones that are nearly as good. There are none if even the best
   // isn't convincing.
   matches: List<Match>,
-  // If there are none, the peaks that came close. They place nothing, but can rival a match that
-  // either recording has with a third.
+  // Peaks that came close to convincing, and pieces. They place nothing, but can rival a match that
+  // either recording has.
   faint: List<Match> = [],
 }
 
@@ -48,17 +54,26 @@ fn find(first: Track, second: Track, options: Options) -> (List<Match>, List<Mat
   claim every found in result.1 { found.overlap >= options.min_overlap }
 
   matches = scoring.score_offsets(first.signal, second.signal, options)
-  top = matches.max_by(each => (each.overlap >= options.min_overlap, each.score))
-    else return ([], [])
+  least = least_contending(options.min_score, options.ambiguity_margin)
+  var plain = List<Match>()
+  if top_of(matches, options) is some(top) {
+    plain = hilltops(matches, each => is_contender(each, top, options.ambiguity_margin))
+  }
+
+  // A stricter least score only drops peaks. It mustn't change how the others are scored.
+  usual = Options { ..options, min_score: min(options.min_score, Options {}.min_score) }
+  (found, unsure) = follow_leads(first, second, matches, plain, usual)
 
   // Short overlaps are dropped last. Otherwise the flank of a peak that's just too short would win,
   // a few samples from the truth.
-  peaks = contenders(matches, top, options.ambiguity_margin)
-    .filter(peak => peak.overlap >= options.min_overlap)
-    .sorted_by(peak => -peak.score)
-  if peaks.any(peak => peak.score >= options.min_score) { return (peaks, []) }
-  least = least_contending(options.min_score, options.ambiguity_margin)
-  ([], peaks.filter(peak => peak.score >= least))
+  peaks = found.filter(peak => peak.overlap >= options.min_overlap).sorted_by(peak => -peak.score)
+  faint = unsure.filter(peak => peak.overlap >= options.min_overlap)
+  if peaks.any(peak => peak.score >= options.min_score) { return (peaks, faint) }
+  ([], peaks.filter(peak => peak.score >= least) + faint)
+}
+
+fn top_of(matches: [Match], options: Options) -> Match? {
+  matches.max_by(each => (each.overlap >= options.min_overlap, each.score))
 }
 
 pub fn is_nearly_as_high(score: F64, best: F64, margin: F64) -> Bool {
@@ -73,19 +88,25 @@ pub fn is_contender(candidate: Match, top: Match, margin: F64) -> Bool {
       or candidate.correlation >= (1.0 - margin) * top.correlation)
 }
 
+// Whether a peak fits about as closely as the top one, over enough of it to be a piece of a rival.
+pub fn is_a_piece(candidate: Match, top: Match) -> Bool {
+  most_pieces * candidate.overlap >= top.overlap
+    and scoring.closeness(candidate.correlation) >= 2.0 / 3.0 * scoring.closeness(top.correlation)
+}
+
 // No score under this can contend with the top one.
 pub fn least_contending(top_score: F64, margin: F64) -> F64 {
   top_score * min(2.0 / 3.0, 1.0 - margin)
 }
 
-// Returns the closest fit on each hill that has a contender.
-fn contenders(matches: [Match], top: Match, margin: F64) -> List<Match> {
+// Returns the closest fit on each hill that's high enough.
+fn hilltops(matches: [Match], is_high: fn(Match) -> Bool) -> List<Match> {
   var peaks = List<Match>(), valley = 1.0
   for at, each in matches {
     // Nothing connects the offsets on either side of ones that couldn't be judged.
     follows_on = at > 0 and matches[at - 1].offset == each.offset - 1
     valley = if follows_on { min(valley, each.correlation) } else { -1.0 }
-    if not is_contender(each, top, margin) { continue }
+    if not is_high(each) { continue }
 
     if peaks.last() is some(last)
         and valley >= valley_depth * min(last.correlation, each.correlation) {

@@ -83,3 +83,12 @@ test "a handful of clicks is convincing through noise" {
   for at in [40, 170, 215, 330, 480, 555] { world[at] = 10.0 }
   expect top_score(scenes.record(edit rng, world, 0.5), scenes.record(edit rng, world, 0.5)) > 8.0
 }
+
+test "the quick way leaves out no offset that scores enough" (a: List<i8?>, b: List<i8?>) {
+  first = Signal(a.map(reading => reading.map(value => F64(value))))
+  second = Signal((b + a).map(reading => reading.map(value => F64(value))))
+  least = each(0.5, 4.0)
+  quick = score_best_offsets(first, second, least, Options {})
+  all = score_offsets(first, second, Options {})
+  expect quick.filter(each => each.score >= least) == all.filter(each => each.score >= least)
+}

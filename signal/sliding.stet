@@ -45,13 +45,34 @@ pub data Sums { values: F64 = 0.0, squares: F64 = 0.0, squared_steps: F64 = 0.0 
 pub fn Signal.new(samples: [F64?]) -> Signal {
   claim trend.has_same_gaps(result.samples, samples)
 
+  (scaled, present) = normalized(samples)
+  (blur, memory) = blur_and_memory_of(scaled)
+  Signal { blur, memory, event_width: event_width_of(scaled), samples: scaled, present }
+}
+
+// A signal of part of a recording. In a short part, one event would seem to be several narrow ones.
+pub fn Signal.of_part(samples: [F64?], whole: Signal) -> Signal {
+  signal = Signal(samples)
+  Signal { ..signal, event_width: max(signal.event_width, whole.event_width) }
+}
+
+// A signal of a recording's changes, which are taken to have the texture of `model`. Each sample is
+// in two changes, and that adds a half to the blur.
+pub fn Signal.of_changes(changes: [F64?], model: Signal) -> Signal {
+  (samples, present) = normalized(changes)
+  blur = min(model.blur, F64(model.memory)) + 0.5
+  Signal { samples, present, blur, memory: model.memory, event_width: model.event_width }
+}
+
+// Returns the samples with a mean square of 1, and how many there are.
+fn normalized(samples: [F64?]) -> (List<F64?>, Size) {
+  claim trend.has_same_gaps(result.0, samples)
+
   present = samples.count(sample => sample is not none)
   unit = trend.unit_of(samples)
   squares = terms(samples, value => (value / unit).powi(2)).sum()
   gain = if squares > 0.0 { (F64(present) / squares).sqrt() } else { 1.0 }
-  scaled = samples.map(sample => sample.map(value => value / unit * gain))
-  (blur, memory) = blur_and_memory_of(scaled)
-  Signal { blur, memory, event_width: event_width_of(scaled), samples: scaled, present }
+  (samples.map(sample => sample.map(value => value / unit * gain)), present)
 }
 
 // Adds up the squares of the samples that lie beside one of `other`, which begins at sample `from`.

@@ -6,6 +6,13 @@
 import ./sliding { Signal }
 import ./trend
 
+// How many lags are tried, in case gaps come at regular intervals.
+const lag_choices = 6
+
+// A change counts as at most this many times a typical one. The sums at every offset share their
+// rounding errors, so one enormous change would drown the rest.
+const loudest_change = 1.0e3
+
 // A recording as it was given, and without its own trend.
 pub data Track { recorded: [F64?], signal: Signal }
 
@@ -30,3 +37,38 @@ fn rests_beside(own: [F64?], other: [F64?], trend_radius: Size) -> List<F64?> {
 
 // It's 0 if either is flat.
 pub fn Shared.correlation(self) -> F64 { sliding.side_by_side(@first, @second).correlation() }
+
+// How much the recording changed from each sample to the one `lag` later. That has no baseline, and
+// a steady drift only adds a constant, so there's no trend to fit.
+pub fn Track.changes(self, lag: Size) -> List<F64?> {
+  // Each is halved first, since their difference could overflow.
+  changes = List.filled_by(
+    max(@recorded.size - lag, 0),
+    at => some((try @recorded[at + lag]) / 2.0 - (try @recorded[at]) / 2.0),
+  )
+
+  limit = loudest_change * typical_size(changes)
+  changes.map(change => change.map(value => value.clamp(-limit, limit)))
+}
+
+// The median size of a few dozen of those that aren't 0.
+fn typical_size(changes: [F64?]) -> F64 {
+  sizes = sliding.terms(changes, value => value.abs()).filter(size => size > 0.0)
+  picked = sizes.chunks(sizes.size / 32 + 1).map(chunk => chunk[0]).sorted_by(size => size)
+  picked.get(picked.size / 2) else 0.0
+}
+
+// Returns a lag of `least` or a little more, at which both have many pairs of samples.
+pub fn Track.lag_with(self, other: Track, least: Size) -> Size {
+  lags = List.filled_by(lag_choices, extra => least + extra)
+  lags.max_by(lag => @pairs_at(lag) * other.pairs_at(lag)) else panic("there are choices")
+}
+
+fn Track.pairs_at(self, lag: Size) -> F64 {
+  var count = 0
+  for at in lag..@recorded.size {
+    if @recorded[at - lag] is not none and @recorded[at] is not none { count += 1 }
+  }
+
+  F64(count)
+}

@@ -18,3 +18,17 @@ test "what's shared doesn't depend on a sample that the other recording lacks" (
   swapped = Shared(track_of(clip), track_of(host), -before.size, 1 + Int(radius))
   expect swapped == Shared { from: before.size, first: shared.second, second: shared.first }
 }
+
+test "a change needs both of its samples, and an enormous one is cut down" {
+  var samples = List<F64?>.filled_by(8, at => 2.0 * F64(at))
+  samples[3] = none
+  samples[7] = F64.max_value()
+  expect track_of(samples).changes(2) == [2.0, none, 2.0, none, 2.0, 2000.0]
+}
+
+test "the lag suits gaps that come at regular intervals" {
+  full = List<F64?>.filled(90, 1.0)
+  sparse = List<F64?>.filled_by(90, at => if at % 3 == 0 { 1.0 } else { none })
+  expect track_of(full).lag_with(track_of(full), 4) == 4
+  expect track_of(full).lag_with(track_of(sparse), 4) == 6
+}

@@ -31,7 +31,7 @@ pub type Clues {
   own: read Track,
   stretches: List<Stretch>,
   hosts: Members,
-  // The best come first.
+  // The matches come first, and the best of those.
   sightings: List<Sighting>,
   tracks: [Track],
   options: Options,
@@ -51,23 +51,21 @@ pub fn Clues.new(
     if not pair.has(recording) { continue }
     (host, sign) = if pair.second == recording { (pair.first, 1) } else { (pair.second, -1) }
     if not hosts[host] { continue }
-    kind: Kind = if pair.matches.is_empty() {
-      :faint
-    } else if pair.matches.size == 1 {
-      :sole
-    } else {
-      :rival
-    }
-
-    for found in pair.matches + pair.faint {
+    matched: Kind = if pair.matches.size == 1 { :sole } else { :rival }
+    for rank, found in pair.matches + pair.faint {
+      kind = if rank < pair.matches.size { matched } else { Kind.faint }
       sightings.push(Sighting { host, found: Match { ..found, offset: sign * found.offset }, kind })
     }
   }
 
-  sightings.sort_by(each => -each.found.score)
+  sightings.sort_by(each => (each.kind == :faint, -each.found.score))
   if sightings.first() is some(best) and best.kind != :faint {
     least = peaks.least_contending(best.found.score, options.ambiguity_margin)
-    sightings.retain(each => each.kind != :faint or each.found.score >= least)
+    sightings.retain(
+      each => each.kind != :faint
+        or each.found.score >= least
+        or peaks.is_a_piece(each.found, best.found)
+    )
   } else {
     sightings.clear()
   }
@@ -80,7 +78,7 @@ pub fn Clues.new(
 pub fn Clues.faint_starts(self, joined: Layout) -> List<Int> {
   if not @sightings.any(each => each.kind == :faint) { return [] }
   @nearly_equal(@places(joined), joined)
-    .filter(place => place.sightings[0].kind == :faint)
+    .filter(place => place.sightings.all(each => each.kind == :faint))
     .map(place => place.start)
 }
 
@@ -102,7 +100,9 @@ pub fn Clues.repeat_starts(self, joined: Layout) -> List<Int> {
   if not @is_all_seen_twice(close.map(place => place.sightings)) { return [] }
 
   // What rivals the best match in its own pair is a rival here too.
-  paired = places.filter(place => place.sightings.any(each => each.host == @sightings[0].host))
+  paired = places.filter(
+    place => place.sightings.any(each => each.host == @sightings[0].host and each.kind != :faint)
+  )
   Set.of((close + paired).map(place => place.start)).keys()
 }
 
