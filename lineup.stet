@@ -6,6 +6,7 @@
 
 pub module
 
+import parallel
 import ./matching/peaks { Pair }
 import ./matching/scoring
 import ./options as tuning
@@ -102,10 +103,7 @@ pub fn align(recordings: [Recording], options: Options = Options {}) -> Alignmen
   }
 
   detrended = without_trends(recordings, options.trend_radius)
-  tracks = List.filled_by(recordings.size, index => {
-    Track { recorded: recordings[index], signal: Signal(detrended[index]) }
-  })
-
+  tracks = tracks_of(recordings, detrended)
   pairs = peaks.match_pairs(tracks, options)
   placements = placement.place(tracks, pairs, options)
   Alignment {
@@ -144,6 +142,17 @@ fn without_trends(recordings: [Recording], radius: Size) -> List<Recording> {
   }
 
   detrended
+}
+
+fn tracks_of(recordings: [Recording], detrended: [Recording]) -> List<Track> {
+  claim result.size == detrended.size
+
+  var tracks = List<Track>(), signals = parallel.map(detrended, samples => Signal(samples))
+  for signal in take signals {
+    tracks.push(Track { recorded: recordings[tracks.size], signal })
+  }
+
+  tracks
 }
 
 fn check_finite(samples: [F64?], recording: Size) {

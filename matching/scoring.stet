@@ -98,7 +98,9 @@ inline fn judge(
 
 // What a correlation adds to a score, apart from the evidence that it rests on.
 pub fn closeness(correlation: F64) -> F64 {
-  correlation.clamp(-perfect_correlation, perfect_correlation).atanh()
+  // This is atanh, whose own function takes longer.
+  r = correlation.clamp(-perfect_correlation, perfect_correlation)
+  0.5 * ((1.0 + r) / (1.0 - r)).ln()
 }
 
 // The part of one signal that's in an overlap.
