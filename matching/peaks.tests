@@ -82,3 +82,11 @@ test "a hum has rival placements, however few periods were recorded" {
   found = offsets(scenes.record(edit rng, hum), scenes.record(edit rng, hum))
   expect found.has(0) and found.has(25) and found.has(-25)
 }
+
+test "a pulse doesn't match an unrelated one, just because it's scored on their shared moments" {
+  var rng = random.new(each(0..10))
+  long = scenes.record(edit rng, scenes.pulses(edit rng, 1000), 0.0)
+  var short = List.filled(each(32, 40, 60), 0.0)
+  scenes.add_pulse(edit short, each(8, 16), 6.0)
+  expect offsets(long, scenes.record(edit rng, short, 0.0)) == []
+}

@@ -58,8 +58,8 @@ pub fn score_best_offsets(
 // Scores one offset on just the moments that both recorded there.
 pub fn score_shared(first: Track, second: Track, offset: Int, options: Options) -> Match? {
   shared = Shared(first, second, offset, options.trend_radius)
-  a = Signal.of_part(shared.first, first.signal)
-  b = Signal.of_part(shared.second, second.signal)
+  a = Signal.of_part(shared.first, first.signal, second.signal)
+  b = Signal.of_part(shared.second, second.signal, first.signal)
   share = max(
     first.signal.squares_beside(shared.first, shared.from + offset) / F64(first.signal.present),
     second.signal.squares_beside(shared.second, shared.from) / F64(second.signal.present),

@@ -50,10 +50,15 @@ pub fn Signal.new(samples: [F64?]) -> Signal {
   Signal { blur, memory, event_width: event_width_of(scaled), samples: scaled, present }
 }
 
-// A signal of part of a recording. In a short part, one event would seem to be several narrow ones.
-pub fn Signal.of_part(samples: [F64?], whole: Signal) -> Signal {
+// A signal of part of a recording that's beside `other`. A short part would seem sharper than it
+// is, and its one event would seem to be several narrow ones.
+pub fn Signal.of_part(samples: [F64?], whole: Signal, other: Signal) -> Signal {
   signal = Signal(samples)
-  Signal { ..signal, event_width: max(signal.event_width, whole.event_width) }
+  Signal {
+    ..signal,
+    blur: max(signal.blur, min(whole.blur, other.blur)),
+    event_width: max(signal.event_width, whole.event_width),
+  }
 }
 
 // A signal of a recording's changes, which are taken to have the texture of `model`. Each sample is
