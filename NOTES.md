@@ -1,11 +1,7 @@
 # Notes
 
 ## Open questions
-- Should the combined curve keep the slow trends? It doesn't, since each instrument's own drift would leave a step wherever one starts or stops.
-- When the recordings fall into groups that don't overlap, which is the shared timeline? The group with the most recordings is, and the rest are reported and left out.
-- Is a single shared event enough to place a recording? Only if the caller sets `trust_lone_event`, since unrelated bangs and glitches match one another just as well.
-- Can a shorter recording settle where an ambiguous longer one goes? Not if it would be a clip of a repeat at one of that one's starts, since a clip of either time would settle it just as well, in opposite ways. It's reported as ambiguous too.
-- What if a shorter recording fits twice only because two longer ones are falsely paired? If one of them covers the other's place and saw something else there, it's no repeat, and rule 5 wins: the recording keeps its vote against the pairing.
+None.
 
 ## Rules that must always hold
 1. A missing sample never counts as evidence, and never adds to the combined curve.
@@ -17,6 +13,11 @@
 7. If the whole of a shorter recording fits nearly equally at two places on the timeline that longer ones make without it, it's the ambiguous one, however high its matches score. The longer ones keep the starts and the curve that they have without it.
 
 ## Other rules
+- The combined curve has no slow trends, since each instrument's own drift would leave a step wherever one starts or stops.
+- When the recordings fall into groups that don't overlap, the one with the most recordings is the timeline. The rest are reported and left out.
+- A single shared event places a recording only if the caller sets `trust_lone_event`.
+- A shorter recording can't settle where an ambiguous longer one goes, if it would be a clip of a repeat at one of that one's starts. It's reported as ambiguous too.
+- If a shorter recording fits twice only because two longer ones are falsely paired, and one of them covers the other's place and saw something else there, it's no repeat. Rule 5 wins, and the recording keeps its vote against the pairing.
 - Moment 0 is the first sample of the earliest placed recording, even if that sample is missing. A rival start may be negative.
 - Of two groups with as many recordings, the one whose fullest recording has more samples is the timeline.
 - Ambiguity is relative, so one recording is always placed if any pair matches. Of two that only match each other, in rival ways, that's the one with more samples.
