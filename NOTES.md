@@ -1,7 +1,8 @@
 # Notes
 
 ## Open questions
-None.
+- Is "a like amount of hiss" measured against the signal, or in the instrument's units? Against the signal. A repeat with far less gain under the same hiss is a noisier one, and may not be a rival.
+- Should a recording be placed if a bang or a trend hides its only match? Yes, but only if that match has twice the least score on the shared moments. With less, unrelated spikes match too often, and rule 6 wins.
 
 ## Rules that must always hold
 1. A missing sample never counts as evidence, and never adds to the combined curve.
@@ -11,6 +12,8 @@ None.
 5. A pairing that disagrees with the rest is rejected, and moves nothing.
 6. A recording is placed only on convincing evidence, and its baseline, drift and gain don't move it.
 7. If the whole of a shorter recording fits nearly equally at two places on the timeline that longer ones make without it, it's the ambiguous one, however high its matches score. The longer ones keep the starts and the curve that they have without it.
+8. If a recording has a convincing match, and at another place it lies beside the same samples, apart from their baseline, drift, gain and a like amount of hiss, those are nearly equal placements. So a clip that's the same, sample for sample, at two places is never placed.
+9. What happened before a recording began, after it ended or during its gaps never chooses between its placements.
 
 ## Other rules
 - The combined curve has no slow trends, since each instrument's own drift would leave a step wherever one starts or stops.
@@ -25,6 +28,8 @@ None.
 - Scores within 2 of each other are nearly equal whatever the margin, since noise alone moves them that far.
 - In a pair, an offset with nearly the best correlation is a rival if it has two thirds of the best score. So a hum is ambiguous, though one of its offsets has the longest overlap. Between pairs, that holds only for a match that covers nearly all of the recording.
 - Once a recording has a convincing match, a nearly equal placement on any placed recording is a rival, even if its own score is under the least score. That pairing's verdict is still `no_match`.
+- If the recordings' own trends lowered or hid one of a pair's peaks, its matches have the correlations and scores of just the moments that both recorded, with trends fitted to those. The curve always uses each recording's own trend.
+- A `min_score` above the default only drops matches, and changes no score.
 - A pair with rival matches places nothing. Either recording can still be placed by a clear match with a third, unless the third is a clip of a repeat.
 - The shorter of two recordings is the one with fewer samples. The whole of it fits at two places if one place holds both its ends, and more than two thirds of it was seen at both. Scattered missing samples don't count against that.
 - A clip of a repeat doesn't count toward the size of a group. If its group isn't the timeline, it's detached.

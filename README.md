@@ -62,20 +62,26 @@ rejected roof and garden at an offset of -470
 ## How it works
 
 1. **signal/** removes trends with a sliding straight-line fit, and adds up each pair's overlap at every offset by Fourier transforms.
-2. **matching/** scores each offset by its correlation and by how much independent evidence that rests on. It keeps the best peak, and any that are nearly as good. Peaks that fall just short of `min_score` place nothing, but can still rival a match with another recording.
+2. **matching/** scores each offset by its correlation and by how much independent evidence that rests on. It keeps the best peak, and any that are nearly as good. Peaks that fall just short of `min_score` place nothing, but can still rival a match with another recording. A trend takes in what happened while the other instrument wasn't recording, which can lower a peak or hide it. So the pair is also slid by its changes over a few samples, and a peak that's in doubt is scored again on just the moments that both recorded.
 3. **timeline/** joins the most convincing offsets first, and rejects those that don't add up around a loop. Several pairings that agree can outvote a stronger one. A tied vote, or a recording that fits the others in two places, is ambiguous. A short clip that fits in two places is judged on the timeline that's made without it, so it can't move the longer recordings.
 
-Time grows with the number of pairs. On four cores, 10 recordings of 100,000 samples took 1 s, 10 of a million took 13 s and 1.7 GB, and 300 of 1,000 took 4 s.
+Time grows with the number of pairs. On four cores, 10 recordings of 100,000 samples took 1 s, 10 of a million took 12 s and 1.7 GB, and 300 of 1,000 took 5 s. With more than a few gaps in each, the 10 of a million took 19 s and 2.4 GB.
 
 ## Repeats that the recordings can't settle
 
-A clip of something that happened twice is ambiguous, and changes nothing else, if the longer recordings line up without it and it fits both times nearly equally. Otherwise it can look just like a clip of something that happened once:
+A clip of something that happened twice is ambiguous, and changes nothing else, if the longer recordings line up without it and it fits both times nearly equally. Their baseline, drift and gain don't matter, and nor does what happened before the clip began, after it ended or during its gaps. Otherwise it can look just like a clip of something that happened once:
 - **Nobody else recorded one of the times.** The clip is placed at the other.
 - **The repeat is the best tie, or the only one, between two instruments that each saw one time.** They're lined up as if they'd seen the same moment. This can be caused by adding a clip, if they didn't match at all without it.
-- **It fits one time clearly better,** because the other instrument was much noisier or saw only part, or because the clip caught more than the repeat. Both its matches then vote, and can outweigh a short overlap between the longer recordings, which leaves those ambiguous or misplaced.
+- **It fits one time clearly better,** because the other time was much noisier for its loudness or only partly seen, or because the clip caught more than the repeat. It's placed at the better one. Both its matches vote, and can outweigh a short overlap between the longer recordings, which leaves those ambiguous or misplaced.
 - **The repeat makes the longer recordings ambiguous, and each time is split between two of them.** The clip can then change which of them is placed, and where.
 
 A longer overlap between the long recordings is the cure for the last three.
+
+Even a repeat that was seen whole can go unnoticed, and the clip be placed at the other time:
+- **It was seen only in pieces, and no piece stands out.** One has to have `min_overlap` moments and a fifth of the clip. Unless it's an almost exact copy, it also needs two thirds of `min_score`, which a hissy piece of a smooth signal may lack.
+- **A bang that the clip missed hides it, and the changes don't show it.** They may not if the clip is barely convincing, if its drift is steep and curved, or if gaps leave few pairs of samples a short way apart.
+
+A clip that's too short or smooth to convince anywhere is unmatched, not ambiguous. A clip of a cycle with very many periods is ambiguous, but its starts may lack one that's beside a bang.
 
 ## What's proved, and what's tested
 
@@ -87,6 +93,6 @@ Proved, for every call that returns:
 
 Only tested:
 - Trends, correlations and the curve's values, against plain versions on generated input with gaps. This is what shows that missing samples aren't evidence.
-- That the right offsets are found, false pairings rejected and ambiguity noticed, and that a clip of a repeat moves nothing, on made-up recordings. These are statistical judgments. Noise can move a smooth signal's offset by a few samples, and recordings with only a handful of events occasionally match by chance.
+- That the right offsets are found, false pairings rejected and ambiguity noticed, that a clip of a repeat moves nothing, and that what a clip didn't record doesn't choose its place, on made-up recordings. These are statistical judgments. Noise can move a smooth signal's offset by a few samples, and recordings with only a handful of events occasionally match by chance.
 
 Indexes, integer overflow and the options' ranges are checked at run time where they aren't proved.
