@@ -75,6 +75,11 @@ pub fn from_floats(values: [F64]) -> Recording {
 pub fn align(recordings: [Recording], options: Options = Options {}) -> Alignment fails BadSample {
   claim if succeeds { result.placements.size == recordings.size }
 
+  // There's one pairing for each pair, in order.
+  claim if succeeds {
+    peaks.are_all_pairs(result.pairings.map(each => (each.first, each.second)), recordings.size)
+  }
+
   // An overlap below the minimum never wins.
   claim if succeeds {
     every pairing in result.pairings {
@@ -185,9 +190,12 @@ spec fn is_fair(pairing: Pairing, placements: [Placement], tolerance: Int) -> Bo
       and placements.get(pairing.second) is some(:placed(to)) {
     miss = (from + only.offset - to).abs()
     (pairing.verdict == :agrees) == (miss == 0)
+      and (pairing.verdict == :adjusted) == (0 < miss <= tolerance)
       and (pairing.verdict == :rejected) == (miss > tolerance)
   } else {
-    pairing.verdict is :unused | :rival_matches | :no_match
+    (pairing.verdict == :no_match) == (pairing.matches.size == 0)
+      and (pairing.verdict == :unused) == (pairing.matches.size == 1)
+      and (pairing.verdict == :rival_matches) == (pairing.matches.size >= 2)
   }
 }
 

@@ -33,19 +33,50 @@ pub data Pair {
 pub fn Pair.has(self, recording: Size) -> Bool { @first == recording or @second == recording }
 
 pub fn match_pairs(tracks: [Track], options: Options) -> List<Pair> {
+  claim are_all_pairs(result.map(pair => (pair.first, pair.second)), tracks.size)
   claim every pair in result {
     every found in pair.matches { found.overlap >= options.min_overlap }
   }
 
-  var indexes = List<(Size, Size)>()
-  for first in 0..tracks.size {
-    for second in first + 1..tracks.size { indexes.push((first, second)) }
-  }
-
-  parallel.map(indexes, ((first, second)) => {
+  parallel.map(all_pairs(tracks.size), ((first, second)) => {
     (matches, faint) = find(tracks[first], tracks[second], options)
     Pair { first, second, matches, faint }
   })
+}
+
+fn all_pairs(count: Size) -> List<(Size, Size)> {
+  claim are_all_pairs(result, count)
+
+  var pairs = List<(Size, Size)>()
+  for first in 0..count {
+    invariant 2 * pairs.size == first * (2 * count - first - 1)
+    invariant every pair in pairs { pair.0 < first and pair.0 < pair.1 < count }
+    invariant are_in_order(pairs)
+
+    for second in first + 1..count {
+      invariant 2 * pairs.size == first * (2 * count - first - 1) + 2 * (second - first - 1)
+      invariant every pair in pairs {
+        pair.0 < pair.1 < count and (pair.0 < first or (pair.0 == first and pair.1 < second))
+      }
+
+      invariant are_in_order(pairs)
+
+      pairs.push((first, second))
+    }
+  }
+
+  pairs
+}
+
+// They're in rising order, so none is repeated, and there are as many as there can be.
+pub spec fn are_all_pairs(pairs: [(Size, Size)], count: Int) -> Bool {
+  2 * pairs.size == count * (count - 1)
+    and are_in_order(pairs)
+    and every pair in pairs { pair.0 < pair.1 < count }
+}
+
+spec fn are_in_order(pairs: [(Size, Size)]) -> Bool {
+  every at in 1..pairs.size { pairs[at - 1] < pairs[at] }
 }
 
 // Returns a Pair's matches and its faint peaks.
