@@ -87,6 +87,18 @@ pub fn align(recordings: [Recording], options: Options = Options {}) -> Alignmen
     }
   }
 
+  // Those overlaps are counted truly, and a pair has no matches unless one is convincing.
+  claim if succeeds {
+    every pairing in result.pairings {
+      peaks.are_sound(
+        pairing.matches,
+        recordings[pairing.first],
+        recordings[pairing.second],
+        options,
+      )
+    }
+  }
+
   // Each verdict is true to the final offsets.
   claim if succeeds {
     every pairing in result.pairings { is_fair(pairing, result.placements, options.loop_tolerance) }
@@ -151,6 +163,7 @@ fn without_trends(recordings: [Recording], radius: Size) -> List<Recording> {
 
 fn tracks_of(recordings: [Recording], detrended: [Recording]) -> List<Track> {
   claim result.size == detrended.size
+  claim every index, each in result { identical(each.recorded, recordings[index]) }
 
   var tracks = List<Track>(), signals = parallel.map(detrended, samples => Signal(samples))
   for signal in take signals {

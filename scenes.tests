@@ -37,6 +37,11 @@ pub fn record(edit rng: Rng, world: [F64], hiss: F64 = 0.1) -> List<F64?> {
   world.map(value => some(value + hiss * rng.normal()))
 }
 
+// Each sample has this chance of going missing.
+pub fn with_losses(edit rng: Rng, samples: [F64?], loss: F64) -> List<F64?> {
+  samples.map(sample => if rng.chance(loss) { none } else { sample })
+}
+
 // Even noise from Lehmer's generator, which a bug report can reproduce in any language.
 pub fn lehmer(seed: Int, size: Size) -> List<F64> {
   var state = seed, samples = List<F64>()

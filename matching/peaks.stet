@@ -18,6 +18,9 @@ pub const valley_depth = 0.8
 // A place may be split among hosts that each saw only a piece, of at least one part in this many.
 const most_pieces = 5
 
+// A cycle can have a match in every period, and counting them all again would take quadratic time.
+const most_recounted = 32
+
 // Two recordings, by their indexes.
 pub data Pair {
   first: Size,
@@ -35,7 +38,7 @@ pub fn Pair.has(self, recording: Size) -> Bool { @first == recording or @second 
 pub fn match_pairs(tracks: [Track], options: Options) -> List<Pair> {
   claim are_all_pairs(result.map(pair => (pair.first, pair.second)), tracks.size)
   claim every pair in result {
-    every found in pair.matches { found.overlap >= options.min_overlap }
+    are_sound(pair.matches, tracks[pair.first].recorded, tracks[pair.second].recorded, options)
   }
 
   parallel.map(all_pairs(tracks.size), ((first, second)) => {
@@ -81,7 +84,7 @@ spec fn are_in_order(pairs: [(Size, Size)]) -> Bool {
 
 // Returns a Pair's matches and its faint peaks.
 fn find(first: Track, second: Track, options: Options) -> (List<Match>, List<Match>) {
-  claim every found in result.0 { found.overlap >= options.min_overlap }
+  claim are_sound(result.0, first.recorded, second.recorded, options)
   claim every found in result.1 { found.overlap >= options.min_overlap }
 
   matches = scoring.score_offsets(first.signal, second.signal, options)
@@ -97,10 +100,45 @@ fn find(first: Track, second: Track, options: Options) -> (List<Match>, List<Mat
 
   // Short overlaps are dropped last. Otherwise the flank of a peak that's just too short would win,
   // a few samples from the truth.
-  peaks = found.filter(peak => peak.overlap >= options.min_overlap).sorted_by(peak => -peak.score)
+  peaks = long_enough(found, first, second, options.min_overlap)
   faint = unsure.filter(peak => peak.overlap >= options.min_overlap)
   if peaks.any(peak => peak.score >= options.min_score) { return (peaks, faint) }
   ([], peaks.filter(peak => peak.score >= least) + faint)
+}
+
+// Returns the peaks that overlap enough, with the best first. An overlap comes from a rounded sum
+// of floats, so those that could win are counted again in whole numbers.
+fn long_enough(found: [Match], first: Track, second: Track, least: Size) -> List<Match> {
+  claim have_overlaps(result, first.recorded, second.recorded, least)
+
+  var peaks = List<Match>()
+  for peak in found.filter(each => each.overlap >= least).sorted_by(each => -each.score) {
+    invariant have_overlaps(peaks, first.recorded, second.recorded, least)
+
+    overlap = if peaks.size < most_recounted {
+      first.overlap_with(second, peak.offset)
+    } else {
+      peak.overlap
+    }
+
+    if overlap >= least { peaks.push(Match { ..peak, overlap }) }
+  }
+
+  peaks
+}
+
+// A pair's matches all overlap enough, and one of them is convincing.
+pub spec fn are_sound(matches: [Match], first: [F64?], second: [F64?], options: Options) -> Bool {
+  have_overlaps(matches, first, second, options.min_overlap)
+    and (matches.size == 0 or any found in matches { found.score >= options.min_score })
+}
+
+// No overlap is under `least`, and the first 32 are the true numbers of shared moments.
+spec fn have_overlaps(matches: [Match], first: [F64?], second: [F64?], least: Int) -> Bool {
+  every rank, found in matches {
+    found.overlap >= least
+      and (rank >= 32 or found.overlap == track.shared_moments(first, second, found.offset))
+  }
 }
 
 fn top_of(matches: [Match], options: Options) -> Match? {

@@ -90,3 +90,25 @@ test "a pulse doesn't match an unrelated one, just because it's scored on their 
   scenes.add_pulse(edit short, each(8, 16), 6.0)
   expect offsets(long, scenes.record(edit rng, short, 0.0)) == []
 }
+
+test "every overlap of a long hum is true, even those that aren't counted again" {
+  var rng = random.new(1)
+  hum = List.filled_by(1000, at => (tau * F64(at) / 12.0).sin())
+
+  // A few gaps are dealt with in another way than many.
+  loss = each(0.003, 0.2)
+  a = scenes.with_losses(edit rng, scenes.record(edit rng, hum), loss)
+  b = scenes.with_losses(edit rng, scenes.record(edit rng, hum[100..]), loss)
+  (matches, _) = find(track_of(a), track_of(b), Options {})
+  expect matches.size > 2 * most_recounted
+  for found in matches {
+    expect found.overlap == track_of(a).overlap_with(track_of(b), found.offset)
+  }
+}
+
+test "a peak whose overlap was overstated is corrected, or dropped if it's too short" {
+  full = List<F64?>.filled(50, 1.0)
+  found = [10, 30].map(offset => Match { offset, overlap: 45, correlation: 0.9, score: 9.0 })
+  kept = long_enough(found, track_of(full), track_of(full), 30)
+  expect kept.map(peak => (peak.offset, peak.overlap)) == [(10, 40)]
+}

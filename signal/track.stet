@@ -16,6 +16,32 @@ const loudest_change = 1.0e3
 // A recording as it was given, and without its own trend.
 pub data Track { recorded: [F64?], signal: Signal }
 
+// Counts the moments at which both have a sample, if `other` started `offset` samples later.
+pub fn Track.overlap_with(self, other: Track, offset: Int) -> Int {
+  claim result == shared_moments(@recorded, other.recorded, offset)
+
+  var count = 0
+  for at, sample in other.recorded {
+    invariant count
+      == range_list(0, at).count(each => is_shared(@recorded, other.recorded, offset, each))
+
+    if sample is not none and @recorded.get(at + offset) is some(some(_)) { count += 1 }
+  }
+
+  count
+}
+
+pub spec fn shared_moments(first: [F64?], second: [F64?], offset: Int) -> Int {
+  range_list(0, second.size).count(at => is_shared(first, second, offset, at))
+}
+
+spec fn is_shared(first: [F64?], second: [F64?], offset: Int, at: Int) -> Bool {
+  0 <= at < second.size
+    and second[at] is not none
+    and 0 <= at + offset < first.size
+    and first[at + offset] is not none
+}
+
 // Two recordings at just the moments that both have, each without its trend over those moments.
 // They begin at sample `from` of the second. Each is in a unit of its own.
 pub data Shared { from: Size, first: List<F64?>, second: List<F64?> }
