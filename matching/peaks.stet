@@ -84,6 +84,7 @@ spec fn are_in_order(pairs: [(Size, Size)]) -> Bool {
 
 // Returns a Pair's matches and its faint peaks.
 fn find(first: Track, second: Track, options: Options) -> (List<Match>, List<Match>) {
+  claim terminates
   claim are_sound(result.0, first.recorded, second.recorded, options)
   claim every found in result.1 { found.overlap >= options.min_overlap }
 

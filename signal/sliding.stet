@@ -43,6 +43,7 @@ pub data Sums { values: F64 = 0.0, squares: F64 = 0.0, squared_steps: F64 = 0.0 
 
 // The samples should be free of trends.
 pub fn Signal.new(samples: [F64?]) -> Signal {
+  claim terminates
   claim trend.has_same_gaps(result.samples, samples)
 
   (scaled, present) = normalized(samples)

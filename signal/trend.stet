@@ -2,6 +2,8 @@
 
 // Returns how far each sample lies from the trend of the samples within `radius` of it.
 pub fn remove(samples: [F64?], radius: Size) -> List<F64?> {
+  claim terminates
+
   // No gap is filled, and no sample is lost.
   claim has_same_gaps(result, samples)
 

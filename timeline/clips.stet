@@ -12,16 +12,26 @@ type Clips = Map<Size, List<Int>>
 // Sets aside every recording that could be a clip, and lets back in those that turn out not to be.
 // That can change the timeline, so the rest are judged again.
 fn Evidence.without_clips(self) -> (Timeline, Clips) {
+  claim terminates
+
   var aside = List.filled_by(@tracks.size, index => {
     @clues(index, @tracks.map(host => host.signal.present > @tracks[index].signal.present))
       .may_be_a_repeat()
   })
 
   loop {
+    decreases aside.count(is_aside => is_aside)
+
     timeline = @timeline(aside)
     clips = @clips_among(aside, timeline)
-    if clips.size == layout.head_count(aside) { return (timeline, clips) }
-    aside = List.filled_by(@tracks.size, index => clips.has(index))
+    before = layout.head_count(aside)
+    for index in 0..aside.size {
+      invariant aside.count(is_aside => is_aside) <= before
+
+      if not clips.has(index) { aside[index] = false }
+    }
+
+    if layout.head_count(aside) == before { return (timeline, clips) }
   }
 }
 

@@ -7,6 +7,7 @@ pub data Point { value: F64? = none, count: Size = 0 }
 pub fn combine(recordings: [List<F64?>], starts: [Size?]) -> List<Point> {
   require starts.size == recordings.size
 
+  claim terminates
   claim every moment, point in result {
     point.count == samples_at(moment, recordings, starts, starts.size)
       and (point.value is none) == (point.count == 0)

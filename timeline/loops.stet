@@ -12,12 +12,18 @@ pub data Move { members: Members, shift: Int, mended: F64, broken: F64 }
 // moved for as long as that satisfies more than it upsets.
 pub fn reconcile(count: Size, links: [Link], options: Options) -> Layout {
   claim result.spots.size == count
+  claim terminates
 
   ranked = links.sorted_by(link => -link.score)
   var current = Layout.join(count, ranked)
 
-  // The support rises with each pass, so no layout comes up twice.
-  while improved(current, ranked, options) is some(better) { current = better }
+  while improved(current, ranked, options) is some(better) {
+    // The support rises with each pass, and there are only so many floats.
+    decreases u64.max_value() - support(current, ranked, options).ordered_bits()
+
+    current = better
+  }
+
   current
 }
 
@@ -37,6 +43,10 @@ fn support(current: Layout, links: [Link], options: Options) -> F64 {
 }
 
 fn improved(current: Layout, ranked: [Link], options: Options) -> Layout? {
+  claim if result is some(better) {
+    support(better, ranked, options) > support(current, ranked, options)
+  }
+
   gains = moves(current, ranked, options).filter(move => move.mended > move.broken)
   for move in gains.sorted_by(each => each.broken - each.mended) {
     moved = current.shifted(move.members, move.shift)

@@ -65,6 +65,7 @@ fn Timeline.members(self) -> Members { @firm.group_of(@anchor) }
 fn Timeline.is_ambiguous(self, recording: Size) -> Bool { @starts[recording].size >= 2 }
 
 pub fn place(tracks: [Track], pairs: [Pair], options: Options) -> List<Placement> {
+  claim terminates
   claim result.size == tracks.size
 
   count = tracks.size
