@@ -75,6 +75,22 @@ pub fn from_floats(values: [F64]) -> Recording {
 pub fn align(recordings: [Recording], options: Options = Options {}) -> Alignment fails BadSample {
   claim if succeeds { result.placements.size == recordings.size }
 
+  // An ambiguous recording has two or more starts, in rising order.
+  claim if succeeds {
+    every each in result.placements {
+      if each is :ambiguous(starts) { placement.are_rivals(starts) }
+    }
+  }
+
+  // The earliest start is 0, unless there are several recordings and no pair matches.
+  claim if succeeds {
+    if recordings.size == 1 or any pairing in result.pairings { pairing.matches.size > 0 } {
+      result.placements.has(:placed(0))
+    } else {
+      every each in result.placements { each == :unmatched }
+    }
+  }
+
   // There's one pairing for each pair, in order.
   claim if succeeds {
     peaks.are_all_pairs(result.pairings.map(each => (each.first, each.second)), recordings.size)
@@ -116,6 +132,13 @@ pub fn align(recordings: [Recording], options: Options = Options {}) -> Alignmen
   claim if succeeds {
     every index, each in result.placements {
       if each is :placed(start) { start + recordings[index].size <= result.curve.size }
+    }
+  }
+
+  // It ends with the last of them.
+  claim if succeeds {
+    result.curve.size == 0 or any index, each in result.placements {
+      each is :placed(start) and start + recordings[index].size == result.curve.size
     }
   }
 

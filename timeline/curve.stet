@@ -17,6 +17,10 @@ pub fn combine(recordings: [List<F64?>], starts: [Size?]) -> List<Point> {
     if each is some(start) { start + recordings[index].size <= result.size }
   }
 
+  claim result.size == 0 or any index, each in starts {
+    each is some(start) and start + recordings[index].size == result.size
+  }
+
   var points = List.filled(length(recordings, starts), Point {})
   for index, samples in recordings {
     invariant every moment, point in points {

@@ -77,8 +77,22 @@ pub fn Layout.group_of(self, recording: Size) -> Members {
 pub fn head_count(members: Members) -> Size { members.count(is_member => is_member) }
 
 pub fn Layout.earliest_start(self, members: Members) -> Int {
+  claim every index, spot in @spots {
+    if members[index] { result <= spot.start }
+  }
+
+  claim (every index in 0..@spots.size { not members[index] })
+    or any index, spot in @spots { members[index] and spot.start == result }
+
   var earliest = Int.max_value()
   for index, spot in @spots {
+    invariant every at in 0..index {
+      if members[at] { earliest <= @spots[at].start }
+    }
+
+    invariant (earliest == Int.max_value() and every at in 0..index { not members[at] })
+      or any at in 0..index { members[at] and @spots[at].start == earliest }
+
     if members[index] { earliest = min(earliest, spot.start) }
   }
 

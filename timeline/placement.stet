@@ -41,6 +41,11 @@ pub fn Placement.start(self) -> Size? {
   if self is :placed(start) { start } else { none }
 }
 
+// There are two or more, in rising order.
+pub spec fn are_rivals(starts: [Int]) -> Bool {
+  starts.size >= 2 and every at in 1..starts.size { starts[at - 1] < starts[at] }
+}
+
 // What the decisions go by.
 type Evidence {
   tracks: [Track],
@@ -67,6 +72,16 @@ fn Timeline.is_ambiguous(self, recording: Size) -> Bool { @starts[recording].siz
 pub fn place(tracks: [Track], pairs: [Pair], options: Options) -> List<Placement> {
   claim terminates
   claim result.size == tracks.size
+  claim every each in result {
+    if each is :ambiguous(starts) { are_rivals(starts) }
+  }
+
+  // Something is placed whenever it can be, and the earliest is at 0.
+  claim if tracks.size == 1 or any pair in pairs { pair.matches.size > 0 } {
+    result.has(:placed(0))
+  } else {
+    every each in result { each == :unmatched }
+  }
 
   count = tracks.size
   if count == 1 { return [:placed(0)] }
@@ -81,6 +96,8 @@ pub fn place(tracks: [Track], pairs: [Pair], options: Options) -> List<Placement
 
 // The recordings that are set aside have no say in it.
 fn Evidence.timeline(self, aside: Members) -> Timeline {
+  claim result.firm.spots.size == @tracks.size and result.anchor < @tracks.size
+
   count = @tracks.size
   links = @links.filter(link => not aside[link.first] and not aside[link.second])
   draft = Layout.join(count, links)
@@ -203,17 +220,29 @@ fn Evidence.possible_starts(
 }
 
 fn Evidence.report(self, timeline: Timeline, clips: Clips) -> List<Placement> {
-  members = timeline.members()
-  origin = timeline.firm.earliest_start(members) - timeline.firm.spots[timeline.anchor].start
-  List.filled_by(@tracks.size, index => {
-    if members[index] { return Placement.placed(timeline.starts[index][0] - origin) }
-    starts = @starts_with_clips(index, timeline, clips)
-    if starts.size >= 2 {
-      return Placement.ambiguous(starts.map(each => each - origin).sorted())
-    }
+  proved require timeline.firm.spots.size == @tracks.size and timeline.anchor < @tracks.size
+  claim result.size == @tracks.size and result.has(:placed(0))
+  claim every each in result {
+    if each is :ambiguous(starts) { are_rivals(starts) }
+  }
 
-    if has_match(index, @pairs) { Placement.detached } else { Placement.unmatched }
+  spots = timeline.firm.spots
+  members = timeline.members()
+  origin = timeline.firm.earliest_start(members)
+  List.filled_by(@tracks.size, index => {
+    if members[index] { return Placement.placed(spots[index].start - origin) }
+    if not has_match(index, @pairs) { return Placement.unmatched }
+    starts = @starts_with_clips(index, timeline, clips)
+    left_out(starts.map(start => start + spots[timeline.anchor].start - origin))
   })
+}
+
+// What becomes of a recording that has a match, but isn't on the timeline.
+fn left_out(starts: [Int]) -> Placement {
+  claim result is :detached or (result is :ambiguous(rivals) and are_rivals(rivals))
+
+  rivals = Set.of(starts).keys().sorted()
+  if rivals.size >= 2 { :ambiguous(rivals) } else { :detached }
 }
 
 fn Evidence.clues(self, recording: Size, hosts: Members) -> Clues {
