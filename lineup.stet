@@ -120,6 +120,18 @@ pub fn align(recordings: [Recording], options: Options = Options {}) -> Alignmen
     every pairing in result.pairings { is_fair(pairing, result.placements, options.loop_tolerance) }
   }
 
+  // A recording is only placed beside others if one of its pairings bears that out.
+  claim if succeeds {
+    every index, each in result.placements {
+      if each is :placed(_) and placement.has_company(result.placements, index) {
+        any pairing in result.pairings {
+          (pairing.first == index or pairing.second == index)
+            and pairing.verdict is :agrees | :adjusted
+        }
+      }
+    }
+  }
+
   // The curve counts no missing sample, and none from a recording that wasn't placed.
   claim if succeeds {
     every moment, point in result.curve {

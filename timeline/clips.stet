@@ -13,7 +13,7 @@ type Clips = Map<Size, List<Int>>
 // That can change the timeline, so the rest are judged again.
 fn Evidence.without_clips(self) -> (Timeline, Clips) {
   claim terminates
-  claim result.0.firm.spots.size == @tracks.size and result.0.anchor < @tracks.size
+  claim @backs(result.0)
 
   var aside = List.filled_by(@tracks.size, index => {
     @clues(index, @tracks.map(host => host.signal.present > @tracks[index].signal.present))

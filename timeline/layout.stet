@@ -25,11 +25,53 @@ pub data Layout {
 // Follows the links in order, passing over each one that would close a loop.
 pub fn Layout.join(count: Size, links: [Link]) -> Layout {
   claim result.spots.size == count
+  claim result.is_grouped_by(links)
 
   var layout = Layout { spots: List.filled_by(count, index => Spot { group: index, start: 0 }) }
-  for link in links { layout.add(link) }
+  for at, link in links {
+    invariant layout.spots.size == count
+    invariant every each in links[..at] { layout.spans(each) }
+    invariant every index in 0..count {
+      layout.is_alone(index) or any each in links[..at] { each.has(index) }
+    }
+
+    layout.add(link)
+  }
+
   layout
 }
+
+// Each link lies within a group, and a recording that has no link is in a group by itself.
+pub spec fn Layout.is_grouped_by(self, links: [Link]) -> Bool {
+  (every link in links { @spans(link) }) and every index in 0..@spots.size {
+    @is_alone(index) or any link in links { link.has(index) }
+  }
+}
+
+pub spec fn Layout.spans(self, link: Link) -> Bool {
+  link.first < @spots.size
+    and link.second < @spots.size
+    and @spots[link.first].group == @spots[link.second].group
+}
+
+// Each recording is in a group by itself, or has a link within its group that nearly fits.
+pub spec fn Layout.rests_on(self, links: [Link], tolerance: Int) -> Bool {
+  every index in 0..@spots.size {
+    @is_alone(index) or any link in links { link.has(index) and @meets(link, tolerance) }
+  }
+}
+
+pub spec fn Layout.meets(self, link: Link, tolerance: Int) -> Bool {
+  @spans(link)
+    and (@spots[link.first].start + link.offset - @spots[link.second].start).abs() <= tolerance
+}
+
+pub spec fn Layout.is_alone(self, recording: Int) -> Bool {
+  0 <= recording < @spots.size
+    and every index, spot in @spots { index == recording or spot.group != @spots[recording].group }
+}
+
+pub spec fn Link.has(self, recording: Int) -> Bool { @first == recording or @second == recording }
 
 pub fn Layout.add(edit self, link: Link) {
   claim @spots.size == old @spots.size and @connects(link)
@@ -45,6 +87,11 @@ pub fn Layout.add(edit self, link: Link) {
           and @spots[j].start - @spots[i].start == b.start - a.start
       }
     }
+  }
+
+  // It draws in no recording but its own two.
+  claim every index in 0..@spots.size {
+    if (old self).is_alone(index) and not link.has(index) { @is_alone(index) }
   }
 
   if @connects(link) { return }
@@ -101,6 +148,9 @@ pub fn Layout.earliest_start(self, members: Members) -> Int {
 
 // Keeps every start, but groups only the recordings that these links connect. It has no joins.
 pub fn Layout.split(self, links: [Link]) -> Layout {
+  claim result.spots.size == @spots.size and result.is_grouped_by(links)
+  claim every index, spot in result.spots { spot.start == @spots[index].start }
+
   var spots = Layout.join(@spots.size, links).spots
   for index, edit spot in spots { spot.start = @spots[index].start }
   Layout { spots }

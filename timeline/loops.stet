@@ -34,7 +34,24 @@ pub fn rival_moves(current: Layout, links: [Link], options: Options) -> List<Mov
   })
 }
 
-pub fn is_accepted(current: Layout, link: Link, options: Options) -> Bool {
+// Returns the groups that hold together by just the accepted links between `sure` recordings.
+pub fn firm_groups(current: Layout, links: [Link], sure: Members, options: Options) -> Layout {
+  claim result.spots.size == current.spots.size
+  claim result.rests_on(links, options.loop_tolerance)
+
+  // A recording whose start isn't sure is tied to no other.
+  claim every index in 0..min(sure.size, result.spots.size) {
+    sure[index] or result.is_alone(index)
+  }
+
+  current.split(
+    links.filter(
+      link => sure[link.first] and sure[link.second] and is_accepted(current, link, options)
+    )
+  )
+}
+
+fn is_accepted(current: Layout, link: Link, options: Options) -> Bool {
   current.misfit(link).abs() <= options.loop_tolerance
 }
 

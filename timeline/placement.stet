@@ -46,6 +46,32 @@ pub spec fn are_rivals(starts: [Int]) -> Bool {
   starts.size >= 2 and every at in 1..starts.size { starts[at - 1] < starts[at] }
 }
 
+// Whether some other recording is placed.
+pub spec fn has_company(placements: [Placement], recording: Int) -> Bool {
+  any index, each in placements { index != recording and each is :placed(_) }
+}
+
+// Whether both are placed, and the pair has just one match, which is close enough to their offset.
+spec fn fits(pair: Pair, placements: [Placement], tolerance: Int) -> Bool {
+  pair.matches is [only]
+    and placements.get(pair.first) is some(:placed(from))
+    and placements.get(pair.second) is some(:placed(to))
+    and (from + only.offset - to).abs() <= tolerance
+}
+
+spec fn comes_from(link: Link, pair: Pair) -> Bool {
+  pair.first == link.first
+    and pair.second == link.second
+    and pair.matches is [only]
+    and only.offset == link.offset
+}
+
+spec fn Evidence.backs(self, timeline: Timeline) -> Bool {
+  timeline.firm.spots.size == @tracks.size
+    and timeline.anchor < @tracks.size
+    and timeline.firm.rests_on(@links, @options.loop_tolerance)
+}
+
 // What the decisions go by.
 type Evidence {
   tracks: [Track],
@@ -83,12 +109,25 @@ pub fn place(tracks: [Track], pairs: [Pair], options: Options) -> List<Placement
     every each in result { each == :unmatched }
   }
 
+  // Recordings are only placed together on the strength of a match that fits where they are.
+  claim every index, each in result {
+    if each is :placed(_) and has_company(result, index) {
+      any pair in pairs {
+        pair.has(index) and fits(pair, result, options.loop_tolerance)
+      }
+    }
+  }
+
   count = tracks.size
   if count == 1 { return [:placed(0)] }
   if pairs.all(pair => pair.matches.is_empty()) { return List.filled(count, Placement.unmatched) }
 
   telling = pairs.filter(pair => not (pair.matches.is_empty() and pair.faint.is_empty()))
   links = telling.filter_map(link_of).sorted_by(link => -link.score)
+  prove every link in links {
+    any pair in pairs { comes_from(link, pair) }
+  }
+
   evidence = Evidence { tracks, pairs: telling, links, options }
   (timeline, clips) = evidence.without_clips()
   evidence.report(timeline, clips)
@@ -96,7 +135,7 @@ pub fn place(tracks: [Track], pairs: [Pair], options: Options) -> List<Placement
 
 // The recordings that are set aside have no say in it.
 fn Evidence.timeline(self, aside: Members) -> Timeline {
-  claim result.firm.spots.size == @tracks.size and result.anchor < @tracks.size
+  claim @backs(result)
 
   count = @tracks.size
   links = @links.filter(link => not aside[link.first] and not aside[link.second])
@@ -104,8 +143,7 @@ fn Evidence.timeline(self, aside: Members) -> Timeline {
   joined = loops.reconcile(count, @as_votes(links, draft), @options)
   rivals = @rival_starts(joined, links)
   sure = rivals.map(starts => starts.is_empty())
-  accepted = links.filter(link => loops.is_accepted(joined, link, @options))
-  firm = joined.split(accepted.filter(link => sure[link.first] and sure[link.second]))
+  firm = loops.firm_groups(joined, links, sure, @options)
   anchor = @choose_anchor(joined, firm, sure, aside)
   Timeline { firm, anchor, starts: @possible_starts(joined, firm.group_of(anchor), anchor, rivals) }
 }
@@ -224,6 +262,17 @@ fn Evidence.report(self, timeline: Timeline, clips: Clips) -> List<Placement> {
   claim result.size == @tracks.size and result.has(:placed(0))
   claim every each in result {
     if each is :ambiguous(starts) { are_rivals(starts) }
+  }
+
+  // Just the anchor's group is placed, and with the offsets that it has in the layout.
+  claim every index, spot in timeline.firm.spots {
+    (result[index] is :placed(_)) == (spot.group == timeline.firm.spots[timeline.anchor].group)
+  }
+
+  claim every i, a in timeline.firm.spots {
+    every j, b in timeline.firm.spots {
+      if result[i] is :placed(from) and result[j] is :placed(to) { to - from == b.start - a.start }
+    }
   }
 
   spots = timeline.firm.spots
