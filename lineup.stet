@@ -120,6 +120,16 @@ pub fn align(recordings: [Recording], options: Options = Options {}) -> Alignmen
     every pairing in result.pairings { is_fair(pairing, result.placements, options.loop_tolerance) }
   }
 
+  // Of several recordings, the unmatched ones are just those that have no match. So one that has
+  // none is never placed.
+  claim if succeeds and recordings.size >= 2 {
+    every index, each in result.placements {
+      (each != :unmatched) == any pairing in result.pairings {
+        (pairing.first == index or pairing.second == index) and pairing.matches.size > 0
+      }
+    }
+  }
+
   // A recording is only placed beside others if one of its pairings bears that out.
   claim if succeeds {
     every index, each in result.placements {

@@ -121,6 +121,13 @@ pub fn Layout.group_of(self, recording: Size) -> Members {
   @spots.map(spot => spot.group == @spots[recording].group)
 }
 
+pub fn Layout.group_size(self, recording: Size) -> Size {
+  claim result >= 1 and (result == 1 or not @is_alone(recording))
+
+  group = @spots[recording].group
+  @spots.count(spot => spot.group == group)
+}
+
 pub fn head_count(members: Members) -> Size { members.count(is_member => is_member) }
 
 pub fn Layout.earliest_start(self, members: Members) -> Int {

@@ -11,13 +11,15 @@ pub data Move { members: Members, shift: Int, mended: F64, broken: F64 }
 // Joins the most convincing links first. One of those may still be false, so recordings are then
 // moved for as long as that satisfies more than it upsets.
 pub fn reconcile(count: Size, links: [Link], options: Options) -> Layout {
-  claim result.spots.size == count
+  claim result.spots.size == count and result.is_grouped_by(links)
   claim terminates
 
   ranked = links.sorted_by(link => -link.score)
   var current = Layout.join(count, ranked)
 
   while improved(current, ranked, options) is some(better) {
+    invariant current.spots.size == count and current.is_grouped_by(ranked)
+
     // The support rises with each pass, and there are only so many floats.
     decreases u64.max_value() - support(current, ranked, options).ordered_bits()
 
@@ -60,6 +62,10 @@ fn support(current: Layout, links: [Link], options: Options) -> F64 {
 }
 
 fn improved(current: Layout, ranked: [Link], options: Options) -> Layout? {
+  claim if result is some(better) {
+    better.spots.size == current.spots.size and better.is_grouped_by(ranked)
+  }
+
   claim if result is some(better) {
     support(better, ranked, options) > support(current, ranked, options)
   }

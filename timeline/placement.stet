@@ -46,6 +46,16 @@ pub spec fn are_rivals(starts: [Int]) -> Bool {
   starts.size >= 2 and every at in 1..starts.size { starts[at - 1] < starts[at] }
 }
 
+spec fn is_linked(recording: Int, links: [Link]) -> Bool {
+  any link in links { link.has(recording) }
+}
+
+spec fn is_matched(recording: Int, pairs: [Pair]) -> Bool {
+  any pair in pairs {
+    (pair.first == recording or pair.second == recording) and pair.matches.size > 0
+  }
+}
+
 // Whether some other recording is placed.
 pub spec fn has_company(placements: [Placement], recording: Int) -> Bool {
   any index, each in placements { index != recording and each is :placed(_) }
@@ -70,6 +80,11 @@ spec fn Evidence.backs(self, timeline: Timeline) -> Bool {
   timeline.firm.spots.size == @tracks.size
     and timeline.anchor < @tracks.size
     and timeline.firm.rests_on(@links, @options.loop_tolerance)
+    and (is_linked(timeline.anchor, @links) or @is_matched_if_any_is(timeline.anchor))
+}
+
+spec fn Evidence.is_matched_if_any_is(self, recording: Int) -> Bool {
+  is_matched(recording, @pairs) or every index in 0..@tracks.size { not is_matched(index, @pairs) }
 }
 
 // What the decisions go by.
@@ -96,6 +111,7 @@ fn Timeline.members(self) -> Members { @firm.group_of(@anchor) }
 fn Timeline.is_ambiguous(self, recording: Size) -> Bool { @starts[recording].size >= 2 }
 
 pub fn place(tracks: [Track], pairs: [Pair], options: Options) -> List<Placement> {
+  proved require every pair in pairs { pair.first < tracks.size }
   claim terminates
   claim result.size == tracks.size
   claim every each in result {
@@ -107,6 +123,11 @@ pub fn place(tracks: [Track], pairs: [Pair], options: Options) -> List<Placement
     result.has(:placed(0))
   } else {
     every each in result { each == :unmatched }
+  }
+
+  // Of several recordings, the unmatched ones are just those that have no match.
+  claim if tracks.size >= 2 {
+    every index, each in result { (each == :unmatched) == not is_matched(index, pairs) }
   }
 
   // Recordings are only placed together on the strength of a match that fits where they are.
@@ -130,6 +151,14 @@ pub fn place(tracks: [Track], pairs: [Pair], options: Options) -> List<Placement
 
   evidence = Evidence { tracks, pairs: telling, links, options }
   (timeline, clips) = evidence.without_clips()
+  prove every index in 0..count { is_matched(index, telling) == is_matched(index, pairs) }
+  prove every index in 0..count {
+    if is_linked(index, links) { is_matched(index, pairs) }
+  }
+
+  prove any pair in pairs { pair.first < count and is_matched(pair.first, pairs) }
+  prove is_matched(timeline.anchor, pairs)
+  prove every index in 0..count { timeline.firm.is_alone(index) or is_linked(index, links) }
   evidence.report(timeline, clips)
 }
 
@@ -145,6 +174,10 @@ fn Evidence.timeline(self, aside: Members) -> Timeline {
   sure = rivals.map(starts => starts.is_empty())
   firm = loops.firm_groups(joined, links, sure, @options)
   anchor = @choose_anchor(joined, firm, sure, aside)
+  prove if is_linked(anchor, links) { is_linked(anchor, @links) }
+  prove firm.is_alone(anchor) or is_linked(anchor, links)
+  prove joined.is_alone(anchor) or is_linked(anchor, links)
+  prove firm.rests_on(@links, @options.loop_tolerance)
   Timeline { firm, anchor, starts: @possible_starts(joined, firm.group_of(anchor), anchor, rivals) }
 }
 
@@ -157,6 +190,8 @@ fn link_of(pair: Pair) -> Link? {
 // If most of a recording fits in two places, its links would vote for dragging those places
 // together. So they keep only enough of their scores to rank among themselves.
 fn Evidence.as_votes(self, links: [Link], joined: Layout) -> List<Link> {
+  claim every index in 0..@tracks.size { is_linked(index, result) == is_linked(index, links) }
+
   repeated = List.filled_by(@tracks.size, index => @is_mostly_a_repeat(index, joined))
   links.map(link => {
     weight = if repeated[link.first] or repeated[link.second] { 1.0e-6 } else { 1.0 }
@@ -224,10 +259,14 @@ fn Evidence.choose_anchor(
   sure: Members,
   aside: Members,
 ) -> Size {
+  proved require joined.spots.size == @tracks.size and firm.spots.size == @tracks.size
+  claim result < @tracks.size
+  claim not firm.is_alone(result) or not joined.is_alone(result) or @is_matched_if_any_is(result)
+
   kept = @pairs.filter(pair => not aside[pair.first] and not aside[pair.second])
   merits = List.filled_by(@tracks.size, index => {
-    firm_count = layout.head_count(firm.group_of(index))
-    full_count = layout.head_count(joined.group_of(index))
+    firm_count = firm.group_size(index)
+    full_count = joined.group_size(index)
     matched = (has_match(index, kept), has_match(index, @pairs))
     (firm_count, full_count, matched, sure[index], @tracks[index].signal.present)
   })
@@ -262,6 +301,10 @@ fn Evidence.report(self, timeline: Timeline, clips: Clips) -> List<Placement> {
   claim result.size == @tracks.size and result.has(:placed(0))
   claim every each in result {
     if each is :ambiguous(starts) { are_rivals(starts) }
+  }
+
+  claim every index, each in result {
+    each is :placed(_) or (each == :unmatched) == not is_matched(index, @pairs)
   }
 
   // Just the anchor's group is placed, and with the offsets that it has in the layout.
@@ -299,5 +342,7 @@ fn Evidence.clues(self, recording: Size, hosts: Members) -> Clues {
 }
 
 fn has_match(recording: Size, pairs: [Pair]) -> Bool {
+  claim result == is_matched(recording, pairs)
+
   pairs.any(pair => pair.has(recording) and not pair.matches.is_empty())
 }
