@@ -150,6 +150,15 @@ pub fn align(recordings: [Recording], options: Options = Options {}) -> Alignmen
     }
   }
 
+  // Each value is the mean of just those samples, without their recordings' own trends.
+  claim if succeeds {
+    rests = recordings.map(samples => trend.remove(samples, options.trend_radius))
+    starts = result.placements.map(each => each.start())
+    every moment, point in result.curve {
+      identical(point.value, curve.mean_of(curve.values_at(moment, rests, starts, starts.size)))
+    }
+  }
+
   // The curve reaches the end of every placed recording.
   claim if succeeds {
     every index, each in result.placements {
@@ -193,6 +202,10 @@ fn without_trends(recordings: [Recording], radius: Size) -> List<Recording> {
   claim if succeeds {
     result.size == recordings.size
       and every index, rests in result { trend.has_same_gaps(rests, recordings[index]) }
+  }
+
+  claim if succeeds {
+    identical(result, recordings.map(samples => trend.remove(samples, radius)))
   }
 
   var detrended = List<Recording>()
