@@ -1,7 +1,7 @@
 // Clips that are the same at two places, though what happened around those places isn't.
 
 import random { Rng }
-import ./lineup { Placement, Recording, align }
+import ./lineup { Options, Placement, Recording, align }
 import ./scenes
 
 // A walk of 3,000 steps, in which some from 300 on are taken again from 1800.
@@ -60,6 +60,18 @@ test "a bang in a clip's gap doesn't choose its place" {
   var (a, c) = whole_and_clip(noise_with_a_bang(445), 0.1)
   c[140..160].fill(none)
   expect align([a, c]).placements == [:placed(0), :ambiguous([300, 1800])]
+}
+
+test "a stricter least score drops a pair's matches, or leaves them just as they were" {
+  // The peaks of both are scored again, on just the shared moments.
+  (a, c) = whole_and_clip(each(walk(26, 300), noise_with_a_bang(290)), 0.2)
+  usual = align([a, c]).pairings[0].matches
+  best = usual[0].score
+  for least in [6.5, 0.6 * best, usual[1].score + 1.0e-9, best] {
+    expect align([a, c], Options { min_score: least }).pairings[0].matches == usual
+  }
+
+  expect align([a, c], Options { min_score: best + 1.0e-9 }).placements == [:unmatched, :unmatched]
 }
 
 // The drawn tests have a world of 2,000 samples. Clips are of the 500 from `home`, and some or all

@@ -3,7 +3,7 @@
 part leads
 
 import parallel
-import ../options { Options }
+import ../options { MinScore, Options }
 import ../signal/sliding { Signal }
 import ../signal/track { Track }
 import ./scoring { Match }
@@ -88,23 +88,44 @@ fn find(first: Track, second: Track, options: Options) -> (List<Match>, List<Mat
   claim are_sound(result.0, first.recorded, second.recorded, options)
   claim every found in result.1 { found.overlap >= options.min_overlap }
 
-  matches = scoring.score_offsets(first.signal, second.signal, options)
-  least = least_contending(options.min_score, options.ambiguity_margin)
-  var plain = List<Match>()
-  if top_of(matches, options) is some(top) {
-    plain = hilltops(matches, each => is_contender(each, top, options.ambiguity_margin))
-  }
-
   // A stricter least score only drops peaks. It mustn't change how the others are scored.
   usual = Options { ..options, min_score: min(options.min_score, Options {}.min_score) }
-  (found, unsure) = follow_leads(first, second, matches, plain, usual)
+  (found, unsure) = all_peaks(first, second, usual)
 
   // Short overlaps are dropped last. Otherwise the flank of a peak that's just too short would win,
   // a few samples from the truth.
   peaks = long_enough(found, first, second, options.min_overlap)
   faint = unsure.filter(peak => peak.overlap >= options.min_overlap)
   if peaks.any(peak => peak.score >= options.min_score) { return (peaks, faint) }
+  least = least_contending(options.min_score, options.ambiguity_margin)
   ([], peaks.filter(peak => peak.score >= least) + faint)
+}
+
+// A least score above the default leaves a pair's matches as they were, or else drops them all. It
+// only does that if none of them reaches it.
+pub proof fn stricter_only_drops(first: Track, second: Track, options: Options, least: MinScore) {
+  require options.min_score == 6.0, least >= 6.0
+
+  claim if find(first, second, options) returns usual {
+    if find(first, second, Options { ..options, min_score: least }) returns strict {
+      if usual.0.any(peak => peak.score >= least) {
+        identical(strict.0, usual.0)
+      } else {
+        strict.0.is_empty()
+      }
+    }
+  }
+}
+
+// Returns a pair's peaks and its faint ones, however little they overlap.
+fn all_peaks(first: Track, second: Track, options: Options) -> (List<Match>, List<Match>) {
+  matches = scoring.score_offsets(first.signal, second.signal, options)
+  var plain = List<Match>()
+  if top_of(matches, options) is some(top) {
+    plain = hilltops(matches, each => is_contender(each, top, options.ambiguity_margin))
+  }
+
+  follow_leads(first, second, matches, plain, options)
 }
 
 // Returns the peaks that overlap enough, with the best first. An overlap comes from a rounded sum
