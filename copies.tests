@@ -62,6 +62,23 @@ test "a bang in a clip's gap doesn't choose its place" {
   expect align([a, c]).placements == [:placed(0), :ambiguous([300, 1800])]
 }
 
+// Columns of one table are padded like this, since they all have to be the same length.
+test "a clip that's padded with missing samples still gets every one of its starts" {
+  times: List<Int> = [100, 600, 1100, 1600, 2100, 2600]
+  var world = scenes.lehmer(1, 3000)
+  for time in times[1..] { scenes.repeat(edit world, times[0], time, 200) }
+  for time in times[3..] {
+    for edit value in world[time - 10..time] { value += 100.0 }
+  }
+
+  before = each(0, 1400, 2800)
+  clip = Recording.filled(before, none)
+    + scenes.record_lehmer(world[100..300], 0.1, 4000037)
+    + Recording.filled(2800 - before, none)
+  expect align([scenes.record_lehmer(world, 0.1, 2000003), clip]).placements
+    == [:placed(0), :ambiguous(times.map(time => time - before))]
+}
+
 test "a stricter least score drops a pair's matches, or leaves them just as they were" {
   // The peaks of both are scored again, on just the shared moments.
   (a, c) = whole_and_clip(each(walk(26, 300), noise_with_a_bang(290)), 0.2)

@@ -65,7 +65,7 @@ fn follow_leads(
 // that overlap too little to contend with a settled peak. Both are empty if there are no leads.
 fn Search.rescored(self, matches: [Match]) -> (List<Match>, List<Match>) {
   // A cycle can have a peak in every period, and scoring them all would take quadratic time.
-  sizes = (@first.recorded.size, @second.recorded.size)
+  sizes = (@first.signal.span.size(), @second.signal.span.size())
   if min(sizes.0, sizes.1) == 0 { return ([], []) }
   limit = 4 + 8 * (sizes.0 - sizes.1).abs() / min(sizes.0, sizes.1)
   if @settled.size > limit { return ([], []) }

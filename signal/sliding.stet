@@ -10,6 +10,7 @@ import ./trend
 pub type Signal {
   pub readonly samples: List<F64?>,
   pub readonly present: Size,
+  pub readonly span: Span,
   // How many samples it takes to say as much as one independent sample would. It's 1 for white
   // noise.
   pub readonly blur: F64,
@@ -18,6 +19,18 @@ pub type Signal {
   // How many samples its loudest events last.
   pub readonly event_width: F64,
 }
+
+// The positions from a recording's first sample to just after its last. Limits on work go by this,
+// so that missing samples at either end can't make a search less thorough.
+pub data Span { from: Size, to: Size }
+
+pub fn Span.of(samples: [F64?]) -> Span {
+  from = samples.find_where(sample => sample is not none) else 0
+  last = samples.find_last_where(sample => sample is not none) else -1
+  Span { from, to: last + 1 }
+}
+
+pub fn Span.size(self) -> Size { @to - @from }
 
 // Sums over the moments at which both signals have a sample.
 pub data Overlap {
@@ -48,7 +61,8 @@ pub fn Signal.new(samples: [F64?]) -> Signal {
 
   (scaled, present) = normalized(samples)
   (blur, memory) = blur_and_memory_of(scaled)
-  Signal { blur, memory, event_width: event_width_of(scaled), samples: scaled, present }
+  span = Span.of(samples)
+  Signal { blur, memory, event_width: event_width_of(scaled), samples: scaled, present, span }
 }
 
 // A signal of part of a recording that's beside `other`. A short part would seem sharper than it
@@ -67,7 +81,8 @@ pub fn Signal.of_part(samples: [F64?], whole: Signal, other: Signal) -> Signal {
 pub fn Signal.of_changes(changes: [F64?], model: Signal) -> Signal {
   (samples, present) = normalized(changes)
   blur = min(model.blur, F64(model.memory)) + 0.5
-  Signal { samples, present, blur, memory: model.memory, event_width: model.event_width }
+  span = Span.of(changes)
+  Signal { samples, present, span, blur, memory: model.memory, event_width: model.event_width }
 }
 
 // Returns the samples with a mean square of 1, and how many there are.

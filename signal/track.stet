@@ -21,14 +21,18 @@ pub fn Track.overlap_with(self, other: Track, offset: Int) -> Int {
   claim result == shared_moments(@recorded, other.recorded, offset)
 
   var count = 0
-  for at, sample in other.recorded {
+  for at in 0..other.recorded.size {
     invariant count
       == range_list(0, at).count(each => is_shared(@recorded, other.recorded, offset, each))
 
-    if sample is not none and @recorded.get(at + offset) is some(some(_)) { count += 1 }
+    if @shares(other, offset, at) { count += 1 }
   }
 
   count
+}
+
+fn Track.shares(self, other: Track, offset: Int, at: Size) -> Bool {
+  other.recorded[at] is not none and @recorded.get(at + offset) is some(some(_))
 }
 
 pub spec fn shared_moments(first: [F64?], second: [F64?], offset: Int) -> Int {
@@ -43,13 +47,16 @@ spec fn is_shared(first: [F64?], second: [F64?], offset: Int, at: Int) -> Bool {
 }
 
 // Two recordings at just the moments that both have, each without its trend over those moments.
-// They begin at sample `from` of the second. Each is in a unit of its own.
+// They run from the first such moment, which is sample `from` of the second, to the last. Each is
+// in a unit of its own.
 pub data Shared { from: Size, first: List<F64?>, second: List<F64?> }
 
 pub fn Shared.new(first: Track, second: Track, offset: Int, trend_radius: Size) -> Shared {
-  from = max(0, -offset)
-  to = min(second.recorded.size, first.recorded.size - offset)
-  if to <= from { return Shared { from, first: [], second: [] } }
+  var from = max(second.signal.span.from, first.signal.span.from - offset)
+  var to = min(second.signal.span.to, first.signal.span.to - offset)
+  while from < to and not first.shares(second, offset, from) { from += 1 }
+  while from < to and not first.shares(second, offset, to - 1) { to -= 1 }
+  if to <= from { return Shared { from: 0, first: [], second: [] } }
   a = first.recorded[from + offset..to + offset]
   b = second.recorded[from..to]
   Shared { from, first: rests_beside(a, b, trend_radius), second: rests_beside(b, a, trend_radius) }

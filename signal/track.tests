@@ -13,10 +13,14 @@ test "what's shared doesn't depend on a sample that the other recording lacks" (
 
   shared = Shared(track_of(host), track_of(clip), before.size, 1 + Int(radius))
   expect shared == Shared(track_of(other_host), track_of(clip), before.size, 1 + Int(radius))
-  expect shared.second.map(rest => rest is none) == rows.map(row => row.0 is none or row.2 is none)
+  both = rows.map(row => row.0 is not none and row.2 is not none)
+  from = both.find(true) else 0
+  to = (both.find_last_where(is_shared => is_shared) else -1) + 1
+  expect shared.from == from and shared.second.map(rest => rest is not none) == both[from..to]
 
   swapped = Shared(track_of(clip), track_of(host), -before.size, 1 + Int(radius))
-  expect swapped == Shared { from: before.size, first: shared.second, second: shared.first }
+  on_host = if both.has(true) { before.size + from } else { 0 }
+  expect swapped == Shared { from: on_host, first: shared.second, second: shared.first }
 }
 
 test "a change needs both of its samples, and an enormous one is cut down" {

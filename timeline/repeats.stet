@@ -43,29 +43,37 @@ pub fn Fits.new(own: Track, tracks: [Track], joined: Layout, others: Members) ->
 // Returns the fit at each of these starts. A cycle can have one in every period, and gets rough
 // fits, since trying them one by one would take quadratic time.
 pub fn Fits.at_each(self, starts: [Int], trend_radius: Size) -> Map<Int, F64> {
-  are_few = starts.size * @own.recorded.size <= most_passes * @rough.size
+  are_few = starts.size * @own.signal.span.size() <= most_passes * @pass_size()
   Map.of(
     starts,
     start => (start, if are_few { @at(start, trend_radius) } else { @roughly_at(start) }),
   )
 }
 
+// The size that the rough fits' transforms would have, if nothing had missing samples at its ends.
+fn Fits.pass_size(self) -> Int {
+  from = @hosts.map(host => host.start + host.track.signal.span.from).min() else 0
+  to = @hosts.map(host => host.start + host.track.signal.span.to).max() else 0
+  1 << (to - from + @own.signal.span.size() - 1).bit_width()
+}
+
 // The correlation times the root of the overlap, going by just the moments that the recording
 // shares with each host. A moment counts by how loud it is, and the hosts that saw it split its
 // weight.
 fn Fits.at(self, start: Int, trend_radius: Size) -> F64 {
-  var correlations = List.filled(@own.recorded.size, Point {})
+  span = @own.signal.span
+  var correlations = List.filled(span.size(), Point {})
   for host in @hosts {
     shared = Shared(host.track, @own, start - host.start, trend_radius)
     correlation = shared.correlation()
     for at, rest in shared.second {
-      if rest is not none { correlations[shared.from + at].add(correlation) }
+      if rest is not none { correlations[shared.from - span.from + at].add(correlation) }
     }
   }
 
   var total = 0.0, squares = 0.0, count = 0
   for at, point in correlations {
-    if point.value is some(correlation) and @own.signal.samples[at] is some(value) {
+    if point.value is some(correlation) and @own.signal.samples[span.from + at] is some(value) {
       total += value * value * correlation
       squares += value * value
       count += 1
