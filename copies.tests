@@ -2,6 +2,7 @@
 
 import random { Rng }
 import ./lineup { Options, Placement, Recording, align }
+import ./plain
 import ./scenes
 
 // A walk of 3,000 steps, in which some from 300 on are taken again from 1800.
@@ -60,6 +61,17 @@ test "a bang in a clip's gap doesn't choose its place" {
   var (a, c) = whole_and_clip(noise_with_a_bang(445), 0.1)
   c[140..160].fill(none)
   expect align([a, c]).placements == [:placed(0), :ambiguous([300, 1800])]
+}
+
+test "a pair that a bang upset reports the correlations of just the shared moments" {
+  (whole, c) = whole_and_clip(noise_with_a_bang(290), 0.1)
+  a = whole[..2200]
+  matches = align([a, c]).pairings[0].matches
+  expect matches.map(found => (found.offset, found.overlap)).sorted() == [(300, 300), (1800, 300)]
+  for found in matches {
+    rests = plain.shared_rests(a, c, found.offset, 50)
+    expect (found.correlation - plain.correlation(rests)).abs() < 1.0e-9
+  }
 }
 
 // Columns of one table are padded like this, since they all have to be the same length.

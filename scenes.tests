@@ -42,6 +42,27 @@ pub fn with_losses(edit rng: Rng, samples: [F64?], loss: F64) -> List<F64?> {
   samples.map(sample => if rng.chance(loss) { none } else { sample })
 }
 
+// Two to five recordings of a small world, with repeats, hiss and gaps. They may not line up.
+pub fn jumble(edit rng: Rng) -> List<List<F64?>> {
+  size = 300
+  var world = match rng.below(3) {
+    0 => noise(edit rng, size)
+    1 => swell(edit rng, size)
+    else => summed(noise(edit rng, size))
+  }
+
+  for _ in 0..rng.below(3) { repeat(edit world, rng.below(70), rng.between(150, 220), 80) }
+  List.filled_by(rng.between(2, 5), _ => {
+    length = rng.between(60, 220)
+    start = rng.below(size - length)
+    heard = record(edit rng, world[start..start + length], 0.02 + 0.2 * rng.float())
+    var samples = with_losses(edit rng, heard, 0.1 * F64(rng.below(3)))
+    gap = rng.below(length - 20)
+    samples[gap..gap + rng.below(20)].fill(none)
+    samples
+  })
+}
+
 // Even noise from Lehmer's generator, which a bug report can reproduce in any language.
 pub fn lehmer(seed: Int, size: Size) -> List<F64> {
   var state = seed, samples = List<F64>()

@@ -1,14 +1,7 @@
 import random
+import ../plain
 import ../scenes
 import ../signal/trend
-
-fn plain_correlation(pairs: [(F64, F64)]) -> F64 {
-  mean_x = pairs.sum(((x, _)) => x) / F64(pairs.size)
-  mean_y = pairs.sum(((_, y)) => y) / F64(pairs.size)
-  squares =
-    pairs.sum(((x, _)) => (x - mean_x).powi(2)) * pairs.sum(((_, y)) => (y - mean_y).powi(2))
-  pairs.sum(((x, y)) => (x - mean_x) * (y - mean_y)) / squares.sqrt()
-}
 
 test "just the offsets with varied samples get a correlation" (a: List<i8?>, b: List<i8?>) {
   first = a.map(reading => reading.map(value => F64(value)))
@@ -27,7 +20,7 @@ test "just the offsets with varied samples get a correlation" (a: List<i8?>, b: 
     expect (scored is not none) == is_varied
     if scored is some(found) {
       expect found.overlap == pairs.size and found.score.is_finite()
-      expect (found.correlation - plain_correlation(pairs)).abs() < 1.0e-7
+      expect (found.correlation - plain.correlation(pairs)).abs() < 1.0e-7
     }
   }
 }
@@ -36,6 +29,35 @@ test "an overlap has a correlation even if a gap hides its only step" {
   [found] = score_offsets(Signal([0.0, none, 1.0]), Signal([0.0, 1.0, 1.0]), Options {})
     else panic("one match")
   expect found.correlation > 0.999 and found.score == 0.0
+}
+
+fn track_of(recorded: [F64?], radius: Size) -> Track {
+  Track { recorded, signal: Signal(trend.remove(recorded, radius)) }
+}
+
+test "a rescored match has the overlap and correlation of just the shared moments" (seed: u32) {
+  var rng = random.new(seed)
+  world = scenes.summed(scenes.noise(edit rng, 120))
+  loss = 0.2 * F64(rng.below(3))
+  a = scenes.with_losses(edit rng, scenes.record(edit rng, world[..80]), loss)
+  b = scenes.with_losses(edit rng, scenes.record(edit rng, world[30..]), loss)
+  radius = rng.between(8, 100)
+
+  // The true offset, any other, and one at which they don't meet.
+  for offset in [30, rng.between(-90, 80), 200] {
+    rests = plain.shared_rests(a, b, offset, radius)
+    scored = score_shared(track_of(a, radius), track_of(b, radius), offset, Options {
+      trend_radius: radius,
+    })
+
+    // A line goes through any two samples, and leaves nothing to compare.
+    is_varied = rests.any(((x, _)) => x.abs() > 1.0e-9)
+    expect (scored is not none) == is_varied
+    if scored is some(found) {
+      expect found.offset == offset and found.overlap == rests.size
+      expect (found.correlation - plain.correlation(rests)).abs() < 1.0e-7
+    }
+  }
 }
 
 fn top_score(a: [F64?], b: [F64?], options: Options = Options {}) -> F64 {

@@ -56,7 +56,10 @@ pub fn Shared.new(first: Track, second: Track, offset: Int, trend_radius: Size) 
   var to = min(second.signal.span.to, first.signal.span.to - offset)
   while from < to and not first.shares(second, offset, from) { from += 1 }
   while from < to and not first.shares(second, offset, to - 1) { to -= 1 }
-  if to <= from { return Shared { from: 0, first: [], second: [] } }
+  if to <= from {
+    return Shared { from: max(0, -offset), first: [], second: [] }
+  }
+
   a = first.recorded[from + offset..to + offset]
   b = second.recorded[from..to]
   Shared { from, first: rests_beside(a, b, trend_radius), second: rests_beside(b, a, trend_radius) }

@@ -19,8 +19,7 @@ test "what's shared doesn't depend on a sample that the other recording lacks" (
   expect shared.from == from and shared.second.map(rest => rest is not none) == both[from..to]
 
   swapped = Shared(track_of(clip), track_of(host), -before.size, 1 + Int(radius))
-  on_host = if both.has(true) { before.size + from } else { 0 }
-  expect swapped == Shared { from: on_host, first: shared.second, second: shared.first }
+  expect swapped == Shared { from: before.size + from, first: shared.second, second: shared.first }
 }
 
 test "a change needs both of its samples, and an enormous one is cut down" {

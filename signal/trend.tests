@@ -1,25 +1,8 @@
-// Solves each window's normal equations from scratch, with time counted from its middle.
-fn plain_smooth(samples: [F64?], radius: Int) -> List<F64?> {
-  List.filled_by(samples.size, middle => samples[middle].map(own => {
-    var n = 0.0, t = 0.0, tt = 0.0, x = 0.0, tx = 0.0
-    for at, sample in samples {
-      if (at - middle).abs() <= radius and sample is some(value) {
-        time = F64(at - middle)
-        n += 1.0
-        t += time
-        tt += time * time
-        x += value
-        tx += time * value
-      }
-    }
-
-    if n == 1.0 { own } else { (x * tt - t * tx) / (n * tt - t * t) }
-  }))
-}
+import ../plain
 
 test "it agrees with fitting each window from scratch" (readings: List<i8?>, radius: Size) {
   samples = readings.map(reading => reading.map(value => F64(value)))
-  trend = plain_smooth(plain_smooth(samples, radius), radius)
+  trend = plain.smooth(plain.smooth(samples, radius), radius)
   rests = remove(samples, radius)
   expect rests.size == samples.size
   for at, rest in rests {
