@@ -145,6 +145,39 @@ fn Cast.record(self, edit rng: Rng, world: [F64]) -> List<Recording> {
   recordings
 }
 
+// Draws worlds until the long recordings line up by themselves, and also returns how many that
+// took.
+//
+// The repeat may rival their true overlap. A clip could then be the only tie between them, and
+// nothing would show that it's a repeat.
+fn Cast.lined_up(self, edit rng: Rng, texture: Texture) -> (List<F64>, List<Recording>, Int) {
+  truth = @spans().map(span => span.0)
+  for draws in 1..=30 {
+    var world = texture.world(edit rng, 2600)
+    scenes.repeat(edit world, 200, 1400, 300)
+    longs = @record(edit rng, world)
+    found = align(longs).placements
+    if found == truth.map(start => Placement.placed(start)) { return (world, longs, draws) }
+
+    // A world is only passed over because some are left out, and never for a wrong start.
+    errors =
+      List.filled_by(found.size, index => found[index].start().map(start => start - truth[index]))
+    expect Set.of(errors.filter_map(error => error)).size == 1
+  }
+
+  panic("the long recordings never line up")
+}
+
+test "the long recordings of each cast usually line up at the first draw" {
+  set_time_limit(120s)
+  var rng = random.new(1), draws = 0
+  (texture, cast) = (each(Texture.all), each(Cast.all))
+  for _ in 0..20 { draws += cast.lined_up(edit rng, texture).2 }
+
+  // The repeat rivals the short one's tie about a third of the time, and the others' in 1 to 2%.
+  expect draws <= if cast == :tied_by_a_short_one { 40 } else { 22 }
+}
+
 test "clips of a repeat get both times, and change nothing else" (
   seed: u32,
   texture: Texture,
@@ -152,17 +185,11 @@ test "clips of a repeat get both times, and change nothing else" (
 ) {
   set_time_limit(120s)
   var rng = random.new(seed)
-  var world = texture.world(edit rng, 2600)
-  scenes.repeat(edit world, 200, 1400, 300)
-  longs = cast.record(edit rng, world)
+  (world, longs, _) = cast.lined_up(edit rng, texture)
   times = List.filled_by(1 + rng.below(3), _ => 200 + 20 * rng.below(3))
   clips = times.map(time => scenes.record(edit rng, world[time..500], 0.3 * rng.float()))
 
-  // Now and then a smooth overlap is too weak to tie the long ones together. A clip can then be the
-  // only tie between them, and nothing shows that it's a repeat.
   before = align(longs)
-  if before.placements != cast.spans().map(span => Placement.placed(span.0)) { return }
-
   expect align(longs + clips).curve == before.curve
   after = placed_in_any_order(edit rng, longs + clips, Options {})
   expect after[..longs.size] == before.placements
