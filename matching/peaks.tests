@@ -1,12 +1,7 @@
 import math { tau }
 import random
 import ../scenes
-import ../signal/sliding { Signal }
-import ../signal/trend
-
-fn track_of(recorded: [F64?]) -> Track {
-  Track { recorded, signal: Signal(trend.remove(recorded, 50)) }
-}
+import ../tracks { track_of }
 
 fn offsets(a: [F64?], b: [F64?], options: Options = Options {}) -> List<Int> {
   (matches, _) = find(track_of(a), track_of(b), options)

@@ -2,6 +2,7 @@ import random
 import ../plain
 import ../scenes
 import ../signal/trend
+import ../tracks { track_of }
 
 test "just the offsets with varied samples get a correlation" (a: List<i8?>, b: List<i8?>) {
   first = a.map(reading => reading.map(value => F64(value)))
@@ -29,10 +30,6 @@ test "an overlap has a correlation even if a gap hides its only step" {
   [found] = score_offsets(Signal([0.0, none, 1.0]), Signal([0.0, 1.0, 1.0]), Options {})
     else panic("one match")
   expect found.correlation > 0.999 and found.score == 0.0
-}
-
-fn track_of(recorded: [F64?], radius: Size) -> Track {
-  Track { recorded, signal: Signal(trend.remove(recorded, radius)) }
 }
 
 test "a rescored match has the overlap and correlation of just the shared moments" (seed: u32) {

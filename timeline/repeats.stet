@@ -26,6 +26,8 @@ pub type Fits {
 type Host { track: read Track, start: Int }
 
 pub fn Fits.new(own: Track, tracks: [Track], joined: Layout, others: Members) -> Fits {
+  from own, tracks
+
   origin = joined.earliest_start(others)
   starts = List<Size?>.filled_by(tracks.size, index => {
     if others[index] { joined.spots[index].start - origin } else { none }
@@ -43,6 +45,8 @@ pub fn Fits.new(own: Track, tracks: [Track], joined: Layout, others: Members) ->
 // Returns the fit at each of these starts. A cycle can have one in every period, and gets rough
 // fits, since trying them one by one would take quadratic time.
 pub fn Fits.at_each(self, starts: [Int], trend_radius: Size) -> Map<Int, F64> {
+  claim every start in starts { result.has(start) }
+
   are_few = starts.size * @own.signal.span.size() <= most_passes * @pass_size()
   Map.of(
     starts,
