@@ -39,7 +39,7 @@ pub spec fn shared_moments(first: [F64?], second: [F64?], offset: Int) -> Int {
   range_list(0, second.size).count(at => is_shared(first, second, offset, at))
 }
 
-spec fn is_shared(first: [F64?], second: [F64?], offset: Int, at: Int) -> Bool {
+pub spec fn is_shared(first: [F64?], second: [F64?], offset: Int, at: Int) -> Bool {
   0 <= at < second.size
     and second[at] is not none
     and 0 <= at + offset < first.size

@@ -45,6 +45,13 @@ pub fn Clues.new(
   pairs: [Pair],
   options: Options,
 ) -> Clues {
+  from tracks
+
+  claim result.sightings.first() is none or result.sightings[0].kind != :faint
+  claim every each in result.sightings {
+    each.host != recording and each.host < (old hosts).size and (old hosts)[each.host]
+  }
+
   hosts[recording] = false
   var sightings = List<Sighting>()
   for pair in pairs {
@@ -184,6 +191,13 @@ fn Clues.share_seen(self, sightings: [Sighting]) -> F64 {
 }
 
 fn Clues.is_seen(self, stretch: Stretch, sightings: [Sighting]) -> Bool {
+  // A moment that either of them missed was never seen.
+  claim result == any each in sightings {
+    each.host < @tracks.size and any at in stretch.from..stretch.to {
+      track.is_shared(@tracks[each.host].recorded, @own.recorded, each.found.offset, at)
+    }
+  }
+
   for sighting in sightings {
     host = @tracks[sighting.host].recorded
     offset = sighting.found.offset
