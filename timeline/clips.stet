@@ -15,31 +15,43 @@ fn Evidence.without_clips(self) -> (Timeline, Clips) {
   claim terminates
   claim @backs(result.0)
 
+  // The timeline is the one that's made with just the clips set aside.
+  claim identical(result.0, @timeline(List.filled_by(@tracks.size, index => result.1.has(index))))
+
   var aside = List.filled_by(@tracks.size, index => {
     @clues(index, @tracks.map(host => host.signal.present > @tracks[index].signal.present))
       .may_be_a_repeat()
   })
 
   loop {
+    invariant aside.size == @tracks.size
     decreases aside.count(is_aside => is_aside)
 
     timeline = @timeline(aside)
     clips = @clips_among(aside, timeline)
-    before = layout.head_count(aside)
-    for index in 0..aside.size {
-      invariant aside.count(is_aside => is_aside) <= before
-
-      if not clips.has(index) { aside[index] = false }
-    }
-
-    if layout.head_count(aside) == before { return (timeline, clips) }
+    remaining = List.filled_by(@tracks.size, index => clips.has(index))
+    if remaining == aside { return (timeline, clips) }
+    proof fewer_flags(remaining, aside)
+    aside = remaining
   }
+}
+
+// A different list of flags that sets no new one has fewer.
+proof fn fewer_flags(some_of: [Bool], all: [Bool]) {
+  require some_of.size == all.size, every at, flag in some_of { all[at] or not flag }
+  claim some_of == all or some_of.count(flag => flag) < all.count(flag => flag)
+
+  if all.size > 0 { fewer_flags(some_of[..all.size - 1], all[..all.size - 1]) }
 }
 
 // Goes from the longest to the shortest. One that isn't a clip is joined on by its best links,
 // since a shorter one may lie on it. Whether it settles an ambiguous recording is left to the next
 // vote.
 fn Evidence.clips_among(self, suspects: Members, timeline: Timeline) -> Clips {
+  claim every index in 0..min(@tracks.size, suspects.size) {
+    suspects[index] or not result.has(index)
+  }
+
   var clips = Clips(), growing = copy timeline
   var joinable =
     List.filled_by(@tracks.size, index => not suspects[index] and not timeline.is_ambiguous(index))

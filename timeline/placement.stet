@@ -165,6 +165,9 @@ pub fn place(tracks: [Track], pairs: [Pair], options: Options) -> List<Placement
 // The recordings that are set aside have no say in it.
 fn Evidence.timeline(self, aside: Members) -> Timeline {
   claim @backs(result)
+  claim every index in 0..min(@tracks.size, aside.size) {
+    result.firm.is_alone(index) or not aside[index]
+  }
 
   count = @tracks.size
   links = @links.filter(link => not aside[link.first] and not aside[link.second])
@@ -177,6 +180,13 @@ fn Evidence.timeline(self, aside: Members) -> Timeline {
   prove if is_linked(anchor, links) { is_linked(anchor, @links) }
   prove firm.is_alone(anchor) or is_linked(anchor, links)
   prove joined.is_alone(anchor) or is_linked(anchor, links)
+  prove every link in links {
+    link.first < aside.size
+      and link.second < aside.size
+      and not aside[link.first]
+      and not aside[link.second]
+  }
+
   prove firm.rests_on(@links, @options.loop_tolerance)
   Timeline { firm, anchor, starts: @possible_starts(joined, firm.group_of(anchor), anchor, rivals) }
 }
