@@ -34,6 +34,9 @@ fn follow_leads(
   plain: [Match],
   options: Options,
 ) -> (List<Match>, List<Match>) {
+  // It never mixes the two kinds of score in one pair's peaks.
+  claim identical(result.0, plain) or are_rescored(result.0, first, second, options)
+
   is_matched =
     plain.any(peak => peak.overlap >= options.min_overlap and peak.score >= options.min_score)
   short = if second.signal.present <= first.signal.present { second } else { first }
@@ -64,6 +67,8 @@ fn follow_leads(
 // Scores the leads and the settled peaks on their shared moments. The second list has the leads
 // that overlap too little to contend with a settled peak. Both are empty if there are no leads.
 fn Search.rescored(self, matches: [Match]) -> (List<Match>, List<Match>) {
+  claim are_rescored(result.0, @first, @second, @options)
+
   // A cycle can have a peak in every period, and scoring them all would take quadratic time.
   sizes = (@first.signal.span.size(), @second.signal.span.size())
   if min(sizes.0, sizes.1) == 0 { return ([], []) }
@@ -77,6 +82,8 @@ fn Search.rescored(self, matches: [Match]) -> (List<Match>, List<Match>) {
   var whole = @settled.filter_map(peak => @score(peak.offset)), partial = List<Match>()
   fullest = @settled.map(peak => peak.overlap).max() else 0
   for offset in offsets.first_items(limit) {
+    invariant are_rescored(whole, @first, @second, @options)
+
     found = @score(offset) else continue
 
     // Two thirds of a score takes about four ninths of its overlap, unless that's one lucky spike.
@@ -90,6 +97,12 @@ fn Search.rescored(self, matches: [Match]) -> (List<Match>, List<Match>) {
   }
 
   (whole, partial)
+}
+
+spec fn are_rescored(peaks: [Match], first: Track, second: Track, options: Options) -> Bool {
+  every peak in peaks {
+    identical(some(peak), scoring.score_shared(first, second, peak.offset, options))
+  }
 }
 
 fn Search.score(self, offset: Int) -> Match? {

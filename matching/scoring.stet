@@ -57,6 +57,8 @@ pub fn score_best_offsets(
 
 // Scores one offset on just the moments that both recorded there.
 pub fn score_shared(first: Track, second: Track, offset: Int, options: Options) -> Match? {
+  claim if result is some(found) { found.offset == offset }
+
   shared = Shared(first, second, offset, options.trend_radius)
   a = Signal.of_part(shared.first, first.signal, second.signal)
   b = Signal.of_part(shared.second, second.signal, first.signal)

@@ -64,3 +64,17 @@ test "a signal that holds each value is blurred, and gaps thin the blur out" {
   expect 3.5 < Signal(thinned).blur < 4.5
   expect 6 <= Signal(held).memory <= 8 and 6 <= Signal(thinned).memory <= 8
 }
+
+test "a part of a recording is no sharper than the whole, and its events are no narrower" {
+  var rng = random.new(1)
+  noise = List.filled_by(3000, _ => some(rng.normal()))
+  whole = Signal(List.filled_by(3000, at => noise[at / 12]))
+  sharp = Signal(noise[..50])
+  expect sharp.blur < whole.blur and sharp.event_width < whole.event_width
+
+  piece = Signal.of_part(noise[..50], whole, whole)
+  expect piece.blur == whole.blur and piece.event_width == whole.event_width
+
+  // The other recording shows that this part can be sharp.
+  expect Signal.of_part(noise[..50], whole, sharp).blur == sharp.blur
+}
