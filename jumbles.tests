@@ -1,7 +1,7 @@
 // Rules that hold however a jumble of recordings turns out.
 
 import random
-import ./lineup { Match, Options, align }
+import ./lineup { Match, Options, Recording, align }
 import ./plain
 import ./scenes
 
@@ -37,6 +37,14 @@ test "every match, and the curve, is what the plain versions give" (seed: u32) {
 
     expect ((point.value else 0.0) * F64(values.size) - values.sum()).abs() < 1.0e-9
   }
+}
+
+test "missing samples after a recording's end change no placement" (seed: u32) {
+  set_time_limit(120s)
+  var rng = random.new(seed)
+  recordings = scenes.jumble(edit rng)
+  padded = recordings.map(samples => samples + Recording.filled(rng.below(1000), none))
+  expect align(padded).placements == align(recordings).placements
 }
 
 fn is_match_of(found: Match, pairs: [(F64, F64)]) -> Bool {

@@ -48,6 +48,21 @@ test "padding with missing samples moves a start, and adds no evidence" (before:
   expect (found.score - plain.score).abs() < 1.0e-6
 }
 
+test "moment 0 is the earliest recording's first sample, even if that's missing" {
+  var rng = random.new(1)
+  world = scenes.record(edit rng, scenes.noise(edit rng, 300))
+  alignment = align([world[..200], Recording.filled(150, none) + world[100..]])
+  expect alignment.placements == [:placed(50), :placed(0)]
+  expect alignment.curve.find_where(point => point.count > 0) == 50
+}
+
+test "an instrument that's wired backward matches nothing" {
+  var rng = random.new(1)
+  world = scenes.noise(edit rng, 300)
+  recordings = [world, world.map(value => -value)].map(heard => scenes.record(edit rng, heard))
+  expect align(recordings).placements == [:unmatched, :unmatched]
+}
+
 test "a trusted clap places a recording, unless it could be either of two" {
   var rng = random.new(1), world = List.filled(900, 0.0)
   for middle in [200, 700] { scenes.add_pulse(edit world, middle, 10.0) }

@@ -99,6 +99,35 @@ test "a faint rival counts for a recording that was only partly seen" {
   expect alignment.placements == [:placed(0), :placed(600), :ambiguous([100, 1200])]
 }
 
+test "a repeat that was only partly seen is ambiguous, though more instruments saw one time" {
+  var world = scenes.lehmer(1, 1900)
+  scenes.repeat(edit world, 200, 1400, 300)
+  var (a, b) = early_and_late(world, 1000, 700)
+  a[380..500].fill(none)
+  b[880..1000].fill(none)
+  var longs: List<Recording> = [a, b]
+  for seed in 0..each(0, 2) {
+    var another = scenes.record_lehmer(world[..1000], 0.3, 5152 + 1000 * seed)
+    another[380..500].fill(none)
+    longs.push(another)
+  }
+
+  partly_seen = scenes.record_lehmer(world[1400..1700], 0.3, 4000037)
+  expect align(longs + [partly_seen]).placements
+    == align(longs).placements + [Placement.ambiguous([200, 1400])]
+}
+
+test "a recording with rival matches also gets a start that's only faint" {
+  var world = scenes.lehmer(1, 1500)
+  for time in [400, 1200] { scenes.repeat(edit world, 100, time, 100) }
+  var (a, b) = early_and_late(world, 900, 600)
+  for time in [200, 500] { a[time..time + 100].fill(none) }
+  b[700..800].fill(none)
+  alignment = align([a, b, scenes.record_lehmer(world[1200..1400], 1.5, 5152)])
+  expect alignment.pairings[1..].map(pairing => pairing.verdict) == [:rival_matches, :no_match]
+  expect alignment.placements == [:placed(0), :placed(600), :ambiguous([100, 400, 1200])]
+}
+
 test "a clear clip leaves the long recordings as they were, however little they share" {
   var world = scenes.lehmer(1, 1900)
   scenes.repeat(edit world, 200, 1400, 300)

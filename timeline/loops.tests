@@ -38,6 +38,20 @@ test "a loop that's out by one sample is no cause for doubt" {
   expect starts(3, links) == [0, 10, 20] and rivals(3, links) == []
 }
 
+test "a loop that's out by no more than the caller's tolerance is no cause for doubt" {
+  (miss, tolerance) = (each(0..7), each(0, 5))
+  links = links_of([(0, 1, 10, 20.0), (1, 2, 10, 20.0), (0, 2, 20 + miss, 20.0)])
+  options = Options { loop_tolerance: tolerance }
+  expect rival_moves(reconcile(3, links, options), links, options).is_empty() == (miss <= tolerance)
+}
+
+test "scores within 2 of each other are nearly equal, whatever the margin" {
+  weaker = each(7.9, 8.0)
+  links = links_of([(0, 1, 10, 50.0), (1, 2, 5, 10.0), (0, 2, 99, weaker)])
+  options = Options { ambiguity_margin: 0.0 }
+  expect rival_moves(reconcile(3, links, options), links, options).is_empty() == (weaker < 8.0)
+}
+
 test "any one false link is outvoted, even if it's the most convincing" {
   truth: List<Int> = [0, 40, -25, 300, 7]
   var links = List<Link>()

@@ -1,5 +1,7 @@
 import ../matching/scoring { Match }
+import ../scenes
 import ../signal/sliding { Signal }
+import ../tracks { layout_of, track_of }
 
 // Each row has two recordings, their offsets, and a score. Earlier recordings are longer, and all
 // are long enough to overlap at those offsets.
@@ -47,6 +49,39 @@ test "a tied loop makes a recording ambiguous, and the one that hangs from it" {
 test "if any link of a loop could be the false one, just one recording is placed" {
   found = placed_by(3, [(0, 1, [10], 20.0), (1, 2, [10], 20.0), (0, 2, [50], 20.0)])
   expect found == [:ambiguous([-40, -10]), :placed(0), :ambiguous([10, 40])]
+}
+
+test "of two groups that are as large, the one with the fullest recording is the timeline" {
+  found = placed_by(4, [(1, 2, [5], 99.0), (0, 3, [7], 20.0)])
+  expect found == [:placed(0), :detached, :detached, :placed(7)]
+}
+
+test "a tied loop of three is the timeline, rather than a longer pair with rival offsets" {
+  found = placed_by(5, [
+    (0, 1, [5, 40], 99.0),
+    (2, 3, [10], 20.0),
+    (3, 4, [10], 20.0),
+    (2, 4, [50], 20.0),
+  ])
+  expect found[..2] == [:detached, :detached] and found[2..].has(:placed(0))
+}
+
+test "a recording's links lose their votes if most of it fits in two places" {
+  repeated = each(140, 160)
+  var world = scenes.lehmer(1, 1900)
+  scenes.repeat(edit world, 200, 1400, 300)
+  var a = scenes.record_lehmer(world[..1000], 0.3, 2000003)
+  var b = scenes.record_lehmer(world[700..], 0.3, 3000017)
+  a[200 + repeated..500].fill(none)
+  b[700 + repeated..1000].fill(none)
+  recordings = [a, b, scenes.record_lehmer(world[200..500], 0.3, 4000037)]
+
+  tracks = recordings.map(samples => track_of(samples))
+  pairs = peaks.match_pairs(tracks, Options {})
+  links = pairs.filter_map(link_of)
+  evidence = Evidence { tracks, pairs, links, options: Options {} }
+  votes = evidence.as_votes(links, layout_of([0, 700, 200]))
+  expect votes.map(link => link.score > 1.0) == [true, repeated < 150, repeated < 150]
 }
 
 type Index = Int where 0 <= it < 5
