@@ -1,7 +1,7 @@
 // Rules that hold however a jumble of recordings turns out.
 
 import random
-import ./lineup { Match, Options, Recording, align }
+import ./lineup { Match, Options, Placement, Recording, align }
 import ./plain
 import ./scenes
 
@@ -37,6 +37,34 @@ test "every match, and the curve, is what the plain versions give" (seed: u32) {
 
     expect ((point.value else 0.0) * F64(values.size) - values.sum()).abs() < 1.0e-9
   }
+}
+
+// A jumble's placements, and what they are once each recording has another baseline, drift and
+// gain.
+fn before_and_after_warping(seed: u32) -> (List<Placement>, List<Placement>) {
+  var rng = random.new(seed)
+  recordings = scenes.jumble(edit rng)
+  warped = recordings.map(samples => {
+    gain = (10.0).powi(rng.between(-100, 100))
+    (baseline, drift) = (1000.0 * rng.normal(), 10.0 * rng.normal())
+    List.filled_by(
+      samples.size,
+      at => some(gain * ((try samples[at]) + baseline + drift * F64(at))),
+    )
+  })
+
+  (align(recordings).placements, align(warped).placements)
+}
+
+test "no baseline, drift or gain changes a placement" (seed: u32) {
+  set_time_limit(120s)
+  (before, after) = before_and_after_warping(seed)
+  expect after == before
+}
+
+test "a steep drift doesn't make a lead of a peak that falls just short" {
+  (before, after) = before_and_after_warping(4135453464)
+  expect before == [:placed(0), :placed(67)] and after == before
 }
 
 test "missing samples after a recording's end change no placement" (seed: u32) {

@@ -79,10 +79,19 @@ pub fn Signal.of_part(samples: [F64?], whole: Signal, other: Signal) -> Signal {
 // A signal of a recording's changes, which are taken to have the texture of `model`. Each sample is
 // in two changes, and that adds a half to the blur.
 pub fn Signal.of_changes(changes: [F64?], model: Signal) -> Signal {
-  (samples, present) = normalized(changes)
+  // A steady drift adds to every change, and would make spiky ones seem steady.
+  drift = rough_median(changes.filter_map(change => change))
+  (samples, present) =
+    normalized(changes.map(change => change.map(value => value / 2.0 - drift / 2.0)))
   blur = min(model.blur, F64(model.memory)) + 0.5
   span = Span.of(changes)
   Signal { samples, present, span, blur, memory: model.memory, event_width: model.event_width }
+}
+
+// The median of a few dozen of the values, or 0 if there are none.
+pub fn rough_median(values: [F64]) -> F64 {
+  picked = values.chunks(values.size / 32 + 1).map(chunk => chunk[0]).sorted_by(value => value)
+  picked.get(picked.size / 2) else 0.0
 }
 
 // Returns the samples with a mean square of 1, and how many there are.

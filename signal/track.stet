@@ -89,9 +89,7 @@ pub fn Track.changes(self, lag: Size) -> List<F64?> {
 
 // The median size of a few dozen of those that aren't 0.
 fn typical_size(changes: [F64?]) -> F64 {
-  sizes = sliding.terms(changes, value => value.abs()).filter(size => size > 0.0)
-  picked = sizes.chunks(sizes.size / 32 + 1).map(chunk => chunk[0]).sorted_by(size => size)
-  picked.get(picked.size / 2) else 0.0
+  sliding.rough_median(sliding.terms(changes, value => value.abs()).filter(size => size > 0.0))
 }
 
 // Returns a lag of `least` or a little more, at which both have many pairs of samples.
