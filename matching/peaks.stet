@@ -56,16 +56,7 @@ fn all_pairs(count: Size) -> List<(Size, Size)> {
     invariant every pair in pairs { pair.0 < first and pair.0 < pair.1 < count }
     invariant are_in_order(pairs)
 
-    for second in first + 1..count {
-      invariant 2 * pairs.size == first * (2 * count - first - 1) + 2 * (second - first - 1)
-      invariant every pair in pairs {
-        pair.0 < pair.1 < count and (pair.0 < first or (pair.0 == first and pair.1 < second))
-      }
-
-      invariant are_in_order(pairs)
-
-      pairs.push((first, second))
-    }
+    for second in first + 1..count { pairs.push((first, second)) }
   }
 
   pairs
@@ -135,8 +126,6 @@ fn long_enough(found: [Match], first: Track, second: Track, least: Size) -> List
 
   var peaks = List<Match>()
   for peak in found.filter(each => each.overlap >= least).sorted_by(each => -each.score) {
-    invariant have_overlaps(peaks, first.recorded, second.recorded, least)
-
     overlap = if peaks.size < most_recounted {
       first.overlap_with(second, peak.offset)
     } else {

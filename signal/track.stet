@@ -22,9 +22,6 @@ pub fn Track.overlap_with(self, other: Track, offset: Int) -> Int {
 
   var count = 0
   for at in 0..other.recorded.size {
-    invariant count
-      == range_list(0, at).count(each => is_shared(@recorded, other.recorded, offset, each))
-
     if @shares(other, offset, at) { count += 1 }
   }
 

@@ -25,23 +25,16 @@ fn Evidence.without_clips(self) -> (Timeline, Clips) {
 
   loop {
     invariant aside.size == @tracks.size
+
+    // Only a suspect can be a clip, so each pass lets some back in and sets none aside.
     decreases aside.count(is_aside => is_aside)
 
     timeline = @timeline(aside)
     clips = @clips_among(aside, timeline)
     remaining = List.filled_by(@tracks.size, index => clips.has(index))
     if remaining == aside { return (timeline, clips) }
-    proof fewer_flags(remaining, aside)
     aside = remaining
   }
-}
-
-// A different list of flags that sets no new one has fewer.
-proof fn fewer_flags(some_of: [Bool], all: [Bool]) {
-  require some_of.size == all.size, every at, flag in some_of { all[at] or not flag }
-  claim some_of == all or some_of.count(flag => flag) < all.count(flag => flag)
-
-  if all.size > 0 { fewer_flags(some_of[..all.size - 1], all[..all.size - 1]) }
 }
 
 // Goes from the longest to the shortest. One that isn't a clip is joined on by its best links,

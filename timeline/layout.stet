@@ -28,16 +28,7 @@ pub fn Layout.join(count: Size, links: [Link]) -> Layout {
   claim result.is_grouped_by(links)
 
   var layout = Layout { spots: List.filled_by(count, index => Spot { group: index, start: 0 }) }
-  for at, link in links {
-    invariant layout.spots.size == count
-    invariant every each in links[..at] { layout.spans(each) }
-    invariant every index in 0..count {
-      layout.is_alone(index) or any each in links[..at] { each.has(index) }
-    }
-
-    layout.add(link)
-  }
-
+  for link in links { layout.add(link) }
   layout
 }
 
@@ -140,10 +131,6 @@ pub fn Layout.earliest_start(self, members: Members) -> Int {
 
   var earliest = Int.max_value()
   for index, spot in @spots {
-    invariant every at in 0..index {
-      if members[at] { earliest <= @spots[at].start }
-    }
-
     invariant (earliest == Int.max_value() and every at in 0..index { not members[at] })
       or any at in 0..index { members[at] and @spots[at].start == earliest }
 

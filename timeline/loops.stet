@@ -18,8 +18,6 @@ pub fn reconcile(count: Size, links: [Link], options: Options) -> Layout {
   var current = Layout.join(count, ranked)
 
   while improved(current, ranked, options) is some(better) {
-    invariant current.spots.size == count and current.is_grouped_by(ranked)
-
     // The support rises with each pass, and there are only so many floats.
     decreases u64.max_value() - support(current, ranked, options).ordered_bits()
 

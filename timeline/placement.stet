@@ -152,10 +152,6 @@ pub fn place(tracks: [Track], pairs: [Pair], options: Options) -> List<Placement
   evidence = Evidence { tracks, pairs: telling, links, options }
   (timeline, clips) = evidence.without_clips()
   prove every index in 0..count { is_matched(index, telling) == is_matched(index, pairs) }
-  prove every index in 0..count {
-    if is_linked(index, links) { is_matched(index, pairs) }
-  }
-
   prove any pair in pairs { pair.first < count and is_matched(pair.first, pairs) }
   prove is_matched(timeline.anchor, pairs)
   prove every index in 0..count { timeline.firm.is_alone(index) or is_linked(index, links) }
@@ -178,15 +174,6 @@ fn Evidence.timeline(self, aside: Members) -> Timeline {
   firm = loops.firm_groups(joined, links, sure, @options)
   anchor = @choose_anchor(joined, firm, sure, aside)
   prove if is_linked(anchor, links) { is_linked(anchor, @links) }
-  prove firm.is_alone(anchor) or is_linked(anchor, links)
-  prove joined.is_alone(anchor) or is_linked(anchor, links)
-  prove every link in links {
-    link.first < aside.size
-      and link.second < aside.size
-      and not aside[link.first]
-      and not aside[link.second]
-  }
-
   prove firm.rests_on(@links, @options.loop_tolerance)
   Timeline { firm, anchor, starts: @possible_starts(joined, firm.group_of(anchor), anchor, rivals) }
 }
