@@ -103,12 +103,13 @@ test "a repeat that was only partly seen is ambiguous, though more instruments s
   var world = scenes.lehmer(1, 1900)
   scenes.repeat(edit world, 200, 1400, 300)
   var (a, b) = early_and_late(world, 1000, 700)
-  a[380..500].fill(none)
-  b[880..1000].fill(none)
+  seen = each(140, 180)
+  a[200 + seen..500].fill(none)
+  b[700 + seen..1000].fill(none)
   var longs: List<Recording> = [a, b]
   for seed in 0..each(0, 2) {
     var another = scenes.record_lehmer(world[..1000], 0.3, 5152 + 1000 * seed)
-    another[380..500].fill(none)
+    another[200 + seen..500].fill(none)
     longs.push(another)
   }
 

@@ -58,7 +58,7 @@ test "of two groups that are as large, the one with the fullest recording is the
 
 test "a tied loop of three is the timeline, rather than a longer pair with rival offsets" {
   found = placed_by(5, [
-    (0, 1, [5, 40], 99.0),
+    (0, 1, [-90, 90], 99.0),
     (2, 3, [10], 20.0),
     (3, 4, [10], 20.0),
     (2, 4, [50], 20.0),
