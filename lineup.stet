@@ -188,11 +188,19 @@ pub fn align(recordings: [Recording], options: Options = Options {}) -> Alignmen
 pub fn Alignment.offset(self, first: Size, second: Size) -> Int? {
   require first < @placements.size, second < @placements.size
 
+  claim if @placements[first] is :placed(from) and @placements[second] is :placed(to) {
+    result is some(lag) and lag == to - from
+  } else {
+    result is none
+  }
+
   offset_between(@placements[first], @placements[second])
 }
 
 // The indexes of the recordings that have rival placements.
 pub fn Alignment.ambiguous(self) -> List<Size> {
+  claim every index, each in @placements { result.has(index) == (each is :ambiguous(_)) }
+
   List<Size>
     .filled_by(@placements.size, index => index)
     .filter(index => @placements[index] is :ambiguous(_))

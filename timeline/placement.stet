@@ -330,6 +330,13 @@ fn Evidence.report(self, timeline: Timeline, clips: Clips) -> List<Placement> {
 fn left_out(starts: [Int]) -> Placement {
   claim result is :detached or (result is :ambiguous(rivals) and are_rivals(rivals))
 
+  // No start is lost or made up.
+  claim if result is :ambiguous(rivals) {
+    (every start in starts { rivals.has(start) }) and every rival in rivals { starts.has(rival) }
+  } else {
+    every start in starts { start == starts[0] }
+  }
+
   rivals = Set.of(starts).keys().sorted()
   if rivals.size >= 2 { :ambiguous(rivals) } else { :detached }
 }
