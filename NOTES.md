@@ -21,6 +21,7 @@
 - A single shared event places a recording only if the caller sets `trust_lone_event`.
 - A shorter recording can't settle where an ambiguous longer one goes, if it would be a clip of a repeat at one of that one's starts. It's reported as ambiguous too.
 - If a shorter recording fits twice only because two longer ones are falsely paired, and one of them covers the other's place and saw something else there, it's no repeat. Rule 5 wins, and the recording keeps its vote against the pairing.
+- Missing samples before a recording's first sample or after its last don't change how thoroughly it's searched, so recordings may be padded to one length.
 - Moment 0 is the first sample of the earliest placed recording, even if that sample is missing. A rival start may be negative.
 - Of two groups with as many recordings, the one whose fullest recording has more samples is the timeline.
 - Ambiguity is relative, so one recording is always placed if any pair matches. Of two that only match each other, in rival ways, that's the one with more samples.

@@ -85,14 +85,24 @@ A clip that's too short or smooth to convince anywhere is unmatched, not ambiguo
 
 ## What's proved, and what's tested
 
-Proved, for every call that returns:
-- The final offsets add up to zero around any loop of placed recordings.
-- No match has an `overlap` below the minimum. That `overlap` is the true number of shared moments is only tested.
-- For a pair of placed recordings with one match, the verdict is `agrees` just when the match equals their final offset, and `rejected` just when it misses by more than the tolerance.
-- The curve reaches the end of every placed recording. Each point's `count` is exactly the number of placed recordings with a sample there, so it includes no missing sample and no ambiguous recording. A point has no value just when its count is 0.
+Proved of `align`, for every call that returns:
+- **Pairings.** There's one for each pair, in order. Its verdict is just the one that its matches and the final offsets call for.
+- **Overlaps.** No match has an `overlap` below the minimum, and for a pair's first 32 matches, that's the true number of moments that both recorded. Only a cycle or a much repeated clip has more, and their overlaps are only tested.
+- **Evidence.** A pair has no matches unless one has `min_score`. Of several recordings, the `unmatched` ones are just those with no match. If two or more are placed, each has a pairing that `agrees` or is `adjusted`. That such pairings connect them all is only tested.
+- **The timeline.** An `offset` is the difference of two starts, so the final offsets add up to zero around any loop of placed recordings. The earliest start is 0, and something is placed if any pair matches or a recording is given alone.
+- **Ambiguity.** An ambiguous recording has two or more different starts, in rising order. That every rival is noticed is only tested.
+- **The curve.** It ends with the last placed recording. Each point's `count` is the number of placed recordings with a sample there, so it includes no missing sample and no ambiguous recording. Its `value` is the running mean of just those samples, without their trends, or none if there aren't any. That the trends are right, and that rounding leaves it close to the exact mean, are tested.
+
+Proved of its stages:
+- Removing a trend, preparing a signal, matching a pair, placing the recordings and making the curve each come to an end. That says nothing of how long they take, and `align` has no such claim of its own.
+- A `min_score` above the default leaves a pair's matches as they were, or drops them all if none reaches it.
+- The timeline is the one that's made with the clips of repeats set aside, and those are tied to no other recording. Which recordings are clips is only tested, and so is that the longer ones keep their starts.
 
 Only tested:
-- Trends, correlations and the curve's values, against plain versions on generated input with gaps. This is what shows that missing samples aren't evidence.
+- Trends, correlations and fits, against plain versions on generated input with gaps. That includes the matches that are scored again on their shared moments. This is what shows that missing samples add nothing to a correlation.
+- That a baseline, a straight drift, a gain or missing samples after a recording's end change no placement. Rounding can still tip a close call, in recordings that have no hiss at all or an enormous bang. The order of the recordings can tip one too, or break a tie.
 - That the right offsets are found, false pairings rejected and ambiguity noticed, that a clip of a repeat moves nothing, and that what a clip didn't record doesn't choose its place, on made-up recordings. These are statistical judgments. Noise can move a smooth signal's offset by a few samples, and recordings with only a handful of events occasionally match by chance.
+- That `align` only fails for a bad sample, and that true matches are found at all. Code that found none would meet the claims above.
+- Recordings of a million samples, by `stet test --scripts`.
 
-Indexes, integer overflow and the options' ranges are checked at run time where they aren't proved.
+It isn't proved that `align` never panics. Indexes, integer overflow and the options' ranges are checked at run time where they aren't proved.
