@@ -33,3 +33,11 @@ test "a bell that every recording heard doesn't pull a chain into a heap" {
   // There are several times as many false pairings as true ones.
   expect alignment.pairings.count(pairing => pairing.verdict == :rejected) > 45
 }
+
+test "a chain is lined up, however many of its recordings heard the bell" (seed: u32) {
+  set_time_limit(120s)
+  var rng = random.new(seed)
+  count = rng.between(3, 18)
+  recordings = chain(edit rng, count, 1.0 + 0.7 * rng.float(), 0.3 * rng.float())
+  expect align(recordings).placements == in_a_row(count)
+}
