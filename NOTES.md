@@ -34,6 +34,7 @@
 - A pair with rival matches places nothing. Either recording can still be placed by a clear match with a third, unless the third is a clip of a repeat.
 - The shorter of two recordings is the one with fewer samples. The whole of it fits at two places if one place holds both its ends, and more than two thirds of it was seen at both. Scattered missing samples don't count against that.
 - A clip of a repeat doesn't count toward the size of a group. If its group isn't the timeline, it's detached.
+- A pairing is patchy if two sixths of its overlap have a correlation under 0.25, though each of its recordings has a pairing with 0.5 in five sixths. It can win a vote alone, but its score is never added to another's.
 - When a loop is tied, the recordings on its smaller side are the ambiguous ones.
 - A recording that's tied to the timeline only through an ambiguous one is left out too.
 - A negative correlation isn't a match, so an instrument that's wired backward has to be negated first.

@@ -63,7 +63,7 @@ rejected roof and garden at an offset of -470
 
 1. **signal/** removes trends with a sliding straight-line fit, and adds up each pair's overlap at every offset by Fourier transforms.
 2. **matching/** scores each offset by its correlation and by how much independent evidence that rests on. It keeps the best peak, and any that are nearly as good. Peaks that fall just short of `min_score` place nothing, but can still rival a match with another recording. A trend takes in what happened while the other instrument wasn't recording, which can lower a peak or hide it. So the pair is also slid by its changes over a few samples, and a peak that's in doubt is scored again on just the moments that both recorded.
-3. **timeline/** joins the most convincing offsets first, and rejects those that don't add up around a loop. Several pairings that agree can outvote a stronger one. A tied vote, or a recording that fits the others in two places, is ambiguous. A short clip that fits in two places is judged on the timeline that's made without it, so it can't move the longer recordings.
+3. **timeline/** joins the most convincing offsets first, and rejects those that don't add up around a loop. Several pairings that agree can outvote a stronger one, unless they match in only a part of their overlaps, as those that share just a bell or a jingle do. A tied vote, or a recording that fits the others in two places, is ambiguous. A short clip that fits in two places is judged on the timeline that's made without it, so it can't move the longer recordings.
 
 Time grows with the number of pairs. On four cores, 10 recordings of 100,000 samples took 1 s, 10 of a million took 12 s and 1.7 GB, and 300 of 1,000 took 5 s. With more than a few gaps in each, the 10 of a million took 19 s and 2.4 GB.
 

@@ -31,6 +31,8 @@ pub data Pair {
   // Peaks that came close to convincing, and pieces. They place nothing, but can rival a match that
   // either recording has.
   faint: List<Match> = [],
+  // The correlation that the best match keeps up through nearly all of its overlap.
+  sustained: F64 = 1.0,
 }
 
 pub fn Pair.has(self, recording: Size) -> Bool { @first == recording or @second == recording }
@@ -43,7 +45,9 @@ pub fn match_pairs(tracks: [Track], options: Options) -> List<Pair> {
 
   parallel.map(all_pairs(tracks.size), ((first, second)) => {
     (matches, faint) = find(tracks[first], tracks[second], options)
-    Pair { first, second, matches, faint }
+    best = matches.first() else return Pair { first, second, matches, faint }
+    sustained = tracks[first].sustained_correlation(tracks[second], best.offset)
+    Pair { first, second, matches, faint, sustained }
   })
 }
 

@@ -13,6 +13,9 @@ const lag_choices = 6
 // rounding errors, so one enormous change would drown the rest.
 const loudest_change = 1.0e3
 
+// An overlap is split into this many parts, to see whether it matches all the way through.
+const part_count = 6
+
 // A recording as it was given, and without its own trend.
 pub data Track { recorded: [F64?], signal: Signal }
 
@@ -41,6 +44,25 @@ pub spec fn is_shared(first: [F64?], second: [F64?], offset: Int, at: Int) -> Bo
     and second[at] is not none
     and 0 <= at + offset < first.size
     and first[at + offset] is not none
+}
+
+// The correlation that all but one part of the overlap reach, if `other` started `offset` samples
+// later. One is let off, since a passing disturbance may have drowned it.
+pub fn Track.sustained_correlation(self, other: Track, offset: Int) -> F64 {
+  var own = List<F64?>(), theirs = List<F64?>()
+  for at, sample in other.signal.samples {
+    if @shares(other, offset, at) {
+      own.push(@signal.samples[at + offset])
+      theirs.push(sample)
+    }
+  }
+
+  correlations = List.filled_by(part_count, part => {
+    (from, to) = (own.size * part / part_count, own.size * (part + 1) / part_count)
+    sliding.side_by_side(own[from..to], theirs[from..to]).correlation()
+  })
+
+  correlations.sorted_by(correlation => correlation)[1]
 }
 
 // Two recordings at just the moments that both have, each without its trend over those moments.

@@ -35,3 +35,14 @@ test "the lag suits gaps that come at regular intervals" {
   expect track_of(full).lag_with(track_of(full), 4) == 4
   expect track_of(full).lag_with(track_of(sparse), 4) == 6
 }
+
+test "a correlation is sustained unless it fails in two sixths of the moments that both recorded" {
+  wave = List<F64?>.filled_by(120, at => F64(at % 3))
+  var other = copy wave[30..]
+  other[..30].fill(none)
+  from = 30 + 10 * each(0..5)
+  failing = each(0, 10, 20)
+  for edit sample in other[from..from + failing] { sample = sample.map(value => -value) }
+  sustained = track_of(wave).sustained_correlation(track_of(other), 30)
+  expect (sustained - if failing == 20 { -1.0 } else { 1.0 }).abs() < 1.0e-9
+}

@@ -1,7 +1,14 @@
 // Joins recordings into groups, by the offsets between them. A recording is known by its index.
 
 // Says that `second` started `offset` samples after `first`.
-pub data Link { first: Size, second: Size, offset: Int, score: F64 }
+pub data Link {
+  first: Size,
+  second: Size,
+  offset: Int,
+  score: F64,
+  // The correlation that they keep up through nearly all of their overlap.
+  sustained: F64 = 1.0,
+}
 
 // The same link, seen from its second recording.
 pub fn Link.reversed(self) -> Link {

@@ -4,8 +4,14 @@ import ../matching/peaks
 import ../options { Options }
 import ./layout { Layout, Link, Members }
 
-// A shift of some recordings that a rejected link asks for, with the total scores of the links that
-// it would mend and break.
+// In a part of their overlap, two recordings saw the same if they have this correlation.
+const alike_correlation = 0.5
+
+// They saw different things, or just hiss, if they have less than this.
+const unlike_correlation = 0.25
+
+// A shift of some recordings that a rejected link asks for, with the votes of the links that it
+// would mend and break.
 pub data Move { members: Members, shift: Int, mended: F64, broken: F64 }
 
 // Joins the most convincing links first. One of those may still be false, so recordings are then
@@ -80,6 +86,7 @@ fn improved(current: Layout, ranked: [Link], options: Options) -> Layout? {
 }
 
 fn moves(current: Layout, links: [Link], options: Options) -> List<Move> {
+  clear = clear_recordings(current.spots.size, links)
   var found = List<Move>()
   for members in movable_parts(current) {
     crossing = links.filter(link => members[link.first] != members[link.second])
@@ -88,12 +95,40 @@ fn moves(current: Layout, links: [Link], options: Options) -> List<Move> {
     shifts = rejected.map(link => current.misfit(link) * if members[link.second] { 1 } else { -1 })
     for shift in Set.of(shifts) {
       moved = current.shifted(members, shift)
-      broken = support(current, accepted, options) - support(moved, accepted, options)
-      found.push(Move { members, shift, mended: support(moved, rejected, options), broken })
+      mended = votes(rejected.filter(link => is_accepted(moved, link, options)), clear)
+      broken = votes(accepted.filter(link => not is_accepted(moved, link, options)), clear)
+      found.push(Move { members, shift, mended, broken })
     }
   }
 
   found
+}
+
+// Adds up the links' scores, but a patchy link can only stand alone. That's one between two clear
+// recordings that saw different things in much of their overlap. Something that happens often
+// gives one to every two recordings that saw it, and those would outvote any true link.
+fn votes(links: [Link], clear: Members) -> F64 {
+  var total = 0.0, best_patchy = 0.0
+  for link in links {
+    if link.sustained < unlike_correlation and clear[link.first] and clear[link.second] {
+      best_patchy = max(best_patchy, link.score)
+    } else {
+      total += link.score
+    }
+  }
+
+  max(total, best_patchy)
+}
+
+// A clear recording matches another all through their overlap. Any other may have only hiss between
+// its events, where even a true link has no correlation.
+fn clear_recordings(count: Size, links: [Link]) -> Members {
+  var clear = List.filled(count, false)
+  for link in links.filter(each => each.sustained >= alike_correlation) {
+    (clear[link.first], clear[link.second]) = (true, true)
+  }
+
+  clear
 }
 
 // Each recording alone, and the smaller side of each join.

@@ -72,3 +72,22 @@ test "a tight pair that's held by a false link is moved together" {
   links = pairs + links_of([(0, 2, 70, 30.0), (0, 3, 11, 20.0), (1, 2, 9, 20.0), (1, 3, 10, 20.0)])
   expect starts(4, links) == [0, 1, 10, 11]
 }
+
+test "patchy links don't add up, unless a recording is patchy with every other" {
+  (sustained, among_hosts, outvotes) = each((0.2, 0.5, false), (0.25, 0.5, true), (0.2, 0.4, true))
+  hosts = links_of([(0, 1, 1, 90.0), (1, 2, 1, 90.0), (2, 3, 1, 90.0)])
+  weak = links_of([(1, 4, 49, 15.0), (2, 4, 48, 15.0), (3, 4, 47, 15.0)])
+  links = links_of([(0, 4, 10, 30.0)])
+    + hosts.map(link => Link { ..link, sustained: among_hosts })
+    + weak.map(link => Link { ..link, sustained })
+  expect starts(5, links)[4] == if outvotes { 50 } else { 10 }
+  expect rivals(5, links) == []
+}
+
+test "a patchy link still beats or rivals another by its own score" {
+  hosts = links_of([(0, 1, 1, 90.0)])
+  score = each(10.0, 19.0)
+  patchy = Link { first: 1, second: 2, offset: 49, score: 20.0, sustained: 0.0 }
+  links = hosts + links_of([(0, 2, 10, score)]) + [patchy]
+  expect starts(3, links)[2] == 50 and rivals(3, links).is_empty() == (score == 10.0)
+}

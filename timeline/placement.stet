@@ -181,7 +181,13 @@ fn Evidence.timeline(self, aside: Members) -> Timeline {
 // A pair with rival matches places nothing.
 fn link_of(pair: Pair) -> Link? {
   [only] = pair.matches else return none
-  Link { first: pair.first, second: pair.second, offset: only.offset, score: only.score }
+  Link {
+    first: pair.first,
+    second: pair.second,
+    offset: only.offset,
+    score: only.score,
+    sustained: pair.sustained,
+  }
 }
 
 // If most of a recording fits in two places, its links would vote for dragging those places
