@@ -1,5 +1,6 @@
 // Made-up happenings, and recordings of them, that the tests share.
 
+import math { tau }
 import random { Rng }
 
 pub fn noise(edit rng: Rng, size: Size) -> List<F64> { List.filled_by(size, _ => rng.normal()) }
@@ -8,6 +9,18 @@ pub fn noise(edit rng: Rng, size: Size) -> List<F64> { List.filled_by(size, _ =>
 pub fn swell(edit rng: Rng, size: Size) -> List<F64> {
   white = noise(edit rng, size + 6)
   List.filled_by(size, at => white[at..at + 6].sum() / 2.5)
+}
+
+// Noise through something that resonates, whose swing keeps this share of its size at each sample.
+// Its mean square is about 1.
+pub fn ringing(edit rng: Rng, size: Size, period: F64, kept: F64) -> List<F64> {
+  (cosine, sine) = (kept * (tau / period).cos(), kept * (tau / period).sin())
+  push = (1.0 - kept * kept).sqrt()
+  var x = rng.normal(), y = rng.normal()
+  List.filled_by(size, _ => {
+    (x, y) = (x * cosine - y * sine + push * rng.normal(), x * sine + y * cosine + push * rng.normal())
+    x
+  })
 }
 
 // Where a walk is after each of its steps.
