@@ -13,3 +13,13 @@ test "two unrelated vibrations match nothing" {
   recordings = List.filled_by(2, _ => hear_ringing(edit rng, 400, 20.0, 0.98))
   expect align(recordings).placements == [:unmatched, :unmatched]
 }
+
+test "whatever a signal's pitch and ringing, just the recordings that overlap match" (seed: u32) {
+  set_time_limit(120s)
+  var rng = random.new(seed)
+  (period, kept) = (2.0 + 28.0 * rng.float(), 0.98 - 0.3 * rng.float().powi(2))
+  heard = scenes.ringing(edit rng, 3000, period, kept)
+  stranger = hear_ringing(edit rng, 2000, period, kept)
+  recordings = [scenes.record(edit rng, heard[..2000]), scenes.record(edit rng, heard[1000..])]
+  expect align(recordings + [stranger]).placements == [:placed(0), :placed(1000), :unmatched]
+}
