@@ -37,5 +37,6 @@
 - A pairing is patchy if two sixths of its overlap have a correlation under 0.25, though each of its recordings has a pairing with 0.5 in five sixths. It can win a vote alone, but its score is never added to another's.
 - When a loop is tied, the recordings on its smaller side are the ambiguous ones.
 - A recording that's tied to the timeline only through an ambiguous one is left out too.
+- A signal that rings has fewer independent samples, so it needs a longer overlap to convince. A hum that never dies away is the exception: any two recordings of one match, in rival ways.
 - A negative correlation isn't a match, so an instrument that's wired backward has to be negated first.
 - A constant or a straight line matches nothing.

@@ -41,7 +41,7 @@ Offsets don't depend on an instrument's gain. The curve does, so convert to one 
 |-|-|-|
 | `trend_radius` | 50 | A sample's trend is fitted to those within this distance. Keep it well above the length of a happening |
 | `min_overlap` | 30 | The fewest moments at which both recordings must have a sample |
-| `min_score` | 6 | How far above chance a match must be, roughly in standard deviations. Lower it for very short or smooth recordings, at more risk of a false match |
+| `min_score` | 6 | How far above chance a match must be, roughly in standard deviations. Lower it for very short, smooth or ringing recordings, at more risk of a false match |
 | `ambiguity_margin` | 0.1 | Placements within this fraction of each other are nearly equal |
 | `loop_tolerance` | 1 | How many samples a pairing may miss the timeline by, and be `adjusted` rather than `rejected` |
 | `trust_lone_event` | false | Whether one event can make a match. **Set it if all you have is a single clap or flash.** It's off because any bang matches any other |

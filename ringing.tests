@@ -21,5 +21,10 @@ test "whatever a signal's pitch and ringing, just the recordings that overlap ma
   heard = scenes.ringing(edit rng, 3000, period, kept)
   stranger = hear_ringing(edit rng, 2000, period, kept)
   recordings = [scenes.record(edit rng, heard[..2000]), scenes.record(edit rng, heard[1000..])]
-  expect align(recordings + [stranger]).placements == [:placed(0), :placed(1000), :unmatched]
+  found = align(recordings + [stranger]).placements
+  expect found[0] == :placed(0) and found[2] == :unmatched
+
+  // If a swing lasts that well, the offsets a period away fit within the margin, and are rivals.
+  expect found[1] == :placed(1000)
+    or (kept.pow(period) > 0.9 and found[1] is :ambiguous(starts) and starts.has(1000))
 }

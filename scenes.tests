@@ -18,7 +18,8 @@ pub fn ringing(edit rng: Rng, size: Size, period: F64, kept: F64) -> List<F64> {
   push = (1.0 - kept * kept).sqrt()
   var x = rng.normal(), y = rng.normal()
   List.filled_by(size, _ => {
-    (x, y) = (x * cosine - y * sine + push * rng.normal(), x * sine + y * cosine + push * rng.normal())
+    (x, y) =
+      (x * cosine - y * sine + push * rng.normal(), x * sine + y * cosine + push * rng.normal())
     x
   })
 }

@@ -6,6 +6,13 @@ import ./fourier { Plan, Spectrum }
 import ./runs { Runs }
 import ./trend
 
+// Ringing is followed for each of these multiples of the lag at which a signal is first unlike
+// itself. Too short a reach misses some of it, and too long a one can lose it in noise.
+const ringing_reaches: List<Int> = [8, 16, 32, 64]
+
+// A signal rings if that raises its blur this many times over.
+const least_ringing = 1.4
+
 // A recording that's ready to slide. Its mean square is 1, or else it's all zeros.
 pub type Signal {
   pub readonly samples: List<F64?>,
@@ -256,8 +263,8 @@ fn squared_steps_of(samples: [F64?]) -> List<F64> {
   squares
 }
 
-// The blur is by Bartlett's formula, which adds up the squared autocorrelations. It stops where
-// they first reach zero, so that a signal which repeats is ambiguous, and not empty of evidence.
+// The blur is by Bartlett's formula, which adds up the squared autocorrelations. Unless the signal
+// rings, it stops where they first reach zero, since the rest would add only noise.
 fn blur_and_memory_of(samples: [F64?]) -> (F64, Size) {
   plan = Plan(2 * samples.size)
   counts = lagged_products(terms(samples, _ => 1.0), plan)
@@ -269,11 +276,38 @@ fn blur_and_memory_of(samples: [F64?]) -> (F64, Size) {
     likeness = products[lag] / counts[lag]
     closest = max(closest, likeness)
     if memory is none and likeness <= 0.5 * closest { memory = lag }
-    if products[lag] <= 0.0 { break }
+    if products[lag] <= 0.0 {
+      reaches = ringing_reaches.map(times => min(times * lag, Span.of(samples).size() / 4))
+      ringing = reaches.map(reach => ringing_blur(products, counts, reach)).max() else 1.0
+      if ringing > least_ringing * blur { blur = ringing }
+      break
+    }
+
     blur += 2.0 * (products[lag] / products[0]).powi(2) * counts[0] / counts[lag]
   }
 
   (blur, memory else 1)
+}
+
+// Bartlett's formula over the lags up to `reach`, less what's still there over as many again. That
+// part never dies away, and is left out so that a cycle is ambiguous, and not empty of evidence.
+fn ringing_blur(products: [F64], counts: [F64], reach: Size) -> F64 {
+  (near, near_pairs) = squared_likeness(products, counts, 1, reach + 1)
+  (far, far_pairs) = squared_likeness(products, counts, reach + 1, 2 * reach + 1)
+  if far_pairs == 0.0 { return 1.0 }
+  1.0 + 2.0 * (near - far * near_pairs / far_pairs)
+}
+
+// Adds up some lags' squared autocorrelations, each weighted by its pairs, and those weights.
+fn squared_likeness(products: [F64], counts: [F64], from: Size, to: Size) -> (F64, F64) {
+  var total = 0.0, weights = 0.0
+  for lag in from..to {
+    if counts[lag] <= counts[0] / 16.0 { continue }
+    total += (products[lag] / products[0]).powi(2) * counts[0] / counts[lag]
+    weights += counts[lag] / counts[0]
+  }
+
+  (total, weights)
 }
 
 // Adds up the autocorrelations of the power, as far as their first zero. For a lone pulse, that

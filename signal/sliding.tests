@@ -1,4 +1,6 @@
+import math { tau }
 import random
+import ../scenes
 
 fn Sums.add(edit self, samples: [F64?], at: Int) {
   value = samples[at] else panic("only recorded samples are added")
@@ -63,6 +65,21 @@ test "a signal that holds each value is blurred, and gaps thin the blur out" {
   expect 7.0 < Signal(held).blur < 9.0
   expect 3.5 < Signal(thinned).blur < 4.5
   expect 6 <= Signal(held).memory <= 8 and 6 <= Signal(thinned).memory <= 8
+}
+
+test "ringing adds to the blur, and a cycle that never dies away doesn't" {
+  var rng = random.new(1)
+  (period, kept) = (each(4.0, 20.0), each(0.9, 0.98))
+  ringing = scenes.ringing(edit rng, 30_000, period, kept).map(value => some(value))
+  var bartlett = 1.0
+  for lag in 1..1000 {
+    bartlett += 2.0 * (kept.powi(lag) * (tau * F64(lag) / period).cos()).powi(2)
+  }
+
+  expect 0.85 < Signal(ringing).blur / bartlett < 1.25
+
+  hum = List.filled_by(30_000, at => some((tau * F64(at) / period).sin()))
+  expect Signal(hum).blur < 0.3 * period
 }
 
 test "a part of a recording is no sharper than the whole, and its events are no narrower" {
