@@ -1,7 +1,7 @@
 // Signals that ring, as a vibration or a sound does. One is much like itself a period later.
 
 import random { Rng }
-import ./lineup { Recording, align }
+import ./lineup { Options, Recording, align }
 import ./scenes
 
 fn hear_ringing(edit rng: Rng, size: Size, period: F64, kept: F64) -> Recording {
@@ -27,4 +27,12 @@ test "whatever a signal's pitch and ringing, just the recordings that overlap ma
   // If a swing lasts that well, the offsets a period away fit within the margin, and are rivals.
   expect found[1] == :placed(1000)
     or (kept.pow(period) > 0.9 and found[1] is :ambiguous(starts) and starts.has(1000))
+}
+
+test "an overlap that's just too short isn't placed a period away" {
+  var rng = random.new(1)
+  world = scenes.ringing(edit rng, 5010, 8.0, 0.93)
+  recordings = [world[..3000], world[2010..]].map(heard => scenes.record(edit rng, heard))
+  expect align(recordings, Options { min_overlap: 990 }).placements == [:placed(0), :placed(2010)]
+  expect align(recordings, Options { min_overlap: 991 }).placements == [:unmatched, :unmatched]
 }
