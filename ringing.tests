@@ -36,3 +36,31 @@ test "an overlap that's just too short isn't placed a period away" {
   expect align(recordings, Options { min_overlap: 990 }).placements == [:placed(0), :placed(2010)]
   expect align(recordings, Options { min_overlap: 991 }).placements == [:unmatched, :unmatched]
 }
+
+// What makes a signal like itself a short while later.
+type Likeness = smoothness | ringing | echo
+
+fn Likeness.world(self, edit rng: Rng, size: Size) -> List<F64> {
+  match self {
+    :smoothness => scenes.swell(edit rng, size)
+    :ringing => scenes.ringing(edit rng, size, 4.0 + 8.0 * rng.float(), 0.95)
+    :echo => {
+      delay = rng.between(2, 300)
+      sound = scenes.noise(edit rng, size + delay)
+      List.filled_by(size, at => sound[at + delay] + 0.7 * sound[at])
+    }
+  }
+}
+
+test "a least overlap either leaves a recording's start as it is, or leaves it unmatched" (
+  seed: u32,
+  likeness: Likeness,
+) {
+  set_time_limit(120s)
+  var rng = random.new(seed)
+  world = likeness.world(edit rng, 3000)
+  recordings = [world[..2000], world[1000..]].map(heard => scenes.record(edit rng, heard))
+  min_overlap = 1000 + rng.between(-2, each(10, 300))
+  expect align(recordings, Options { min_overlap }).placements
+    == if min_overlap <= 1000 { [:placed(0), :placed(1000)] } else { [:unmatched, :unmatched] }
+}
