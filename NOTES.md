@@ -30,6 +30,7 @@
 - In a pair, an offset with nearly the best correlation is a rival if it has two thirds of the best score. So a hum is ambiguous, though one of its offsets has the longest overlap. Between pairs, that holds only for a match that covers nearly all of the recording.
 - Once a recording has a convincing match, a nearly equal placement on any placed recording is a rival, even if its own score is under the least score. That pairing's verdict is still `no_match`.
 - If the recordings' own trends lowered or hid one of a pair's peaks, its matches have the correlations and scores of just the moments that both recorded, with trends fitted to those. The curve always uses each recording's own trend.
+- A pair has no match if a peak that overlaps too little outscores its best one, within `min_overlap` samples of it. That one is probably just the signal's ringing or echo.
 - A `min_score` above the default only drops matches, and changes no score.
 - A pair with rival matches places nothing. Either recording can still be placed by a clear match with a third, unless the third is a clip of a repeat.
 - The shorter of two recordings is the one with fewer samples. The whole of it fits at two places if one place holds both its ends, and more than two thirds of it was seen at both. Scattered missing samples don't count against that.

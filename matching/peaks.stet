@@ -120,7 +120,17 @@ fn all_peaks(first: Track, second: Track, options: Options) -> (List<Match>, Lis
     plain = hilltops(matches, each => is_contender(each, top, options.ambiguity_margin))
   }
 
-  follow_leads(first, second, matches, plain, options)
+  (peaks, faint) = follow_leads(first, second, matches, plain, options)
+  if are_side_peaks(peaks, options) { ([], faint) } else { (peaks, faint) }
+}
+
+// A signal that rings or echoes has lesser peaks on either side of the true one. They mustn't win
+// just because that one overlaps too little.
+fn are_side_peaks(peaks: [Match], options: Options) -> Bool {
+  top = top_of(peaks, options) else return false
+  peaks.any(
+    each => each.score > top.score and (each.offset - top.offset).abs() <= options.min_overlap
+  )
 }
 
 // Returns the peaks that overlap enough, with the best first. An overlap comes from a rounded sum
