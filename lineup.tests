@@ -36,6 +36,19 @@ test "the curve follows what happened, and has a gap only where every recording 
   }
 }
 
+// Many meters write this number for a reading that's out of range.
+test "one overloaded reading doesn't flatten the rest of the curve" {
+  var rng = random.new(1)
+  world = scenes.noise(edit rng, 1200)
+  var a = scenes.record(edit rng, world[..900])
+  a[100] = 9.9e37
+  alignment = align([a, scenes.record(edit rng, world[600..])])
+  expect alignment.placements == [:placed(0), :placed(600)]
+  for at in 201..world.size {
+    expect alignment.curve[at].value is some(value) and (value - world[at]).abs() < 1.0
+  }
+}
+
 test "padding with missing samples moves a start, and adds no evidence" (before: u8, after: u8) {
   var rng = random.new(1)
   world = scenes.swell(edit rng, 400)
