@@ -14,6 +14,22 @@ test "it agrees with fitting each window from scratch" (readings: List<i8?>, rad
   }
 }
 
+test "samples of any size change nothing that's over twice the radius away" (
+  readings: List<i8?>,
+  radius: u8,
+  zeros: u8,
+  count: u8,
+) {
+  reach = 1 + radius % 4
+  quiet = readings.map(reading => reading.map(value => F64(value)))
+  wild = List<F64?>.filled(count, (10.0).powi(zeros))
+  tame = List<F64?>.filled(count, 0.0)
+  (found, expected) = (remove(quiet + wild, reach), remove(quiet + tame, reach))
+  for at in 0..quiet.size - 2 * Int(reach) {
+    expect ((found[at] else 0.0) - (expected[at] else 0.0)).abs() < 1.0e-8
+  }
+}
+
 test "nothing is left of a straight line, at any scale, even beside a gap" {
   scale = each(0.0, 1.0e-300, 0.1, 1.0e300)
   var line = List<F64?>()
