@@ -11,12 +11,18 @@ pub fn remove(samples: [F64?], radius: Size) -> List<F64?> {
   scaled = samples.map(sample => sample.map(value => value / unit))
 
   // One pass leaves a step where a spike enters its window, and such steps match one another.
-  trend = smooth(smooth(scaled, radius), radius)
+  smoothed = fit_each(scaled, radius, (at, line) => line.value_at(F64(at)))
   rounding = 32.0 * F64.epsilon() * F64(min(radius, samples.size) + 1).sqrt()
-  List.filled_by(
-    samples.size,
-    at => residual(scaled[at], trend[at], rounding).map(rest => rest * unit),
-  )
+  fit_each(smoothed, radius, (at, line) => {
+    sample = scaled[at] else panic("smoothing fills no gap")
+    trend = line.value_at(F64(at))
+    rest = sample - trend
+
+    // Rounding errors have patterns, so two straight lines would seem to match if they were kept.
+    // They go by how large this line gets, since a huge sample elsewhere has no part in them.
+    largest = min(trend.abs() + line.slope().abs() * F64(samples.size), 1.0)
+    if rest.abs() < rounding * largest { 0.0 } else { rest * unit }
+  })
 }
 
 pub spec fn has_same_gaps(a: [F64?], b: [F64?]) -> Bool {
@@ -33,23 +39,17 @@ pub fn unit_of(samples: [F64?]) -> F64 {
   largest
 }
 
-// Rounding errors have patterns, so two straight lines would seem to match if they were kept.
-fn residual(sample: F64?, trend: F64?, rounding: F64) -> F64? {
-  rest = (try sample) - (try trend)
-  if rest.abs() < rounding { 0.0 } else { rest }
-}
-
-// Moves each sample onto the straight line that best fits its window. Unlike a mean, a line follows
-// a slope right up to a gap or an end.
+// Replaces each sample with a value from its position and the straight line that best fits its
+// window. Unlike a mean, a line follows a slope right up to a gap or an end.
 //
 // Each window is the tail of one block and the head of the next. So nothing is ever subtracted from
 // a running sum, where a huge sample would leave its rounding error behind.
-fn smooth(samples: [F64?], radius: Size) -> List<F64?> {
+fn fit_each(samples: [F64?], radius: Size, value_of: fn(Size, Line) -> F64) -> List<F64?> {
   claim has_same_gaps(result, samples)
 
   reach = min(radius, samples.size)
   width = 2 * reach + 1
-  var smoothed = List<F64?>(), tails = List.filled(width, Line {}), head = Line {}
+  var values = List<F64?>(), tails = List.filled(width, Line {}), head = Line {}
   for at, sample in samples {
     if at % width == 0 {
       fit_tails(edit tails, samples, at - reach)
@@ -58,10 +58,10 @@ fn smooth(samples: [F64?], radius: Size) -> List<F64?> {
       head = head.merged(Line.through(samples, at + reach))
     }
 
-    smoothed.push(sample.map(_ => tails[at % width].merged(head).value_at(F64(at))))
+    values.push(sample.map(_ => value_of(at, tails[at % width].merged(head))))
   }
 
-  smoothed
+  values
 }
 
 // Fits a line to each tail of the block that begins at `start`.
@@ -106,7 +106,8 @@ fn Line.merged(self, other: Line) -> Line {
   }
 }
 
-fn Line.value_at(self, time: F64) -> F64 {
-  if @count < 2.0 { return @mean_value }
-  @mean_value + (time - @mean_time) * @products / @time_squares
+fn Line.slope(self) -> F64 {
+  if @count < 2.0 { 0.0 } else { @products / @time_squares }
 }
+
+fn Line.value_at(self, time: F64) -> F64 { @mean_value + (time - @mean_time) * @slope() }

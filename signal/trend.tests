@@ -40,6 +40,11 @@ test "nothing is left of a straight line, at any scale, even beside a gap" {
   expect remove(line, each(1, 20, 5000)).all(rest => rest is none or rest == 0.0)
 }
 
+test "nothing is left of a long line where it passes zero, though it's rounded as at its ends" {
+  line = List<F64?>.filled_by(100_000, at => 0.1 * F64(at) - 7000.03)
+  expect remove(line, each(1, 50)).all(rest => rest == 0.0)
+}
+
 test "a spike outlasts the slow wave that it rides on" {
   var samples = List<F64?>()
   for at in 0..400 {
