@@ -11,6 +11,16 @@ pub fn swell(edit rng: Rng, size: Size) -> List<F64> {
   List.filled_by(size, at => white[at..at + 6].sum() / 2.5)
 }
 
+// Noise that rises and falls smoothly, over about `width` samples. Its mean square is about 1.
+pub fn rolling(edit rng: Rng, size: Size, width: Size) -> List<F64> {
+  var world = noise(edit rng, size + 3 * width)
+  for _ in 0..3 {
+    world = List.filled_by(world.size - width, at => world[at..at + width].sum() / F64(width))
+  }
+
+  world.map(value => value * (F64(width) / 0.55).sqrt())
+}
+
 // Noise through something that resonates, whose swing keeps this share of its size at each sample.
 // Its mean square is about 1.
 pub fn ringing(edit rng: Rng, size: Size, period: F64, kept: F64) -> List<F64> {
