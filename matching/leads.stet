@@ -119,7 +119,7 @@ fn Search.is_accounted_for(self, found: Match) -> Bool {
 // The peaks that the trends may have lowered.
 fn Search.lesser_leads(self, matches: [Match]) -> List<Match> {
   top = top_of(matches, @options) else return []
-  hilltops(matches, each => is_lead(each, top, @options))
+  hilltops(matches, @short.signal.memory, each => is_lead(each, top, @options))
 }
 
 // The peaks in how well the recordings' changes match, which no trend can hide.

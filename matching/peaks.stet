@@ -15,6 +15,10 @@ const score_noise = 2.0
 // both.
 pub const valley_depth = 0.8
 
+// Regular gaps leave some offsets with few shared moments, or none. One with under this share of
+// its neighbor's can't show a valley.
+pub const thin_share = 0.25
+
 // A place may be split among hosts that each saw only a piece, of at least one part in this many.
 const most_pieces = 5
 
@@ -117,7 +121,8 @@ fn all_peaks(first: Track, second: Track, options: Options) -> (List<Match>, Lis
   matches = scoring.score_offsets(first.signal, second.signal, options)
   var plain = List<Match>()
   if top_of(matches, options) is some(top) {
-    plain = hilltops(matches, each => is_contender(each, top, options.ambiguity_margin))
+    memory = min(first.signal.memory, second.signal.memory)
+    plain = hilltops(matches, memory, each => is_contender(each, top, options.ambiguity_margin))
   }
 
   (peaks, faint) = follow_leads(first, second, matches, plain, options)
@@ -194,12 +199,18 @@ pub fn least_contending(top_score: F64, margin: F64) -> F64 {
 }
 
 // Returns the closest fit on each hill that's high enough.
-fn hilltops(matches: [Match], is_high: fn(Match) -> Bool) -> List<Match> {
-  var peaks = List<Match>(), valley = 1.0
-  for at, each in matches {
-    // Nothing connects the offsets on either side of ones that couldn't be judged.
-    follows_on = at > 0 and matches[at - 1].offset == each.offset - 1
-    valley = if follows_on { min(valley, each.correlation) } else { -1.0 }
+fn hilltops(matches: [Match], memory: Size, is_high: fn(Match) -> Bool) -> List<Match> {
+  var peaks = List<Match>(), valley = 1.0, previous: Match? = none
+  for each in matches {
+    // A hill goes on past thin offsets, unless they last longer than the signals' memory.
+    if previous is some(near) and each.offset - near.offset <= memory {
+      if F64(each.overlap) < thin_share * F64(near.overlap) and not is_high(each) { continue }
+      valley = min(valley, each.correlation)
+    } else {
+      valley = -1.0
+    }
+
+    previous = each
     if not is_high(each) { continue }
 
     if peaks.last() is some(last)

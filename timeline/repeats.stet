@@ -21,6 +21,8 @@ pub type Fits {
   first_start: Int,
   // These are found all at once, and so with each recording's own trend.
   rough: List<F64>,
+  // How many moments each rough fit rests on.
+  overlaps: List<F64>,
 }
 
 type Host { track: read Track, start: Int }
@@ -39,7 +41,8 @@ pub fn Fits.new(own: Track, tracks: [Track], joined: Layout, others: Members) ->
   }
 
   first_start = origin + 1 - own.recorded.size
-  Fits { own, hosts, first_start, rough: fits_along(own.signal, tracks, starts) }
+  (rough, overlaps) = fits_along(own.signal, tracks, starts)
+  Fits { own, hosts, first_start, rough, overlaps }
 }
 
 // Returns the fit at each of these starts. A cycle can have one in every period, and gets rough
@@ -94,16 +97,24 @@ pub fn Fits.is_one_hill(self, from: Int, to: Int) -> Bool {
   floor = peaks.valley_depth * min(@roughly_at(from), @roughly_at(to))
 
   // A host's trend can hide the hill, and then there's only the distance to go by.
-  if not (floor > 0.0) { return to - from <= @own.signal.memory }
-  @rough[from - @first_start..to - @first_start].all(fit => fit >= floor)
+  are_close = to - from <= @own.signal.memory
+  if not (floor > 0.0) { return are_close }
+
+  (first, last) = (from - @first_start, to - @first_start)
+  for at in first..last {
+    is_passed_over = are_close and @overlaps[at] < peaks.thin_share * @overlaps[first]
+    if not (@rough[at] >= floor or is_passed_over) { return false }
+  }
+
+  true
 }
 
-// Returns the correlation at each start, times the root of the overlap. The first is where the last
-// sample of `own` lies at moment 0.
+// Returns the correlation at each start times the root of the overlap, and that overlap. The first
+// is where the last sample of `own` lies at moment 0.
 //
 // The others are squared before they're averaged. Averaging first would cancel their noise, and
 // make a moment seem a better fit just because more of them recorded it.
-fn fits_along(own: Signal, tracks: [Track], starts: [Size?]) -> List<F64> {
+fn fits_along(own: Signal, tracks: [Track], starts: [Size?]) -> (List<F64>, List<F64>) {
   means = mean_of(tracks, starts, value => value)
   mean_squares = mean_of(tracks, starts, value => value * value)
   backward = own.samples.reversed()
@@ -112,9 +123,11 @@ fn fits_along(own: Signal, tracks: [Track], starts: [Size?]) -> List<F64> {
   products = plan.convolve_lists(terms(means, x => x), terms(backward, y => y))
   their_squares = plan.convolve_lists(terms(mean_squares, x => x), terms(backward, _ => 1.0))
   own_squares = plan.convolve_lists(terms(means, _ => 1.0), terms(backward, y => y * y))
-  List.filled_by(counts.size, at => {
+  fits = List.filled_by(counts.size, at => {
     products[at] * (counts[at] / (their_squares[at] * own_squares[at])).sqrt()
   })
+
+  (fits, counts)
 }
 
 fn mean_of(tracks: [Track], starts: [Size?], term: fn(F64) -> F64) -> List<F64?> {

@@ -89,6 +89,19 @@ test "starts beside one peak are one hill, and those of a repeat are two" {
   expect fits.is_one_hill(98, 102) and not fits.is_one_hill(100, 600)
 }
 
+test "a hill goes on past starts at which no moment is shared, but not for long" {
+  var rng = random.new(1)
+  var world = scenes.record(edit rng, scenes.rolling(edit rng, 900, 12))
+  for at in 0..200 { world[600 + at] = world[100 + at] }
+  for at, edit sample in world {
+    if at % 2 == 1 or 300 <= at < 600 { sample = none }
+  }
+
+  tracks = [track_of(world), track_of(world[100..300])]
+  fits = fits_of(tracks, [0])
+  expect fits.is_one_hill(100, 102) and not fits.is_one_hill(100, 600)
+}
+
 test "where the rough fit shows no hill, starts are one if they're within the signal's memory" {
   var rng = random.new(1)
   world = scenes.swell(edit rng, 400)
