@@ -1,5 +1,6 @@
 // Clips of something that happened twice, where different instruments saw each time.
 
+import math { tau }
 import random { Rng }
 import ./lineup { Options, Placement, Recording, align }
 import ./scenes
@@ -284,4 +285,15 @@ test "short recordings that lie within two long ones outvote their crosstalk" {
   alignment = align(longs + shorts)
   expect alignment.placements == [:placed(0), :placed(40), :placed(60), :placed(70), :placed(80)]
   expect alignment.pairings[0].verdict == :rejected
+}
+
+test "a clip that lies on two long hums takes seconds, not minutes" {
+  set_time_limit(60s)
+  var rng = random.new(1)
+  hum = List.filled_by(60_000, at => (tau * F64(at) / 10.0).sin())
+  event = scenes.noise(edit rng, 200)
+  recordings = [hum + event, event + hum, event].map(heard => scenes.record(edit rng, heard))
+  found = align(recordings).placements
+  expect found[0] == :placed(0) and found[1] is :ambiguous(starts) and starts.size > 1000
+  expect found[2] is :ambiguous(rivals) and rivals.has(hum.size)
 }
