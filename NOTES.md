@@ -19,7 +19,7 @@
 - The combined curve has no slow trends, since each instrument's own drift would leave a step wherever one starts or stops.
 - When the recordings fall into groups that don't overlap, the one with the most recordings is the timeline. The rest are reported and left out.
 - A single shared event places a recording only if the caller sets `trust_lone_event`.
-- A shorter recording can't settle where an ambiguous longer one goes, if it would be a clip of a repeat at one of that one's starts. It's reported as ambiguous too.
+- A shorter recording can't settle where an ambiguous longer one goes, if it would be a clip of a repeat at one of that one's starts. It's reported as ambiguous too. Of more than 16 starts, just 16 are tried, spread from the earliest to the latest.
 - If a shorter recording fits twice only because two longer ones are falsely paired, and one of them covers the other's place and saw something else there, it's no repeat. Rule 5 wins, and the recording keeps its vote against the pairing.
 - Missing samples before a recording's first sample or after its last don't change how thoroughly it's searched, so recordings may be padded to one length.
 - Moment 0 is the first sample of the earliest placed recording, even if that sample is missing. A rival start may be negative.

@@ -7,7 +7,7 @@ import random
 
 const size = 100_000
 
-// Each takes about a second.
+// Each takes under a second.
 const time_limit = 30s
 
 data TooSlow { what: Text }

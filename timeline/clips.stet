@@ -5,6 +5,9 @@
 
 part of placement
 
+// A cycle has a start in every period, and trying a clip at them all would take quadratic time.
+const most_tried = 16
+
 // The recordings that caught only a repeat, with their starts from the anchor's. One has no starts
 // if it lies on some other group.
 type Clips = Map<Size, List<Int>>
@@ -88,25 +91,44 @@ fn Evidence.as_clip(self, recording: Size, timeline: Timeline, hosts: Members) -
 }
 
 // A longer recording may be ambiguous because of the same repeat, and a clip that lies on it would
-// seem to settle that. So the clip is tried with that recording at each of its starts.
+// seem to settle that. So the clip is tried with that recording at each of its starts. If there are
+// too many, and it's a clip at one that's tried, it's taken to be one at the untried ones too.
 fn Evidence.starts_on_ambiguous(self, recording: Size, timeline: Timeline) -> List<Int> {
-  hosts = @links
-    .filter_map(link => link.other_than(recording))
+  // Each of these has the host first.
+  ties = @links
+    .filter(link => link.first == recording or link.second == recording)
+    .map(link => if link.first == recording { link.reversed() } else { link })
     .filter(
-      host => timeline.is_ambiguous(host)
-        and @tracks[host].signal.present > @tracks[recording].signal.present
+      tie => timeline.is_ambiguous(tie.first)
+        and @tracks[tie.first].signal.present > @tracks[recording].signal.present
     )
   var starts = Set<Int>()
-  for host in hosts {
-    for start in timeline.starts[host] {
+  for tie in ties {
+    (tried, untried) = spread_out(timeline.starts[tie.first])
+    found = tried.flat_map(start => {
       var supposed = copy timeline
-      supposed.suppose(host, start)
-      for other in hosts { supposed.suppose(other, timeline.starts[other][0]) }
-      starts.extend(@repeat_starts(recording, supposed.firm, timeline.anchor))
+      supposed.suppose(tie.first, start)
+      for other in ties {
+        supposed.suppose(other.first, timeline.starts[other.first][0])
+      }
+
+      @repeat_starts(recording, supposed.firm, timeline.anchor)
+    })
+
+    if not found.is_empty() {
+      starts.extend(found + untried.map(start => start + tie.offset))
     }
   }
 
   starts.keys()
+}
+
+// Picks some starts evenly from the earliest to the latest, and returns those and the rest.
+fn spread_out(starts: [Int]) -> (List<Int>, List<Int>) {
+  if starts.size <= most_tried { return (starts, []) }
+  rising = starts.sorted()
+  picked = List.filled_by(most_tried, step => rising[step * (starts.size - 1) / (most_tried - 1)])
+  (picked, rising.filter(start => not picked.has(start)))
 }
 
 // Puts a recording on the timeline, unless it's there already.

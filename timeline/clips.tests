@@ -83,3 +83,10 @@ test "one that fits once on the timeline is placed, though it fits twice on a sm
   expect lineup.align(clip_with_riders(hosts: 1)).placements
     == [:ambiguous([-1400, -200]), :placed(0), :placed(100), :placed(350)]
 }
+
+test "up to 16 starts are tried, with the earliest and the latest, and none is lost" (count: u8) {
+  starts = List.filled_by(count, at => 1000 - 7 * at)
+  (tried, untried) = spread_out(starts)
+  expect tried.size == min(starts.size, 16) and (tried + untried).sorted() == starts.sorted()
+  expect tried.min() == starts.min() and tried.max() == starts.max()
+}

@@ -15,10 +15,6 @@ pub fn Link.reversed(self) -> Link {
   Link { ..self, first: @second, second: @first, offset: -@offset }
 }
 
-pub fn Link.other_than(self, recording: Size) -> Size? {
-  if @first == recording { @second } else if @second == recording { @first } else { none }
-}
-
 // Starts can only be compared within a group.
 pub data Spot { group: Size, start: Int }
 
