@@ -15,6 +15,10 @@ import ./repeats { Fits }
 // a host's scattered gaps don't count against it.
 const stretch_count = 20
 
+// How many times over a host's overlaps with a recording may cover both, and be compared one by
+// one.
+const most_passes = 16
+
 // A match or a faint peak. Its offset is how long after the host the recording would start.
 type Sighting { host: Size, found: Match, kind: Kind }
 
@@ -149,40 +153,78 @@ fn Clues.nearly_equal(self, places: [Place], joined: Layout) -> List<Place> {
   // This is what the best match would score if one host had seen all that they did together.
   spread = @share_seen(best.sightings) / @share_seen(best.sightings[..1])
   top = Match { ..best.sightings[0].found, score: best.sightings[0].found.score * spread.sqrt() }
-  witnesses = @sightings.filter(each => each.kind == :sole)
-  places.filter(place => {
+  close = places.filter(place => {
     found = place.sightings[0].found
-    is_close = peaks.is_nearly_as_high(place.fit, best.fit, margin)
+    peaks.is_nearly_as_high(place.fit, best.fit, margin)
       or peaks.is_nearly_as_high(found.score, top.score, margin)
       or (peaks.is_contender(found, top, margin)
         and @share_seen(place.sightings[..1]) >= 1.0 - margin)
-    is_close and not @is_contradicted(place, witnesses, joined)
   })
+
+  @uncontradicted(close, joined)
 }
 
-// Whether a host that clearly matches the recording elsewhere was here too, and saw something else.
+// Drops each place where a host that clearly matches the recording elsewhere saw something else.
 // That's what a false pairing between two hosts looks like, and a repeat doesn't.
-fn Clues.is_contradicted(self, place: Place, witnesses: [Sighting], joined: Layout) -> Bool {
-  agreeing = Set.of(place.sightings.map(each => each.host))
-  witnesses.any(other => {
-    offset = place.start - joined.spots[other.host].start
-    not agreeing.has(other.host)
-      and rules_out(@tracks[other.host], @own, offset, other.found, @options)
-  })
+fn Clues.uncontradicted(self, take places: List<Place>, joined: Layout) -> List<Place> {
+  for witness in @sightings.filter(each => each.kind == :sole) {
+    origin = joined.spots[witness.host].start
+    offsets = places
+      .filter(place => place.sightings.all(each => each.host != witness.host))
+      .map(place => place.start - origin)
+    impossible = ruled_out(@tracks[witness.host], @own, offsets, witness.found, @options)
+    places.retain(place => not impossible.has(place.start - origin))
+  }
+
+  places
 }
 
-// Whether enough of `own` lies beside `host` for a convincing match as close as `known`, and yet
-// they're not half that close.
+// Returns the offsets at which `host` saw something other than `own` did. A cycle can have one to
+// try in every period. Those are tried all at once, and so with each recording's own trend.
+fn ruled_out(host: Track, own: Track, offsets: [Int], known: Match, options: Options) -> Set<Int> {
+  sizes = (host.signal.span.size(), own.signal.span.size())
+  if offsets.size * min(sizes.0, sizes.1) <= most_passes * (sizes.0 + sizes.1) {
+    return Set.of(offsets.filter(offset => rules_out(host, own, offset, known, options)))
+  }
+
+  asked = Set.of(offsets)
+  var found = Set<Int>()
+  sliding.slide(host.signal, own.signal, (offset, overlap) => {
+    if not asked.has(offset) { return }
+    comparison = Comparison {
+      count: overlap.count,
+      own_squares: overlap.second.squares,
+      correlation: overlap.correlation(),
+    }
+
+    if comparison.falls_short_of(known, options) { found.add(offset) }
+  })
+
+  found
+}
+
 fn rules_out(host: Track, own: Track, offset: Int, known: Match, options: Options) -> Bool {
   shared = Shared(host, own, offset, options.trend_radius)
-  count = shared.second.count(rest => rest is not none)
-  own_squares = own.signal.squares_beside(shared.second, shared.from)
+  comparison = Comparison {
+    count: shared.second.count(rest => rest is not none),
+    own_squares: own.signal.squares_beside(shared.second, shared.from),
+    correlation: shared.correlation(),
+  }
 
+  comparison.falls_short_of(known, options)
+}
+
+// The recording beside a host, at one offset.
+type Comparison { count: Int, own_squares: F64, correlation: F64 }
+
+// Whether enough is shared for a convincing match as close as `known`, and yet they're not half
+// that close.
+fn Comparison.falls_short_of(self, known: Match, options: Options) -> Bool {
   // This goes by squares, which average 1, since a quiet part of the recording is no evidence.
-  expected_score = known.score * (own_squares / F64(known.overlap)).sqrt()
-  count >= options.min_overlap
+  expected_score = known.score * (@own_squares / F64(known.overlap)).sqrt()
+  @count >= options.min_overlap
     and expected_score >= options.min_score
-    and shared.correlation() < 0.5 * known.correlation
+    and @correlation < 0.5 * known.correlation
 }
 
 // The share of the recording that lies beside a sample in any of these sightings.

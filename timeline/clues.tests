@@ -128,3 +128,16 @@ test "a host rules a place out only if it saw enough there, and something else" 
   expect not rules_out(other, own, 940, known, Options { min_overlap: 61 })
   expect not rules_out(other, own, 940, Match { ..known, score: 8.0 }, Options {})
 }
+
+test "very many offsets at once rule out the same places as one at a time" {
+  (clip, host) = clip_and_host()
+  (own, other) = (track_of(clip), track_of(host))
+  known = Match { offset: 100, overlap: 200, correlation: 0.95, score: 30.0 }
+  every_offset = List.filled_by(1400, at => at - 300)
+  at_once = ruled_out(other, own, every_offset, known, Options {})
+  for offset in [-250, -180, 100, 350, 600, 940, 980, 1050] {
+    expect at_once.has(offset) == rules_out(other, own, offset, known, Options {})
+  }
+
+  expect ruled_out(other, own, every_offset[..600], known, Options {}).all(offset => offset < 300)
+}
