@@ -14,6 +14,7 @@ fn main() {
   var rng = random.new(1)
   with_a_clip(edit rng)
   with_one_that_missed_the_hum(edit rng)
+  with_a_long_gap(edit rng)
 }
 
 fn with_a_clip(edit rng: Rng) {
@@ -41,8 +42,16 @@ fn with_one_that_missed_the_hum(edit rng: Rng) {
   }
 }
 
+fn with_a_long_gap(edit rng: Rng) {
+  hum = hum_of(700_000, 5.0)
+  gappy = hum[..hum.size / 2] + List.filled(hum.size, F64.nan()) + hum[hum.size / 2..]
+  align_in_time(edit rng, "a hum with a long gap", [gappy[..], hum[..600_000]])
+}
+
+// A NaN is a missing sample.
 fn align_in_time(edit rng: Rng, what: Str, worlds: [[F64]]) {
-  recordings = worlds.map(heard => heard.map(value => some(value + 0.1 * rng.normal())))
+  recordings =
+    worlds.map(heard => lineup.from_floats(heard.map(value => value + 0.1 * rng.normal())))
   began = Clock.monotonic()
   _ = lineup.align(recordings)
   taken = Clock.monotonic() - began
