@@ -232,9 +232,7 @@ fn tracks_of(recordings: [Recording], detrended: [Recording]) -> List<Track> {
   claim every index, each in result { identical(each.recorded, recordings[index]) }
 
   var tracks = List<Track>(), signals = parallel.map(detrended, samples => Signal(samples))
-  for signal in take signals {
-    tracks.push(Track { recorded: recordings[tracks.size], signal })
-  }
+  for signal in take signals { tracks.push(Track(recordings[tracks.size], signal)) }
 
   tracks
 }

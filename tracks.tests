@@ -7,7 +7,7 @@ import ./signal/trend
 import ./timeline/layout { Layout, Spot }
 
 pub fn track_of(recorded: [F64?], radius: Size = Options {}.trend_radius) -> Track {
-  Track { recorded, signal: Signal(trend.remove(recorded, radius)) }
+  Track(recorded, Signal(trend.remove(recorded, radius)))
 }
 
 // One group, with these starts.

@@ -17,7 +17,57 @@ const loudest_change = 1.0e3
 const part_count = 6
 
 // A recording as it was given, and without its own trend.
-pub data Track { recorded: [F64?], signal: Signal }
+pub type Track {
+  pub readonly recorded: [F64?],
+  pub readonly signal: Signal,
+  // For each position, how many missing samples begin there.
+  gap_sizes: List<Size>,
+}
+  claim are_gap_sizes(@gap_sizes, @recorded)
+
+pub fn Track.new(recorded: [F64?], take signal: Signal) -> Track {
+  claim identical(result.recorded, recorded)
+
+  var gap_sizes = List<Size>.filled(recorded.size, 0), gap_size: Size = 0
+  for at in reverse 0..recorded.size {
+    invariant every later in at..at + gap_size { recorded.get(later) is some(none) }
+    invariant gap_size <= recorded.size - at and are_gap_sizes(gap_sizes, recorded)
+
+    gap_size = if recorded[at] is none { gap_size + 1 } else { 0 }
+    gap_sizes[at] = gap_size
+  }
+
+  Track { recorded, signal, gap_sizes }
+}
+
+// None of them reaches past a sample.
+spec fn are_gap_sizes(sizes: [Size], recorded: [F64?]) -> Bool {
+  sizes.size == recorded.size and every from, size in sizes {
+    every at in from..from + size { recorded.get(at) is some(none) }
+  }
+}
+
+// Whether both have a sample at any of `other`'s positions from `from` to just before `to`, if it
+// started `offset` samples later. A cycle has this asked at every period, so gaps are leapt over.
+pub fn Track.shares_any(self, other: Track, offset: Int, from: Size, to: Size) -> Bool {
+  claim result == any at in from..to { is_shared(@recorded, other.recorded, offset, at) }
+
+  end = min(to, min(other.recorded.size, @recorded.size - offset))
+  var at = max(from, -offset)
+  while at < end {
+    invariant at >= from and at + offset >= 0
+    invariant every earlier in from..at {
+      not is_shared(@recorded, other.recorded, offset, earlier)
+    }
+
+    decreases end - at
+
+    if @shares(other, offset, at) { return true }
+    at += max(1, max(other.gap_sizes[at], @gap_sizes[at + offset]))
+  }
+
+  false
+}
 
 // Counts the moments at which both have a sample, if `other` started `offset` samples later.
 pub fn Track.overlap_with(self, other: Track, offset: Int) -> Int {

@@ -1,4 +1,4 @@
-fn track_of(recorded: [F64?]) -> Track { Track { recorded, signal: Signal(recorded) } }
+fn track_of(recorded: [F64?]) -> Track { Track(recorded, Signal(recorded)) }
 
 // Each row is one moment: what the first recorded, what it might have instead, and the second's.
 test "what's shared doesn't depend on a sample that the other recording lacks" (

@@ -240,15 +240,9 @@ fn Clues.is_seen(self, stretch: Stretch, sightings: [Sighting]) -> Bool {
     }
   }
 
-  for sighting in sightings {
-    host = @tracks[sighting.host].recorded
-    offset = sighting.found.offset
-    for at in max(stretch.from, -offset)..min(stretch.to, host.size - offset) {
-      if @own.recorded[at] is not none and host[at + offset] is not none { return true }
-    }
-  }
-
-  false
+  sightings.any(
+    each => @tracks[each.host].shares_any(@own, each.found.offset, stretch.from, stretch.to)
+  )
 }
 
 // Up to a third may be lost in the hosts' gaps, or off their ends.

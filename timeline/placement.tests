@@ -7,11 +7,7 @@ import ../tracks { layout_of, track_of }
 // are long enough to overlap at those offsets.
 fn placed_by(count: Size, rows: [(Int, Int, List<Int>, F64)]) -> List<Placement> {
   zeros = List<F64?>.filled(150, 0.0)
-  tracks = List.filled_by(count, index => Track {
-    recorded: zeros[index..],
-    signal: Signal(zeros[index..]),
-  })
-
+  tracks = List.filled_by(count, index => Track(zeros[index..], Signal(zeros[index..])))
   pairs = rows.map(((first, second, offsets, score)) => {
     matches = offsets.map(offset => Match { offset, overlap: 100, correlation: 0.9, score })
     Pair { first, second, matches }
