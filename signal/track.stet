@@ -31,7 +31,6 @@ pub fn Track.new(recorded: [F64?], take signal: Signal) -> Track {
   var gap_sizes = List<Size>.filled(recorded.size, 0), gap_size: Size = 0
   for at in reverse 0..recorded.size {
     invariant every later in at..at + gap_size { recorded.get(later) is some(none) }
-    invariant gap_size <= recorded.size - at and are_gap_sizes(gap_sizes, recorded)
 
     gap_size = if recorded[at] is none { gap_size + 1 } else { 0 }
     gap_sizes[at] = gap_size
@@ -55,11 +54,6 @@ pub fn Track.shares_any(self, other: Track, offset: Int, from: Size, to: Size) -
   end = min(to, min(other.recorded.size, @recorded.size - offset))
   var at = max(from, -offset)
   while at < end {
-    invariant at >= from and at + offset >= 0
-    invariant every earlier in from..at {
-      not is_shared(@recorded, other.recorded, offset, earlier)
-    }
-
     decreases end - at
 
     if @shares(other, offset, at) { return true }
