@@ -90,3 +90,10 @@ test "up to 16 starts are tried, with the earliest and the latest, and none is l
   expect tried.size == min(starts.size, 16) and (tried + untried).sorted() == starts.sorted()
   expect tried.min() == starts.min() and tried.max() == starts.max()
 }
+
+test "one that caught more than the repeat is placed, though it lies on a longer clip" {
+  var rng = random.new(1)
+  world = world_of(edit rng, 1400, 300)
+  recordings = record_all(edit rng, world, [(0, 1900), (190, 490), (190, 250)])
+  expect lineup.align(recordings).placements == [:placed(0), :ambiguous([190, 1390]), :placed(190)]
+}
