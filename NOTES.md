@@ -3,6 +3,12 @@
 ## Open questions
 - Is "a like amount of hiss" measured against the signal, or in the instrument's units? Against the signal. A repeat with far less gain under the same hiss is a noisier one, and may not be a rival.
 - Should a recording be placed if a bang or a trend hides its only match? Yes, but only if that match has twice the least score on the shared moments. With less, unrelated spikes match too often, and rule 6 wins.
+- Should a repeat be allowed to tie two recordings together when nothing else does, when it's most of what they heard, or when hundreds of recordings heard it? It is, so they can be misplaced with no warning. Refusing a patchy pairing would stop much of that, but would also refuse instruments that share only their loudest events.
+- Does rule 8 cover a place where only a part of the clip was seen? No. If under half of it was seen there, or up to two thirds while another instrument saw just the other time, it's placed at the time that was seen whole. The alternative is to call every exact partial copy a rival.
+- Should the timeline be the group with the most recordings, or the most samples? The most recordings. So three short clips that convince each other, but not the two long recordings that they lie on, leave those detached.
+- Does rule 1 cover what a drift leaves beside gaps? Not yet. A curved drift a thousand times the hiss leaves the same marks beside each regular gap, and those can match in unrelated recordings. A smaller `trend_radius` cures it. The alternative is a curved trend, which would change every curve.
+- Should a glitch be ignored? It isn't, since it can't be told from a happening. One sample 100 times the signal can leave a recording unmatched, and one 10 times the signal, in one time of a repeat, can put a clip at the other.
+- Should starts a few samples apart be rivals? They are if a loop misses by more than `loop_tolerance`, so smooth and hissy recordings can be ambiguous in threes though each pair is placed. The alternative is a tolerance that grows with their smoothness.
 
 ## Rules that must always hold
 1. A missing sample never counts as evidence, and never adds to the combined curve.

@@ -35,15 +35,17 @@ The recordings must have the same sample rate. Every start, offset and length is
 | `curve` | For each moment, the mean `value` of the placed recordings without their trends, and the `count` of samples in it |
 | `pairings` | For each pair, its `matches` (offset, overlap, correlation and score) and a `verdict`: `agrees`, `adjusted`, `rejected`, `unused`, `rival_matches` or `no_match` |
 
+Mark a glitch or an out-of-range reading as missing first. Otherwise it counts as a happening: it can hide a match or choose between two, and it spoils the curve within twice `trend_radius`.
+
 Offsets don't depend on an instrument's gain. The curve does, so convert to one unit first if you'll use it.
 
 | Option | Default | What it sets |
 |-|-|-|
-| `trend_radius` | 50 | A sample's trend is fitted to those within this distance. Keep it well above the length of a happening |
+| `trend_radius` | 50 | A sample's trend is fitted to those within this distance. Keep it well above the length of a happening. Lower it if the drift is curved and huge, or what's left of that beside regular gaps can match |
 | `min_overlap` | 30 | The fewest moments at which both recordings must have a sample |
 | `min_score` | 6 | How far above chance a match must be, roughly in standard deviations. Lower it for very short, smooth or ringing recordings, at more risk of a false match |
 | `ambiguity_margin` | 0.1 | Placements within this fraction of each other are nearly equal |
-| `loop_tolerance` | 1 | How many samples a pairing may miss the timeline by, and be `adjusted` rather than `rejected` |
+| `loop_tolerance` | 1 | How many samples a pairing may miss the timeline by, and be `adjusted` rather than `rejected`. Raise it if smooth recordings are ambiguous between starts a few samples apart |
 | `trust_lone_event` | false | Whether one event can make a match. **Set it if all you have is a single clap or flash.** It's off because any bang matches any other |
 
 [demo/main.stet](demo/main.stet) is a whole program to start from. Build it with `stet build demo/main.stet -o tmp/demo`, and `tmp/demo` prints:
@@ -77,6 +79,8 @@ A clip of something that happened twice is ambiguous, and changes nothing else, 
 
 A longer overlap between the long recordings is the cure for the last three.
 
+Something that keeps happening, such as a bell, seldom upsets a chain of a few dozen recordings if it's no more than about twice as loud as the rest. If it's louder, or hundreds of recordings heard it, many are left ambiguous and **some can be misplaced with no warning**. So many false pairings are slow too: a chain of 300 took over two minutes.
+
 Even a repeat that was seen whole can go unnoticed, and the clip be placed at the other time:
 - **It was seen only in pieces, and no piece stands out.** One has to have `min_overlap` moments and a fifth of the clip. Unless it's an almost exact copy, it also needs two thirds of `min_score`, which a hissy piece of a smooth signal may lack.
 - **A bang that the clip missed hides it, and the changes don't show it.** They may not if the clip is barely convincing, if its drift is steep and curved, or if gaps leave few pairs of samples a short way apart.
@@ -103,6 +107,7 @@ Only tested:
 - That a baseline, a straight drift, a gain or missing samples after a recording's end change no placement. Rounding can still tip a close call, in recordings that have no hiss at all or an enormous bang. The order of the recordings can tip one too, or break a tie.
 - That the right offsets are found, false pairings rejected and ambiguity noticed, that a clip of a repeat moves nothing, and that what a clip didn't record doesn't choose its place, on made-up recordings. These are statistical judgments. Noise can move a smooth signal's offset by a few samples, and recordings with only a handful of events occasionally match by chance.
 - That `align` only fails for a bad sample, and that true matches are found at all. Code that found none would meet the claims above.
-- Recordings of a million samples, by `stet test --scripts`.
+- That unrelated signals don't match just because they ring, that a too-short overlap isn't swapped for a peak beside it, that regular gaps make no rivals, and that a huge sample changes no trend far from it.
+- Recordings of a million samples, and the time that long hums take, by `stet test --scripts`.
 
 It isn't proved that `align` never panics. Indexes, integer overflow and the options' ranges are checked at run time where they aren't proved.
