@@ -4,6 +4,7 @@ import random
 import ./lineup { Match, Options, Placement, Recording, align }
 import ./plain
 import ./scenes
+import ./tracks { plain_rests, plain_shared_rests }
 
 test "every match, and the curve, is what the plain versions give" (seed: u32) {
   set_time_limit(120s)
@@ -11,7 +12,7 @@ test "every match, and the curve, is what the plain versions give" (seed: u32) {
   recordings = scenes.jumble(edit rng)
   radius = rng.between(10, 60)
   alignment = align(recordings, Options { trend_radius: radius })
-  rests = recordings.map(samples => plain.without_trend(samples, radius))
+  rests = recordings.map(samples => plain_rests(samples, radius))
 
   for pairing in alignment.pairings {
     (a, b) = (pairing.first, pairing.second)
@@ -23,7 +24,7 @@ test "every match, and the curve, is what the plain versions give" (seed: u32) {
     })
 
     expect by_own or pairing.matches.all(found => {
-      is_match_of(found, plain.shared_rests(recordings[a], recordings[b], found.offset, radius))
+      is_match_of(found, plain_shared_rests(recordings[a], recordings[b], found.offset, radius))
     })
   }
 

@@ -10,6 +10,7 @@ import parallel
 import ./matching/peaks { Pair }
 import ./matching/scoring
 import ./options as tuning
+import ./signal/bend { Bend }
 import ./signal/sliding { Signal }
 import ./signal/track { Track }
 import ./signal/trend
@@ -152,7 +153,7 @@ pub fn align(recordings: [Recording], options: Options = Options {}) -> Alignmen
 
   // Each value is the mean of just those samples, without their recordings' own trends.
   claim if succeeds {
-    rests = recordings.map(samples => trend.remove(samples, options.trend_radius))
+    rests = recordings.map(samples => trend.remove(samples, options.trend_radius).rests)
     starts = result.placements.map(each => each.start())
     every moment, point in result.curve {
       identical(point.value, curve.mean_of(curve.values_at(moment, rests, starts, starts.size)))
@@ -173,8 +174,8 @@ pub fn align(recordings: [Recording], options: Options = Options {}) -> Alignmen
     }
   }
 
-  detrended = without_trends(recordings, options.trend_radius)
-  tracks = tracks_of(recordings, detrended)
+  (detrended, bends) = without_trends(recordings, options.trend_radius)
+  tracks = tracks_of(recordings, detrended, bends)
   pairs = peaks.match_pairs(tracks, options)
   placements = placement.place(tracks, pairs, options)
   Alignment {
@@ -206,33 +207,35 @@ pub fn Alignment.ambiguous(self) -> List<Size> {
     .filter(index => @placements[index] is :ambiguous(_))
 }
 
-fn without_trends(recordings: [Recording], radius: Size) -> List<Recording> {
+// Returns each recording without its trend, and the bend that its trend followed.
+fn without_trends(recordings: [Recording], radius: TrendRadius) -> (List<Recording>, List<Bend>) {
   claim if succeeds {
-    result.size == recordings.size
-      and every index, rests in result { trend.has_same_gaps(rests, recordings[index]) }
+    result.0.size == recordings.size
+      and every index, rests in result.0 { trend.has_same_gaps(rests, recordings[index]) }
   }
 
   claim if succeeds {
-    identical(result, recordings.map(samples => trend.remove(samples, radius)))
+    identical(result.0, recordings.map(samples => trend.remove(samples, radius).rests))
   }
 
-  var detrended = List<Recording>()
-  for index, samples in recordings {
-    check_finite(samples, index)
-    rests = trend.remove(samples, radius)
-    check_finite(rests, index)
-    detrended.push(rests)
+  var detrended = List<Recording>(), bends = List<Bend>()
+  var found = parallel.map(recordings, samples => trend.remove(samples, radius))
+  for index, each in take found {
+    check_finite(recordings[index], index)
+    check_finite(each.rests, index)
+    bends.push(each.bend)
+    detrended.push(each.rests)
   }
 
-  detrended
+  (detrended, bends)
 }
 
-fn tracks_of(recordings: [Recording], detrended: [Recording]) -> List<Track> {
+fn tracks_of(recordings: [Recording], detrended: [Recording], bends: [Bend]) -> List<Track> {
   claim result.size == detrended.size
   claim every index, each in result { identical(each.recorded, recordings[index]) }
 
   var tracks = List<Track>(), signals = parallel.map(detrended, samples => Signal(samples))
-  for signal in take signals { tracks.push(Track(recordings[tracks.size], signal)) }
+  for index, signal in take signals { tracks.push(Track(recordings[index], signal, bends[index])) }
 
   tracks
 }

@@ -199,7 +199,8 @@ test "a smaller group of its own is detached, and keeps its match" {
 
 test "recordings with nothing in them match nothing, not even themselves" {
   ramp = List.filled_by(300, at => some(0.1 * F64(at)))
-  for blank in [Recording(), Recording.filled(300, none), Recording.filled(300, 7.3), ramp] {
+  bowl = List.filled_by(900, at => some(0.1 * F64((at - 400).pow(2))))
+  for blank in [Recording(), Recording.filled(300, none), Recording.filled(300, 7.3), ramp, bowl] {
     alignment = align([blank, blank])
     expect alignment.placements == [:unmatched, :unmatched] and alignment.curve == []
   }

@@ -49,7 +49,8 @@ pub fn shared_rests(first: [F64?], second: [F64?], offset: Int, radius: Int) -> 
   side_by_side(a, b, offset)
 }
 
-fn beside(own: [F64?], other: [F64?], offset: Int) -> List<F64?> {
+// Just the samples that lie beside one of `other`, if that started `offset` samples later.
+pub fn beside(own: [F64?], other: [F64?], offset: Int) -> List<F64?> {
   List.filled_by(own.size, at => if other.get(at - offset) is some(some(_)) {
     own[at]
   } else {

@@ -124,8 +124,8 @@ fn Search.lesser_leads(self, matches: [Match]) -> List<Match> {
 
 // The peaks in how well the recordings' changes match, which no trend can hide.
 fn Search.change_leads(self) -> List<Match> {
-  a = Signal.of_changes(@first.changes(@lag), @short.signal)
-  b = Signal.of_changes(@second.changes(@lag), @short.signal)
+  a = Signal.of_changes(@first.changes(@lag, @options.trend_radius), @short.signal)
+  b = Signal.of_changes(@second.changes(@lag, @options.trend_radius), @short.signal)
   least = least_contending(@options.min_score, @options.ambiguity_margin)
   matches = scoring.score_best_offsets(a, b, least, @options)
   top = matches.max_by(each => each.score) else return []

@@ -2,7 +2,7 @@ import random
 import ../plain
 import ../scenes
 import ../signal/trend
-import ../tracks { track_of }
+import ../tracks { plain_shared_rests, track_of }
 
 test "just the offsets with varied samples get a correlation" (a: List<i8?>, b: List<i8?>) {
   first = a.map(reading => reading.map(value => F64(value)))
@@ -42,7 +42,7 @@ test "a rescored match has the overlap and correlation of just the shared moment
 
   // The true offset, any other, and one at which they don't meet.
   for offset in [30, rng.between(-90, 80), 200] {
-    rests = plain.shared_rests(a, b, offset, radius)
+    rests = plain_shared_rests(a, b, offset, radius)
     scored = score_shared(track_of(a, radius), track_of(b, radius), offset, Options {
       trend_radius: radius,
     })
@@ -58,7 +58,8 @@ test "a rescored match has the overlap and correlation of just the shared moment
 }
 
 fn top_score(a: [F64?], b: [F64?], options: Options = Options {}) -> F64 {
-  matches = score_offsets(Signal(trend.remove(a, 50)), Signal(trend.remove(b, 50)), options)
+  matches =
+    score_offsets(Signal(trend.remove(a, 50).rests), Signal(trend.remove(b, 50).rests), options)
   matches.max_by(each => each.score)?.score else 0.0
 }
 
@@ -74,7 +75,8 @@ test "two spikes that each fall in the other's gap leave nothing to match" {
   var a = List<F64?>.filled(300, 0.0), b = List<F64?>.filled(300, 0.0)
   (a[150], a[151]) = (9.0, none)
   (b[150], b[151]) = (none, 9.0)
-  matches = score_offsets(Signal(trend.remove(a, 50)), Signal(trend.remove(b, 50)), Options {})
+  matches =
+    score_offsets(Signal(trend.remove(a, 50).rests), Signal(trend.remove(b, 50).rests), Options {})
   expect matches.first_where(each => each.offset == 0) is some(found) and found.score < 6.0
 }
 
@@ -93,7 +95,8 @@ test "a glitch in each recording doesn't outscore what they share" {
   var a = scenes.record(edit rng, world[..600]), b = scenes.record(edit rng, world[300..])
   height = each(30.0, 10_000.0)
   (a[100], b[500]) = (height, height)
-  matches = score_offsets(Signal(trend.remove(a, 50)), Signal(trend.remove(b, 50)), Options {})
+  matches =
+    score_offsets(Signal(trend.remove(a, 50).rests), Signal(trend.remove(b, 50).rests), Options {})
   expect matches.filter(each => each.score >= 6.0).map(each => each.offset) == [300]
 }
 

@@ -30,6 +30,17 @@ pub data Bend {
   restarts: Bool = false,
 }
 
+// A bend that follows any part of either drift. That takes one more order, since a part's
+// polynomial can have one degree less.
+pub fn Bend.covering(self, other: Bend) -> Bend {
+  order = max(@order, other.order)
+  if order == 0 {
+    self
+  } else {
+    Bend { order: order + 1, restarts: @restarts or other.restarts }
+  }
+}
+
 // Returns the samples without their polynomials. The largest should have a size of 1.
 pub fn Bend.straighten(self, samples: [F64?], radius: TrendRadius) -> List<F64?> {
   claim trend.has_same_gaps(result, samples)
@@ -63,6 +74,17 @@ pub fn Bend.runs_of(self, samples: [F64?], radius: TrendRadius) -> List<Span> {
   }
 
   runs
+}
+
+// Splits each run evenly into stretches that are no longer than a piece.
+pub fn Bend.stretches_of(self, samples: [F64?], radius: TrendRadius) -> List<Span> {
+  @runs_of(samples, radius).flat_map(run => {
+    count = run.size().ceil_div(piece_radii * radius)
+    List.filled_by(count, at => Span {
+      from: run.from + run.size() * at / count,
+      to: run.from + run.size() * (at + 1) / count,
+    })
+  })
 }
 
 // Each piece fades in over the second half of the one before, so that they leave no steps.

@@ -3,8 +3,9 @@
 // A sample's trend is fitted to its neighbors. Near the ends and gaps of an overlap, one recording
 // has neighbors that the other lacks, so the same samples are left with different rests.
 
+import ./bend { Bend }
 import ./sliding { Signal }
-import ./trend
+import ./trend { Detrended }
 
 // How many lags are tried, in case gaps come at regular intervals.
 const lag_choices = 6
@@ -20,12 +21,14 @@ const part_count = 6
 pub type Track {
   pub readonly recorded: [F64?],
   pub readonly signal: Signal,
+  // What its own trend had to follow.
+  bend: Bend,
   // For each position, how many missing samples begin there.
   gap_sizes: List<Size>,
 }
   claim are_gap_sizes(@gap_sizes, @recorded)
 
-pub fn Track.new(recorded: [F64?], take signal: Signal) -> Track {
+pub fn Track.new(recorded: [F64?], take signal: Signal, bend: Bend = Bend {}) -> Track {
   claim identical(result.recorded, recorded)
 
   var gap_sizes = List<Size>.filled(recorded.size, 0), gap_size: Size = 0
@@ -36,7 +39,7 @@ pub fn Track.new(recorded: [F64?], take signal: Signal) -> Track {
     gap_sizes[at] = gap_size
   }
 
-  Track { recorded, signal, gap_sizes }
+  Track { recorded, signal, bend, gap_sizes }
 }
 
 // None of them reaches past a sample.
@@ -125,25 +128,37 @@ pub fn Shared.new(first: Track, second: Track, offset: Int, trend_radius: Size) 
 
   a = first.recorded[from + offset..to + offset]
   b = second.recorded[from..to]
-  Shared { from, first: rests_beside(a, b, trend_radius), second: rests_beside(b, a, trend_radius) }
+
+  // Both are straightened alike, so that the same samples are left with the same rests.
+  bend = first.bend.covering(second.bend)
+  Shared {
+    from,
+    first: rests_beside(a, b, trend_radius, bend),
+    second: rests_beside(b, a, trend_radius, bend),
+  }
 }
 
-fn rests_beside(own: [F64?], other: [F64?], trend_radius: Size) -> List<F64?> {
+fn rests_beside(own: [F64?], other: [F64?], trend_radius: Size, bend: Bend) -> List<F64?> {
   shared = List.filled_by(own.size, at => if other[at] is none { none } else { own[at] })
-  unit = trend.unit_of(shared)
-  trend.remove(shared.map(sample => sample.map(value => value / unit)), trend_radius)
+  Detrended(trend.divided(shared, trend.unit_of(shared)), trend_radius, bend).rests
 }
 
 // It's 0 if either is flat.
 pub fn Shared.correlation(self) -> F64 { sliding.side_by_side(@first, @second).correlation() }
 
 // How much the recording changed from each sample to the one `lag` later. That has no baseline, and
-// a steady drift only adds a constant, so there's no trend to fit.
-pub fn Track.changes(self, lag: Size) -> List<F64?> {
+// a straight drift only adds a constant, so there are no lines to fit.
+pub fn Track.changes(self, lag: Size, trend_radius: Size) -> List<F64?> {
+  if @bend.order == 0 { return changes_of(@recorded, lag) }
+  scaled = trend.divided(@recorded, trend.unit_of(@recorded))
+  changes_of(@bend.straighten(scaled, trend_radius), lag)
+}
+
+fn changes_of(samples: [F64?], lag: Size) -> List<F64?> {
   // Each is halved first, since their difference could overflow.
   changes = List.filled_by(
-    max(@recorded.size - lag, 0),
-    at => some((try @recorded[at + lag]) / 2.0 - (try @recorded[at]) / 2.0),
+    max(samples.size - lag, 0),
+    at => some((try samples[at + lag]) / 2.0 - (try samples[at]) / 2.0),
   )
 
   limit = loudest_change * typical_size(changes)

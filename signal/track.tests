@@ -26,7 +26,7 @@ test "a change needs both of its samples, and an enormous one is cut down" {
   var samples = List<F64?>.filled_by(8, at => 2.0 * F64(at))
   samples[3] = none
   samples[7] = F64.max_value()
-  expect track_of(samples).changes(2) == [2.0, none, 2.0, none, 2.0, 2000.0]
+  expect track_of(samples).changes(2, 50) == [2.0, none, 2.0, none, 2.0, 2000.0]
 }
 
 test "the lag suits gaps that come at regular intervals" {

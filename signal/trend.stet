@@ -1,14 +1,35 @@
 // Removes slow trends from a recording that may have gaps.
 
-// Returns how far each sample lies from the trend of the samples within `radius` of it.
-pub fn remove(samples: [F64?], radius: Size) -> List<F64?> {
+part choosing
+
+import ../options { TrendRadius }
+import ./bend { Bend }
+import ./sliding
+
+// Straightens the drift if it bends, and then removes the lines.
+pub fn remove(samples: [F64?], radius: TrendRadius) -> Detrended {
   claim terminates
 
   // No gap is filled, and no sample is lost.
+  claim has_same_gaps(result.rests, samples)
+
+  unit = unit_of(samples)
+  scaled = divided(samples, unit)
+  found = if without_bangs(scaled, radius) is some(calm) {
+    Detrended(scaled, radius, choose(divided(calm, unit_of(calm)), radius).bend)
+  } else {
+    choose(scaled, radius)
+  }
+
+  Detrended { rests: found.rests.map(rest => rest.map(value => value * unit)), bend: found.bend }
+}
+
+// Returns how far each sample lies from the straight trend of the samples within `radius` of it.
+pub fn remove_lines(samples: [F64?], radius: Size) -> List<F64?> {
   claim has_same_gaps(result, samples)
 
   unit = unit_of(samples)
-  scaled = samples.map(sample => sample.map(value => value / unit))
+  scaled = divided(samples, unit)
 
   // One pass leaves a step where a spike enters its window, and such steps match one another.
   smoothed = fit_each(scaled, radius, (at, line) => line.value_at(F64(at)))
@@ -37,6 +58,10 @@ pub fn unit_of(samples: [F64?]) -> F64 {
   }
 
   largest
+}
+
+pub fn divided(samples: [F64?], unit: F64) -> List<F64?> {
+  samples.map(sample => sample.map(value => value / unit))
 }
 
 // Replaces each sample with a value from its position and the straight line that best fits its
