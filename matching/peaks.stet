@@ -13,7 +13,13 @@ const score_noise = 2.0
 
 // Two offsets are separate placements if the correlation between them dips under this share of
 // both.
-pub const valley_depth = 0.8
+const valley_depth = 0.8
+
+// Hiss roughens the top of a broad peak, so a valley also has to be this many standard errors deep.
+const valley_errors = 5.0
+
+// A dip under this share is always a valley.
+const sure_valley_depth = 0.25
 
 // Regular gaps leave some offsets with few shared moments, or none. One with under this share of
 // its neighbor's can't show a valley.
@@ -198,6 +204,14 @@ pub fn least_contending(top_score: F64, margin: F64) -> F64 {
   top_score * min(2.0 / 3.0, 1.0 - margin)
 }
 
+// The correlation has left a peak once it's under this.
+pub fn hill_floor(correlation: F64, overlap: F64) -> F64 {
+  within_noise = correlation - valley_errors * (1.0 - correlation) / overlap.sqrt()
+  min(valley_depth * correlation, max(within_noise, sure_valley_depth * correlation))
+}
+
+fn floor_of(peak: Match) -> F64 { hill_floor(peak.correlation, F64(peak.overlap)) }
+
 // Returns the closest fit on each hill that's high enough.
 fn hilltops(matches: [Match], memory: Size, is_high: fn(Match) -> Bool) -> List<Match> {
   var peaks = List<Match>(), valley = 1.0, previous: Match? = none
@@ -213,8 +227,7 @@ fn hilltops(matches: [Match], memory: Size, is_high: fn(Match) -> Bool) -> List<
     previous = each
     if not is_high(each) { continue }
 
-    if peaks.last() is some(last)
-        and valley >= valley_depth * min(last.correlation, each.correlation) {
+    if peaks.last() is some(last) and valley >= min(floor_of(last), floor_of(each)) {
       if each.correlation <= last.correlation { continue }
       _ = peaks.pop()
     }

@@ -107,3 +107,9 @@ test "a peak whose overlap was overstated is corrected, or dropped if it's too s
   kept = long_enough(found, track_of(full), track_of(full), 30)
   expect kept.map(peak => (peak.offset, peak.overlap)) == [(10, 40)]
 }
+
+test "a valley has to be deeper than hiss could make it, but never more than three quarters" {
+  (correlation, overlap, floor) =
+    each((0.9, 100.0, 0.72), (0.2, 2500.0, 0.12), (0.1, 2500.0, 0.025))
+  expect (hill_floor(correlation, overlap) - floor).abs() < 1.0e-9
+}

@@ -94,7 +94,7 @@ fn Fits.roughly_at(self, start: Int) -> F64 { @rough[start - @first_start] }
 
 // Whether the fit stays high all the way from one start to a later one.
 pub fn Fits.is_one_hill(self, from: Int, to: Int) -> Bool {
-  floor = peaks.valley_depth * min(@roughly_at(from), @roughly_at(to))
+  floor = min(@floor_at(from), @floor_at(to))
 
   // A host's trend can hide the hill, and then there's only the distance to go by.
   are_close = to - from <= @own.signal.memory
@@ -107,6 +107,11 @@ pub fn Fits.is_one_hill(self, from: Int, to: Int) -> Bool {
   }
 
   true
+}
+
+fn Fits.floor_at(self, start: Int) -> F64 {
+  overlap = @overlaps[start - @first_start]
+  peaks.hill_floor(@roughly_at(start) / overlap.sqrt(), overlap) * overlap.sqrt()
 }
 
 // Returns the correlation at each start times the root of the overlap, and that overlap. The first
