@@ -98,11 +98,15 @@ test "pairings on one broad peak vote together against a false one" (seed: u32) 
   set_time_limit(120s)
   var rng = random.new(seed)
   starts: List<Int> = [0, 100, 200, 300, 400]
-  world = scenes.rolling(edit rng, 3400, smoothness)
-  crosstalk = scenes.rolling(edit rng, 3000, smoothness)
+  world = scenes.rolling(edit rng, 6400, smoothness)
+  crosstalk = scenes.rolling(edit rng, 6000, smoothness)
   recordings = starts.map(start => {
-    other = if start <= 100 { copy crosstalk } else { scenes.rolling(edit rng, 3000, smoothness) }
-    scenes.record(edit rng, List.filled_by(3000, at => world[start + at] + 1.2 * other[at]), 0.7)
+    leak = if start <= 100 { 1.5 } else { 0.0 }
+    scenes.record(
+      edit rng,
+      List.filled_by(6000, at => world[start + at] + leak * crosstalk[at]),
+      1.3,
+    )
   })
 
   expect are_placed_near(align(recordings, Options { loop_tolerance: 0 }).placements, starts)

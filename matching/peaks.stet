@@ -21,6 +21,10 @@ const valley_errors = 5.0
 // A dip under this share is always a valley.
 const sure_valley_depth = 0.25
 
+// The top of a peak has this share of its correlation. Two peaks that each keep that much up as far
+// as the other add up to a hill with no valley.
+const top_share = 2.0 / 3.0
+
 // Regular gaps leave some offsets with few shared moments, or none. One with under this share of
 // its neighbor's can't show a valley.
 pub const thin_share = 0.25
@@ -43,6 +47,8 @@ pub data Pair {
   faint: List<Match> = [],
   // The correlation that the best match keeps up through nearly all of its overlap.
   sustained: F64 = 1.0,
+  // An offset that's no further than this from a match is on the same peak.
+  width: Size = 0,
 }
 
 pub fn Pair.has(self, recording: Size) -> Bool { @first == recording or @second == recording }
@@ -54,10 +60,10 @@ pub fn match_pairs(tracks: [Track], options: Options) -> List<Pair> {
   }
 
   parallel.map(all_pairs(tracks.size), ((first, second)) => {
-    (matches, faint) = find(tracks[first], tracks[second], options)
+    (matches, faint, width) = find(tracks[first], tracks[second], options)
     best = matches.first() else return Pair { first, second, matches, faint }
     sustained = tracks[first].sustained_correlation(tracks[second], best.offset)
-    Pair { first, second, matches, faint, sustained }
+    Pair { first, second, matches, faint, sustained, width }
   })
 }
 
@@ -87,23 +93,23 @@ spec fn are_in_order(pairs: [(Size, Size)]) -> Bool {
   every at in 1..pairs.size { pairs[at - 1] < pairs[at] }
 }
 
-// Returns a Pair's matches and its faint peaks.
-fn find(first: Track, second: Track, options: Options) -> (List<Match>, List<Match>) {
+// Returns a Pair's matches, its faint peaks and its width.
+fn find(first: Track, second: Track, options: Options) -> (List<Match>, List<Match>, Size) {
   claim terminates
   claim are_sound(result.0, first.recorded, second.recorded, options)
   claim every found in result.1 { found.overlap >= options.min_overlap }
 
   // A stricter least score only drops peaks. It mustn't change how the others are scored.
   usual = Options { ..options, min_score: min(options.min_score, Options {}.min_score) }
-  (found, unsure) = all_peaks(first, second, usual)
+  (found, unsure, width) = all_peaks(first, second, usual)
 
   // Short overlaps are dropped last. Otherwise the flank of a peak that's just too short would win,
   // a few samples from the truth.
   peaks = long_enough(found, first, second, options.min_overlap)
   faint = unsure.filter(peak => peak.overlap >= options.min_overlap)
-  if peaks.any(peak => peak.score >= options.min_score) { return (peaks, faint) }
+  if peaks.any(peak => peak.score >= options.min_score) { return (peaks, faint, width) }
   least = least_contending(options.min_score, options.ambiguity_margin)
-  ([], peaks.filter(peak => peak.score >= least) + faint)
+  ([], peaks.filter(peak => peak.score >= least) + faint, width)
 }
 
 // A least score above the default leaves a pair's matches as they were, or else drops them all. It
@@ -122,17 +128,41 @@ pub proof fn stricter_only_drops(first: Track, second: Track, options: Options, 
   }
 }
 
-// Returns a pair's peaks and its faint ones, however little they overlap.
-fn all_peaks(first: Track, second: Track, options: Options) -> (List<Match>, List<Match>) {
+// Returns a pair's peaks and its faint ones, however little they overlap, and the top one's width.
+fn all_peaks(first: Track, second: Track, options: Options) -> (List<Match>, List<Match>, Size) {
   matches = scoring.score_offsets(first.signal, second.signal, options)
+  memory = min(first.signal.memory, second.signal.memory)
   var plain = List<Match>()
   if top_of(matches, options) is some(top) {
-    memory = min(first.signal.memory, second.signal.memory)
     plain = hilltops(matches, memory, each => is_contender(each, top, options.ambiguity_margin))
   }
 
   (peaks, faint) = follow_leads(first, second, matches, plain, options)
-  if are_side_peaks(peaks, options) { ([], faint) } else { (peaks, faint) }
+  width = top_of(peaks, options).map(top => width_of(top, matches, memory)) else 0
+  (if are_side_peaks(peaks, options) { [] } else { peaks }, faint, width)
+}
+
+// Two peaks like this one add up to one hill if their tops meet, so its width is that of its top.
+// That's at least 1, since a valley needs room.
+fn width_of(peak: Match, matches: [Match], memory: Size) -> Size {
+  way_down(peak, matches, memory, -1) + way_down(peak, matches, memory, 1) - 1
+}
+
+// How far it is in one direction to the first offset that's off the peak's top.
+fn way_down(peak: Match, matches: [Match], memory: Size, direction: Int) -> Size {
+  floor = min(floor_of(peak), top_share * peak.correlation)
+  from = matches.partition_point(each => each.offset < peak.offset)
+  var reached = 0
+  for steps in 1..matches.size {
+    each = matches.get(from + direction * steps) else break
+    distance = (each.offset - peak.offset).abs()
+    if distance - reached > memory { break }
+    if F64(each.overlap) < thin_share * F64(peak.overlap) { continue }
+    if each.correlation < floor { return max(distance, 1) }
+    reached = distance
+  }
+
+  reached + 1
 }
 
 // A signal that rings or echoes has lesser peaks on either side of the true one. They mustn't win

@@ -4,7 +4,7 @@ import ../scenes
 import ../tracks { track_of }
 
 fn offsets(a: [F64?], b: [F64?], options: Options = Options {}) -> List<Int> {
-  (matches, _) = find(track_of(a), track_of(b), options)
+  (matches, _, _) = find(track_of(a), track_of(b), options)
   matches.map(peak => peak.offset)
 }
 
@@ -94,7 +94,7 @@ test "every overlap of a long hum is true, even those that aren't counted again"
   loss = each(0.003, 0.2)
   a = scenes.with_losses(edit rng, scenes.record(edit rng, hum), loss)
   b = scenes.with_losses(edit rng, scenes.record(edit rng, hum[100..]), loss)
-  (matches, _) = find(track_of(a), track_of(b), Options {})
+  (matches, _, _) = find(track_of(a), track_of(b), Options {})
   expect matches.size > 2 * most_recounted
   for found in matches {
     expect found.overlap == track_of(a).overlap_with(track_of(b), found.offset)
@@ -112,4 +112,24 @@ test "a valley has to be deeper than hiss could make it, but never more than thr
   (correlation, overlap, floor) =
     each((0.9, 100.0, 0.72), (0.2, 2500.0, 0.12), (0.1, 2500.0, 0.025))
   expect (hill_floor(correlation, overlap) - floor).abs() < 1.0e-9
+}
+
+test "a peak's width is that of its top, and passes over offsets that share few moments" {
+  peak = Match { offset: 0, overlap: 1000, correlation: 0.9, score: 30.0 }
+  (slope, width) = each((0.9, 1), (0.09, 7))
+  hill = List.filled_by(21, at => Match {
+    ..peak,
+    offset: at - 10,
+    correlation: 0.9 - slope * F64((at - 10).abs()),
+  })
+
+  expect width_of(peak, hill, 5) == width
+
+  thinned = hill.map(found => if found.offset % 2 == 0 {
+    found
+  } else {
+    Match { ..found, overlap: 2, correlation: -1.0 }
+  })
+
+  expect width_of(peak, thinned, 5) == max(width, 3)
 }

@@ -8,6 +8,8 @@ pub data Link {
   score: F64,
   // The correlation that they keep up through nearly all of their overlap.
   sustained: F64 = 1.0,
+  // An offset that's no further than this from its own is on the same peak.
+  width: Size = 0,
 }
 
 // The same link, seen from its second recording.

@@ -33,10 +33,12 @@ pub fn reconcile(count: Size, links: [Link], options: Options) -> Layout {
   current
 }
 
-// Returns the moves that would leave a layout nearly as well supported as it is.
+// Returns the moves that would leave a layout nearly as well supported as it is. One that breaks no
+// link stays on the same peak.
 pub fn rival_moves(current: Layout, links: [Link], options: Options) -> List<Move> {
   moves(current, links, options).filter(move => {
-    peaks.is_nearly_as_high(move.mended, move.broken, options.ambiguity_margin)
+    move.broken > 0.0
+      and peaks.is_nearly_as_high(move.mended, move.broken, options.ambiguity_margin)
   })
 }
 
@@ -50,15 +52,20 @@ pub fn firm_groups(current: Layout, links: [Link], sure: Members, options: Optio
     sure[index] or result.is_alone(index)
   }
 
-  current.split(
-    links.filter(
-      link => sure[link.first] and sure[link.second] and is_accepted(current, link, options)
-    )
+  accepted = links.filter(
+    link => sure[link.first] and sure[link.second] and is_accepted(current, link, options)
   )
+  var firm =
+    current.split(accepted.filter(link => current.misfit(link).abs() <= options.loop_tolerance))
+
+  // One that misses by more may have given way to the links of a recording that isn't sure.
+  for link in accepted { firm.add(link) }
+  firm
 }
 
+// A link votes for any offset on its own peak, even one at which its pairing is rejected.
 fn is_accepted(current: Layout, link: Link, options: Options) -> Bool {
-  current.misfit(link).abs() <= options.loop_tolerance
+  current.misfit(link).abs() <= max(options.loop_tolerance, link.width)
 }
 
 fn support(current: Layout, links: [Link], options: Options) -> F64 {

@@ -91,3 +91,23 @@ test "a patchy link still beats or rivals another by its own score" {
   links = hosts + links_of([(0, 2, 10, score)]) + [patchy]
   expect starts(3, links)[2] == 50 and rivals(3, links).is_empty() == (score == 10.0)
 }
+
+test "a loop that's out by no more than its peaks' width is settled by the best links" {
+  miss = each(2, 8, 9)
+  links = links_of([(0, 1, 10, 20.0), (1, 2, 10, 20.0), (0, 2, 20 + miss, 19.0)])
+    .map(link => Link { ..link, width: 8 })
+  expect starts(3, links) == [0, 10, 20] and rivals(3, links).is_empty() == (miss <= 8)
+}
+
+test "a narrow peak that lies on the broad ones of better links is no rival" {
+  broad = links_of([(0, 1, 10, 20.0), (1, 2, 10, 20.0)]).map(link => Link { ..link, width: 8 })
+  links = broad + links_of([(0, 2, 25, 19.0)])
+  expect starts(3, links) == [0, 10, 20] and rivals(3, links) == []
+}
+
+test "a link on a broad peak sets a start if the better ones go through an unsure recording" {
+  links = links_of([(0, 2, 10, 30.0), (1, 2, 10, 30.0), (0, 1, 4, 20.0)])
+    .map(link => Link { ..link, width: 8 })
+  firm = firm_groups(reconcile(3, links, Options {}), links, [true, true, false], Options {})
+  expect firm.group_of(0) == [true, true, false] and firm.misfit(links[2]) == 0
+}

@@ -187,6 +187,7 @@ fn link_of(pair: Pair) -> Link? {
     offset: only.offset,
     score: only.score,
     sustained: pair.sustained,
+    width: pair.width,
   }
 }
 
@@ -233,24 +234,26 @@ fn Evidence.second_look(self, recording: Size, joined: Layout) -> List<Int> {
   candidates = suggested.filter(each => (each - start).abs() > @options.loop_tolerance)
   if candidates.is_empty() { return [] }
   fits = Fits(@tracks[recording], @tracks, joined, others)
-  fit_at = fits.at_each(candidates + [start], @options.trend_radius)
-  candidates.filter(
+  apart = candidates.filter(other => not fits.is_one_hill(min(start, other), max(start, other)))
+  fit_at = fits.at_each(apart + [start], @options.trend_radius)
+  apart.filter(
     other => peaks.is_nearly_as_high(fit_at[other], fit_at[start], @options.ambiguity_margin)
   )
 }
 
-// Where a recording would start, going by each of its matches with one of `others`.
+// Where a recording would start, going by each of its matches with one of `others`. The most
+// convincing come first.
 fn Evidence.suggested_starts(self, recording: Size, others: Members, joined: Layout) -> Set<Int> {
-  var starts = Set<Int>()
-  for pair in @pairs {
-    if pair.second == recording and others[pair.first] {
-      for found in pair.matches { starts.add(joined.spots[pair.first].start + found.offset) }
-    } else if pair.first == recording and others[pair.second] {
-      for found in pair.matches { starts.add(joined.spots[pair.second].start - found.offset) }
+  var starts = List<(Int, F64)>()
+  for pair in @pairs.filter(each => each.has(recording)) {
+    (host, sign) = if pair.second == recording { (pair.first, 1) } else { (pair.second, -1) }
+    if not others[host] { continue }
+    for found in pair.matches {
+      starts.push((joined.spots[host].start + sign * found.offset, found.score))
     }
   }
 
-  starts
+  Set.of(starts.sorted_by(((_, score)) => -score).map(((start, _)) => start))
 }
 
 // Returns a recording of the largest firm group. If no start is sure, one recording is the timeline
@@ -290,7 +293,7 @@ fn Evidence.possible_starts(
     starts: List<Int> = if members[index] {
       [start]
     } else if group[index] and not rivals[index].is_empty() {
-      rivals[index] + [start]
+      [start] + rivals[index]
     } else {
       @suggested_starts(index, members, joined).keys() + @clues(index, members).faint_starts(joined)
     }
@@ -327,9 +330,28 @@ fn Evidence.report(self, timeline: Timeline, clips: Clips) -> List<Placement> {
   List.filled_by(@tracks.size, index => {
     if members[index] { return Placement.placed(spots[index].start - origin) }
     if not has_match(index, @pairs) { return Placement.unmatched }
-    starts = @starts_with_clips(index, timeline, clips)
+    starts = @one_per_peak(index, @starts_with_clips(index, timeline, clips))
     left_out(starts.map(start => start + spots[timeline.anchor].start - origin))
   })
+}
+
+// Keeps the first start on each peak. A recording's peaks are as narrow as its narrowest pairing's.
+fn Evidence.one_per_peak(self, recording: Size, starts: [Int]) -> List<Int> {
+  widths = @pairs.filter_map(pair => if pair.has(recording) and not pair.matches.is_empty() {
+    some(pair.width)
+  } else {
+    none
+  })
+
+  width = widths.min() else panic("it has a match")
+  var kept = List<Int>(), covered = Set<Int>()
+  for start in starts {
+    if covered.has(start) { continue }
+    kept.push(start)
+    for near in start - width..=start + width { covered.add(near) }
+  }
+
+  kept
 }
 
 // What becomes of a recording that has a match, but isn't on the timeline.
