@@ -17,6 +17,7 @@ type Clips = Map<Size, List<Int>>
 fn Evidence.without_clips(self) -> (Timeline, Clips) {
   claim terminates
   claim @backs(result.0)
+  claim is_fullest(result.0.firm, result.0.anchor, @tracks)
 
   // The timeline is the one that's made with just the clips set aside.
   claim identical(result.0, @timeline(List.filled_by(@tracks.size, index => result.1.has(index))))

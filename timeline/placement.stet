@@ -106,6 +106,21 @@ type Timeline {
   starts: List<List<Int>>,
 }
 
+// No group of two or more recordings has more samples than the anchor's, and it's such a group if
+// there's any.
+spec fn is_fullest(firm: Layout, anchor: Int, tracks: [Track]) -> Bool {
+  every index in 0..tracks.size {
+    firm.is_alone(index)
+      or (not firm.is_alone(anchor) and samples_with(index, firm, tracks) <= samples_with(anchor, firm, tracks))
+  }
+}
+
+spec fn samples_with(recording: Int, firm: Layout, tracks: [Track]) -> Int {
+  range_list(0, tracks.size).sum(index => {
+    if firm.spots[index].group == firm.spots[recording].group { tracks[index].signal.present } else { 0 }
+  })
+}
+
 fn Timeline.members(self) -> Members { @firm.group_of(@anchor) }
 
 fn Timeline.is_ambiguous(self, recording: Size) -> Bool { @starts[recording].size >= 2 }
@@ -161,6 +176,7 @@ pub fn place(tracks: [Track], pairs: [Pair], options: Options) -> List<Placement
 // The recordings that are set aside have no say in it.
 fn Evidence.timeline(self, aside: Members) -> Timeline {
   claim @backs(result)
+  claim is_fullest(result.firm, result.anchor, @tracks)
   claim every index in 0..min(@tracks.size, aside.size) {
     result.firm.is_alone(index) or not aside[index]
   }
