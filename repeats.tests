@@ -246,7 +246,7 @@ test "clips on a smaller group don't make it the timeline" {
   clips = [4000037, 5152, 6000011, 7000003].map(
     seed => scenes.record_lehmer(world[1400..1700], 0.3, seed)
   )
-  trio = [0, 100, 200].map(at => scenes.record_lehmer(world[2000 + at..2500 + at], 0.3, 77 + at))
+  trio = [0, 100, 200].map(at => scenes.record_lehmer(world[2000 + at..2700 + at], 0.3, 77 + at))
   found = align(trio + [a, b] + clips).placements
   expect found[..3] == [:placed(0), :placed(100), :placed(200)]
   expect found[3..].all(each => each == :detached)

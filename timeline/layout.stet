@@ -118,7 +118,7 @@ pub fn Layout.group_of(self, recording: Size) -> Members {
 }
 
 pub fn Layout.group_size(self, recording: Size) -> Size {
-  claim result >= 1 and (result == 1 or not @is_alone(recording))
+  claim result >= 1 and (result == 1) == @is_alone(recording)
 
   group = @spots[recording].group
   @spots.count(spot => spot.group == group)

@@ -111,13 +111,18 @@ type Timeline {
 spec fn is_fullest(firm: Layout, anchor: Int, tracks: [Track]) -> Bool {
   every index in 0..tracks.size {
     firm.is_alone(index)
-      or (not firm.is_alone(anchor) and samples_with(index, firm, tracks) <= samples_with(anchor, firm, tracks))
+      or (not firm.is_alone(anchor)
+        and samples_with(index, firm, tracks) <= samples_with(anchor, firm, tracks))
   }
 }
 
 spec fn samples_with(recording: Int, firm: Layout, tracks: [Track]) -> Int {
   range_list(0, tracks.size).sum(index => {
-    if firm.spots[index].group == firm.spots[recording].group { tracks[index].signal.present } else { 0 }
+    if firm.spots[index].group == firm.spots[recording].group {
+      tracks[index].signal.present
+    } else {
+      0
+    }
   })
 }
 
@@ -261,9 +266,9 @@ fn Evidence.second_look(self, recording: Size, joined: Layout) -> List<Int> {
 // convincing come first.
 fn Evidence.suggested_starts(self, recording: Size, others: Members, joined: Layout) -> Set<Int> {
   var starts = List<(Int, F64)>()
-  for pair in @pairs.filter(each => each.has(recording)) {
+  for pair in @pairs {
     (host, sign) = if pair.second == recording { (pair.first, 1) } else { (pair.second, -1) }
-    if not others[host] { continue }
+    if not (pair.has(recording) and others[host]) { continue }
     for found in pair.matches {
       starts.push((joined.spots[host].start + sign * found.offset, found.score))
     }
@@ -272,8 +277,8 @@ fn Evidence.suggested_starts(self, recording: Size, others: Members, joined: Lay
   Set.of(starts.sorted_by(((_, score)) => -score).map(((start, _)) => start))
 }
 
-// Returns a recording of the largest firm group. If no start is sure, one recording is the timeline
-// by itself, so that the others' rival starts mean something.
+// Returns a recording of the firm group with the most samples. If no two hold together, one is the
+// timeline by itself, so that the others' rival starts mean something.
 fn Evidence.choose_anchor(
   self,
   joined: Layout,
@@ -283,6 +288,7 @@ fn Evidence.choose_anchor(
 ) -> Size {
   proved require joined.spots.size == @tracks.size and firm.spots.size == @tracks.size
   claim result < @tracks.size
+  claim is_fullest(firm, result, @tracks)
   claim not firm.is_alone(result) or not joined.is_alone(result) or @is_matched_if_any_is(result)
 
   kept = @pairs.filter(pair => not aside[pair.first] and not aside[pair.second])
@@ -290,10 +296,22 @@ fn Evidence.choose_anchor(
     firm_count = firm.group_size(index)
     full_count = joined.group_size(index)
     matched = (has_match(index, kept), has_match(index, @pairs))
-    (firm_count, full_count, matched, sure[index], @tracks[index].signal.present)
+    samples = if firm_count >= 2 { @group_samples(index, firm) } else { 0 }
+    (samples, firm_count, full_count, matched, sure[index], @tracks[index].signal.present)
   })
 
   merits.find_max_by(merit => merit) else panic("a match has recordings")
+}
+
+fn Evidence.group_samples(self, recording: Size, firm: Layout) -> Int {
+  claim result >= 0 and result == samples_with(recording, firm, @tracks)
+
+  var total = 0
+  for index, track in @tracks {
+    if firm.spots[index].group == firm.spots[recording].group { total += track.signal.present }
+  }
+
+  total
 }
 
 fn Evidence.possible_starts(

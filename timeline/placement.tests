@@ -16,7 +16,7 @@ fn placed_by(count: Size, rows: [(Int, Int, List<Int>, F64)]) -> List<Placement>
   place(tracks, pairs, Options {})
 }
 
-test "the timeline begins with the earliest recording of the largest group" {
+test "the timeline begins with the earliest recording of the group with the most samples" {
   found = placed_by(6, [(0, 1, [7], 99.0), (2, 3, [-10], 20.0), (3, 4, [4], 20.0)])
   expect found == [:detached, :detached, :placed(10), :placed(0), :placed(4), :unmatched]
 }
