@@ -81,14 +81,41 @@ fn Evidence.clips_among(self, suspects: Members, timeline: Timeline) -> Clips {
 
 // Returns a recording's starts, if it's a clip.
 fn Evidence.as_clip(self, recording: Size, timeline: Timeline, hosts: Members) -> List<Int>? {
-  var starts = @repeat_starts(recording, timeline.firm, timeline.anchor)
-  if starts.is_empty() { starts = @starts_on_ambiguous(recording, timeline) }
+  starts = @clip_starts(recording, timeline)
   if not starts.is_empty() { return starts }
 
-  // A clip on some other group could make that group the largest.
+  // A clip on some other group could give that group the most samples.
   if @clues(recording, timeline.members()).best_host() is not none { return none }
   host = try @clues(recording, hosts).best_host()
-  if @repeat_starts(recording, timeline.firm, host).is_empty() { none } else { some([]) }
+  elsewhere = @seen_from(host, timeline.firm, recording, hosts)
+  if @clip_starts(recording, elsewhere).is_empty() { none } else { some([]) }
+}
+
+fn Evidence.clip_starts(self, recording: Size, timeline: Timeline) -> List<Int> {
+  starts = @repeat_starts(recording, timeline.firm, timeline.anchor)
+  if starts.is_empty() { @starts_on_ambiguous(recording, timeline) } else { starts }
+}
+
+// The timeline that the anchor's group would be. It has the starts of just those `hosts` that are
+// outside that group and linked to the recording, since no others bear on whether that's a clip.
+fn Evidence.seen_from(
+  self,
+  anchor: Size,
+  firm: Layout,
+  recording: Size,
+  hosts: Members,
+) -> Timeline {
+  members = firm.group_of(anchor)
+  var starts = List.filled(@tracks.size, List<Int>())
+  for link in @links.filter(each => each.first == recording or each.second == recording) {
+    host = if link.first == recording { link.second } else { link.first }
+    if hosts[host] and not members[host] {
+      starts[host] =
+        @suggested_starts(host, members, firm).map(start => start - firm.spots[anchor].start)
+    }
+  }
+
+  Timeline { firm, anchor, starts }
 }
 
 // A longer recording may be ambiguous because of the same repeat, and a clip that lies on it would
