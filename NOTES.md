@@ -1,49 +1,53 @@
 # Notes
 
 ## Open questions
-- Is "a like amount of hiss" measured against the signal, or in the instrument's units? Against the signal. A repeat with far less gain under the same hiss is a noisier one, and may not be a rival.
-- Should a recording be placed if a bang or a trend hides its only match? Yes, but only if that match has twice the least score on the shared moments. With less, unrelated spikes match too often, and rule 6 wins.
-- Should a repeat be allowed to tie two recordings together when nothing else does, when it's most of what they heard, or when hundreds of recordings heard it? It is, so they can be misplaced with no warning. Refusing a patchy pairing would stop much of that, but would also refuse instruments that share only their loudest events.
-- Does rule 8 cover a place where only a part of the clip was seen? No. If under half of it was seen there, or up to two thirds while another instrument saw just the other time, it's placed at the time that was seen whole. The alternative is to call every exact partial copy a rival.
-- Should the timeline be the group with the most recordings, or the most samples? The most recordings. So three short clips that convince each other, but not the two long recordings that they lie on, leave those detached.
-- Does rule 1 cover what a drift leaves beside gaps? Not yet. A curved drift a thousand times the hiss leaves the same marks beside each regular gap, and those can match in unrelated recordings. A smaller `trend_radius` cures it. The alternative is a curved trend, which would change every curve.
-- Should a glitch be ignored? It isn't, since it can't be told from a happening. One sample 100 times the signal can leave a recording unmatched, and one 10 times the signal, in one time of a repeat, can put a clip at the other.
-- Should starts a few samples apart be rivals? They are if a loop misses by more than `loop_tolerance`, so smooth and hissy recordings can be ambiguous in threes though each pair is placed. The alternative is a tolerance that grows with their smoothness.
+- Are starts on separate peaks rivals if they're within a raised `loop_tolerance`? Not if only a loop misses by that much. The caller has allowed it, so the pairing is `adjusted`. The alternative would leave the option no use for instruments whose clocks disagree.
+- Is a signal's own slow wander a drift that bends? Yes, if it bends by more than its smoothness explains. So a walk, a run of steps or a very smooth signal is often straightened, and its scores and curve change though no drift was added. Asking for more evidence would let real bends hide and make matches.
+- Does rule 1 cover a baseline that jumps at each gap? Only if the gaps are at least `trend_radius` long. Across a shorter one, a jump counts as a happening, so unrelated recordings that jump at the same intervals can match. A radius under the gaps' length cures it.
 
 ## Rules that must always hold
-1. A missing sample never counts as evidence, and never adds to the combined curve.
+1. A missing sample never counts as evidence, even beside a curved drift, and never adds to the combined curve.
 2. An overlap below the minimum never wins.
 3. The final offsets add up to zero around every loop of recordings.
-4. A recording with two nearly equal placements is reported as ambiguous, and left out of the combined curve, whether one instrument saw both times or different ones saw each.
+4. A recording that fits nearly equally on two separate peaks, however close together, is reported as ambiguous, and left out of the combined curve, whether one instrument saw both times or different ones saw each.
 5. A pairing that disagrees with the rest is rejected, and moves nothing.
 6. A recording is placed only on convincing evidence, and its baseline, drift and gain don't move it.
 7. If the whole of a shorter recording fits nearly equally at two places on the timeline that longer ones make without it, it's the ambiguous one, however high its matches score. The longer ones keep the starts and the curve that they have without it.
 8. If a recording has a convincing match, and at another place it lies beside the same samples, apart from their baseline, drift, gain and a like amount of hiss, those are nearly equal placements. So a clip that's the same, sample for sample, at two places is never placed.
 9. What happened before a recording began, after it ended or during its gaps never chooses between its placements.
+10. No group of two or more that's left out would have placed more samples than the timeline does.
 
 ## Other rules
 - The combined curve has no slow trends, since each instrument's own drift would leave a step wherever one starts or stops.
-- When the recordings fall into groups that don't overlap, the one with the most recordings is the timeline. The rest are reported and left out.
+- Of the groups of two or more recordings, the timeline is the one with the most samples in the recordings that it would place. Missing samples don't count. One recording by itself is the timeline only if no two hold together.
+- Starts on one broad peak are one placement, whatever `loop_tolerance` is, and an ambiguous recording gets one start on each peak. The most convincing pairings set the starts. One on the same peak votes with them, but is rejected if it misses by more than the tolerance.
+- Two peaks are separate if the correlation between them dips under four fifths of both, and by more than hiss explains. Two pairings around a loop are on one peak if they miss by no more than its width at two thirds of its height, so always if they miss by 1.
+- A recording that shows no bend has just straight lines for its trend. One that shows a bend anywhere is straightened throughout.
+- "A like amount of hiss" is measured against the signal. A repeat with far less gain under the same hiss is a noisier one, and may not be a rival.
+- If a bang or a trend hides a recording's only match, it's placed only if that match has twice the least score on the shared moments.
+- A repeat may tie two recordings together when nothing else does, when it's most of what they heard, or when hundreds of recordings heard it.
+- Rule 8 doesn't cover a place where under half of the clip was seen, or up to two thirds while another instrument saw just the other time. The clip is placed at the time that was seen whole.
+- A glitch isn't ignored, since it can't be told from a happening. It only has no say in how a drift bends.
 - A single shared event places a recording only if the caller sets `trust_lone_event`.
 - A shorter recording can't settle where an ambiguous longer one goes, if it would be a clip of a repeat at one of that one's starts. It's reported as ambiguous too. Of more than 16 starts, just 16 are tried, spread from the earliest to the latest.
 - If a shorter recording fits twice only because two longer ones are falsely paired, and one of them covers the other's place and saw something else there, it's no repeat. Rule 5 wins, and the recording keeps its vote against the pairing.
 - Missing samples before a recording's first sample or after its last don't change how thoroughly it's searched, so recordings may be padded to one length.
 - Moment 0 is the first sample of the earliest placed recording, even if that sample is missing. A rival start may be negative.
-- Of two groups with as many recordings, the one whose fullest recording has more samples is the timeline.
+- Of two groups with as many samples, the one with more recordings is the timeline. If those tie too, it's the one that's tied to more ambiguous recordings, and then the one whose fullest recording has more samples.
 - Ambiguity is relative, so one recording is always placed if any pair matches. Of two that only match each other, in rival ways, that's the one with more samples.
 - A recording that's given alone is placed at 0. If there are several and no pair matches, none is placed, and the curve is empty.
 - Scores within 2 of each other are nearly equal whatever the margin, since noise alone moves them that far.
 - In a pair, an offset with nearly the best correlation is a rival if it has two thirds of the best score. So a hum is ambiguous, though one of its offsets has the longest overlap. Between pairs, that holds only for a match that covers nearly all of the recording.
 - Once a recording has a convincing match, a nearly equal placement on any placed recording is a rival, even if its own score is under the least score. That pairing's verdict is still `no_match`.
-- If the recordings' own trends lowered or hid one of a pair's peaks, its matches have the correlations and scores of just the moments that both recorded, with trends fitted to those. The curve always uses each recording's own trend.
+- If the recordings' own trends lowered or hid one of a pair's peaks, its matches have the correlations and scores of just the moments that both recorded, with trends fitted to those. Both are straightened there if either bends. The curve always uses each recording's own trend.
 - A pair has no match if a peak that overlaps too little outscores its best one, within `min_overlap` samples of it. That one is probably just the signal's ringing or echo.
 - A `min_score` above the default only drops matches, and changes no score.
 - A pair with rival matches places nothing. Either recording can still be placed by a clear match with a third, unless the third is a clip of a repeat.
 - The shorter of two recordings is the one with fewer samples. The whole of it fits at two places if one place holds both its ends, and more than two thirds of it was seen at both. Scattered missing samples don't count against that.
-- A clip of a repeat doesn't count toward the size of a group. If its group isn't the timeline, it's detached.
+- A clip of a repeat doesn't count toward a group's samples or recordings. If its group isn't the timeline, it's detached.
 - A pairing is patchy if two sixths of its overlap have a correlation under 0.25, though each of its recordings has a pairing with 0.5 in five sixths. It can win a vote alone, but its score is never added to another's.
 - When a loop is tied, the recordings on its smaller side are the ambiguous ones.
 - A recording that's tied to the timeline only through an ambiguous one is left out too.
 - A signal that rings has fewer independent samples, so it needs a longer overlap to convince. A hum that never dies away is the exception: any two recordings of one match, in rival ways.
 - A negative correlation isn't a match, so an instrument that's wired backward has to be negated first.
-- A constant or a straight line matches nothing.
+- A constant, a straight line or a parabola matches nothing.

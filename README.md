@@ -35,17 +35,19 @@ The recordings must have the same sample rate. Every start, offset and length is
 | `curve` | For each moment, the mean `value` of the placed recordings without their trends, and the `count` of samples in it |
 | `pairings` | For each pair, its `matches` (offset, overlap, correlation and score) and a `verdict`: `agrees`, `adjusted`, `rejected`, `unused`, `rival_matches` or `no_match` |
 
-Mark a glitch or an out-of-range reading as missing first. Otherwise it counts as a happening: it can hide a match or choose between two, and it spoils the curve within twice `trend_radius`.
+Mark a glitch or an out-of-range reading as missing first. Otherwise it counts as a happening: it can hide a match or choose between two, and it spoils the curve within twice `trend_radius`. One sample of 100 times the signal can leave a recording unmatched, and one of 10 times can put a clip at a repeat's other time.
+
+If the recordings fall into groups that don't overlap, the group of two or more with the most samples is the timeline.
 
 Offsets don't depend on an instrument's gain. The curve does, so convert to one unit first if you'll use it.
 
 | Option | Default | What it sets |
 |-|-|-|
-| `trend_radius` | 50 | A sample's trend is fitted to those within this distance. Keep it well above the length of a happening. Lower it if the drift is curved and huge, or what's left of that beside regular gaps can match |
+| `trend_radius` | 50 | A sample's trend is fitted to those within this distance. Keep it well above the length of a happening. Lower it if the drift [bends too sharply](#drifts-that-bend) |
 | `min_overlap` | 30 | The fewest moments at which both recordings must have a sample |
 | `min_score` | 6 | How far above chance a match must be, roughly in standard deviations. Lower it for very short, smooth or ringing recordings, at more risk of a false match |
 | `ambiguity_margin` | 0.1 | Placements within this fraction of each other are nearly equal |
-| `loop_tolerance` | 1 | How many samples a pairing may miss the timeline by, and be `adjusted` rather than `rejected`. Raise it if smooth recordings are ambiguous between starts a few samples apart |
+| `loop_tolerance` | 1 | How many samples a pairing may miss the timeline by, and be `adjusted` rather than `rejected`. Smooth, hissy recordings often miss by a few, and are placed all the same |
 | `trust_lone_event` | false | Whether one event can make a match. **Set it if all you have is a single clap or flash.** It's off because any bang matches any other |
 
 [demo/main.stet](demo/main.stet) is a whole program to start from. Build it with `stet build demo/main.stet -o tmp/demo`, and `tmp/demo` prints:
@@ -63,11 +65,28 @@ rejected roof and garden at an offset of -470
 
 ## How it works
 
-1. **signal/** removes trends with a sliding straight-line fit, and adds up each pair's overlap at every offset by Fourier transforms.
+1. **signal/** removes trends with a sliding straight-line fit, after straightening a drift that bends with polynomials. It adds up each pair's overlap at every offset by Fourier transforms.
 2. **matching/** scores each offset by its correlation and by how much independent evidence that rests on. It keeps the best peak, and any that are nearly as good. Peaks that fall just short of `min_score` place nothing, but can still rival a match with another recording. A trend takes in what happened while the other instrument wasn't recording, which can lower a peak or hide it. So the pair is also slid by its changes over a few samples, and a peak that's in doubt is scored again on just the moments that both recorded.
-3. **timeline/** joins the most convincing offsets first, and rejects those that don't add up around a loop. Several pairings that agree can outvote a stronger one, unless they match in only a part of their overlaps, as those that share just a bell or a jingle do. A tied vote, or a recording that fits the others in two places, is ambiguous. A short clip that fits in two places is judged on the timeline that's made without it, so it can't move the longer recordings.
+3. **timeline/** joins the most convincing offsets first, and rejects those that don't add up around a loop. Several pairings that agree can outvote a stronger one, unless they match in only a part of their overlaps, as those that share just a bell or a jingle do. Offsets on one broad peak vote together. A tied vote, or a recording that fits the others in two places, is ambiguous. A short clip that fits in two places is judged on the timeline that's made without it, so it can't move the longer recordings.
 
 Time grows with the number of pairs. On four cores, 10 recordings of 100,000 samples took 1 s, 10 of a million took 12 s and 1.7 GB, and 300 of 1,000 took 5 s. With more than a few gaps in each, the 10 of a million took 19 s and 2.4 GB.
+
+## Drifts that bend
+
+A warm-up or a daily swing neither hides a match nor makes one, with or without gaps, if it's slow enough for its size. These limits were measured on white noise of 3,000 samples, and a radius is `trend_radius`:
+
+| Drift | Harmless up to this many times the signal | Too much at |
+|-|-|-|
+| A swing with a period of 15 radii or more, a warm-up with a time constant of 2 radii or more, or a parabola | 1,000,000 | Not found |
+| A swing of 10 radii, or a warm-up of 1 radius | 10,000 | 100,000 |
+| A swing of 6 radii | 40 | 100 |
+
+**A sharper bend counts as a happening.** It can hide a match or make a false one, with no warning. So can a baseline that jumps across gaps of under a radius. A smaller `trend_radius` cures both.
+
+A recording is only straightened if it shows a bend, and a smooth signal looks like one. That has some costs:
+- A match that's barely convincing can still be lost. For smooth recordings of a few hundred samples, up to half were, at the worst sizes of drift. A very smooth signal in short bursts lost more, under a drift of 1,000 times its size.
+- A signal that wanders, steps or is smooth over a whole radius is often straightened though it has no drift. Of barely convincing matches, that cost steps 4% and the smoothest signals 8%, and gained walks 5%.
+- In a recording that's straightened, a step or a long disturbance can ripple the curve up to 12 radii away.
 
 ## Repeats that the recordings can't settle
 
@@ -83,7 +102,7 @@ Something that keeps happening, such as a bell, seldom upsets a chain of a few d
 
 Even a repeat that was seen whole can go unnoticed, and the clip be placed at the other time:
 - **It was seen only in pieces, and no piece stands out.** One has to have `min_overlap` moments and a fifth of the clip. Unless it's an almost exact copy, it also needs two thirds of `min_score`, which a hissy piece of a smooth signal may lack.
-- **A bang that the clip missed hides it, and the changes don't show it.** They may not if the clip is barely convincing, if its drift is steep and curved, or if gaps leave few pairs of samples a short way apart.
+- **A bang that the clip missed hides it, and the changes don't show it.** They may not if the clip is barely convincing, if its drift bends too sharply, or if gaps leave few pairs of samples a short way apart.
 
 A clip that's too short or smooth to convince anywhere is unmatched, not ambiguous. A clip of a cycle with very many periods is ambiguous, but its starts may lack one that's beside a bang.
 
@@ -100,14 +119,17 @@ Proved of `align`, for every call that returns:
 Proved of its stages:
 - Removing a trend, preparing a signal, matching a pair, placing the recordings and making the curve each come to an end. That says nothing of how long they take, and `align` has no such claim of its own.
 - A `min_score` above the default leaves a pair's matches as they were, or drops them all if none reaches it.
+- Of the groups that hold together without the clips, none of two or more has more samples than the timeline's, and that's such a group if there's any. That the groups are right, and each recording's count of samples, are only tested.
 - The timeline is the one that's made with the clips of repeats set aside, and those are tied to no other recording. Which recordings are clips is only tested, and so is that the longer ones keep their starts.
 
 Only tested:
-- Trends, correlations and fits, against plain versions on generated input with gaps. That includes the matches that are scored again on their shared moments. This is what shows that missing samples add nothing to a correlation.
+- Trends, correlations and fits, against plain versions on generated input with gaps. That includes the matches that are scored again on their shared moments. This is what shows that missing samples add nothing to a correlation. Straightening has no plain version, and is tested by what it leaves of parabolas, swings and glitches.
+- That a slow bend of up to 10,000 times the signal neither hides a match nor makes one, that a straight drift isn't straightened, and that short, smooth and spiky clips are placed about as often as by straight lines.
+- That starts on one broad peak are one placement, and those on separate peaks rivals. Very faint matches can still be split.
 - That a baseline, a straight drift, a gain or missing samples after a recording's end change no placement. Rounding can still tip a close call, in recordings that have no hiss at all or an enormous bang. The order of the recordings can tip one too, or break a tie.
 - That the right offsets are found, false pairings rejected and ambiguity noticed, that a clip of a repeat moves nothing, and that what a clip didn't record doesn't choose its place, on made-up recordings. These are statistical judgments. Noise can move a smooth signal's offset by a few samples, and recordings with only a handful of events occasionally match by chance.
 - That `align` only fails for a bad sample, and that true matches are found at all. Code that found none would meet the claims above.
-- That unrelated signals don't match just because they ring, that a too-short overlap isn't swapped for a peak beside it, that regular gaps make no rivals, and that a huge sample changes no trend far from it.
+- That unrelated signals don't match just because they ring, that a too-short overlap isn't swapped for a peak beside it, that regular gaps make no rivals, and that a huge sample changes no straight trend far from it, and a bent one little.
 - Recordings of a million samples, and the time that long hums take, by `stet test --scripts`.
 
 It isn't proved that `align` never panics. Indexes, integer overflow and the options' ranges are checked at run time where they aren't proved.
