@@ -73,7 +73,7 @@ Time grows with the number of pairs. On four cores, 10 recordings of 100,000 sam
 
 ## Drifts that bend
 
-A warm-up or a daily swing neither hides a match nor makes one, with or without gaps, if it's slow enough for its size. These limits were measured on white noise of 3,000 samples, and a radius is `trend_radius`:
+A warm-up or a daily swing neither hides a match nor makes one, with or without gaps, if it's slow enough for its size. These limits were measured on white noise of 3,000 samples, and a radius is `trend_radius`, or 20 if that's more:
 
 | Drift | Harmless up to this many times the signal | Too much at |
 |-|-|-|
@@ -81,7 +81,7 @@ A warm-up or a daily swing neither hides a match nor makes one, with or without 
 | A swing of 10 radii, or a warm-up of 1 radius | 10,000 | 100,000 |
 | A swing of 6 radii | 40 | 100 |
 
-**A sharper bend counts as a happening.** It can hide a match or make a false one, with no warning. So can a baseline that jumps across gaps of under a radius. A smaller `trend_radius` cures both.
+**A sharper bend counts as a happening.** It can hide a match or make a false one, with no warning. So can a baseline that jumps across gaps shorter than `trend_radius`. A smaller `trend_radius` is the cure for both.
 
 A recording is only straightened if it shows a bend, and a smooth signal looks like one. That has some costs:
 - A match that's barely convincing can still be lost. For smooth recordings of a few hundred samples, up to half were, at the worst sizes of drift. A very smooth signal in short bursts lost more, under a drift of 1,000 times its size.

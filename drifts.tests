@@ -2,7 +2,7 @@
 
 import math { tau }
 import random { Rng }
-import ./lineup { Recording, align }
+import ./lineup { Options, Recording, align }
 import ./plain
 import ./scenes
 
@@ -204,6 +204,18 @@ test "short, smooth and spiky clips are placed about as often as straight lines 
     each((Slight.short, 76), (Slight.smooth, 52), (Slight.very_smooth, 66), (Slight.spiky, 54))
   for _ in 0..100 {
     if align(slight.host_and_clip(edit rng)).offset(0, 1) is some(397..=403) { placed += 1 }
+  }
+
+  expect placed >= by_lines - 3
+}
+
+test "a short, smooth pair isn't straightened out of its match by a very small or large radius" {
+  var rng = random.new(1), placed = 0
+  (trend_radius, by_lines) = each((2, 95), (5, 85), (200, 76))
+  for _ in 0..100 {
+    world = scenes.swell(edit rng, 133)
+    recordings = [world[..100], world[33..]].map(heard => scenes.record(edit rng, heard, 0.2))
+    if align(recordings, Options { trend_radius }).offset(0, 1) == 33 { placed += 1 }
   }
 
   expect placed >= by_lines - 3

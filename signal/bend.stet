@@ -18,6 +18,9 @@ const radii_per_degree = 6
 // A drift is followed across a gap of under this many radii, unless it restarts there.
 const bridged_radii = 4
 
+// A smaller radius counts as this. A polynomial would take in most of a piece with so few samples.
+const least_radius = 20
+
 // A polynomial's rounding errors are under this share of the largest sample.
 const rounding = 1.0e-13
 
@@ -29,6 +32,9 @@ pub data Bend {
   // Whether it starts afresh after each gap of a radius or more, as a sensor's warm-up may.
   restarts: Bool = false,
 }
+
+// The length that pieces are measured in.
+pub fn scale_of(radius: TrendRadius) -> TrendRadius { max(radius, least_radius) }
 
 // A bend that follows any part of either drift. That takes one more order, since a part's
 // polynomial can have one degree less.
@@ -48,7 +54,7 @@ pub fn Bend.straighten(self, samples: [F64?], radius: TrendRadius) -> List<F64?>
   if @order == 0 { return samples }
   var misses = List.filled(samples.size, 0.0)
   for run in @runs_of(samples, radius) {
-    @fit_run(samples[run.from..run.to], edit misses[run.from..run.to], radius)
+    @fit_run(samples[run.from..run.to], edit misses[run.from..run.to], scale_of(radius))
   }
 
   // Rounding errors have patterns, so two bare parabolas would seem to match if they were kept.
@@ -62,7 +68,7 @@ pub fn Bend.straighten(self, samples: [F64?], radius: TrendRadius) -> List<F64?>
 
 // The stretches that one drift is followed through, from gap to gap.
 pub fn Bend.runs_of(self, samples: [F64?], radius: TrendRadius) -> List<Span> {
-  least_gap = if @restarts { radius } else { bridged_radii * radius }
+  least_gap = if @restarts { radius } else { bridged_radii * scale_of(radius) }
   var runs = List<Span>()
   for at, sample in samples {
     if sample is none { continue }
@@ -79,7 +85,7 @@ pub fn Bend.runs_of(self, samples: [F64?], radius: TrendRadius) -> List<Span> {
 // Splits each run evenly into stretches that are no longer than a piece.
 pub fn Bend.stretches_of(self, samples: [F64?], radius: TrendRadius) -> List<Span> {
   @runs_of(samples, radius).flat_map(run => {
-    count = run.size().ceil_div(piece_radii * radius)
+    count = run.size().ceil_div(piece_radii * scale_of(radius))
     List.filled_by(count, at => Span {
       from: run.from + run.size() * at / count,
       to: run.from + run.size() * (at + 1) / count,

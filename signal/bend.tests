@@ -31,9 +31,9 @@ test "the pieces leave no steps where they meet" {
 }
 
 test "a drift is followed across a gap of under four radii, or under one if it restarts" {
-  (restarts, least) = each((false, 40), (true, 10))
+  (restarts, least) = each((false, 120), (true, 30))
   gap = least - each(0, 1)
   samples = List<F64?>.filled_by(gap + 9, at => if at == 2 or at == gap + 3 { 1.0 } else { none })
-  runs = Bend { order: 1, restarts }.runs_of(samples, 10).map(run => (run.from, run.to))
+  runs = Bend { order: 1, restarts }.runs_of(samples, 30).map(run => (run.from, run.to))
   expect runs == if gap < least { [(2, gap + 4)] } else { [(2, 3), (gap + 3, gap + 4)] }
 }

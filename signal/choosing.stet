@@ -120,7 +120,7 @@ fn Gain.of(looser: [F64?], closer: [F64?], bend: Bend, radius: TrendRadius) -> G
   blur = max(1.0, slow_squares_of(closer, radius) / after)
 
   // Of what a long stretch's polynomial takes in by chance, the lines leave only about this share.
-  exposure = min(1.0, 3.5 * F64(radius) / F64(closer.size)).pow(1.5)
+  exposure = min(1.0, 3.5 * F64(scale_of(radius)) / F64(closer.size)).pow(1.5)
   evidence = F64(spare_samples) / blur * (before / after).ln() / exposure
   Gain { before, after, spare_samples, blur, evidence }
 }
@@ -137,9 +137,10 @@ fn squares_of(rests: [F64?]) -> F64 { sliding.terms(rests, rest => rest * rest).
 // The squares that hiss would have if it had as much slow variation, as sums of neighbors show.
 fn slow_squares_of(rests: [F64?], radius: TrendRadius) -> F64 {
   values = sliding.terms(rests, rest => rest)
+  widest = min(radius, rests.size.ceil_div(2))
   var most = 0.0
   for parts in [1, 2, 4, 8] {
-    most = max(most, values.chunks(radius.ceil_div(parts)).map(chunk => chunk.sum().powi(2)).sum())
+    most = max(most, values.chunks(widest.ceil_div(parts)).map(chunk => chunk.sum().powi(2)).sum())
   }
 
   most

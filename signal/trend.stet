@@ -3,7 +3,7 @@
 part choosing
 
 import ../options { TrendRadius }
-import ./bend { Bend }
+import ./bend { Bend, scale_of }
 import ./sliding
 
 // Straightens the drift if it bends, and then removes the lines.
