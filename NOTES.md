@@ -1,9 +1,9 @@
 # Notes
 
 ## Open questions
-- Are starts on separate peaks rivals if they're within a raised `loop_tolerance`? Not if only a loop misses by that much. The caller has allowed it, so the pairing is `adjusted`. The alternative would leave the option no use for instruments whose clocks disagree.
-- Is a signal's own slow wander a drift that bends? Yes, if it bends by more than its smoothness explains. So a walk, a run of steps or a very smooth signal is often straightened, and its scores and curve change though no drift was added. Asking for more evidence would let real bends hide and make matches.
-- Does rule 1 cover a baseline that jumps at each gap? Only if the gaps are at least `trend_radius` long. Across a shorter one, a jump counts as a happening, so unrelated recordings that jump at the same intervals can match. A radius under the gaps' length cures it.
+- Does a clip of a repeat take on the window of a recording that's tied to it? No. The other may have seen a different time of the repeat, so the clip stays ambiguous unless its own window settles it.
+- If a pairing breaks two windows together with a weaker one, but has a lesser match that wouldn't, which gives way? The weaker pairing, as in a loop, where only a pair's best match votes. A window on the recording between them brings out the lesser match.
+- What becomes of recordings whose nearly equal pairings together would break two windows? Both pairings keep their matches and are `unused`. A recording that's left out by that is `detached`, since its other place isn't on the timeline.
 
 ## Rules that must always hold
 1. A missing sample never counts as evidence, even beside a curved drift, and never adds to the combined curve.
@@ -13,9 +13,12 @@
 5. A pairing that disagrees with the rest is rejected, and moves nothing.
 6. A recording is placed only on convincing evidence, and its baseline, drift and gain don't move it.
 7. If the whole of a shorter recording fits nearly equally at two places on the timeline that longer ones make without it, it's the ambiguous one, however high its matches score. The longer ones keep the starts and the curve that they have without it.
-8. If a recording has a convincing match, and at another place it lies beside the same samples, apart from their baseline, drift, gain and a like amount of hiss, those are nearly equal placements. So a clip that's the same, sample for sample, at two places is never placed.
+8. If a recording has a convincing match, and at another place it lies beside the same samples, apart from their baseline, drift, gain and a like amount of hiss, those are nearly equal placements. So a clip that's the same, sample for sample, at two allowed places is never placed.
 9. What happened before a recording began, after it ended or during its gaps never chooses between its placements.
 10. No group of two or more that's left out would have placed more samples than the timeline does.
+11. The placed recordings fit their windows, all at once, and the times given for moment 0 are exactly those at which they do. The loop tolerance never stretches a window.
+12. Windows only rule out. They place nothing without a convincing match, and windows so wide that they allow everything change no placement, pairing or curve.
+13. An offset that windows don't allow is no match and no rival, and hides nothing that's allowed. So rules 4, 7 and 8 are about allowed places.
 
 ## Other rules
 - The combined curve has no slow trends, since each instrument's own drift would leave a step wherever one starts or stops.
@@ -51,3 +54,10 @@
 - A signal that rings has fewer independent samples, so it needs a longer overlap to convince. A hum that never dies away is the exception: any two recordings of one match, in rival ways.
 - A negative correlation isn't a match, so an instrument that's wired backward has to be negated first.
 - A constant, a straight line or a parabola matches nothing.
+- Starts on separate peaks aren't rivals if only a loop misses by that much, and that's within `loop_tolerance`. The pairing is `adjusted`.
+- A signal's own slow wander is a drift that bends, if it bends by more than its smoothness explains. So a walk, a run of steps or a very smooth signal is often straightened, and its scores and curve change though no drift was added.
+- Rule 1 covers a baseline that jumps at each gap only if the gaps are at least `trend_radius` long. Across a shorter one, a jump counts as a happening.
+- If a peak's top is ruled out, its best allowed offset stands in for it with its own correlation and score, provided that their correlations are within the ambiguity margin. Lower down, its flank is no match. The top is listed as ruled out either way.
+- A recording passes on its window, and those of the recordings that it's tied to, only by pairings that hold it firmly. An ambiguous one passes on nothing.
+- Where pairings together would break two windows, they vote as in a loop, and the losers are ruled out. If the vote is nearly equal, neither side places anything.
+- A pair with rival matches that would all break two windows isn't ruled out by a pairing that's less convincing, or nearly equal. That pairing places nothing either.
