@@ -44,6 +44,50 @@ test "a copy of one part of a walk is placed, even if half of it happened again"
   expect align([a, c]).placements == [:placed(0), :placed(300)]
 }
 
+// A walk that jumps back to where it was, and is straightened on account of the jumps.
+fn walk_with_a_copy(seed: Int) -> List<F64> {
+  var world = walk(seed, 0)
+  scenes.repeat(edit world, 300, 1800, 300)
+  world
+}
+
+test "straightening doesn't choose between two copies of a walk" {
+  (a, c) = whole_and_clip(each(walk_with_a_copy(7), walk(988, 300)), 0.0)
+  expect align([a, c]).placements == [:placed(0), :ambiguous([300, 1800])]
+}
+
+test "a copy that straightening hid is a rival, though another recording saw it" {
+  (whole, c) = whole_and_clip(walk_with_a_copy(27), 0.0)
+  expect align([whole[..1600], whole[700..], c]).placements
+    == [:placed(0), :placed(700), :ambiguous([300, 1800])]
+}
+
+// Without a look at the samples as they were recorded, about one in twenty of these is placed.
+test "a clip of a walk that's the same at two places is never placed, whatever is beside them" {
+  set_time_limit(120s)
+  var rng = random.new(1), ambiguous = 0
+  (hiss, loss) = each((0.0, 0.0), (0.0, 0.2), (0.1, 0.0))
+  for seed in 1..=150 {
+    var world = walk_with_a_copy(seed)
+    if hiss == 0.0 and rng.chance(0.5) {
+      gain = (10.0).pow(2.0 * rng.float() - 1.0)
+      for edit value in world[1800..2100] { value *= gain }
+    }
+
+    for from in [290, 600, 1790, 2100] {
+      height = if rng.chance(0.4) { (10.0).pow(4.0 * rng.float()) } else { 0.0 }
+      for edit value in world[from..from + 10] { value += height }
+    }
+
+    (a, c) = whole_and_clip(world, hiss)
+    found = align([a, scenes.with_losses(edit rng, c, loss)]).placements[1]
+    expect found == :ambiguous([300, 1800]) or found == :unmatched
+    if found != :unmatched { ambiguous += 1 }
+  }
+
+  expect ambiguous >= 130
+}
+
 // Noise in which 300..600 happened again at 1800, and that's 5 higher for ten samples.
 fn noise_with_a_bang(from: Size) -> List<F64> {
   var world = scenes.lehmer(1, 3000)

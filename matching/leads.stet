@@ -13,6 +13,13 @@ const lone_lead_factor = 2.0
 // Changes that match this closely are a lead, whatever they score.
 const copy_correlation = 0.98
 
+// Turns are taken over about this many times fewer samples than changes are. A bend has less say in
+// a shorter one, and hiss has more.
+const turns_per_lag = 5
+
+// Turns are a lead if the share of them that agree, less the share that don't, is this much.
+const least_turn_agreement = 0.4
+
 type Search {
   first: read Track,
   second: read Track,
@@ -20,7 +27,7 @@ type Search {
   short: read Track,
   // Changes are taken over this many samples, and offsets that are no further apart are one peak.
   lag: Size,
-  // The plain peaks in order, or none if they don't convince.
+  // The peaks that are known so far, or none if they don't convince. Plain ones are in order.
   settled: [Match],
   options: Options,
 }
@@ -37,31 +44,68 @@ fn follow_leads(
   // It never mixes the two kinds of score in one pair's peaks.
   claim identical(result.0, plain) or are_rescored(result.0, first, second, options)
 
-  is_matched =
-    plain.any(peak => peak.overlap >= options.min_overlap and peak.score >= options.min_score)
   short = if second.signal.present <= first.signal.present { second } else { first }
 
   // Over a shorter lag, a smooth signal's changes would be mostly hiss.
   lag = first.lag_with(second, short.signal.memory)
-  search = Search {
-    first,
-    second,
-    short,
-    lag,
-    settled: if is_matched { plain } else { [] },
-    options,
+  search = Search { first, second, short, lag, settled: if_convincing(plain, options), options }
+  (peaks, faint) = search.follow(matches, plain)
+  if not (first.is_straightened() or second.is_straightened()) { return (peaks, faint) }
+  Search { ..search, settled: if_convincing(peaks, options) }.with_copies(peaks, faint)
+}
+
+fn if_convincing(peaks: [Match], options: Options) -> [Match] {
+  is_matched =
+    peaks.any(peak => peak.overlap >= options.min_overlap and peak.score >= options.min_score)
+  if is_matched { peaks } else { [] }
+}
+
+fn Search.follow(self, matches: [Match], plain: [Match]) -> (List<Match>, List<Match>) {
+  claim identical(result.0, plain) or are_rescored(result.0, @first, @second, @options)
+
+  (whole, partial) = @rescored(matches)
+  (peaks, pieces) = @contenders_and_pieces(whole, partial)
+  top = top_of(whole, @options) else return (plain, [])
+  needed = @options.min_score * if @settled.is_empty() { lone_lead_factor } else { 1.0 }
+  if top.score < needed { return (plain, peaks + pieces) }
+  if peaks.all(peak => @is_accounted_for(peak)) { (plain, pieces) } else { (peaks, pieces) }
+}
+
+// Straightening takes something different from each of two places that are the same, and can hide
+// one even from the changes. So this looks at the samples as they were recorded. It only adds
+// rivals: what it finds is faint, unless the pair has a match already.
+fn Search.with_copies(self, known: [Match], faint: [Match]) -> (List<Match>, List<Match>) {
+  claim identical(result.0, known) or are_rescored(result.0, @first, @second, @options)
+
+  if @settled.size > @limit() { return (known, faint) }
+  leads = @turn_leads()
+  if leads.all(lead => @is_settled(lead)) { return (known, faint) }
+  (whole, partial) = @scored_again(leads)
+  (peaks, pieces) = @contenders_and_pieces(whole, partial)
+  if not (@settled.is_empty() or peaks.all(peak => @is_settled(peak))) {
+    return (peaks, faint + pieces)
   }
 
-  (whole, partial) = search.rescored(matches)
-  top = top_of(whole, options) else return (plain, [])
-  peaks = whole.filter(each => is_contender(each, top, options.ambiguity_margin))
-  pieces = (
-    whole.filter(each => not is_contender(each, top, options.ambiguity_margin)) + partial
-  ).filter(each => is_a_piece(each, top))
+  (known, faint + (peaks + pieces).filter(each => not (@is_settled(each) or faint.has(each))))
+}
 
-  needed = if is_matched { options.min_score } else { lone_lead_factor * options.min_score }
-  if top.score < needed { return (plain, peaks + pieces) }
-  if peaks.all(peak => search.is_accounted_for(peak)) { (plain, pieces) } else { (peaks, pieces) }
+fn Search.contenders_and_pieces(
+  self,
+  whole: [Match],
+  partial: [Match],
+) -> (List<Match>, List<Match>) {
+  top = top_of(whole, @options) else return ([], [])
+  peaks = whole.filter(each => is_contender(each, top, @options.ambiguity_margin))
+  others = whole.filter(each => not is_contender(each, top, @options.ambiguity_margin)) + partial
+  (peaks, others.filter(each => is_a_piece(each, top)))
+}
+
+// How many peaks are scored again. A cycle can have one in every period, and scoring them all would
+// take quadratic time.
+fn Search.limit(self) -> Size {
+  sizes = (@first.signal.span.size(), @second.signal.span.size())
+  if min(sizes.0, sizes.1) == 0 { return 0 }
+  4 + 8 * (sizes.0 - sizes.1).abs() / min(sizes.0, sizes.1)
 }
 
 // Scores the leads and the settled peaks on their shared moments. The second list has the leads
@@ -69,19 +113,21 @@ fn follow_leads(
 fn Search.rescored(self, matches: [Match]) -> (List<Match>, List<Match>) {
   claim are_rescored(result.0, @first, @second, @options)
 
-  // A cycle can have a peak in every period, and scoring them all would take quadratic time.
-  sizes = (@first.signal.span.size(), @second.signal.span.size())
-  if min(sizes.0, sizes.1) == 0 { return ([], []) }
-  limit = 4 + 8 * (sizes.0 - sizes.1).abs() / min(sizes.0, sizes.1)
-  if @settled.size > limit { return ([], []) }
+  if @limit() == 0 or @settled.size > @limit() { return ([], []) }
+  @scored_again(
+    (@change_leads() + @lesser_leads(matches)).filter(lead => not @is_accounted_for(lead))
+  )
+}
 
-  leads = (@change_leads() + @lesser_leads(matches)).filter(lead => not @is_accounted_for(lead))
+fn Search.scored_again(self, leads: [Match]) -> (List<Match>, List<Match>) {
+  claim are_rescored(result.0, @first, @second, @options)
+
   if leads.is_empty() { return ([], []) }
   offsets = Set.of(leads.sorted_by(lead => -lead.score).map(lead => lead.offset)).keys()
 
   var whole = @settled.filter_map(peak => @score(peak.offset)), partial = List<Match>()
   fullest = @settled.map(peak => peak.overlap).max() else 0
-  for offset in offsets.first_items(limit) {
+  for offset in offsets.first_items(@limit()) {
     invariant are_rescored(whole, @first, @second, @options)
 
     found = @score(offset) else continue
@@ -116,6 +162,10 @@ fn Search.is_accounted_for(self, found: Match) -> Bool {
     and is_nearly_as_high(peak.score, found.score, @options.ambiguity_margin)
 }
 
+fn Search.is_settled(self, found: Match) -> Bool {
+  @settled.any(peak => (peak.offset - found.offset).abs() <= @lag)
+}
+
 // The peaks that the trends may have lowered.
 fn Search.lesser_leads(self, matches: [Match]) -> List<Match> {
   top = top_of(matches, @options) else return []
@@ -135,17 +185,40 @@ fn Search.change_leads(self) -> List<Match> {
     // as many changes as samples.
     is_copy = each.correlation >= copy_correlation
       and 2 * most_pieces * each.overlap >= min(a.present, b.present)
-    if not (is_copy or is_lead(each, top, @options)) { continue }
-
-    if leads.last() is some(last) and each.offset - last.offset <= @lag {
-      if each.correlation <= last.correlation { continue }
-      _ = leads.pop()
-    }
-
-    leads.push(each)
+    if is_copy or is_lead(each, top, @options) { @add_lead(edit leads, each) }
   }
 
   leads
+}
+
+// The peaks in how often the recordings turn the same way.
+fn Search.turn_leads(self) -> List<Match> {
+  step = @first.lag_with(@second, @short.signal.memory.ceil_div(turns_per_lag))
+  (a, b) = (@first.turns(step), @second.turns(step))
+  fewest = min(a.count(turn => turn is not none), b.count(turn => turn is not none))
+  least = least_contending(@options.min_score, @options.ambiguity_margin)
+  var leads = List<Match>()
+  sliding.slide_products(a, b, (offset, overlap, products) => {
+    if 2 * most_pieces * overlap < fewest or products < least_turn_agreement * F64(overlap) {
+      return
+    }
+
+    score = products / F64(overlap).sqrt()
+    lead = Match { offset, overlap, correlation: products / F64(overlap), score }
+    if overlap > 0 and score >= least { @add_lead(edit leads, lead) }
+  })
+
+  leads
+}
+
+// They come in order, and just the closest fit on each peak is kept.
+fn Search.add_lead(self, edit leads: List<Match>, lead: Match) {
+  if leads.last() is some(last) and lead.offset - last.offset <= @lag {
+    if lead.correlation <= last.correlation { return }
+    _ = leads.pop()
+  }
+
+  leads.push(lead)
 }
 
 // Scoring a lead takes time in proportion to its overlap. So the longer that is, the less often

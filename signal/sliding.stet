@@ -143,6 +143,21 @@ pub fn slide(first: Signal, second: Signal, visit: fn(Int, Overlap)) {
   }
 }
 
+// Like slide, but several times quicker, since it gives just each overlap's count and products.
+pub fn slide_products(first: [F64?], second: [F64?], visit: fn(Int, Int, F64)) {
+  if first.is_empty() or second.is_empty() { return }
+  offsets = first.size + second.size - 1
+  plan = Plan(offsets)
+  backward = second.reversed()
+  (a, b) = (terms(first, _ => 1.0), terms(backward, _ => 1.0))
+  counts = Runs.of(b).map(runs => runs.convolve(a)) else plan.convolve_lists(a, b)
+  products = plan.convolve_lists(terms(first, x => x), terms(backward, y => y))
+  for at in 0..offsets {
+    count = counts[at].round().to_int() else panic("a count of samples is a finite number")
+    visit(at + 1 - second.size, count, products[at])
+  }
+}
+
 // The overlap of two lists that have the same gaps, with neither shifted.
 pub fn side_by_side(first: [F64?], second: [F64?]) -> Overlap {
   var overlap = Overlap { first: Sums.of(first), second: Sums.of(second) }

@@ -170,6 +170,18 @@ fn typical_size(changes: [F64?]) -> F64 {
   sliding.rough_median(sliding.terms(changes, value => value.abs()).filter(size => size > 0.0))
 }
 
+// Which way the recording curves over each three samples that are `step` apart, as 1 or -1. No
+// baseline, gain or straight drift changes that, and a bang or a bend has little say.
+pub fn Track.turns(self, step: Size) -> List<F64?> {
+  List.filled_by(max(@recorded.size - 2 * step, 0), at => {
+    (before, after) = (try @recorded[at], try @recorded[at + 2 * step])
+    turn = before / 2.0 + after / 2.0 - (try @recorded[at + step])
+    if turn > 0.0 { some(1.0) } else if turn < 0.0 { some(-1.0) } else { some(0.0) }
+  })
+}
+
+pub fn Track.is_straightened(self) -> Bool { @bend.order > 0 }
+
 // Returns a lag of `least` or a little more, at which both have many pairs of samples.
 pub fn Track.lag_with(self, other: Track, least: Size) -> Size {
   lags = List.filled_by(lag_choices, extra => least + extra)

@@ -29,6 +29,11 @@ test "a change needs both of its samples, and an enormous one is cut down" {
   expect track_of(samples).changes(2, 50) == [2.0, none, 2.0, none, 2.0, 2000.0]
 }
 
+test "a turn needs all three of its samples, and says only which way they curve" {
+  samples: List<F64?> = [0.0, 1.0, 2.0, F64.max_value(), 0.0, none, 1.0]
+  expect track_of(samples).turns(1) == [0.0, 1.0, -1.0, none, none]
+}
+
 test "the lag suits gaps that come at regular intervals" {
   full = List<F64?>.filled(90, 1.0)
   sparse = List<F64?>.filled_by(90, at => if at % 3 == 0 { 1.0 } else { none })
