@@ -30,6 +30,7 @@ type Search {
   // The peaks that are known so far, or none if they don't convince. Plain ones are in order.
   settled: [Match],
   options: Options,
+  allowed: Window = anywhere,
 }
 
 // Returns the pair's peaks, and its faint ones. `plain` has the peaks among `matches`, in order,
@@ -40,6 +41,7 @@ fn follow_leads(
   matches: [Match],
   plain: [Match],
   options: Options,
+  allowed: Window,
 ) -> (List<Match>, List<Match>) {
   // It never mixes the two kinds of score in one pair's peaks.
   claim identical(result.0, plain) or are_rescored(result.0, first, second, options)
@@ -48,7 +50,16 @@ fn follow_leads(
 
   // Over a shorter lag, a smooth signal's changes would be mostly hiss.
   lag = first.lag_with(second, short.signal.memory)
-  search = Search { first, second, short, lag, settled: if_convincing(plain, options), options }
+  search = Search {
+    first,
+    second,
+    short,
+    lag,
+    settled: if_convincing(plain, options),
+    options,
+    allowed,
+  }
+
   (peaks, faint) = search.follow(matches, plain)
   if not (first.is_straightened() or second.is_straightened()) { return (peaks, faint) }
   Search { ..search, settled: if_convincing(peaks, options) }.with_copies(peaks, faint)
@@ -178,7 +189,7 @@ fn Search.change_leads(self) -> List<Match> {
   b = Signal.of_changes(@second.changes(@lag, @options.trend_radius), @short.signal)
   least = least_contending(@options.min_score, @options.ambiguity_margin)
   matches = scoring.score_best_offsets(a, b, least, @options)
-  top = matches.max_by(each => each.score) else return []
+  top = inside(@allowed, matches).max_by(each => each.score) else return []
   var leads = List<Match>()
   for each in matches {
     // A piece of a smooth signal scores low, even if it's an exact copy. It may also have only half
@@ -188,7 +199,7 @@ fn Search.change_leads(self) -> List<Match> {
     if is_copy or is_lead(each, top, @options) { @add_lead(edit leads, each) }
   }
 
-  leads
+  leads.filter(lead => @allowed.has(lead.offset))
 }
 
 // The peaks in how often the recordings turn the same way.
@@ -208,7 +219,7 @@ fn Search.turn_leads(self) -> List<Match> {
     if overlap > 0 and score >= least { @add_lead(edit leads, lead) }
   })
 
-  leads
+  leads.filter(lead => @allowed.has(lead.offset))
 }
 
 // They come in order, and just the closest fit on each peak is kept.

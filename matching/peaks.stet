@@ -6,6 +6,7 @@ import parallel
 import ../options { MinScore, Options }
 import ../signal/sliding { Signal }
 import ../signal/track { Track }
+import ../windows { Window, anywhere }
 import ./scoring { Match }
 
 // Noise alone moves a score by about 1, so a lead this small means nothing.
@@ -49,7 +50,14 @@ pub data Pair {
   sustained: F64 = 1.0,
   // An offset that's no further than this from a match is on the same peak.
   width: Size = 0,
+  // The offsets that windows allow.
+  allowed: Window = anywhere,
+  // Where the peaks that had a say lie, if any did. Ruling out other offsets changes nothing.
+  extent: Window? = none,
 }
+
+// What a search of two tracks gives, with the meanings that it has in a Pair.
+type Findings { matches: List<Match>, faint: List<Match>, width: Size, extent: Window? }
 
 pub fn Pair.has(self, recording: Size) -> Bool { @first == recording or @second == recording }
 
@@ -60,11 +68,29 @@ pub fn match_pairs(tracks: [Track], options: Options) -> List<Pair> {
   }
 
   parallel.map(all_pairs(tracks.size), ((first, second)) => {
-    (matches, faint, width) = find(tracks[first], tracks[second], options)
-    best = matches.first() else return Pair { first, second, matches, faint }
-    sustained = tracks[first].sustained_correlation(tracks[second], best.offset)
-    Pair { first, second, matches, faint, sustained, width }
+    pair_of(first, second, tracks, options, anywhere)
   })
+}
+
+// The same pair, once every offset outside `window` is ruled out too.
+pub fn Pair.within(self, window: Window, tracks: [Track], options: Options) -> Pair {
+  allowed = @allowed.within(window)
+  if @is_upset_by(window) {
+    pair_of(@first, @second, tracks, options, allowed)
+  } else {
+    Pair { ..self, allowed }
+  }
+}
+
+pub fn Pair.is_upset_by(self, window: Window) -> Bool {
+  @extent is some(extent) and not window.covers(extent)
+}
+
+fn pair_of(first: Size, second: Size, tracks: [Track], options: Options, allowed: Window) -> Pair {
+  Findings { matches, faint, width, extent } = find(tracks[first], tracks[second], options, allowed)
+  best = matches.first() else return Pair { first, second, matches, faint, allowed, extent }
+  sustained = tracks[first].sustained_correlation(tracks[second], best.offset)
+  Pair { first, second, matches, faint, sustained, width, allowed, extent }
 }
 
 fn all_pairs(count: Size) -> List<(Size, Size)> {
@@ -93,23 +119,25 @@ spec fn are_in_order(pairs: [(Size, Size)]) -> Bool {
   every at in 1..pairs.size { pairs[at - 1] < pairs[at] }
 }
 
-// Returns a Pair's matches, its faint peaks and its width.
-fn find(first: Track, second: Track, options: Options) -> (List<Match>, List<Match>, Size) {
+fn find(first: Track, second: Track, options: Options, allowed: Window = anywhere) -> Findings {
   claim terminates
-  claim are_sound(result.0, first.recorded, second.recorded, options)
-  claim every found in result.1 { found.overlap >= options.min_overlap }
+  claim are_sound(result.matches, first.recorded, second.recorded, options)
+  claim every found in result.faint { found.overlap >= options.min_overlap }
 
   // A stricter least score only drops peaks. It mustn't change how the others are scored.
   usual = Options { ..options, min_score: min(options.min_score, Options {}.min_score) }
-  (found, unsure, width) = all_peaks(first, second, usual)
+  found = all_peaks(first, second, usual, allowed)
 
   // Short overlaps are dropped last. Otherwise the flank of a peak that's just too short would win,
   // a few samples from the truth.
-  peaks = long_enough(found, first, second, options.min_overlap)
-  faint = unsure.filter(peak => peak.overlap >= options.min_overlap)
-  if peaks.any(peak => peak.score >= options.min_score) { return (peaks, faint, width) }
+  peaks = long_enough(found.matches, first, second, options.min_overlap)
+  faint = found.faint.filter(peak => peak.overlap >= options.min_overlap)
+  if peaks.any(peak => peak.score >= options.min_score) {
+    return Findings { ..found, matches: peaks, faint }
+  }
+
   least = least_contending(options.min_score, options.ambiguity_margin)
-  ([], peaks.filter(peak => peak.score >= least) + faint, width)
+  Findings { ..found, matches: [], faint: peaks.filter(peak => peak.score >= least) + faint }
 }
 
 // A least score above the default leaves a pair's matches as they were, or else drops them all. It
@@ -119,27 +147,45 @@ pub proof fn stricter_only_drops(first: Track, second: Track, options: Options, 
 
   claim if find(first, second, options) returns usual {
     if find(first, second, Options { ..options, min_score: least }) returns strict {
-      if usual.0.any(peak => peak.score >= least) {
-        identical(strict.0, usual.0)
+      if usual.matches.any(peak => peak.score >= least) {
+        identical(strict.matches, usual.matches)
       } else {
-        strict.0.is_empty()
+        strict.matches.is_empty()
       }
     }
   }
 }
 
-// Returns a pair's peaks and its faint ones, however little they overlap, and the top one's width.
-fn all_peaks(first: Track, second: Track, options: Options) -> (List<Match>, List<Match>, Size) {
-  matches = scoring.score_offsets(first.signal, second.signal, options)
+// Finds a pair's allowed peaks, however little they overlap.
+fn all_peaks(
+  first: Track,
+  second: Track,
+  options: Options,
+  allowed: Window = anywhere,
+) -> Findings {
+  scored = scoring.score_offsets(first.signal, second.signal, options)
   memory = min(first.signal.memory, second.signal.memory)
+  matches = inside(allowed, scored)
   var plain = List<Match>()
   if top_of(matches, options) is some(top) {
     plain = hilltops(matches, memory, each => is_contender(each, top, options.ambiguity_margin))
   }
 
-  (peaks, faint) = follow_leads(first, second, matches, plain, options)
-  width = top_of(peaks, options).map(top => width_of(top, matches, memory)) else 0
-  (if are_side_peaks(peaks, options) { [] } else { peaks }, faint, width)
+  (peaks, faint) = follow_leads(first, second, matches, plain, options, allowed)
+  least = least_contending(options.min_score, options.ambiguity_margin)
+  telling = peaks.filter(peak => peak.score >= least) + faint
+  Findings {
+    width: top_of(peaks, options).map(top => width_of(top, scored, memory)) else 0,
+    extent: Window.around(telling.map(peak => peak.offset)),
+    matches: if are_side_peaks(peaks, options) { [] } else { peaks },
+    faint,
+  }
+}
+
+// The matches should be in order.
+fn inside(window: Window, matches: [Match]) -> [Match] {
+  rest = matches[matches.partition_point(each => each.offset < window.earliest)..]
+  rest[..rest.partition_point(each => each.offset <= window.latest)]
 }
 
 // Two peaks like this one add up to one hill if their tops meet, so its width is that of its top.

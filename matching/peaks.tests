@@ -4,8 +4,19 @@ import ../scenes
 import ../tracks { track_of }
 
 fn offsets(a: [F64?], b: [F64?], options: Options = Options {}) -> List<Int> {
-  (matches, _, _) = find(track_of(a), track_of(b), options)
-  matches.map(peak => peak.offset)
+  find(track_of(a), track_of(b), options).matches.map(peak => peak.offset)
+}
+
+fn offsets_within(
+  a: [F64?],
+  b: [F64?],
+  earliest: Int,
+  latest: Int,
+  options: Options = Options {},
+) -> List<Int> {
+  tracks = [track_of(a), track_of(b)]
+  pair = match_pairs(tracks, options)[0].within(Window { earliest, latest }, tracks, options)
+  pair.matches.map(peak => peak.offset).sorted()
 }
 
 test "a shift is found from either side, in rough, smooth and spiky signals" {
@@ -94,7 +105,7 @@ test "every overlap of a long hum is true, even those that aren't counted again"
   loss = each(0.003, 0.2)
   a = scenes.with_losses(edit rng, scenes.record(edit rng, hum), loss)
   b = scenes.with_losses(edit rng, scenes.record(edit rng, hum[100..]), loss)
-  (matches, _, _) = find(track_of(a), track_of(b), Options {})
+  matches = find(track_of(a), track_of(b), Options {}).matches
   expect matches.size > 2 * most_recounted
   for found in matches {
     expect found.overlap == track_of(a).overlap_with(track_of(b), found.offset)
@@ -132,4 +143,27 @@ test "a peak's width is that of its top, and passes over offsets that share few 
   })
 
   expect width_of(peak, thinned, 5) == max(width, 3)
+}
+
+test "a peak that's ruled out hides no weaker one, even one that a bang has hidden too" {
+  var rng = random.new(1)
+  motif = scenes.noise(edit rng, 300)
+  clip = scenes.record(edit rng, motif, 0.0)
+  bang = List<F64?>.filled(10, each(0.0, 1000.0))
+  host = clip
+    + scenes.record(edit rng, scenes.noise(edit rng, 390))
+    + bang
+    + scenes.record(edit rng, motif, 0.7)
+  expect offsets(host, clip) == [0]
+  expect offsets_within(host, clip, 1, 700) == [700] and offsets_within(host, clip, 0, 700) == [0]
+  expect offsets_within(host, clip, 1, 699) == [] and offsets_within(host, clip, 700, 699) == []
+}
+
+test "a peak that's too short hides no neighbor once it's ruled out" {
+  var rng = random.new(1)
+  world = scenes.noise(edit rng, 920)
+  a = scenes.record(edit rng, world[..600])
+  b = scenes.record(edit rng, List.filled_by(600, at => world[300 + at] + 0.6 * world[280 + at]))
+  options = Options { min_overlap: 310 }
+  expect offsets(a, b, options) == [] and offsets_within(a, b, 0, 290, options) == [280]
 }

@@ -1,0 +1,22 @@
+// Ranges of times or offsets, in whole samples.
+
+// Both ends are included.
+pub data Window { earliest: Int, latest: Int }
+
+pub const anywhere = Window { earliest: Int.min_value(), latest: Int.max_value() }
+
+pub fn Window.has(self, time: Int) -> Bool { @earliest <= time <= @latest }
+
+pub fn Window.covers(self, other: Window) -> Bool {
+  @earliest <= other.earliest and other.latest <= @latest
+}
+
+// What's in both. It ends before it begins if nothing is.
+pub fn Window.within(self, other: Window) -> Window {
+  Window { earliest: max(@earliest, other.earliest), latest: min(@latest, other.latest) }
+}
+
+// The least window that has them all.
+pub fn Window.around(times: [Int]) -> Window? {
+  Window { earliest: try times.min(), latest: try times.max() }
+}
