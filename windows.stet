@@ -16,6 +16,8 @@ pub fn Window.within(self, other: Window) -> Window {
   Window { earliest: max(@earliest, other.earliest), latest: min(@latest, other.latest) }
 }
 
+pub fn Window.nearest(self, time: Int) -> Int { max(@earliest, min(time, @latest)) }
+
 // The least window that has them all.
 pub fn Window.around(times: [Int]) -> Window? {
   Window { earliest: try times.min(), latest: try times.max() }

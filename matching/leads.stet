@@ -199,7 +199,7 @@ fn Search.change_leads(self) -> List<Match> {
     if is_copy or is_lead(each, top, @options) { @add_lead(edit leads, each) }
   }
 
-  leads.filter(lead => @allowed.has(lead.offset))
+  @allowed_leads(leads)
 }
 
 // The peaks in how often the recordings turn the same way.
@@ -219,7 +219,7 @@ fn Search.turn_leads(self) -> List<Match> {
     if overlap > 0 and score >= least { @add_lead(edit leads, lead) }
   })
 
-  leads.filter(lead => @allowed.has(lead.offset))
+  @allowed_leads(leads)
 }
 
 // They come in order, and just the closest fit on each peak is kept.

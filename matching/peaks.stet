@@ -1,6 +1,6 @@
 // Picks the offsets at which two signals could belong together.
 
-part leads
+part edges, leads
 
 import parallel
 import ../options { MinScore, Options }
@@ -165,13 +165,14 @@ fn all_peaks(
 ) -> Findings {
   scored = scoring.score_offsets(first.signal, second.signal, options)
   memory = min(first.signal.memory, second.signal.memory)
-  matches = inside(allowed, scored)
+  open = without_flanks(allowed, scored, memory, options)
+  matches = inside(open, scored)
   var plain = List<Match>()
   if top_of(matches, options) is some(top) {
     plain = hilltops(matches, memory, each => is_contender(each, top, options.ambiguity_margin))
   }
 
-  (peaks, faint) = follow_leads(first, second, matches, plain, options, allowed)
+  (peaks, faint) = follow_leads(first, second, matches, plain, options, open)
   least = least_contending(options.min_score, options.ambiguity_margin)
   telling = peaks.filter(peak => peak.score >= least) + faint
   Findings {

@@ -1,0 +1,86 @@
+// Deals with a peak that lies across the edge of the allowed offsets.
+//
+// If its top is ruled out, its best allowed offset stands in for it, provided that their
+// correlations are within the margin. Lower down, its flank would be a poor offset that convinces.
+
+part of peaks
+
+// Narrows the allowed offsets so that they leave out any such flank.
+fn without_flanks(allowed: Window, scored: [Match], memory: Size, options: Options) -> Window {
+  from = scored.partition_point(each => each.offset < allowed.earliest)
+  to = scored.partition_point(each => each.offset <= allowed.latest)
+  if to <= from { return allowed }
+  (early, late) = (Edge { at: from, inward: 1 }, Edge { at: to - 1, inward: -1 })
+  Window {
+    earliest: early.past_flank(to - from, scored, memory, options) else allowed.earliest,
+    latest: late.past_flank(to - from, scored, memory, options) else allowed.latest,
+  }
+}
+
+// The position of the first or last allowed match, and the direction that the others are in.
+type Edge { at: Size, inward: Int }
+
+// If the `count` allowed matches begin on a flank, returns the first offset that's past it.
+fn Edge.past_flank(self, count: Size, scored: [Match], memory: Size, options: Options) -> Int? {
+  if scored.get(@at - @inward) is none { return none }
+  edge = scored[@at].offset
+  near = inside(Window { earliest: edge - memory, latest: edge + memory }, scored)
+  thin = thin_share * F64(near.map(each => each.overlap).max() else panic("the edge is near"))
+
+  // The hill goes on inward until the correlation rises out of a valley.
+  var valley = 1.0
+  hill = slope(scored, @at, @inward, count, memory, thin, each => {
+    valley = min(valley, each.correlation)
+    valley >= floor_of(each)
+  })
+
+  best = try hill.max_by(each => each.correlation)
+  beyond = slope(scored, @at - @inward, -@inward, scored.size, memory, thin, each => {
+    each.correlation >= floor_of(best)
+  })
+
+  if beyond.all(top => top.score <= best.score or can_stand_in(best, top, options)) { return none }
+  least = least_contending(options.min_score, options.ambiguity_margin)
+  (try hill.last_where(each => each.score >= least)).offset + @inward
+}
+
+// Follows up to `count` matches in one direction, for as long as they're on one hill. It passes
+// over those that overlap by less than `thin`, unless they last longer than the signals' memory.
+fn slope(
+  scored: [Match],
+  from: Size,
+  direction: Int,
+  count: Size,
+  memory: Size,
+  thin: F64,
+  is_on_hill: fn(Match) -> Bool,
+) -> List<Match> {
+  var passed = List<Match>(), reached = (scored.get(from - direction) else scored[from]).offset
+  for steps in 0..count {
+    each = scored.get(from + direction * steps) else break
+    if (each.offset - reached).abs() > memory { break }
+    if F64(each.overlap) < thin { continue }
+    if not is_on_hill(each) { break }
+    passed.push(each)
+    reached = each.offset
+  }
+
+  passed
+}
+
+fn can_stand_in(offset: Match, top: Match, options: Options) -> Bool {
+  offset.correlation >= (1.0 - options.ambiguity_margin) * top.correlation
+}
+
+// Keeps the leads that are allowed. The peak of one that's just outside may be hidden from the
+// plain matches, so the nearest allowed offset is compared with it on their shared moments.
+fn Search.allowed_leads(self, leads: [Match]) -> List<Match> {
+  if @allowed.latest < @allowed.earliest { return [] }
+  leads.filter_map(lead => {
+    offset = @allowed.nearest(lead.offset)
+    if offset == lead.offset { return some(lead) }
+    if (offset - lead.offset).abs() > @lag { return none }
+    is_close = can_stand_in(try @score(offset), try @score(lead.offset), @options)
+    if is_close { some(Match { ..lead, offset }) } else { none }
+  })
+}
