@@ -18,6 +18,17 @@ pub fn Window.within(self, other: Window) -> Window {
 
 pub fn Window.nearest(self, time: Int) -> Int { max(@earliest, min(time, @latest)) }
 
+pub fn Window.shifted(self, shift: Int) -> Window {
+  Window { earliest: @earliest + shift, latest: @latest + shift }
+}
+
+// How long after a time in `first` one in `second` can be.
+pub fn offsets_between(first: Window?, second: Window?) -> Window {
+  from = first else return anywhere
+  to = second else return anywhere
+  Window { earliest: to.earliest - from.latest, latest: to.latest - from.earliest }
+}
+
 // The least window that has them all.
 pub fn Window.around(times: [Int]) -> Window? {
   Window { earliest: try times.min(), latest: try times.max() }

@@ -1,5 +1,9 @@
 // Joins recordings into groups, by the offsets between them. A recording is known by its index.
 
+part limits
+
+import ../windows { Window, anywhere, offsets_between }
+
 // Says that `second` started `offset` samples after `first`.
 pub data Link {
   first: Size,
@@ -39,7 +43,11 @@ pub fn Layout.join(count: Size, links: [Link]) -> Layout {
 
 // Each link lies within a group, and a recording that has no link is in a group by itself.
 pub spec fn Layout.is_grouped_by(self, links: [Link]) -> Bool {
-  (every link in links { @spans(link) }) and every index in 0..@spots.size {
+  (every link in links { @spans(link) }) and @is_drawn_by(links)
+}
+
+pub spec fn Layout.is_drawn_by(self, links: [Link]) -> Bool {
+  every index in 0..@spots.size {
     @is_alone(index) or any link in links { link.has(index) }
   }
 }

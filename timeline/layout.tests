@@ -23,3 +23,26 @@ test "the last link of a loop that doesn't add up is left with the misfit" {
   expect links.map(link => layout.misfit(link)) == [0, 0, 84]
   expect layout.group_of(2) == [true, true, true, false]
 }
+
+test "whatever the links, some shift puts each group inside its windows" (
+  bounds: [(i8, u8)?; 5],
+  rows: List<(Index, Index, i8)>,
+) {
+  windows = bounds.map(each => each.map(((from, size)) => Window {
+    earliest: from,
+    latest: Int(from) + size,
+  }))
+
+  links = rows.map(((first, second, offset)) => Link { first, second, offset, score: 10.0 })
+  layout = Layout.join_within(5, links, windows)
+  for own in layout.spots {
+    var shifts = List.filled_by(2001, at => at - 1000)
+    for index, spot in layout.spots {
+      if spot.group == own.group and windows[index] is some(window) {
+        shifts.retain(shift => window.has(spot.start - own.start + shift))
+      }
+    }
+
+    expect not shifts.is_empty()
+  }
+}

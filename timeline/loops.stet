@@ -2,6 +2,7 @@
 
 import ../matching/peaks
 import ../options { Options }
+import ../windows { Window }
 import ./layout { Layout, Link, Members }
 
 // In a part of their overlap, two recordings saw the same if they have this correlation.
@@ -15,15 +16,17 @@ const unlike_correlation = 0.25
 pub data Move { members: Members, shift: Int, mended: F64, broken: F64 }
 
 // Joins the most convincing links first. One of those may still be false, so recordings are then
-// moved for as long as that satisfies more than it upsets.
-pub fn reconcile(count: Size, links: [Link], options: Options) -> Layout {
-  claim result.spots.size == count and result.is_grouped_by(links)
+// moved for as long as that satisfies more than it upsets. A link that would break two windows
+// is left between two groups, and is said to be blocked.
+pub fn reconcile(count: Size, links: [Link], options: Options, windows: [Window?] = []) -> Layout {
+  claim result.spots.size == count and result.is_drawn_by(links)
+  claim if windows.is_empty() { result.is_grouped_by(links) }
   claim terminates
 
   ranked = links.sorted_by(link => -link.score)
-  var current = Layout.join(count, ranked)
+  var current = Layout.join_within(count, ranked, windows)
 
-  while improved(current, ranked, options) is some(better) {
+  while improved(current, ranked, options, windows) is some(better) {
     // The support rises with each pass, and there are only so many floats.
     decreases u64.max_value() - support(current, ranked, options).ordered_bits()
 
@@ -35,15 +38,27 @@ pub fn reconcile(count: Size, links: [Link], options: Options) -> Layout {
 
 // Returns the moves that would leave a layout nearly as well supported as it is. One that breaks no
 // link stays on the same peak.
-pub fn rival_moves(current: Layout, links: [Link], options: Options) -> List<Move> {
+pub fn rival_moves(
+  current: Layout,
+  links: [Link],
+  options: Options,
+  windows: [Window?] = [],
+) -> List<Move> {
   moves(current, links, options).filter(move => {
     move.broken > 0.0
       and peaks.is_nearly_as_high(move.mended, move.broken, options.ambiguity_margin)
+      and current.allowed_shifts(move.members, windows).has(move.shift)
   })
 }
 
 // Returns the groups that hold together by just the accepted links between `sure` recordings.
-pub fn firm_groups(current: Layout, links: [Link], sure: Members, options: Options) -> Layout {
+pub fn firm_groups(
+  current: Layout,
+  links: [Link],
+  sure: Members,
+  options: Options,
+  windows: [Window?] = [],
+) -> Layout {
   claim result.spots.size == current.spots.size
   claim result.rests_on(links, options.loop_tolerance)
 
@@ -59,22 +74,24 @@ pub fn firm_groups(current: Layout, links: [Link], sure: Members, options: Optio
     current.split(accepted.filter(link => current.misfit(link).abs() <= options.loop_tolerance))
 
   // One that misses by more may have given way to the links of a recording that isn't sure.
-  for link in accepted { firm.add(link) }
+  for link in accepted { firm.add_within(link, windows) }
   firm
 }
 
 // A link votes for any offset on its own peak, even one at which its pairing is rejected.
 fn is_accepted(current: Layout, link: Link, options: Options) -> Bool {
-  current.misfit(link).abs() <= max(options.loop_tolerance, link.width)
+  current.connects(link) and current.misfit(link).abs() <= max(options.loop_tolerance, link.width)
 }
 
 fn support(current: Layout, links: [Link], options: Options) -> F64 {
   links.sum(link => if is_accepted(current, link, options) { link.score } else { 0.0 })
 }
 
-fn improved(current: Layout, ranked: [Link], options: Options) -> Layout? {
+fn improved(current: Layout, ranked: [Link], options: Options, windows: [Window?]) -> Layout? {
   claim if result is some(better) {
-    better.spots.size == current.spots.size and better.is_grouped_by(ranked)
+    better.spots.size == current.spots.size
+      and better.is_drawn_by(ranked)
+      and (not windows.is_empty() or better.is_grouped_by(ranked))
   }
 
   claim if result is some(better) {
@@ -85,7 +102,7 @@ fn improved(current: Layout, ranked: [Link], options: Options) -> Layout? {
   for move in gains.sorted_by(each => each.broken - each.mended) {
     moved = current.shifted(move.members, move.shift)
     accepted_first = ranked.sorted_by(link => not is_accepted(moved, link, options))
-    rejoined = Layout.join(current.spots.size, accepted_first)
+    rejoined = Layout.join_within(current.spots.size, accepted_first, windows)
     if support(rejoined, ranked, options) > support(current, ranked, options) { return rejoined }
   }
 
@@ -96,7 +113,8 @@ fn moves(current: Layout, links: [Link], options: Options) -> List<Move> {
   clear = clear_recordings(current.spots.size, links)
   var found = List<Move>()
   for members in movable_parts(current) {
-    crossing = links.filter(link => members[link.first] != members[link.second])
+    crossing =
+      links.filter(link => members[link.first] != members[link.second] and current.connects(link))
     accepted = crossing.filter(link => is_accepted(current, link, options))
     rejected = crossing.filter(link => not is_accepted(current, link, options))
     shifts = rejected.map(link => current.misfit(link) * if members[link.second] { 1 } else { -1 })

@@ -111,3 +111,35 @@ test "a link on a broad peak sets a start if the better ones go through an unsur
   firm = firm_groups(reconcile(3, links, Options {}), links, [true, true, false], Options {})
   expect firm.group_of(0) == [true, true, false] and firm.misfit(links[2]) == 0
 }
+
+// Each row has a recording, and the earliest and latest time of its start.
+fn windows_of(count: Size, rows: [(Int, Int, Int)]) -> List<Window?> {
+  var windows = List<Window?>.filled(count, none)
+  for (recording, earliest, latest) in rows { windows[recording] = Window { earliest, latest } }
+  windows
+}
+
+// Each recording's start from the first one's, if they're in one group.
+fn starts_within(links: [Link], windows: [Window?]) -> List<Int?> {
+  spots = reconcile(windows.size, links, Options {}, windows).spots
+  spots.map(spot => if spot.group == spots[0].group {
+    some(spot.start - spots[0].start)
+  } else {
+    none
+  })
+}
+
+test "the weakest link of a chain gives way if the chain would break two windows" {
+  links = links_of([(0, 1, 10, 30.0), (1, 2, 10, 20.0), (2, 3, 10, 30.0)])
+  expect starts_within(links, windows_of(4, [(0, 0, 5), (3, 35, 99)])) == [0, 10, 20, 30]
+  expect starts_within(links, windows_of(4, [(0, 0, 5), (3, 36, 99)])) == [0, 10, none, none]
+}
+
+test "a move that would break two windows is no rival" {
+  trio = links_of([(0, 1, 1, 90.0), (1, 2, 1, 90.0)])
+  links = trio + links_of([(3, 4, 1, 90.0), (2, 3, 1, 20.0), (0, 4, 54, 19.0)])
+  latest = each(53, 54)
+  windows = windows_of(5, [(1, 1, 1), (4, 0, latest)])
+  settled = reconcile(5, links, Options {}, windows)
+  expect rival_moves(settled, links, Options {}, windows).is_empty() == (latest == 53)
+}

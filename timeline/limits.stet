@@ -1,0 +1,63 @@
+// Keeps each group of a layout inside its recordings' windows.
+//
+// `windows` has each recording's window on the caller's clock. It may be empty if none has one.
+
+part of layout
+
+// One shift of each group puts all its recordings inside their windows. On a line, it's enough that
+// one shift suits any two.
+pub spec fn Layout.fits(self, windows: [Window?]) -> Bool {
+  every i, first in windows {
+    every j, second in windows {
+      if first is some(a)
+          and second is some(b)
+          and @spots.get(i) is some(from)
+          and @spots.get(j) is some(to)
+          and from.group == to.group {
+        b.earliest - a.latest <= to.start - from.start
+      }
+    }
+  }
+}
+
+// Like join, but also passes over each link that would break two windows.
+pub fn Layout.join_within(count: Size, links: [Link], windows: [Window?]) -> Layout {
+  claim result.spots.size == count and result.is_drawn_by(links)
+  claim if windows.is_empty() { result.is_grouped_by(links) }
+
+  var layout = Layout.join(count, [])
+  for link in links { layout.add_within(link, windows) }
+  layout
+}
+
+pub fn Layout.add_within(edit self, link: Link, windows: [Window?]) {
+  if @connects(link) { return }
+  if @allowed_offsets(link.first, link.second, windows).has(link.offset) { @add(link) }
+}
+
+// How long after `first` could `second` start, if each took its group along?
+pub fn Layout.allowed_offsets(self, first: Size, second: Size, windows: [Window?]) -> Window {
+  offsets_between(@times_of(first, windows), @times_of(second, windows))
+}
+
+// When a recording can have started, going by all the windows in its group.
+pub fn Layout.times_of(self, recording: Size, windows: [Window?]) -> Window? {
+  own = @spots[recording]
+  var times: Window? = none
+  for index, each in windows {
+    if each is some(window) and @spots[index].group == own.group {
+      times = (times else anywhere).within(window.shifted(own.start - @spots[index].start))
+    }
+  }
+
+  times
+}
+
+// The shifts of some recordings that keep them and the rest of their group inside their windows.
+pub fn Layout.allowed_shifts(self, members: Members, windows: [Window?]) -> Window {
+  recording = members.find(true) else return anywhere
+  moving = List.filled_by(windows.size, index => if members[index] { windows[index] } else { none })
+  staying =
+    List.filled_by(windows.size, index => if members[index] { none } else { windows[index] })
+  offsets_between(@times_of(recording, staying), @times_of(recording, moving))
+}
