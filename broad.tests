@@ -94,22 +94,34 @@ test "a recording that fits on two broad peaks has just one start on each" (seed
   expect found[3] is :ambiguous([first, second]) and is_near(first, 500) and is_near(second, 3500)
 }
 
-test "pairings on one broad peak vote together against a false one" (seed: u32) {
-  set_time_limit(120s)
+// Each starts 100 samples after the last. The first two also share some loud crosstalk, which puts
+// them at the same start.
+fn with_crosstalk(seed: u32, count: Size) -> List<Placement> {
   var rng = random.new(seed)
-  starts: List<Int> = [0, 100, 200, 300, 400]
-  world = scenes.rolling(edit rng, 6400, smoothness)
+  world = scenes.rolling(edit rng, 5900 + 100 * count, smoothness)
   crosstalk = scenes.rolling(edit rng, 6000, smoothness)
-  recordings = starts.map(start => {
-    leak = if start <= 100 { 1.5 } else { 0.0 }
+  recordings = List.filled_by(count, index => {
+    leak = if index < 2 { 1.5 } else { 0.0 }
     scenes.record(
       edit rng,
-      List.filled_by(6000, at => world[start + at] + leak * crosstalk[at]),
+      List.filled_by(6000, at => world[100 * index + at] + leak * crosstalk[at]),
       1.3,
     )
   })
 
-  expect are_placed_near(align(recordings, Options { loop_tolerance: 0 }).placements, starts)
+  align(recordings, Options { loop_tolerance: 0 }).placements
+}
+
+test "pairings on one broad peak vote together against a false one" (seed: u32) {
+  set_time_limit(120s)
+  expect are_placed_near(with_crosstalk(seed, 6), [0, 100, 200, 300, 400, 500])
+}
+
+// The second recording's fit to all the others is 13.0 at its true start, and 11.4 at the false
+// one.
+test "three faint pairings can leave a recording in doubt against one with loud crosstalk" {
+  expect with_crosstalk(299, 5)
+    == [:placed(0), :ambiguous([-1, 100]), :placed(200), :placed(300), :placed(400)]
 }
 
 test "a loop that's out by more than its peaks are broad leaves rivals" (
