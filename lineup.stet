@@ -16,6 +16,8 @@ import ./signal/track { Track }
 import ./signal/trend
 import ./timeline/curve
 import ./timeline/placement
+import ./timeline/reach
+import ./windows as ranges
 
 pub type Margin = tuning.Margin
 
@@ -30,6 +32,12 @@ pub type Options = tuning.Options
 pub type Placement = placement.Placement
 pub type Point = curve.Point
 
+// The earliest and latest of some times on the caller's own clock, in samples. Both are included.
+pub type Window = ranges.Window
+
+// No time in a window may be further from 0, so that the difference of two always fits in an Int.
+pub const furthest_time = 1_000_000_000_000_000_000
+
 // Evenly spaced samples, with none for each that's missing.
 pub type Recording = List<F64?>
 
@@ -40,10 +48,19 @@ pub data Alignment {
   pairings: List<Pairing>,
   // The mean of the placed recordings, without their trends, at each moment of the timeline.
   curve: List<Point>,
+  // The times that moment 0 can have, going by the placed recordings' windows, if any has one.
+  moment_zero: Window? = none,
 }
 
 // Two recordings, by their indexes, and their convincing matches with the best first.
-pub data Pairing { first: Size, second: Size, matches: List<Match>, verdict: Verdict }
+pub data Pairing {
+  first: Size,
+  second: Size,
+  matches: List<Match>,
+  verdict: Verdict,
+  // The matches that it would have had without windows, but that they ruled out.
+  ruled_out: List<Match> = [],
+}
 
 pub type Verdict =
   // Its match is exactly their offset on the timeline.
@@ -67,6 +84,22 @@ pub BadSample is Shown {
   }
 }
 
+pub data BadWindow { recording: Size, fault: WindowFault }
+
+pub type WindowFault = ends_before_it_begins | no_such_recording | past_furthest_time
+
+pub BadWindow is Shown {
+  fn text(self) -> Text {
+    fault = match @fault {
+      :ends_before_it_begins => "ends before it begins"
+      :no_such_recording => "has no recording"
+      :past_furthest_time => "reaches further than {furthest_time} from 0"
+    }
+
+    "the window for recording {@recording} {fault}"
+  }
+}
+
 // Makes a recording from numbers that have a NaN for each missing sample.
 pub fn from_floats(values: [F64]) -> Recording {
   values.map(value => if value.is_nan() { none } else { some(value) })
@@ -74,6 +107,21 @@ pub fn from_floats(values: [F64]) -> Recording {
 
 // Puts the recordings on one timeline, and combines those whose place is clear.
 pub fn align(recordings: [Recording], options: Options = Options {}) -> Alignment fails BadSample {
+  // So all that's claimed of align_within holds here too.
+  claim if succeeds {
+    align_within(recordings, Map(), options) returns same and identical(result, same)
+  }
+
+  align_within(recordings, Map(), options) catch BadWindow(_) { panic("there's no window") }
+}
+
+// Like align, but rules out any starts that don't fit the windows. A recording's window, which is
+// found by its index, says when its first sample was, even if that's missing.
+pub fn align_within(
+  recordings: [Recording],
+  windows: Map<Size, Window>,
+  options: Options = Options {},
+) -> Alignment fails BadSample | BadWindow {
   claim if succeeds { result.placements.size == recordings.size }
 
   // An ambiguous recording has two or more starts, in rising order.
@@ -174,13 +222,18 @@ pub fn align(recordings: [Recording], options: Options = Options {}) -> Alignmen
     }
   }
 
+  limits = listed(windows, recordings.size)
   (detrended, bends) = without_trends(recordings, options.trend_radius)
   tracks = tracks_of(recordings, detrended, bends)
-  pairs = peaks.match_pairs(tracks, options)
-  placements = placement.place(tracks, pairs, options)
+  free = peaks.match_pairs(tracks, options)
+  (pairs, placements) = reach.settle(tracks, free, limits, options)
+  starts = placements.map(each => each.start())
   Alignment {
-    pairings: pairs.map(pair => pairing_of(pair, placements, options.loop_tolerance)),
-    curve: curve.combine(detrended, placements.map(each => each.start())),
+    pairings: List.filled_by(pairs.size, at => {
+      pairing_of(pairs[at], free[at].matches, placements, options.loop_tolerance)
+    }),
+    curve: curve.combine(detrended, starts),
+    moment_zero: moment_zero_of(starts, limits),
     placements,
   }
 }
@@ -205,6 +258,36 @@ pub fn Alignment.ambiguous(self) -> List<Size> {
   List<Size>
     .filled_by(@placements.size, index => index)
     .filter(index => @placements[index] is :ambiguous(_))
+}
+
+// Returns each recording's window, or an empty list if there are none.
+fn listed(windows: Map<Size, Window>, count: Size) -> List<Window?> {
+  for recording, window in windows {
+    if fault_of(window, recording, count) is some(fault) { fail BadWindow { recording, fault } }
+  }
+
+  List.filled_by(if windows.is_empty() { 0 } else { count }, recording => windows.get(recording))
+}
+
+fn fault_of(window: Window, recording: Size, count: Size) -> WindowFault? {
+  if recording >= count { return :no_such_recording }
+  if window.latest < window.earliest { return :ends_before_it_begins }
+  if window.earliest < -furthest_time or window.latest > furthest_time {
+    return :past_furthest_time
+  }
+
+  none
+}
+
+fn moment_zero_of(starts: [Size?], windows: [Window?]) -> Window? {
+  var times: Window? = none
+  for index, each in windows {
+    if each is some(window) and starts[index] is some(start) {
+      times = (times else ranges.anywhere).within(window.shifted(-start))
+    }
+  }
+
+  times
 }
 
 // Returns each recording without its trend, and the bend that its trend followed.
@@ -250,10 +333,12 @@ fn offset_between(first: Placement, second: Placement) -> Int? {
   (try second.start()) - (try first.start())
 }
 
-fn pairing_of(pair: Pair, placements: [Placement], tolerance: Size) -> Pairing {
+// `free` has the matches that the pair would have without windows.
+fn pairing_of(pair: Pair, free: [Match], placements: [Placement], tolerance: Size) -> Pairing {
   offset = offset_between(placements[pair.first], placements[pair.second])
   verdict = verdict_on(pair.matches, offset, tolerance)
-  Pairing { first: pair.first, second: pair.second, matches: pair.matches, verdict }
+  ruled_out = free.filter(found => not pair.allowed.has(found.offset))
+  Pairing { first: pair.first, second: pair.second, matches: pair.matches, verdict, ruled_out }
 }
 
 fn verdict_on(matches: [Match], final_offset: Int?, tolerance: Size) -> Verdict {

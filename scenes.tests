@@ -2,6 +2,7 @@
 
 import math { tau }
 import random { Rng }
+import ./windows { Window }
 
 pub fn noise(edit rng: Rng, size: Size) -> List<F64> { List.filled_by(size, _ => rng.normal()) }
 
@@ -59,6 +60,15 @@ pub fn add_pulse(edit world: [F64], middle: Int, height: F64) {
 
 pub fn record(edit rng: Rng, world: [F64], hiss: F64 = 0.1) -> List<F64?> {
   world.map(value => some(value + hiss * rng.normal()))
+}
+
+pub fn exactly(world: [F64]) -> List<F64?> { world.map(value => some(value)) }
+
+// Each row has a recording, and the earliest and latest time of its start.
+pub fn windows_of(rows: [(Int, Int, Int)]) -> Map<Size, Window> {
+  var windows = Map<Size, Window>()
+  for (recording, earliest, latest) in rows { windows[recording] = Window { earliest, latest } }
+  windows
 }
 
 // Each sample has this chance of going missing.

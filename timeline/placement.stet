@@ -5,6 +5,7 @@ part clips
 import ../matching/peaks { Pair }
 import ../options { Options }
 import ../signal/track { Track }
+import ../windows { Window }
 import ./clues { Clues }
 import ./layout { Layout, Link, Members }
 import ./loops
@@ -95,6 +96,7 @@ type Evidence {
   // The most convincing come first.
   links: [Link],
   options: Options,
+  windows: [Window?] = [],
 }
 
 type Timeline {
@@ -130,7 +132,12 @@ fn Timeline.members(self) -> Members { @firm.group_of(@anchor) }
 
 fn Timeline.is_ambiguous(self, recording: Size) -> Bool { @starts[recording].size >= 2 }
 
-pub fn place(tracks: [Track], pairs: [Pair], options: Options) -> List<Placement> {
+pub fn place(
+  tracks: [Track],
+  pairs: [Pair],
+  options: Options,
+  windows: [Window?] = [],
+) -> List<Placement> {
   proved require every pair in pairs { pair.first < tracks.size }
   claim terminates
   claim result.size == tracks.size
@@ -169,7 +176,7 @@ pub fn place(tracks: [Track], pairs: [Pair], options: Options) -> List<Placement
     any pair in pairs { comes_from(link, pair) }
   }
 
-  evidence = Evidence { tracks, pairs: telling, links, options }
+  evidence = Evidence { tracks, pairs: telling, links, options, windows }
   (timeline, clips) = evidence.without_clips()
   prove every index in 0..count { is_matched(index, telling) == is_matched(index, pairs) }
   prove any pair in pairs { pair.first < count and is_matched(pair.first, pairs) }
@@ -188,11 +195,11 @@ fn Evidence.timeline(self, aside: Members) -> Timeline {
 
   count = @tracks.size
   links = @links.filter(link => not aside[link.first] and not aside[link.second])
-  draft = Layout.join(count, links)
-  joined = loops.reconcile(count, @as_votes(links, draft), @options)
+  draft = Layout.join_within(count, links, @windows)
+  joined = loops.reconcile(count, @as_votes(links, draft), @options, @windows)
   rivals = @rival_starts(joined, links)
   sure = rivals.map(starts => starts.is_empty())
-  firm = loops.firm_groups(joined, links, sure, @options)
+  firm = loops.firm_groups(joined, links, sure, @options, @windows)
   anchor = @choose_anchor(joined, firm, sure, aside)
   prove if is_linked(anchor, links) { is_linked(anchor, @links) }
   prove firm.rests_on(@links, @options.loop_tolerance)
@@ -236,7 +243,7 @@ fn Evidence.is_mostly_a_repeat(self, recording: Size, joined: Layout) -> Bool {
 
 // For each recording, the other starts that are nearly as good as the one that it has.
 fn Evidence.rival_starts(self, joined: Layout, links: [Link]) -> List<List<Int>> {
-  moves = loops.rival_moves(joined, @as_votes(links, joined), @options)
+  moves = loops.rival_moves(joined, @as_votes(links, joined), @options, @windows)
   List.filled_by(@tracks.size, index => {
     start = joined.spots[index].start
     moved = moves.filter(move => move.members[index]).map(move => start + move.shift)
@@ -364,7 +371,9 @@ fn Evidence.report(self, timeline: Timeline, clips: Clips) -> List<Placement> {
   List.filled_by(@tracks.size, index => {
     if members[index] { return Placement.placed(spots[index].start - origin) }
     if not has_match(index, @pairs) { return Placement.unmatched }
-    starts = @one_per_peak(index, @starts_with_clips(index, timeline, clips))
+    allowed = timeline.firm.allowed_offsets(timeline.anchor, index, @windows)
+    possible = @starts_with_clips(index, timeline, clips).filter(start => allowed.has(start))
+    starts = @one_per_peak(index, possible)
     left_out(starts.map(start => start + spots[timeline.anchor].start - origin))
   })
 }

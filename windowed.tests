@@ -1,0 +1,146 @@
+// Recordings whose starts are roughly known.
+
+import math { tau }
+import ./lineup {
+  BadWindow, Match, Options, Placement, Recording, Window, align, align_within, furthest_time,
+}
+import ./scenes { exactly, windows_of }
+
+fn offsets_of(matches: [Match]) -> List<Int> { matches.map(found => found.offset).sorted() }
+
+fn between(earliest: Int, latest: Int) -> Window { Window { earliest, latest } }
+
+// A world in which 300..600 happened again at 1800, and a clip of that.
+fn whole_and_clip() -> List<Recording> {
+  var world = scenes.lehmer(1, 3000)
+  scenes.repeat(edit world, 300, 1800, 300)
+  [exactly(world), exactly(world[300..600])]
+}
+
+test "windows choose between a clip's two times, and put the timeline on the caller's clock" {
+  zero = each(0, 100_000_000_000_000, -1_000_000_000_000_000)
+  windows = windows_of([(0, zero + 1000, zero + 1020), (1, zero + 2805, zero + 2900)])
+  alignment = align_within(whole_and_clip(), windows)
+  pairing = alignment.pairings[0]
+  expect alignment.placements == [:placed(0), :placed(1800)]
+  expect pairing.verdict == :agrees and offsets_of(pairing.ruled_out) == [300]
+  expect alignment.moment_zero == between(zero + 1005, zero + 1020)
+}
+
+test "a clip whose window allows both its times is ambiguous, and has no say in moment 0" {
+  alignment = align_within(whole_and_clip(), windows_of([(0, 1000, 1020), (1, 1000, 3000)]))
+  expect alignment.placements == [:placed(0), :ambiguous([300, 1800])]
+  expect alignment.moment_zero == between(1000, 1020)
+}
+
+test "a single window restricts nothing" {
+  alignment = align_within(whole_and_clip(), windows_of([(1, 2805, 2900)]))
+  expect alignment.placements == [:placed(0), :ambiguous([300, 1800])]
+  expect alignment.moment_zero is none and alignment.pairings[0].ruled_out == []
+}
+
+test "a recording that's given alone puts moment 0 in its own window" {
+  expect align_within(whole_and_clip()[..1], windows_of([(0, -5, 9)])).moment_zero == between(-5, 9)
+}
+
+fn shifted_by_737() -> List<Recording> {
+  world = scenes.lehmer(1, 3737)
+  [exactly(world[..3000]), exactly(world[737..])]
+}
+
+test "exact starts place recordings that match, but aren't evidence" {
+  var recordings = shifted_by_737()
+  windows = windows_of([(0, -37, -37), (1, 700, 700)])
+  alignment = align_within(recordings, windows)
+  expect alignment.placements == [:placed(0), :placed(737)]
+  expect alignment.moment_zero == between(-37, -37)
+  expect align_within(recordings, windows, Options { min_overlap: 2264 }).placements
+    == [:unmatched, :unmatched]
+
+  recordings[1] = exactly(scenes.lehmer(4000037, 3000))
+  expect align_within(recordings, windows).placements == [:unmatched, :unmatched]
+}
+
+test "the loop tolerance doesn't stretch a window" {
+  windows = windows_of([(0, -37, -37), (1, 701, 900)])
+  alignment = align_within(shifted_by_737(), windows, Options { loop_tolerance: each(1, 5) })
+  expect alignment.placements == [:unmatched, :unmatched] and alignment.moment_zero is none
+  expect alignment.pairings[0].verdict == :no_match
+  expect offsets_of(alignment.pairings[0].ruled_out) == [737]
+}
+
+test "a bad window is refused, with its recording's index" {
+  (recordings, furthest) = (shifted_by_737(), furthest_time)
+  expect align_within(recordings, windows_of([(0, -37, -37), (1, 701, 700)])) fails BadWindow {
+    recording: 1,
+    fault: :ends_before_it_begins,
+  }
+
+  expect align_within(recordings, windows_of([(2, 0, 0)])) fails BadWindow {
+    recording: 2,
+    fault: :no_such_recording,
+  }
+
+  expect align_within(recordings, windows_of([(0, 0, furthest + 1)])) fails BadWindow {
+    recording: 0,
+    fault: :past_furthest_time,
+  }
+
+  widest = windows_of([(0, -furthest, furthest), (1, -furthest, furthest)])
+  expect align_within(recordings, widest).moment_zero == between(-furthest, furthest - 737)
+}
+
+// Their correlation is 0.567 at its top, 701.
+fn broad_pair() -> List<Recording> {
+  var world = scenes.lehmer(2, 5640)
+  for _ in 0..2 {
+    world = List.filled_by(world.size - 19, at => world[at..at + 20].sum())
+  }
+
+  [
+    scenes.record_lehmer(world[..4000], 50.0, 2000003),
+    scenes.record_lehmer(world[700..4700], 50.0, 4000037),
+  ]
+}
+
+test "a peak's best allowed offset stands in for its top" {
+  alignment = align_within(broad_pair(), windows_of([(0, 0, 0), (1, 690, 699)]))
+  pairing = alignment.pairings[0]
+  expect alignment.placements == [:placed(0), :placed(699)]
+  expect pairing.matches.map(found => found.correlation.to_fixed(3)) == ["0.561"]
+  expect offsets_of(pairing.ruled_out) == [701]
+}
+
+test "a peak's lower flank is no match" {
+  (earliest, latest) = each((708, 730), (708, 708), (600, 693), (712, 5000))
+  alignment = align_within(broad_pair(), windows_of([(0, 0, 0), (1, earliest, latest)]))
+  expect alignment.placements == [:unmatched, :unmatched]
+  expect offsets_of(alignment.pairings[0].ruled_out) == [701]
+}
+
+test "a hum has just the starts that its window allows" {
+  hum = List.filled_by(3000, at => (tau * F64(at) / 20.0).sin())
+  recordings = [
+    scenes.record_lehmer(hum, 0.3, 2000003),
+    scenes.record_lehmer(hum[707..2707], 0.3, 4000037),
+  ]
+  (latest, placement) = each((720, Placement.placed(707)), (735, Placement.ambiguous([707, 727])))
+  alignment = align_within(recordings, windows_of([(0, 0, 0), (1, 700, latest)]))
+  expect alignment.placements == [:placed(0), placement]
+  pairing = alignment.pairings[0]
+  expect offsets_of(pairing.matches + pairing.ruled_out)
+    == offsets_of(align(recordings).pairings[0].matches)
+}
+
+test "windows keep a loud bell from misplacing a chain" {
+  var world = scenes.lehmer(1, 2100)
+  for time in [0, 500, 900, 1450] {
+    for at, value in scenes.lehmer(2000003, 100) { world[time + at] = 10.0 * value }
+  }
+
+  recordings = List.filled_by(6, k => exactly(world[300 * k..300 * k + 600]))
+  windows = windows_of(List.filled_by(6, k => (k, 300 * k - 30, 300 * k + 50)))
+  alignment = align_within(recordings, windows)
+  expect alignment.placements == List.filled_by(6, k => Placement.placed(300 * k))
+  expect alignment.curve.size == 2100 and alignment.moment_zero == between(-30, 50)
+}
