@@ -130,6 +130,7 @@ fn Evidence.starts_on_ambiguous(self, recording: Size, timeline: Timeline) -> Li
       tie => timeline.is_ambiguous(tie.first)
         and @tracks[tie.first].signal.present > @tracks[recording].signal.present
     )
+  allowed = timeline.firm.allowed_offsets(timeline.anchor, recording, @windows)
   var starts = Set<Int>()
   for tie in ties {
     (tried, untried) = spread_out(timeline.starts[tie.first])
@@ -140,7 +141,9 @@ fn Evidence.starts_on_ambiguous(self, recording: Size, timeline: Timeline) -> Li
         supposed.suppose(other.first, timeline.starts[other.first][0])
       }
 
-      @repeat_starts(recording, supposed.firm, timeline.anchor)
+      starts_there =
+        @repeat_starts(recording, supposed.firm, timeline.anchor).filter(each => allowed.has(each))
+      if starts_there.size >= 2 { starts_there } else { [] }
     })
 
     if not found.is_empty() {

@@ -78,6 +78,13 @@ pub fn firm_groups(
   firm
 }
 
+// Returns the links that a layout accepts, each moved to the offset that it has there.
+pub fn ties_of(current: Layout, links: [Link], options: Options) -> List<Link> {
+  links
+    .filter(link => is_accepted(current, link, options))
+    .map(link => Link { ..link, offset: link.offset - current.misfit(link) })
+}
+
 // A link votes for any offset on its own peak, even one at which its pairing is rejected.
 fn is_accepted(current: Layout, link: Link, options: Options) -> Bool {
   current.connects(link) and current.misfit(link).abs() <= max(options.loop_tolerance, link.width)

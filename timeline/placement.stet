@@ -132,43 +132,46 @@ fn Timeline.members(self) -> Members { @firm.group_of(@anchor) }
 
 fn Timeline.is_ambiguous(self, recording: Size) -> Bool { @starts[recording].size >= 2 }
 
-pub fn place(
-  tracks: [Track],
-  pairs: [Pair],
-  options: Options,
-  windows: [Window?] = [],
-) -> List<Placement> {
+pub data Outcome {
+  placements: List<Placement>,
+  // The links that hold each firm group together, with the offsets that they have there.
+  ties: List<Link> = [],
+}
+
+pub fn place(tracks: [Track], pairs: [Pair], options: Options, windows: [Window?] = []) -> Outcome {
   proved require every pair in pairs { pair.first < tracks.size }
   claim terminates
-  claim result.size == tracks.size
-  claim every each in result {
+  claim result.placements.size == tracks.size
+  claim every each in result.placements {
     if each is :ambiguous(starts) { are_rivals(starts) }
   }
 
   // Something is placed whenever it can be, and the earliest is at 0.
   claim if tracks.size == 1 or any pair in pairs { pair.matches.size > 0 } {
-    result.has(:placed(0))
+    result.placements.has(:placed(0))
   } else {
-    every each in result { each == :unmatched }
+    every each in result.placements { each == :unmatched }
   }
 
   // Of several recordings, the unmatched ones are just those that have no match.
   claim if tracks.size >= 2 {
-    every index, each in result { (each == :unmatched) == not is_matched(index, pairs) }
+    every index, each in result.placements { (each == :unmatched) == not is_matched(index, pairs) }
   }
 
   // Recordings are only placed together on the strength of a match that fits where they are.
-  claim every index, each in result {
-    if each is :placed(_) and has_company(result, index) {
+  claim every index, each in result.placements {
+    if each is :placed(_) and has_company(result.placements, index) {
       any pair in pairs {
-        pair.has(index) and fits(pair, result, options.loop_tolerance)
+        pair.has(index) and fits(pair, result.placements, options.loop_tolerance)
       }
     }
   }
 
   count = tracks.size
-  if count == 1 { return [:placed(0)] }
-  if pairs.all(pair => pair.matches.is_empty()) { return List.filled(count, Placement.unmatched) }
+  if count == 1 { return Outcome { placements: [:placed(0)] } }
+  if pairs.all(pair => pair.matches.is_empty()) {
+    return Outcome { placements: List.filled(count, Placement.unmatched) }
+  }
 
   telling = pairs.filter(pair => not (pair.matches.is_empty() and pair.faint.is_empty()))
   links = telling.filter_map(link_of).sorted_by(link => -link.score)
@@ -182,7 +185,10 @@ pub fn place(
   prove any pair in pairs { pair.first < count and is_matched(pair.first, pairs) }
   prove is_matched(timeline.anchor, pairs)
   prove every index in 0..count { timeline.firm.is_alone(index) or is_linked(index, links) }
-  evidence.report(timeline, clips)
+  Outcome {
+    placements: evidence.report(timeline, clips),
+    ties: loops.ties_of(timeline.firm, links, options),
+  }
 }
 
 // The recordings that are set aside have no say in it.
@@ -244,11 +250,46 @@ fn Evidence.is_mostly_a_repeat(self, recording: Size, joined: Layout) -> Bool {
 // For each recording, the other starts that are nearly as good as the one that it has.
 fn Evidence.rival_starts(self, joined: Layout, links: [Link]) -> List<List<Int>> {
   moves = loops.rival_moves(joined, @as_votes(links, joined), @options, @windows)
-  List.filled_by(@tracks.size, index => {
+  rivals = List.filled_by(@tracks.size, index => {
     start = joined.spots[index].start
     moved = moves.filter(move => move.members[index]).map(move => start + move.shift)
     faint = @clues(index, joined.group_of(index)).faint_starts(joined)
     moved + @second_look(index, joined) + faint
+  })
+
+  List.filled_by(@tracks.size, index => @without_borrowed_doubt(index, rivals, joined))
+}
+
+// Doubt between two recordings would leave out both. If windows hold just one of them where it is,
+// the doubt is all the other's.
+fn Evidence.without_borrowed_doubt(
+  self,
+  recording: Size,
+  rivals: [List<Int>],
+  joined: Layout,
+) -> List<Int> {
+  if rivals[recording].is_empty() or @windows.get(recording) is not some(some(_)) {
+    return rivals[recording]
+  }
+
+  group = joined.group_of(recording)
+  is_loose =
+    List.filled_by(@tracks.size, index => @windows[index] is none and not rivals[index].is_empty())
+  by_loose = @suggested_starts(
+    recording,
+    List.filled_by(group.size, index => group[index] and is_loose[index]),
+    joined,
+  )
+  by_others = @suggested_starts(
+    recording,
+    List.filled_by(group.size, index => group[index] and not is_loose[index]),
+    joined,
+  )
+  shifts = joined.allowed_shifts(List.filled_by(group.size, index => index == recording), @windows)
+  rivals[recording].filter(start => {
+    shifts.has(start - joined.spots[recording].start)
+      or by_others.has(start)
+      or not by_loose.has(start)
   })
 }
 

@@ -13,7 +13,7 @@ fn placed_by(count: Size, rows: [(Int, Int, List<Int>, F64)]) -> List<Placement>
     Pair { first, second, matches }
   })
 
-  place(tracks, pairs, Options {})
+  place(tracks, pairs, Options {}).placements
 }
 
 test "the timeline begins with the earliest recording of the group with the most samples" {

@@ -1,0 +1,89 @@
+// Windows that reach through recordings which have none.
+
+import random
+import ./lineup { Alignment, Match, Options, Placement, Recording, align, align_within }
+import ./scenes { exactly, windows_of }
+
+fn offsets_of(matches: [Match]) -> List<Int> { matches.map(found => found.offset).sorted() }
+
+// Noise in which 1300..1600 happened again at 2800.
+fn world_with_a_repeat() -> List<F64> {
+  var world = scenes.lehmer(1, 4000)
+  scenes.repeat(edit world, 1300, 2800, 300)
+  world
+}
+
+test "a recording with no window passes on the limits of one that it's tied to" {
+  world = exactly(world_with_a_repeat())
+  recordings: List<Recording> = [world[..1200], world[800..], world[1300..1600]]
+  alignment = align_within(recordings, windows_of([(0, 0, 0), (2, 2700, 2900)]))
+  pairing = alignment.pairings[2]
+  expect alignment.placements == [:placed(0), :placed(800), :placed(2800)]
+  expect pairing.verdict == :agrees and offsets_of(pairing.matches) == [2000]
+  expect offsets_of(pairing.ruled_out) == [500]
+}
+
+test "a clip that's the same at two places that the limits allow is ambiguous between just those" {
+  var world = world_with_a_repeat()
+  scenes.repeat(edit world, 1300, 3500, 300)
+  recordings = [world[..1200], world[800..], world[1300..1600]].map(heard => exactly(heard))
+  alignment = align_within(recordings, windows_of([(0, 0, 0), (2, 2700, 3500)]))
+  expect alignment.placements == [:placed(0), :placed(800), :ambiguous([2800, 3500])]
+}
+
+test "limits reach along a chain, and past a time that another recording saw" {
+  world = exactly(world_with_a_repeat())
+  recordings: List<Recording> = [world[..1000], world[600..2400], world[1900..], world[1300..1600]]
+  alignment = align_within(recordings, windows_of([(0, 0, 0), (3, 2700, 2900)]))
+  expect alignment.placements == [:placed(0), :placed(600), :placed(1900), :placed(2800)]
+  expect alignment.pairings[4].verdict == :no_match
+  expect offsets_of(alignment.pairings[4].ruled_out) == [700]
+}
+
+test "a match that the limits rule out hides no weaker one" {
+  var world = world_with_a_repeat()
+  for at, hiss in scenes.lehmer(2000003, 300) { world[2800 + at] += hiss }
+  recordings = [world[..1280], world[600..], world[1300..1600]].map(heard => exactly(heard))
+  expect align(recordings).placements[2] == :placed(1300)
+  expect align_within(recordings, windows_of([(0, 0, 0), (2, 2700, 2900)])).placements
+    == [:placed(0), :placed(600), :placed(2800)]
+}
+
+test "a false pairing within the timeline is ruled out if it would break two windows" {
+  var world = scenes.lehmer(1, 4000)
+  scenes.repeat(edit world, 2300, 3000, 100)
+  recordings =
+    [world[..1000], world[600..2400], world[1900..3400], world[3000..]].map(heard => exactly(heard))
+  expect align(recordings).pairings[4].verdict == :rejected
+  alignment = align_within(recordings, windows_of([(0, 0, 0), (3, 2900, 3100)]))
+  expect alignment.placements == [:placed(0), :placed(600), :placed(1900), :placed(3000)]
+  expect alignment.pairings[4].verdict == :no_match
+  expect offsets_of(alignment.pairings[4].ruled_out) == [1700]
+}
+
+test "a clip's window doesn't settle a clip with none, or a longer recording that it lies on" {
+  var world = exactly(world_with_a_repeat())
+  for time in [1600, 3100] { world[time..time + 400].fill(none) }
+  other = world[1300..1600] + exactly(scenes.lehmer(2000003, each(0, 300)))
+  alignment =
+    align_within([world, other, world[1300..1600]], windows_of([(0, 0, 0), (2, 2700, 2900)]))
+  expect alignment.placements == [:placed(0), :ambiguous([1300, 2800]), :placed(2800)]
+}
+
+// Three recordings of one world, each of which overlaps the next.
+fn chain_of(spans: [(Int, Int)]) -> List<Recording> {
+  world = scenes.lehmer(1, 2500)
+  List.filled_by(3, index => {
+    (from, to) = spans[index]
+    scenes.record_lehmer(world[from..to], 0.3, [2000003, 4000037, 3000017][index])
+  })
+}
+
+test "of pairings that together would break two windows, the least convincing is ruled out" {
+  recordings = chain_of([(0, 1000), (400, 1600), (1500, 2500)])
+  alignment = align_within(recordings, windows_of([(0, 0, 0), (2, 5000, 5100)]))
+  expect alignment.placements == [:placed(0), :placed(400), :unmatched]
+  expect offsets_of(alignment.pairings[2].ruled_out) == [1100]
+  expect align_within(recordings.reversed(), windows_of([(2, 0, 0), (0, 5000, 5100)])).placements
+    == alignment.placements.reversed()
+}
