@@ -87,3 +87,30 @@ test "of pairings that together would break two windows, the least convincing is
   expect align_within(recordings.reversed(), windows_of([(2, 0, 0), (0, 5000, 5100)])).placements
     == alignment.placements.reversed()
 }
+
+test "if two such pairings are nearly equal, neither places anything" {
+  recordings = chain_of([(0, 1000), (400, 1600), (1000, 2000)])
+  alignment = align_within(recordings, windows_of([(0, 0, 0), (2, 5000, 5100)]))
+  expect alignment.pairings.flat_map(each => each.matches.map(found => found.score.to_fixed(1)))
+    == ["37.5", "39.2"]
+  expect alignment.placements == [:detached, :placed(0), :detached]
+  expect alignment.pairings.map(each => each.verdict) == [:unused, :no_match, :unused]
+}
+
+test "a clip that's the same on two recordings that windows keep apart is placed on neither" {
+  var rng = random.new(1)
+  world = world_with_a_repeat().map(value => 3.5 * value)
+  times = each(1, 2)
+  var second = scenes.record(edit rng, world[2400..2400 + 300 * times + 400])
+  if times == 2 { second = second[..700] + second[400..700] }
+
+  // These gaps lower its score by more than the margin.
+  second = scenes.with_losses(edit rng, second, each(0.0, 0.25))
+  recordings = [
+    scenes.record(edit rng, world[..2000]),
+    second,
+    scenes.record(edit rng, world[1300..1600]),
+  ]
+  found = align_within(recordings, windows_of([(0, 0, 0), (1, 2300, 2500)])).placements
+  expect found[2] is not :placed(_) and found.count(each => each is :placed(_)) == 1
+}

@@ -1,5 +1,7 @@
 // Checks offsets around loops, and settles those that disagree.
 
+part swaps
+
 import ../matching/peaks
 import ../options { Options }
 import ../windows { Window }
@@ -86,7 +88,7 @@ pub fn ties_of(current: Layout, links: [Link], options: Options) -> List<Link> {
 }
 
 // A link votes for any offset on its own peak, even one at which its pairing is rejected.
-fn is_accepted(current: Layout, link: Link, options: Options) -> Bool {
+pub fn is_accepted(current: Layout, link: Link, options: Options) -> Bool {
   current.connects(link) and current.misfit(link).abs() <= max(options.loop_tolerance, link.width)
 }
 
@@ -111,6 +113,14 @@ fn improved(current: Layout, ranked: [Link], options: Options, windows: [Window?
     accepted_first = ranked.sorted_by(link => not is_accepted(moved, link, options))
     rejoined = Layout.join_within(current.spots.size, accepted_first, windows)
     if support(rejoined, ranked, options) > support(current, ranked, options) { return rejoined }
+  }
+
+  for swap in swaps(current, ranked, options, windows)
+      .sorted_by(each => each.broken - each.mended) {
+    if swap.mended > swap.broken
+        and support(swap.layout, ranked, options) > support(current, ranked, options) {
+      return swap.layout
+    }
   }
 
   none

@@ -143,3 +143,24 @@ test "a move that would break two windows is no rival" {
   settled = reconcile(5, links, Options {}, windows)
   expect rival_moves(settled, links, Options {}, windows).is_empty() == (latest == 53)
 }
+
+test "blocked links that agree outvote a stronger one that blocks them" {
+  hosts = links_of([(2, 3, 1, 90.0)])
+  links = hosts + links_of([(0, 1, 10, 30.0), (1, 2, 10, 20.0), (1, 3, 11, 20.0)])
+  windows = windows_of(4, [(0, 0, 0), (3, 500, 600)])
+  expect starts_within(links, windows) == [0, none, none, none]
+  expect rival_swaps(reconcile(4, links, Options {}, windows), links, Options {}, windows)
+    .is_empty()
+}
+
+test "a blocked link and a rejected one together outvote the false one that they both break" {
+  links = links_of([(1, 2, 1, 90.0), (1, 3, 500, 60.0), (0, 1, 10, 50.0), (2, 3, 9, 30.0)])
+  expect starts_within(links, windows_of(4, [(0, 0, 0), (3, 15, 25)])) == [0, 10, 11, 20]
+}
+
+test "each link of a chain that's nearly equal to the blocked one could be the false one" {
+  links = links_of([(0, 1, 10, 40.0), (1, 2, 10, 90.0), (2, 3, 10, 39.5), (3, 4, 10, 39.0)])
+  windows = windows_of(5, [(0, 0, 0), (4, 500, 600)])
+  others = rival_swaps(reconcile(5, links, Options {}, windows), links, Options {}, windows)
+  expect links.map(link => others.all(other => other.connects(link))) == [false, true, false, true]
+}

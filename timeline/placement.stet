@@ -1,6 +1,6 @@
 // Decides which recordings go on the shared timeline, and where.
 
-part clips
+part clashes, clips
 
 import ../matching/peaks { Pair }
 import ../options { Options }
@@ -205,7 +205,7 @@ fn Evidence.timeline(self, aside: Members) -> Timeline {
   joined = loops.reconcile(count, @as_votes(links, draft), @options, @windows)
   rivals = @rival_starts(joined, links)
   sure = rivals.map(starts => starts.is_empty())
-  firm = loops.firm_groups(joined, links, sure, @options, @windows)
+  firm = loops.firm_groups(joined, @uncontested(links, joined, aside), sure, @options, @windows)
   anchor = @choose_anchor(joined, firm, sure, aside)
   prove if is_linked(anchor, links) { is_linked(anchor, @links) }
   prove firm.rests_on(@links, @options.loop_tolerance)
@@ -230,7 +230,10 @@ fn link_of(pair: Pair) -> Link? {
 fn Evidence.as_votes(self, links: [Link], joined: Layout) -> List<Link> {
   claim every index in 0..@tracks.size { is_linked(index, result) == is_linked(index, links) }
 
-  repeated = List.filled_by(@tracks.size, index => @is_mostly_a_repeat(index, joined))
+  repeated = List.filled_by(
+    @tracks.size,
+    index => @is_mostly_a_repeat(index, joined) or @is_torn(index, joined),
+  )
   links.map(link => {
     weight = if repeated[link.first] or repeated[link.second] { 1.0e-6 } else { 1.0 }
     Link { ..link, score: weight * link.score }
@@ -258,39 +261,6 @@ fn Evidence.rival_starts(self, joined: Layout, links: [Link]) -> List<List<Int>>
   })
 
   List.filled_by(@tracks.size, index => @without_borrowed_doubt(index, rivals, joined))
-}
-
-// Doubt between two recordings would leave out both. If windows hold just one of them where it is,
-// the doubt is all the other's.
-fn Evidence.without_borrowed_doubt(
-  self,
-  recording: Size,
-  rivals: [List<Int>],
-  joined: Layout,
-) -> List<Int> {
-  if rivals[recording].is_empty() or @windows.get(recording) is not some(some(_)) {
-    return rivals[recording]
-  }
-
-  group = joined.group_of(recording)
-  is_loose =
-    List.filled_by(@tracks.size, index => @windows[index] is none and not rivals[index].is_empty())
-  by_loose = @suggested_starts(
-    recording,
-    List.filled_by(group.size, index => group[index] and is_loose[index]),
-    joined,
-  )
-  by_others = @suggested_starts(
-    recording,
-    List.filled_by(group.size, index => group[index] and not is_loose[index]),
-    joined,
-  )
-  shifts = joined.allowed_shifts(List.filled_by(group.size, index => index == recording), @windows)
-  rivals[recording].filter(start => {
-    shifts.has(start - joined.spots[recording].start)
-      or by_others.has(start)
-      or not by_loose.has(start)
-  })
 }
 
 // Returns the other starts that a recording's matches suggest, and that fit its group nearly as
