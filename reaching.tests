@@ -114,3 +114,19 @@ test "a clip that's the same on two recordings that windows keep apart is placed
   found = align_within(recordings, windows_of([(0, 0, 0), (1, 2300, 2500)])).placements
   expect found[2] is not :placed(_) and found.count(each => each is :placed(_)) == 1
 }
+
+test "a broad peak has a stand-in where the limits just miss its top, and a narrow one hasn't" {
+  var rng = random.new(1)
+  is_smooth = each(true, false)
+  world = if is_smooth { scenes.rolling(edit rng, 6000, 12) } else { scenes.noise(edit rng, 6000) }
+  recordings = [0, 1500, 3000].map(start => scenes.record(edit rng, world[start..start + 3000]))
+  last = each(2998, 2999, 3001, 3002)
+  alignment = align_within(recordings, windows_of([(0, 0, 0), (2, last, last)]))
+  if is_smooth {
+    expect alignment.offset(0, 2) == last and alignment.offset(0, 1) is some(1498..=1502)
+    expect alignment.pairings.map(each => each.verdict) == [:agrees, :no_match, :agrees]
+    expect alignment.pairings.sum(each => each.ruled_out.size) == 1
+  } else {
+    expect alignment.placements.count(each => each is :placed(_)) == 1
+  }
+}

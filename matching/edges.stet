@@ -72,6 +72,15 @@ fn can_stand_in(offset: Match, top: Match, options: Options) -> Bool {
   offset.correlation >= (1.0 - options.ambiguity_margin) * top.correlation
 }
 
+// How far before and after a peak's top the offsets that could stand in for it go.
+fn leeway_of(top: Match, scored: [Match], memory: Size, options: Options) -> Window {
+  floor = (1.0 - options.ambiguity_margin) * top.correlation
+  Window {
+    earliest: 1 - way_down(top, floor, scored, memory, -1),
+    latest: way_down(top, floor, scored, memory, 1) - 1,
+  }
+}
+
 // Keeps the leads that are allowed. The peak of one that's just outside may be hidden from the
 // plain matches, so the nearest allowed offset is compared with it on their shared moments.
 fn Search.allowed_leads(self, leads: [Match]) -> List<Match> {

@@ -55,3 +55,8 @@ test "a peak has a stand-in just while that's within the margin, even if a bang 
 
   expect found[2] == [1002] and found[11] == []
 }
+
+test "a peak's leeway reaches just the offsets that could stand in for it" {
+  expect leeway_of(two_hills()[100], two_hills(), 5, Options {})
+    == Window { earliest: -4, latest: 4 }
+}

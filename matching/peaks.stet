@@ -50,6 +50,8 @@ pub data Pair {
   sustained: F64 = 1.0,
   // An offset that's no further than this from a match is on the same peak.
   width: Size = 0,
+  // How far from the best match an offset can be, and still stand in for it.
+  leeway: Window = Window { earliest: 0, latest: 0 },
   // The offsets that windows allow.
   allowed: Window = anywhere,
   // Where the peaks that had a say lie, if any did. Ruling out other offsets changes nothing.
@@ -57,7 +59,13 @@ pub data Pair {
 }
 
 // What a search of two tracks gives, with the meanings that it has in a Pair.
-type Findings { matches: List<Match>, faint: List<Match>, width: Size, extent: Window? }
+type Findings {
+  matches: List<Match>,
+  faint: List<Match>,
+  width: Size,
+  leeway: Window,
+  extent: Window?,
+}
 
 pub fn Pair.has(self, recording: Size) -> Bool { @first == recording or @second == recording }
 
@@ -87,10 +95,11 @@ pub fn Pair.is_upset_by(self, window: Window) -> Bool {
 }
 
 fn pair_of(first: Size, second: Size, tracks: [Track], options: Options, allowed: Window) -> Pair {
-  Findings { matches, faint, width, extent } = find(tracks[first], tracks[second], options, allowed)
+  Findings { matches, faint, width, leeway, extent } =
+    find(tracks[first], tracks[second], options, allowed)
   best = matches.first() else return Pair { first, second, matches, faint, allowed, extent }
   sustained = tracks[first].sustained_correlation(tracks[second], best.offset)
-  Pair { first, second, matches, faint, sustained, width, allowed, extent }
+  Pair { first, second, matches, faint, sustained, width, leeway, allowed, extent }
 }
 
 fn all_pairs(count: Size) -> List<(Size, Size)> {
@@ -175,8 +184,11 @@ fn all_peaks(
   (peaks, faint) = follow_leads(first, second, matches, plain, options, open)
   least = least_contending(options.min_score, options.ambiguity_margin)
   telling = peaks.filter(peak => peak.score >= least) + faint
+  best = top_of(peaks, options)
   Findings {
-    width: top_of(peaks, options).map(top => width_of(top, scored, memory)) else 0,
+    width: best.map(top => width_of(top, scored, memory)) else 0,
+    leeway: best.map(top => leeway_of(top, scored, memory, options))
+      else Window { earliest: 0, latest: 0 },
     extent: Window.around(telling.map(peak => peak.offset)),
     matches: if are_side_peaks(peaks, options) { [] } else { peaks },
     faint,
@@ -192,12 +204,12 @@ fn inside(window: Window, matches: [Match]) -> [Match] {
 // Two peaks like this one add up to one hill if their tops meet, so its width is that of its top.
 // That's at least 1, since a valley needs room.
 fn width_of(peak: Match, matches: [Match], memory: Size) -> Size {
-  way_down(peak, matches, memory, -1) + way_down(peak, matches, memory, 1) - 1
+  floor = min(floor_of(peak), top_share * peak.correlation)
+  way_down(peak, floor, matches, memory, -1) + way_down(peak, floor, matches, memory, 1) - 1
 }
 
-// How far it is in one direction to the first offset that's off the peak's top.
-fn way_down(peak: Match, matches: [Match], memory: Size, direction: Int) -> Size {
-  floor = min(floor_of(peak), top_share * peak.correlation)
+// How far it is in one direction to the first offset whose correlation is under `floor`.
+fn way_down(peak: Match, floor: F64, matches: [Match], memory: Size, direction: Int) -> Size {
   from = matches.partition_point(each => each.offset < peak.offset)
   var reached = 0
   for steps in 1..matches.size {

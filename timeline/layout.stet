@@ -14,11 +14,14 @@ pub data Link {
   sustained: F64 = 1.0,
   // An offset that's no further than this from its own is on the same peak.
   width: Size = 0,
+  // How far from its own an offset can be, and still stand in for it if windows rule it out.
+  leeway: Window = Window { earliest: 0, latest: 0 },
 }
 
 // The same link, seen from its second recording.
 pub fn Link.reversed(self) -> Link {
-  Link { ..self, first: @second, second: @first, offset: -@offset }
+  leeway = Window { earliest: -@leeway.latest, latest: -@leeway.earliest }
+  Link { ..self, first: @second, second: @first, offset: -@offset, leeway }
 }
 
 // Starts can only be compared within a group.

@@ -20,13 +20,22 @@ pub spec fn Layout.fits(self, windows: [Window?]) -> Bool {
   }
 }
 
-// Like join, but also passes over each link that would break two windows.
+// Like join, but also passes over each link that would break two windows, unless an offset that
+// can stand in for its own wouldn't.
 pub fn Layout.join_within(count: Size, links: [Link], windows: [Window?]) -> Layout {
   claim result.spots.size == count and result.is_drawn_by(links)
   claim if windows.is_empty() { result.is_grouped_by(links) }
 
   var layout = Layout.join(count, [])
-  for link in links { layout.add_within(link, windows) }
+  for link in links {
+    if layout.connects(link) { continue }
+    allowed = layout.allowed_offsets(link.first, link.second, windows)
+    offset = allowed.nearest(link.offset)
+    if offset == link.offset or link.leeway.has(offset - link.offset) {
+      layout.add(Link { ..link, offset })
+    }
+  }
+
   layout
 }
 

@@ -49,7 +49,20 @@ pub fn rival_moves(
   moves(current, links, options).filter(move => {
     move.broken > 0.0
       and peaks.is_nearly_as_high(move.mended, move.broken, options.ambiguity_margin)
-      and current.allowed_shifts(move.members, windows).has(move.shift)
+      and move.is_allowed(current, links, windows)
+  })
+}
+
+// A move that's a little too far is allowed if the links that it asks for could have stand-ins.
+fn Move.is_allowed(self, current: Layout, links: [Link], windows: [Window?]) -> Bool {
+  shift = current.allowed_shifts(@members, windows).nearest(@shift)
+  if shift == @shift { return true }
+  (asked, moved) = (current.shifted(@members, @shift), current.shifted(@members, shift))
+  links.any(link => {
+    @members[link.first] != @members[link.second]
+      and asked.connects(link)
+      and asked.misfit(link) == 0
+      and link.leeway.has(-moved.misfit(link))
   })
 }
 

@@ -135,13 +135,32 @@ test "the weakest link of a chain gives way if the chain would break two windows
   expect starts_within(links, windows_of(4, [(0, 0, 5), (3, 36, 99)])) == [0, 10, none, none]
 }
 
-test "a move that would break two windows is no rival" {
+test "a move that would break two windows is no rival, unless it has a stand-in that wouldn't" {
   trio = links_of([(0, 1, 1, 90.0), (1, 2, 1, 90.0)])
-  links = trio + links_of([(3, 4, 1, 90.0), (2, 3, 1, 20.0), (0, 4, 54, 19.0)])
-  latest = each(53, 54)
+  (latest, leeway) = (each(51..55), each(0, 2))
+  links = (trio + links_of([(3, 4, 1, 90.0), (2, 3, 1, 20.0), (0, 4, 54, 19.0)])).map(link => Link {
+    ..link,
+    leeway: Window { earliest: -leeway, latest: 0 },
+  })
+
   windows = windows_of(5, [(1, 1, 1), (4, 0, latest)])
   settled = reconcile(5, links, Options {}, windows)
-  expect rival_moves(settled, links, Options {}, windows).is_empty() == (latest == 53)
+  expect rival_moves(settled, links, Options {}, windows).is_empty() == (latest + leeway < 54)
+}
+
+test "a link that has no stand-in takes that of a stronger one in its chain" {
+  broad = Link {
+    first: 0,
+    second: 1,
+    offset: 10,
+    score: 30.0,
+    width: 8,
+    leeway: Window { earliest: -2, latest: 2 },
+  }
+
+  links = [broad] + links_of([(1, 2, 10, 20.0)])
+  expect starts_within(links, windows_of(3, [(0, 0, 0), (2, 22, 30)])) == [0, 12, 22]
+  expect starts_within(links, windows_of(3, [(0, 0, 0), (2, 23, 30)])) == [0, 10, none]
 }
 
 test "blocked links that agree outvote a stronger one that blocks them" {

@@ -222,6 +222,7 @@ fn link_of(pair: Pair) -> Link? {
     score: only.score,
     sustained: pair.sustained,
     width: pair.width,
+    leeway: pair.leeway,
   }
 }
 
