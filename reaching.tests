@@ -130,3 +130,17 @@ test "a broad peak has a stand-in where the limits just miss its top, and a narr
     expect alignment.placements.count(each => each is :placed(_)) == 1
   }
 }
+
+// Through the weak pairing, the first recording's window settles both clips. But their own windows
+// disagree, which would rule that pairing out and leave the second clip placed for no reason.
+test "a clip isn't placed by limits that came through a pairing which then gives way" {
+  var world = scenes.lehmer(1, 6000)
+  scenes.repeat(edit world, 1100, 1700, 300)
+  scenes.repeat(edit world, 2600, 5000, 300)
+  recordings = [(0, 1000), (500, 2200), (2100, 6000), (1100, 1400), (2600, 2900)].map(
+    ((from, to)) => exactly(world[from..to])
+  )
+  windows = windows_of([(0, -50, 50), (3, 1130, 1130), (4, 2570, 2570)])
+  expect align_within(recordings, windows).placements
+    == [:placed(0), :placed(500), :placed(2100), :placed(1100), :detached]
+}

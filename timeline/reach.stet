@@ -9,6 +9,7 @@ import ../options { Options }
 import ../signal/track { Track }
 import ../windows { Window, anywhere, offsets_between }
 import ./layout { Layout, Link }
+import ./loops
 import ./placement { Placement }
 
 // Returns the pairs without what's ruled out, and the placements that those give.
@@ -22,15 +23,45 @@ pub fn settle(
     return (free, placement.place(tracks, free, options).placements)
   }
 
-  var pairs = narrowed(free, allowed_by([], free, windows), tracks, options)
+  own = narrowed(free, allowed_by([], free, windows), tracks, options)
+  var pairs = copy own, trust = Trust {}
+
+  // Each pass takes a peak from a pair, or else doubts one more tie, so this comes to an end.
   loop {
     outcome = placement.place(tracks, pairs, options, windows)
-    allowed = allowed_by(outcome.ties, pairs, windows)
+    if trust.doubt_any(Layout.join(tracks.size, outcome.ties), options) {
+      pairs = own
+      continue
+    }
 
-    // A pair is only upset by losing a peak, so this comes to an end.
+    allowed = allowed_by(trust.rely_on(outcome.ties), pairs, windows)
     if not is_any_upset(pairs, allowed) { return (pairs, outcome.placements) }
     pairs = narrowed(pairs, allowed, tracks, options)
   }
+}
+
+// A match that's uncovered can overturn a tie that has already ruled something out. All that the
+// ties ruled out is then restored, and that one passes on nothing more.
+type Trust {
+  // The ties that have passed on limits so far, and those that may not, by their recordings.
+  relied: Map<(Size, Size), Link> = Map(),
+  doubted: Set<(Size, Size)> = Set(),
+}
+
+// Returns the ties that aren't doubted.
+fn Trust.rely_on(edit self, ties: [Link]) -> List<Link> {
+  trusted = ties.filter(tie => not @doubted.has((tie.first, tie.second)))
+  for tie in trusted { @relied[(tie.first, tie.second)] = tie }
+  trusted
+}
+
+// Doubts the ties that no longer hold. If there are any, it starts afresh and returns true.
+fn Trust.doubt_any(edit self, firm: Layout, options: Options) -> Bool {
+  broken = @relied.filter((_, tie) => not loops.is_accepted(firm, tie, options)).keys()
+  if broken.is_empty() { return false }
+  @doubted.extend(broken)
+  @relied.clear()
+  true
 }
 
 // The offsets that each pair can have without breaking two windows, together with some of the ties.
