@@ -43,6 +43,19 @@ test "a recording that's given alone puts moment 0 in its own window" {
   expect align_within(whole_and_clip()[..1], windows_of([(0, -5, 9)])).moment_zero == between(-5, 9)
 }
 
+// Trends hide the second time, which scores too little to be a match if it were the only one.
+test "a hidden match is kept when the one that it was found beside is ruled out" {
+  var world = scenes.summed(scenes.lehmer(23, 3000))
+  scenes.repeat(edit world, 300, 1800, 300)
+  recordings = [
+    scenes.record_lehmer(world, 0.2, 2000003),
+    scenes.record_lehmer(world[300..600], 0.2, 4000037),
+  ]
+  expect align(recordings).placements[1] == :ambiguous([300, 1800])
+  expect align_within(recordings, windows_of([(0, 0, 0), (1, 1000, 2000)])).placements[1]
+    == :placed(1800)
+}
+
 fn shifted_by_737() -> List<Recording> {
   world = scenes.lehmer(1, 3737)
   [exactly(world[..3000]), exactly(world[737..])]

@@ -31,6 +31,8 @@ type Search {
   settled: [Match],
   options: Options,
   allowed: Window = anywhere,
+  // The allowed matches that a wider search found.
+  known: [Match] = [],
 }
 
 // Returns the pair's peaks, and its faint ones. `plain` has the peaks among `matches`, in order,
@@ -41,7 +43,7 @@ fn follow_leads(
   matches: [Match],
   plain: [Match],
   options: Options,
-  allowed: Window,
+  scope: Scope,
 ) -> (List<Match>, List<Match>) {
   // It never mixes the two kinds of score in one pair's peaks.
   claim identical(result.0, plain) or are_rescored(result.0, first, second, options)
@@ -57,10 +59,11 @@ fn follow_leads(
     lag,
     settled: if_convincing(plain, options),
     options,
-    allowed,
+    allowed: scope.allowed,
   }
 
-  (peaks, faint) = search.follow(matches, plain)
+  known = search.allowed_leads(scope.known)
+  (peaks, faint) = Search { ..search, known }.follow(matches, plain)
   if not (first.is_straightened() or second.is_straightened()) { return (peaks, faint) }
   Search { ..search, settled: if_convincing(peaks, options) }.with_copies(peaks, faint)
 }
@@ -77,7 +80,8 @@ fn Search.follow(self, matches: [Match], plain: [Match]) -> (List<Match>, List<M
   (whole, partial) = @rescored(matches)
   (peaks, pieces) = @contenders_and_pieces(whole, partial)
   top = top_of(whole, @options) else return (plain, [])
-  needed = @options.min_score * if @settled.is_empty() { lone_lead_factor } else { 1.0 }
+  needed = @options.min_score
+    * if @settled.is_empty() and @known.is_empty() { lone_lead_factor } else { 1.0 }
   if top.score < needed { return (plain, peaks + pieces) }
   if peaks.all(peak => @is_accounted_for(peak)) { (plain, pieces) } else { (peaks, pieces) }
 }
@@ -126,7 +130,7 @@ fn Search.rescored(self, matches: [Match]) -> (List<Match>, List<Match>) {
 
   if @limit() == 0 or @settled.size > @limit() { return ([], []) }
   @scored_again(
-    (@change_leads() + @lesser_leads(matches)).filter(lead => not @is_accounted_for(lead))
+    (@known + @change_leads() + @lesser_leads(matches)).filter(lead => not @is_accounted_for(lead))
   )
 }
 

@@ -58,6 +58,10 @@ pub data Pair {
   extent: Window? = none,
 }
 
+// The offsets to search, and the matches that a wider search found. One of those may have been
+// hidden, and found only on the strength of another that's now ruled out.
+type Scope { allowed: Window = anywhere, known: [Match] = [] }
+
 // What a search of two tracks gives, with the meanings that it has in a Pair.
 type Findings {
   matches: List<Match>,
@@ -76,7 +80,7 @@ pub fn match_pairs(tracks: [Track], options: Options) -> List<Pair> {
   }
 
   parallel.map(all_pairs(tracks.size), ((first, second)) => {
-    pair_of(first, second, tracks, options, anywhere)
+    pair_of(first, second, tracks, options, Scope {})
   })
 }
 
@@ -84,7 +88,7 @@ pub fn match_pairs(tracks: [Track], options: Options) -> List<Pair> {
 pub fn Pair.within(self, window: Window, tracks: [Track], options: Options) -> Pair {
   allowed = @allowed.within(window)
   if @is_upset_by(window) {
-    pair_of(@first, @second, tracks, options, allowed)
+    pair_of(@first, @second, tracks, options, Scope { allowed, known: @matches })
   } else {
     Pair { ..self, allowed }
   }
@@ -94,9 +98,10 @@ pub fn Pair.is_upset_by(self, window: Window) -> Bool {
   @extent is some(extent) and not window.covers(extent)
 }
 
-fn pair_of(first: Size, second: Size, tracks: [Track], options: Options, allowed: Window) -> Pair {
+fn pair_of(first: Size, second: Size, tracks: [Track], options: Options, scope: Scope) -> Pair {
+  allowed = scope.allowed
   Findings { matches, faint, width, leeway, extent } =
-    find(tracks[first], tracks[second], options, allowed)
+    find(tracks[first], tracks[second], options, scope)
   best = matches.first() else return Pair { first, second, matches, faint, allowed, extent }
   sustained = tracks[first].sustained_correlation(tracks[second], best.offset)
   Pair { first, second, matches, faint, sustained, width, leeway, allowed, extent }
@@ -128,14 +133,14 @@ spec fn are_in_order(pairs: [(Size, Size)]) -> Bool {
   every at in 1..pairs.size { pairs[at - 1] < pairs[at] }
 }
 
-fn find(first: Track, second: Track, options: Options, allowed: Window = anywhere) -> Findings {
+fn find(first: Track, second: Track, options: Options, scope: Scope = Scope {}) -> Findings {
   claim terminates
   claim are_sound(result.matches, first.recorded, second.recorded, options)
   claim every found in result.faint { found.overlap >= options.min_overlap }
 
   // A stricter least score only drops peaks. It mustn't change how the others are scored.
   usual = Options { ..options, min_score: min(options.min_score, Options {}.min_score) }
-  found = all_peaks(first, second, usual, allowed)
+  found = all_peaks(first, second, usual, scope)
 
   // Short overlaps are dropped last. Otherwise the flank of a peak that's just too short would win,
   // a few samples from the truth.
@@ -166,22 +171,18 @@ pub proof fn stricter_only_drops(first: Track, second: Track, options: Options, 
 }
 
 // Finds a pair's allowed peaks, however little they overlap.
-fn all_peaks(
-  first: Track,
-  second: Track,
-  options: Options,
-  allowed: Window = anywhere,
-) -> Findings {
+fn all_peaks(first: Track, second: Track, options: Options, scope: Scope = Scope {}) -> Findings {
   scored = scoring.score_offsets(first.signal, second.signal, options)
   memory = min(first.signal.memory, second.signal.memory)
-  open = without_flanks(allowed, scored, memory, options)
+  open = without_flanks(scope.allowed, scored, memory, options)
   matches = inside(open, scored)
   var plain = List<Match>()
   if top_of(matches, options) is some(top) {
     plain = hilltops(matches, memory, each => is_contender(each, top, options.ambiguity_margin))
   }
 
-  (peaks, faint) = follow_leads(first, second, matches, plain, options, open)
+  (peaks, faint) =
+    follow_leads(first, second, matches, plain, options, Scope { ..scope, allowed: open })
   least = least_contending(options.min_score, options.ambiguity_margin)
   telling = peaks.filter(peak => peak.score >= least) + faint
   best = top_of(peaks, options)
