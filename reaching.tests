@@ -70,6 +70,22 @@ test "a clip's window doesn't settle a clip with none, or a longer recording tha
   expect alignment.placements == [:placed(0), :ambiguous([1300, 2800]), :placed(2800)]
 }
 
+test "two clips that match each other are placed at their own times" {
+  world = exactly(world_with_a_repeat())
+  recordings: List<Recording> = [
+    world[..2000],
+    world[1000..3300],
+    world[2500..],
+    world[1300..1600],
+    world[2800..3100],
+  ]
+
+  // The clips' windows allow them to have started together, and each has just one of the times.
+  windows = windows_of([(0, 0, 0), (2, 2500, 2500), (3, 0, 2500), (4, 1500, 4000)])
+  expect align_within(recordings, windows).placements
+    == [0, 1000, 2500, 1300, 2800].map(start => Placement.placed(start))
+}
+
 // Three recordings of one world, each of which overlaps the next.
 fn chain_of(spans: [(Int, Int)]) -> List<Recording> {
   world = scenes.lehmer(1, 2500)

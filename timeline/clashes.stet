@@ -48,35 +48,39 @@ fn Evidence.is_torn(self, recording: Size, joined: Layout) -> Bool {
   0 < blocked < close.size
 }
 
-// Doubt between two recordings would leave out both. If windows hold just one of them where it is,
-// the doubt is all the other's.
-fn Evidence.without_borrowed_doubt(
+// Drops each rival start that the recording's own window rules out, going by the sure recordings
+// that the host which suggests it is tied to. One that's tied only through the recording itself has
+// no say, since it would move too.
+fn Evidence.allowed_rivals(
   self,
   recording: Size,
   rivals: [List<Int>],
   joined: Layout,
+  links: [Link],
 ) -> List<Int> {
-  if rivals[recording].is_empty() or @windows.get(recording) is not some(some(_)) {
-    return rivals[recording]
+  if rivals[recording].is_empty() { return [] }
+  some(some(own)) = @windows.get(recording) else return rivals[recording]
+  ties = loops.ties_of(joined, links, @options)
+  rest = joined.split(ties.filter(tie => tie.first != recording and tie.second != recording))
+  sure = List.filled_by(@windows.size, index => if rivals[index].is_empty() {
+    @windows[index]
+  } else {
+    none
+  })
+
+  var is_allowed = Map<Int, Bool>()
+  for pair in @pairs {
+    (host, sign) = if pair.second == recording { (pair.first, 1) } else { (pair.second, -1) }
+    if not pair.has(recording) or joined.spots[host].group != joined.spots[recording].group {
+      continue
+    }
+
+    allowed = offsets_between(rest.times_of(host, sure), own)
+    for found in pair.matches + pair.faint {
+      edit verdict = is_allowed.get_or_insert(joined.spots[host].start + sign * found.offset, false)
+      if allowed.has(sign * found.offset) { verdict = true }
+    }
   }
 
-  group = joined.group_of(recording)
-  is_loose =
-    List.filled_by(@tracks.size, index => @windows[index] is none and not rivals[index].is_empty())
-  by_loose = @suggested_starts(
-    recording,
-    List.filled_by(group.size, index => group[index] and is_loose[index]),
-    joined,
-  )
-  by_others = @suggested_starts(
-    recording,
-    List.filled_by(group.size, index => group[index] and not is_loose[index]),
-    joined,
-  )
-  shifts = joined.allowed_shifts(List.filled_by(group.size, index => index == recording), @windows)
-  rivals[recording].filter(start => {
-    shifts.has(start - joined.spots[recording].start)
-      or by_others.has(start)
-      or not by_loose.has(start)
-  })
+  rivals[recording].filter(start => is_allowed.get(start) != false)
 }

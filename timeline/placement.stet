@@ -5,7 +5,7 @@ part clashes, clips
 import ../matching/peaks { Pair }
 import ../options { Options }
 import ../signal/track { Track }
-import ../windows { Window }
+import ../windows { Window, offsets_between }
 import ./clues { Clues }
 import ./layout { Layout, Link, Members }
 import ./loops
@@ -261,7 +261,7 @@ fn Evidence.rival_starts(self, joined: Layout, links: [Link]) -> List<List<Int>>
     moved + @second_look(index, joined) + faint
   })
 
-  List.filled_by(@tracks.size, index => @without_borrowed_doubt(index, rivals, joined))
+  List.filled_by(@tracks.size, index => @allowed_rivals(index, rivals, joined, links))
 }
 
 // Returns the other starts that a recording's matches suggest, and that fit its group nearly as
