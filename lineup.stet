@@ -15,6 +15,7 @@ import ./signal/sliding { Signal }
 import ./signal/track { Track }
 import ./signal/trend
 import ./timeline/curve
+import ./timeline/layout
 import ./timeline/placement
 import ./timeline/reach
 import ./windows as ranges
@@ -222,18 +223,56 @@ pub fn align_within(
     }
   }
 
+  // A bad window is refused.
+  claim if succeeds {
+    every recording, window in windows {
+      recording < recordings.size and window.earliest <= window.latest
+    }
+  }
+
+  // Moment 0 has times if a placed recording has a window. There's at least one, and they're just
+  // those at which the placed recordings fit their windows, all at once.
+  claim if succeeds {
+    match result.moment_zero {
+      some(zero) => zero.earliest <= zero.latest and every time: Int {
+        (zero.earliest <= time <= zero.latest) == all_fit(time, result.placements, windows)
+      }
+      none => every recording, _ in windows { result.placements[recording] is not :placed(_) }
+    }
+  }
+
+  // No match breaks its pair's own two windows.
+  claim if succeeds {
+    every pairing in result.pairings {
+      if windows.get(pairing.first) is some(a) and windows.get(pairing.second) is some(b) {
+        every found in pairing.matches {
+          b.earliest - a.latest <= found.offset <= b.latest - a.earliest
+        }
+      }
+    }
+  }
+
   limits = listed(windows, recordings.size)
   (detrended, bends) = without_trends(recordings, options.trend_radius)
   tracks = tracks_of(recordings, detrended, bends)
   free = peaks.match_pairs(tracks, options)
   (pairs, placements) = reach.settle(tracks, free, limits, options)
+  pairings = pairings_of(pairs, free, placements, options.loop_tolerance)
+  prove pairings.map(each => (each.first, each.second))
+    == free.map(pair => (pair.first, pair.second))
   starts = placements.map(each => each.start())
+  points = curve.combine(detrended, starts)
+  prove every moment, point in points {
+    point.count == placed_samples_at(moment, recordings, placements)
+  }
+
+  prove every i, a in windows { limits.get(i) is some(some(each)) and each == a }
+  prove layout.are_valid(limits)
+  prove placement.fit_their_windows(placements, limits)
   Alignment {
-    pairings: List.filled_by(pairs.size, at => {
-      pairing_of(pairs[at], free[at].matches, placements, options.loop_tolerance)
-    }),
-    curve: curve.combine(detrended, starts),
-    moment_zero: moment_zero_of(starts, limits),
+    pairings,
+    curve: points,
+    moment_zero: moment_zero_of(placements, windows),
     placements,
   }
 }
@@ -262,6 +301,20 @@ pub fn Alignment.ambiguous(self) -> List<Size> {
 
 // Returns each recording's window, or an empty list if there are none.
 fn listed(windows: Map<Size, Window>, count: Size) -> List<Window?> {
+  claim if succeeds {
+    result.size == if windows.is_empty() { 0 } else { count }
+  }
+
+  claim if succeeds {
+    every recording, each in result { each == windows.get(recording) }
+  }
+
+  claim if succeeds {
+    every recording, window in windows {
+      recording < count and -furthest_time <= window.earliest <= window.latest <= furthest_time
+    }
+  }
+
   for recording, window in windows {
     if fault_of(window, recording, count) is some(fault) { fail BadWindow { recording, fault } }
   }
@@ -279,12 +332,29 @@ fn fault_of(window: Window, recording: Size, count: Size) -> WindowFault? {
   none
 }
 
-fn moment_zero_of(starts: [Size?], windows: [Window?]) -> Window? {
-  var times: Window? = none
-  for index, each in windows {
-    if each is some(window) and starts[index] is some(start) {
-      times = (times else ranges.anywhere).within(window.shifted(-start))
+fn moment_zero_of(placements: [Placement], windows: Map<Size, Window>) -> Window? {
+  claim match result {
+    some(zero) => every recording, window in windows {
+      if placements.get(recording) is some(:placed(start)) {
+        window.earliest - start <= zero.earliest and zero.latest <= window.latest - start
+      }
     }
+    none => every recording, _ in windows { placements.get(recording) is not some(:placed(_)) }
+  }
+
+  claim if result is some(zero) {
+    (any recording, window in windows {
+      placements.get(recording) is some(:placed(start)) and zero.earliest == window.earliest - start
+    })
+      and any recording, window in windows {
+        placements.get(recording) is some(:placed(start)) and zero.latest == window.latest - start
+      }
+  }
+
+  var times: Window? = none
+  for recording, window in windows {
+    start = placements[recording].start() else continue
+    times = (times else ranges.anywhere).within(window.shifted(-start))
   }
 
   times
@@ -333,12 +403,32 @@ fn offset_between(first: Placement, second: Placement) -> Int? {
   (try second.start()) - (try first.start())
 }
 
-// `free` has the matches that the pair would have without windows.
-fn pairing_of(pair: Pair, free: [Match], placements: [Placement], tolerance: Size) -> Pairing {
-  offset = offset_between(placements[pair.first], placements[pair.second])
-  verdict = verdict_on(pair.matches, offset, tolerance)
-  ruled_out = free.filter(found => not pair.allowed.has(found.offset))
-  Pairing { first: pair.first, second: pair.second, matches: pair.matches, verdict, ruled_out }
+// `free` has the same pairs, as they would be without windows.
+fn pairings_of(
+  pairs: [Pair],
+  free: [Pair],
+  placements: [Placement],
+  tolerance: Size,
+) -> List<Pairing> {
+  claim result.size == pairs.size
+  claim every at, pairing in result {
+    pairing.first == pairs[at].first
+      and pairing.second == pairs[at].second
+      and identical(pairing.matches, pairs[at].matches)
+      and is_fair(pairing, placements, tolerance)
+  }
+
+  List.filled_by(pairs.size, at => {
+    pair = pairs[at]
+    offset = offset_between(placements[pair.first], placements[pair.second])
+    Pairing {
+      first: pair.first,
+      second: pair.second,
+      matches: pair.matches,
+      verdict: verdict_on(pair.matches, offset, tolerance),
+      ruled_out: free[at].matches.filter(found => not pair.allowed.has(found.offset)),
+    }
+  })
 }
 
 fn verdict_on(matches: [Match], final_offset: Int?, tolerance: Size) -> Verdict {
@@ -361,6 +451,14 @@ spec fn is_fair(pairing: Pairing, placements: [Placement], tolerance: Int) -> Bo
     (pairing.verdict == :no_match) == (pairing.matches.size == 0)
       and (pairing.verdict == :unused) == (pairing.matches.size == 1)
       and (pairing.verdict == :rival_matches) == (pairing.matches.size >= 2)
+  }
+}
+
+spec fn all_fit(zero: Int, placements: [Placement], windows: Map<Size, Window>) -> Bool {
+  every recording, window in windows {
+    if placements.get(recording) is some(:placed(start)) {
+      window.earliest <= zero + start <= window.latest
+    }
   }
 }
 

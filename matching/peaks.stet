@@ -75,9 +75,7 @@ pub fn Pair.has(self, recording: Size) -> Bool { @first == recording or @second 
 
 pub fn match_pairs(tracks: [Track], options: Options) -> List<Pair> {
   claim are_all_pairs(result.map(pair => (pair.first, pair.second)), tracks.size)
-  claim every pair in result {
-    are_sound(pair.matches, tracks[pair.first].recorded, tracks[pair.second].recorded, options)
-  }
+  claim every pair in result { pair.is_sound(tracks, options) }
 
   parallel.map(all_pairs(tracks.size), ((first, second)) => {
     pair_of(first, second, tracks, options, Scope {})
@@ -86,6 +84,10 @@ pub fn match_pairs(tracks: [Track], options: Options) -> List<Pair> {
 
 // The same pair, once every offset outside `window` is ruled out too.
 pub fn Pair.within(self, window: Window, tracks: [Track], options: Options) -> Pair {
+  claim result.first == @first and result.second == @second
+  claim result.allowed == @allowed.within(window)
+  claim if @is_sound(tracks, options) { result.is_sound(tracks, options) }
+
   allowed = @allowed.within(window)
   if @is_upset_by(window) {
     pair_of(@first, @second, tracks, options, Scope { allowed, known: @matches })
@@ -95,7 +97,15 @@ pub fn Pair.within(self, window: Window, tracks: [Track], options: Options) -> P
 }
 
 pub fn Pair.is_upset_by(self, window: Window) -> Bool {
-  @extent is some(extent) and not window.covers(extent)
+  (@extent is some(extent) and not window.covers(extent))
+    or @matches.any(found => not window.has(found.offset))
+}
+
+// Its matches are sound, and allowed.
+pub spec fn Pair.is_sound(self, tracks: [Track], options: Options) -> Bool {
+  @first < @second < tracks.size
+    and are_sound(@matches, tracks[@first].recorded, tracks[@second].recorded, options)
+    and every found in @matches { @allowed.earliest <= found.offset <= @allowed.latest }
 }
 
 fn pair_of(first: Size, second: Size, tracks: [Track], options: Options, scope: Scope) -> Pair {
@@ -136,6 +146,7 @@ spec fn are_in_order(pairs: [(Size, Size)]) -> Bool {
 fn find(first: Track, second: Track, options: Options, scope: Scope = Scope {}) -> Findings {
   claim terminates
   claim are_sound(result.matches, first.recorded, second.recorded, options)
+  claim every found in result.matches { scope.allowed.has(found.offset) }
   claim every found in result.faint { found.overlap >= options.min_overlap }
 
   // A stricter least score only drops peaks. It mustn't change how the others are scored.
@@ -144,7 +155,12 @@ fn find(first: Track, second: Track, options: Options, scope: Scope = Scope {}) 
 
   // Short overlaps are dropped last. Otherwise the flank of a peak that's just too short would win,
   // a few samples from the truth.
-  peaks = long_enough(found.matches, first, second, options.min_overlap)
+  peaks = long_enough(
+    found.matches.filter(peak => scope.allowed.has(peak.offset)),
+    first,
+    second,
+    options.min_overlap,
+  )
   faint = found.faint.filter(peak => peak.overlap >= options.min_overlap)
   if peaks.any(peak => peak.score >= options.min_score) {
     return Findings { ..found, matches: peaks, faint }
@@ -238,6 +254,9 @@ fn are_side_peaks(peaks: [Match], options: Options) -> Bool {
 // of floats, so those that could win are counted again in whole numbers.
 fn long_enough(found: [Match], first: Track, second: Track, least: Size) -> List<Match> {
   claim have_overlaps(result, first.recorded, second.recorded, least)
+  claim every peak in result {
+    any each in found { each.offset == peak.offset }
+  }
 
   var peaks = List<Match>()
   for peak in found.filter(each => each.overlap >= least).sorted_by(each => -each.score) {

@@ -5,7 +5,9 @@ part of placement
 // Leaves out each link that blocks others which are nearly as convincing, so that neither side
 // places anything. A pair with rival matches can't take a link's place, but can contest it.
 fn Evidence.uncontested(self, links: [Link], joined: Layout, aside: Members) -> List<Link> {
-  claim every link in result { links.has(link) }
+  claim every link in result {
+    any each in links { identical(each, link) }
+  }
 
   if @windows.is_empty() { return links }
   challengers = @pairs

@@ -160,10 +160,28 @@ pub fn Layout.earliest_start(self, members: Members) -> Int {
 pub fn Layout.split(self, links: [Link]) -> Layout {
   claim result.spots.size == @spots.size and result.is_grouped_by(links)
   claim every index, spot in result.spots { spot.start == @spots[index].start }
+  claim if every link in links { @spans(link) } { result.is_finer_than(self) }
 
-  var spots = Layout.join(@spots.size, links).spots
+  var apart = Layout.join(@spots.size, [])
+  for link in links {
+    invariant apart.spots.size == @spots.size
+    invariant if every each in links { @spans(each) } { apart.is_finer_than(self) }
+
+    apart.add(link)
+  }
+
+  var spots = apart.spots
   for index, edit spot in spots { spot.start = @spots[index].start }
   Layout { spots }
+}
+
+// Any two recordings that it groups are in one group of `other` too.
+pub spec fn Layout.is_finer_than(self, other: Layout) -> Bool {
+  @spots.size == other.spots.size and every i, a in @spots {
+    every j, b in @spots {
+      a.group != b.group or other.spots[i].group == other.spots[j].group
+    }
+  }
 }
 
 // The result has no joins, since the shift may break them.

@@ -20,11 +20,18 @@ pub spec fn Layout.fits(self, windows: [Window?]) -> Bool {
   }
 }
 
+pub spec fn are_valid(windows: [Window?]) -> Bool {
+  every each in windows {
+    if each is some(window) { window.earliest <= window.latest }
+  }
+}
+
 // Like join, but also passes over each link that would break two windows, unless an offset that
 // can stand in for its own wouldn't.
 pub fn Layout.join_within(count: Size, links: [Link], windows: [Window?]) -> Layout {
   claim result.spots.size == count and result.is_drawn_by(links)
   claim if windows.is_empty() { result.is_grouped_by(links) }
+  claim if are_valid(windows) { result.fits(windows) }
 
   var layout = Layout.join(count, [])
   for link in links {
@@ -32,7 +39,7 @@ pub fn Layout.join_within(count: Size, links: [Link], windows: [Window?]) -> Lay
     allowed = layout.allowed_offsets(link.first, link.second, windows)
     offset = allowed.nearest(link.offset)
     if offset == link.offset or link.leeway.has(offset - link.offset) {
-      layout.add(Link { ..link, offset })
+      layout.add_within(Link { ..link, offset }, windows)
     }
   }
 
@@ -40,6 +47,24 @@ pub fn Layout.join_within(count: Size, links: [Link], windows: [Window?]) -> Lay
 }
 
 pub fn Layout.add_within(edit self, link: Link, windows: [Window?]) {
+  claim if (old self).fits(windows) { @fits(windows) }
+  claim @spots.size == old @spots.size
+
+  // It does nothing, or else meets the link exactly, and undoes and draws in nothing else.
+  claim @spots == old @spots or @meets(link, 0)
+  claim every i, a in old @spots {
+    every j, b in old @spots {
+      if a.group == b.group {
+        @spots[i].group == @spots[j].group
+          and @spots[j].start - @spots[i].start == b.start - a.start
+      }
+    }
+  }
+
+  claim every index in 0..@spots.size {
+    if (old self).is_alone(index) and not link.has(index) { @is_alone(index) }
+  }
+
   if @connects(link) { return }
   if @allowed_offsets(link.first, link.second, windows).has(link.offset) { @add(link) }
 }
@@ -51,6 +76,17 @@ pub fn Layout.allowed_offsets(self, first: Size, second: Size, windows: [Window?
 
 // When a recording can have started, going by all the windows in its group.
 pub fn Layout.times_of(self, recording: Size, windows: [Window?]) -> Window? {
+  claim every index, each in windows {
+    if each is some(window)
+        and @spots.get(index) is some(spot)
+        and spot.group == @spots[recording].group {
+      lag = @spots[recording].start - spot.start
+      result is some(times)
+        and window.earliest + lag <= times.earliest
+        and times.latest <= window.latest + lag
+    }
+  }
+
   own = @spots[recording]
   var times: Window? = none
   for index, each in windows {

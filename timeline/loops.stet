@@ -23,6 +23,7 @@ pub data Move { members: Members, shift: Int, mended: F64, broken: F64 }
 pub fn reconcile(count: Size, links: [Link], options: Options, windows: [Window?] = []) -> Layout {
   claim result.spots.size == count and result.is_drawn_by(links)
   claim if windows.is_empty() { result.is_grouped_by(links) }
+  claim if layout.are_valid(windows) { result.fits(windows) }
   claim terminates
 
   ranked = links.sorted_by(link => -link.score)
@@ -76,6 +77,7 @@ pub fn firm_groups(
 ) -> Layout {
   claim result.spots.size == current.spots.size
   claim result.rests_on(links, options.loop_tolerance)
+  claim if current.fits(windows) { result.fits(windows) }
 
   // A recording whose start isn't sure is tied to no other.
   claim every index in 0..min(sure.size, result.spots.size) {
@@ -85,11 +87,24 @@ pub fn firm_groups(
   accepted = links.filter(
     link => sure[link.first] and sure[link.second] and is_accepted(current, link, options)
   )
-  var firm =
-    current.split(accepted.filter(link => current.misfit(link).abs() <= options.loop_tolerance))
+  close = accepted.filter(link => current.misfit(link).abs() <= options.loop_tolerance)
+  var firm = current.split(close)
+  prove every link in close { firm.meets(link, options.loop_tolerance) }
+  prove firm.rests_on(close, options.loop_tolerance)
+  prove every index in 0..min(sure.size, firm.spots.size) { sure[index] or firm.is_alone(index) }
 
   // One that misses by more may have given way to the links of a recording that isn't sure.
-  for link in accepted { firm.add_within(link, windows) }
+  for link in accepted {
+    invariant firm.spots.size == current.spots.size and firm.rests_on(links, options.loop_tolerance)
+    invariant every index in 0..min(sure.size, firm.spots.size) {
+      sure[index] or firm.is_alone(index)
+    }
+
+    invariant if current.fits(windows) { firm.fits(windows) }
+
+    firm.add_within(link, windows)
+  }
+
   firm
 }
 
@@ -120,6 +135,8 @@ fn improved(current: Layout, ranked: [Link], options: Options, windows: [Window?
     support(better, ranked, options) > support(current, ranked, options)
   }
 
+  claim if result is some(better) and layout.are_valid(windows) { better.fits(windows) }
+
   gains = moves(current, ranked, options).filter(move => move.mended > move.broken)
   for move in gains.sorted_by(each => each.broken - each.mended) {
     moved = current.shifted(move.members, move.shift)
@@ -128,10 +145,9 @@ fn improved(current: Layout, ranked: [Link], options: Options, windows: [Window?
     if support(rejoined, ranked, options) > support(current, ranked, options) { return rejoined }
   }
 
-  for swap in swaps(current, ranked, options, windows)
-      .sorted_by(each => each.broken - each.mended) {
-    if swap.mended > swap.broken
-        and support(swap.layout, ranked, options) > support(current, ranked, options) {
+  wins = swaps(current, ranked, options, windows).filter(swap => swap.mended > swap.broken)
+  for swap in wins.sorted_by(each => each.broken - each.mended) {
+    if support(swap.layout, ranked, options) > support(current, ranked, options) {
       return swap.layout
     }
   }

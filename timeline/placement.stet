@@ -70,6 +70,20 @@ spec fn fits(pair: Pair, placements: [Placement], tolerance: Int) -> Bool {
     and (from + only.offset - to).abs() <= tolerance
 }
 
+// One shift puts all the placed recordings inside their windows, since one suits any two.
+pub spec fn fit_their_windows(placements: [Placement], windows: [Window?]) -> Bool {
+  every i, first in windows {
+    every j, second in windows {
+      if first is some(a)
+          and second is some(b)
+          and placements.get(i) is some(:placed(from))
+          and placements.get(j) is some(:placed(to)) {
+        b.earliest - a.latest <= to - from
+      }
+    }
+  }
+}
+
 spec fn comes_from(link: Link, pair: Pair) -> Bool {
   pair.first == link.first
     and pair.second == link.second
@@ -80,6 +94,7 @@ spec fn comes_from(link: Link, pair: Pair) -> Bool {
 spec fn Evidence.backs(self, timeline: Timeline) -> Bool {
   timeline.firm.spots.size == @tracks.size
     and timeline.anchor < @tracks.size
+    and (not layout.are_valid(@windows) or timeline.firm.fits(@windows))
     and timeline.firm.rests_on(@links, @options.loop_tolerance)
     and (is_linked(timeline.anchor, @links) or @is_matched_if_any_is(timeline.anchor))
 }
@@ -132,6 +147,44 @@ fn Timeline.members(self) -> Members { @firm.group_of(@anchor) }
 
 fn Timeline.is_ambiguous(self, recording: Size) -> Bool { @starts[recording].size >= 2 }
 
+// What holds of the placements of `count` recordings.
+pub spec fn are_borne_out(
+  placements: [Placement],
+  count: Int,
+  pairs: [Pair],
+  windows: [Window?],
+  tolerance: Int,
+) -> Bool {
+  have_rivals = every each in placements {
+    if each is :ambiguous(starts) { are_rivals(starts) }
+  }
+
+  // Something is placed whenever it can be, and the earliest is at 0.
+  begin_at_zero = if count == 1 or any pair in pairs { pair.matches.size > 0 } {
+    placements.has(:placed(0))
+  } else {
+    every each in placements { each == :unmatched }
+  }
+
+  // Of several recordings, the unmatched ones are just those that have no match.
+  are_matched = count < 2
+    or every index, each in placements { (each == :unmatched) == not is_matched(index, pairs) }
+
+  // Recordings are only placed together on the strength of a match that fits where they are.
+  are_tied = every index, each in placements {
+    if each is :placed(_) and has_company(placements, index) {
+      any pair in pairs { pair.has(index) and fits(pair, placements, tolerance) }
+    }
+  }
+
+  placements.size == count
+    and have_rivals
+    and begin_at_zero
+    and are_matched
+    and are_tied
+    and (not layout.are_valid(windows) or fit_their_windows(placements, windows))
+}
+
 pub data Outcome {
   placements: List<Placement>,
   // The links that hold each firm group together, with the offsets that they have there.
@@ -141,31 +194,7 @@ pub data Outcome {
 pub fn place(tracks: [Track], pairs: [Pair], options: Options, windows: [Window?] = []) -> Outcome {
   proved require every pair in pairs { pair.first < tracks.size }
   claim terminates
-  claim result.placements.size == tracks.size
-  claim every each in result.placements {
-    if each is :ambiguous(starts) { are_rivals(starts) }
-  }
-
-  // Something is placed whenever it can be, and the earliest is at 0.
-  claim if tracks.size == 1 or any pair in pairs { pair.matches.size > 0 } {
-    result.placements.has(:placed(0))
-  } else {
-    every each in result.placements { each == :unmatched }
-  }
-
-  // Of several recordings, the unmatched ones are just those that have no match.
-  claim if tracks.size >= 2 {
-    every index, each in result.placements { (each == :unmatched) == not is_matched(index, pairs) }
-  }
-
-  // Recordings are only placed together on the strength of a match that fits where they are.
-  claim every index, each in result.placements {
-    if each is :placed(_) and has_company(result.placements, index) {
-      any pair in pairs {
-        pair.has(index) and fits(pair, result.placements, options.loop_tolerance)
-      }
-    }
-  }
+  claim are_borne_out(result.placements, tracks.size, pairs, windows, options.loop_tolerance)
 
   count = tracks.size
   if count == 1 { return Outcome { placements: [:placed(0)] } }

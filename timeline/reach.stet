@@ -19,15 +19,22 @@ pub fn settle(
   windows: [Window?],
   options: Options,
 ) -> (List<Pair>, List<Placement>) {
+  proved require every pair in free { pair.is_sound(tracks, options) }
+  claim are_narrowed(result.0, free, tracks, windows, options)
+  claim placement.are_borne_out(result.1, tracks.size, result.0, windows, options.loop_tolerance)
+
   if windows.count(window => window is not none) < 2 {
-    return (free, placement.place(tracks, free, options).placements)
+    return (free, placement.place(tracks, free, options, windows).placements)
   }
 
-  own = narrowed(free, allowed_by([], free, windows), tracks, options)
+  direct = free.map(pair => offsets_between(windows[pair.first], windows[pair.second]))
+  own = narrowed(free, direct, tracks, options)
   var pairs = copy own, trust = Trust {}
 
   // Each pass takes a peak from a pair, or else doubts one more tie, so this comes to an end.
   loop {
+    invariant are_narrowed(pairs, free, tracks, windows, options)
+
     outcome = placement.place(tracks, pairs, options, windows)
     if trust.doubt_any(Layout.join(tracks.size, outcome.ties), options) {
       pairs = own
@@ -37,6 +44,30 @@ pub fn settle(
     allowed = allowed_by(trust.rely_on(outcome.ties), pairs, windows)
     if not is_any_upset(pairs, allowed) { return (pairs, outcome.placements) }
     pairs = narrowed(pairs, allowed, tracks, options)
+  }
+}
+
+// They're the same pairs, and each has sound matches that keep to its own two windows.
+spec fn are_narrowed(
+  pairs: [Pair],
+  free: [Pair],
+  tracks: [Track],
+  windows: [Window?],
+  options: Options,
+) -> Bool {
+  pairs.size == free.size and every at, pair in pairs {
+    pair.first == free[at].first
+      and pair.second == free[at].second
+      and pair.is_sound(tracks, options)
+      and keeps_to(pair, windows)
+  }
+}
+
+spec fn keeps_to(pair: Pair, windows: [Window?]) -> Bool {
+  if windows.get(pair.first) is some(some(a)) and windows.get(pair.second) is some(some(b)) {
+    b.earliest - a.latest <= pair.allowed.earliest and pair.allowed.latest <= b.latest - a.earliest
+  } else {
+    true
   }
 }
 
@@ -90,6 +121,14 @@ fn is_any_upset(pairs: [Pair], allowed: [Window]) -> Bool {
 }
 
 fn narrowed(pairs: [Pair], allowed: [Window], tracks: [Track], options: Options) -> List<Pair> {
+  claim result.size == pairs.size
+  claim every at, pair in result {
+    pair.first == pairs[at].first
+      and pair.second == pairs[at].second
+      and pair.allowed == pairs[at].allowed.within(allowed[at])
+      and (not pairs[at].is_sound(tracks, options) or pair.is_sound(tracks, options))
+  }
+
   parallel.map(
     List<Size>.filled_by(pairs.size, at => at),
     at => pairs[at].within(allowed[at], tracks, options),

@@ -9,17 +9,30 @@ part of loops
 // break.
 type Swap { layout: Layout, mended: F64, broken: F64 }
 
-// Tries each way to cut some recordings loose, and to join them by blocked links instead.
+// Tries each way to cut some recordings loose. The links that aren't cut are joined first, and then
+// the blocked ones.
 fn swaps(current: Layout, ranked: [Link], options: Options, windows: [Window?]) -> List<Swap> {
+  claim every swap in result {
+    swap.layout.spots.size == current.spots.size
+      and swap.layout.is_drawn_by(ranked)
+      and (not layout.are_valid(windows) or swap.layout.fits(windows))
+  }
+
+  claim if windows.is_empty() { result.is_empty() }
+
   blocked = ranked.filter(link => not current.connects(link))
-  if blocked.is_empty() { return [] }
+  if windows.is_empty() or blocked.is_empty() { return [] }
   clear = clear_recordings(current.spots.size, ranked)
   accepted = ranked.filter(link => is_accepted(current, link, options))
   unaccepted = ranked.filter(link => not is_accepted(current, link, options))
   var found = List<Swap>()
   for members in movable_parts(current) {
-    uncut = accepted.filter(link => members[link.first] == members[link.second])
-    swapped = Layout.join_within(current.spots.size, uncut + blocked + ranked, windows)
+    order = ranked.sorted_by(link => {
+      is_uncut = members[link.first] == members[link.second] and is_accepted(current, link, options)
+      (not is_uncut, current.connects(link))
+    })
+
+    swapped = Layout.join_within(current.spots.size, order, windows)
     if not blocked.any(link => is_accepted(swapped, link, options)) { continue }
     mended = votes(unaccepted.filter(link => is_accepted(swapped, link, options)), clear)
     broken = votes(accepted.filter(link => not is_accepted(swapped, link, options)), clear)
