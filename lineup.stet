@@ -85,7 +85,7 @@ pub BadSample is Shown {
   }
 }
 
-pub data BadWindow { recording: Size, fault: WindowFault }
+pub data BadWindow { recording: Int, fault: WindowFault }
 
 pub type WindowFault = ends_before_it_begins | no_such_recording | past_furthest_time
 
@@ -120,7 +120,7 @@ pub fn align(recordings: [Recording], options: Options = Options {}) -> Alignmen
 // found by its index, says when its first sample was, even if that's missing.
 pub fn align_within(
   recordings: [Recording],
-  windows: Map<Size, Window>,
+  windows: Map<Int, Window>,
   options: Options = Options {},
 ) -> Alignment fails BadSample | BadWindow {
   claim if succeeds { result.placements.size == recordings.size }
@@ -226,7 +226,7 @@ pub fn align_within(
   // A bad window is refused.
   claim if succeeds {
     every recording, window in windows {
-      recording < recordings.size and window.earliest <= window.latest
+      0 <= recording < recordings.size and window.earliest <= window.latest
     }
   }
 
@@ -300,7 +300,7 @@ pub fn Alignment.ambiguous(self) -> List<Size> {
 }
 
 // Returns each recording's window, or an empty list if there are none.
-fn listed(windows: Map<Size, Window>, count: Size) -> List<Window?> {
+fn listed(windows: Map<Int, Window>, count: Size) -> List<Window?> {
   claim if succeeds {
     result.size == if windows.is_empty() { 0 } else { count }
   }
@@ -311,7 +311,7 @@ fn listed(windows: Map<Size, Window>, count: Size) -> List<Window?> {
 
   claim if succeeds {
     every recording, window in windows {
-      recording < count and -furthest_time <= window.earliest <= window.latest <= furthest_time
+      0 <= recording < count and -furthest_time <= window.earliest <= window.latest <= furthest_time
     }
   }
 
@@ -322,8 +322,8 @@ fn listed(windows: Map<Size, Window>, count: Size) -> List<Window?> {
   List.filled_by(if windows.is_empty() { 0 } else { count }, recording => windows.get(recording))
 }
 
-fn fault_of(window: Window, recording: Size, count: Size) -> WindowFault? {
-  if recording >= count { return :no_such_recording }
+fn fault_of(window: Window, recording: Int, count: Size) -> WindowFault? {
+  if recording < 0 or recording >= count { return :no_such_recording }
   if window.latest < window.earliest { return :ends_before_it_begins }
   if window.earliest < -furthest_time or window.latest > furthest_time {
     return :past_furthest_time
@@ -332,7 +332,7 @@ fn fault_of(window: Window, recording: Size, count: Size) -> WindowFault? {
   none
 }
 
-fn moment_zero_of(placements: [Placement], windows: Map<Size, Window>) -> Window? {
+fn moment_zero_of(placements: [Placement], windows: Map<Int, Window>) -> Window? {
   claim match result {
     some(zero) => every recording, window in windows {
       if placements.get(recording) is some(:placed(start)) {
@@ -454,7 +454,7 @@ spec fn is_fair(pairing: Pairing, placements: [Placement], tolerance: Int) -> Bo
   }
 }
 
-spec fn all_fit(zero: Int, placements: [Placement], windows: Map<Size, Window>) -> Bool {
+spec fn all_fit(zero: Int, placements: [Placement], windows: Map<Int, Window>) -> Bool {
   every recording, window in windows {
     if placements.get(recording) is some(:placed(start)) {
       window.earliest <= zero + start <= window.latest

@@ -38,8 +38,8 @@ fn Scene.new(edit rng: Rng) -> Scene {
 }
 
 // Some recordings get none, and each of the others has this chance of a wrong one.
-fn windows_around(edit rng: Rng, starts: [Int], wrong: F64) -> Map<Size, Window> {
-  var windows = Map<Size, Window>()
+fn windows_around(edit rng: Rng, starts: [Int], wrong: F64) -> Map<Int, Window> {
+  var windows = Map<Int, Window>()
   zero = rng.between(-1_000_000_000_000, 1_000_000_000_000)
   for index, start in starts {
     if rng.chance(0.3) { continue }
@@ -63,7 +63,7 @@ fn placed_in(alignment: Alignment) -> Map<Size, Int> {
   placed
 }
 
-fn fit_at(zero: Int, starts: Map<Size, Int>, windows: Map<Size, Window>) -> Bool {
+fn fit_at(zero: Int, starts: Map<Size, Int>, windows: Map<Int, Window>) -> Bool {
   starts.all(
     (index, start) => windows.get(index)
         .map(window => window.earliest <= zero + start <= window.latest)
@@ -72,7 +72,7 @@ fn fit_at(zero: Int, starts: Map<Size, Int>, windows: Map<Size, Window>) -> Bool
 }
 
 // If any time for moment 0 will do, then so will one that puts a recording at its earliest.
-fn are_allowed(starts: Map<Size, Int>, windows: Map<Size, Window>) -> Bool {
+fn are_allowed(starts: Map<Size, Int>, windows: Map<Int, Window>) -> Bool {
   zeros =
     starts.filter_map((index, start) => windows.get(index).map(window => window.earliest - start))
   zeros.is_empty() or zeros.any(zero => fit_at(zero, starts, windows))
@@ -82,13 +82,13 @@ fn is_allowed_at(
   start: Int,
   recording: Size,
   take placed: Map<Size, Int>,
-  windows: Map<Size, Window>,
+  windows: Map<Int, Window>,
 ) -> Bool {
   placed[recording] = start
   are_allowed(placed, windows)
 }
 
-fn expect_sound(recordings: [Recording], windows: Map<Size, Window>) {
+fn expect_sound(recordings: [Recording], windows: Map<Int, Window>) {
   alignment = align_within(recordings, windows)
   placed = placed_in(alignment)
   expect (alignment.moment_zero is none) == placed.all((index, _) => not windows.has(index))
@@ -132,7 +132,7 @@ test "whatever the windows, what's placed or listed fits them, and no match is l
 
 test "windows that allow everything change nothing but moment 0" (seed: u32) {
   set_time_limit(120s)
-  var rng = random.new(seed), windows = Map<Size, Window>()
+  var rng = random.new(seed), windows = Map<Int, Window>()
   recordings = scenes.jumble(edit rng)
   for index in 0..recordings.size {
     if rng.chance(0.8) {

@@ -65,8 +65,8 @@ pub fn record(edit rng: Rng, world: [F64], hiss: F64 = 0.1) -> List<F64?> {
 pub fn exactly(world: [F64]) -> List<F64?> { world.map(value => some(value)) }
 
 // Each row has a recording, and the earliest and latest time of its start.
-pub fn windows_of(rows: [(Int, Int, Int)]) -> Map<Size, Window> {
-  var windows = Map<Size, Window>()
+pub fn windows_of(rows: [(Int, Int, Int)]) -> Map<Int, Window> {
+  var windows = Map<Int, Window>()
   for (recording, earliest, latest) in rows { windows[recording] = Window { earliest, latest } }
   windows
 }

@@ -89,8 +89,9 @@ test "a bad window is refused, with its recording's index" {
     fault: :ends_before_it_begins,
   }
 
-  expect align_within(recordings, windows_of([(2, 0, 0)])) fails BadWindow {
-    recording: 2,
+  absent = each(-1, 2)
+  expect align_within(recordings, windows_of([(absent, 0, 0)])) fails BadWindow {
+    recording: absent,
     fault: :no_such_recording,
   }
 
