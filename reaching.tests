@@ -131,6 +131,18 @@ test "a clip that's the same on two recordings that windows keep apart is placed
   expect found[2] is not :placed(_) and found.count(each => each is :placed(_)) == 1
 }
 
+test "one with a wrong clock is outvoted, unless what it matches is a clip that may be of either" {
+  var rng = random.new(1)
+  world = scenes.noise(edit rng, 1100)
+  (size, placement) = each((1000, Placement.placed(30)), (300, Placement.detached))
+  recordings = [(0, 1000), (10, 1000), (20, 1000), (30, size)].map(
+    ((from, length)) => scenes.record(edit rng, world[from..from + length])
+  )
+  found = align_within(recordings, windows_of([(0, 0, 0), (1, 10, 10), (2, 5000, 5000)])).placements
+  expect found[..2] == [:placed(0), :placed(10)] and found[3] == placement
+  expect found[2] == if size == 1000 { Placement.unmatched } else { Placement.detached }
+}
+
 test "a broad peak has a stand-in where the limits just miss its top, and a narrow one hasn't" {
   var rng = random.new(1)
   is_smooth = each(true, false)

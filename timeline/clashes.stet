@@ -32,14 +32,16 @@ fn Evidence.is_blocked(self, pair: Pair, joined: Layout) -> Bool {
   not pair.matches.any(found => allowed.has(found.offset))
 }
 
-// Whether most of a recording fits nearly equally on two groups that windows keep apart. It's then
-// a repeat, and its links have to tie even if their scores differ a little more than the margin.
+// Whether most of a recording fits nearly equally on longer ones that windows keep apart. It's then
+// a clip of a repeat, and its links have to tie, however many saw each time.
 fn Evidence.is_torn(self, recording: Size, joined: Layout) -> Bool {
   if @windows.is_empty() { return false }
+  size = @tracks[recording].signal.present
   covering = @pairs.filter(pair => {
     pair.has(recording)
+      and max(@tracks[pair.first].signal.present, @tracks[pair.second].signal.present) > size
       and pair.matches.first() is some(best)
-      and 3 * best.overlap > 2 * @tracks[recording].signal.present
+      and 3 * best.overlap > 2 * size
   })
 
   top = covering.max_by(pair => pair.matches[0].score) else return false
