@@ -33,17 +33,33 @@ pub fn Layout.join_within(count: Size, links: [Link], windows: [Window?]) -> Lay
   claim if windows.is_empty() { result.is_grouped_by(links) }
   claim if are_valid(windows) { result.fits(windows) }
 
-  var layout = Layout.join(count, [])
+  // Very many links may be blocked, so each recording's times are kept up to date.
+  var layout = Layout.join(count, []), times = copy windows
   for link in links {
     if layout.connects(link) { continue }
-    allowed = layout.allowed_offsets(link.first, link.second, windows)
+    allowed = if windows.is_empty() {
+      anywhere
+    } else {
+      offsets_between(times[link.first], times[link.second])
+    }
+
     offset = allowed.nearest(link.offset)
     if offset == link.offset or link.leeway.has(offset - link.offset) {
       layout.add_within(Link { ..link, offset }, windows)
+      layout.update_times(edit times, link.first, windows)
     }
   }
 
   layout
+}
+
+// Works out the times of a recording's whole group again.
+fn Layout.update_times(self, edit times: [Window?], recording: Size, windows: [Window?]) {
+  own = @spots[recording]
+  window = @times_of(recording, windows) else return
+  for index, spot in @spots {
+    if spot.group == own.group { times[index] = window.shifted(spot.start - own.start) }
+  }
 }
 
 pub fn Layout.add_within(edit self, link: Link, windows: [Window?]) {
