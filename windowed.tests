@@ -132,18 +132,50 @@ test "a peak's lower flank is no match" {
   expect offsets_of(alignment.pairings[0].ruled_out) == [701]
 }
 
-test "a hum has just the starts that its window allows" {
+// The second started at 707, which is as good as any start that's a multiple of 20 from it.
+fn hums() -> List<Recording> {
   hum = List.filled_by(3000, at => (tau * F64(at) / 20.0).sin())
-  recordings = [
-    scenes.record_lehmer(hum, 0.3, 2000003),
-    scenes.record_lehmer(hum[707..2707], 0.3, 4000037),
-  ]
+  [scenes.record_lehmer(hum, 0.3, 2000003), scenes.record_lehmer(hum[707..2707], 0.3, 4000037)]
+}
+
+test "a hum has just the starts that its window allows" {
+  recordings = hums()
   (latest, placement) = each((720, Placement.placed(707)), (735, Placement.ambiguous([707, 727])))
   alignment = align_within(recordings, windows_of([(0, 0, 0), (1, 700, latest)]))
   expect alignment.placements == [:placed(0), placement]
   pairing = alignment.pairings[0]
   expect offsets_of(pairing.matches + pairing.ruled_out)
     == offsets_of(align(recordings).pairings[0].matches)
+}
+
+// One sample from its top, a peak has 95% of its correlation, and two samples away 81%.
+test "wherever a window's edges cut a hum's peaks, just those that it nearly reaches are kept" {
+  set_time_limit(120s)
+  (earliest, latest) = (each(704..713), each(706, 712, 722, 725, 726, 728))
+  if latest < earliest { return }
+  expected = [707, 727]
+    .filter(top => earliest - 1 <= top <= latest + 1)
+    .map(top => top.clamp(earliest, latest))
+  pairing = align_within(hums(), windows_of([(0, 0, 0), (1, earliest, latest)])).pairings[0]
+  expect offsets_of(pairing.matches) == expected
+}
+
+test "a clip of a walk is ambiguous between two allowed times, and placed if one is ruled out" {
+  set_time_limit(120s)
+  for seed in 1..=40 {
+    var world = scenes.summed(scenes.lehmer(seed, 3000))
+    for time in [1100, 1800] { scenes.repeat(edit world, 300, time, 300) }
+    recordings = [exactly(world), exactly(world[300..600])]
+    if align(recordings).placements[1] == :unmatched { continue }
+    for (earliest, latest, placement) in [
+      (0, 1500, Placement.ambiguous([300, 1100])),
+      (700, 2500, Placement.ambiguous([1100, 1800])),
+      (1500, 2500, Placement.placed(1800)),
+    ] {
+      windows = windows_of([(0, 0, 0), (1, earliest, latest)])
+      expect align_within(recordings, windows).placements[1] == placement
+    }
+  }
 }
 
 test "windows keep a loud bell from misplacing a chain" {
