@@ -27,6 +27,7 @@
 - Two peaks are separate if the correlation between them dips under four fifths of both, and by more than hiss explains. Two pairings around a loop are on one peak if they miss by no more than its width at two thirds of its height, so always if they miss by 1.
 - A recording that shows no bend has just straight lines for its trend. One that shows a bend anywhere is straightened throughout.
 - "A like amount of hiss" is measured against the signal. A repeat with far less gain under the same hiss is a noisier one, and may not be a rival.
+- A copy that only straightening hid can rival a match, but isn't a match by itself.
 - If a bang or a trend hides a recording's only match, it's placed only if that match has twice the least score on the shared moments.
 - A repeat may tie two recordings together when nothing else does, when it's most of what they heard, or when hundreds of recordings heard it.
 - Rule 8 doesn't cover a place where under half of the clip was seen, or up to two thirds while another instrument saw just the other time. The clip is placed at the time that was seen whole.
@@ -58,6 +59,10 @@
 - A signal's own slow wander is a drift that bends, if it bends by more than its smoothness explains. So a walk, a run of steps or a very smooth signal is often straightened, and its scores and curve change though no drift was added.
 - Rule 1 covers a baseline that jumps at each gap only if the gaps are at least `trend_radius` long. Across a shorter one, a jump counts as a happening.
 - If a peak's top is ruled out, its best allowed offset stands in for it with its own correlation and score, provided that their correlations are within the ambiguity margin. Lower down, its flank is no match. The top is listed as ruled out either way.
-- A recording passes on its window, and those of the recordings that it's tied to, only by pairings that hold it firmly. An ambiguous one passes on nothing.
+- A recording passes on its window, and those of the recordings that it's tied to, only by pairings that hold it firmly. An ambiguous one passes on nothing, so two of those don't settle each other.
+- If what a pairing's limits uncover would overturn that pairing, it passes on no limits. A recording that this leaves with fewer than two allowed starts is detached, and keeps its matches.
+- A pairing that would be rejected is ruled out instead if it breaks two windows together with accepted ones.
+- A shorter recording, more than two thirds of which fits nearly equally on longer ones that windows keep apart, is placed on neither, however many saw each time.
+- A match that was hidden, and was found beside one that's now ruled out, needs only the least score. A rival under the least score is no match by itself.
 - Where pairings together would break two windows, they vote as in a loop, and the losers are ruled out. If the vote is nearly equal, neither side places anything.
 - A pair with rival matches that would all break two windows isn't ruled out by a pairing that's less convincing, or nearly equal. That pairing places nothing either.

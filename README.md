@@ -33,7 +33,8 @@ The recordings must have the same sample rate. Every start, offset and length is
 | `offset(a, b)` | How long after recording a recording b started, if both were placed |
 | `ambiguous()` | The indexes of the recordings with rival placements |
 | `curve` | For each moment, the mean `value` of the placed recordings without their trends, and the `count` of samples in it |
-| `pairings` | For each pair, its `matches` (offset, overlap, correlation and score) and a `verdict`: `agrees`, `adjusted`, `rejected`, `unused`, `rival_matches` or `no_match` |
+| `pairings` | For each pair, its `matches` (offset, overlap, correlation and score), those that windows `ruled_out`, and a `verdict`: `agrees`, `adjusted`, `rejected`, `unused`, `rival_matches` or `no_match` |
+| `moment_zero` | The earliest and latest time of moment 0 on your clock, if a placed recording has a [window](#saying-roughly-when-each-started) |
 
 Mark a glitch or an out-of-range reading as missing first. Otherwise it counts as a happening: it can hide a match or choose between two, and it spoils the curve within twice `trend_radius`. One sample of 100 times the signal can leave a recording unmatched, and one of 10 times can put a clip at a repeat's other time.
 
@@ -63,11 +64,61 @@ combined ▆▇█▆▄█████▅▅▄▂▂▂▃▄▄▆█▆█�
 rejected roof and garden at an offset of -470
 ```
 
+## Saying roughly when each started
+
+Call `align_within` to give any of the recordings a window: the earliest and latest time of its first sample, missing or not. Both are included, and they're whole samples on a clock of your own.
+
+```stet
+import local/lineup { Window }
+import random
+
+fn main() {
+  var rng = random.new(1)
+  pump = List.filled_by(200, _ => rng.normal())
+  ground = pump + List.filled_by(800, _ => rng.normal()) + pump
+  recordings = [lineup.from_floats(ground), lineup.from_floats(pump)]
+  Console.print("{lineup.align(recordings).placements[1]}")  // left out: it could start at any of [0, 1000]
+
+  // Each window goes with a recording's index.
+  windows = Map.of_pairs([
+    (0, Window { earliest: 5000, latest: 5200 }),
+    (1, Window { earliest: 5900, latest: 6150 }),
+  ])
+
+  alignment = lineup.align_within(recordings, windows)
+  Console.print("{alignment.placements[1]}")  // starts at 1000
+  for found in alignment.pairings[0].ruled_out { Console.print("ruled out {found.offset}") }  // ruled out 0
+  if alignment.moment_zero is some(zero) {
+    Console.print("moment 0 is from {zero.earliest} to {zero.latest}")  // from 5000 to 5150
+  }
+}
+```
+
+**Make windows generous.** They only have to be narrower than the time between two repeats. One that misses the truth by a single sample can leave a recording unmatched, or put a clip at a repeat's other time, and `loop_tolerance` never stretches it. If a recording that should match doesn't, look at its pairings' `ruled_out`: your clock may be wrong.
+
+- Starts are allowed if one shift onto your clock puts all those recordings inside their windows. So a single window restricts nothing.
+- Windows only rule out. An offset that isn't allowed is no match and no rival, and hides nothing. The rest still need `min_overlap` and `min_score`, even with exact starts.
+- If a peak's top is ruled out, its best allowed offset stands in for it, provided that their correlations are within `ambiguity_margin`.
+- A recording with no window passes on the limits of those that it's tied to. Where pairings together would break two windows, the least convincing is ruled out, as in a loop. If two are nearly equal, neither places anything.
+- The call fails with `BadWindow`, which has the recording's index, if a window ends before it begins, has no recording, or reaches past ±10^18.
+
+| Limit | Do windows cure it? |
+|-|-|
+| A clip of a repeat is ambiguous | Yes, if its window allows just one time, and what it lies on has a window or is tied to one that has |
+| A hum has a start in every period | Yes, if the two windows together are narrower than a period. Wider ones shorten the list |
+| [A repeat that the recordings can't settle](#repeats-that-the-recordings-cant-settle) misplaces something | Yes, if they rule out the wrong time. A clip whose own time nobody else recorded is then unmatched |
+| A loud bell misplaces a chain, and makes it slow | Yes, if most recordings have one. Windows on just its ends aren't enough |
+| A glitch, a sharp bend or a jumping baseline makes a false match | Only if that offset is ruled out |
+| A match is too short, faint or smooth to convince, or something in the recordings hides it | No |
+| Groups that don't overlap are detached | No. Windows never tie recordings together |
+
+A pair is searched again when one of its peaks is ruled out, so windows can make a call take about twice as long. Many wrong ones cost more: 300 recordings that all overlapped, with 100 windows from three clocks that disagreed, took 49 s in place of 3.
+
 ## How it works
 
 1. **signal/** removes trends with a sliding straight-line fit, after straightening a drift that bends with polynomials. It adds up each pair's overlap at every offset by Fourier transforms.
-2. **matching/** scores each offset by its correlation and by how much independent evidence that rests on. It keeps the best peak, and any that are nearly as good. Peaks that fall just short of `min_score` place nothing, but can still rival a match with another recording. A trend takes in what happened while the other instrument wasn't recording, which can lower a peak or hide it. So the pair is also slid by its changes over a few samples, and a peak that's in doubt is scored again on just the moments that both recorded.
-3. **timeline/** joins the most convincing offsets first, and rejects those that don't add up around a loop. Several pairings that agree can outvote a stronger one, unless they match in only a part of their overlaps, as those that share just a bell or a jingle do. Offsets on one broad peak vote together. A tied vote, or a recording that fits the others in two places, is ambiguous. A short clip that fits in two places is judged on the timeline that's made without it, so it can't move the longer recordings.
+2. **matching/** scores each offset by its correlation and by how much independent evidence that rests on. It keeps the best peak, and any that are nearly as good. Peaks that fall just short of `min_score` place nothing, but can still rival a match with another recording. A trend takes in what happened while the other instrument wasn't recording, which can lower a peak or hide it. So the pair is also slid by its changes over a few samples, and a peak that's in doubt is scored again on just the moments that both recorded. If either was straightened, the ways that their raw samples turn are slid too, to find a copy that straightening hid.
+3. **timeline/** joins the most convincing offsets first, and rejects those that don't add up around a loop. Several pairings that agree can outvote a stronger one, unless they match in only a part of their overlaps, as those that share just a bell or a jingle do. Offsets on one broad peak vote together. A tied vote, or a recording that fits the others in two places, is ambiguous. A short clip that fits in two places is judged on the timeline that's made without it, so it can't move the longer recordings. With windows, the ties that this makes rule out more offsets, and it's all done again until they don't.
 
 Time grows with the number of pairs. On four cores, 10 recordings of 100,000 samples took 1 s, 10 of a million took 12 s and 1.7 GB, and 300 of 1,000 took 5 s. With more than a few gaps in each, the 10 of a million took 19 s and 2.4 GB.
 
@@ -86,6 +137,7 @@ A warm-up or a daily swing neither hides a match nor makes one, with or without 
 A recording is only straightened if it shows a bend, and a smooth signal looks like one. That has some costs:
 - A match that's barely convincing can still be lost. For smooth recordings of a few hundred samples, up to half were, at the worst sizes of drift. A very smooth signal in short bursts lost more, under a drift of 1,000 times its size.
 - A signal that wanders, steps or is smooth over a whole radius is often straightened though it has no drift. Of barely convincing matches, that cost steps 4% and the smoothest signals 8%, and gained walks 5%.
+- A pair takes about a tenth longer if either is straightened.
 - In a recording that's straightened, a step or a long disturbance can ripple the curve up to 12 radii away.
 
 ## Repeats that the recordings can't settle
@@ -96,7 +148,7 @@ A clip of something that happened twice is ambiguous, and changes nothing else, 
 - **It fits one time clearly better,** because the other time was much noisier for its loudness or only partly seen, or because the clip caught more than the repeat. It's placed at the better one. Both its matches vote, and can outweigh a short overlap between the longer recordings, which leaves those ambiguous or misplaced.
 - **The repeat makes the longer recordings ambiguous, and each time is split between two of them.** The clip can then change which of them is placed, and where.
 
-A longer overlap between the long recordings is the cure for the last three.
+A longer overlap between the long recordings is the cure for the last three, and windows can cure all four.
 
 Something that keeps happening, such as a bell, seldom upsets a chain of a few dozen recordings if it's no more than about twice as loud as the rest. If it's louder, or hundreds of recordings heard it, many are left ambiguous and **some can be misplaced with no warning**. So many false pairings are slow too: a chain of 300 took over two minutes.
 
@@ -108,17 +160,18 @@ A clip that's too short or smooth to convince anywhere is unmatched, not ambiguo
 
 ## What's proved, and what's tested
 
-Proved of `align`, for every call that returns:
+Proved of `align_within`, for every call that returns, and so of `align`, which is proved to be the same with no windows:
 - **Pairings.** There's one for each pair, in order. Its verdict is just the one that its matches and the final offsets call for.
 - **Overlaps.** No match has an `overlap` below the minimum, and for a pair's first 32 matches, that's the true number of moments that both recorded. Only a cycle or a much repeated clip has more, and their overlaps are only tested.
 - **Evidence.** A pair has no matches unless one has `min_score`. Of several recordings, the `unmatched` ones are just those with no match. If two or more are placed, each has a pairing that `agrees` or is `adjusted`. That such pairings connect them all is only tested.
 - **The timeline.** An `offset` is the difference of two starts, so the final offsets add up to zero around any loop of placed recordings. The earliest start is 0, and something is placed if any pair matches or a recording is given alone.
 - **Ambiguity.** An ambiguous recording has two or more different starts, in rising order. That every rival is noticed is only tested.
 - **The curve.** It ends with the last placed recording. Each point's `count` is the number of placed recordings with a sample there, so it includes no missing sample and no ambiguous recording. Its `value` is the running mean of just those samples, without their trends, or none if there aren't any. That the trends are right, and that rounding leaves it close to the exact mean, are tested.
+- **Windows.** The placed recordings fit their windows all at once, and `moment_zero` has just the times at which they do, or is none if none of them has one. No match breaks its pair's own two windows. A call with a window that ends before it begins, or that has no recording, doesn't return an answer.
 
 Proved of its stages:
-- Removing a trend, preparing a signal, matching a pair, placing the recordings and making the curve each come to an end. That says nothing of how long they take, and `align` has no such claim of its own.
-- A `min_score` above the default leaves a pair's matches as they were, or drops them all if none reaches it.
+- Removing a trend, preparing a signal, matching a pair, placing the recordings and making the curve each come to an end. That says nothing of how long they take, and neither `align` nor the passes that windows add have such a claim.
+- Without windows, a `min_score` above the default leaves a pair's matches as they were, or drops them all if none reaches it.
 - Of the groups that hold together without the clips, none of two or more has more samples than the timeline's, and that's such a group if there's any. That the groups are right, and each recording's count of samples, are only tested.
 - The timeline is the one that's made with the clips of repeats set aside, and those are tied to no other recording. Which recordings are clips is only tested, and so is that the longer ones keep their starts.
 
@@ -128,8 +181,10 @@ Only tested:
 - That starts on one broad peak are one placement, and those on separate peaks rivals. Very faint matches can still be split.
 - That a baseline, a straight drift, a gain or missing samples after a recording's end change no placement. Rounding can still tip a close call, in recordings that have no hiss at all or an enormous bang. The order of the recordings can tip one too, or break a tie.
 - That the right offsets are found, false pairings rejected and ambiguity noticed, that a clip of a repeat moves nothing, and that what a clip didn't record doesn't choose its place, on made-up recordings. These are statistical judgments. Noise can move a smooth signal's offset by a few samples, and recordings with only a handful of events occasionally match by chance.
-- That `align` only fails for a bad sample, and that true matches are found at all. Code that found none would meet the claims above.
+- The rest of what windows do: that they rule out nothing that's allowed, reach through other recordings and leave only allowed starts in an ambiguous recording's list, what stands in for a peak, what `ruled_out` lists, and that very wide ones change nothing.
+- That a clip that's the same at two allowed places isn't placed, even where straightening treats them differently.
+- That a call only fails for a bad sample or window, which it names, and that true matches are found at all. Code that found none would meet the claims above.
 - That unrelated signals don't match just because they ring, that a too-short overlap isn't swapped for a peak beside it, that regular gaps make no rivals, and that a huge sample changes no straight trend far from it, and a bent one little.
-- Recordings of a million samples, and the time that long hums take, by `stet test --scripts`.
+- Recordings of a million samples, and the time that long hums and hundreds of windows take, by `stet test --scripts`.
 
 It isn't proved that `align` never panics. Indexes, integer overflow and the options' ranges are checked at run time where they aren't proved.
