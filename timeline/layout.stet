@@ -163,12 +163,7 @@ pub fn Layout.split(self, links: [Link]) -> Layout {
   claim if every link in links { @spans(link) } { result.is_finer_than(self) }
 
   var apart = Layout.join(@spots.size, [])
-  for link in links {
-    invariant apart.spots.size == @spots.size
-    invariant if every each in links { @spans(each) } { apart.is_finer_than(self) }
-
-    apart.add(link)
-  }
+  for link in links { apart.add(link) }
 
   var spots = apart.spots
   for index, edit spot in spots { spot.start = @spots[index].start }

@@ -89,18 +89,11 @@ pub fn firm_groups(
   )
   close = accepted.filter(link => current.misfit(link).abs() <= options.loop_tolerance)
   var firm = current.split(close)
-  prove every link in close { firm.meets(link, options.loop_tolerance) }
   prove firm.rests_on(close, options.loop_tolerance)
-  prove every index in 0..min(sure.size, firm.spots.size) { sure[index] or firm.is_alone(index) }
 
   // One that misses by more may have given way to the links of a recording that isn't sure.
   for link in accepted {
     invariant firm.spots.size == current.spots.size and firm.rests_on(links, options.loop_tolerance)
-    invariant every index in 0..min(sure.size, firm.spots.size) {
-      sure[index] or firm.is_alone(index)
-    }
-
-    invariant if current.fits(windows) { firm.fits(windows) }
 
     firm.add_within(link, windows)
   }

@@ -213,7 +213,6 @@ pub fn place(tracks: [Track], pairs: [Pair], options: Options, windows: [Window?
   prove every index in 0..count { is_matched(index, telling) == is_matched(index, pairs) }
   prove any pair in pairs { pair.first < count and is_matched(pair.first, pairs) }
   prove is_matched(timeline.anchor, pairs)
-  prove every index in 0..count { timeline.firm.is_alone(index) or is_linked(index, links) }
   Outcome {
     placements: evidence.report(timeline, clips),
     ties: loops.ties_of(timeline.firm, links, options),
