@@ -105,7 +105,7 @@ fn main() {
 | Limit | Do windows cure it? |
 |-|-|
 | A clip of a repeat is ambiguous | Yes, if its window allows just one time, and what it lies on has a window or is tied to one that has |
-| A hum has a start in every period | Yes, if the two windows together are narrower than a period. Wider ones shorten the list |
+| A hum has a start in every period | Yes, if the two windows together are well under a period wide. Wider ones shorten the list |
 | [A repeat that the recordings can't settle](#repeats-that-the-recordings-cant-settle) misplaces something | Yes, if they rule out the wrong time. A clip whose own time nobody else recorded is then unmatched |
 | A loud bell misplaces a chain, and makes it slow | Yes, if most recordings have one. Windows on just its ends aren't enough |
 | A glitch, a sharp bend or a jumping baseline makes a false match | Only if that offset is ruled out |
