@@ -1,14 +1,13 @@
 # Notes
 
 ## Open questions
-- Does a clip of a repeat take on the window of a recording that's tied to it? No. The other may have seen a different time of the repeat, so the clip stays ambiguous unless its own window settles it.
-- If a pairing breaks two windows together with a weaker one, but has a lesser match that wouldn't, which gives way? The weaker pairing, as in a loop, where only a pair's best match votes. A window on the recording between them brings out the lesser match.
-- What becomes of recordings whose nearly equal pairings together would break two windows? Both pairings keep their matches and are `unused`. A recording that's left out by that is `detached`, since its other place isn't on the timeline.
+- What's the fine offset if windows rule out a peak's top, and another offset stands in for it? It's still the top if that's less than a sample away, since windows are in whole samples and two true ones can be that far out between them. A top that's further off gives no fraction. So even two recordings alone can have a fine offset that's more than half a sample from their whole one.
+- Does a pairing that's rejected only because rounding built up along a chain have a say in fine offsets? No, by rule 5. They go by way of the recordings between.
 
 ## Rules that must always hold
 1. A missing sample never counts as evidence, even beside a curved drift, and never adds to the combined curve.
 2. An overlap below the minimum never wins.
-3. The final offsets add up to zero around every loop of recordings.
+3. The final offsets add up to zero around every loop of recordings. So do the fine offsets, apart from rounding.
 4. A recording that fits nearly equally on two separate peaks, however close together, is reported as ambiguous, and left out of the combined curve, whether one instrument saw both times or different ones saw each.
 5. A pairing that disagrees with the rest is rejected, and moves nothing.
 6. A recording is placed only on convincing evidence, and its baseline, drift and gain don't move it.
@@ -19,6 +18,9 @@
 11. The placed recordings fit their windows, all at once, and the times given for moment 0 are exactly those at which they do. The loop tolerance never stretches a window.
 12. Windows only rule out. They place nothing without a convincing match, and windows so wide that they allow everything change no placement, pairing or curve.
 13. An offset that windows don't allow is no match and no rival, and hides nothing that's allowed. So rules 4, 7 and 8 are about allowed places.
+14. Fine offsets change no placement, pairing or curve, and no time of moment 0.
+15. Two recordings have a fine offset just when they have a whole one, and it's always a finite number.
+16. A recording's baseline, straight drift and gain don't change a fine offset, apart from rounding.
 
 ## Other rules
 - The combined curve has no slow trends, since each instrument's own drift would leave a step wherever one starts or stops.
@@ -66,3 +68,10 @@
 - A match that was hidden, and was found beside one that's now ruled out, needs only the least score. A rival under the least score is no match by itself.
 - Where pairings together would break two windows, they vote as in a loop, and the losers are ruled out. If the vote is nearly equal, neither side places anything.
 - A pair with rival matches that would all break two windows isn't ruled out by a pairing that's less convincing, or nearly equal. That pairing places nothing either.
+- A clip of a repeat doesn't take on the window of a recording that's tied to it, since that one may have seen a different time of the repeat. It stays ambiguous unless its own window settles it.
+- If a pairing breaks two windows together with a weaker one, the weaker gives way, even if the stronger has a lesser match that wouldn't break them. A window on the recording between them brings out the lesser match.
+- Nearly equal pairings that together would break two windows keep their matches, and are `unused`. A recording that's left out by that is `detached`.
+- A window that reaches past ±10^18 is refused.
+- A fraction comes from where the top of a pairing's correlation lies between whole offsets. On a clear match of a signal that's smooth over a few samples, it's within 0.1 of the truth.
+- Fine offsets are the best fit to all the pairings that agree or are adjusted, and a more precise one has more say. One that's adjusted onto a separate peak has none.
+- A pairing with no sound fraction counts at its whole offset, and only where no sound ones tie its recordings together.
