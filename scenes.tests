@@ -117,3 +117,8 @@ pub fn record_lehmer(world: [F64], hiss: F64, seed: Int) -> List<F64?> {
 pub fn repeat(edit world: [F64], first: Size, second: Size, size: Size) {
   for at in 0..size { world[second + at] = world[first + at] }
 }
+
+// Takes every tenth value of a world, so that a recording can start at any tenth of a sample.
+pub fn every_tenth(world: [F64], from: Size, size: Size) -> List<F64> {
+  List.filled_by(size, at => world[from + 10 * at])
+}

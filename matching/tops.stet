@@ -1,0 +1,105 @@
+// Finds where the top of a match's peak lies between whole offsets.
+
+import arrays
+import ../signal/sliding { Overlap }
+import ../signal/track { Track }
+import ./scoring { Match }
+
+// Heights above about this share of the middle one count by their logarithms.
+const knee = 0.25
+
+// A peak's shape is only guessed at, which leaves about this much error however clear it is.
+const shape_error = 0.02
+
+// Rounding to a whole offset has this standard error, so a fraction with more says nothing new.
+const rounding_error = 0.29
+
+pub data Top {
+  // How far it is after the match's offset.
+  fraction: F64,
+  // Roughly the standard error of that.
+  error: F64,
+}
+
+// Returns none if the recordings give no sound fraction. The top can be over half a sample away, as
+// it is from a stand-in.
+pub fn top_near(found: Match, first: Track, second: Track) -> Top? {
+  claim terminates
+  claim if result is some(top) { -1.0 < top.fraction < 1.0 }
+
+  Comparison(first.signal.samples, second.signal.samples, found.offset).heights().top()
+}
+
+// Two recordings at one offset and on either side of it, over just the steps from one moment to the
+// next that both recorded. So what either saw alone has no say, and an exact copy's peak is even.
+type Comparison {
+  before: Overlap = Overlap {},
+  middle: Overlap = Overlap {},
+  after: Overlap = Overlap {},
+}
+
+fn Comparison.new(first: [F64?], second: [F64?], offset: Int) -> Comparison {
+  var sums = Comparison {}, previous: (F64, F64)? = none
+  for at in max(0, -offset)..min(second.size, first.size - offset) {
+    (some(x), some(y)) = (first[at + offset], second[at]) else {
+      previous = none
+      continue
+    }
+
+    if previous is some((last_x, last_y)) {
+      add(edit sums.before, last_x, y)
+      add(edit sums.middle, last_x, last_y)
+      add(edit sums.middle, x, y)
+      add(edit sums.after, x, last_y)
+    }
+
+    previous = (x, y)
+  }
+
+  sums
+}
+
+// Adds to just the sums that a correlation needs.
+inline fn add(edit overlap: Overlap, x: F64, y: F64) {
+  overlap.count += 1
+  overlap.first.values += x
+  overlap.first.squares += x * x
+  overlap.second.values += y
+  overlap.second.squares += y * y
+  overlap.products += x * y
+}
+
+fn Comparison.heights(self) -> Heights {
+  Heights {
+    before: @before.correlation(),
+    middle: @middle.correlation(),
+    after: @after.correlation(),
+    count: @after.count,
+  }
+}
+
+// The correlations at three successive offsets, each of which rests on at least `count` moments.
+type Heights { before: F64, middle: F64, after: F64, count: Int }
+
+// A parabola through the heights themselves would pull every top toward the middle, and that builds
+// up along a chain. One through their logarithms fits a bell exactly, but a sharp peak's sides can
+// be 0 or less. So this takes asinh, which is a logarithm that turns into a line near 0.
+fn Heights.top(self) -> Top? {
+  claim if result is some(top) { -1.0 < top.fraction < 1.0 }
+
+  sharpness = 2.0 * @middle - @before - @after
+  if not (@middle > 0.0 and sharpness > 0.0) { return none }
+  [before, middle, after] =
+    arrays.map([@before, @middle, @after], height => (height / @middle / knee).asinh())
+  bend = 2.0 * middle - before - after
+  fraction = (after - before) / (2.0 * bend)
+
+  // Hiss tilts the peak by how it happens to match the signal's slope, and the other's hiss.
+  hiss = (1.0 - @middle) / sharpness
+  error = ((2.0 * hiss + hiss * hiss / 2.0) / F64(@count) + shape_error * shape_error).sqrt()
+  if bend > 0.0 and -1.0 < fraction < 1.0 and error < rounding_error {
+    Top { fraction, error }
+  } else {
+    none
+  }
+}
