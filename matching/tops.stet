@@ -2,7 +2,7 @@
 
 import arrays
 import ../signal/sliding { Overlap }
-import ../signal/track { Track }
+import ../signal/track { Shared, Track }
 import ./scoring { Match }
 
 // Heights above about this share of the middle one count by their logarithms.
@@ -12,7 +12,10 @@ const knee = 0.25
 const shape_error = 0.02
 
 // Rounding to a whole offset has this standard error, so a fraction with more says nothing new.
-const rounding_error = 0.29
+const whole_offset_error = 0.29
+
+// Two ways of adding up one correlation differ by less than this.
+const rounding = 1.0e-6
 
 pub data Top {
   // How far it is after the match's offset.
@@ -23,16 +26,23 @@ pub data Top {
 
 // Returns none if the recordings give no sound fraction. The top can be over half a sample away, as
 // it is from a stand-in.
-pub fn top_near(found: Match, first: Track, second: Track) -> Top? {
+pub fn top_near(found: Match, first: Track, second: Track, trend_radius: Size) -> Top? {
   claim terminates
   claim if result is some(top) { -1.0 < top.fraction < 1.0 }
 
-  Comparison(first.signal.samples, second.signal.samples, found.offset).heights().top()
+  own = Comparison(first.signal.samples, second.signal.samples, found.offset)
+
+  // Trends that lowered a peak would tilt it too. Its match was scored without them, and so it's
+  // higher. Fitting trends again for every match would take too long.
+  if own.whole.correlation() >= found.correlation - rounding { return own.heights().top() }
+  Comparison.of_shared(first, second, found.offset, trend_radius).heights().top()
 }
 
-// Two recordings at one offset and on either side of it, over just the steps from one moment to the
-// next that both recorded. So what either saw alone has no say, and an exact copy's peak is even.
+// Two recordings at one offset.
 type Comparison {
+  whole: Overlap = Overlap {},
+  // There and on either side, over just the steps from one moment to the next that both recorded.
+  // So what either saw alone has no say, and an exact copy's peak is even.
   before: Overlap = Overlap {},
   middle: Overlap = Overlap {},
   after: Overlap = Overlap {},
@@ -46,6 +56,7 @@ fn Comparison.new(first: [F64?], second: [F64?], offset: Int) -> Comparison {
       continue
     }
 
+    add(edit sums.whole, x, y)
     if previous is some((last_x, last_y)) {
       add(edit sums.before, last_x, y)
       add(edit sums.middle, last_x, last_y)
@@ -57,6 +68,16 @@ fn Comparison.new(first: [F64?], second: [F64?], offset: Int) -> Comparison {
   }
 
   sums
+}
+
+fn Comparison.of_shared(
+  first: Track,
+  second: Track,
+  offset: Int,
+  trend_radius: Size,
+) -> Comparison {
+  shared = Shared(first, second, offset, trend_radius)
+  Comparison(shared.first, shared.second, 0)
 }
 
 // Adds to just the sums that a correlation needs.
@@ -97,7 +118,7 @@ fn Heights.top(self) -> Top? {
   // Hiss tilts the peak by how it happens to match the signal's slope, and the other's hiss.
   hiss = (1.0 - @middle) / sharpness
   error = ((2.0 * hiss + hiss * hiss / 2.0) / F64(@count) + shape_error * shape_error).sqrt()
-  if bend > 0.0 and -1.0 < fraction < 1.0 and error < rounding_error {
+  if bend > 0.0 and -1.0 < fraction < 1.0 and error < whole_offset_error {
     Top { fraction, error }
   } else {
     none

@@ -3,13 +3,14 @@ import random { Rng }
 import ../options { Options }
 import ../scenes
 import ../tracks { track_of }
+import ./peaks
 
 fn top_at(offset: Int, first: [F64?], second: [F64?]) -> Top? {
   (a, b) = (track_of(first), track_of(second))
   found = scoring.score_offsets(a.signal, b.signal, Options {})
       .first_where(each => each.offset == offset)
     else panic("they overlap")
-  top_near(found, a, b)
+  top_near(found, a, b, Options {}.trend_radius)
 }
 
 fn has_top(fraction: F64, top: Top?, tolerance: F64) -> Bool {
@@ -81,4 +82,23 @@ test "the error is about what hiss gives" {
   }
 
   expect 0.6 < (squares / 40.0).sqrt() < 1.5
+}
+
+// Where the pair's one match has its top.
+fn matched_top(first: [F64?], second: [F64?]) -> F64? {
+  tracks = [track_of(first), track_of(second)]
+  [found] = peaks.match_pairs(tracks, Options {})[0].matches else panic("they have one match")
+  top = try top_near(found, tracks[0], tracks[1], Options {}.trend_radius)
+  F64(found.offset) + top.fraction
+}
+
+test "a bang just before a clip, after it or in its gap doesn't move the top" {
+  var rng = random.new(1)
+  world = scenes.rolling(edit rng, 15_000, each(20, 40))
+  var host = scenes.record(edit rng, scenes.every_tenth(world, 0, 1500), 0.05)
+  var clip = scenes.record(edit rng, scenes.every_tenth(world, 5003, 400), 0.05)
+  clip[200..210].fill(none)
+  from = each(490, 700, 900)
+  host[from..from + 10].fill(each(3.0, 10.0, 30.0, 1000.0, 1.0e9))
+  expect matched_top(host, clip) is some(offset) and offset.is_near(500.3, 0.05)
 }
