@@ -3,6 +3,7 @@
 import arrays
 import ../signal/sliding { Overlap }
 import ../signal/track { Shared, Track }
+import ./peaks
 import ./scoring { Match }
 
 // Heights above about this share of the middle one count by their logarithms.
@@ -30,12 +31,17 @@ pub fn top_near(found: Match, first: Track, second: Track, trend_radius: Size) -
   claim terminates
   claim if result is some(top) { -1.0 < top.fraction < 1.0 }
 
-  own = Comparison(first.signal.samples, second.signal.samples, found.offset)
+  (a, b) = (first.signal.samples[..], second.signal.samples[..])
+  own = Comparison(a, b, found.offset)
 
   // Trends that lowered a peak would tilt it too. Its match was scored without them, and so it's
   // higher. Fitting trends again for every match would take too long.
-  if own.whole.correlation() >= found.correlation - rounding { return own.heights().top() }
-  Comparison.of_shared(first, second, found.offset, trend_radius).heights().top()
+  if own.whole.correlation() >= found.correlation - rounding {
+    return own.top(shift => Comparison(a, b, found.offset + shift))
+  }
+
+  Comparison.of_shared(first, second, found.offset, trend_radius)
+    .top(shift => Comparison.of_shared(first, second, found.offset + shift, trend_radius))
 }
 
 // Two recordings at one offset.
@@ -90,17 +96,28 @@ inline fn add(edit overlap: Overlap, x: F64, y: F64) {
   overlap.products += x * y
 }
 
-fn Comparison.heights(self) -> Heights {
-  Heights {
-    before: @before.correlation(),
-    middle: @middle.correlation(),
-    after: @after.correlation(),
-    count: @after.count,
-  }
+// Gaps can leave few steps, as when a logger kept every other sample. The offsets on either side
+// are then `shifted` to, and have moments of their own, unless they have few of those too.
+fn Comparison.top(self, shifted: fn(Int) -> Comparison) -> Top? {
+  claim if result is some(top) { -1.0 < top.fraction < 1.0 }
+
+  fewest = peaks.thin_share * F64(@whole.count)
+  if F64(@after.count) >= fewest { return Heights.of(@before, @middle, @after).top() }
+  heights = Heights.of(shifted(-1).whole, @whole, shifted(1).whole)
+  if F64(heights.count) >= fewest { heights.top() } else { none }
 }
 
 // The correlations at three successive offsets, each of which rests on at least `count` moments.
 type Heights { before: F64, middle: F64, after: F64, count: Int }
+
+fn Heights.of(before: Overlap, middle: Overlap, after: Overlap) -> Heights {
+  Heights {
+    before: before.correlation(),
+    middle: middle.correlation(),
+    after: after.correlation(),
+    count: min(middle.count, min(before.count, after.count)),
+  }
+}
 
 // A parabola through the heights themselves would pull every top toward the middle, and that builds
 // up along a chain. One through their logarithms fits a bell exactly, but a sharp peak's sides can

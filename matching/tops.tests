@@ -3,7 +3,6 @@ import random { Rng }
 import ../options { Options }
 import ../scenes
 import ../tracks { track_of }
-import ./peaks
 
 fn top_at(offset: Int, first: [F64?], second: [F64?]) -> Top? {
   (a, b) = (track_of(first), track_of(second))
@@ -101,4 +100,25 @@ test "a bang just before a clip, after it or in its gap doesn't move the top" {
   from = each(490, 700, 900)
   host[from..from + 10].fill(each(3.0, 10.0, 30.0, 1000.0, 1.0e9))
   expect matched_top(host, clip) is some(offset) and offset.is_near(500.3, 0.05)
+}
+
+fn thinned(samples: [F64?], step: Size) -> List<F64?> {
+  List.filled_by(samples.size, at => if at % step == 0 { samples[at] } else { none })
+}
+
+test "a top is found though a recording has no two samples in a row" {
+  var rng = random.new(1)
+  (a, b) = shifted(edit rng, scenes.rolling(edit rng, 18_100, 20), 3, 0.05)
+  steps = each((1, 2), (2, 1), (1, 3), (2, 3))
+  var host = thinned(a, steps.0)
+  host[280..290].fill(each(0.0, 1000.0))
+  expect matched_top(host, thinned(b, steps.1)) is some(offset) and offset.is_near(300.3, 0.1)
+}
+
+test "there's none if the offsets on either side share few moments, or none" {
+  var rng = random.new(1)
+  (a, b) = shifted(edit rng, scenes.rolling(edit rng, 18_100, 20), 3, 0.05)
+  var second = thinned(b, 2)
+  for stray in 0..each(0, 3, 30) { second[20 * stray + 1] = b[20 * stray + 1] }
+  expect matched_top(thinned(a, 2), second) is none
 }
