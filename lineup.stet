@@ -1,5 +1,6 @@
 // Lines up recordings of the same happenings, which started at unknown moments and may have gaps.
-// They must all have the same sample rate. Every start, offset and length is in whole samples.
+// They must all have the same sample rate. Every start, offset and length is in samples, and only a
+// fine offset has a fraction.
 //
 //     alignment = lineup.align([roof, cellar, garden])
 //     if alignment.offset(0, 1) is some(lag) { Console.print("the cellar is {lag} samples late") }
@@ -15,6 +16,7 @@ import ./signal/sliding { Signal }
 import ./signal/track { Track }
 import ./signal/trend
 import ./timeline/curve
+import ./timeline/fractions
 import ./timeline/layout
 import ./timeline/placement
 import ./timeline/reach
@@ -28,6 +30,7 @@ pub type MinOverlap = tuning.MinOverlap
 
 pub type TrendRadius = tuning.TrendRadius
 
+pub type Correction = fractions.Correction
 pub type Match = scoring.Match
 pub type Options = tuning.Options
 pub type Placement = placement.Placement
@@ -51,6 +54,8 @@ pub data Alignment {
   curve: List<Point>,
   // The times that moment 0 can have, going by the placed recordings' windows, if any has one.
   moment_zero: Window? = none,
+  // What fine_offset adds to each placed recording's start. Only their differences mean anything.
+  corrections: Map<Size, Correction> = Map(),
 }
 
 // Two recordings, by their indexes, and their convincing matches with the best first.
@@ -273,6 +278,7 @@ pub fn align_within(
     pairings,
     curve: points,
     moment_zero: moment_zero_of(placements, windows),
+    corrections: fractions.corrections(tracks, pairs, starts, options),
     placements,
   }
 }
@@ -288,6 +294,19 @@ pub fn Alignment.offset(self, first: Size, second: Size) -> Int? {
   }
 
   offset_between(@placements[first], @placements[second])
+}
+
+// Like offset, but to a fraction of a sample. Fractions add up by way of the recordings between, so
+// it can be more than half a sample from the whole offset.
+pub fn Alignment.fine_offset(self, first: Size, second: Size) -> F64? {
+  require first < @placements.size, second < @placements.size
+
+  claim (result is none) == (@offset(first, second) is none)
+  claim if result is some(lag) { lag.is_finite() }
+
+  // An Alignment that a caller built may have no corrections.
+  (from, to) = (@corrections.get(first) else 0.0, @corrections.get(second) else 0.0)
+  F64(try @offset(first, second)) + (to - from)
 }
 
 // The indexes of the recordings that have rival placements.
