@@ -1,6 +1,7 @@
 // Offsets to a fraction of a sample.
 
-import ./lineup { Alignment, Placement, Recording, align, align_within }
+import random
+import ./lineup { Alignment, Options, Placement, Recording, Verdict, align, align_within }
 import ./scenes { exactly, windows_of }
 
 // Noise that's smooth over a few samples, with ten values to each.
@@ -91,3 +92,91 @@ expect align([Recording()]).fine_offset(0, 0) == 0.0
 
 expect Alignment { placements: [:placed(7), :placed(0)], pairings: [], curve: [] }.fine_offset(0, 1)
   == -7.0
+
+test "any two of several recordings are within 0.1, whatever their order, gaps and bends" (
+  seed: u32,
+) {
+  set_time_limit(120s)
+  var rng = random.new(seed)
+  world = scenes.rolling(edit rng, 22_000, rng.between(15, 30))
+  var starts = List.filled_by(rng.between(2, 4), index => 4000 * index + rng.below(10))
+  rng.shuffle(edit starts)
+  alignment = align(starts.map(start => {
+    var heard = scenes.every_tenth(world, start, 990)
+    bend = [0.0, 100.0][rng.below(2)]
+    for at, edit value in heard { value += bend * (F64(at) / 300.0).sin() }
+    samples = scenes.record(edit rng, heard, 0.05)
+    scenes.with_losses(edit rng, samples, 0.1 * F64(rng.below(3)))
+  }))
+
+  for first, from in starts {
+    for second, to in starts {
+      expect alignment.fine(first, second).is_near(F64(to - from) / 10.0, 0.1)
+    }
+  }
+}
+
+// A peak that comes to a point is misjudged by about 0.07 at each step, and always the same way.
+test "small errors don't build up between two recordings that match clearly" {
+  var rng = random.new(1)
+  white = scenes.noise(edit rng, 11_000)
+  world = List.filled_by(10_900, at => white[at..at + 40].sum())
+  alignment = align(
+    List.filled_by(12, index => exactly(scenes.every_tenth(world, 103 * index, 900))),
+    Options { loop_tolerance: 4 },
+  )
+
+  for index in 1..12 {
+    expect alignment.fine(0, index).is_near(10.3 * F64(index), 0.1)
+  }
+}
+
+test "a hissy or sparse third recording doesn't spoil a clear pair" {
+  var rng = random.new(each(0..5))
+  world = scenes.rolling(edit rng, 32_000, 40)
+  var recordings = [0, 503, 1007].map(start => exactly(scenes.every_tenth(world, start, 3000)))
+  clear = align(recordings[..2]).fine(0, 1)
+  (hiss, loss) = each((1.5, 0.0), (0.3, 0.9))
+  heard = scenes.record(edit rng, scenes.every_tenth(world, 1007, 3000), hiss)
+  recordings[2] = scenes.with_losses(edit rng, heard, loss)
+  alignment = align(recordings)
+  expect alignment.placements[2] is :placed(_) and alignment.fine(0, 1).is_near(clear, 0.005)
+}
+
+test "a false pairing moves no fine offset, even if a wide tolerance lets it in" {
+  var world = ground()
+
+  // The end of the last recording is like the start of the first.
+  scenes.repeat(edit world, 0, 14_007, 2000)
+  chain = [0, 4003, 8006].map(start => exactly(scenes.every_tenth(world, start, 800)))
+  (loop_tolerance, verdict) = each((1, Verdict.rejected), (2000, Verdict.adjusted))
+  alignment = align(chain, Options { loop_tolerance })
+  expect alignment.pairings[1].verdict == verdict
+  by_steps = align(chain[..2]).fine(0, 1) + align(chain[1..]).fine(0, 1)
+  expect alignment.fine(0, 2).is_near(by_steps, 1.0e-5)
+}
+
+test "true windows on whole samples don't cost a pair its fraction" {
+  var rng = random.new(1)
+  world = scenes.rolling(edit rng, 25_000, 40)
+
+  // These start at 0.4 and 600.8, so their nearest whole times are further apart than their top.
+  recordings = [4, 6008].map(start => exactly(scenes.every_tenth(world, start, 1500)))
+  alignment = align_within(recordings, windows_of([(0, 0, 0), (1, 601, 601)]))
+  expect alignment.offset(0, 1) == 601 and alignment.pairings[0].ruled_out[0].offset == 600
+  expect alignment.fine(0, 1).is_near(600.4, 0.1)
+}
+
+test "a stand-in that's more than a sample from its top has no fraction" {
+  var rng = random.new(1)
+  world = scenes.rolling(edit rng, 25_000, 100)
+  recordings = [0, 6004].map(start => exactly(scenes.every_tenth(world, start, 1500)))
+  expect align_within(recordings, windows_of([(0, 0, 0), (1, 602, 700)])).fine_offset(0, 1) == 602.0
+}
+
+test "a step of a chain that has no sound fraction is whole, and the others keep theirs" {
+  var chain = from_tenths([0, 6003, 12_006], 1000).map(heard => exactly(heard))
+  for at in 0..400 by 2 { (chain[1][600 + at], chain[2][at]) = (none, none) }
+  alignment = align(chain)
+  expect alignment.fine(0, 1).is_near(600.3, 0.1) and alignment.fine(1, 2).is_near(600.0, 1.0e-9)
+}

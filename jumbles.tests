@@ -1,7 +1,7 @@
 // Rules that hold however a jumble of recordings turns out.
 
 import random
-import ./lineup { Match, Options, Placement, Recording, align }
+import ./lineup { Alignment, Match, Options, Recording, align }
 import ./plain
 import ./scenes
 import ./tracks { plain_rests, plain_shared_rests }
@@ -40,9 +40,8 @@ test "every match, and the curve, is what the plain versions give" (seed: u32) {
   }
 }
 
-// A jumble's placements, and what they are once each recording has another baseline, drift and
-// gain.
-fn before_and_after_warping(seed: u32) -> (List<Placement>, List<Placement>) {
+// A jumble's alignment, and what it is once each recording has another baseline, drift and gain.
+fn before_and_after_warping(seed: u32) -> (Alignment, Alignment) {
   var rng = random.new(seed)
   recordings = scenes.jumble(edit rng)
   warped = recordings.map(samples => {
@@ -54,18 +53,19 @@ fn before_and_after_warping(seed: u32) -> (List<Placement>, List<Placement>) {
     )
   })
 
-  (align(recordings).placements, align(warped).placements)
+  (align(recordings), align(warped))
 }
 
-test "no baseline, drift or gain changes a placement" (seed: u32) {
+test "no baseline, drift or gain changes a placement or a fine offset" (seed: u32) {
   set_time_limit(120s)
   (before, after) = before_and_after_warping(seed)
-  expect after == before
+  expect after.placements == before.placements
+  expect have_same_fine_offsets(before, after)
 }
 
 test "a steep drift doesn't make a lead of a peak that falls just short" {
   (before, after) = before_and_after_warping(4135453464)
-  expect before == [:placed(0), :placed(67)] and after == before
+  expect before.placements == [:placed(0), :placed(67)] and after.placements == before.placements
 }
 
 test "missing samples after a recording's end change no placement" (seed: u32) {
@@ -74,6 +74,22 @@ test "missing samples after a recording's end change no placement" (seed: u32) {
   recordings = scenes.jumble(edit rng)
   padded = recordings.map(samples => samples + Recording.filled(rng.below(1000), none))
   expect align(padded).placements == align(recordings).placements
+}
+
+fn have_same_fine_offsets(a: Alignment, b: Alignment) -> Bool {
+  for first in 0..a.placements.size {
+    for second in 0..a.placements.size {
+      is_same = match (a.fine_offset(first, second), b.fine_offset(first, second)) {
+        (some(x), some(y)) => x.is_near(y, 1.0e-6)
+        (none, none) => true
+        else => false
+      }
+
+      if not is_same { return false }
+    }
+  }
+
+  true
 }
 
 fn is_match_of(found: Match, pairs: [(F64, F64)]) -> Bool {
