@@ -30,6 +30,8 @@ fn noise_with_a_padded_clip(edit rng: Rng) {
 
   expected: List<Placement> = [:placed(0), :placed(size / 2), :ambiguous(times)]
   if alignment.placements != expected { fail Wrong { what: "placed as {alignment.placements}" } }
+  fine = alignment.fine_offset(0, 1) else panic("both are placed")
+  if not fine.is_near(F64(size / 2), 0.01) { fail Wrong { what: "the fine offset is {fine}" } }
 }
 
 fn hum(edit rng: Rng) {
