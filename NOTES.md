@@ -73,5 +73,5 @@
 - Nearly equal pairings that together would break two windows keep their matches, and are `unused`. A recording that's left out by that is `detached`.
 - A window that reaches past ±10^18 is refused.
 - A fraction comes from where the top of a pairing's correlation lies between whole offsets. On a clear match of a signal that's smooth over a few samples, it's within 0.1 of the truth.
-- Fine offsets are the best fit to all the pairings that agree or are adjusted, and a more precise one has more say. One that's adjusted onto a separate peak has none.
-- A pairing with no sound fraction counts at its whole offset, and only where no sound ones tie its recordings together.
+- A fraction isn't sound if hiss leaves it less certain than a whole offset is, or if a wide `loop_tolerance` has adjusted its pairing onto a separate peak.
+- A pairing with no sound fraction counts at the whole offset that its recordings have on the timeline, even if its match was adjusted. Beside sound ones, it has next to no say.

@@ -25,12 +25,13 @@ fn main() {
 }
 ```
 
-The recordings must have the same sample rate. Every start, offset and length is in whole samples. `align` fails with `BadSample` if a sample is NaN, infinite, or so large that removing its trend overflows.
+The recordings must have the same sample rate. Every start, offset and length is in whole samples, apart from a [fine offset](#offsets-to-a-fraction-of-a-sample). `align` fails with `BadSample` if a sample is NaN, infinite, or so large that removing its trend overflows.
 
 | In an `Alignment` | What it holds |
 |-|-|
 | `placements` | For each recording: `placed(start)`, `ambiguous(starts)`, `detached` (it has a match, but nothing ties it to the timeline) or `unmatched` |
 | `offset(a, b)` | How long after recording a recording b started, if both were placed |
+| `fine_offset(a, b)` | The same, to a fraction of a sample. It comes from the `corrections` to their starts |
 | `ambiguous()` | The indexes of the recordings with rival placements |
 | `curve` | For each moment, the mean `value` of the placed recordings without their trends, and the `count` of samples in it |
 | `pairings` | For each pair, its `matches` (offset, overlap, correlation and score), those that windows `ruled_out`, and a `verdict`: `agrees`, `adjusted`, `rejected`, `unused`, `rival_matches` or `no_match` |
@@ -63,6 +64,51 @@ van      left out: it matches nothing
 combined ▆▇█▆▄█████▅▅▄▂▂▂▃▄▄▆█▆█▅█▅▆▃▄▄▂▂▃▄▆▄▇▅██▇▄▃▂▆██▇
 rejected roof and garden at an offset of -470
 ```
+
+## Offsets to a fraction of a sample
+
+Instruments don't tick at the same instants, so a whole offset can be half a sample out, and that builds up along a chain. `fine_offset` has the fraction too.
+
+```stet
+import local/lineup
+import random
+
+fn main() {
+  // Smooth ground, with ten values to each sample.
+  var rng = random.new(1), ground = List.filled_by(41_000, _ => rng.normal())
+  for _ in 0..2 { ground = List.filled_by(ground.size - 20, at => ground[at..at + 20].sum()) }
+
+  // Each of six recordings starts 600.4 samples after the one before.
+  recordings = List.filled_by(6, index => {
+    lineup.from_floats(List.filled_by(1000, at => ground[6004 * index + 10 * at]))
+  })
+
+  alignment = lineup.align(recordings)
+  for other in [1, 5] {
+    if alignment.offset(0, other) is some(whole) and alignment.fine_offset(0, other) is some(fine) {
+      Console.print("{whole} {fine.to_fixed(1)}")  // 600 600.4, and then 3000 3002.0
+    }
+  }
+}
+```
+
+- Any two placed recordings have one, even if they don't overlap, and no others do. It can be more than half a sample from their whole offset. The starts and the curve stay on whole samples.
+- Fine offsets are the best fit to the tops of all the pairings that agree or are adjusted, and a more precise one has more say. So they add up around any loop, apart from rounding.
+- **A pairing with no sound fraction counts at its whole offset, with no warning,** if no sound ones tie its recordings together. That happens if hiss hides its top, if gaps leave the offsets on either side with few moments (as when both loggers kept every other sample), or if it stands in for a top that [windows](#saying-roughly-when-each-started) rule out and that's a sample or more away.
+
+These errors, in samples, were measured on pairs that overlap by 2,000 samples, and in brackets by 300. Of the pairs that were placed, 19 in 20 were this close or closer. Hiss is measured against the signal, and each recording has its own.
+
+| Signal | No hiss | Hiss of 0.1 | Hiss of 0.3 | Hiss of 1 |
+|-|-|-|-|-|
+| Smooth over a few samples, like the ground above | 0.01 (0.02) | 0.01 (0.02) | 0.03 (0.06) | 0.12 (0.30) |
+| Very smooth, over about 20 samples | 0.01 (0.03) | 0.07 (0.21) | 0.30 (0.70) | 1.7 (seldom placed) |
+| Ringing, with a period of 6 samples | 0.04 (0.04) | 0.04 (0.05) | 0.04 (0.07) | 0.08 (0.20) |
+| Sharp: each sample is the mean of white noise since the last | 0.09 (0.12) | 0.09 (0.12) | 0.09 (0.13) | 0.13 (0.21) |
+| A walk, which is sharp close up | 0.10 (0.12) | 0.10 (0.15) | 0.14 (0.25) | 0.85 (seldom placed) |
+
+A sharp signal's fraction is pulled toward the whole offset, so its error can build up along a chain. One that's sharper still says little of what happened between samples, and only matches if the instruments tick nearly together. Scattered gaps cost accuracy too: with 30% missing from each, the errors in the first row were about twice as large, and with 70% they were 0.1 even with no hiss.
+
+Every call works out the fractions. That took up to 3% longer on most inputs, and 9% on very smooth recordings with no hiss.
 
 ## Saying roughly when each started
 
@@ -117,8 +163,8 @@ A pair is searched again when one of its peaks is ruled out, so windows can make
 ## How it works
 
 1. **signal/** removes trends with a sliding straight-line fit, after straightening a drift that bends with polynomials. It adds up each pair's overlap at every offset by Fourier transforms.
-2. **matching/** scores each offset by its correlation and by how much independent evidence that rests on. It keeps the best peak, and any that are nearly as good. Peaks that fall just short of `min_score` place nothing, but can still rival a match with another recording. A trend takes in what happened while the other instrument wasn't recording, which can lower a peak or hide it. So the pair is also slid by its changes over a few samples, and a peak that's in doubt is scored again on just the moments that both recorded. If either was straightened, the ways that their raw samples turn are slid too, to find a copy that straightening hid.
-3. **timeline/** joins the most convincing offsets first, and rejects those that don't add up around a loop. Several pairings that agree can outvote a stronger one, unless they match in only a part of their overlaps, as those that share just a bell or a jingle do. Offsets on one broad peak vote together. A tied vote, or a recording that fits the others in two places, is ambiguous. A short clip that fits in two places is judged on the timeline that's made without it, so it can't move the longer recordings. With windows, the ties that this makes rule out more offsets, and it's all done again until they don't.
+2. **matching/** scores each offset by its correlation and by how much independent evidence that rests on. It keeps the best peak, and any that are nearly as good. Peaks that fall just short of `min_score` place nothing, but can still rival a match with another recording. A trend takes in what happened while the other instrument wasn't recording, which can lower a peak or hide it. So the pair is also slid by its changes over a few samples, and a peak that's in doubt is scored again on just the moments that both recorded. If either was straightened, the ways that their raw samples turn are slid too, to find a copy that straightening hid. A peak's top is found between whole offsets from its height at three of them.
+3. **timeline/** joins the most convincing offsets first, and rejects those that don't add up around a loop. Several pairings that agree can outvote a stronger one, unless they match in only a part of their overlaps, as those that share just a bell or a jingle do. Offsets on one broad peak vote together. A tied vote, or a recording that fits the others in two places, is ambiguous. A short clip that fits in two places is judged on the timeline that's made without it, so it can't move the longer recordings. With windows, the ties that this makes rule out more offsets, and it's all done again until they don't. Last, the fine offsets are fitted to the pairings' tops by least squares.
 
 Time grows with the number of pairs. On four cores, 10 recordings of 100,000 samples took 1 s, 10 of a million took 12 s and 1.7 GB, and 300 of 1,000 took 5 s. With more than a few gaps in each, the 10 of a million took 19 s and 2.4 GB.
 
@@ -169,11 +215,14 @@ Proved of `align_within`, for every call that returns, and so of `align`, which 
 - **The curve.** It ends with the last placed recording. Each point's `count` is the number of placed recordings with a sample there, so it includes no missing sample and no ambiguous recording. Its `value` is the running mean of just those samples, without their trends, or none if there aren't any. That the trends are right, and that rounding leaves it close to the exact mean, are tested.
 - **Windows.** The placed recordings fit their windows all at once, and `moment_zero` has just the times at which they do, or is none if none of them has one. No match breaks its pair's own two windows. A call with a window that ends before it begins, or that has no recording, doesn't return an answer.
 
+Proved of any `Alignment`: two recordings have a fine offset just when they have a whole one, and it's a finite number. That rests on the corrections being in range, which is checked on every call.
+
 Proved of its stages:
 - Removing a trend, preparing a signal, matching a pair, placing the recordings and making the curve each come to an end. That says nothing of how long they take, and neither `align` nor the passes that windows add have such a claim.
 - Without windows, a `min_score` above the default leaves a pair's matches as they were, or drops them all if none reaches it.
 - Of the groups that hold together without the clips, none of two or more has more samples than the timeline's, and that's such a group if there's any. That the groups are right, and each recording's count of samples, are only tested.
 - The timeline is the one that's made with the clips of repeats set aside, and those are tied to no other recording. Which recordings are clips is only tested, and so is that the longer ones keep their starts.
+- A pairing is only handed to the fit of fine offsets if it has one match, both its recordings are placed, and it's within `loop_tolerance`. A top is less than a sample from its match. Finding one, and the fit, each come to an end.
 
 Only tested:
 - Trends, correlations and fits, against plain versions on generated input with gaps. That includes the matches that are scored again on their shared moments. This is what shows that missing samples add nothing to a correlation. Straightening has no plain version, and is tested by what it leaves of parabolas, swings and glitches.
@@ -182,9 +231,10 @@ Only tested:
 - That a baseline, a straight drift, a gain or missing samples after a recording's end change no placement. Rounding can still tip a close call, in recordings that have no hiss at all or an enormous bang. The order of the recordings can tip one too, or break a tie.
 - That the right offsets are found, false pairings rejected and ambiguity noticed, that a clip of a repeat moves nothing, and that what a clip didn't record doesn't choose its place, on made-up recordings. These are statistical judgments. Noise can move a smooth signal's offset by a few samples, and recordings with only a handful of events occasionally match by chance.
 - The rest of what windows do: that they rule out nothing that's allowed, reach through other recordings and leave only allowed starts in an ambiguous recording's list, what stands in for a peak, what `ruled_out` lists, and that very wide ones change nothing.
+- How close a fine offset is to the truth, that a baseline, a straight drift or a gain doesn't change it, and that a false pairing, a hissy third recording or a bang outside the overlap leaves it alone, or nearly. Code that found no fractions would meet the claims above.
 - That a clip that's the same at two allowed places isn't placed, even where straightening treats them differently.
 - That a call only fails for a bad sample or window, which it names, and that true matches are found at all. Code that found none would meet the claims above.
 - That unrelated signals don't match just because they ring, that a too-short overlap isn't swapped for a peak beside it, that regular gaps make no rivals, and that a huge sample changes no straight trend far from it, and a bent one little.
-- Recordings of a million samples, and the time that long hums and hundreds of windows take, by `stet test --scripts`.
+- Recordings of a million samples, the fine offsets of 300, and the time that long hums and hundreds of windows take, by `stet test --scripts`.
 
 It isn't proved that `align` never panics. Indexes, integer overflow and the options' ranges are checked at run time where they aren't proved.
