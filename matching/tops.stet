@@ -1,6 +1,5 @@
 // Finds where the top of a match's peak lies between whole offsets.
 
-import arrays
 import ../signal/sliding { Overlap }
 import ../signal/track { Shared, Track }
 import ./peaks
@@ -127,8 +126,9 @@ fn Heights.top(self) -> Top? {
 
   sharpness = 2.0 * @middle - @before - @after
   if not (@middle > 0.0 and sharpness > 0.0) { return none }
-  [before, middle, after] =
-    arrays.map([@before, @middle, @after], height => (height / @middle / knee).asinh())
+  scale = knee * @middle
+  (before, middle, after) =
+    ((@before / scale).asinh(), (@middle / scale).asinh(), (@after / scale).asinh())
   bend = 2.0 * middle - before - after
   fraction = (after - before) / (2.0 * bend)
 
