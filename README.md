@@ -207,22 +207,24 @@ A clip that's too short or smooth to convince anywhere is unmatched, not ambiguo
 ## What's proved, and what's tested
 
 Proved of `align_within`, for every call that returns, and so of `align`, which is proved to be the same with no windows:
-- **Pairings.** There's one for each pair, in order. Its verdict is just the one that its matches and the final offsets call for.
+- **Pairings.** There's one for each pair, in order. Its verdict is the right one for its matches and the whole offsets on the timeline.
 - **Overlaps.** No match has an `overlap` below the minimum, and for a pair's first 32 matches, that's the true number of moments that both recorded. Only a cycle or a much repeated clip has more, and their overlaps are only tested.
 - **Evidence.** A pair has no matches unless one has `min_score`. Of several recordings, the `unmatched` ones are just those with no match. If two or more are placed, each has a pairing that `agrees` or is `adjusted`. That such pairings connect them all is only tested.
-- **The timeline.** An `offset` is the difference of two starts, so the final offsets add up to zero around any loop of placed recordings. The earliest start is 0, and something is placed if any pair matches or a recording is given alone.
-- **Ambiguity.** An ambiguous recording has two or more different starts, in rising order. That every rival is noticed is only tested.
-- **The curve.** It ends with the last placed recording. Each point's `count` is the number of placed recordings with a sample there, so it includes no missing sample and no ambiguous recording. Its `value` is the running mean of just those samples, without their trends, or none if there aren't any. That the trends are right, and that rounding leaves it close to the exact mean, are tested.
-- **Windows.** The placed recordings fit their windows all at once, and `moment_zero` has just the times at which they do, or is none if none of them has one. No match breaks its pair's own two windows. A call with a window that ends before it begins, or that has no recording, doesn't return an answer.
+- **The timeline.** An `offset` is the difference of two starts, so whole offsets add up to zero around any loop of placed recordings. The earliest start is 0, and something is placed if any pair matches or a recording is given alone.
+- **Ambiguity.** An ambiguous recording has two or more different starts, in rising order. That every rival is noticed, and that the true start is among them, are only tested.
+- **The curve.** It ends with the last placed recording. Each point's `count` is the number of placed recordings with a sample there, so it includes no missing sample and no ambiguous recording. Its `value` is the mean of just those samples, without their trends, or none if there aren't any. That the trends are right, and that rounding leaves it close to the exact mean, are tested.
+- **Windows.** The placed recordings' whole starts fit their windows all at once, and `moment_zero` has just the times at which they do, or is none if none of them has one. No match breaks its pair's own two windows, though a fine offset can. A call with a window that ends before it begins, or that has no recording, doesn't return an answer.
 
-Proved of any `Alignment`: two recordings have a fine offset just when they have a whole one, and it's a finite number. That rests on the corrections being in range, which is checked on every call.
+Proved of any `Alignment`: two recordings have a fine offset just when they have a whole one, and it's a finite number. That rests on the corrections being in range, which is checked on every call. It isn't proved that fine offsets add up around a loop.
 
-Proved of its stages:
+**None of this says that a start is the true one, or that a recording which could be placed is.** Code that found no matches, placed just one recording or found no fractions would meet every claim here. Those jobs are only tested, and [REVIEWS.md](REVIEWS.md) has inputs on which they go wrong.
+
+Proved of single stages of a call:
 - Removing a trend, preparing a signal, matching a pair, placing the recordings and making the curve each come to an end. That says nothing of how long they take, and neither `align` nor the passes that windows add have such a claim.
 - Without windows, a `min_score` above the default leaves a pair's matches as they were, or drops them all if none reaches it.
-- Of the groups that hold together without the clips, none of two or more has more samples than the timeline's, and that's such a group if there's any. That the groups are right, and each recording's count of samples, are only tested.
+- If any two recordings hold together without the clips of repeats, the timeline is the group of two or more with the most samples. That the groups are right, and each recording's count of samples, are only tested.
 - The timeline is the one that's made with the clips of repeats set aside, and those are tied to no other recording. Which recordings are clips is only tested, and so is that the longer ones keep their starts.
-- A pairing is only handed to the fit of fine offsets if it has one match, both its recordings are placed, and it's within `loop_tolerance`. A top is less than a sample from its match. Finding one, and the fit, each come to an end.
+- A pairing has a say in fine offsets only if it has one match, both its recordings are placed, and it's within `loop_tolerance`. That its top is less than a sample from its match is checked on every call, and one that's further gives no fraction. Finding a top, and fitting the fine offsets, each come to an end.
 
 Only tested:
 - Trends, correlations and fits, against plain versions on generated input with gaps. That includes the matches that are scored again on their shared moments. This is what shows that missing samples add nothing to a correlation. Straightening has no plain version, and is tested by what it leaves of parabolas, swings and glitches.
@@ -231,9 +233,9 @@ Only tested:
 - That a baseline, a straight drift, a gain or missing samples after a recording's end change no placement. Rounding can still tip a close call, in recordings that have no hiss at all or an enormous bang. The order of the recordings can tip one too, or break a tie.
 - That the right offsets are found, false pairings rejected and ambiguity noticed, that a clip of a repeat moves nothing, and that what a clip didn't record doesn't choose its place, on made-up recordings. These are statistical judgments. Noise can move a smooth signal's offset by a few samples, and recordings with only a handful of events occasionally match by chance.
 - The rest of what windows do: that they rule out nothing that's allowed, reach through other recordings and leave only allowed starts in an ambiguous recording's list, what stands in for a peak, what `ruled_out` lists, and that very wide ones change nothing.
-- How close a fine offset is to the truth, that a baseline, a straight drift or a gain doesn't change it, and that a false pairing, a hissy third recording or a bang outside the overlap leaves it alone, or nearly. Code that found no fractions would meet the claims above.
+- How close a fine offset is to the truth, that a baseline, a straight drift or a gain doesn't change it, and that a false pairing, a hissy third recording or a bang outside the overlap leaves it alone, or nearly.
 - That a clip that's the same at two allowed places isn't placed, even where straightening treats them differently.
-- That a call only fails for a bad sample or window, which it names, and that true matches are found at all. Code that found none would meet the claims above.
+- That a call only fails for a bad sample or window, which it names.
 - That unrelated signals don't match just because they ring, that a too-short overlap isn't swapped for a peak beside it, that regular gaps make no rivals, and that a huge sample changes no straight trend far from it, and a bent one little.
 - Recordings of a million samples, the fine offsets of 300, and the time that long hums and hundreds of windows take, by `stet test --scripts`.
 
