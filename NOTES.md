@@ -8,7 +8,7 @@
 1. A missing sample never counts as evidence, even beside a curved drift, and never adds to the combined curve.
 2. An overlap below the minimum never wins.
 3. The final offsets add up to zero around every loop of recordings. So do the fine offsets, apart from rounding.
-4. A recording that fits nearly equally on two separate peaks, however close together, is reported as ambiguous, and left out of the combined curve, whether one instrument saw both times or different ones saw each.
+4. A recording that fits nearly equally on two separate peaks, however close together, is reported as ambiguous, and left out of the combined curve, whether one instrument saw both times or different ones saw each. Only a recording that can tell the two apart may settle it, so a copy of it can't, and nor can one that overlaps just it.
 5. A pairing that disagrees with the rest is rejected, and moves nothing.
 6. A recording is placed only on convincing evidence, and its baseline, drift and gain don't move it.
 7. If the whole of a shorter recording fits nearly equally at two places on the timeline that longer ones make without it, it's the ambiguous one, however high its matches score. The longer ones keep the starts and the curve that they have without it.
@@ -54,6 +54,7 @@
 - A pairing is patchy if two sixths of its overlap have a correlation under 0.25, though each of its recordings has a pairing with 0.5 in five sixths. It can win a vote alone, but its score is never added to another's.
 - When a loop is tied, the recordings on its smaller side are the ambiguous ones.
 - A recording that's tied to the timeline only through an ambiguous one is left out too.
+- Recordings that hang together, and together fit the rest at two starts, are a group of their own. So they're the timeline if they have more samples than the rest.
 - A signal that rings has fewer independent samples, so it needs a longer overlap to convince. A hum that never dies away is the exception: any two recordings of one match, in rival ways.
 - A negative correlation isn't a match, so an instrument that's wired backward has to be negated first.
 - A constant, a straight line or a parabola matches nothing.

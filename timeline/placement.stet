@@ -1,8 +1,9 @@
 // Decides which recordings go on the shared timeline, and where.
 
-part clashes, clips
+part clashes, clips, wavering
 
 import ../matching/peaks { Pair }
+import ../matching/scoring { Match }
 import ../options { Options }
 import ../signal/track { Track }
 import ../windows { Window, offsets_between }
@@ -233,7 +234,8 @@ fn Evidence.timeline(self, aside: Members) -> Timeline {
   joined = loops.reconcile(count, @as_votes(links, draft), @options, @windows)
   rivals = @rival_starts(joined, links)
   sure = rivals.map(starts => starts.is_empty())
-  firm = loops.firm_groups(joined, @uncontested(links, joined, aside), sure, @options, @windows)
+  holding = @unwavering(@uncontested(links, joined, aside), joined, sure)
+  firm = loops.firm_groups(joined, holding, sure, @options, @windows)
   anchor = @choose_anchor(joined, firm, sure, aside)
   prove if is_linked(anchor, links) { is_linked(anchor, @links) }
   prove firm.rests_on(@links, @options.loop_tolerance)
@@ -276,7 +278,11 @@ fn Evidence.is_mostly_a_repeat(self, recording: Size, joined: Layout) -> Bool {
       and 2 * best.overlap > @tracks[recording].signal.present
   })
 
-  not Evidence { ..self, pairs: covering }.second_look(recording, joined).is_empty()
+  not Evidence { ..self, pairs: covering }.second_look(
+    recording,
+    joined.group_of(recording),
+    joined,
+  ).is_empty()
 }
 
 // For each recording, the other starts that are nearly as good as the one that it has.
@@ -285,17 +291,20 @@ fn Evidence.rival_starts(self, joined: Layout, links: [Link]) -> List<List<Int>>
   rivals = List.filled_by(@tracks.size, index => {
     start = joined.spots[index].start
     moved = moves.filter(move => move.members[index]).map(move => start + move.shift)
-    faint = @clues(index, joined.group_of(index)).faint_starts(joined)
-    moved + @second_look(index, joined) + faint
+    moved + @rivals_on(joined.group_of(index), index, joined)
   })
 
   List.filled_by(@tracks.size, index => @allowed_rivals(index, rivals, joined, links))
 }
 
-// Returns the other starts that a recording's matches suggest, and that fit its group nearly as
-// well.
-fn Evidence.second_look(self, recording: Size, joined: Layout) -> List<Int> {
-  var others = joined.group_of(recording)
+// The other starts at which a recording fits some of its group nearly as well.
+fn Evidence.rivals_on(self, hosts: Members, recording: Size, joined: Layout) -> List<Int> {
+  @second_look(recording, hosts, joined) + @clues(recording, hosts).faint_starts(joined)
+}
+
+// Returns the other starts that a recording's matches with `others` suggest, and that fit those
+// nearly as well.
+fn Evidence.second_look(self, recording: Size, take others: Members, joined: Layout) -> List<Int> {
   others[recording] = false
   start = joined.spots[recording].start
   suggested = @suggested_starts(recording, others, joined).keys()

@@ -1,4 +1,3 @@
-import ../matching/scoring { Match }
 import ../scenes
 import ../signal/sliding { Signal }
 import ../tracks { layout_of, track_of }

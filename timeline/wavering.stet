@@ -1,0 +1,121 @@
+// Keeps recordings that can't tell two starts apart from settling each other.
+//
+// A recording fits its own start best if another lies on it there. That shows nothing if the other
+// would move along with it. So the hosts that may settle it are gathered one by one, and each has
+// to be held in place by those before it.
+
+part of placement
+
+// A match or a faint peak that would shift a recording from its start, while its host stayed. A
+// shift that's no further than `width` from this one is on the same peak.
+type Pull { host: Size, recording: Size, found: Match, shift: Int, width: Size }
+
+// One layout's ties, and what's been worked out about it so far.
+type Gathering {
+  evidence: read Evidence,
+  joined: read Layout,
+  // For each recording, those that it has an accepted link with.
+  neighbors: List<List<Size>>,
+  // The rival starts that a recording has on just some hosts.
+  rivals: Map<(Size, Members), List<Int>> = Map(),
+}
+
+// Leaves out each link between recordings that could move together and those that would stay.
+fn Evidence.unwavering(self, links: [Link], joined: Layout, sure: Members) -> List<Link> {
+  claim every link in result {
+    any each in links { identical(each, link) }
+  }
+
+  partings = @partings(joined, sure)
+  links.filter(link => partings.all(staying => staying[link.first] == staying[link.second]))
+}
+
+// Returns those that would stay, for each way that a sure recording and some others could move.
+fn Evidence.partings(self, joined: Layout, sure: Members) -> List<Members> {
+  var neighbors = List.filled(@tracks.size, List<Size>())
+  for tie in loops.ties_of(joined, @links, @options) {
+    neighbors[tie.first].push(tie.second)
+    neighbors[tie.second].push(tie.first)
+  }
+
+  pulls = @strong_pulls(joined).sorted_by(pull => pull.shift)
+  var gathering = Gathering { evidence: self, joined, neighbors }, found = List<Members>()
+  for pull in pulls.filter(each => sure[each.recording]) {
+    if found.any(staying => staying[pull.host] and not staying[pull.recording]) { continue }
+    from = pulls.partition_point(each => each.shift < pull.shift - pull.width)
+    to = pulls.partition_point(each => each.shift <= pull.shift + pull.width)
+    staying = gathering.staying(pull, Set.of(pulls[from..to].map(each => each.recording)))
+
+    // One that would move alone has rival starts of its own, which its window may rule out.
+    if not staying[pull.recording]
+        and layout.head_count(staying) + 2 <= joined.group_size(pull.host) {
+      found.push(staying)
+    }
+  }
+
+  found
+}
+
+// The pulls that fit about as closely as some match that their recording has where it is.
+fn Evidence.strong_pulls(self, joined: Layout) -> List<Pull> {
+  var pulls = List<Pull>(), met = List.filled(@tracks.size, List<Match>())
+  for pair in @pairs {
+    (first, second) = (joined.spots[pair.first], joined.spots[pair.second])
+    if first.group != second.group { continue }
+    width = max(@options.loop_tolerance, pair.width)
+    for found in pair.matches + pair.faint {
+      shift = first.start + found.offset - second.start
+      if shift.abs() <= width {
+        for recording in [pair.first, pair.second] { met[recording].push(found) }
+      } else {
+        pulls.push(Pull { host: pair.first, recording: pair.second, found, shift, width })
+        pulls.push(Pull { host: pair.second, recording: pair.first, found, shift: -shift, width })
+      }
+    }
+  }
+
+  pulls.filter(pull => {
+    met[pull.recording].any(held => fits_as_closely(pull.found, held, @options.ambiguity_margin))
+  })
+}
+
+// A longer overlap doesn't make up for a poorer fit, or any two that heard a bell would pull. A
+// shorter one may be a piece of a place, whose other pieces are on other hosts.
+fn fits_as_closely(found: Match, held: Match, margin: F64) -> Bool {
+  fit = found.correlation * F64(min(found.overlap, held.overlap)).sqrt()
+  peaks.is_nearly_as_high(fit, held.correlation * F64(held.overlap).sqrt(), margin)
+    or (peaks.is_a_piece(found, held) and found.correlation >= (1.0 - margin) * held.correlation)
+}
+
+// The pull's host, and all that are tied to it by recordings which can tell their own starts from
+// the shifted ones. Only those that are `pulled` that way may be unable to.
+fn Gathering.staying(edit self, pull: Pull, pulled: Set<Size>) -> Members {
+  var staying = List.filled(@neighbors.size, false), doubtful = Set<Size>()
+  var next: List<Size> = [pull.host]
+  staying[pull.host] = true
+  for _ in 0..@neighbors.size {
+    // The doubtful ones wait until there's no other, so that they're judged on the most hosts.
+    recording = next.pop()
+      else doubtful.keys()
+        .first_where(each => { not staying[each] and not @wavers(each, pull, staying) })
+      else break
+    staying[recording] = true
+    for other in @neighbors[recording].filter(each => not staying[each]) {
+      if pulled.has(other) {
+        doubtful.add(other)
+      } else {
+        staying[other] = true
+        next.push(other)
+      }
+    }
+  }
+
+  staying
+}
+
+fn Gathering.wavers(edit self, recording: Size, pull: Pull, hosts: Members) -> Bool {
+  shifted = @joined.spots[recording].start + pull.shift
+  @rivals
+    .get_or_insert_by((recording, hosts), () => @evidence.rivals_on(hosts, recording, @joined))
+    .any(start => (start - shifted).abs() <= pull.width)
+}
