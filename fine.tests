@@ -4,15 +4,7 @@ import random
 import ./lineup { Alignment, Options, Placement, Recording, Verdict, align, align_within }
 import ./scenes { exactly, windows_of }
 
-// Noise that's smooth over a few samples, with ten values to each.
-fn ground() -> List<F64> {
-  var world = scenes.lehmer(1, 100_000)
-  for _ in 0..2 {
-    world = List.filled_by(world.size - 19, at => world[at..at + 20].sum())
-  }
-
-  world
-}
+fn ground() -> List<F64> { scenes.ground(1, 100_000) }
 
 // Recordings of the ground, which start at these tenths of a sample.
 fn from_tenths(starts: [Size], size: Size) -> List<List<F64>> {

@@ -122,3 +122,18 @@ pub fn repeat(edit world: [F64], first: Size, second: Size, size: Size) {
 pub fn every_tenth(world: [F64], from: Size, size: Size) -> List<F64> {
   List.filled_by(size, at => world[from + 10 * at])
 }
+
+// Lehmer's noise, smoothed over a few samples, with ten values to each.
+pub fn ground(seed: Int, size: Size) -> List<F64> {
+  var world = lehmer(seed, size)
+  for _ in 0..2 {
+    world = List.filled_by(world.size - 19, at => world[at..at + 20].sum())
+  }
+
+  world
+}
+
+// A recording of a pure tone that begins at the moment `from`, which may be between two samples.
+pub fn hum(period: F64, from: F64, size: Size) -> List<F64> {
+  List.filled_by(size, at => (tau * (from + F64(at)) / period).sin())
+}
