@@ -8,7 +8,7 @@
 1. A missing sample never counts as evidence, even beside a curved drift, and never adds to the combined curve.
 2. An overlap below the minimum never wins.
 3. The final offsets add up to zero around every loop of recordings. So do the fine offsets, apart from rounding.
-4. A recording that fits nearly equally on two separate peaks, however close together, is reported as ambiguous, and left out of the combined curve, whether one instrument saw both times or different ones saw each. Only a recording that can tell the two apart may settle it, so a copy of it can't, and nor can one that overlaps just it.
+4. A recording that fits nearly equally on two separate peaks, however close together and wherever their tops fall between whole offsets, is reported as ambiguous, and left out of the combined curve, whether one instrument saw both times or different ones saw each. Only a recording that can tell the two apart may settle it, so a copy of it can't, and nor can one that overlaps just it.
 5. A pairing that disagrees with the rest is rejected, and moves nothing.
 6. A recording is placed only on convincing evidence, and its baseline, drift and gain don't move it.
 7. If the whole of a shorter recording fits nearly equally at two places on the timeline that longer ones make without it, it's the ambiguous one, however high its matches score. The longer ones keep the starts and the curve that they have without it.
@@ -44,6 +44,7 @@
 - A recording that's given alone is placed at 0. If there are several and no pair matches, none is placed, and the curve is empty.
 - Scores within 2 of each other are nearly equal whatever the margin, since noise alone moves them that far.
 - In a pair, an offset with nearly the best correlation is a rival if it has two thirds of the best score. So a hum is ambiguous, though one of its offsets has the longest overlap. Between pairs, that holds only for a match that covers nearly all of the recording.
+- A peak also contends by the height of its top, but its match has the correlation and score of its nearest whole offset. So a fast hum's rivals can look far from equal. A top only adds rivals, and places nothing.
 - Once a recording has a convincing match, a nearly equal placement on any placed recording is a rival, even if its own score is under the least score. That pairing's verdict is still `no_match`.
 - If the recordings' own trends lowered or hid one of a pair's peaks, its matches have the correlations and scores of just the moments that both recorded, with trends fitted to those. Both are straightened there if either bends. The curve always uses each recording's own trend.
 - A pair has no match if a peak that overlaps too little outscores its best one, within `min_overlap` samples of it. That one is probably just the signal's ringing or echo.

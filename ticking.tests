@@ -5,6 +5,9 @@ import random
 import ./lineup { Placement, Recording, align, align_within }
 import ./scenes { exactly, windows_of }
 
+// The nearest whole offset, or either of two if the time is nearly midway.
+fn is_nearest(start: Int, time: F64) -> Bool { (F64(start) - time).abs() < 0.6 }
+
 // 60 Hz, at 250 samples a second.
 fn mains() -> List<Recording> {
   [0.0, 737.4].map(from => exactly(scenes.hum(250.0 / 60.0, from, 3000)))
@@ -21,6 +24,17 @@ test "without windows, a hum's starts include the true one" {
   expect align(mains()).placements[1] is :ambiguous(starts) and starts.has(737)
 }
 
+test "a hum with an overtone that's too fast for the samples has the true start too" {
+  lag = 737.0 + 0.1 * F64(each(0..10))
+  recordings = [0.0, lag].map(from => {
+    (tone, overtone) = (scenes.hum(250.0 / 60.0, from, 2000), scenes.hum(250.0 / 180.0, from, 2000))
+    List.filled_by(2000, at => some(tone[at] + overtone[at] / 3.0))
+  })
+
+  found = align_within(recordings, windows_of([(0, 0, 0), (1, 733, 744)])).placements
+  expect found[1] is :ambiguous(starts) and starts.any(start => is_nearest(start, lag))
+}
+
 test "a signal that rings isn't placed a period out, where its top falls on a whole offset" {
   var world = scenes.lehmer(1, 40_000), last = 0.0, earlier = 0.0
   for edit value in world {
@@ -32,9 +46,6 @@ test "a signal that rings isn't placed a period out, where its top falls on a wh
   found = align([0, 7373].map(from => exactly(scenes.every_tenth(world, from, 3000)))).placements
   expect found[1] == :placed(737) or (found[1] is :ambiguous(starts) and starts.has(737))
 }
-
-// The nearest whole offset, or either of two if the time is nearly midway.
-fn is_nearest(start: Int, time: F64) -> Bool { (F64(start) - time).abs() < 0.6 }
 
 test "whatever a hum's period and phase, each peak in its window is a start, and nothing else is" (
   seed: u32,
@@ -58,7 +69,10 @@ test "whatever a hum's period and phase, each peak in its window is a start, and
   found = align_within(recordings, windows_of([(0, 0, 0), (1, earliest, latest)])).pairings[0]
   starts = found.matches.map(each => each.offset)
   expect starts.size == tops.size
-  expect tops.all(top => starts.any(start => is_nearest(start, top)))
+
+  // Hiss can move the top of a slow hum's peak a little.
+  slack = hiss * period / 20.0
+  expect tops.all(top => starts.any(start => (F64(start) - top).abs() < 0.6 + slack))
 }
 
 test "whatever a signal's ringing and phase, its start is the true one or among its rivals" (

@@ -25,7 +25,7 @@ type Search {
   second: read Track,
   // Whichever has fewer samples.
   short: read Track,
-  // Changes are taken over this many samples, and offsets that are no further apart are one peak.
+  // Changes are taken over this many samples.
   lag: Size,
   // The peaks that are known so far, or none if they don't convince. Plain ones are in order.
   settled: [Match],
@@ -33,14 +33,20 @@ type Search {
   allowed: Window = anywhere,
   // The allowed matches that a wider search found.
   known: [Match] = [],
+  // Every offset's plain match, in order.
+  scored: [Match] = [],
 }
 
-// Returns the pair's peaks, and its faint ones. `plain` has the peaks among `matches`, in order,
+// Offsets that are no further apart than this are one peak. Gaps can make the lag longer than a
+// whole period.
+fn Search.reach(self) -> Size { @short.signal.memory }
+
+// Returns the pair's peaks, and its faint ones. `plain` has the peaks among `scored`, in order,
 // and they stand unless a lead shows them to be wrong.
 fn follow_leads(
   first: Track,
   second: Track,
-  matches: [Match],
+  scored: [Match],
   plain: [Match],
   options: Options,
   scope: Scope,
@@ -60,10 +66,11 @@ fn follow_leads(
     settled: if_convincing(plain, options),
     options,
     allowed: scope.allowed,
+    scored,
   }
 
   known = search.allowed_leads(scope.known)
-  (peaks, faint) = Search { ..search, known }.follow(matches, plain)
+  (peaks, faint) = Search { ..search, known }.follow(inside(scope.allowed, scored), plain)
   if not (first.is_straightened() or second.is_straightened()) { return (peaks, faint) }
   Search { ..search, settled: if_convincing(peaks, options) }.with_copies(peaks, faint)
 }
@@ -110,9 +117,23 @@ fn Search.contenders_and_pieces(
   partial: [Match],
 ) -> (List<Match>, List<Match>) {
   top = top_of(whole, @options) else return ([], [])
-  peaks = whole.filter(each => is_contender(each, top, @options.ambiguity_margin))
-  others = whole.filter(each => not is_contender(each, top, @options.ambiguity_margin)) + partial
+  summit = if whole.size > 1 { @crest_at(top).map(shape => Summit(top, shape)) } else { none }
+  peaks = whole.filter(each => {
+    is_contender(each, top, @options.ambiguity_margin)
+      or (summit is some(best) and best.is_rivaled_by(each, @options, found => @crest_at(found)))
+  })
+
+  others = whole.filter(each => not peaks.has(each)) + partial
   (peaks, others.filter(each => is_a_piece(each, top)))
+}
+
+// The offsets beside a peak are only scored again if the trends have lowered it.
+fn Search.crest_at(self, found: Match) -> Crest? {
+  if match_among(@scored, found.offset) is some(plain) and can_stand_in(plain, found, @options) {
+    crest_among(@scored, found)
+  } else {
+    crest_of(found, offset => @score(offset))
+  }
 }
 
 // How many peaks are scored again. A cycle can have one in every period, and scoring them all would
@@ -150,7 +171,8 @@ fn Search.scored_again(self, leads: [Match]) -> (List<Match>, List<Match>) {
     // Two thirds of a score takes about four ninths of its overlap, unless that's one lucky spike.
     if 5 * found.overlap < 2 * fullest {
       partial.push(found)
-    } else if edit whole.first_where(each => (each.offset - offset).abs() <= @lag) is some(peak) {
+    } else if edit whole.first_where(each => (each.offset - offset).abs() <= @reach())
+        is some(peak) {
       if found.correlation > peak.correlation { peak = found }
     } else {
       whole.push(found)
@@ -172,13 +194,14 @@ fn Search.score(self, offset: Int) -> Match? {
 
 // Whether this is only a settled peak again, with no sign that the trends have lowered it.
 fn Search.is_accounted_for(self, found: Match) -> Bool {
-  @settled.get(@settled.partition_point(each => each.offset < found.offset - @lag)) is some(peak)
-    and peak.offset <= found.offset + @lag
+  @settled.get(@settled.partition_point(each => each.offset < found.offset - @reach()))
+      is some(peak)
+    and peak.offset <= found.offset + @reach()
     and is_nearly_as_high(peak.score, found.score, @options.ambiguity_margin)
 }
 
 fn Search.is_settled(self, found: Match) -> Bool {
-  @settled.any(peak => (peak.offset - found.offset).abs() <= @lag)
+  @settled.any(peak => (peak.offset - found.offset).abs() <= @reach())
 }
 
 // The peaks that the trends may have lowered.
@@ -228,7 +251,7 @@ fn Search.turn_leads(self) -> List<Match> {
 
 // They come in order, and just the closest fit on each peak is kept.
 fn Search.add_lead(self, edit leads: List<Match>, lead: Match) {
-  if leads.last() is some(last) and lead.offset - last.offset <= @lag {
+  if leads.last() is some(last) and lead.offset - last.offset <= @reach() {
     if lead.correlation <= last.correlation { return }
     _ = leads.pop()
   }

@@ -1,12 +1,13 @@
 // Picks the offsets at which two signals could belong together.
 
-part edges, leads
+part edges, leads, summits
 
 import parallel
 import ../options { MinScore, Options }
 import ../signal/sliding { Signal }
 import ../signal/track { Track }
 import ../windows { Window, anywhere }
+import ./crests { Crest }
 import ./scoring { Match }
 
 // Noise alone moves a score by about 1, so a lead this small means nothing.
@@ -191,14 +192,9 @@ fn all_peaks(first: Track, second: Track, options: Options, scope: Scope = Scope
   scored = scoring.score_offsets(first.signal, second.signal, options)
   memory = min(first.signal.memory, second.signal.memory)
   open = without_flanks(scope.allowed, scored, memory, options)
-  matches = inside(open, scored)
-  var plain = List<Match>()
-  if top_of(matches, options) is some(top) {
-    plain = hilltops(matches, memory, each => is_contender(each, top, options.ambiguity_margin))
-  }
-
+  plain = plain_peaks(inside(open, scored), scored, memory, options)
   (peaks, faint) =
-    follow_leads(first, second, matches, plain, options, Scope { ..scope, allowed: open })
+    follow_leads(first, second, scored, plain, options, Scope { ..scope, allowed: open })
   least = least_contending(options.min_score, options.ambiguity_margin)
   telling = peaks.filter(peak => peak.score >= least) + faint
   best = top_of(peaks, options)
@@ -297,9 +293,12 @@ pub fn is_nearly_as_high(score: F64, best: F64, margin: F64) -> Bool {
 // A repeating signal fits as closely one period along, where the shorter overlap lowers its score.
 // That's no reason to prefer either, so a close fit contends with two thirds of the top score.
 pub fn is_contender(candidate: Match, top: Match, margin: F64) -> Bool {
-  candidate.score >= least_contending(top.score, margin)
-    and (is_nearly_as_high(candidate.score, top.score, margin)
-      or candidate.correlation >= (1.0 - margin) * top.correlation)
+  candidate.score >= least_contending(top.score, margin) and is_close_behind(candidate, top, margin)
+}
+
+fn is_close_behind(candidate: Match, top: Match, margin: F64) -> Bool {
+  is_nearly_as_high(candidate.score, top.score, margin)
+    or candidate.correlation >= (1.0 - margin) * top.correlation
 }
 
 // Whether a peak fits about as closely as the top one, over enough of it to be a piece of a rival.

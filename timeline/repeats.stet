@@ -4,6 +4,7 @@
 // instrument that saw only the first time in just one way, yet it belongs at the second as well.
 // Counting links can't show that, since it favors whichever time more instruments saw.
 
+import ../matching/crests { Crest }
 import ../matching/peaks
 import ../signal/fourier { Plan }
 import ../signal/sliding { Signal, terms }
@@ -13,6 +14,9 @@ import ./layout { Layout, Members }
 
 // How many times over a recording's starts may cover the timeline, and still be tried one by one.
 const most_passes = 8
+
+// A top lies off its start if the fits on either side differ by this many standard errors.
+const tilt_errors = 4.0
 
 // How well a recording fits some others, at each start at which it would overlap them.
 pub type Fits {
@@ -45,16 +49,44 @@ pub fn Fits.new(own: Track, tracks: [Track], joined: Layout, others: Members) ->
   Fits { own, hosts, first_start, rough, overlaps }
 }
 
-// Returns the fit at each of these starts. A cycle can have one in every period, and gets rough
-// fits, since trying them one by one would take quadratic time.
+// Returns the fit at the top of each start's peak. A cycle can have one in every period, and gets
+// rough fits, since trying them one by one would take quadratic time.
 pub fn Fits.at_each(self, starts: [Int], trend_radius: Size) -> Map<Int, F64> {
   claim every start in starts { result.has(start) }
 
   are_few = starts.size * @own.signal.span.size() <= most_passes * @pass_size()
-  Map.of(
-    starts,
-    start => (start, if are_few { @at(start, trend_radius) } else { @roughly_at(start) }),
-  )
+  closest =
+    starts.filter(start => @crest_at(start) is not none).max_by(start => @correlation_at(start))
+  Map.of(starts, start => {
+    fit = if are_few { @at(start, trend_radius) } else { @roughly_at(start) }
+    (start, fit * (@rise_at(start, closest) else 1.0))
+  })
+}
+
+// How many times higher a start's peak is at its top, if it has the shape of the closest fit's.
+fn Fits.rise_at(self, start: Int, closest: Int?) -> F64? {
+  best = try closest
+  (crest, model) = (try @crest_at(start), try @crest_at(best))
+  tilt = (crest.after - crest.before).abs()
+  if tilt < tilt_errors * (2.0 / @overlaps[start - @first_start]).sqrt() { return none }
+  is_round = crests.are_a_cycle(start - best, @overlaps[best - @first_start])
+  (if is_round { crest.round_top(model) } else { crest.pointed_top(model) }) / crest.middle
+}
+
+// There's none if gaps leave a start on either side with few moments, or it doesn't fit at all.
+fn Fits.crest_at(self, start: Int) -> Crest? {
+  at = start - @first_start
+  fewest = min(try @overlaps.get(at - 1), try @overlaps.get(at + 1))
+  if fewest < peaks.thin_share * @overlaps[at] or not (@rough[at] > 0.0) { return none }
+  Crest {
+    before: @correlation_at(start - 1),
+    middle: @correlation_at(start),
+    after: @correlation_at(start + 1),
+  }
+}
+
+fn Fits.correlation_at(self, start: Int) -> F64 {
+  @roughly_at(start) / @overlaps[start - @first_start].sqrt()
 }
 
 // The size that the rough fits' transforms would have, if nothing had missing samples at its ends.
@@ -111,7 +143,7 @@ pub fn Fits.is_one_hill(self, from: Int, to: Int) -> Bool {
 
 fn Fits.floor_at(self, start: Int) -> F64 {
   overlap = @overlaps[start - @first_start]
-  peaks.hill_floor(@roughly_at(start) / overlap.sqrt(), overlap) * overlap.sqrt()
+  peaks.hill_floor(@correlation_at(start), overlap) * overlap.sqrt()
 }
 
 // Returns the correlation at each start times the root of the overlap, and that overlap. The first

@@ -1,0 +1,48 @@
+// Judges how high a peak is at its top, which may lie between two whole offsets.
+//
+// Half a sample from its top, the peak of a hum with four samples to a period has only 71% of its
+// height. So peaks that fit equally can look very unequal. They have one shape, though, and the
+// highest shows it best. That's the `model` here.
+
+// A wave that's faster than this is too near the sample rate's limit to show its phase.
+const least_cosine = -0.999
+
+// A peak's correlations at three successive whole offsets.
+pub data Crest { before: F64, middle: F64, after: F64 }
+
+// The top's correlation, if the peak is as round as a wave.
+pub fn Crest.round_top(self, model: Crest) -> F64 {
+  if not @is_highest_in_the_middle() { return @middle }
+  cosine = model.cosine() else return @middle
+  tilt = (@after - @before) / 2.0
+  top = (@middle * @middle + tilt * tilt / (1.0 - cosine * cosine)).sqrt()
+  min(top, min(@middle * model.greatest_rise(), 1.0))
+}
+
+// The top's correlation, if the peak comes to a point, as a sharp signal's does. That overrates a
+// round one, so it's no reason to put a peak above the model.
+pub fn Crest.pointed_top(self, model: Crest) -> F64 {
+  if not @is_highest_in_the_middle() { return @middle }
+  cosine = model.cosine() else return @middle
+  pointed = (@middle + max(@before, @after)) / (1.0 + cosine)
+  max(@round_top(model), min(pointed, model.round_top(model)))
+}
+
+// How many times higher a round top of this shape is than the offsets half a sample from it.
+pub fn Crest.greatest_rise(self) -> F64 {
+  @cosine().map(cosine => (2.0 / (1.0 + cosine)).sqrt()) else 1.0
+}
+
+// Whether two peaks are so close that they rest mostly on the same samples. They're then the
+// signal's own ringing or hum, and not two times that something happened.
+pub fn are_a_cycle(distance: Int, overlap: F64) -> Bool { 2.0 * F64(distance.abs()) < overlap }
+
+fn Crest.is_highest_in_the_middle(self) -> Bool {
+  @middle > 0.0 and @middle >= max(@before, @after)
+}
+
+// The cosine of the angle that the wave turns through in one sample.
+fn Crest.cosine(self) -> F64? {
+  cosine = (@before + @after) / (2.0 * @middle)
+  if @middle > 0.0 and cosine < 1.0 { max(cosine, least_cosine) } else { none }
+}
