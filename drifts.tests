@@ -4,19 +4,10 @@ import math { tau }
 import random { Rng }
 import ./lineup { Options, Recording, align }
 import ./plain
-import ./scenes
+import ./scenes { in_bursts }
 
 fn drifting(world: [F64], drift: fn(F64) -> F64) -> Recording {
   List.filled_by(world.size, at => some(world[at] + drift(F64(at))))
-}
-
-// Keeps `on` samples and then loses `off`, over and over. It begins `shift` samples into that.
-fn in_bursts(samples: [F64?], on: Size, off: Size, shift: Size) -> Recording {
-  List.filled_by(samples.size, at => if (at + shift) % (on + off) < on {
-    samples[at]
-  } else {
-    none
-  })
 }
 
 fn on_parabolas(a: [F64], b: [F64], curvature: F64) -> (Recording, Recording) {

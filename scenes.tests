@@ -137,3 +137,12 @@ pub fn ground(seed: Int, size: Size) -> List<F64> {
 pub fn hum(period: F64, from: F64, size: Size) -> List<F64> {
   List.filled_by(size, at => (tau * (from + F64(at)) / period).sin())
 }
+
+// Keeps `on` samples and then loses `off`, over and over. It begins `shift` samples into that.
+pub fn in_bursts(samples: [F64?], on: Size, off: Size, shift: Size) -> List<F64?> {
+  List.filled_by(samples.size, at => if (at + shift) % (on + off) < on {
+    samples[at]
+  } else {
+    none
+  })
+}
