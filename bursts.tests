@@ -1,6 +1,7 @@
 // Loggers that record in bursts, with gaps so long that each burst has a trend of its own.
 
-import ./lineup { Placement, align }
+import random { Rng }
+import ./lineup { Placement, Recording, align }
 import ./scenes { exactly, in_bursts }
 
 test "two loggers in short bursts are placed by their samples, and not by their gaps" {
@@ -13,4 +14,52 @@ test "two loggers in short bursts are placed by their samples, and not by their 
 
   expect align(recordings).placements
     == if lag < 9000 { [:placed(0), :placed(lag)] } else { [:unmatched, :unmatched] }
+}
+
+// Two loggers keep `on` samples and then lose `off`, sixty times over. The second starts `late`
+// samples after the first one's sixth burst did.
+type Schedule { on: Size, off: Size, late: Int }
+
+fn Schedule.lag(self) -> Int { 5 * (@on + @off) + @late }
+
+fn Schedule.record(self, edit rng: Rng, smoothness: Size, hiss: F64) -> List<Recording> {
+  size = 60 * (@on + @off)
+  world = scenes.rolling(edit rng, size + @lag(), smoothness)
+  [0, @lag()].map(
+    from => in_bursts(scenes.record(edit rng, world[from..from + size], hiss), @on, @off, 0)
+  )
+}
+
+// They may share many moments, a few or none.
+test "however short the bursts and smooth the signal, a match is never where just the gaps line up" (
+  seed: u32,
+) {
+  set_time_limit(120s)
+  var rng = random.new(seed)
+  on = rng.between(3, 30)
+  schedule = Schedule { on, off: rng.between(50, 220), late: rng.between(-on - 3, on + 3) }
+  (smoothness, hiss) = (rng.between(1, 12), [0.0, 0.0, 0.02, 0.1][rng.below(4)])
+  matches = align(schedule.record(edit rng, smoothness, hiss)).pairings[0].matches
+
+  // Hiss can move a smooth signal's best fit a little.
+  slack = if hiss > 0.0 { smoothness / 4 } else { 0 }
+  expect matches.is_empty() or matches.any(found => (found.offset - schedule.lag()).abs() <= slack)
+}
+
+test "loggers that share most of each burst of ten or more are placed" (seed: u32) {
+  set_time_limit(120s)
+  var rng = random.new(seed)
+  on = rng.between(10, 30)
+  schedule = Schedule { on, off: rng.between(50, 220), late: rng.between(-on / 3, on / 3) }
+  expect align(schedule.record(edit rng, rng.between(1, 4), 0.0)).placements
+    == [:placed(0), :placed(schedule.lag())]
+}
+
+test "unrelated loggers don't match because their bursts line up" (seed: u32) {
+  set_time_limit(120s)
+  var rng = random.new(seed)
+  schedule = Schedule { on: rng.between(3, 30), off: rng.between(50, 220), late: 0 }
+  smoothness = rng.between(1, 12)
+  expect align(List.filled_by(2, _ => schedule.record(edit rng, smoothness, 0.0)[0])).placements
+    == [:unmatched, :unmatched]
 }
