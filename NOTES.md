@@ -5,7 +5,7 @@
 - Does a pairing that's rejected only because rounding built up along a chain have a say in fine offsets? No, by rule 5. They go by way of the recordings between.
 
 ## Rules that must always hold
-1. A missing sample never counts as evidence, even beside a curved drift, and never adds to the combined curve.
+1. A missing sample never counts as evidence, even beside a curved drift, and never adds to the combined curve. Nor does the pattern that missing samples make, so where the gaps fall never chooses an offset.
 2. An overlap below the minimum never wins.
 3. The final offsets add up to zero around every loop of recordings. So do the fine offsets, apart from rounding.
 4. A recording that fits nearly equally on two separate peaks, however close together and wherever their tops fall between whole offsets, is reported as ambiguous, and left out of the combined curve, whether one instrument saw both times or different ones saw each. Only a recording that can tell the two apart may settle it, so a copy of it can't, and nor can one that overlaps just it.
@@ -62,6 +62,8 @@
 - Starts on separate peaks aren't rivals if only a loop misses by that much, and that's within `loop_tolerance`. The pairing is `adjusted`.
 - A signal's own slow wander is a drift that bends, if it bends by more than its smoothness explains. So a walk, a run of steps or a very smooth signal is often straightened, and its scores and curve change though no drift was added.
 - Rule 1 covers a baseline that jumps at each gap only if the gaps are at least `trend_radius` long. Across a shorter one, a jump counts as a happening.
+- Two recordings are in short bursts if each has gaps of half `trend_radius` or more, with no more than twice that radius between them on average. Their match goes where the changes within the bursts fit best. If the bursts share too little there, they have no match.
+- A burst of under 20 samples is straightened by no more than a cubic.
 - If a peak's top is ruled out, its best allowed offset stands in for it with its own correlation and score, provided that their correlations are within the ambiguity margin. Lower down, its flank is no match. The top is listed as ruled out either way.
 - A recording passes on its window, and those of the recordings that it's tied to, only by pairings that hold it firmly. An ambiguous one passes on nothing, so two of those don't settle each other.
 - If what a pairing's limits uncover would overturn that pairing, it passes on no limits. A recording that this leaves with fewer than two allowed starts is detached, and keeps its matches.

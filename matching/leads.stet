@@ -70,9 +70,17 @@ fn follow_leads(
   }
 
   known = search.allowed_leads(scope.known)
-  (peaks, faint) = Search { ..search, known }.follow(inside(scope.allowed, scored), plain)
-  if not (first.is_straightened() or second.is_straightened()) { return (peaks, faint) }
-  Search { ..search, settled: if_convincing(peaks, options) }.with_copies(peaks, faint)
+  var (peaks, faint) = Search { ..search, known }.follow(inside(scope.allowed, scored), plain)
+  if first.is_straightened() or second.is_straightened() {
+    (peaks, faint) =
+      Search { ..search, settled: if_convincing(peaks, options) }.with_copies(peaks, faint)
+  }
+
+  if if_convincing(peaks, options).is_empty() {
+    (peaks, faint)
+  } else {
+    (search.undisplaced(peaks), faint)
+  }
 }
 
 fn if_convincing(peaks: [Match], options: Options) -> [Match] {
@@ -212,8 +220,7 @@ fn Search.lesser_leads(self, matches: [Match]) -> List<Match> {
 
 // The peaks in how well the recordings' changes match, which no trend can hide.
 fn Search.change_leads(self) -> List<Match> {
-  a = Signal.of_changes(@first.changes(@lag, @options.trend_radius), @short.signal)
-  b = Signal.of_changes(@second.changes(@lag, @options.trend_radius), @short.signal)
+  (a, b) = (@changes_of(@first), @changes_of(@second))
   least = least_contending(@options.min_score, @options.ambiguity_margin)
   matches = scoring.score_best_offsets(a, b, least, @options)
   top = inside(@allowed, matches).max_by(each => each.score) else return []
@@ -227,6 +234,17 @@ fn Search.change_leads(self) -> List<Match> {
   }
 
   @allowed_leads(leads)
+}
+
+// Straightening would tie the changes of a short burst to its ends.
+fn Search.changes_of(self, track: Track) -> Signal {
+  changes = if @burst_size() is none {
+    track.changes(@lag, @options.trend_radius)
+  } else {
+    track.recorded_changes(@lag)
+  }
+
+  Signal.of_changes(changes, @short.signal)
 }
 
 // The peaks in how often the recordings turn the same way.

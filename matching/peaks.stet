@@ -1,6 +1,6 @@
 // Picks the offsets at which two signals could belong together.
 
-part edges, leads, summits
+part bursts, edges, leads, summits
 
 import parallel
 import ../options { MinScore, Options }

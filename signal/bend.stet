@@ -15,6 +15,10 @@ const piece_radii = 12
 // A piece's polynomial has one more degree for each this many radii.
 const radii_per_degree = 6
 
+// Beyond a cubic, each degree takes this many samples. A polynomial that nearly passed through a
+// short burst would leave the same ripple in every one, and those match where the gaps line up.
+const samples_per_degree = 4
+
 // A drift is followed across a gap of under this many radii, unless it restarts there.
 const bridged_radii = 4
 
@@ -95,7 +99,8 @@ pub fn Bend.stretches_of(self, samples: [F64?], radius: TrendRadius) -> List<Spa
 
 // Each piece fades in over the second half of the one before, so that they leave no steps.
 fn Bend.fit_run(self, samples: [F64?], edit misses: [F64], radius: TrendRadius) {
-  degree = 1 + @order + min(samples.size / radius, piece_radii) / radii_per_degree
+  wanted = 1 + @order + min(samples.size / radius, piece_radii) / radii_per_degree
+  degree = min(wanted, max(3, samples.count(sample => sample is not none) / samples_per_degree))
   halves = max(2, (2 * samples.size).ceil_div(piece_radii * radius))
   for piece in 0..halves - 1 {
     (from, to) = (samples.size * piece / halves, samples.size * (piece + 2) / halves)

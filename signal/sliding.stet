@@ -308,7 +308,13 @@ fn blur_and_memory_of(samples: [F64?]) -> (F64, Size) {
 // part never dies away, and is left out so that a cycle is ambiguous, and not empty of evidence.
 fn ringing_blur(products: [F64], counts: [F64], reach: Size) -> F64 {
   (near, near_pairs) = squared_likeness(products, counts, 1, reach + 1)
-  (far, far_pairs) = squared_likeness(products, counts, reach + 1, 2 * reach + 1)
+  var (far, far_pairs) = squared_likeness(products, counts, reach + 1, 2 * reach + 1)
+
+  // Between short bursts, those lags may all fall in a gap.
+  if far_pairs == 0.0 {
+    (far, far_pairs) = squared_likeness(products, counts, reach + 1, counts.size)
+  }
+
   if far_pairs == 0.0 { return 1.0 }
   1.0 + 2.0 * (near - far * near_pairs / far_pairs)
 }

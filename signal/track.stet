@@ -149,10 +149,13 @@ pub fn Shared.correlation(self) -> F64 { sliding.side_by_side(@first, @second).c
 // How much the recording changed from each sample to the one `lag` later. That has no baseline, and
 // a straight drift only adds a constant, so there are no lines to fit.
 pub fn Track.changes(self, lag: Size, trend_radius: Size) -> List<F64?> {
-  if @bend.order == 0 { return changes_of(@recorded, lag) }
+  if @bend.order == 0 { return @recorded_changes(lag) }
   scaled = trend.divided(@recorded, trend.unit_of(@recorded))
   changes_of(@bend.straighten(scaled, trend_radius), lag)
 }
+
+// The same, of the samples as they were recorded, even if their drift bends.
+pub fn Track.recorded_changes(self, lag: Size) -> List<F64?> { changes_of(@recorded, lag) }
 
 fn changes_of(samples: [F64?], lag: Size) -> List<F64?> {
   // Each is halved first, since their difference could overflow.
@@ -181,6 +184,20 @@ pub fn Track.turns(self, step: Size) -> List<F64?> {
 }
 
 pub fn Track.is_straightened(self) -> Bool { @bend.order > 0 }
+
+// The mean length of its bursts, if it has several, and they're no longer than a trend's window.
+pub fn Track.burst_size(self, trend_radius: Size) -> Size? {
+  span = @signal.span
+  var count = 1, total = span.size()
+  for at in span.from + 1..span.to {
+    if 2 * @gap_sizes[at] >= trend_radius and @gap_sizes[at - 1] == 0 {
+      count += 1
+      total -= @gap_sizes[at]
+    }
+  }
+
+  if count >= 2 and total / count / 2 <= trend_radius { total / count } else { none }
+}
 
 // Returns a lag of `least` or a little more, at which both have many pairs of samples.
 pub fn Track.lag_with(self, other: Track, least: Size) -> Size {
