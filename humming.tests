@@ -1,5 +1,6 @@
 // A hum on top of what happened. Any two recordings share it, whether they overlap or not.
 
+import random
 import ./lineup { Placement, Recording, align }
 import ./scenes { exactly }
 
@@ -21,4 +22,32 @@ test "a quiet hum doesn't make a chain of clear matches ambiguous" {
 test "of two recordings that share nothing but a hum, one is ambiguous" {
   chain = humming_chain(3)
   expect align([chain[0], chain[2]]).ambiguous().size == 1
+}
+
+// They have any lengths, so that a shorter one may fit the hum all along a longer one. The last one
+// overlaps none of the others.
+test "under any hum, a chain is placed if each of its pairs is, and a stranger isn't" (seed: u32) {
+  set_time_limit(120s)
+  var rng = random.new(seed), spans: List<(Int, Int)> = [(0, rng.between(700, 3000))]
+  count = rng.between(3, 5)
+  for index in 1..=count {
+    from = spans[index - 1].1 + if index == count { 100 } else { -rng.between(150, 300) }
+    spans.push((from, from + rng.between(700, 3000)))
+  }
+
+  var world = scenes.noise(edit rng, spans[count].1)
+  loudness = 0.3 + rng.float()
+  for at, value in scenes.hum(3.0 + 30.0 * rng.float(), 0.0, world.size) {
+    world[at] += loudness * value
+  }
+
+  hiss = 0.1 * F64(rng.below(3))
+  recordings = spans.map(((from, to)) => scenes.record(edit rng, world[from..to], hiss))
+  for index in 1..count {
+    if align(recordings[index - 1..index + 1]).offset(0, 1) is none { return }
+  }
+
+  found = align(recordings).placements
+  expect found[..count] == spans[..count].map(span => Placement.placed(span.0))
+  expect found[count].start() is none
 }
