@@ -19,6 +19,16 @@ test "a quiet hum doesn't make a chain of clear matches ambiguous" {
   expect alignment.curve.size == 2700 * count + 300
 }
 
+test "a hum's peaks don't rival a clear match by being taken for sharp ones" {
+  var rng = random.new(1), world = scenes.lehmer(1, 5700)
+  (period, loudness, hiss, lag) =
+    each((20.0, 0.3, 0.1, 2700), (250.0 / 60.0, 0.3, 0.1, 2700), (6.5, 0.6, 0.1, 1500))
+  for at, value in scenes.hum(period, 0.0, world.size) { world[at] += loudness * value }
+  expect align(
+    [0, lag].map(from => scenes.record(edit rng, world[from..from + 3000], hiss))
+  ).placements == [:placed(0), :placed(lag)]
+}
+
 test "of two recordings that share nothing but a hum, one is ambiguous" {
   chain = humming_chain(3)
   expect align([chain[0], chain[2]]).ambiguous().size == 1

@@ -24,7 +24,13 @@ pub fn Crest.round_top(self, model: Crest) -> F64 {
 pub fn Crest.pointed_top(self, model: Crest) -> F64 {
   if not @is_highest_in_the_middle() { return @middle }
   cosine = model.cosine() else return @middle
-  pointed = (@middle + max(@before, @after)) / (1.0 + cosine)
+
+  // A peak that's level on both sides is at its top already, though it may be broader than the
+  // model.
+  pointed = min(
+    (@middle + max(@before, @after)) / (1.0 + cosine),
+    @middle + (@after - @before).abs() / min(1.0 + cosine, 1.0),
+  )
   max(@round_top(model), min(pointed, model.round_top(model)))
 }
 

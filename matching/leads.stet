@@ -128,20 +128,30 @@ fn Search.contenders_and_pieces(
   summit = if whole.size > 1 { @crest_at(top).map(shape => Summit(top, shape)) } else { none }
   peaks = whole.filter(each => {
     is_contender(each, top, @options.ambiguity_margin)
-      or (summit is some(best) and best.is_rivaled_by(each, @options, found => @crest_at(found)))
+      or (summit is some(best) and @rises_to(best, each))
   })
 
   others = whole.filter(each => not peaks.has(each)) + partial
   (peaks, others.filter(each => is_a_piece(each, top)))
 }
 
-// The offsets beside a peak are only scored again if the trends have lowered it.
-fn Search.crest_at(self, found: Match) -> Crest? {
-  if match_among(@scored, found.offset) is some(plain) and can_stand_in(plain, found, @options) {
-    crest_among(@scored, found)
+// A lead that the trends haven't lowered has been judged at its top already, among the plain peaks.
+fn Search.rises_to(self, summit: Summit, peak: Match) -> Bool {
+  if not (@is_settled(peak) or @is_lowered(peak)) { return false }
+  which: Pointed = if @is_settled(peak) { :every_peak } else { :repeats }
+  summit.is_rivaled_by(peak, which, @options, found => @crest_at(found))
+}
+
+fn Search.crest_at(self, peak: Match) -> Crest? {
+  if @is_lowered(peak) {
+    crest_of(peak, offset => @score(offset))
   } else {
-    crest_of(found, offset => @score(offset))
+    crest_among(@scored, peak)
   }
+}
+
+fn Search.is_lowered(self, peak: Match) -> Bool {
+  not (match_among(@scored, peak.offset) is some(plain) and can_stand_in(plain, peak, @options))
 }
 
 // How many peaks are scored again. A cycle can have one in every period, and scoring them all would

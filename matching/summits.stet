@@ -2,20 +2,25 @@
 
 part of peaks
 
-// A pair that fits nearly equally on this many hills shares a hum, and not just some ringing.
-const least_hum_hills = 8
+// A pair that has this many peaks of about one height shares a hum, and not just some ringing.
+const least_hum_peaks = 8
+
+// Which peaks may come to a point. Ringing has round ones, but a sharp signal's repeat hasn't, and
+// nor has a hum with overtones.
+type Pointed = no_peak | repeats | every_peak
 
 // The best of a pair's peaks, with the correlation and score that it has at its top.
-type Summit { top: Match, shape: Crest, is_of_a_hum: Bool }
+type Summit { top: Match, shape: Crest }
 
-fn Summit.new(best: Match, shape: Crest, is_of_a_hum: Bool = false) -> Summit {
-  Summit { top: raised(best, shape.round_top(shape)), shape, is_of_a_hum }
+fn Summit.new(best: Match, shape: Crest) -> Summit {
+  Summit { top: raised(best, shape.round_top(shape)), shape }
 }
 
 // Whether a peak contends with this one, once both are taken at their tops.
 fn Summit.is_rivaled_by(
   self,
   found: Match,
+  which: Pointed,
   options: Options,
   crest_at: fn(Match) -> Crest?,
 ) -> Bool {
@@ -24,15 +29,57 @@ fn Summit.is_rivaled_by(
   crest = crest_at(found) else return false
   (round, pointed) =
     (raised(found, crest.round_top(@shape)), raised(found, crest.pointed_top(@shape)))
-
-  // Ringing has round peaks. A hum's overtones can point them, and so can a sharp repeat.
-  is_a_repeat = found.score >= options.min_score
-    and not crests.are_a_cycle(found.offset - @top.offset, F64(@top.overlap))
-  likely = if is_a_repeat or @is_of_a_hum { pointed } else { round }
+  is_pointed = match which {
+    :no_peak => false
+    :repeats => found.score >= options.min_score
+      and not crests.are_a_cycle(found.offset - @top.offset, F64(@top.overlap))
+    :every_peak => true
+  }
 
   // A correlation near 1 sways a score so much that any peak gets the benefit of the doubt there.
-  pointed.score >= least_contending(@top.score, options.ambiguity_margin)
-    and is_close_behind(likely, @top, options.ambiguity_margin)
+  margin = options.ambiguity_margin
+  pointed.score >= least_contending(@top.score, margin)
+    and (is_close_behind(round, @top, margin)
+      or (is_pointed and pointed.correlation >= (1.0 - margin) * @top.correlation))
+}
+
+// Returns the best of the `allowed` matches, and those on other hills that contend with it.
+fn plain_peaks(allowed: [Match], scored: [Match], memory: Size, options: Options) -> List<Match> {
+  top = top_of(allowed, options) else return []
+  hills = hilltops(scored, memory, each => is_contender(each, top, options.ambiguity_margin))
+  if hills.size >= least_hum_peaks {
+    return contenders(top, :every_peak, allowed, scored, memory, options)
+  }
+
+  peaks = contenders(top, :repeats, allowed, scored, memory, options)
+
+  // One that rose from among many others is no repeat of the best, but a hum beneath it.
+  lowest = peaks
+      .filter(peak => not is_contender(peak, top, options.ambiguity_margin))
+      .min_by(peak => peak.correlation)
+    else return peaks
+  crowd = hilltops(scored, memory, each => is_contender(each, lowest, options.ambiguity_margin))
+  if crowd.size < least_hum_peaks {
+    peaks
+  } else {
+    contenders(top, :no_peak, allowed, scored, memory, options)
+  }
+}
+
+fn contenders(
+  top: Match,
+  which: Pointed,
+  allowed: [Match],
+  scored: [Match],
+  memory: Size,
+  options: Options,
+) -> List<Match> {
+  summit = crest_among(scored, top).map(shape => Summit(top, shape))
+  hilltops(allowed, memory, each => {
+    is_contender(each, top, options.ambiguity_margin)
+      or (summit is some(best)
+        and best.is_rivaled_by(each, which, options, found => crest_among(scored, found)))
+  })
 }
 
 // `match_at` scores another offset in the way that `found` was scored. There's no crest if gaps
@@ -58,16 +105,4 @@ fn raised(found: Match, correlation: F64) -> Match {
 fn match_among(matches: [Match], offset: Int) -> Match? {
   found = try matches.get(matches.partition_point(each => each.offset < offset))
   if found.offset == offset { found } else { none }
-}
-
-// Returns the best of the `allowed` matches, and those on other hills that contend with it.
-fn plain_peaks(allowed: [Match], scored: [Match], memory: Size, options: Options) -> List<Match> {
-  top = top_of(allowed, options) else return []
-  hills = hilltops(scored, memory, each => is_contender(each, top, options.ambiguity_margin))
-  summit = crest_among(scored, top).map(shape => Summit(top, shape, hills.size >= least_hum_hills))
-  hilltops(allowed, memory, each => {
-    is_contender(each, top, options.ambiguity_margin)
-      or (summit is some(best)
-        and best.is_rivaled_by(each, options, found => crest_among(scored, found)))
-  })
 }
