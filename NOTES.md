@@ -57,6 +57,7 @@
 - A recording that's tied to the timeline only through an ambiguous one is left out too.
 - Recordings that hang together, and together fit the rest at two starts, are a group of their own. So they're the timeline if they have more samples than the rest.
 - A signal that rings has fewer independent samples, so it needs a longer overlap to convince. A hum that never dies away is the exception: any two recordings of one match, in rival ways.
+- Starts that fit only a hum aren't rivals to a recording's clear match, if they wouldn't be within a pair, or fit far less closely. The hum's pairings keep their `rival_matches`. Any matches that are less than half their overlap apart count as a hum.
 - A negative correlation isn't a match, so an instrument that's wired backward has to be negated first.
 - A constant, a straight line or a parabola matches nothing.
 - Starts on separate peaks aren't rivals if only a loop misses by that much, and that's within `loop_tolerance`. The pairing is `adjusted`.

@@ -303,8 +303,11 @@ fn is_close_behind(candidate: Match, top: Match, margin: F64) -> Bool {
 
 // Whether a peak fits about as closely as the top one, over enough of it to be a piece of a rival.
 pub fn is_a_piece(candidate: Match, top: Match) -> Bool {
-  most_pieces * candidate.overlap >= top.overlap
-    and scoring.closeness(candidate.correlation) >= 2.0 / 3.0 * scoring.closeness(top.correlation)
+  most_pieces * candidate.overlap >= top.overlap and is_about_as_close(candidate, top)
+}
+
+pub fn is_about_as_close(candidate: Match, top: Match) -> Bool {
+  scoring.closeness(candidate.correlation) >= 2.0 / 3.0 * scoring.closeness(top.correlation)
 }
 
 // No score under this can contend with the top one.

@@ -8,6 +8,7 @@ import ../matching/scoring { Match }
 import ../options { Options }
 import ../signal/sliding { Signal }
 import ../signal/track { Shared, Track }
+import ./hums
 import ./layout { Layout, Members }
 import ./repeats { Fits }
 
@@ -57,11 +58,15 @@ pub fn Clues.new(
   }
 
   hosts[recording] = false
+
+  // A hum doesn't make a clip of a recording that has a clear match, even with a shorter one.
+  clear = hums.clearest_match(recording, List.filled(hosts.size, true), pairs)
+  heeded = hums.heeded(recording, hosts, clear, pairs, options.ambiguity_margin)
   var sightings = List<Sighting>()
   for pair in pairs {
     if not pair.has(recording) { continue }
     (host, sign) = if pair.second == recording { (pair.first, 1) } else { (pair.second, -1) }
-    if not hosts[host] { continue }
+    if not (hosts[host] and heeded[host]) { continue }
     matched: Kind = if pair.matches.size == 1 { :sole } else { :rival }
     for rank, found in pair.matches + pair.faint {
       kind = if rank < pair.matches.size { matched } else { Kind.faint }

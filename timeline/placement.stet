@@ -8,6 +8,7 @@ import ../options { Options }
 import ../signal/track { Track }
 import ../windows { Window, offsets_between }
 import ./clues { Clues }
+import ./hums
 import ./layout { Layout, Link, Members }
 import ./loops
 import ./repeats { Fits }
@@ -307,7 +308,9 @@ fn Evidence.rivals_on(self, hosts: Members, recording: Size, joined: Layout) -> 
 fn Evidence.second_look(self, recording: Size, take others: Members, joined: Layout) -> List<Int> {
   others[recording] = false
   start = joined.spots[recording].start
-  suggested = @suggested_starts(recording, others, joined).keys()
+  clear = hums.clearest_match(recording, others, @pairs)
+  heeded = hums.heeded(recording, others, clear, @pairs, @options.ambiguity_margin)
+  suggested = @suggested_starts(recording, heeded, joined).keys()
   candidates = suggested.filter(each => (each - start).abs() > @options.loop_tolerance)
   if candidates.is_empty() { return [] }
   fits = Fits(@tracks[recording], @tracks, joined, others)

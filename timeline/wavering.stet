@@ -58,25 +58,35 @@ fn Evidence.partings(self, joined: Layout, sure: Members) -> List<Members> {
 
 // The pulls that fit about as closely as some match that their recording has where it is.
 fn Evidence.strong_pulls(self, joined: Layout) -> List<Pull> {
-  var pulls = List<Pull>(), met = List.filled(@tracks.size, List<Match>())
+  var met = List.filled(@tracks.size, List<Match>()), pulls = List<Pull>()
+  @each_pull(joined, pull => {
+    if pull.shift.abs() <= pull.width { met[pull.recording].push(pull.found) }
+  })
+
+  @each_pull(joined, pull => {
+    if pull.shift.abs() > pull.width
+        and met[pull.recording].any(
+          held => fits_as_closely(pull.found, held, @options.ambiguity_margin)
+        ) {
+      pulls.push(pull)
+    }
+  })
+
+  pulls
+}
+
+// A hum gives very many, so they aren't gathered in a list.
+fn Evidence.each_pull(self, joined: Layout, visit: fn(Pull)) {
   for pair in @pairs {
     (first, second) = (joined.spots[pair.first], joined.spots[pair.second])
     if first.group != second.group { continue }
     width = max(@options.loop_tolerance, pair.width)
     for found in pair.matches + pair.faint {
       shift = first.start + found.offset - second.start
-      if shift.abs() <= width {
-        for recording in [pair.first, pair.second] { met[recording].push(found) }
-      } else {
-        pulls.push(Pull { host: pair.first, recording: pair.second, found, shift, width })
-        pulls.push(Pull { host: pair.second, recording: pair.first, found, shift: -shift, width })
-      }
+      visit(Pull { host: pair.first, recording: pair.second, found, shift, width })
+      visit(Pull { host: pair.second, recording: pair.first, found, shift: -shift, width })
     }
   }
-
-  pulls.filter(pull => {
-    met[pull.recording].any(held => fits_as_closely(pull.found, held, @options.ambiguity_margin))
-  })
 }
 
 // A longer overlap doesn't make up for a poorer fit, or any two that heard a bell would pull. A

@@ -1,0 +1,49 @@
+// Tells a hum from evidence of where a recording belongs.
+//
+// Two recordings that share a hum match in every period, whether they overlap or not. Over a long
+// overlap, that can fit as well as a short one that's exact.
+
+import ../matching/crests
+import ../matching/peaks { Pair }
+import ../matching/scoring { Match }
+import ./layout { Members }
+
+// The recording's best match that has no rival, with one of `hosts`.
+pub fn clearest_match(recording: Size, hosts: Members, pairs: [Pair]) -> Match? {
+  pairs
+    .filter_map(pair => {
+      host = if pair.first == recording { pair.second } else { pair.first }
+      if pair.has(recording) and hosts[host] and pair.matches is [only] { some(only) } else { none }
+    })
+    .max_by(found => found.score)
+}
+
+// Leaves out each host whose matches with the recording are a cycle, and are no rivals to `clear`.
+pub fn heeded(
+  recording: Size,
+  take hosts: Members,
+  clear: Match?,
+  pairs: [Pair],
+  margin: F64,
+) -> Members {
+  top = clear else return hosts
+  for pair in pairs {
+    if pair.has(recording)
+        and is_a_cycle(pair.matches)
+        and is_outclassed(pair.matches[0], top, margin) {
+      hosts[if pair.first == recording { pair.second } else { pair.first }] = false
+    }
+  }
+
+  hosts
+}
+
+fn is_a_cycle(matches: [Match]) -> Bool {
+  best = matches.first() else return false
+  matches[1..].any(found => crests.are_a_cycle(found.offset - best.offset, F64(best.overlap)))
+}
+
+// A long enough hum outscores any match, so a far poorer fit is outclassed whatever it scores.
+fn is_outclassed(found: Match, top: Match, margin: F64) -> Bool {
+  not (peaks.is_contender(found, top, margin) and peaks.is_about_as_close(found, top))
+}
