@@ -1,8 +1,7 @@
 # Notes
 
 ## Open questions
-- What's the fine offset if windows rule out a peak's top, and another offset stands in for it? It's still the top if that's less than a sample away, since windows are in whole samples and two true ones can be that far out between them. A top that's further off gives no fraction. So even two recordings alone can have a fine offset that's more than half a sample from their whole one.
-- Does a pairing that's rejected only because rounding built up along a chain have a say in fine offsets? No, by rule 5. They go by way of the recordings between.
+None.
 
 ## Rules that must always hold
 1. A missing sample never counts as evidence, even beside a curved drift, and never adds to the combined curve. Nor does the pattern that missing samples make, so where the gaps fall never chooses an offset.
@@ -15,7 +14,7 @@
 8. If a recording has a convincing match, and at another place it lies beside the same samples, apart from their baseline, drift, gain and a like amount of hiss, those are nearly equal placements. So a clip that's the same, sample for sample, at two allowed places is never placed.
 9. What happened before a recording began, after it ended or during its gaps never chooses between its placements.
 10. No group of two or more that's left out would have placed more samples than the timeline does.
-11. The placed recordings fit their windows, all at once, and the times given for moment 0 are exactly those at which they do. The loop tolerance never stretches a window.
+11. The placed recordings fit their windows, all at once, and the times given for moment 0 are exactly those at which they do. The loop tolerance never stretches a window, and rounding to whole samples never costs a chain its recordings under true ones.
 12. Windows only rule out. They place nothing without a convincing match, and windows so wide that they allow everything change no placement, pairing or curve.
 13. An offset that windows don't allow is no match and no rival, and hides nothing that's allowed. So rules 4, 7 and 8 are about allowed places.
 14. Fine offsets change no placement, pairing or curve, and no time of moment 0.
@@ -76,7 +75,11 @@
 - A clip of a repeat doesn't take on the window of a recording that's tied to it, since that one may have seen a different time of the repeat. It stays ambiguous unless its own window settles it.
 - If a pairing breaks two windows together with a weaker one, the weaker gives way, even if the stronger has a lesser match that wouldn't break them. A window on the recording between them brings out the lesser match.
 - Nearly equal pairings that together would break two windows keep their matches, and are `unused`. A recording that's left out by that is `detached`.
+- If a group's whole offsets don't fit its windows but their tops do, its starts are rounded from the tops. A pairing that's rounded the other way is `adjusted` by 1, and its match isn't ruled out. With a `loop_tolerance` of 0 it needs a stand-in there, or the chain parts.
+- A top is trusted to within three standard errors, and up to 0.1 more if it's off its whole offset. With no sound fraction, that's half a sample. Those add up along a chain, so a long one accepts a window that's a little wrong.
 - A window that reaches past ±10^18 is refused.
 - A fraction comes from where the top of a pairing's correlation lies between whole offsets. On a clear match of a signal that's smooth over a few samples, it's within 0.1 of the truth.
 - A fraction isn't sound if hiss leaves it less certain than a whole offset is, or if a wide `loop_tolerance` has adjusted its pairing onto a separate peak.
 - A pairing with no sound fraction counts at the whole offset that its recordings have on the timeline, even if its match was adjusted. Beside sound ones, it has next to no say.
+- If windows rule out a peak's top and another offset stands in for it, the fine offset still goes by the top, provided that's less than a sample away. So even two recordings alone can have a fine offset that's more than half a sample from their whole one.
+- A pairing that's rejected only because rounding built up along a chain has no say in fine offsets.

@@ -278,7 +278,7 @@ pub fn align_within(
     pairings,
     curve: points,
     moment_zero: moment_zero_of(placements, windows),
-    corrections: fractions.corrections(tracks, pairs, starts, options),
+    corrections: fractions.corrections(pairs, starts, options),
     placements,
   }
 }

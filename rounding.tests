@@ -1,7 +1,7 @@
 // Chains whose whole offsets all round one way, and windows that know better.
 
 import random { Rng }
-import ./lineup { Alignment, Recording, Window, align_within }
+import ./lineup { Alignment, Options, Recording, Window, align_within }
 import ./scenes { exactly, windows_of }
 
 // Each starts 600.4 samples after the one before.
@@ -22,7 +22,7 @@ test "true windows leave a chain whole, and its fine offsets true" {
     (6, [(0, 0, 0), (5, 3002, 3002)]),
   )
 
-  alignment = align_within(chain(count), windows_of(rows))
+  alignment = align_within(chain(count), windows_of(rows), Options { loop_tolerance: each(1, 0) })
   for index in 1..count { expect alignment.offset(index - 1, index) is some(600 | 601) }
   zero = alignment.moment_zero else panic("the first has a window")
   for (index, earliest, latest) in rows {

@@ -9,6 +9,7 @@ import ../signal/track { Track }
 import ../windows { Window, anywhere }
 import ./crests { Crest }
 import ./scoring { Match }
+import ./tops { Top }
 
 // Noise alone moves a score by about 1, so a lead this small means nothing.
 const score_noise = 2.0
@@ -53,6 +54,8 @@ pub data Pair {
   width: Size = 0,
   // How far from the best match an offset can be, and still stand in for it.
   leeway: Window = Window { earliest: 0, latest: 0 },
+  // Where the top of its peak lies, if it has just one match and that gives a sound fraction.
+  top: Top? = none,
   // The offsets that windows allow.
   allowed: Window = anywhere,
   // Where the peaks that had a say lie, if any did. Ruling out other offsets changes nothing.
@@ -115,7 +118,13 @@ fn pair_of(first: Size, second: Size, tracks: [Track], options: Options, scope: 
     find(tracks[first], tracks[second], options, scope)
   best = matches.first() else return Pair { first, second, matches, faint, allowed, extent }
   sustained = tracks[first].sustained_correlation(tracks[second], best.offset)
-  Pair { first, second, matches, faint, sustained, width, leeway, allowed, extent }
+  top = if matches.size == 1 {
+    tops.top_near(best, tracks[first], tracks[second], options.trend_radius)
+  } else {
+    none
+  }
+
+  Pair { first, second, matches, faint, sustained, width, leeway, top, allowed, extent }
 }
 
 fn all_pairs(count: Size) -> List<(Size, Size)> {

@@ -11,6 +11,9 @@ const knee = 0.25
 // A peak's shape is only guessed at, which leaves about this much error however clear it is.
 const shape_error = 0.02
 
+// No peak's shape pulls its top further than this.
+const greatest_pull = 0.1
+
 // Rounding to a whole offset has this standard error, so a fraction with more says nothing new.
 const whole_offset_error = 0.29
 
@@ -22,6 +25,13 @@ pub data Top {
   fraction: F64,
   // Roughly the standard error of that.
   error: F64,
+}
+
+// How far the true top may be from this one. A sharp peak's fraction is pulled toward the whole
+// offset, by up to as much again, so a top that's on one leaves just the doubt that hiss does.
+pub fn Top.doubt(self) -> F64 {
+  by_hiss = max(@error * @error - shape_error * shape_error, 0.0).sqrt()
+  3.0 * by_hiss + min(@fraction.abs(), greatest_pull)
 }
 
 // Returns none if the recordings give no sound fraction. The top can be over half a sample away, as

@@ -63,15 +63,15 @@ fn Evidence.allowed_rivals(
   links: [Link],
 ) -> List<Int> {
   if rivals[recording].is_empty() { return [] }
-  some(some(own)) = @windows.get(recording) else return rivals[recording]
+  if @windows.get(recording) is not some(some(_)) { return rivals[recording] }
   ties = loops.ties_of(joined, links, @options)
-  rest = joined.split(ties.filter(tie => tie.first != recording and tie.second != recording))
-  sure = List.filled_by(@windows.size, index => if rivals[index].is_empty() {
+  sure = List.filled_by(@windows.size, index => if rivals[index].is_empty() or index == recording {
     @windows[index]
   } else {
     none
   })
 
+  rest = Net(ties.filter(tie => tie.first != recording and tie.second != recording), sure)
   var is_allowed = Map<Int, Bool>()
   for pair in @pairs {
     (host, sign) = if pair.second == recording { (pair.first, 1) } else { (pair.second, -1) }
@@ -79,7 +79,7 @@ fn Evidence.allowed_rivals(
       continue
     }
 
-    allowed = offsets_between(rest.times_of(host, sure), own)
+    allowed = rest.allowed_offsets(host, recording)
     for found in pair.matches + pair.faint {
       edit verdict = is_allowed.get_or_insert(joined.spots[host].start + sign * found.offset, false)
       if allowed.has(sign * found.offset) { verdict = true }

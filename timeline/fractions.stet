@@ -1,10 +1,7 @@
 // Works out what the placed recordings' whole starts leave out.
 
-import parallel
 import ../matching/peaks { Pair }
-import ../matching/tops
 import ../options { Options }
-import ../signal/track { Track }
 import ./fitting { Measure }
 
 // A sound fraction's weight is over 10, so this only counts where no sound ones lead.
@@ -15,15 +12,10 @@ pub type Correction = F64 where -1.0e18 <= it <= 1.0e18
 
 // Returns a correction for each recording that has a start. All the pairings have a say, since the
 // errors of just a chain of them would build up, even between two that match clearly.
-pub fn corrections(
-  tracks: [Track],
-  pairs: [Pair],
-  starts: [Size?],
-  options: Options,
-) -> Map<Size, Correction> {
-  measures = parallel.map(pairs, pair => measure_of(pair, tracks, starts, options))
+pub fn corrections(pairs: [Pair], starts: [Size?], options: Options) -> Map<Size, Correction> {
+  measures = pairs.filter_map(pair => measure_of(pair, starts, options))
   var found = Map<Size, Correction>()
-  for index, number in fitting.fit(starts.size, measures.filter_map(measure => measure)) {
+  for index, number in fitting.fit(starts.size, measures) {
     if starts[index] is not none { found[index] = number }
   }
 
@@ -31,7 +23,7 @@ pub fn corrections(
 }
 
 // How far the pair's top is from their offset on the timeline, if it agrees or is adjusted.
-fn measure_of(pair: Pair, tracks: [Track], starts: [Size?], options: Options) -> Measure? {
+fn measure_of(pair: Pair, starts: [Size?], options: Options) -> Measure? {
   // A pairing that's rejected, or that has a recording that isn't placed, moves nothing.
   claim if result is some(measure) {
     measure.first == pair.first
@@ -48,8 +40,7 @@ fn measure_of(pair: Pair, tracks: [Track], starts: [Size?], options: Options) ->
   if misfit.abs() > options.loop_tolerance { return none }
 
   // A wide tolerance can let in a match on another peak, whose top says nothing of this one's.
-  if misfit.abs() <= pair.width
-      and tops.top_near(only, tracks[first], tracks[second], options.trend_radius) is some(top) {
+  if misfit.abs() <= pair.width and pair.top is some(top) {
     Measure { first, second, difference: F64(misfit) + top.fraction, weight: top.error.powi(-2) }
   } else {
     Measure { first, second, difference: 0.0, weight: unsound_weight }

@@ -3,6 +3,7 @@
 part limits
 
 import ../windows { Window, anywhere, offsets_between }
+import ./rounding { Give }
 
 // Says that `second` started `offset` samples after `first`.
 pub data Link {
@@ -16,12 +17,26 @@ pub data Link {
   width: Size = 0,
   // How far from its own an offset can be, and still stand in for it if windows rule it out.
   leeway: Window = Window { earliest: 0, latest: 0 },
+  give: Give = Give {},
 }
 
 // The same link, seen from its second recording.
 pub fn Link.reversed(self) -> Link {
   leeway = Window { earliest: -@leeway.latest, latest: -@leeway.earliest }
-  Link { ..self, first: @second, second: @first, offset: -@offset, leeway }
+  Link { ..self, first: @second, second: @first, offset: -@offset, leeway, give: @give.reversed() }
+}
+
+// The same link, at another whole offset on its peak.
+pub fn Link.shifted(self, shift: Int) -> Link {
+  claim result.first == @first and result.second == @second
+
+  if shift == 0 { return self }
+  Link {
+    ..self,
+    offset: @offset + shift,
+    leeway: @leeway.shifted(-shift),
+    give: @give.seen_from(shift),
+  }
 }
 
 // Starts can only be compared within a group.

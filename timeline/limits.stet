@@ -26,8 +26,8 @@ pub spec fn are_valid(windows: [Window?]) -> Bool {
   }
 }
 
-// Like join, but also passes over each link that would break two windows, unless an offset that
-// can stand in for its own wouldn't.
+// Like join, but also passes over each link that would break two windows, unless that's cured by
+// rounding some links the other way, or by an offset that can stand in for its own.
 pub fn Layout.join_within(count: Size, links: [Link], windows: [Window?]) -> Layout {
   claim result.spots.size == count and result.is_drawn_by(links)
   claim if windows.is_empty() { result.is_grouped_by(links) }
@@ -35,7 +35,7 @@ pub fn Layout.join_within(count: Size, links: [Link], windows: [Window?]) -> Lay
 
   // Very many links may be blocked, so each recording's times are kept up to date.
   var layout = Layout.join(count, []), times = copy windows
-  for link in links {
+  for link in rounding.rerounded(links, windows) {
     if layout.connects(link) { continue }
     allowed = if windows.is_empty() {
       anywhere

@@ -105,7 +105,7 @@ pub fn firm_groups(
 pub fn ties_of(current: Layout, links: [Link], options: Options) -> List<Link> {
   links
     .filter(link => is_accepted(current, link, options))
-    .map(link => Link { ..link, offset: link.offset - current.misfit(link) })
+    .map(link => link.shifted(-current.misfit(link)))
 }
 
 // A link votes for any offset on its own peak, even one at which its pairing is rejected.

@@ -12,6 +12,7 @@ import ./hums
 import ./layout { Layout, Link, Members }
 import ./loops
 import ./repeats { Fits }
+import ./rounding { Give, Net }
 
 // What became of a recording. Only a placed one is part of the combined curve.
 pub type Placement =
@@ -244,7 +245,7 @@ fn Evidence.timeline(self, aside: Members) -> Timeline {
 }
 
 // A pair with rival matches places nothing.
-fn link_of(pair: Pair) -> Link? {
+pub fn link_of(pair: Pair) -> Link? {
   [only] = pair.matches else return none
   Link {
     first: pair.first,
@@ -254,6 +255,7 @@ fn link_of(pair: Pair) -> Link? {
     sustained: pair.sustained,
     width: pair.width,
     leeway: pair.leeway,
+    give: pair.top.map(top => Give.around(top.fraction, top.doubt())) else Give.around(0.0, 0.5),
   }
 }
 

@@ -11,6 +11,7 @@ import ../windows { Window, anywhere, offsets_between }
 import ./layout { Layout, Link }
 import ./loops
 import ./placement { Placement }
+import ./rounding { Net }
 
 // Returns the pairs without what's ruled out, and the placements that those give.
 pub fn settle(
@@ -28,7 +29,11 @@ pub fn settle(
   }
 
   direct = free.map(pair => offsets_between(windows[pair.first], windows[pair.second]))
-  own = narrowed(free, direct, tracks, options)
+  var own = narrowed(free, direct, tracks, options)
+  if options.loop_tolerance == 0 {
+    own = narrowed(own, stand_ins(own, windows), tracks, options)
+  }
+
   var pairs = copy own, trust = Trust {}
 
   // Each pass takes a peak from a pair, or else doubts one more tie, so this comes to an end.
@@ -71,6 +76,23 @@ spec fn keeps_to(pair: Pair, windows: [Window?]) -> Bool {
   }
 }
 
+// Where no pairing may be adjusted, one that has to round the other way needs a stand-in there.
+// Returns the offsets that this leaves each pair.
+fn stand_ins(pairs: [Pair], windows: [Window?]) -> List<Window> {
+  links = pairs.filter_map(placement.link_of).sorted_by(link => -link.score)
+  offsets =
+    Map.of(rounding.rerounded(links, windows), link => ((link.first, link.second), link.offset))
+  pairs.map(pair => {
+    offset = offsets.get((pair.first, pair.second)) else return anywhere
+    shift = offset - pair.matches[0].offset
+    if shift != 0 and pair.leeway.has(shift) {
+      Window { earliest: offset, latest: offset }
+    } else {
+      anywhere
+    }
+  })
+}
+
 // A match that's uncovered can overturn a tie that has already ruled something out. All that the
 // ties ruled out is then restored, and that one passes on nothing more.
 type Trust {
@@ -101,11 +123,9 @@ fn allowed_by(ties: [Link], pairs: [Pair], windows: [Window?]) -> List<Window> {
   joins = Layout.join(windows.size, ties).joins
   var allowed = List.filled(pairs.size, anywhere)
   for cut in 0..=joins.size {
-    apart = Layout.join(windows.size, joins[..cut] + joins[min(cut + 1, joins.size)..])
-    times = List.filled_by(windows.size, index => apart.times_of(index, windows))
+    apart = Net(joins[..cut] + joins[min(cut + 1, joins.size)..], windows)
     for at, pair in pairs {
-      if apart.spots[pair.first].group == apart.spots[pair.second].group { continue }
-      allowed[at] = allowed[at].within(offsets_between(times[pair.first], times[pair.second]))
+      allowed[at] = allowed[at].within(apart.allowed_offsets(pair.first, pair.second))
     }
   }
 
