@@ -88,6 +88,20 @@ test "a clip of a walk that's the same at two places is never placed, whatever i
   expect ambiguous >= 130
 }
 
+// A level that steps wherever some even noise is over `rarity`. Some steps from 300 on are taken
+// again from 1800.
+fn stairs(seed: Int, rarity: F64, repeated: Size) -> List<F64> {
+  draws = scenes.lehmer(seed, 6000)
+  var steps = List.filled_by(3000, at => if draws[at] > rarity { draws[3000 + at] } else { 0.0 })
+  scenes.repeat(edit steps, 300, 1800, repeated)
+  scenes.summed(steps)
+}
+
+test "a clip of steps that's the same at two places isn't put at one of them" {
+  (a, c) = whole_and_clip(stairs(542, 0.45, 300), 0.0)
+  expect align([a, c]).placements == [:placed(0), :ambiguous([300, 1800])]
+}
+
 // Noise in which 300..600 happened again at 1800, and that's 5 higher for ten samples.
 fn noise_with_a_bang(from: Size) -> List<F64> {
   var world = scenes.lehmer(1, 3000)
