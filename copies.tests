@@ -102,6 +102,35 @@ test "a clip of steps that's the same at two places isn't put at one of them" {
   expect align([a, c]).placements == [:placed(0), :ambiguous([300, 1800])]
 }
 
+// It goes wrong for only a few in a hundred, so each run tries many.
+test "a clip of steps that's the same at two places is never placed, however few they are" {
+  set_time_limit(120s)
+  var rng = random.new(1), ambiguous = 0
+  (rarity, size, drift) = (each(0.45, 0.48), each(100, 200, 300), each(0.0, 0.01))
+  for seed in 1..=150 {
+    world = stairs(seed, rarity, size)
+    (baseline, gain) = (rng.normal(), 0.5 + rng.float())
+    clip = List.filled_by(size, at => some(gain * world[300 + at] + baseline + drift * F64(at)))
+    found = align([scenes.exactly(world), clip]).placements[1]
+    expect found == :unmatched
+      or (found is :ambiguous(starts) and starts.has(300) and starts.has(1800))
+    if found != :unmatched { ambiguous += 1 }
+  }
+
+  // A short clip with just a step or two convinces nowhere.
+  expect ambiguous >= if size == 100 { 10 } else { 60 }
+}
+
+test "nor is it placed if different recordings saw the two places" {
+  set_time_limit(120s)
+  rarity = each(0.45, 0.48)
+  for seed in 1..=150 {
+    (whole, clip) = whole_and_clip(stairs(seed, rarity, 300), 0.0)
+    found = align([whole[..1700], whole[700..], clip]).placements
+    expect found[2].start() is none or found[..2].any(each => each.start() is none)
+  }
+}
+
 // Noise in which 300..600 happened again at 1800, and that's 5 higher for ten samples.
 fn noise_with_a_bang(from: Size) -> List<F64> {
   var world = scenes.lehmer(1, 3000)
