@@ -56,9 +56,11 @@ fn Search.burst_size(self) -> Size? {
 // How well the changes within bursts of this size match at each offset, in order.
 fn Search.changes_within(self, burst: Size) -> List<Match> {
   lag = @first.lag_with(@second, burst.ceil_div(changes_per_burst))
-  a = Signal.of_changes(@first.recorded_changes(lag), @short.signal)
-  b = Signal.of_changes(@second.recorded_changes(lag), @short.signal)
-  scoring.score_offsets(a, b, @options)
+  scoring.score_offsets(
+    @recorded_changes_of(@first, lag),
+    @recorded_changes_of(@second, lag),
+    @options,
+  )
 }
 
 // Bursts that have one shape each line up by chance more often than a score allows for. So a match

@@ -20,6 +20,9 @@ const turns_per_lag = 5
 // Turns are a lead if the share of them that agree, less the share that don't, is this much.
 const least_turn_agreement = 0.4
 
+// Changes are those of steps if they're this spiky. Steady noise has 3.
+const least_spikiness = 5.0
+
 type Search {
   first: read Track,
   second: read Track,
@@ -108,7 +111,7 @@ fn Search.with_copies(self, known: [Match], faint: [Match]) -> (List<Match>, Lis
   claim identical(result.0, known) or are_rescored(result.0, @first, @second, @options)
 
   if @settled.size > @limit() { return (known, faint) }
-  leads = @turn_leads()
+  leads = @turn_leads() + @step_leads()
   if leads.all(lead => @is_settled(lead)) { return (known, faint) }
   (whole, partial) = @scored_again(leads)
   (peaks, pieces) = @contenders_and_pieces(whole, partial)
@@ -230,31 +233,44 @@ fn Search.lesser_leads(self, matches: [Match]) -> List<Match> {
 
 // The peaks in how well the recordings' changes match, which no trend can hide.
 fn Search.change_leads(self) -> List<Match> {
-  (a, b) = (@changes_of(@first), @changes_of(@second))
+  @leads_between(@changes_of(@first), @changes_of(@second))
+}
+
+fn Search.leads_between(self, a: Signal, b: Signal) -> List<Match> {
   least = least_contending(@options.min_score, @options.ambiguity_margin)
   matches = scoring.score_best_offsets(a, b, least, @options)
   top = inside(@allowed, matches).max_by(each => each.score) else return []
+  closest = if are_steps(a) and are_steps(b) {
+    @as_close_as_settled(matches)
+  } else {
+    copy_correlation
+  }
+
   var leads = List<Match>()
   for each in matches {
     // A piece of a smooth signal scores low, even if it's an exact copy. It may also have only half
     // as many changes as samples.
-    is_copy = each.correlation >= copy_correlation
-      and 2 * most_pieces * each.overlap >= min(a.present, b.present)
+    is_copy =
+      each.correlation >= closest and 2 * most_pieces * each.overlap >= min(a.present, b.present)
     if is_copy or is_lead(each, top, @options) { @add_lead(edit leads, each) }
   }
 
   @allowed_leads(leads)
 }
 
+// A few steps score low however well they match, and hiss keeps them from being exact copies. So
+// their changes are a lead if they match nearly as closely as at a settled peak.
+fn Search.as_close_as_settled(self, changes: [Match]) -> F64 {
+  settled = changes.filter(each => @is_settled(each)).map(each => each.correlation).max() else 1.0
+  max(0.9 * settled, 0.5)
+}
+
+fn are_steps(changes: Signal) -> Bool { changes.spikiness() >= least_spikiness }
+
 // Straightening would tie the changes of a short burst to its ends.
 fn Search.changes_of(self, track: Track) -> Signal {
-  changes = if @burst_size() is none {
-    track.changes(@lag, @options.trend_radius)
-  } else {
-    track.recorded_changes(@lag)
-  }
-
-  Signal.of_changes(changes, @short.signal)
+  if @burst_size() is not none { return @recorded_changes_of(track, @lag) }
+  Signal.of_changes(track.changes(@lag, @options.trend_radius), @short.signal)
 }
 
 // The peaks in how often the recordings turn the same way.
@@ -275,6 +291,18 @@ fn Search.turn_leads(self) -> List<Match> {
   })
 
   @allowed_leads(leads)
+}
+
+// A recording that's level between its steps seldom turns, or only by its rounding and hiss. So its
+// copies are found by its changes, as they were recorded.
+fn Search.step_leads(self) -> List<Match> {
+  lag = @first.lag_with(@second, 1)
+  if not are_steps(@recorded_changes_of(@short, lag)) { return [] }
+  @leads_between(@recorded_changes_of(@first, lag), @recorded_changes_of(@second, lag))
+}
+
+fn Search.recorded_changes_of(self, track: Track, lag: Size) -> Signal {
+  Signal.of_changes(track.recorded_changes(lag), @short.signal)
 }
 
 // They come in order, and just the closest fit on each peak is kept.

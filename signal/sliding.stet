@@ -112,6 +112,11 @@ fn normalized(samples: [F64?]) -> (List<F64?>, Size) {
   (samples.map(sample => sample.map(value => value / unit * gain)), present)
 }
 
+// The mean fourth power, which is high if a few samples have most of the variation.
+pub fn Signal.spikiness(self) -> F64 {
+  terms(@samples, value => value.powi(4)).sum() / F64(@present)
+}
+
 // Adds up the squares of the samples that lie beside one of `other`, which begins at sample `from`.
 pub fn Signal.squares_beside(self, other: [F64?], from: Size) -> F64 {
   var squares = 0.0
