@@ -25,7 +25,7 @@ fn Search.undisplaced(self, peaks: [Match]) -> List<Match> {
   changes = @changes_within(burst)
   if peaks.all(peak => @is_just_a_shape(peak, changes)) { return [] }
   if not @are_telling(changes, peaks, burst) { return peaks }
-  var moved = List<Match>(), kept = List<Match>()
+  var offsets = Set<Int>(), is_any_moved = false
   for peak in peaks {
     offset = if peak.score < @options.min_score {
       peak.offset
@@ -33,18 +33,14 @@ fn Search.undisplaced(self, peaks: [Match]) -> List<Match> {
       @true_offset(peak.offset, inside(@allowed, changes), burst) else return []
     }
 
-    if offset == peak.offset {
-      kept.push(peak)
-    } else if @score(offset) is some(found) and found.score >= @options.min_score {
-      moved.push_unique(found)
-    } else {
-      return []
-    }
+    offsets.add(offset)
+    if offset == peak.offset { continue }
+    if (@score(offset)?.score else 0.0) < @options.min_score { return [] }
+    is_any_moved = true
   }
 
-  if moved.is_empty() { return peaks }
-  others = kept.filter_map(peak => @score(peak.offset)).filter(found => not moved.has(found))
-  @contenders_and_pieces(moved + others, []).0
+  if not is_any_moved { return peaks }
+  @contenders_and_pieces(offsets.keys().filter_map(offset => @score(offset)), []).0
 }
 
 // How long the bursts are, if both recordings are in short ones.

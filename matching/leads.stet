@@ -127,6 +127,10 @@ fn Search.contenders_and_pieces(
   whole: [Match],
   partial: [Match],
 ) -> (List<Match>, List<Match>) {
+  claim if are_rescored(whole, @first, @second, @options) {
+    are_rescored(result.0, @first, @second, @options)
+  }
+
   top = top_of(whole, @options) else return ([], [])
   summit = if whole.size > 1 { @crest_at(top).map(shape => Summit(top, shape)) } else { none }
   peaks = whole.filter(each => {

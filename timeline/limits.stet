@@ -33,16 +33,13 @@ pub fn Layout.join_within(count: Size, links: [Link], windows: [Window?]) -> Lay
   claim if windows.is_empty() { result.is_grouped_by(links) }
   claim if are_valid(windows) { result.fits(windows) }
 
+  if windows.is_empty() { return Layout.join(count, links) }
+
   // Very many links may be blocked, so each recording's times are kept up to date.
   var layout = Layout.join(count, []), times = copy windows
   for link in rounding.rerounded(links, windows) {
     if layout.connects(link) { continue }
-    allowed = if windows.is_empty() {
-      anywhere
-    } else {
-      offsets_between(times[link.first], times[link.second])
-    }
-
+    allowed = offsets_between(times[link.first], times[link.second])
     offset = allowed.nearest(link.offset)
     if offset == link.offset or link.leeway.has(offset - link.offset) {
       layout.add_within(Link { ..link, offset }, windows)

@@ -125,12 +125,7 @@ pub fn rerounded(links: [Link], windows: [Window?]) -> List<Link> {
     link.first == links[at].first and link.second == links[at].second
   }
 
-  shifts = if windows.is_empty() {
-    Map<(Size, Size), Int>()
-  } else {
-    Net(links, windows).shifts(windows)
-  }
-
+  shifts = Net(links, windows).shifts(windows)
   links.map(link => link.shifted(shifts.get((link.first, link.second)) else 0))
 }
 
