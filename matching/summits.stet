@@ -10,10 +10,10 @@ const least_hum_peaks = 8
 type Pointed = no_peak | repeats | every_peak
 
 // The best of a pair's peaks, with the correlation and score that it has at its top.
-type Summit { top: Match, shape: Crest }
+type Summit { top: Match, shape: Crest, greatest_rise: F64 }
 
 fn Summit.new(best: Match, shape: Crest) -> Summit {
-  Summit { top: raised(best, shape.round_top(shape)), shape }
+  Summit { top: raised(best, shape.round_top(shape)), shape, greatest_rise: shape.greatest_rise() }
 }
 
 // Whether a peak contends with this one, once both are taken at their tops.
@@ -25,7 +25,7 @@ fn Summit.is_rivaled_by(
   crest_at: fn(Match) -> Crest?,
 ) -> Bool {
   // One that's far from convincing would only gain from the noise on either side of it.
-  if found.score * @shape.greatest_rise() < options.min_score { return false }
+  if found.score * @greatest_rise < options.min_score { return false }
   crest = crest_at(found) else return false
   (round, pointed) =
     (raised(found, crest.round_top(@shape)), raised(found, crest.pointed_top(@shape)))
@@ -46,11 +46,12 @@ fn Summit.is_rivaled_by(
 // Returns the best of the `allowed` matches, and those on other hills that contend with it.
 fn plain_peaks(allowed: [Match], scored: [Match], memory: Size, options: Options) -> List<Match> {
   top = top_of(allowed, options) else return []
-  hills = hilltops(scored, memory, each => is_contender(each, top, options.ambiguity_margin))
-  if hills.size >= least_hum_peaks {
-    return contenders(top, :every_peak, allowed, scored, memory, options)
-  }
 
+  // Usually no peak gains by its top, even if that's pointed, and one pass is enough.
+  most = contenders(top, :every_peak, allowed, scored, memory, options)
+  if most.all(peak => is_contender(peak, top, options.ambiguity_margin)) { return most }
+  hills = hilltops(scored, memory, each => is_contender(each, top, options.ambiguity_margin))
+  if hills.size >= least_hum_peaks { return most }
   peaks = contenders(top, :repeats, allowed, scored, memory, options)
 
   // One that rose from among many others is no repeat of the best, but a hum beneath it.

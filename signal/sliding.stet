@@ -114,7 +114,7 @@ fn normalized(samples: [F64?]) -> (List<F64?>, Size) {
 
 // The mean fourth power, which is high if a few samples have most of the variation.
 pub fn Signal.spikiness(self) -> F64 {
-  terms(@samples, value => value.powi(4)).sum() / F64(@present)
+  @samples.sum(sample => (sample else 0.0).powi(4)) / F64(@present)
 }
 
 // Adds up the squares of the samples that lie beside one of `other`, which begins at sample `from`.

@@ -188,6 +188,7 @@ pub fn Track.is_straightened(self) -> Bool { @bend.order > 0 }
 // The mean length of its bursts, if it has several, and they're no longer than a trend's window.
 pub fn Track.burst_size(self, trend_radius: Size) -> Size? {
   span = @signal.span
+  if span.size() == @signal.present { return none }
   var count = 1, total = span.size()
   for at in span.from + 1..span.to {
     if 2 * @gap_sizes[at] >= trend_radius and @gap_sizes[at - 1] == 0 {
