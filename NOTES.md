@@ -1,7 +1,8 @@
 # Notes
 
 ## Open questions
-None.
+- Should several recordings of one repeat be able to outvote the longer recordings' own pairings? They still can, where different instruments saw each time, since votes that agree are added up. That breaks rule 4, but the ticket left REVIEWS.md's question about it out, so README.md warns of it.
+- Should a chain hold under true windows with a `loop_tolerance` of 0? Only where the pairings that round the other way have stand-ins. Any other would be rejected, and rule 5 outranks rule 11 there.
 
 ## Rules that must always hold
 1. A missing sample never counts as evidence, even beside a curved drift, and never adds to the combined curve. Nor does the pattern that missing samples make, so where the gaps fall never chooses an offset.

@@ -145,6 +145,7 @@ fn main() {
 - Starts are allowed if one shift onto your clock puts all those recordings inside their windows. So a single window restricts nothing.
 - Windows only rule out. An offset that isn't allowed is no match and no rival, and hides nothing. The rest still need `min_overlap` and `min_score`, even with exact starts.
 - If a peak's top is ruled out, its best allowed offset stands in for it, provided that their correlations are within `ambiguity_margin`.
+- Whole offsets drift along a chain, so windows are tested against the pairings' tops. If a chain needs it, its starts are rounded from those, and the pairings that round the other way are `adjusted`. **That needs a `loop_tolerance` of 1 or more,** unless they have stand-ins. Tops are a little uncertain, so a chain also accepts a window that's out by a tenth of a sample or two for each pairing between, or more in hiss.
 - A recording with no window passes on the limits of those that it's tied to. Where pairings together would break two windows, the least convincing is ruled out, as in a loop. If two are nearly equal, neither places anything.
 - The call fails with `BadWindow`, which has the recording's index, if a window ends before it begins, has no recording, or reaches past ±10^18.
 
@@ -158,13 +159,13 @@ fn main() {
 | A match is too short, faint or smooth to convince, or something in the recordings hides it | No |
 | Groups that don't overlap are detached | No. Windows never tie recordings together |
 
-A pair is searched again when one of its peaks is ruled out, so windows can make a call take about twice as long. Many wrong ones cost more: 300 recordings that all overlapped, with 100 windows from three clocks that disagreed, took 49 s in place of 3.
+A pair is searched again when one of its peaks is ruled out, so windows can make a call take about twice as long. Many wrong ones cost more: 150 recordings that all overlapped, with 50 windows from three clocks that disagreed, took 8 s in place of 1.
 
 ## How it works
 
 1. **signal/** removes trends with a sliding straight-line fit, after straightening a drift that bends with polynomials. It adds up each pair's overlap at every offset by Fourier transforms.
-2. **matching/** scores each offset by its correlation and by how much independent evidence that rests on. It keeps the best peak, and any that are nearly as good. Peaks that fall just short of `min_score` place nothing, but can still rival a match with another recording. A trend takes in what happened while the other instrument wasn't recording, which can lower a peak or hide it. So the pair is also slid by its changes over a few samples, and a peak that's in doubt is scored again on just the moments that both recorded. If either was straightened, the ways that their raw samples turn are slid too, to find a copy that straightening hid. A peak's top is found between whole offsets from its height at three of them.
-3. **timeline/** joins the most convincing offsets first, and rejects those that don't add up around a loop. Several pairings that agree can outvote a stronger one, unless they match in only a part of their overlaps, as those that share just a bell or a jingle do. Offsets on one broad peak vote together. A tied vote, or a recording that fits the others in two places, is ambiguous. A short clip that fits in two places is judged on the timeline that's made without it, so it can't move the longer recordings. With windows, the ties that this makes rule out more offsets, and it's all done again until they don't. Last, the fine offsets are fitted to the pairings' tops by least squares.
+2. **matching/** scores each offset by its correlation and by how much independent evidence that rests on. It keeps the best peak, and any that are nearly as good. Peaks that fall just short of `min_score` place nothing, but can still rival a match with another recording. A trend takes in what happened while the other instrument wasn't recording, which can lower a peak or hide it. So the pair is also slid by its changes over a few samples, and a peak that's in doubt is scored again on just the moments that both recorded. If either was straightened, the ways that their raw samples turn or step are slid too, to find a copy that straightening hid. A peak's top is found between whole offsets from its height at three of them, and peaks contend by their tops too. A match of two loggers in short bursts is checked against the changes within the bursts.
+3. **timeline/** joins the most convincing offsets first, and rejects those that don't add up around a loop. Several pairings that agree can outvote a stronger one, unless they match in only a part of their overlaps, as those that share just a bell or a jingle do. Offsets on one broad peak vote together. A tied vote, or a recording that fits the others in two places, is ambiguous, and those that would move with it can't settle that. Starts that fit only a hum don't rival a clearly better match. A short clip that fits in two places is judged on the timeline that's made without it, so it can't move the longer recordings. With windows, the ties that this makes rule out more offsets, and it's all done again until they don't. Last, the fine offsets are fitted to the pairings' tops by least squares.
 
 Time grows with the number of pairs. On four cores, 10 recordings of 100,000 samples took 1 s, 10 of a million took 12 s and 1.7 GB, and 300 of 1,000 took 5 s. With more than a few gaps in each, the 10 of a million took 19 s and 2.4 GB.
 
@@ -180,11 +181,19 @@ A warm-up or a daily swing neither hides a match nor makes one, with or without 
 
 **A sharper bend counts as a happening.** It can hide a match or make a false one, with no warning. So can a baseline that jumps across gaps shorter than `trend_radius`. A smaller `trend_radius` is the cure for both.
 
+A burst of under 20 samples is straightened by no more than a cubic, so a drift has to be gentler there.
+
 A recording is only straightened if it shows a bend, and a smooth signal looks like one. That has some costs:
 - A match that's barely convincing can still be lost. For smooth recordings of a few hundred samples, up to half were, at the worst sizes of drift. A very smooth signal in short bursts lost more, under a drift of 1,000 times its size.
 - A signal that wanders, steps or is smooth over a whole radius is often straightened though it has no drift. Of barely convincing matches, that cost steps 4% and the smoothest signals 8%, and gained walks 5%.
 - A pair takes about a tenth longer if either is straightened.
 - In a recording that's straightened, a step or a long disturbance can ripple the curve up to 12 radii away.
+
+## Loggers that record in bursts
+
+Between gaps of `trend_radius` or more, each burst has a trend of its own, which takes in much of a smooth signal. **The bursts have to share about five samples each, and more if the signal is very smooth or hissy. Otherwise the recordings are unmatched.** With the smooth ground above, two loggers that kept 10 samples in 60 were placed if their bursts were up to 5 samples out of step, and two that kept 5 in 60 only if they were in step. A `trend_radius` that's well above the gaps is the cure.
+
+A signal that's smooth over a whole burst can still be placed a few samples toward where the gaps line up. That was seen mostly with gaps shorter than `trend_radius`.
 
 ## Repeats that the recordings can't settle
 
@@ -200,9 +209,23 @@ Something that keeps happening, such as a bell, seldom upsets a chain of a few d
 
 Even a repeat that was seen whole can go unnoticed, and the clip be placed at the other time:
 - **It was seen only in pieces, and no piece stands out.** One has to have `min_overlap` moments and a fifth of the clip. Unless it's an almost exact copy, it also needs two thirds of `min_score`, which a hissy piece of a smooth signal may lack.
+- **The signal is sharper than its samples,** and at that time the instruments didn't tick nearly together.
 - **A bang that the clip missed hides it, and the changes don't show it.** They may not if the clip is barely convincing, if its drift bends too sharply, or if gaps leave few pairs of samples a short way apart.
 
 A clip that's too short or smooth to convince anywhere is unmatched, not ambiguous. A clip of a cycle with very many periods is ambiguous, but its starts may lack one that's beside a bang.
+
+## Known faults
+
+[REVIEWS.md](REVIEWS.md) has inputs for all but the last.
+- **Short bursts can pull a fine offset out** by a quarter of a sample, even on an exact copy.
+- **A very smooth, wandering signal can be placed a sample or two out,** with no hiss, and so can its fine offset. A smaller `trend_radius` helps.
+- **Several recordings of one repeat each get a vote,** even if they're copies. Together they can outvote the longer recordings' own pairings, and misplace those with no warning.
+- **Rounding around a long loop can make recordings ambiguous** between starts a few samples apart. Raise `loop_tolerance`.
+- **A loud event that both heard can hide their match,** unless you set `trust_lone_event`.
+- **A hum's list of starts lacks the true one** if that overlap is under about half of the longest.
+- **A lone reading between long gaps is its own trend,** so it counts as 0 in the curve.
+- **Unrelated heartbeats, or other nearly regular pulses, are sometimes placed.**
+- **A hum with under about 2.1 samples to a period can be placed a period out,** or be unmatched, since one of its peaks may hardly show at any whole offset.
 
 ## What's proved, and what's tested
 
@@ -235,6 +258,7 @@ Only tested:
 - The rest of what windows do: that they rule out nothing that's allowed, reach through other recordings and leave only allowed starts in an ambiguous recording's list, what stands in for a peak, what `ruled_out` lists, and that very wide ones change nothing.
 - How close a fine offset is to the truth, that a baseline, a straight drift or a gain doesn't change it, and that a false pairing, a hissy third recording or a bang outside the overlap leaves it alone, or nearly.
 - That a clip that's the same at two allowed places isn't placed, even where straightening treats them differently.
+- That a copy of an ambiguous recording, or one that overlaps just it, doesn't settle it, that peaks are rivals wherever their tops fall, that a hum doesn't rival a clear match, that gaps between bursts don't choose an offset, and that true windows cost a chain no recording.
 - That a call only fails for a bad sample or window, which it names.
 - That unrelated signals don't match just because they ring, that a too-short overlap isn't swapped for a peak beside it, that regular gaps make no rivals, and that a huge sample changes no straight trend far from it, and a bent one little.
 - Recordings of a million samples, the fine offsets of 300, and the time that long hums and hundreds of windows take, by `stet test --scripts`.

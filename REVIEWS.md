@@ -1,5 +1,7 @@
 # Reviews
 
+Bugs 1, 2, 3, 4, 6 and 7 have since been fixed. README.md warns of the rest, and of the questions for the owner.
+
 ## 2027-01-09, at bdc60de
 
 Tried, through a caller that isn't committed: fine offsets of smooth, sharp, ringing and rounded signals, with hiss, bangs, bends, short clips and regular gaps; hums; chains, crowds and loops, with true windows and without; 2,400 drawn scenes with and without a baseline, drift and gain; 3,000 tiny or extreme inputs with extreme options; and times with one option changed. There was no panic and no slow call. Baseline, drift and gain moved no fine offset by over 0.00001, and changed one placement, in a scene with no hiss, as README.md warns. The parts of its table of errors that I measured again held, and the demo prints what it says.
