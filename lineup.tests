@@ -1,5 +1,5 @@
 import random
-import ./scenes
+import ./tests/helpers/scenes
 
 fn Alignment.verdicts(self) -> List<Verdict> { @pairings.map(pairing => pairing.verdict) }
 

@@ -1,6 +1,6 @@
 import random
-import ../scenes
-import ../tracks { track_of }
+import ../tests/helpers/scenes
+import ../tests/helpers/tracks { track_of }
 
 // A peak at 0 that loses 0.02 with each sample, and another at 60 with half its height.
 fn two_hills() -> List<Match> {

@@ -1,7 +1,7 @@
 import math { tau }
 import random
-import ../scenes
-import ../tracks { track_of }
+import ../tests/helpers/scenes
+import ../tests/helpers/tracks { track_of }
 
 // A lag of more than either's size leaves no changes, so only the plain matches give leads.
 fn search_of(host: Track, clip: Track, settled: [Match], lag: Size) -> Search {

@@ -1,7 +1,7 @@
 import math { tau }
 import random
-import ../scenes
-import ../tracks { track_of }
+import ../tests/helpers/scenes
+import ../tests/helpers/tracks { track_of }
 
 fn offsets(a: [F64?], b: [F64?], options: Options = Options {}) -> List<Int> {
   find(track_of(a), track_of(b), options).matches.map(peak => peak.offset)

@@ -1,8 +1,8 @@
 import random
-import ../plain
-import ../scenes
+import ../tests/helpers/plain
+import ../tests/helpers/scenes
 import ../signal/trend
-import ../tracks { plain_shared_rests, track_of }
+import ../tests/helpers/tracks { plain_shared_rests, track_of }
 
 test "just the offsets with varied samples get a correlation" (a: List<i8?>, b: List<i8?>) {
   first = a.map(reading => reading.map(value => F64(value)))

@@ -1,8 +1,8 @@
 import math { tau }
 import random { Rng }
 import ../options { Options }
-import ../scenes
-import ../tracks { track_of }
+import ../tests/helpers/scenes
+import ../tests/helpers/tracks { track_of }
 
 fn top_at(offset: Int, first: [F64?], second: [F64?]) -> Top? {
   (a, b) = (track_of(first), track_of(second))

@@ -1,6 +1,6 @@
 import math { tau }
 import random
-import ../scenes
+import ../tests/helpers/scenes
 
 fn largest_of(samples: [F64?]) -> F64 {
   samples.map(sample => (sample else 0.0).abs()).max() else 0.0

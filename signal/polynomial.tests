@@ -1,5 +1,5 @@
 import random
-import ../scenes
+import ../tests/helpers/scenes
 
 // Least squares leaves nothing that one of the powers could take out.
 test "the misses are what's left by the closest polynomial" (seed: u32) {

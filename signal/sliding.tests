@@ -1,6 +1,6 @@
 import math { tau }
 import random
-import ../scenes
+import ../tests/helpers/scenes
 
 fn Sums.add(edit self, samples: [F64?], at: Int) {
   value = samples[at] else panic("only recorded samples are added")

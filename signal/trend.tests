@@ -1,5 +1,5 @@
 import random
-import ../plain
+import ../tests/helpers/plain
 
 test "it agrees with fitting each window from scratch" (readings: List<i8?>, radius: Size) {
   samples = readings.map(reading => reading.map(value => F64(value)))

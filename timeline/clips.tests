@@ -1,7 +1,7 @@
 import random { Rng }
 import ../lineup { Recording }
-import ../scenes
-import ../tracks { track_of }
+import ../tests/helpers/scenes
+import ../tests/helpers/tracks { track_of }
 
 // The recordings that are judged to be clips, with their starts from the first recording's.
 fn clips_in(recordings: [Recording]) -> List<(Size, List<Int>)> {

@@ -1,6 +1,6 @@
 import random
-import ../scenes
-import ../tracks { layout_of, track_of }
+import ../tests/helpers/scenes
+import ../tests/helpers/tracks { layout_of, track_of }
 
 // In these tests, recording 0 is a clip and the others are its hosts. Each row says that the clip
 // was sighted on one host.

@@ -1,6 +1,6 @@
-import ../scenes
+import ../tests/helpers/scenes
 import ../signal/sliding { Signal }
-import ../tracks { layout_of, track_of }
+import ../tests/helpers/tracks { layout_of, track_of }
 
 // Each row has two recordings, their offsets, and a score. Earlier recordings are longer, and all
 // are long enough to overlap at those offsets.

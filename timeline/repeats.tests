@@ -1,7 +1,7 @@
 import random { Rng }
-import ../plain
-import ../scenes
-import ../tracks { layout_of, track_of }
+import ../tests/helpers/plain
+import ../tests/helpers/scenes
+import ../tests/helpers/tracks { layout_of, track_of }
 
 // The last recording is the one that's fitted, to all the rest.
 fn fits_of(tracks: [Track], starts: [Int]) -> Fits {

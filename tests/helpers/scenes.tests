@@ -2,7 +2,7 @@
 
 import math { tau }
 import random { Rng }
-import ./windows { Window }
+import ../../windows { Window }
 
 pub fn noise(edit rng: Rng, size: Size) -> List<F64> { List.filled_by(size, _ => rng.normal()) }
 

@@ -1,8 +1,8 @@
 // Recordings that fall into several groups, of which just one can be the timeline.
 
+import lineup { Placement, Recording, align, from_floats }
 import random
-import ./lineup { Placement, Recording, align, from_floats }
-import ./scenes
+import ./helpers/scenes
 
 // Two recordings of `size` samples and then `padding` missing ones, and three of 300 of another
 // world.

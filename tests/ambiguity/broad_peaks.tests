@@ -1,8 +1,8 @@
 // Smooth, hissy recordings, whose peaks are so broad that each pair's best offset is a little out.
 
+import lineup { Options, Placement, Recording, align }
 import random { Rng }
-import ./lineup { Options, Placement, Recording, align }
-import ./scenes
+import ../helpers/scenes
 
 fn sums_of_twenty(values: [F64]) -> List<F64> {
   List.filled_by(values.size - 19, at => values[at..at + 20].sum())

@@ -1,9 +1,9 @@
 // Clips of something that happened twice, where different instruments saw each time.
 
+import lineup { Options, Placement, Recording, align }
 import math { tau }
 import random { Rng }
-import ./lineup { Options, Placement, Recording, align }
-import ./scenes
+import ../helpers/scenes
 
 // Two long recordings: one up to `end`, and the other from `start`.
 fn early_and_late(world: [F64], end: Size, start: Size) -> (Recording, Recording) {

@@ -1,8 +1,8 @@
 // A recording that fits at two times, and others that overlap it but may not tell those apart.
 
+import lineup { Placement, Recording, align }
 import random { Rng }
-import ./lineup { Placement, Recording, align }
-import ./scenes { exactly }
+import ../helpers/scenes { exactly }
 
 // Noise in which 300..600 happened again at 1800. The first of these saw both times, and the second
 // saw the later one. The third began with the earlier one, and the last saw `from..to`.

@@ -1,8 +1,8 @@
 // Windows that reach through recordings which have none.
 
+import lineup { Alignment, Match, Options, Placement, Recording, align, align_within }
 import random
-import ./lineup { Alignment, Match, Options, Placement, Recording, align, align_within }
-import ./scenes { exactly, windows_of }
+import ../helpers/scenes { exactly, windows_of }
 
 fn offsets_of(matches: [Match]) -> List<Int> { matches.map(found => found.offset).sorted() }
 

@@ -1,10 +1,10 @@
 // Recordings whose starts are roughly known.
 
 import math { tau }
-import ./lineup {
+import lineup {
   BadWindow, Match, Options, Placement, Recording, Window, align, align_within, furthest_time,
 }
-import ./scenes { exactly, windows_of }
+import ../helpers/scenes { exactly, windows_of }
 
 fn offsets_of(matches: [Match]) -> List<Int> { matches.map(found => found.offset).sorted() }
 

@@ -1,10 +1,10 @@
 // Rules that hold however a jumble of recordings turns out.
 
+import lineup { Alignment, Match, Options, Recording, align }
 import random
-import ./lineup { Alignment, Match, Options, Recording, align }
-import ./plain
-import ./scenes
-import ./tracks { plain_rests, plain_shared_rests }
+import ./helpers/plain
+import ./helpers/scenes
+import ./helpers/tracks { plain_rests, plain_shared_rests }
 
 test "every match, and the curve, is what the plain versions give" (seed: u32) {
   set_time_limit(120s)

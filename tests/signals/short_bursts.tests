@@ -1,8 +1,8 @@
 // Loggers that record in bursts, with gaps so long that each burst has a trend of its own.
 
+import lineup { Placement, Recording, align }
 import random { Rng }
-import ./lineup { Placement, Recording, align }
-import ./scenes { exactly, in_bursts }
+import ../helpers/scenes { exactly, in_bursts }
 
 test "two loggers in short bursts are placed by their samples, and not by their gaps" {
   set_time_limit(120s)

@@ -1,8 +1,8 @@
 // Offsets to a fraction of a sample.
 
+import lineup { Alignment, Options, Placement, Recording, Verdict, align, align_within }
 import random
-import ./lineup { Alignment, Options, Placement, Recording, Verdict, align, align_within }
-import ./scenes { exactly, windows_of }
+import ./helpers/scenes { exactly, windows_of }
 
 fn ground() -> List<F64> { scenes.ground(1, 100_000) }
 

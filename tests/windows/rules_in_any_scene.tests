@@ -1,8 +1,8 @@
 // What has to hold of windows in any scene, even if the clock that gave them is wrong.
 
+import lineup { Alignment, Options, Placement, Recording, Window, align, align_within }
 import random { Rng }
-import ./lineup { Alignment, Options, Placement, Recording, Window, align, align_within }
-import ./scenes
+import ../helpers/scenes
 
 // A chain of recordings with known starts, and then some clips of 200 samples. What the clips
 // caught happened at each of `times`.

@@ -1,10 +1,10 @@
 // Drifts that bend, such as a sensor's warm-up or a daily swing.
 
+import lineup { Options, Recording, align }
 import math { tau }
 import random { Rng }
-import ./lineup { Options, Recording, align }
-import ./plain
-import ./scenes { in_bursts }
+import ../helpers/plain
+import ../helpers/scenes { in_bursts }
 
 fn drifting(world: [F64], drift: fn(F64) -> F64) -> Recording {
   List.filled_by(world.size, at => some(world[at] + drift(F64(at))))

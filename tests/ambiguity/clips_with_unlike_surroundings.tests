@@ -1,9 +1,9 @@
 // Clips that are the same at two places, though what happened around those places isn't.
 
+import lineup { Options, Placement, Recording, align }
 import random { Rng }
-import ./lineup { Options, Placement, Recording, align }
-import ./plain
-import ./scenes
+import ../helpers/plain
+import ../helpers/scenes
 
 // A walk of 3,000 steps, in which some from 300 on are taken again from 1800.
 fn walk(seed: Int, repeated: Size) -> List<F64> {

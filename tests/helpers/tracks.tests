@@ -1,12 +1,12 @@
 // Prepares recordings as `align` does, for the tests of its parts.
 
-import ./options { Options }
+import ../../options { Options }
 import ./plain
-import ./signal/bend { Bend }
-import ./signal/sliding { Signal }
-import ./signal/track { Track }
-import ./signal/trend
-import ./timeline/layout { Layout, Spot }
+import ../../signal/bend { Bend }
+import ../../signal/sliding { Signal }
+import ../../signal/track { Track }
+import ../../signal/trend
+import ../../timeline/layout { Layout, Spot }
 
 pub fn track_of(recorded: [F64?], radius: Size = Options {}.trend_radius) -> Track {
   found = trend.remove(recorded, radius)

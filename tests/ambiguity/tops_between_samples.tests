@@ -1,9 +1,9 @@
 // Instruments that don't tick together, so that a peak's top lies between two whole offsets.
 
+import lineup { Placement, Recording, align, align_within }
 import math { tau }
 import random
-import ./lineup { Placement, Recording, align, align_within }
-import ./scenes { exactly, windows_of }
+import ../helpers/scenes { exactly, windows_of }
 
 // The nearest whole offset, or either of two if the time is nearly midway.
 fn is_nearest(start: Int, time: F64) -> Bool { (F64(start) - time).abs() < 0.6 }

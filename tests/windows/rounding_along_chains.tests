@@ -1,8 +1,8 @@
 // Chains whose whole offsets all round one way, and windows that know better.
 
+import lineup { Alignment, Options, Recording, Window, align_within }
 import random { Rng }
-import ./lineup { Alignment, Options, Recording, Window, align_within }
-import ./scenes { exactly, windows_of }
+import ../helpers/scenes { exactly, windows_of }
 
 // Each starts 600.4 samples after the one before.
 fn chain(count: Size) -> List<Recording> {

@@ -1,8 +1,8 @@
 // Signals that ring, as a vibration or a sound does. One is much like itself a period later.
 
+import lineup { Options, Recording, align }
 import random { Rng }
-import ./lineup { Options, Recording, align }
-import ./scenes
+import ../helpers/scenes
 
 fn hear_ringing(edit rng: Rng, size: Size, period: F64, kept: F64) -> Recording {
   scenes.record(edit rng, scenes.ringing(edit rng, size, period, kept))

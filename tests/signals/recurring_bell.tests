@@ -1,8 +1,8 @@
 // Chains of recordings, each of which overlaps the next, while the same bell rings again and again.
 
+import lineup { Placement, Recording, align }
 import random { Rng }
-import ./lineup { Placement, Recording, align }
-import ./scenes
+import ../helpers/scenes
 
 const step = 300
 const bell_size = 100

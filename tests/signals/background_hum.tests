@@ -1,8 +1,8 @@
 // A hum on top of what happened. Any two recordings share it, whether they overlap or not.
 
+import lineup { Placement, Recording, align }
 import random
-import ./lineup { Placement, Recording, align }
-import ./scenes { exactly }
+import ../helpers/scenes { exactly }
 
 // Each of these overlaps the next by 300 samples.
 fn humming_chain(count: Size) -> List<Recording> {

@@ -1,8 +1,8 @@
 // Recordings with gaps at regular intervals, as when a logger was set to a fraction of the rate.
 
+import lineup { Recording, align }
 import random { Rng }
-import ./lineup { Recording, align }
-import ./scenes
+import ../helpers/scenes
 
 // Keeps one sample in each `step`, and any other by the chance `stray`.
 fn thinned(edit rng: Rng, samples: [F64?], step: Size, stray: F64 = 0.0) -> Recording {
