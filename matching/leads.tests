@@ -1,5 +1,6 @@
 import math { tau }
 import random
+import ../tests/helpers/answers { offsets_of }
 import ../tests/helpers/scenes
 import ../tests/helpers/tracks { track_of }
 
@@ -11,8 +12,6 @@ fn search_of(host: Track, clip: Track, settled: [Match], lag: Size) -> Search {
 fn plain_match(offset: Int, score: F64, overlap: Int = 300) -> Match {
   Match { offset, overlap, correlation: 0.9, score }
 }
-
-fn offsets_of(matches: [Match]) -> List<Int> { matches.map(found => found.offset).sorted() }
 
 // A host, and a clip of its 100..400. The last `size` samples of that happened again, up to 1000.
 fn host_and_clip(size: Size, second_hiss: F64 = 0.0) -> (List<F64?>, List<F64?>) {

@@ -4,12 +4,8 @@ import lineup { Options, Placement, Recording, align }
 import random { Rng }
 import ../helpers/scenes
 
-fn sums_of_twenty(values: [F64]) -> List<F64> {
-  List.filled_by(values.size - 19, at => values[at..at + 20].sum())
-}
-
 test "a third recording doesn't make two others ambiguous between starts on one peak" {
-  world = sums_of_twenty(sums_of_twenty(scenes.lehmer(2, 5640)))
+  world = scenes.ground(2, 5640)
   expect world[..2].map(value => value.to_fixed(5)) == ["26.99811", "29.55054"]
   recordings = [(0, 2000003), (700, 4000037), (1500, 3000017)].map(((start, seed)) => {
     scenes.record_lehmer(world[start..start + 4000], 50.0, seed)

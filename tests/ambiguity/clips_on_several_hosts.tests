@@ -3,7 +3,7 @@
 import lineup { Options, Placement, Recording, align }
 import math { tau }
 import random { Rng }
-import ../helpers/scenes
+import ../helpers/scenes { Texture }
 
 // Two long recordings: one up to `end`, and the other from `start`.
 fn early_and_late(world: [F64], end: Size, start: Size) -> (Recording, Recording) {
@@ -36,15 +36,6 @@ test "a clip that's too faint to convince anywhere is unmatched" {
   (a, b) = early_and_late(world, 900, 600)
   clip = scenes.record_lehmer(world[1200..1300], 3.0, 5152)
   expect align([a, b, clip]).placements == [:placed(0), :placed(600), :unmatched]
-}
-
-type Texture = rough | smooth
-
-fn Texture.world(self, edit rng: Rng, size: Size) -> List<F64> {
-  match self {
-    :rough => scenes.noise(edit rng, size)
-    :smooth => scenes.swell(edit rng, size)
-  }
 }
 
 // Aligns the recordings in a random order, and returns their placements in the order given.

@@ -196,10 +196,10 @@ const home = 100
 const away = 1400
 const clip_size = 500
 
-type Texture = rough | smooth | wandering
+type WorldKind = rough | smooth | wandering
 
 // The second time has its own baseline, drift and gain.
-fn Texture.world(self, edit rng: Rng, repeated: Size) -> List<F64> {
+fn WorldKind.world(self, edit rng: Rng, repeated: Size) -> List<F64> {
   var world = match self {
     :rough => scenes.noise(edit rng, 2000)
     :smooth => scenes.swell(edit rng, 2000)
@@ -266,13 +266,13 @@ fn Cast.record(self, edit rng: Rng, world: [F64], hiss: F64) -> List<Recording> 
 
 test "a clip that's the same at two places gets both, whatever it didn't record" (
   seed: u32,
-  texture: Texture,
+  kind: WorldKind,
   bang: Bang,
   cast: Cast,
 ) {
   set_time_limit(120s)
   var rng = random.new(seed)
-  var world = texture.world(edit rng, clip_size)
+  var world = kind.world(edit rng, clip_size)
 
   // Long recordings that share a far louder bang have only that lone event to line up by.
   bang.add_to(edit rng, edit world, if cast is :two_halves | :three_thirds { 1 } else { 9 })
@@ -288,12 +288,12 @@ test "a clip that's the same at two places gets both, whatever it didn't record"
 
 test "a clip that fits in one place is put there, whatever it didn't record" (
   seed: u32,
-  texture: Texture,
+  kind: WorldKind,
   bang: Bang,
 ) {
   set_time_limit(120s)
   var rng = random.new(seed)
-  var world = texture.world(edit rng, clip_size / 2 * rng.below(2))
+  var world = kind.world(edit rng, clip_size / 2 * rng.below(2))
   bang.add_to(edit rng, edit world, 9)
   hiss = 0.02 * F64(rng.below(2))
   cast = if rng.chance(0.5) { Cast.the_same } else { Cast.another }

@@ -12,6 +12,15 @@ pub fn swell(edit rng: Rng, size: Size) -> List<F64> {
   List.filled_by(size, at => white[at..at + 6].sum() / 2.5)
 }
 
+pub type Texture = rough | smooth
+
+pub fn Texture.world(self, edit rng: Rng, size: Size) -> List<F64> {
+  match self {
+    :rough => noise(edit rng, size)
+    :smooth => swell(edit rng, size)
+  }
+}
+
 // Noise that rises and falls smoothly, over about `width` samples. Its mean square is about 1.
 pub fn rolling(edit rng: Rng, size: Size, width: Size) -> List<F64> {
   var world = noise(edit rng, size + 3 * width)
@@ -131,6 +140,12 @@ pub fn ground(seed: Int, size: Size) -> List<F64> {
   }
 
   world
+}
+
+// Recordings of 1,000 samples of the ground. Each starts 600.4 samples after the one before.
+pub fn chain(count: Size) -> List<List<F64?>> {
+  world = ground(1, 6004 * count + 4100)
+  List.filled_by(count, index => exactly(every_tenth(world, 6004 * index, 1000)))
 }
 
 // A recording of a pure tone that begins at the moment `from`, which may be between two samples.

@@ -4,7 +4,7 @@ import lineup { Options, Recording, align }
 import math { tau }
 import random { Rng }
 import ../helpers/plain
-import ../helpers/scenes { in_bursts }
+import ../helpers/scenes { Texture, in_bursts }
 
 fn drifting(world: [F64], drift: fn(F64) -> F64) -> Recording {
   List.filled_by(world.size, at => some(world[at] + drift(F64(at))))
@@ -51,15 +51,6 @@ test "a parabola with regular gaps doesn't make unrelated recordings match" {
     on_parabolas(scenes.lehmer(2000003, 3000), scenes.lehmer(4000037, 3000), each(0.001, 10.0))
   expect align([in_bursts(a, 100, 100, 0), in_bursts(b, 100, 100, 30)]).placements
     == [:unmatched, :unmatched]
-}
-
-type Texture = rough | smooth
-
-fn Texture.world(self, edit rng: Rng, size: Size) -> List<F64> {
-  match self {
-    :rough => scenes.noise(edit rng, size)
-    :smooth => scenes.swell(edit rng, size)
-  }
 }
 
 type Drift = parabola | warm_up | swing

@@ -2,11 +2,10 @@
 
 import math { tau }
 import lineup {
-  BadWindow, Match, Options, Placement, Recording, Window, align, align_within, furthest_time,
+  BadWindow, Options, Placement, Recording, Window, align, align_within, furthest_time,
 }
+import ../helpers/answers { offsets_of }
 import ../helpers/scenes { exactly, windows_of }
-
-fn offsets_of(matches: [Match]) -> List<Int> { matches.map(found => found.offset).sorted() }
 
 fn between(earliest: Int, latest: Int) -> Window { Window { earliest, latest } }
 
@@ -106,11 +105,7 @@ test "a bad window is refused, with its recording's index" {
 
 // Their correlation is 0.567 at its top, 701.
 fn broad_pair() -> List<Recording> {
-  var world = scenes.lehmer(2, 5640)
-  for _ in 0..2 {
-    world = List.filled_by(world.size - 19, at => world[at..at + 20].sum())
-  }
-
+  world = scenes.ground(2, 5640)
   [
     scenes.record_lehmer(world[..4000], 50.0, 2000003),
     scenes.record_lehmer(world[700..4700], 50.0, 4000037),

@@ -1,10 +1,9 @@
 // Windows that reach through recordings which have none.
 
-import lineup { Alignment, Match, Options, Placement, Recording, align, align_within }
+import lineup { Alignment, Options, Placement, Recording, align, align_within }
 import random
+import ../helpers/answers { offsets_of }
 import ../helpers/scenes { exactly, windows_of }
-
-fn offsets_of(matches: [Match]) -> List<Int> { matches.map(found => found.offset).sorted() }
 
 // Noise in which 1300..1600 happened again at 2800.
 fn world_with_a_repeat() -> List<F64> {

@@ -4,12 +4,6 @@ import lineup { Alignment, Options, Recording, Window, align_within }
 import random { Rng }
 import ../helpers/scenes { exactly, windows_of }
 
-// Each starts 600.4 samples after the one before.
-fn chain(count: Size) -> List<Recording> {
-  ground = scenes.ground(1, 6004 * count + 4100)
-  List.filled_by(count, index => exactly(scenes.every_tenth(ground, 6004 * index, 1000)))
-}
-
 // A window for each recording, which holds its start and this many more samples on either side.
 fn around(index: Size, tenths: Int, spare: Size) -> (Int, Int, Int) {
   (index, tenths.floor_div(10) - spare, tenths.ceil_div(10) + spare)
@@ -22,7 +16,8 @@ test "true windows leave a chain whole, and its fine offsets true" {
     (6, [(0, 0, 0), (5, 3002, 3002)]),
   )
 
-  alignment = align_within(chain(count), windows_of(rows), Options { loop_tolerance: each(1, 0) })
+  alignment =
+    align_within(scenes.chain(count), windows_of(rows), Options { loop_tolerance: each(1, 0) })
   for index in 1..count { expect alignment.offset(index - 1, index) is some(600 | 601) }
   zero = alignment.moment_zero else panic("the first has a window")
   for (index, earliest, latest) in rows {
@@ -36,7 +31,7 @@ test "true windows leave a chain whole, and its fine offsets true" {
 
 test "a wrong window still parts the ends of a chain" {
   windows = windows_of([(0, -2, 2), (19, 11_500, 11_510)])
-  expect align_within(chain(20), windows).offset(0, 19) is none
+  expect align_within(scenes.chain(20), windows).offset(0, 19) is none
 }
 
 // Recordings of 500 samples, each of which overlaps the next one or more, and their starts in
