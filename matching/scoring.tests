@@ -106,7 +106,10 @@ test "a handful of clicks is convincing through noise" {
   expect top_score(scenes.record(edit rng, world, 0.5), scenes.record(edit rng, world, 0.5)) > 8.0
 }
 
-test "the quick way leaves out no offset that scores enough" (a: List<i8?>, b: List<i8?>) {
+test "scoring just the best offsets leaves out none that scores enough" (
+  a: List<i8?>,
+  b: List<i8?>,
+) {
   first = Signal(a.map(reading => reading.map(value => F64(value))))
   second = Signal((b + a).map(reading => reading.map(value => F64(value))))
   least = each(0.5, 4.0)

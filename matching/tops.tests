@@ -62,7 +62,7 @@ test "an exact copy has no fraction, whatever its gaps" (seed: u32) {
   expect has_top(0.0, top_at(0, a, a), 1.0e-9)
 }
 
-test "there's none on a flank, in a valley, or where hiss hides the top" {
+test "no top is found on a flank, in a valley, or where hiss hides it" {
   var rng = random.new(1)
   (a, b) = shifted(edit rng, scenes.rolling(edit rng, 18_100, 40), 3, 0.0)
   expect top_at(302, a, b) is none and top_at(299, a, b) is none
@@ -71,7 +71,7 @@ test "there's none on a flank, in a valley, or where hiss hides the top" {
   expect Heights { before: 0.499, middle: 0.5, after: 0.498, count: 1000 }.top() is none
 }
 
-test "the error is about what hiss gives" {
+test "a top's standard error is about what hiss gives" {
   var rng = random.new(1), squares = 0.0
   hiss = each(0.3, 0.6)
   for _ in 0..40 {
@@ -115,7 +115,7 @@ test "a top is found though a recording has no two samples in a row" {
   expect matched_top(host, thinned(b, steps.1)) is some(offset) and offset.is_near(300.3, 0.1)
 }
 
-test "there's none if the offsets on either side share few moments, or none" {
+test "no top is found if the offsets on either side share few moments, or none" {
   var rng = random.new(1)
   (a, b) = shifted(edit rng, scenes.rolling(edit rng, 18_100, 20), 3, 0.05)
   var second = thinned(b, 2)

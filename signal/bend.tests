@@ -17,13 +17,13 @@ test "nothing is left of a parabola, whatever its gaps" (seed: u32, restarts: Bo
   expect largest_of(bend.straighten(samples, rng.between(1, 100))) == 0.0
 }
 
-test "each order follows a swing more closely" {
+test "each order of straightening follows a swing more closely" {
   swing = List.filled_by(3000, at => some((tau * F64(at) / 1440.0).sin()))
   left = List.filled_by(6, order => largest_of(Bend { order }.straighten(swing, 50)))
   for order in 1..left.size { expect left[order] < left[order - 1] / 5.0 }
 }
 
-test "the pieces leave no steps where they meet" {
+test "straightened pieces leave no steps where they meet" {
   swing = List.filled_by(3000, at => some((tau * F64(at) / 500.0).sin()))
   left = Bend { order: 1 }.straighten(swing, 50)
   steps = List.filled_by(left.size - 1, at => some((try left[at + 1]) - (try left[at])))

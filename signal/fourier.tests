@@ -3,7 +3,7 @@ fn convolved(a: [F64], b: [F64]) -> List<F64> {
   plan.convolve_lists(a, b)
 }
 
-test "it agrees with long multiplication" (a: List<i8>, b: List<i8>) {
+test "a convolution by transforms agrees with long multiplication" (a: List<i8>, b: List<i8>) {
   terms = convolved(a.map(value => F64(value)), b.map(value => F64(value)))
   var expected = List.filled(terms.size, 0)
   for i, x in a {
@@ -13,7 +13,7 @@ test "it agrees with long multiplication" (a: List<i8>, b: List<i8>) {
   for at, term in terms { expect (term - F64(expected[at])).abs() < 1.0e-8 }
 }
 
-test "counts come out whole, on both sides of a power of two" {
+test "convolved counts come out whole, on both sides of a power of two" {
   size = each(8191, 8192, 8193)
   ones = List.filled(size, 1.0)
   terms = convolved(ones, ones)

@@ -2,7 +2,7 @@ import random
 import ../tests/helpers/scenes
 
 // Least squares leaves nothing that one of the powers could take out.
-test "the misses are what's left by the closest polynomial" (seed: u32) {
+test "a fit's misses are what's left by the closest polynomial" (seed: u32) {
   var rng = random.new(seed)
   (size, degree) = (rng.between(1, 300), rng.below(11))
   loss = 0.3 * F64(rng.below(3))
@@ -25,7 +25,7 @@ test "the misses are what's left by the closest polynomial" (seed: u32) {
   }
 }
 
-test "a shape of a higher degree is left" {
+test "a polynomial fit leaves a shape of a higher degree" {
   expect misses([1.0, -3.0, 3.0, -1.0], 2).map(miss => miss.to_fixed(6))
     == ["1.000000", "-3.000000", "3.000000", "-1.000000"]
 }

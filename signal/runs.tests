@@ -1,4 +1,7 @@
-test "it agrees with adding up every product" (flags: List<Bool>, readings: List<i8>) {
+test "a convolution by runs agrees with adding up every product" (
+  flags: List<Bool>,
+  readings: List<i8>,
+) {
   runs = Runs.of(flags.map(flag => F64(Int(flag)))) else {
     expect flags.chunks_by(flag => flag).count(run => run[0]) > most_runs
     return

@@ -40,7 +40,7 @@ fn signal_of(readings: [i8?]) -> Signal {
   Signal(readings.map(reading => reading.map(value => F64(value))))
 }
 
-test "each sum is over just the moments that both recorded" (a: List<i8?>, b: List<i8?>) {
+test "each sliding sum is over just the moments that both recorded" (a: List<i8?>, b: List<i8?>) {
   // Many gaps are dealt with in another way than a few.
   gappy_tail = List<i8?>.filled_by(each(0, 20), at => if at % 2 == 0 { 1 } else { none })
   first = signal_of(a + gappy_tail)

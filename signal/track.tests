@@ -34,7 +34,7 @@ test "a turn needs all three of its samples, and says only which way they curve"
   expect track_of(samples).turns(1) == [0.0, 1.0, -1.0, none, none]
 }
 
-test "the lag suits gaps that come at regular intervals" {
+test "the lag for changes suits gaps that come at regular intervals" {
   full = List<F64?>.filled(90, 1.0)
   sparse = List<F64?>.filled_by(90, at => if at % 3 == 0 { 1.0 } else { none })
   expect track_of(full).lag_with(track_of(full), 4) == 4

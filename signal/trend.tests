@@ -1,7 +1,10 @@
 import random
 import ../tests/helpers/plain
 
-test "it agrees with fitting each window from scratch" (readings: List<i8?>, radius: Size) {
+test "a sliding trend agrees with fitting each window from scratch" (
+  readings: List<i8?>,
+  radius: Size,
+) {
   samples = readings.map(reading => reading.map(value => F64(value)))
   trend = plain.smooth(plain.smooth(samples, radius), radius)
   rests = remove_lines(samples, radius)

@@ -16,7 +16,7 @@ fn Alignment.fine(self, first: Size, second: Size) -> F64 {
   @fine_offset(first, second) else panic("both are placed")
 }
 
-test "the ground is the one that was asked for" {
+test "the smooth ground has known values at 0, 737.3 and 738.3" {
   heard = from_tenths([0, 7373], 2)
   expect [heard[0][0], heard[1][0], heard[1][1]].map(value => value.to_fixed(3))
     == ["54.999", "-4.046", "27.624"]

@@ -24,7 +24,7 @@ fn record_all(edit rng: Rng, world: [F64], spans: [(Int, Int)]) -> List<Recordin
   spans.map(((from, to)) => scenes.record(edit rng, world[from..to]))
 }
 
-test "one that two hosts saw at the same moment is let back in, and a clip isn't" {
+test "a recording that two hosts saw at the same moment is let back in, and a clip of a repeat isn't" {
   var rng = random.new(1)
   world = world_of(edit rng, 1400, 100)
   recordings = record_all(edit rng, world, [(0, 1000), (600, 1900), (700, 900), (200, 300)])
@@ -79,7 +79,7 @@ test "recordings that only a clip ties to the timeline get a start for each of t
   expect lineup.align(recordings.reversed()).placements == expected.reversed()
 }
 
-test "one that fits once on the timeline is placed, though it fits twice on a smaller group" {
+test "a recording that fits once on the timeline is placed, though it fits twice on a smaller group" {
   expect lineup.align(clip_with_riders(hosts: 1)).placements
     == [:ambiguous([-1400, -200]), :placed(0), :placed(100), :placed(350)]
 }
@@ -91,7 +91,7 @@ test "up to 16 starts are tried, with the earliest and the latest, and none is l
   expect tried.min() == starts.min() and tried.max() == starts.max()
 }
 
-test "one that caught more than the repeat is placed, though it lies on a longer clip" {
+test "a recording that caught more than the repeat is placed, though it lies on a longer clip" {
   var rng = random.new(1)
   world = world_of(edit rng, 1400, 300)
   recordings = record_all(edit rng, world, [(0, 1900), (190, 490), (190, 250)])

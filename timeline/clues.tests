@@ -68,7 +68,7 @@ test "a faint peak counts only beside a match, and only if it comes close to tha
   expect clues_of(tracks, [poor, found]).faint_starts(starts) == []
 }
 
-test "it's a repeat only if more than two thirds of it was seen twice" {
+test "a clip is a repeat only if more than two thirds of it was seen twice" {
   (clip, host) = clip_and_host()
   seen = each(130, 140)
   tracks = [clip, only(host, 0, 500), only(host, 500, 600 + seen)].map(samples => track_of(samples))

@@ -28,7 +28,7 @@ test "groups that nothing connects are fitted apart" {
   expect are_near(fit(5, [measure(0, 3, 0.2), measure(1, 4, -0.3)]), [-0.2, 0.3, 0.0, 0.0, 0.0])
 }
 
-test "no number can be moved to make the squared misses less" (seed: u32) {
+test "no fitted number can be moved to make the squared misses less" (seed: u32) {
   var rng = random.new(seed)
   count = rng.between(2, 12)
   measures = List.filled_by(rng.below(30), _ => {

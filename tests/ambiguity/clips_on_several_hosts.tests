@@ -110,7 +110,7 @@ test "a repeat that was only partly seen is ambiguous, though more instruments s
     == align(longs).placements + [Placement.ambiguous([200, 1400])]
 }
 
-test "a recording with rival matches also gets a start that's only faint" {
+test "a recording with rival matches gets a start that's only faint, as well as theirs" {
   var world = scenes.lehmer(1, 1500)
   for time in [400, 1200] { scenes.repeat(edit world, 100, time, 100) }
   var (a, b) = early_and_late(world, 900, 600)
@@ -190,7 +190,7 @@ fn Cast.lined_up(self, edit rng: Rng, texture: Texture) -> (List<F64>, List<Reco
   panic("the long recordings never line up")
 }
 
-test "the long recordings of each cast usually line up at the first draw" {
+test "the long recordings in the drawn scenes of a repeat usually line up at the first draw" {
   set_time_limit(120s)
   var rng = random.new(1), draws = 0
   (texture, cast) = (each(Texture.all), each(Cast.all))

@@ -103,7 +103,7 @@ test "a clip of steps that's the same at two places isn't put at one of them" {
 }
 
 // It goes wrong for only a few in a hundred, so each run tries many.
-test "a clip of steps that's the same at two places is never placed, however few they are" {
+test "a clip of steps that's the same at two places is never placed, however few steps it has" {
   set_time_limit(120s)
   var rng = random.new(1), ambiguous = 0
   (rarity, size, drift) = (each(0.45, 0.48), each(100, 200, 300), each(0.0, 0.01))
@@ -121,7 +121,7 @@ test "a clip of steps that's the same at two places is never placed, however few
   expect ambiguous >= if size == 100 { 10 } else { 60 }
 }
 
-test "nor is it placed if different recordings saw the two places" {
+test "a clip of steps that's the same on two different hosts isn't placed beside both" {
   set_time_limit(120s)
   rarity = each(0.45, 0.48)
   for seed in 1..=150 {

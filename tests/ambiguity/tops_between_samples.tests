@@ -24,7 +24,7 @@ test "without windows, a hum's starts include the true one" {
   expect align(mains()).placements[1] is :ambiguous(starts) and starts.has(737)
 }
 
-test "a hum with an overtone that's too fast for the samples has the true start too" {
+test "a hum's starts include the true one, though it has an overtone that's too fast for the samples" {
   lag = 737.0 + 0.1 * F64(each(0..10))
   recordings = [0.0, lag].map(from => {
     (tone, overtone) = (scenes.hum(250.0 / 60.0, from, 2000), scenes.hum(250.0 / 180.0, from, 2000))

@@ -36,12 +36,12 @@ test "a faint tie to the true time doesn't leave two recordings at the false one
   expect found[2..] == [:placed(300), :placed(700)] or found[2..].all(each => each.start() is none)
 }
 
-test "a recording that can tell two starts apart settles them" {
+test "a recording that can tell an ambiguous one's two starts apart settles it" {
   expect align(with_a_fourth(600, 1700)).placements
     == [:placed(0), :placed(1300), :placed(300), :placed(600)]
 }
 
-test "two copies aren't placed at the start that has less evidence" {
+test "two copies of an ambiguous recording aren't placed at the start that has less evidence" {
   var world = scenes.lehmer(1, 3000)
   scenes.repeat(edit world, 300, 2400, 600)
   spans = [(300, 2400), (500, 1400), (1700, 2800), (1700, 2800)]
@@ -117,7 +117,7 @@ test "recordings that all fit at two times aren't placed beside their hosts, how
   expect hosts.all(each => each.start() is none) or guests.all(each => each.start() is none)
 }
 
-test "one that reaches what the hosts saw just once can settle them, and only at the true time" (
+test "a recording that reaches what happened just once can settle others, and only at the true time" (
   seed: u32,
 ) {
   set_time_limit(120s)

@@ -120,7 +120,7 @@ test "a peak's best allowed offset stands in for its top" {
   expect offsets_of(pairing.ruled_out) == [701]
 }
 
-test "a peak's lower flank is no match" {
+test "a peak's lower flank is no match, though a window allows nothing higher" {
   (earliest, latest) = each((708, 730), (708, 708), (600, 693), (712, 5000))
   alignment = align_within(broad_pair(), windows_of([(0, 0, 0), (1, earliest, latest)]))
   expect alignment.placements == [:unmatched, :unmatched]

@@ -22,7 +22,7 @@ test "a recording with no window passes on the limits of one that it's tied to" 
   expect offsets_of(pairing.ruled_out) == [500]
 }
 
-test "a clip that's the same at two places that the limits allow is ambiguous between just those" {
+test "a clip is ambiguous between just the times that a tied recording's window allows" {
   var world = world_with_a_repeat()
   scenes.repeat(edit world, 1300, 3500, 300)
   recordings = [world[..1200], world[800..], world[1300..1600]].map(heard => exactly(heard))
@@ -30,7 +30,7 @@ test "a clip that's the same at two places that the limits allow is ambiguous be
   expect alignment.placements == [:placed(0), :placed(800), :ambiguous([2800, 3500])]
 }
 
-test "limits reach along a chain, and past a time that another recording saw" {
+test "a window's limits reach along a chain, and past a time that another recording saw" {
   world = exactly(world_with_a_repeat())
   recordings: List<Recording> = [world[..1000], world[600..2400], world[1900..], world[1300..1600]]
   alignment = align_within(recordings, windows_of([(0, 0, 0), (3, 2700, 2900)]))
@@ -39,7 +39,7 @@ test "limits reach along a chain, and past a time that another recording saw" {
   expect offsets_of(alignment.pairings[4].ruled_out) == [700]
 }
 
-test "a match that the limits rule out hides no weaker one" {
+test "a match that a tied recording's window rules out hides no weaker one" {
   var world = world_with_a_repeat()
   for at, hiss in scenes.lehmer(2000003, 300) { world[2800 + at] += hiss }
   recordings = [world[..1280], world[600..], world[1300..1600]].map(heard => exactly(heard))
@@ -69,7 +69,7 @@ test "a clip's window doesn't settle a clip with none, or a longer recording tha
   expect alignment.placements == [:placed(0), :ambiguous([1300, 2800]), :placed(2800)]
 }
 
-test "two clips that match each other are placed at their own times" {
+test "windows place two clips that match each other at their own times" {
   world = exactly(world_with_a_repeat())
   recordings: List<Recording> = [
     world[..2000],
@@ -103,7 +103,7 @@ test "of pairings that together would break two windows, the least convincing is
     == alignment.placements.reversed()
 }
 
-test "if two such pairings are nearly equal, neither places anything" {
+test "of two nearly equal pairings that together would break two windows, neither places anything" {
   recordings = chain_of([(0, 1000), (400, 1600), (1000, 2000)])
   alignment = align_within(recordings, windows_of([(0, 0, 0), (2, 5000, 5100)]))
   expect alignment.pairings.flat_map(each => each.matches.map(found => found.score.to_fixed(1)))
@@ -130,7 +130,7 @@ test "a clip that's the same on two recordings that windows keep apart is placed
   expect found[2] is not :placed(_) and found.count(each => each is :placed(_)) == 1
 }
 
-test "one with a wrong clock is outvoted, unless what it matches is a clip that may be of either" {
+test "a recording with a wrong window is outvoted, unless it's tied by a clip that fits either side" {
   var rng = random.new(1)
   world = scenes.noise(edit rng, 1100)
   (size, placement) = each((1000, Placement.placed(30)), (300, Placement.detached))
@@ -142,7 +142,7 @@ test "one with a wrong clock is outvoted, unless what it matches is a clip that 
   expect found[2] == if size == 1000 { Placement.unmatched } else { Placement.detached }
 }
 
-test "a broad peak has a stand-in where the limits just miss its top, and a narrow one hasn't" {
+test "a broad peak has a stand-in where a chain's windows just miss its top, and a narrow one hasn't" {
   var rng = random.new(1)
   is_smooth = each(true, false)
   world = if is_smooth { scenes.rolling(edit rng, 6000, 12) } else { scenes.noise(edit rng, 6000) }

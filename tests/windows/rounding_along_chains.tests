@@ -29,7 +29,7 @@ test "true windows leave a chain whole, and its fine offsets true" {
     and fine.is_near(600.4 * F64(count - 1), 0.3)
 }
 
-test "a wrong window still parts the ends of a chain" {
+test "a window that's about 100 samples out parts the ends of a chain" {
   windows = windows_of([(0, -2, 2), (19, 11_500, 11_510)])
   expect align_within(scenes.chain(20), windows).offset(0, 19) is none
 }
@@ -69,9 +69,7 @@ test "whatever a chain's fractions, true windows on any of it cost it no recordi
   }
 }
 
-test "a window that's further out than rounding could explain still parts a chain's ends" (
-  seed: u32,
-) {
+test "a window that's further out than rounding could explain parts a chain's ends" (seed: u32) {
   set_time_limit(120s)
   var rng = random.new(seed)
   (recordings, starts) = drawn_chain(edit rng)
