@@ -87,6 +87,18 @@ test "a trusted clap places a recording, unless it could be either of two" {
   expect align([long, short], options).placements == [:placed(0), :ambiguous([100, 600])]
 }
 
+test "a loud event that both heard doesn't hide their match from a caller who trusts it" {
+  ground = scenes.ground(1, 37_500)
+  recordings = [0, 737].map(start => List.filled_by(3000, at => {
+    bang = 3000.0 * (-(F64(start + at - 1500) / 3.0).powi(2) / 2.0).exp()
+    some(ground[10 * (start + at)] + bang)
+  }))
+
+  alignment = align(recordings, Options { trust_lone_event: true })
+  expect alignment.placements == [:placed(0), :placed(737)]
+  expect alignment.pairings[0].matches[0].overlap == 2263
+}
+
 test "the margin decides whether a rougher repeat is a rival" {
   var rng = random.new(1)
   motif = scenes.noise(edit rng, 300)
@@ -204,6 +216,40 @@ test "recordings with nothing in them match nothing, not even themselves" {
     alignment = align([blank, blank])
     expect alignment.placements == [:unmatched, :unmatched] and alignment.curve == []
   }
+}
+
+test "no recordings give an empty alignment" {
+  alignment = align([])
+  expect alignment.placements == [] and alignment.pairings == [] and alignment.curve == []
+  expect alignment.moment_zero is none
+}
+
+test "as text, a placement says where a recording starts, or why it's left out" {
+  world = scenes.exactly(scenes.lehmer(1, 2300))
+  spans = [(0, 600), (200, 800), (1000, 1300), (1100, 1400), (2000, 2300)]
+  expect align(spans.map(((from, to)) => copy world[from..to])).placements.map(each => "{each}")
+    == [
+      "starts at 0",
+      "starts at 200",
+      "left out: nothing ties it to the timeline",
+      "left out: nothing ties it to the timeline",
+      "left out: it matches nothing",
+    ]
+}
+
+// The failure of a call whose first recording is [1], as text.
+fn failure_with(second: Recording, rows: [(Int, Int, Int)]) -> Text {
+  _ = align_within([[1.0], second], scenes.windows_of(rows)) catch failure { return "{failure}" }
+  "none"
+}
+
+test "as text, a failure names the recording and what's wrong with it" {
+  expect failure_with([1.0, none, F64.infinity()], [])
+    == "sample 2 of recording 1 is NaN, infinite or too large"
+  expect failure_with([1.0], [(1, 5, 4)]) == "the window for recording 1 ends before it begins"
+  expect failure_with([1.0], [(2, 0, 0)]) == "the window for recording 2 has no recording"
+  expect failure_with([1.0], [(0, 0, 1_000_000_000_000_000_001)])
+    == "the window for recording 0 reaches further than 1000000000000000000 from 0"
 }
 
 test "a sample that isn't a usable number is refused" {

@@ -64,6 +64,23 @@ test "fractions add up along a chain, and its whole offsets fall behind" {
   expect alignment.fine(0, count - 1).is_near(600.4 * F64(count - 1), 0.1)
 }
 
+test "a wide tolerance lets a long loop close, though its whole offsets fall behind" {
+  var ends = exactly(scenes.every_tenth(scenes.ground(1, 124_200), 0, 12_408))
+  ends[250..12_408 - 249].fill(none)
+  alignment = align(scenes.chain(20) + [ends], Options { loop_tolerance: 8 })
+  expect alignment.placements[..20] == List.filled_by(20, index => Placement.placed(600 * index))
+  expect alignment.placements[20] == :placed(0) and alignment.curve.size == 12_408
+  expect alignment.pairings.first_where(each => each.first == 19)?.verdict == Verdict.adjusted
+  expect alignment.fine(0, 19).is_near(11_407.6, 0.1)
+}
+
+test "a small trend radius gives a very smooth, wandering signal its true start and fine offset" {
+  world = exactly(scenes.summed(scenes.summed(scenes.lehmer(4, 4200))))
+  alignment = align([world[..3000], world[1200..]], Options { trend_radius: 20 })
+  expect alignment.placements == [:placed(0), :placed(1200)]
+  expect alignment.fine(0, 1).is_near(1200.0, 0.1)
+}
+
 test "unmatched recordings have no fine offset" {
   alignment = align([exactly(from_tenths([0], 3000)[0]), exactly(scenes.lehmer(4000037, 3000))])
   expect alignment.placements == [:unmatched, :unmatched]

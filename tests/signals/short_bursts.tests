@@ -16,6 +16,15 @@ test "two loggers in short bursts are placed by their samples, and not by their 
     == if lag < 9000 { [:placed(0), :placed(lag)] } else { [:unmatched, :unmatched] }
 }
 
+test "a logger in short bursts is placed on one that has no gaps" {
+  ground = scenes.ground(1, 97_500)
+  (steady, late) = (scenes.every_tenth(ground, 0, 9000), scenes.every_tenth(ground, 7370, 9000))
+  alignment = align([exactly(steady), in_bursts(exactly(late), 10, 90, 0)])
+  pairing = alignment.pairings[0]
+  expect alignment.placements == [:placed(0), :placed(737)] and alignment.curve.size == 9737
+  expect pairing.verdict == :agrees and pairing.matches[0].overlap == 830
+}
+
 // Two loggers keep `on` samples and then lose `off`, sixty times over. The second starts `late`
 // samples after the first one's sixth burst did.
 type Schedule { on: Size, off: Size, late: Int }

@@ -1,7 +1,8 @@
 // Chains whose whole offsets all round one way, and windows that know better.
 
-import lineup { Alignment, Options, Recording, Window, align_within }
+import lineup { Alignment, Options, Placement, Recording, Window, align_within }
 import random { Rng }
+import ../helpers/answers { offsets_of }
 import ../helpers/scenes { exactly, windows_of }
 
 // A window for each recording, which holds its start and this many more samples on either side.
@@ -27,6 +28,17 @@ test "true windows leave a chain whole, and its fine offsets true" {
 
   expect alignment.fine_offset(0, count - 1) is some(fine)
     and fine.is_near(600.4 * F64(count - 1), 0.3)
+}
+
+test "a pairing that's rounded the other way is adjusted, and its match isn't ruled out" {
+  alignment = align_within(scenes.chain(6), windows_of([(0, 0, 0), (5, 3002, 3002)]))
+  neighbors = alignment.pairings.filter(each => each.second == each.first + 1)
+  expect alignment.placements
+    == [0, 600, 1201, 1801, 2402, 3002].map(start => Placement.placed(start))
+  expect neighbors.all(each => offsets_of(each.matches) == [600])
+  expect neighbors.map(each => each.verdict) == [:agrees, :adjusted, :agrees, :adjusted, :agrees]
+  expect alignment.pairings.all(each => each.ruled_out.is_empty())
+  expect alignment.moment_zero == Window { earliest: 0, latest: 0 }
 }
 
 test "a window that's about 100 samples out parts the ends of a chain" {
