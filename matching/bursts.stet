@@ -71,7 +71,7 @@ fn Search.is_just_a_shape(self, peak: Match, changes: [Match]) -> Bool {
 // elsewhere.
 fn Search.are_telling(self, changes: [Match], peaks: [Match], burst: Size) -> Bool {
   top = top_of(changes, @options) else return false
-  least = least_contending(top.score, @options.ambiguity_margin)
+  least = rivalry.least_contending(top.score, @options.ambiguity_margin)
   changes.all(
     each => each.score < least or peaks.any(peak => (peak.offset - each.offset).abs() <= burst)
   )
@@ -106,5 +106,5 @@ fn is_clearly_beneath(own: Match, top: Match, near: [Match]) -> Bool {
   between = Window { earliest: min(own.offset, top.offset), latest: max(own.offset, top.offset) }
   gain >= least_gain
     and (own.correlation < 0.5 * top.correlation
-      or inside(between, near).all(each => each.correlation >= floor_of(own)))
+      or inside(between, near).all(each => each.correlation >= hills.floor_of(own)))
 }

@@ -39,10 +39,6 @@ pub fn Crest.greatest_rise(self) -> F64 {
   @cosine().map(cosine => (2.0 / (1.0 + cosine)).sqrt()) else 1.0
 }
 
-// Whether two peaks are so close that they rest mostly on the same samples. They're then the
-// signal's own ringing or hum, and not two times that something happened.
-pub fn are_a_cycle(distance: Int, overlap: F64) -> Bool { 2.0 * F64(distance.abs()) < overlap }
-
 fn Crest.is_highest_in_the_middle(self) -> Bool {
   @middle > 0.0 and @middle >= max(@before, @after)
 }

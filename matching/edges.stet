@@ -25,41 +25,41 @@ fn Edge.past_flank(self, count: Size, scored: [Match], memory: Size, options: Op
   if scored.get(@at - @inward) is none { return none }
   edge = scored[@at].offset
   near = inside(Window { earliest: edge - memory, latest: edge + memory }, scored)
-  thin = thin_share * F64(near.map(each => each.overlap).max() else panic("the edge is near"))
+  fullest = F64(near.map(each => each.overlap).max() else panic("the edge is near"))
 
   // The hill goes on inward until the correlation rises out of a valley.
   var valley = 1.0
-  hill = slope(scored, @at, @inward, count, memory, thin, each => {
+  hill = slope(scored, @at, @inward, count, memory, fullest, each => {
     valley = min(valley, each.correlation)
-    valley >= floor_of(each)
+    valley >= hills.floor_of(each)
   })
 
   best = try hill.max_by(each => each.correlation)
-  beyond = slope(scored, @at - @inward, -@inward, scored.size, memory, thin, each => {
-    each.correlation >= floor_of(best)
+  beyond = slope(scored, @at - @inward, -@inward, scored.size, memory, fullest, each => {
+    each.correlation >= hills.floor_of(best)
   })
 
   if beyond.all(top => top.score <= best.score or can_stand_in(best, top, options)) { return none }
-  least = least_contending(options.min_score, options.ambiguity_margin)
+  least = rivalry.least_faint_score(options)
   (try hill.last_where(each => each.score >= least)).offset + @inward
 }
 
 // Follows up to `count` matches in one direction, for as long as they're on one hill. It passes
-// over those that overlap by less than `thin`, unless they last longer than the signals' memory.
+// over those that are thin beside `fullest`, unless they last longer than the signals' memory.
 fn slope(
   scored: [Match],
   from: Size,
   direction: Int,
   count: Size,
   memory: Size,
-  thin: F64,
+  fullest: F64,
   is_on_hill: fn(Match) -> Bool,
 ) -> List<Match> {
   var passed = List<Match>(), reached = (scored.get(from - direction) else scored[from]).offset
   for steps in 0..count {
     each = scored.get(from + direction * steps) else break
     if (each.offset - reached).abs() > memory { break }
-    if F64(each.overlap) < thin { continue }
+    if hills.is_thin(F64(each.overlap), fullest) { continue }
     if not is_on_hill(each) { break }
     passed.push(each)
     reached = each.offset
@@ -76,8 +76,8 @@ fn can_stand_in(offset: Match, top: Match, options: Options) -> Bool {
 fn leeway_of(top: Match, scored: [Match], memory: Size, options: Options) -> Window {
   floor = (1.0 - options.ambiguity_margin) * top.correlation
   Window {
-    earliest: 1 - way_down(top, floor, scored, memory, -1),
-    latest: way_down(top, floor, scored, memory, 1) - 1,
+    earliest: 1 - hills.way_down(top, floor, scored, memory, -1),
+    latest: hills.way_down(top, floor, scored, memory, 1) - 1,
   }
 }
 

@@ -139,7 +139,7 @@ fn Search.contenders_and_pieces(
   })
 
   others = whole.filter(each => not peaks.has(each)) + partial
-  (peaks, others.filter(each => is_a_piece(each, top)))
+  (peaks, others.filter(each => rivalry.is_a_piece(each, top)))
 }
 
 // A lead that the trends haven't lowered has been judged at its top already, among the plain peaks.
@@ -222,7 +222,7 @@ fn Search.is_accounted_for(self, found: Match) -> Bool {
   @settled.get(@settled.partition_point(each => each.offset < found.offset - @reach()))
       is some(peak)
     and peak.offset <= found.offset + @reach()
-    and is_nearly_as_high(peak.score, found.score, @options.ambiguity_margin)
+    and rivalry.is_nearly_as_high(peak.score, found.score, @options.ambiguity_margin)
 }
 
 fn Search.is_settled(self, found: Match) -> Bool {
@@ -232,7 +232,7 @@ fn Search.is_settled(self, found: Match) -> Bool {
 // The peaks that the trends may have lowered.
 fn Search.lesser_leads(self, matches: [Match]) -> List<Match> {
   top = top_of(matches, @options) else return []
-  hilltops(matches, @short.signal.memory, each => is_lead(each, top, @options))
+  hills.peaks_among(matches, @short.signal.memory, each => is_lead(each, top, @options))
 }
 
 // The peaks in how well the recordings' changes match, which no trend can hide.
@@ -241,7 +241,7 @@ fn Search.change_leads(self) -> List<Match> {
 }
 
 fn Search.leads_between(self, a: Signal, b: Signal) -> List<Match> {
-  least = least_contending(@options.min_score, @options.ambiguity_margin)
+  least = rivalry.least_faint_score(@options)
   matches = scoring.score_best_offsets(a, b, least, @options)
   top = inside(@allowed, matches).max_by(each => each.score) else return []
   closest = if are_steps(a) and are_steps(b) {
@@ -254,8 +254,8 @@ fn Search.leads_between(self, a: Signal, b: Signal) -> List<Match> {
   for each in matches {
     // A piece of a smooth signal scores low, even if it's an exact copy. It may also have only half
     // as many changes as samples.
-    is_copy =
-      each.correlation >= closest and 2 * most_pieces * each.overlap >= min(a.present, b.present)
+    is_copy = each.correlation >= closest
+      and 2 * rivalry.most_pieces * each.overlap >= min(a.present, b.present)
     if is_copy or is_lead(each, top, @options) { @add_lead(edit leads, each) }
   }
 
@@ -282,10 +282,11 @@ fn Search.turn_leads(self) -> List<Match> {
   step = @first.lag_with(@second, @short.signal.memory.ceil_div(turns_per_lag))
   (a, b) = (@first.turns(step), @second.turns(step))
   fewest = min(a.count(turn => turn is not none), b.count(turn => turn is not none))
-  least = least_contending(@options.min_score, @options.ambiguity_margin)
+  least = rivalry.least_faint_score(@options)
   var leads = List<Match>()
   sliding.slide_products(a, b, (offset, overlap, products) => {
-    if 2 * most_pieces * overlap < fewest or products < least_turn_agreement * F64(overlap) {
+    if 2 * rivalry.most_pieces * overlap < fewest
+        or products < least_turn_agreement * F64(overlap) {
       return
     }
 
@@ -322,7 +323,7 @@ fn Search.add_lead(self, edit leads: List<Match>, lead: Match) {
 // Scoring a lead takes time in proportion to its overlap. So the longer that is, the less often
 // chance may give its score.
 fn is_lead(candidate: Match, top: Match, options: Options) -> Bool {
-  candidate.score >= least_contending(options.min_score, options.ambiguity_margin)
+  candidate.score >= rivalry.least_faint_score(options)
     and candidate.correlation >= 0.5 * top.correlation
     and candidate.score.powi(2) >= 2.5 * F64(candidate.overlap).ln()
 }

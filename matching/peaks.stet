@@ -8,32 +8,10 @@ import ../signal/sliding { Signal }
 import ../signal/track { Track }
 import ../windows { Window, anywhere }
 import ./crests { Crest }
+import ./hills
+import ./rivalry { is_contender }
 import ./scoring { Match }
 import ./tops { Top }
-
-// Noise alone moves a score by about 1, so a lead this small means nothing.
-const score_noise = 2.0
-
-// Two offsets are separate placements if the correlation between them dips under this share of
-// both.
-const valley_depth = 0.8
-
-// Hiss roughens the top of a broad peak, so a valley also has to be this many standard errors deep.
-const valley_errors = 5.0
-
-// A dip under this share is always a valley.
-const sure_valley_depth = 0.25
-
-// The top of a peak has this share of its correlation. Two peaks that each keep that much up as far
-// as the other add up to a hill with no valley.
-const top_share = 2.0 / 3.0
-
-// Regular gaps leave some offsets with few shared moments, or none. One with under this share of
-// its neighbor's can't show a valley.
-pub const thin_share = 0.25
-
-// A place may be split among hosts that each saw only a piece, of at least one part in this many.
-const most_pieces = 5
 
 // A cycle can have a match in every period, and counting them all again would take quadratic time.
 const most_recounted = 32
@@ -176,7 +154,7 @@ fn find(first: Track, second: Track, options: Options, scope: Scope = Scope {}) 
     return Findings { ..found, matches: peaks, faint }
   }
 
-  least = least_contending(options.min_score, options.ambiguity_margin)
+  least = rivalry.least_faint_score(options)
   Findings { ..found, matches: [], faint: peaks.filter(peak => peak.score >= least) + faint }
 }
 
@@ -204,11 +182,11 @@ fn all_peaks(first: Track, second: Track, options: Options, scope: Scope = Scope
   plain = plain_peaks(inside(open, scored), scored, memory, options)
   (peaks, faint) =
     follow_leads(first, second, scored, plain, options, Scope { ..scope, allowed: open })
-  least = least_contending(options.min_score, options.ambiguity_margin)
+  least = rivalry.least_faint_score(options)
   telling = peaks.filter(peak => peak.score >= least) + faint
   best = top_of(peaks, options)
   Findings {
-    width: best.map(top => width_of(top, scored, memory)) else 0,
+    width: best.map(top => hills.width_of(top, scored, memory)) else 0,
     leeway: best.map(top => leeway_of(top, scored, memory, options))
       else Window { earliest: 0, latest: 0 },
     extent: Window.around(telling.map(peak => peak.offset)),
@@ -221,29 +199,6 @@ fn all_peaks(first: Track, second: Track, options: Options, scope: Scope = Scope
 fn inside(window: Window, matches: [Match]) -> [Match] {
   rest = matches[matches.partition_point(each => each.offset < window.earliest)..]
   rest[..rest.partition_point(each => each.offset <= window.latest)]
-}
-
-// Two peaks like this one add up to one hill if their tops meet, so its width is that of its top.
-// That's at least 1, since a valley needs room.
-fn width_of(peak: Match, matches: [Match], memory: Size) -> Size {
-  floor = min(floor_of(peak), top_share * peak.correlation)
-  way_down(peak, floor, matches, memory, -1) + way_down(peak, floor, matches, memory, 1) - 1
-}
-
-// How far it is in one direction to the first offset whose correlation is under `floor`.
-fn way_down(peak: Match, floor: F64, matches: [Match], memory: Size, direction: Int) -> Size {
-  from = matches.partition_point(each => each.offset < peak.offset)
-  var reached = 0
-  for steps in 1..matches.size {
-    each = matches.get(from + direction * steps) else break
-    distance = (each.offset - peak.offset).abs()
-    if distance - reached > memory { break }
-    if F64(each.overlap) < thin_share * F64(peak.overlap) { continue }
-    if each.correlation < floor { return max(distance, 1) }
-    reached = distance
-  }
-
-  reached + 1
 }
 
 // A signal that rings or echoes has lesser peaks on either side of the true one. They mustn't win
@@ -293,68 +248,4 @@ spec fn have_overlaps(matches: [Match], first: [F64?], second: [F64?], least: In
 
 fn top_of(matches: [Match], options: Options) -> Match? {
   matches.max_by(each => (each.overlap >= options.min_overlap, each.score))
-}
-
-pub fn is_nearly_as_high(score: F64, best: F64, margin: F64) -> Bool {
-  best - score <= max(margin * best, score_noise)
-}
-
-// A repeating signal fits as closely one period along, where the shorter overlap lowers its score.
-// That's no reason to prefer either, so a close fit contends with two thirds of the top score.
-pub fn is_contender(candidate: Match, top: Match, margin: F64) -> Bool {
-  candidate.score >= least_contending(top.score, margin) and is_close_behind(candidate, top, margin)
-}
-
-fn is_close_behind(candidate: Match, top: Match, margin: F64) -> Bool {
-  is_nearly_as_high(candidate.score, top.score, margin)
-    or candidate.correlation >= (1.0 - margin) * top.correlation
-}
-
-// Whether a peak fits about as closely as the top one, over enough of it to be a piece of a rival.
-pub fn is_a_piece(candidate: Match, top: Match) -> Bool {
-  most_pieces * candidate.overlap >= top.overlap and is_about_as_close(candidate, top)
-}
-
-pub fn is_about_as_close(candidate: Match, top: Match) -> Bool {
-  scoring.closeness(candidate.correlation) >= 2.0 / 3.0 * scoring.closeness(top.correlation)
-}
-
-// No score under this can contend with the top one.
-pub fn least_contending(top_score: F64, margin: F64) -> F64 {
-  top_score * min(2.0 / 3.0, 1.0 - margin)
-}
-
-// The correlation has left a peak once it's under this.
-pub fn hill_floor(correlation: F64, overlap: F64) -> F64 {
-  within_noise = correlation - valley_errors * (1.0 - correlation) / overlap.sqrt()
-  min(valley_depth * correlation, max(within_noise, sure_valley_depth * correlation))
-}
-
-fn floor_of(peak: Match) -> F64 { hill_floor(peak.correlation, F64(peak.overlap)) }
-
-// Returns the closest fit on each hill that's high enough.
-fn hilltops(matches: [Match], memory: Size, is_high: fn(Match) -> Bool) -> List<Match> {
-  var peaks = List<Match>(), valley = 1.0, previous: Match? = none
-  for each in matches {
-    // A hill goes on past thin offsets, unless they last longer than the signals' memory.
-    if previous is some(near) and each.offset - near.offset <= memory {
-      if F64(each.overlap) < thin_share * F64(near.overlap) and not is_high(each) { continue }
-      valley = min(valley, each.correlation)
-    } else {
-      valley = -1.0
-    }
-
-    previous = each
-    if not is_high(each) { continue }
-
-    if peaks.last() is some(last) and valley >= min(floor_of(last), floor_of(each)) {
-      if each.correlation <= last.correlation { continue }
-      _ = peaks.pop()
-    }
-
-    peaks.push(each)
-    valley = each.correlation
-  }
-
-  peaks
 }

@@ -32,14 +32,14 @@ fn Summit.is_rivaled_by(
   is_pointed = match which {
     :no_peak => false
     :repeats => found.score >= options.min_score
-      and not crests.are_a_cycle(found.offset - @top.offset, F64(@top.overlap))
+      and not rivalry.are_a_cycle(found.offset - @top.offset, F64(@top.overlap))
     :every_peak => true
   }
 
   // A correlation near 1 sways a score so much that any peak gets the benefit of the doubt there.
   margin = options.ambiguity_margin
-  pointed.score >= least_contending(@top.score, margin)
-    and (is_close_behind(round, @top, margin)
+  pointed.score >= rivalry.least_contending(@top.score, margin)
+    and (rivalry.is_close_behind(round, @top, margin)
       or (is_pointed and pointed.correlation >= (1.0 - margin) * @top.correlation))
 }
 
@@ -50,8 +50,9 @@ fn plain_peaks(allowed: [Match], scored: [Match], memory: Size, options: Options
   // Usually no peak gains by its top, even if that's pointed, and one pass is enough.
   most = contenders(top, :every_peak, allowed, scored, memory, options)
   if most.all(peak => is_contender(peak, top, options.ambiguity_margin)) { return most }
-  hills = hilltops(scored, memory, each => is_contender(each, top, options.ambiguity_margin))
-  if hills.size >= least_hum_peaks { return most }
+  alike =
+    hills.peaks_among(scored, memory, each => is_contender(each, top, options.ambiguity_margin))
+  if alike.size >= least_hum_peaks { return most }
   peaks = contenders(top, :repeats, allowed, scored, memory, options)
 
   // One that rose from among many others is no repeat of the best, but a hum beneath it.
@@ -59,7 +60,8 @@ fn plain_peaks(allowed: [Match], scored: [Match], memory: Size, options: Options
       .filter(peak => not is_contender(peak, top, options.ambiguity_margin))
       .min_by(peak => peak.correlation)
     else return peaks
-  crowd = hilltops(scored, memory, each => is_contender(each, lowest, options.ambiguity_margin))
+  crowd =
+    hills.peaks_among(scored, memory, each => is_contender(each, lowest, options.ambiguity_margin))
   if crowd.size < least_hum_peaks {
     peaks
   } else {
@@ -76,7 +78,7 @@ fn contenders(
   options: Options,
 ) -> List<Match> {
   summit = crest_among(scored, top).map(shape => Summit(top, shape))
-  hilltops(allowed, memory, each => {
+  hills.peaks_among(allowed, memory, each => {
     is_contender(each, top, options.ambiguity_margin)
       or (summit is some(best)
         and best.is_rivaled_by(each, which, options, found => crest_among(scored, found)))
@@ -87,7 +89,7 @@ fn contenders(
 // leave an offset on either side with few moments.
 fn crest_of(found: Match, match_at: fn(Int) -> Match?) -> Crest? {
   (before, after) = (try match_at(found.offset - 1), try match_at(found.offset + 1))
-  if F64(min(before.overlap, after.overlap)) < thin_share * F64(found.overlap) { return none }
+  if hills.is_thin(F64(min(before.overlap, after.overlap)), F64(found.overlap)) { return none }
   Crest { before: before.correlation, middle: found.correlation, after: after.correlation }
 }
 

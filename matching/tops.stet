@@ -2,7 +2,7 @@
 
 import ../signal/sliding { Overlap }
 import ../signal/track { Shared, Track }
-import ./peaks
+import ./hills
 import ./scoring { Match }
 
 // Heights above about this share of the middle one count by their logarithms.
@@ -110,10 +110,12 @@ inline fn add(edit overlap: Overlap, x: F64, y: F64) {
 fn Comparison.top(self, shifted: fn(Int) -> Comparison) -> Top? {
   claim if result is some(top) { -1.0 < top.fraction < 1.0 }
 
-  fewest = peaks.thin_share * F64(@whole.count)
-  if F64(@after.count) >= fewest { return Heights.of(@before, @middle, @after).top() }
+  if not hills.is_thin(F64(@after.count), F64(@whole.count)) {
+    return Heights.of(@before, @middle, @after).top()
+  }
+
   heights = Heights.of(shifted(-1).whole, @whole, shifted(1).whole)
-  if F64(heights.count) >= fewest { heights.top() } else { none }
+  if hills.is_thin(F64(heights.count), F64(@whole.count)) { none } else { heights.top() }
 }
 
 // The correlations at three successive offsets, each of which rests on at least `count` moments.

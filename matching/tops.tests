@@ -3,6 +3,7 @@ import random { Rng }
 import ../options { Options }
 import ../tests/helpers/scenes
 import ../tests/helpers/tracks { track_of }
+import ./peaks
 
 fn top_at(offset: Int, first: [F64?], second: [F64?]) -> Top? {
   (a, b) = (track_of(first), track_of(second))

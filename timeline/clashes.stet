@@ -46,7 +46,7 @@ fn Evidence.is_torn(self, recording: Size, joined: Layout) -> Bool {
 
   top = covering.max_by(pair => pair.matches[0].score) else return false
   close = covering.filter(
-    pair => peaks.is_contender(pair.matches[0], top.matches[0], @options.ambiguity_margin)
+    pair => rivalry.is_contender(pair.matches[0], top.matches[0], @options.ambiguity_margin)
   )
   blocked = close.count(pair => @is_blocked(pair, joined))
   0 < blocked < close.size

@@ -4,6 +4,7 @@
 // difference whether one instrument saw two places or different ones saw each.
 
 import ../matching/peaks { Pair }
+import ../matching/rivalry
 import ../matching/scoring { Match }
 import ../options { Options }
 import ../signal/sliding { Signal }
@@ -76,11 +77,11 @@ pub fn Clues.new(
 
   sightings.sort_by(each => (each.kind == :faint, -each.found.score))
   if sightings.first() is some(best) and best.kind != :faint {
-    least = peaks.least_contending(best.found.score, options.ambiguity_margin)
+    least = rivalry.least_contending(best.found.score, options.ambiguity_margin)
     sightings.retain(
       each => each.kind != :faint
         or each.found.score >= least
-        or peaks.is_a_piece(each.found, best.found)
+        or rivalry.is_a_piece(each.found, best.found)
     )
   } else {
     sightings.clear()
@@ -160,9 +161,9 @@ fn Clues.nearly_equal(self, places: [Place], joined: Layout) -> List<Place> {
   top = Match { ..best.sightings[0].found, score: best.sightings[0].found.score * spread.sqrt() }
   close = places.filter(place => {
     found = place.sightings[0].found
-    peaks.is_nearly_as_high(place.fit, best.fit, margin)
-      or peaks.is_nearly_as_high(found.score, top.score, margin)
-      or (peaks.is_contender(found, top, margin)
+    rivalry.is_nearly_as_high(place.fit, best.fit, margin)
+      or rivalry.is_nearly_as_high(found.score, top.score, margin)
+      or (rivalry.is_contender(found, top, margin)
         and @share_seen(place.sightings[..1]) >= 1.0 - margin)
   })
 

@@ -3,8 +3,8 @@
 // Two recordings that share a hum match in every period, whether they overlap or not. Over a long
 // overlap, that can fit as well as a short one that's exact.
 
-import ../matching/crests
 import ../matching/peaks { Pair }
+import ../matching/rivalry
 import ../matching/scoring { Match }
 import ./layout { Members }
 
@@ -40,10 +40,10 @@ pub fn heeded(
 
 fn is_a_cycle(matches: [Match]) -> Bool {
   best = matches.first() else return false
-  matches[1..].any(found => crests.are_a_cycle(found.offset - best.offset, F64(best.overlap)))
+  matches[1..].any(found => rivalry.are_a_cycle(found.offset - best.offset, F64(best.overlap)))
 }
 
 // A long enough hum outscores any match, so a far poorer fit is outclassed whatever it scores.
 fn is_outclassed(found: Match, top: Match, margin: F64) -> Bool {
-  not (peaks.is_contender(found, top, margin) and peaks.is_about_as_close(found, top))
+  not (rivalry.is_contender(found, top, margin) and rivalry.is_about_as_close(found, top))
 }

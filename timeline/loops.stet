@@ -2,7 +2,7 @@
 
 part swaps
 
-import ../matching/peaks
+import ../matching/rivalry
 import ../options { Options }
 import ../windows { Window }
 import ./layout { Layout, Link, Members }
@@ -49,7 +49,7 @@ pub fn rival_moves(
 ) -> List<Move> {
   moves(current, links, options).filter(move => {
     move.broken > 0.0
-      and peaks.is_nearly_as_high(move.mended, move.broken, options.ambiguity_margin)
+      and rivalry.is_nearly_as_high(move.mended, move.broken, options.ambiguity_margin)
       and move.is_allowed(current, links, windows)
   })
 }

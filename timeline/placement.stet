@@ -3,6 +3,7 @@
 part clashes, clips, wavering
 
 import ../matching/peaks { Pair }
+import ../matching/rivalry
 import ../matching/scoring { Match }
 import ../options { Options }
 import ../signal/track { Track }
@@ -319,7 +320,7 @@ fn Evidence.second_look(self, recording: Size, take others: Members, joined: Lay
   apart = candidates.filter(other => not fits.is_one_hill(min(start, other), max(start, other)))
   fit_at = fits.at_each(apart + [start], @options.trend_radius)
   apart.filter(
-    other => peaks.is_nearly_as_high(fit_at[other], fit_at[start], @options.ambiguity_margin)
+    other => rivalry.is_nearly_as_high(fit_at[other], fit_at[start], @options.ambiguity_margin)
   )
 }
 

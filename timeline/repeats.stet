@@ -5,7 +5,8 @@
 // Counting links can't show that, since it favors whichever time more instruments saw.
 
 import ../matching/crests { Crest }
-import ../matching/peaks
+import ../matching/hills
+import ../matching/rivalry
 import ../signal/fourier { Plan }
 import ../signal/sliding { Signal, terms }
 import ../signal/track { Shared, Track }
@@ -69,7 +70,7 @@ fn Fits.rise_at(self, start: Int, closest: Int?) -> F64? {
   (crest, model) = (try @crest_at(start), try @crest_at(best))
   tilt = (crest.after - crest.before).abs()
   if tilt < tilt_errors * (2.0 / @overlaps[start - @first_start]).sqrt() { return none }
-  is_round = crests.are_a_cycle(start - best, @overlaps[best - @first_start])
+  is_round = rivalry.are_a_cycle(start - best, @overlaps[best - @first_start])
   (if is_round { crest.round_top(model) } else { crest.pointed_top(model) }) / crest.middle
 }
 
@@ -77,7 +78,7 @@ fn Fits.rise_at(self, start: Int, closest: Int?) -> F64? {
 fn Fits.crest_at(self, start: Int) -> Crest? {
   at = start - @first_start
   fewest = min(try @overlaps.get(at - 1), try @overlaps.get(at + 1))
-  if fewest < peaks.thin_share * @overlaps[at] or not (@rough[at] > 0.0) { return none }
+  if hills.is_thin(fewest, @overlaps[at]) or not (@rough[at] > 0.0) { return none }
   Crest {
     before: @correlation_at(start - 1),
     middle: @correlation_at(start),
@@ -134,7 +135,7 @@ pub fn Fits.is_one_hill(self, from: Int, to: Int) -> Bool {
 
   (first, last) = (from - @first_start, to - @first_start)
   for at in first..last {
-    is_passed_over = are_close and @overlaps[at] < peaks.thin_share * @overlaps[first]
+    is_passed_over = are_close and hills.is_thin(@overlaps[at], @overlaps[first])
     if not (@rough[at] >= floor or is_passed_over) { return false }
   }
 
@@ -143,7 +144,7 @@ pub fn Fits.is_one_hill(self, from: Int, to: Int) -> Bool {
 
 fn Fits.floor_at(self, start: Int) -> F64 {
   overlap = @overlaps[start - @first_start]
-  peaks.hill_floor(@correlation_at(start), overlap) * overlap.sqrt()
+  hills.floor_under(@correlation_at(start), overlap) * overlap.sqrt()
 }
 
 // Returns the correlation at each start times the root of the overlap, and that overlap. The first

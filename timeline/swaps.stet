@@ -51,6 +51,6 @@ pub fn rival_swaps(
   windows: [Window?],
 ) -> List<Layout> {
   swaps(current, links.sorted_by(link => -link.score), options, windows)
-    .filter(swap => peaks.is_nearly_as_high(swap.mended, swap.broken, options.ambiguity_margin))
+    .filter(swap => rivalry.is_nearly_as_high(swap.mended, swap.broken, options.ambiguity_margin))
     .map(swap => swap.layout)
 }

@@ -93,8 +93,8 @@ fn Evidence.each_pull(self, joined: Layout, visit: fn(Pull)) {
 // shorter one may be a piece of a place, whose other pieces are on other hosts.
 fn fits_as_closely(found: Match, held: Match, margin: F64) -> Bool {
   fit = found.correlation * F64(min(found.overlap, held.overlap)).sqrt()
-  peaks.is_nearly_as_high(fit, held.correlation * F64(held.overlap).sqrt(), margin)
-    or (peaks.is_a_piece(found, held) and found.correlation >= (1.0 - margin) * held.correlation)
+  rivalry.is_nearly_as_high(fit, held.correlation * F64(held.overlap).sqrt(), margin)
+    or (rivalry.is_a_piece(found, held) and found.correlation >= (1.0 - margin) * held.correlation)
 }
 
 // The pull's host, and all that are tied to it by recordings which can tell their own starts from
