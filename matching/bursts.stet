@@ -2,7 +2,7 @@
 //
 // Each burst has a trend of its own. What that leaves of a smooth signal is a shape that's tied to
 // the burst's ends, so it matches best where the bursts line up. A change from one sample to
-// another has no such tie, and shows where the peak's top really is.
+// another has no such tie, and shows where the peak really is.
 
 part of peaks
 
@@ -70,23 +70,23 @@ fn Search.is_just_a_shape(self, peak: Match, changes: [Match]) -> Bool {
 // Whether the changes fit well just around these peaks. If a drift drowns them, they fit as well
 // elsewhere.
 fn Search.are_telling(self, changes: [Match], peaks: [Match], burst: Size) -> Bool {
-  top = top_of(changes, @options) else return false
-  least = rivalry.least_contending(top.score, @options.ambiguity_margin)
+  best = best_of(changes, @options) else return false
+  least = rivalry.least_contending(best.score, @options.ambiguity_margin)
   changes.all(
     each => each.score < least or peaks.any(peak => (peak.offset - each.offset).abs() <= burst)
   )
 }
 
-// Where a peak's top is, going by the changes, or none if it's beyond the moments that the bursts
+// Where a peak belongs, going by the changes, or none if it's beyond the moments that the bursts
 // share. Gaps only pull a peak toward more overlap, and a drift that restarts with each burst pulls
 // the changes that way too. So only offsets with less are tried.
 fn Search.true_offset(self, offset: Int, changes: [Match], burst: Size) -> Int? {
   own = match_among(changes, offset) else return offset
   near = inside(Window { earliest: offset - burst, latest: offset + burst }, changes)
-  best = near
+  closest = near
     .filter(each => each.overlap <= own.overlap and each.score >= @options.min_score)
     .max_by(each => each.correlation)
-  if best is some(top) and is_clearly_beneath(own, top, near) { return top.offset }
+  if closest is some(best) and is_clearly_beneath(own, best, near) { return best.offset }
 
   for side in [
     near.filter(each => each.offset < offset),
@@ -101,10 +101,11 @@ fn Search.true_offset(self, offset: Int, changes: [Match], burst: Size) -> Int? 
 }
 
 // A peak on a hill of its own may be a true rival, unless it's far lower.
-fn is_clearly_beneath(own: Match, top: Match, near: [Match]) -> Bool {
-  gain = top.score * (1.0 - scoring.closeness(own.correlation) / scoring.closeness(top.correlation))
-  between = Window { earliest: min(own.offset, top.offset), latest: max(own.offset, top.offset) }
+fn is_clearly_beneath(own: Match, best: Match, near: [Match]) -> Bool {
+  gain =
+    best.score * (1.0 - scoring.closeness(own.correlation) / scoring.closeness(best.correlation))
+  between = Window { earliest: min(own.offset, best.offset), latest: max(own.offset, best.offset) }
   gain >= least_gain
-    and (own.correlation < 0.5 * top.correlation
+    and (own.correlation < 0.5 * best.correlation
       or inside(between, near).all(each => each.correlation >= hills.floor_of(own)))
 }

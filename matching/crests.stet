@@ -1,14 +1,35 @@
-// Judges how high a peak is at its top, which may lie between two whole offsets.
+// The shape of a peak, and how high that makes its top.
+//
+// A peak is a match, and so it's at a whole offset. Its top is where the correlation is really
+// highest, which may be between two of those. Its crest is all that's known of that: the
+// correlations at the peak and on either side. tops.stet finds where the top is.
 //
 // Half a sample from its top, the peak of a hum with four samples to a period has only 71% of its
 // height. So peaks that fit equally can look very unequal. They have one shape, though, and the
 // highest shows it best. That's the `model` here.
 
+import ./hills
+
 // A wave that's faster than this is too near the sample rate's limit to show its phase.
 const least_cosine = -0.999
 
-// A peak's correlations at three successive whole offsets.
-pub data Crest { before: F64, middle: F64, after: F64 }
+// The correlation at one whole offset, and how many moments it rests on.
+pub data Height { correlation: F64, overlap: F64 }
+
+// The correlations at three successive whole offsets. Each rests on at least `overlap` moments.
+pub data Crest { before: F64, middle: F64, after: F64, overlap: F64 }
+
+// There's none if gaps leave the offset on either side with few moments.
+pub fn Crest.of(before: Height, middle: Height, after: Height) -> Crest? {
+  fewest = min(before.overlap, after.overlap)
+  if hills.is_thin(fewest, middle.overlap) { return none }
+  Crest {
+    before: before.correlation,
+    middle: middle.correlation,
+    after: after.correlation,
+    overlap: min(fewest, middle.overlap),
+  }
+}
 
 // The top's correlation, if the peak is as round as a wave.
 pub fn Crest.round_top(self, model: Crest) -> F64 {

@@ -5,6 +5,7 @@ fn crest_of(height_at: fn(F64) -> F64, fraction: F64) -> Crest {
     before: height_at(-1.0 - fraction),
     middle: height_at(-fraction),
     after: height_at(1.0 - fraction),
+    overlap: 1000.0,
   }
 }
 
@@ -24,7 +25,16 @@ test "a pointed top is found exactly, but isn't put above the model's" {
 }
 
 test "a flank doesn't rise to its peak's top" {
-  model = Crest { before: 0.5, middle: 1.0, after: 0.5 }
-  flank = Crest { before: 0.0, middle: 0.5, after: 1.0 }
+  model = Crest { before: 0.5, middle: 1.0, after: 0.5, overlap: 1000.0 }
+  flank = Crest { before: 0.0, middle: 0.5, after: 1.0, overlap: 1000.0 }
   expect flank.round_top(model) == 0.5 and flank.pointed_top(model) == 0.5
+}
+
+test "there's no crest if either side has under a quarter of the middle's moments" {
+  (middle, side) =
+    (Height { correlation: 0.9, overlap: 100.0 }, Height { correlation: 0.5, overlap: 25.0 })
+  thin = Height { ..side, overlap: 24.0 }
+  expect Crest.of(side, middle, middle)
+    == Crest { before: 0.5, middle: 0.9, after: 0.9, overlap: 25.0 }
+  expect Crest.of(thin, middle, side) is none and Crest.of(side, middle, thin) is none
 }

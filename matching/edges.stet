@@ -1,7 +1,8 @@
-// Deals with a peak that lies across the edge of the allowed offsets.
+// Deals with a peak whose hill lies across the edge of the allowed offsets.
 //
-// If its top is ruled out, its best allowed offset stands in for it, provided that their
-// correlations are within the margin. Lower down, its flank would be a poor offset that convinces.
+// If the peak is ruled out, the best allowed offset on its hill stands in for it, provided that
+// their correlations are within the margin. Lower down, its flank would be a poor offset that
+// convinces.
 
 part of peaks
 
@@ -39,7 +40,10 @@ fn Edge.past_flank(self, count: Size, scored: [Match], memory: Size, options: Op
     each.correlation >= hills.floor_of(best)
   })
 
-  if beyond.all(top => top.score <= best.score or can_stand_in(best, top, options)) { return none }
+  if beyond.all(peak => peak.score <= best.score or can_stand_in(best, peak, options)) {
+    return none
+  }
+
   least = rivalry.least_faint_score(options)
   (try hill.last_where(each => each.score >= least)).offset + @inward
 }
@@ -68,16 +72,16 @@ fn slope(
   passed
 }
 
-fn can_stand_in(offset: Match, top: Match, options: Options) -> Bool {
-  offset.correlation >= (1.0 - options.ambiguity_margin) * top.correlation
+fn can_stand_in(offset: Match, peak: Match, options: Options) -> Bool {
+  offset.correlation >= (1.0 - options.ambiguity_margin) * peak.correlation
 }
 
-// How far before and after a peak's top the offsets that could stand in for it go.
-fn leeway_of(top: Match, scored: [Match], memory: Size, options: Options) -> Window {
-  floor = (1.0 - options.ambiguity_margin) * top.correlation
+// How far before and after a peak the offsets that could stand in for it go.
+fn leeway_of(peak: Match, scored: [Match], memory: Size, options: Options) -> Window {
+  floor = (1.0 - options.ambiguity_margin) * peak.correlation
   Window {
-    earliest: 1 - hills.way_down(top, floor, scored, memory, -1),
-    latest: hills.way_down(top, floor, scored, memory, 1) - 1,
+    earliest: 1 - hills.way_down(peak, floor, scored, memory, -1),
+    latest: hills.way_down(peak, floor, scored, memory, 1) - 1,
   }
 }
 

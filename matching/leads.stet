@@ -97,10 +97,10 @@ fn Search.follow(self, matches: [Match], plain: [Match]) -> (List<Match>, List<M
 
   (whole, partial) = @rescored(matches)
   (peaks, pieces) = @contenders_and_pieces(whole, partial)
-  top = top_of(whole, @options) else return (plain, [])
+  best = best_of(whole, @options) else return (plain, [])
   needed = @options.min_score
     * if @settled.is_empty() and @known.is_empty() { lone_lead_factor } else { 1.0 }
-  if top.score < needed { return (plain, peaks + pieces) }
+  if best.score < needed { return (plain, peaks + pieces) }
   if peaks.all(peak => @is_accounted_for(peak)) { (plain, pieces) } else { (peaks, pieces) }
 }
 
@@ -131,15 +131,15 @@ fn Search.contenders_and_pieces(
     are_rescored(result.0, @first, @second, @options)
   }
 
-  top = top_of(whole, @options) else return ([], [])
-  summit = if whole.size > 1 { @crest_at(top).map(shape => Summit(top, shape)) } else { none }
+  best = best_of(whole, @options) else return ([], [])
+  summit = if whole.size > 1 { @crest_at(best).map(shape => Summit(best, shape)) } else { none }
   peaks = whole.filter(each => {
-    is_contender(each, top, @options.ambiguity_margin)
-      or (summit is some(best) and @rises_to(best, each))
+    is_contender(each, best, @options.ambiguity_margin)
+      or (summit is some(found) and @rises_to(found, each))
   })
 
   others = whole.filter(each => not peaks.has(each)) + partial
-  (peaks, others.filter(each => rivalry.is_a_piece(each, top)))
+  (peaks, others.filter(each => rivalry.is_a_piece(each, best)))
 }
 
 // A lead that the trends haven't lowered has been judged at its top already, among the plain peaks.
@@ -231,8 +231,8 @@ fn Search.is_settled(self, found: Match) -> Bool {
 
 // The peaks that the trends may have lowered.
 fn Search.lesser_leads(self, matches: [Match]) -> List<Match> {
-  top = top_of(matches, @options) else return []
-  hills.peaks_among(matches, @short.signal.memory, each => is_lead(each, top, @options))
+  best = best_of(matches, @options) else return []
+  hills.peaks_among(matches, @short.signal.memory, each => is_lead(each, best, @options))
 }
 
 // The peaks in how well the recordings' changes match, which no trend can hide.
@@ -243,7 +243,7 @@ fn Search.change_leads(self) -> List<Match> {
 fn Search.leads_between(self, a: Signal, b: Signal) -> List<Match> {
   least = rivalry.least_faint_score(@options)
   matches = scoring.score_best_offsets(a, b, least, @options)
-  top = inside(@allowed, matches).max_by(each => each.score) else return []
+  best = inside(@allowed, matches).max_by(each => each.score) else return []
   closest = if are_steps(a) and are_steps(b) {
     @as_close_as_settled(matches)
   } else {
@@ -256,7 +256,7 @@ fn Search.leads_between(self, a: Signal, b: Signal) -> List<Match> {
     // as many changes as samples.
     is_copy = each.correlation >= closest
       and 2 * rivalry.most_pieces * each.overlap >= min(a.present, b.present)
-    if is_copy or is_lead(each, top, @options) { @add_lead(edit leads, each) }
+    if is_copy or is_lead(each, best, @options) { @add_lead(edit leads, each) }
   }
 
   @allowed_leads(leads)
@@ -322,8 +322,8 @@ fn Search.add_lead(self, edit leads: List<Match>, lead: Match) {
 
 // Scoring a lead takes time in proportion to its overlap. So the longer that is, the less often
 // chance may give its score.
-fn is_lead(candidate: Match, top: Match, options: Options) -> Bool {
+fn is_lead(candidate: Match, best: Match, options: Options) -> Bool {
   candidate.score >= rivalry.least_faint_score(options)
-    and candidate.correlation >= 0.5 * top.correlation
+    and candidate.correlation >= 0.5 * best.correlation
     and candidate.score.powi(2) >= 2.5 * F64(candidate.overlap).ln()
 }

@@ -25,11 +25,11 @@ fn host_and_clip(size: Size, second_hiss: F64 = 0.0) -> (List<F64?>, List<F64?>)
 }
 
 test "a lead has to score more, the longer that it would take to score again" {
-  top = plain_match(0, 30.0)
-  expect is_lead(plain_match(9, 4.5), top, Options {})
-  expect not is_lead(plain_match(9, 4.5, overlap: 100_000), top, Options {})
-  expect not is_lead(plain_match(9, 3.9), top, Options {})
-  expect not is_lead(Match { ..plain_match(9, 20.0), correlation: 0.4 }, top, Options {})
+  best = plain_match(0, 30.0)
+  expect is_lead(plain_match(9, 4.5), best, Options {})
+  expect not is_lead(plain_match(9, 4.5, overlap: 100_000), best, Options {})
+  expect not is_lead(plain_match(9, 3.9), best, Options {})
+  expect not is_lead(Match { ..plain_match(9, 20.0), correlation: 0.4 }, best, Options {})
 }
 
 test "a plain peak is a lead, even if the changes show nothing" {

@@ -7,7 +7,7 @@ import ../options { MinScore, Options }
 import ../signal/sliding { Signal }
 import ../signal/track { Track }
 import ../windows { Window, anywhere }
-import ./crests { Crest }
+import ./crests { Crest, Height }
 import ./hills
 import ./rivalry { is_contender }
 import ./scoring { Match }
@@ -184,10 +184,10 @@ fn all_peaks(first: Track, second: Track, options: Options, scope: Scope = Scope
     follow_leads(first, second, scored, plain, options, Scope { ..scope, allowed: open })
   least = rivalry.least_faint_score(options)
   telling = peaks.filter(peak => peak.score >= least) + faint
-  best = top_of(peaks, options)
+  best = best_of(peaks, options)
   Findings {
-    width: best.map(top => hills.width_of(top, scored, memory)) else 0,
-    leeway: best.map(top => leeway_of(top, scored, memory, options))
+    width: best.map(peak => hills.width_of(peak, scored, memory)) else 0,
+    leeway: best.map(peak => leeway_of(peak, scored, memory, options))
       else Window { earliest: 0, latest: 0 },
     extent: Window.around(telling.map(peak => peak.offset)),
     matches: if are_side_peaks(peaks, options) { [] } else { peaks },
@@ -204,9 +204,9 @@ fn inside(window: Window, matches: [Match]) -> [Match] {
 // A signal that rings or echoes has lesser peaks on either side of the true one. They mustn't win
 // just because that one overlaps too little.
 fn are_side_peaks(peaks: [Match], options: Options) -> Bool {
-  top = top_of(peaks, options) else return false
+  best = best_of(peaks, options) else return false
   peaks.any(
-    each => each.score > top.score and (each.offset - top.offset).abs() <= options.min_overlap
+    each => each.score > best.score and (each.offset - best.offset).abs() <= options.min_overlap
   )
 }
 
@@ -246,6 +246,6 @@ spec fn have_overlaps(matches: [Match], first: [F64?], second: [F64?], least: In
   }
 }
 
-fn top_of(matches: [Match], options: Options) -> Match? {
+fn best_of(matches: [Match], options: Options) -> Match? {
   matches.max_by(each => (each.overlap >= options.min_overlap, each.score))
 }

@@ -45,7 +45,7 @@ fn Summit.is_rivaled_by(
 
 // Returns the best of the `allowed` matches, and those on other hills that contend with it.
 fn plain_peaks(allowed: [Match], scored: [Match], memory: Size, options: Options) -> List<Match> {
-  top = top_of(allowed, options) else return []
+  top = best_of(allowed, options) else return []
 
   // Usually no peak gains by its top, even if that's pointed, and one pass is enough.
   most = contenders(top, :every_peak, allowed, scored, memory, options)
@@ -85,12 +85,14 @@ fn contenders(
   })
 }
 
-// `match_at` scores another offset in the way that `found` was scored. There's no crest if gaps
-// leave an offset on either side with few moments.
+// `match_at` scores another offset in the way that `found` was scored.
 fn crest_of(found: Match, match_at: fn(Int) -> Match?) -> Crest? {
   (before, after) = (try match_at(found.offset - 1), try match_at(found.offset + 1))
-  if hills.is_thin(F64(min(before.overlap, after.overlap)), F64(found.overlap)) { return none }
-  Crest { before: before.correlation, middle: found.correlation, after: after.correlation }
+  Crest.of(height_of(before), height_of(found), height_of(after))
+}
+
+fn height_of(found: Match) -> Height {
+  Height { correlation: found.correlation, overlap: F64(found.overlap) }
 }
 
 fn crest_among(scored: [Match], found: Match) -> Crest? {

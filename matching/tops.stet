@@ -2,7 +2,7 @@
 
 import ../signal/sliding { Overlap }
 import ../signal/track { Shared, Track }
-import ./hills
+import ./crests { Crest, Height }
 import ./scoring { Match }
 
 // Heights above about this share of the middle one count by their logarithms.
@@ -45,12 +45,14 @@ pub fn top_near(found: Match, first: Track, second: Track, trend_radius: Size) -
 
   // Trends that lowered a peak would tilt it too. Its match was scored without them, and so it's
   // higher. Fitting trends again for every match would take too long.
-  if own.whole.correlation() >= found.correlation - rounding {
-    return own.top(shift => Comparison(a, b, found.offset + shift))
+  crest = if own.whole.correlation() >= found.correlation - rounding {
+    own.crest(shift => Comparison(a, b, found.offset + shift))
+  } else {
+    Comparison.of_shared(first, second, found.offset, trend_radius)
+      .crest(shift => Comparison.of_shared(first, second, found.offset + shift, trend_radius))
   }
 
-  Comparison.of_shared(first, second, found.offset, trend_radius)
-    .top(shift => Comparison.of_shared(first, second, found.offset + shift, trend_radius))
+  Top.of(try crest)
 }
 
 // Two recordings at one offset.
@@ -107,46 +109,36 @@ inline fn add(edit overlap: Overlap, x: F64, y: F64) {
 
 // Gaps can leave few steps, as when a logger kept every other sample. The offsets on either side
 // are then `shifted` to, and have moments of their own, unless they have few of those too.
-fn Comparison.top(self, shifted: fn(Int) -> Comparison) -> Top? {
-  claim if result is some(top) { -1.0 < top.fraction < 1.0 }
-
-  if not hills.is_thin(F64(@after.count), F64(@whole.count)) {
-    return Heights.of(@before, @middle, @after).top()
-  }
-
-  heights = Heights.of(shifted(-1).whole, @whole, shifted(1).whole)
-  if hills.is_thin(F64(heights.count), F64(@whole.count)) { none } else { heights.top() }
+fn Comparison.crest(self, shifted: fn(Int) -> Comparison) -> Crest? {
+  peak = height_of(@whole)
+  Crest.of(
+    height_of(@before),
+    Height { ..peak, correlation: @middle.correlation() },
+    height_of(@after),
+  ) else Crest.of(height_of(shifted(-1).whole), peak, height_of(shifted(1).whole))
 }
 
-// The correlations at three successive offsets, each of which rests on at least `count` moments.
-type Heights { before: F64, middle: F64, after: F64, count: Int }
-
-fn Heights.of(before: Overlap, middle: Overlap, after: Overlap) -> Heights {
-  Heights {
-    before: before.correlation(),
-    middle: middle.correlation(),
-    after: after.correlation(),
-    count: min(middle.count, min(before.count, after.count)),
-  }
+fn height_of(sums: Overlap) -> Height {
+  Height { correlation: sums.correlation(), overlap: F64(sums.count) }
 }
 
 // A parabola through the heights themselves would pull every top toward the middle, and that builds
 // up along a chain. One through their logarithms fits a bell exactly, but a sharp peak's sides can
 // be 0 or less. So this takes asinh, which is a logarithm that turns into a line near 0.
-fn Heights.top(self) -> Top? {
+fn Top.of(crest: Crest) -> Top? {
   claim if result is some(top) { -1.0 < top.fraction < 1.0 }
 
-  sharpness = 2.0 * @middle - @before - @after
-  if not (@middle > 0.0 and sharpness > 0.0) { return none }
-  scale = knee * @middle
+  sharpness = 2.0 * crest.middle - crest.before - crest.after
+  if not (crest.middle > 0.0 and sharpness > 0.0) { return none }
+  scale = knee * crest.middle
   (before, middle, after) =
-    ((@before / scale).asinh(), (@middle / scale).asinh(), (@after / scale).asinh())
+    ((crest.before / scale).asinh(), (crest.middle / scale).asinh(), (crest.after / scale).asinh())
   bend = 2.0 * middle - before - after
   fraction = (after - before) / (2.0 * bend)
 
   // Hiss tilts the peak by how it happens to match the signal's slope, and the other's hiss.
-  hiss = (1.0 - @middle) / sharpness
-  error = ((2.0 * hiss + hiss * hiss / 2.0) / F64(@count) + shape_error * shape_error).sqrt()
+  hiss = (1.0 - crest.middle) / sharpness
+  error = ((2.0 * hiss + hiss * hiss / 2.0) / crest.overlap + shape_error * shape_error).sqrt()
   if bend > 0.0 and -1.0 < fraction < 1.0 and error < whole_offset_error {
     Top { fraction, error }
   } else {

@@ -69,7 +69,7 @@ test "no top is found on a flank, in a valley, or where hiss hides it" {
   expect top_at(302, a, b) is none and top_at(299, a, b) is none
   hum = scenes.exactly(List.filled_by(300, at => (tau * F64(at) / 10.0).sin()))
   expect top_at(5, hum, hum) is none
-  expect Heights { before: 0.499, middle: 0.5, after: 0.498, count: 1000 }.top() is none
+  expect Top.of(Crest { before: 0.499, middle: 0.5, after: 0.498, overlap: 1000.0 }) is none
 }
 
 test "a top's standard error is about what hiss gives" {

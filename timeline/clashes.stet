@@ -44,9 +44,9 @@ fn Evidence.is_torn(self, recording: Size, joined: Layout) -> Bool {
       and 3 * best.overlap > 2 * size
   })
 
-  top = covering.max_by(pair => pair.matches[0].score) else return false
+  best = covering.max_by(pair => pair.matches[0].score) else return false
   close = covering.filter(
-    pair => rivalry.is_contender(pair.matches[0], top.matches[0], @options.ambiguity_margin)
+    pair => rivalry.is_contender(pair.matches[0], best.matches[0], @options.ambiguity_margin)
   )
   blocked = close.count(pair => @is_blocked(pair, joined))
   0 < blocked < close.size

@@ -158,12 +158,12 @@ fn Clues.nearly_equal(self, places: [Place], joined: Layout) -> List<Place> {
 
   // This is what the best match would score if one host had seen all that they did together.
   spread = @share_seen(best.sightings) / @share_seen(best.sightings[..1])
-  top = Match { ..best.sightings[0].found, score: best.sightings[0].found.score * spread.sqrt() }
+  pooled = Match { ..best.sightings[0].found, score: best.sightings[0].found.score * spread.sqrt() }
   close = places.filter(place => {
     found = place.sightings[0].found
     rivalry.is_nearly_as_high(place.fit, best.fit, margin)
-      or rivalry.is_nearly_as_high(found.score, top.score, margin)
-      or (rivalry.is_contender(found, top, margin)
+      or rivalry.is_nearly_as_high(found.score, pooled.score, margin)
+      or (rivalry.is_contender(found, pooled, margin)
         and @share_seen(place.sightings[..1]) >= 1.0 - margin)
   })
 

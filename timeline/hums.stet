@@ -26,11 +26,11 @@ pub fn heeded(
   pairs: [Pair],
   margin: F64,
 ) -> Members {
-  top = clear else return hosts
+  best = clear else return hosts
   for pair in pairs {
     if pair.has(recording)
         and is_a_cycle(pair.matches)
-        and is_outclassed(pair.matches[0], top, margin) {
+        and is_outclassed(pair.matches[0], best, margin) {
       hosts[if pair.first == recording { pair.second } else { pair.first }] = false
     }
   }
@@ -44,6 +44,6 @@ fn is_a_cycle(matches: [Match]) -> Bool {
 }
 
 // A long enough hum outscores any match, so a far poorer fit is outclassed whatever it scores.
-fn is_outclassed(found: Match, top: Match, margin: F64) -> Bool {
-  not (rivalry.is_contender(found, top, margin) and rivalry.is_about_as_close(found, top))
+fn is_outclassed(found: Match, best: Match, margin: F64) -> Bool {
+  not (rivalry.is_contender(found, best, margin) and rivalry.is_about_as_close(found, best))
 }

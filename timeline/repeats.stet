@@ -4,7 +4,7 @@
 // instrument that saw only the first time in just one way, yet it belongs at the second as well.
 // Counting links can't show that, since it favors whichever time more instruments saw.
 
-import ../matching/crests { Crest }
+import ../matching/crests { Crest, Height }
 import ../matching/hills
 import ../matching/rivalry
 import ../signal/fourier { Plan }
@@ -74,16 +74,15 @@ fn Fits.rise_at(self, start: Int, closest: Int?) -> F64? {
   (if is_round { crest.round_top(model) } else { crest.pointed_top(model) }) / crest.middle
 }
 
-// There's none if gaps leave a start on either side with few moments, or it doesn't fit at all.
+// There's none where the recording doesn't fit at all.
 fn Fits.crest_at(self, start: Int) -> Crest? {
-  at = start - @first_start
-  fewest = min(try @overlaps.get(at - 1), try @overlaps.get(at + 1))
-  if hills.is_thin(fewest, @overlaps[at]) or not (@rough[at] > 0.0) { return none }
-  Crest {
-    before: @correlation_at(start - 1),
-    middle: @correlation_at(start),
-    after: @correlation_at(start + 1),
-  }
+  (before, after) = (try @height_at(start - 1), try @height_at(start + 1))
+  if @roughly_at(start) > 0.0 { Crest.of(before, try @height_at(start), after) } else { none }
+}
+
+fn Fits.height_at(self, start: Int) -> Height? {
+  overlap = try @overlaps.get(start - @first_start)
+  Height { correlation: @correlation_at(start), overlap }
 }
 
 fn Fits.correlation_at(self, start: Int) -> F64 {
