@@ -31,20 +31,24 @@ pub fn floor_under(correlation: F64, overlap: F64) -> F64 {
 
 pub fn floor_of(peak: Match) -> F64 { floor_under(peak.correlation, F64(peak.overlap)) }
 
-// Returns the closest fit on each hill that's high enough.
-pub fn peaks_among(matches: [Match], memory: Size, is_high: fn(Match) -> Bool) -> List<Match> {
+// Returns the closest fit on each hill that's high enough. `is_high` gets a match and its position.
+pub fn peaks_among(
+  matches: [Match],
+  memory: Size,
+  is_high: fn(Size, Match) -> Bool,
+) -> List<Match> {
   var peaks = List<Match>(), valley = 1.0, previous: Match? = none
-  for each in matches {
+  for at, each in matches {
     // A hill goes on past thin offsets, unless they last longer than the signals' memory.
     if previous is some(near) and each.offset - near.offset <= memory {
-      if is_thin(F64(each.overlap), F64(near.overlap)) and not is_high(each) { continue }
+      if is_thin(F64(each.overlap), F64(near.overlap)) and not is_high(at, each) { continue }
       valley = min(valley, each.correlation)
     } else {
       valley = -1.0
     }
 
     previous = each
-    if not is_high(each) { continue }
+    if not is_high(at, each) { continue }
 
     if peaks.last() is some(last) and valley >= min(floor_of(last), floor_of(each)) {
       if each.correlation <= last.correlation { continue }

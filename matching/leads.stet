@@ -132,10 +132,15 @@ fn Search.contenders_and_pieces(
   }
 
   best = best_of(whole, @options) else return ([], [])
-  summit = if whole.size > 1 { @crest_at(best).map(shape => Summit(best, shape)) } else { none }
+  best_peak = if whole.size > 1 {
+    @crest_at(best).map(crest => BestPeak(best, crest))
+  } else {
+    none
+  }
+
   peaks = whole.filter(each => {
     is_contender(each, best, @options.ambiguity_margin)
-      or (summit is some(found) and @rises_to(found, each))
+      or (best_peak is some(peak) and @rises_to(peak, each))
   })
 
   others = whole.filter(each => not peaks.has(each)) + partial
@@ -143,10 +148,11 @@ fn Search.contenders_and_pieces(
 }
 
 // A lead that the trends haven't lowered has been judged at its top already, among the plain peaks.
-fn Search.rises_to(self, summit: Summit, peak: Match) -> Bool {
+fn Search.rises_to(self, best: BestPeak, peak: Match) -> Bool {
   if not (@is_settled(peak) or @is_lowered(peak)) { return false }
-  which: Pointed = if @is_settled(peak) { :every_peak } else { :repeats }
-  summit.is_rivaled_by(peak, which, @options, found => @crest_at(found))
+  weakest: Grounds = if @is_settled(peak) { :pointed_top } else { :pointed_repeat }
+  best.grounds_for(peak, @options, found => @crest_at(found)) is some(grounds)
+    and grounds.are_within(weakest)
 }
 
 fn Search.crest_at(self, peak: Match) -> Crest? {
@@ -232,7 +238,7 @@ fn Search.is_settled(self, found: Match) -> Bool {
 // The peaks that the trends may have lowered.
 fn Search.lesser_leads(self, matches: [Match]) -> List<Match> {
   best = best_of(matches, @options) else return []
-  hills.peaks_among(matches, @short.signal.memory, each => is_lead(each, best, @options))
+  hills.peaks_among(matches, @short.signal.memory, (_, each) => is_lead(each, best, @options))
 }
 
 // The peaks in how well the recordings' changes match, which no trend can hide.

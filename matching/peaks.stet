@@ -1,6 +1,6 @@
 // Picks the offsets at which two signals could belong together.
 
-part bursts, edges, leads, summits
+part bursts, contenders, edges, leads
 
 import parallel
 import ../options { MinScore, Options }
