@@ -1,4 +1,4 @@
-// Keeps the gaps of two loggers that record in bursts from choosing their offset.
+// The stage that keeps the gaps of two loggers that record in bursts from choosing their offset.
 //
 // Each burst has a trend of its own. What that leaves of a smooth signal is a shape that's tied to
 // the burst's ends, so it matches best where the bursts line up. A change from one sample to
@@ -16,12 +16,20 @@ const least_gain = 4.0
 // Bursts with less blur than this are too rough to have a shape.
 const shapely_blur = 2.0
 
+fn Search.with_bursts_checked(self, take found: Peaks) -> Peaks {
+  claim identical(result.contending, old found.contending)
+    or are_rescored(result.contending, @first, @second, @options)
+
+  if @settled(found.contending).is_empty() { return found }
+  burst = @burst_size() else return found
+  Peaks { ..found, contending: @undisplaced(found.contending, burst) }
+}
+
 // Moves each convincing peak that the gaps have displaced. There are none left if the bursts are
 // too short to tell where one belongs.
-fn Search.undisplaced(self, peaks: [Match]) -> List<Match> {
+fn Search.undisplaced(self, peaks: [Match], burst: Size) -> List<Match> {
   claim identical(result, peaks) or are_rescored(result, @first, @second, @options)
 
-  burst = @burst_size() else return peaks
   changes = @changes_within(burst)
   if peaks.all(peak => @is_just_a_shape(peak, changes)) { return [] }
   if not @are_telling(changes, peaks, burst) { return peaks }
@@ -30,17 +38,18 @@ fn Search.undisplaced(self, peaks: [Match]) -> List<Match> {
     offset = if peak.score < @options.min_score {
       peak.offset
     } else {
-      @true_offset(peak.offset, inside(@allowed, changes), burst) else return []
+      @true_offset(peak.offset, inside(@scope.allowed, changes), burst) else return []
     }
 
     offsets.add(offset)
     if offset == peak.offset { continue }
-    if (@score(offset)?.score else 0.0) < @options.min_score { return [] }
+    if (@score_shared(offset)?.score else 0.0) < @options.min_score { return [] }
     is_any_moved = true
   }
 
   if not is_any_moved { return peaks }
-  @contenders_and_pieces(offsets.keys().filter_map(offset => @score(offset)), []).0
+  moved = Rescored { whole: offsets.keys().filter_map(offset => @score_shared(offset)) }
+  @judge(moved, @settled(@plain)).contending
 }
 
 // How long the bursts are, if both recordings are in short ones.

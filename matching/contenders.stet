@@ -136,9 +136,3 @@ fn raised_to(correlation: F64, found: Match) -> Match {
   gain = scoring.closeness(correlation) / scoring.closeness(found.correlation)
   Match { ..found, correlation, score: gain * found.score }
 }
-
-// The matches should be in order.
-fn match_among(matches: [Match], offset: Int) -> Match? {
-  found = try matches.get(matches.partition_point(each => each.offset < offset))
-  if found.offset == offset { found } else { none }
-}

@@ -88,12 +88,12 @@ fn leeway_of(peak: Match, scored: [Match], memory: Size, options: Options) -> Wi
 // Keeps the leads that are allowed. The peak of one that's just outside may be hidden from the
 // plain matches, so the nearest allowed offset is compared with it on their shared moments.
 fn Search.allowed_leads(self, leads: [Match]) -> List<Match> {
-  if @allowed.latest < @allowed.earliest { return [] }
+  if @scope.allowed.latest < @scope.allowed.earliest { return [] }
   leads.filter_map(lead => {
-    offset = @allowed.nearest(lead.offset)
+    offset = @scope.allowed.nearest(lead.offset)
     if offset == lead.offset { return some(lead) }
     if (offset - lead.offset).abs() > @lag { return none }
-    is_close = can_stand_in(try @score(offset), try @score(lead.offset), @options)
+    is_close = can_stand_in(try @score_shared(offset), try @score_shared(lead.offset), @options)
     if is_close { some(Match { ..lead, offset }) } else { none }
   })
 }

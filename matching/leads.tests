@@ -4,9 +4,16 @@ import ../tests/helpers/answers { offsets_of }
 import ../tests/helpers/scenes
 import ../tests/helpers/tracks { track_of }
 
-// A lag of more than either's size leaves no changes, so only the plain matches give leads.
-fn search_of(host: Track, clip: Track, settled: [Match], lag: Size) -> Search {
-  Search { first: host, second: clip, short: clip, lag, settled, options: Options {} }
+// A lag of more than either's size leaves no changes, so only the `scored` matches give leads.
+fn search_of(host: Track, clip: Track, plain: [Match], lag: Size, scored: [Match] = []) -> Search {
+  from host, clip
+
+  Search { first: host, second: clip, short: clip, lag, options: Options {}, scored, plain }
+}
+
+fn Search.rescored_leads(self) -> Rescored {
+  settled = @settled(@plain)
+  @rescore(@lowered_leads([], settled), settled)
 }
 
 fn plain_match(offset: Int, score: F64, overlap: Int = 300) -> Match {
@@ -35,9 +42,9 @@ test "a lead has to score more, the longer that it would take to score again" {
 test "a plain peak is a lead, even if the changes show nothing" {
   (a, c) = host_and_clip(0)
   (host, clip) = (track_of(a), track_of(c))
-  search = search_of(host, clip, [], lag: 5000)
-  expect search.change_leads() == []
-  expect offsets_of(search.rescored([plain_match(100, 5.0)]).0) == [100]
+  search = search_of(host, clip, [], lag: 5000, scored: [plain_match(100, 5.0)])
+  expect search.change_leads(search.settled([])) == []
+  expect offsets_of(search.rescored_leads().whole) == [100]
 }
 
 test "a lead beside a settled peak takes its place if it fits more closely" {
@@ -45,8 +52,8 @@ test "a lead beside a settled peak takes its place if it fits more closely" {
   (host, clip) = (track_of(a), track_of(c))
   (settled, lead) = each((101, 100), (100, 101))
   peaks = [plain_match(settled, 7.0)]
-  (whole, _) = search_of(host, clip, peaks, lag: 5000).rescored([plain_match(lead, 20.0)])
-  expect offsets_of(whole) == [100]
+  search = search_of(host, clip, peaks, lag: 5000, scored: [plain_match(lead, 20.0)])
+  expect offsets_of(search.rescored_leads().whole) == [100]
 }
 
 test "a lead with under two fifths of a settled peak's overlap is only a piece" {
@@ -54,7 +61,7 @@ test "a lead with under two fifths of a settled peak's overlap is only a piece" 
   (a, c) = host_and_clip(size)
   (host, clip) = (track_of(a), track_of(c))
   peaks = [plain_match(100, 50.0)]
-  (whole, partial) = search_of(host, clip, peaks, lag: 1).rescored([])
+  Rescored { whole, partial } = search_of(host, clip, peaks, lag: 1).rescored_leads()
   expect whole.any(found => found.offset == 700) == (size == 120)
   expect partial.any(found => found.offset == 700) == (size == 119)
 }
@@ -73,7 +80,7 @@ test "an exact copy of a smooth piece is a lead, however low it scores" {
   c = scenes.record(edit rng, world[280..480], 0.0)
   (host, clip) = (track_of(a), track_of(c))
   search = search_of(host, clip, [], lag: 3)
-  expect search.change_leads()
+  expect search.change_leads(search.settled([]))
     .any(lead => lead.offset == 280 and not is_lead(lead, lead, Options {}))
 }
 
@@ -82,6 +89,6 @@ test "a cycle's many peaks aren't scored again" {
   hum = scenes.record(edit rng, List.filled_by(600, at => (tau * F64(at) / 25.0).sin()))
   track = track_of(hum)
   peaks = List.filled_by(each(4, 5), at => plain_match(25 * at, 20.0))
-  (whole, _) = search_of(track, track, peaks, lag: 5).rescored([plain_match(-25, 20.0)])
-  expect whole.is_empty() == (peaks.size == 5)
+  search = search_of(track, track, peaks, lag: 5, scored: [plain_match(-25, 20.0)])
+  expect search.rescored_leads().whole.is_empty() == (peaks.size == 5)
 }

@@ -1,6 +1,6 @@
 // Picks the offsets at which two signals could belong together.
 
-part bursts, contenders, edges, leads
+part bursts, contenders, copies, edges, leads, rescoring, search
 
 import parallel
 import ../options { MinScore, Options }
@@ -39,10 +39,6 @@ pub data Pair {
   // Where the peaks that had a say lie, if any did. Ruling out other offsets changes nothing.
   extent: Window? = none,
 }
-
-// The offsets to search, and the matches that a wider search found. One of those may have been
-// hidden, and found only on the strength of another that's now ruled out.
-type Scope { allowed: Window = anywhere, known: [Match] = [] }
 
 // What a search of two tracks gives, with the meanings that it has in a Pair.
 type Findings {
@@ -176,12 +172,9 @@ pub proof fn stricter_only_drops(first: Track, second: Track, options: Options, 
 
 // Finds a pair's allowed peaks, however little they overlap.
 fn all_peaks(first: Track, second: Track, options: Options, scope: Scope = Scope {}) -> Findings {
-  scored = scoring.score_offsets(first.signal, second.signal, options)
-  memory = min(first.signal.memory, second.signal.memory)
-  open = without_flanks(scope.allowed, scored, memory, options)
-  plain = plain_peaks(inside(open, scored), scored, memory, options)
-  (peaks, faint) =
-    follow_leads(first, second, scored, plain, options, Scope { ..scope, allowed: open })
+  search = Search(first, second, options, scope)
+  (scored, memory) = (search.scored[..], shorter_memory(first, second))
+  Peaks { contending: peaks, faint } = search.run()
   least = rivalry.least_faint_score(options)
   telling = peaks.filter(peak => peak.score >= least) + faint
   best = best_of(peaks, options)
@@ -193,12 +186,6 @@ fn all_peaks(first: Track, second: Track, options: Options, scope: Scope = Scope
     matches: if are_side_peaks(peaks, options) { [] } else { peaks },
     faint,
   }
-}
-
-// The matches should be in order.
-fn inside(window: Window, matches: [Match]) -> [Match] {
-  rest = matches[matches.partition_point(each => each.offset < window.earliest)..]
-  rest[..rest.partition_point(each => each.offset <= window.latest)]
 }
 
 // A signal that rings or echoes has lesser peaks on either side of the true one. They mustn't win
@@ -244,8 +231,4 @@ spec fn have_overlaps(matches: [Match], first: [F64?], second: [F64?], least: In
     found.overlap >= least
       and (rank >= 32 or found.overlap == track.shared_moments(first, second, found.offset))
   }
-}
-
-fn best_of(matches: [Match], options: Options) -> Match? {
-  matches.max_by(each => (each.overlap >= options.min_overlap, each.score))
 }
