@@ -44,7 +44,7 @@ test "a peak has a stand-in just while that's within the margin, even if a bang 
   (first, second) = (track_of(host), track_of(clip))
   found = List.filled_by(12, miss => {
     allowed = Window { earliest: 1000 + miss, latest: 1100 }
-    find(first, second, Options {}, Scope { allowed }).matches.map(peak => peak.offset)
+    pair_of(0, 1, [first, second], Options {}, Scope { allowed }).matches.map(peak => peak.offset)
   })
 
   top = scoring.score_shared(first, second, 1000, Options {}) else panic("they overlap")

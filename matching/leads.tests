@@ -69,8 +69,9 @@ test "a lead with under two fifths of a settled peak's overlap is only a piece" 
 test "a lead that can't contend is kept as a piece, unless it fits far less closely" {
   (size, second_hiss, pieces) = each((100, 0.0, 1), (300, 1.0, 0))
   (a, c) = host_and_clip(size, second_hiss)
-  found = all_peaks(track_of(a), track_of(c), Options {})
-  expect offsets_of(found.matches) == [100] and offsets_of(found.faint) == List.filled(pieces, 700)
+  found = Search(track_of(a), track_of(c), Options {}).run()
+  expect offsets_of(found.contending) == [100]
+    and offsets_of(found.faint) == List.filled(pieces, 700)
 }
 
 test "an exact copy of a smooth piece is a lead, however low it scores" {

@@ -40,15 +40,6 @@ pub data Pair {
   extent: Window? = none,
 }
 
-// What a search of two tracks gives, with the meanings that it has in a Pair.
-type Findings {
-  matches: List<Match>,
-  faint: List<Match>,
-  width: Size,
-  leeway: Window,
-  extent: Window?,
-}
-
 pub fn Pair.has(self, recording: Size) -> Bool { @first == recording or @second == recording }
 
 pub fn match_pairs(tracks: [Track], options: Options) -> List<Pair> {
@@ -56,7 +47,7 @@ pub fn match_pairs(tracks: [Track], options: Options) -> List<Pair> {
   claim every pair in result { pair.is_sound(tracks, options) }
 
   parallel.map(all_pairs(tracks.size), ((first, second)) => {
-    pair_of(first, second, tracks, options, Scope {})
+    pair_of(first, second, tracks, options)
   })
 }
 
@@ -86,21 +77,6 @@ pub spec fn Pair.is_sound(self, tracks: [Track], options: Options) -> Bool {
     and every found in @matches { @allowed.earliest <= found.offset <= @allowed.latest }
 }
 
-fn pair_of(first: Size, second: Size, tracks: [Track], options: Options, scope: Scope) -> Pair {
-  allowed = scope.allowed
-  Findings { matches, faint, width, leeway, extent } =
-    find(tracks[first], tracks[second], options, scope)
-  best = matches.first() else return Pair { first, second, matches, faint, allowed, extent }
-  sustained = tracks[first].sustained_correlation(tracks[second], best.offset)
-  top = if matches.size == 1 {
-    tops.top_near(best, tracks[first], tracks[second], options.trend_radius)
-  } else {
-    none
-  }
-
-  Pair { first, second, matches, faint, sustained, width, leeway, top, allowed, extent }
-}
-
 fn all_pairs(count: Size) -> List<(Size, Size)> {
   claim are_all_pairs(result, count)
 
@@ -127,40 +103,56 @@ spec fn are_in_order(pairs: [(Size, Size)]) -> Bool {
   every at in 1..pairs.size { pairs[at - 1] < pairs[at] }
 }
 
-fn find(first: Track, second: Track, options: Options, scope: Scope = Scope {}) -> Findings {
+fn pair_of(
+  first: Size,
+  second: Size,
+  tracks: [Track],
+  options: Options,
+  scope: Scope = Scope {},
+) -> Pair {
   claim terminates
-  claim are_sound(result.matches, first.recorded, second.recorded, options)
+  claim result.first == first and result.second == second and result.allowed == scope.allowed
+  claim are_sound(result.matches, tracks[first].recorded, tracks[second].recorded, options)
   claim every found in result.matches { scope.allowed.has(found.offset) }
   claim every found in result.faint { found.overlap >= options.min_overlap }
 
   // A stricter least score only drops peaks. It mustn't change how the others are scored.
   usual = Options { ..options, min_score: min(options.min_score, Options {}.min_score) }
-  found = all_peaks(first, second, usual, scope)
+  (a, b) = (tracks[first], tracks[second])
+  search = Search(a, b, usual, scope)
+  found = search.run()
+  Peaks { contending: matches, faint } = reported(found, a, b, options, scope.allowed)
+  pair = Pair { first, second, matches, faint, allowed: scope.allowed, extent: found.extent(usual) }
+  best = pair.matches.first() else return pair
 
-  // Short overlaps are dropped last. Otherwise the flank of a peak that's just too short would win,
-  // a few samples from the truth.
-  peaks = long_enough(
-    found.matches.filter(peak => scope.allowed.has(peak.offset)),
-    first,
-    second,
-    options.min_overlap,
-  )
-  faint = found.faint.filter(peak => peak.overlap >= options.min_overlap)
-  if peaks.any(peak => peak.score >= options.min_score) {
-    return Findings { ..found, matches: peaks, faint }
+  peak = best_of(found.contending, usual) else panic("the match came from a peak")
+  memory = shorter_memory(a, b)
+  Pair {
+    ..pair,
+    sustained: a.sustained_correlation(b, best.offset),
+    width: hills.width_of(peak, search.scored, memory),
+    leeway: leeway_of(peak, search.scored, memory, usual),
+    top: if pair.matches.size == 1 {
+      tops.top_near(best, a, b, options.trend_radius)
+    } else {
+      none
+    },
   }
-
-  least = rivalry.least_faint_score(options)
-  Findings { ..found, matches: [], faint: peaks.filter(peak => peak.score >= least) + faint }
 }
 
 // A least score above the default leaves a pair's matches as they were, or else drops them all. It
 // only does that if none of them reaches it.
-pub proof fn stricter_only_drops(first: Track, second: Track, options: Options, least: MinScore) {
+pub proof fn stricter_only_drops(
+  first: Size,
+  second: Size,
+  tracks: [Track],
+  options: Options,
+  least: MinScore,
+) {
   require options.min_score == 6.0, least >= 6.0
 
-  claim if find(first, second, options) returns usual {
-    if find(first, second, Options { ..options, min_score: least }) returns strict {
+  claim if pair_of(first, second, tracks, options) returns usual {
+    if pair_of(first, second, tracks, Options { ..options, min_score: least }) returns strict {
       if usual.matches.any(peak => peak.score >= least) {
         identical(strict.matches, usual.matches)
       } else {
@@ -170,22 +162,31 @@ pub proof fn stricter_only_drops(first: Track, second: Track, options: Options, 
   }
 }
 
-// Finds a pair's allowed peaks, however little they overlap.
-fn all_peaks(first: Track, second: Track, options: Options, scope: Scope = Scope {}) -> Findings {
-  search = Search(first, second, options, scope)
-  (scored, memory) = (search.scored[..], shorter_memory(first, second))
-  Peaks { contending: peaks, faint } = search.run()
-  least = rivalry.least_faint_score(options)
-  telling = peaks.filter(peak => peak.score >= least) + faint
-  best = best_of(peaks, options)
-  Findings {
-    width: best.map(peak => hills.width_of(peak, scored, memory)) else 0,
-    leeway: best.map(peak => leeway_of(peak, scored, memory, options))
-      else Window { earliest: 0, latest: 0 },
-    extent: Window.around(telling.map(peak => peak.offset)),
-    matches: if are_side_peaks(peaks, options) { [] } else { peaks },
-    faint,
+// Keeps the peaks that overlap enough. If none of those is convincing, they're at most faint.
+fn reported(found: Peaks, first: Track, second: Track, options: Options, allowed: Window) -> Peaks {
+  faint = found.faint.filter(peak => peak.overlap >= options.min_overlap)
+  if are_side_peaks(found.contending, options) { return Peaks { faint } }
+
+  // Short overlaps are dropped last. Otherwise the flank of a peak that's just too short would win,
+  // a few samples from the truth.
+  peaks = long_enough(
+    found.contending.filter(peak => allowed.has(peak.offset)),
+    first,
+    second,
+    options.min_overlap,
+  )
+  if peaks.any(peak => peak.score >= options.min_score) {
+    return Peaks { contending: peaks, faint }
   }
+
+  least = rivalry.least_faint_score(options)
+  Peaks { faint: peaks.filter(peak => peak.score >= least) + faint }
+}
+
+fn Peaks.extent(self, options: Options) -> Window? {
+  least = rivalry.least_faint_score(options)
+  telling = @contending.filter(peak => peak.score >= least) + @faint
+  Window.around(telling.map(peak => peak.offset))
 }
 
 // A signal that rings or echoes has lesser peaks on either side of the true one. They mustn't win

@@ -4,7 +4,7 @@ import ../tests/helpers/scenes
 import ../tests/helpers/tracks { track_of }
 
 fn offsets(a: [F64?], b: [F64?], options: Options = Options {}) -> List<Int> {
-  find(track_of(a), track_of(b), options).matches.map(peak => peak.offset)
+  pair_of(0, 1, [track_of(a), track_of(b)], options).matches.map(peak => peak.offset)
 }
 
 fn offsets_within(
@@ -105,7 +105,7 @@ test "every overlap of a long hum is true, even those that aren't counted again"
   loss = each(0.003, 0.2)
   a = scenes.with_losses(edit rng, scenes.record(edit rng, hum), loss)
   b = scenes.with_losses(edit rng, scenes.record(edit rng, hum[100..]), loss)
-  matches = find(track_of(a), track_of(b), Options {}).matches
+  matches = pair_of(0, 1, [track_of(a), track_of(b)], Options {}).matches
   expect matches.size > 2 * most_recounted
   for found in matches {
     expect found.overlap == track_of(a).overlap_with(track_of(b), found.offset)

@@ -25,7 +25,7 @@ type Search {
   plain: List<Match>,
 }
 
-// What a stage has found, however little each overlaps.
+// What a stage has found. Those that overlap too little are only dropped after the last stage.
 type Peaks {
   // The best, and those that contend with it.
   contending: List<Match> = [],
