@@ -28,7 +28,7 @@ fn Evidence.is_blocked(self, pair: Pair, joined: Layout) -> Bool {
     return false
   }
 
-  allowed = joined.allowed_offsets(pair.first, pair.second, @windows)
+  allowed = joined.allowed_rigidly(pair.first, pair.second, @windows)
   not pair.matches.any(found => allowed.has(found.offset))
 }
 
@@ -79,7 +79,7 @@ fn Evidence.allowed_rivals(
       continue
     }
 
-    allowed = rest.allowed_offsets(host, recording)
+    allowed = rest.allowed_with_give(host, recording)
     for found in pair.matches + pair.faint {
       edit verdict = is_allowed.get_or_insert(joined.spots[host].start + sign * found.offset, false)
       if allowed.has(sign * found.offset) { verdict = true }

@@ -130,7 +130,7 @@ fn Evidence.starts_on_ambiguous(self, recording: Size, timeline: Timeline) -> Li
       tie => timeline.is_ambiguous(tie.first)
         and @tracks[tie.first].signal.present > @tracks[recording].signal.present
     )
-  allowed = timeline.firm.allowed_offsets(timeline.anchor, recording, @windows)
+  allowed = timeline.firm.allowed_rigidly(timeline.anchor, recording, @windows)
   var starts = Set<Int>()
   for tie in ties {
     (tried, untried) = spread_out(timeline.starts[tie.first])

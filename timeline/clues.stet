@@ -7,15 +7,15 @@ import ../matching/peaks { Pair }
 import ../matching/rivalry
 import ../matching/scoring { Match }
 import ../options { Options }
-import ../signal/sliding { Signal }
+import ../signal/sliding { Signal, Span }
 import ../signal/track { Shared, Track }
 import ./hums
 import ./layout { Layout, Members }
-import ./repeats { Fits }
+import ./fits { Fits }
 
-// How much of a recording a place covers is counted in this many stretches of its samples, so that
+// How much of a recording a place covers is counted in this many spans of its samples, so that
 // a host's scattered gaps don't count against it.
-const stretch_count = 20
+const span_count = 20
 
 // How many times over a host's overlaps with a recording may cover both, and be compared one by
 // one.
@@ -30,12 +30,9 @@ type Kind = sole | rival | faint
 // Sightings that agree on a start, with the best first.
 type Place { start: Int, fit: F64, sightings: List<Sighting> }
 
-// The positions from one of the recording's samples to just after another.
-type Stretch { from: Size, to: Size }
-
 pub type Clues {
   own: read Track,
-  stretches: List<Stretch>,
+  spans: List<Span>,
   hosts: Members,
   // The matches come first, and the best of those.
   sightings: List<Sighting>,
@@ -88,7 +85,7 @@ pub fn Clues.new(
   }
 
   own = tracks[recording]
-  Clues { own, stretches: stretches_of(own.signal), hosts, sightings, tracks, options }
+  Clues { own, spans: even_spans(own.signal), hosts, sightings, tracks, options }
 }
 
 // The nearly equal places at which no match is convincing.
@@ -112,7 +109,7 @@ pub fn Clues.repeat_starts(self, joined: Layout) -> List<Int> {
   close = @nearly_equal(places, joined)
 
   // A recording that bridges two hosts has an end on each, and is no repeat.
-  ends = [@stretches[0], @stretches[@stretches.size - 1]]
+  ends = [@spans[0], @spans[@spans.size - 1]]
   if not close.any(place => ends.all(end => @is_seen(end, place.sightings))) { return [] }
   if not @is_all_seen_twice(close.map(place => place.sightings)) { return [] }
 
@@ -178,8 +175,9 @@ fn Clues.uncontradicted(self, take places: List<Place>, joined: Layout) -> List<
     offsets = places
       .filter(place => place.sightings.all(each => each.host != witness.host))
       .map(place => place.start - origin)
-    impossible = ruled_out(@tracks[witness.host], @own, offsets, witness.found, @options)
-    places.retain(place => not impossible.has(place.start - origin))
+    contradicted =
+      contradicted_offsets(@tracks[witness.host], @own, offsets, witness.found, @options)
+    places.retain(place => not contradicted.has(place.start - origin))
   }
 
   places
@@ -187,45 +185,51 @@ fn Clues.uncontradicted(self, take places: List<Place>, joined: Layout) -> List<
 
 // Returns the offsets at which `host` saw something other than `own` did. A cycle can have one to
 // try in every period. Those are tried all at once, and so with each recording's own trend.
-fn ruled_out(host: Track, own: Track, offsets: [Int], known: Match, options: Options) -> Set<Int> {
+fn contradicted_offsets(
+  host: Track,
+  own: Track,
+  offsets: [Int],
+  known: Match,
+  options: Options,
+) -> Set<Int> {
   sizes = (host.signal.span.size(), own.signal.span.size())
   if offsets.size * min(sizes.0, sizes.1) <= most_passes * (sizes.0 + sizes.1) {
-    return Set.of(offsets.filter(offset => rules_out(host, own, offset, known, options)))
+    return Set.of(offsets.filter(offset => contradicts(host, own, offset, known, options)))
   }
 
   asked = Set.of(offsets)
   var found = Set<Int>()
   sliding.slide(host.signal, own.signal, (offset, overlap) => {
     if not asked.has(offset) { return }
-    comparison = Comparison {
+    testimony = Testimony {
       count: overlap.count,
       own_squares: overlap.second.squares,
       correlation: overlap.correlation(),
     }
 
-    if comparison.falls_short_of(known, options) { found.add(offset) }
+    if testimony.falls_short_of(known, options) { found.add(offset) }
   })
 
   found
 }
 
-fn rules_out(host: Track, own: Track, offset: Int, known: Match, options: Options) -> Bool {
+fn contradicts(host: Track, own: Track, offset: Int, known: Match, options: Options) -> Bool {
   shared = Shared(host, own, offset, options.trend_radius)
-  comparison = Comparison {
+  testimony = Testimony {
     count: shared.second.count(rest => rest is not none),
     own_squares: own.signal.squares_beside(shared.second, shared.from),
     correlation: shared.correlation(),
   }
 
-  comparison.falls_short_of(known, options)
+  testimony.falls_short_of(known, options)
 }
 
-// The recording beside a host, at one offset.
-type Comparison { count: Int, own_squares: F64, correlation: F64 }
+// What a host saw beside the recording, at one offset.
+type Testimony { count: Int, own_squares: F64, correlation: F64 }
 
 // Whether enough is shared for a convincing match as close as `known`, and yet they're not half
 // that close.
-fn Comparison.falls_short_of(self, known: Match, options: Options) -> Bool {
+fn Testimony.falls_short_of(self, known: Match, options: Options) -> Bool {
   // This goes by squares, which average 1, since a quiet part of the recording is no evidence.
   expected_score = known.score * (@own_squares / F64(known.overlap)).sqrt()
   @count >= options.min_overlap
@@ -235,43 +239,39 @@ fn Comparison.falls_short_of(self, known: Match, options: Options) -> Bool {
 
 // The share of the recording that lies beside a sample in any of these sightings.
 fn Clues.share_seen(self, sightings: [Sighting]) -> F64 {
-  F64(@stretches.count(stretch => @is_seen(stretch, sightings))) / F64(@stretches.size)
+  F64(@spans.count(span => @is_seen(span, sightings))) / F64(@spans.size)
 }
 
-fn Clues.is_seen(self, stretch: Stretch, sightings: [Sighting]) -> Bool {
+fn Clues.is_seen(self, span: Span, sightings: [Sighting]) -> Bool {
   // A moment that either of them missed was never seen.
   claim result == any each in sightings {
-    each.host < @tracks.size and any at in stretch.from..stretch.to {
+    each.host < @tracks.size and any at in span.from..span.to {
       track.is_shared(@tracks[each.host].recorded, @own.recorded, each.found.offset, at)
     }
   }
 
-  sightings.any(
-    each => @tracks[each.host].shares_any(@own, each.found.offset, stretch.from, stretch.to)
-  )
+  sightings.any(each => @tracks[each.host].shares_any(@own, each.found.offset, span.from, span.to))
 }
 
 // Up to a third may be lost in the hosts' gaps, or off their ends.
 fn Clues.is_all_seen_twice(self, places: [List<Sighting>]) -> Bool {
-  twice = @stretches.count(stretch => places.count(place => @is_seen(stretch, place)) >= 2)
-  3 * twice > 2 * @stretches.size
+  twice = @spans.count(span => places.count(place => @is_seen(span, place)) >= 2)
+  3 * twice > 2 * @spans.size
 }
 
-// Each stretch has about as many samples as the next.
-fn stretches_of(signal: Signal) -> List<Stretch> {
-  var stretches = List<Stretch>(), passed = 0
-  count = min(stretch_count, signal.present)
+// Each span has about as many samples as the next.
+fn even_spans(signal: Signal) -> List<Span> {
+  var spans = List<Span>(), passed = 0
+  count = min(span_count, signal.present)
   for at, sample in signal.samples {
     if sample is none { continue }
-    if passed * count >= stretches.size * signal.present {
-      stretches.push(Stretch { from: at, to: at })
-    }
+    if passed * count >= spans.size * signal.present { spans.push(Span { from: at, to: at }) }
 
-    stretches[stretches.size - 1].to = at + 1
+    spans[spans.size - 1].to = at + 1
     passed += 1
   }
 
-  stretches
+  spans
 }
 
 fn Sighting.start(self, joined: Layout) -> Int { joined.spots[@host].start + @found.offset }

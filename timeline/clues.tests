@@ -44,14 +44,14 @@ fn repeat_starts_of(recordings: [List<F64?>], rows: [Row]) -> List<Int> {
   clues_of(tracks, rows).repeat_starts(layout_of(tracks.map(_ => 0))).sorted()
 }
 
-test "the stretches share out the samples evenly, in order" (flags: List<Bool>, times: u8) {
+test "a recording's spans share out its samples evenly, in order" (flags: List<Bool>, times: u8) {
   samples = flags.flat_map(flag => List<F64?>.filled(1 + times % 4, if flag { 1.0 } else { none }))
   signal = Signal(samples)
-  stretches = stretches_of(signal)
-  counts = stretches.map(each => samples[each.from..each.to].count(sample => sample is not none))
-  expect stretches.size == min(20, signal.present) and counts.sum() == signal.present
+  spans = even_spans(signal)
+  counts = spans.map(each => samples[each.from..each.to].count(sample => sample is not none))
+  expect spans.size == min(20, signal.present) and counts.sum() == signal.present
   expect (counts.max() else 0) - (counts.min() else 0) <= 1
-  for at in 1..stretches.size { expect stretches[at - 1].to <= stretches[at].from }
+  for at in 1..spans.size { expect spans[at - 1].to <= spans[at].from }
 }
 
 test "a faint peak counts only beside a match, and only if it comes close to that" {
@@ -116,28 +116,29 @@ test "a repeat gets every start that rivals its best match in their own pair" {
   expect repeat_starts_of([clip, host], rows) == [100, 600, 900]
 }
 
-test "a host rules a place out only if it saw enough there, and something else" {
+test "a host contradicts a place only if it saw enough there, and something else" {
   (clip, host) = clip_and_host()
   (own, other) = (track_of(clip), track_of(host))
   known = Match { offset: 100, overlap: 200, correlation: 0.95, score: 30.0 }
-  expect rules_out(other, own, 350, known, Options {})
-  expect not rules_out(other, own, 600, known, Options {})
+  expect contradicts(other, own, 350, known, Options {})
+  expect not contradicts(other, own, 600, known, Options {})
 
   // It saw just 60 moments of this place.
-  expect rules_out(other, own, 940, known, Options { min_overlap: 60 })
-  expect not rules_out(other, own, 940, known, Options { min_overlap: 61 })
-  expect not rules_out(other, own, 940, Match { ..known, score: 8.0 }, Options {})
+  expect contradicts(other, own, 940, known, Options { min_overlap: 60 })
+  expect not contradicts(other, own, 940, known, Options { min_overlap: 61 })
+  expect not contradicts(other, own, 940, Match { ..known, score: 8.0 }, Options {})
 }
 
-test "very many offsets at once rule out the same places as one at a time" {
+test "very many offsets at once contradict the same places as one at a time" {
   (clip, host) = clip_and_host()
   (own, other) = (track_of(clip), track_of(host))
   known = Match { offset: 100, overlap: 200, correlation: 0.95, score: 30.0 }
   every_offset = List.filled_by(1400, at => at - 300)
-  at_once = ruled_out(other, own, every_offset, known, Options {})
+  at_once = contradicted_offsets(other, own, every_offset, known, Options {})
   for offset in [-250, -180, 100, 350, 600, 940, 980, 1050] {
-    expect at_once.has(offset) == rules_out(other, own, offset, known, Options {})
+    expect at_once.has(offset) == contradicts(other, own, offset, known, Options {})
   }
 
-  expect ruled_out(other, own, every_offset[..600], known, Options {}).all(offset => offset < 300)
+  expect contradicted_offsets(other, own, every_offset[..600], known, Options {})
+    .all(offset => offset < 300)
 }

@@ -2,7 +2,7 @@
 
 import ../matching/peaks { Pair }
 import ../options { Options }
-import ./fitting { Measure }
+import ./least_squares { Measure }
 
 // A sound fraction's weight is over 10, so this only counts where no sound ones lead.
 const unsound_weight = 0.001
@@ -15,7 +15,7 @@ pub type Correction = F64 where -1.0e18 <= it <= 1.0e18
 pub fn corrections(pairs: [Pair], starts: [Size?], options: Options) -> Map<Size, Correction> {
   measures = pairs.filter_map(pair => measure_of(pair, starts, options))
   var found = Map<Size, Correction>()
-  for index, number in fitting.fit(starts.size, measures) {
+  for index, number in least_squares.fit(starts.size, measures) {
     if starts[index] is not none { found[index] = number }
   }
 

@@ -79,11 +79,13 @@ pub fn Layout.add_within(edit self, link: Link, windows: [Window?]) {
   }
 
   if @connects(link) { return }
-  if @allowed_offsets(link.first, link.second, windows).has(link.offset) { @add(link) }
+  if @allowed_rigidly(link.first, link.second, windows).has(link.offset) { @add(link) }
 }
 
-// How long after `first` could `second` start, if each took its group along?
-pub fn Layout.allowed_offsets(self, first: Size, second: Size, windows: [Window?]) -> Window {
+// How long after `first` could `second` start, if each took its group along at just these whole
+// starts? Use this once the starts are chosen, since placed ones have to fit their windows exactly.
+// To rule out a match or a rival before that, use `Net.allowed_with_give`.
+pub fn Layout.allowed_rigidly(self, first: Size, second: Size, windows: [Window?]) -> Window {
   offsets_between(@times_of(first, windows), @times_of(second, windows))
 }
 

@@ -12,7 +12,7 @@ import ./clues { Clues }
 import ./hums
 import ./layout { Layout, Link, Members }
 import ./loops
-import ./repeats { Fits }
+import ./fits { Fits }
 import ./rounding { Give, Net }
 
 // What became of a recording. Only a placed one is part of the combined curve.
@@ -67,7 +67,7 @@ pub spec fn has_company(placements: [Placement], recording: Int) -> Bool {
 }
 
 // Whether both are placed, and the pair has just one match, which is close enough to their offset.
-spec fn fits(pair: Pair, placements: [Placement], tolerance: Int) -> Bool {
+spec fn is_met(pair: Pair, placements: [Placement], tolerance: Int) -> Bool {
   pair.matches is [only]
     and placements.get(pair.first) is some(:placed(from))
     and placements.get(pair.second) is some(:placed(to))
@@ -177,7 +177,7 @@ pub spec fn are_borne_out(
   // Recordings are only placed together on the strength of a match that fits where they are.
   are_tied = every index, each in placements {
     if each is :placed(_) and has_company(placements, index) {
-      any pair in pairs { pair.has(index) and fits(pair, placements, tolerance) }
+      any pair in pairs { pair.has(index) and is_met(pair, placements, tolerance) }
     }
   }
 
@@ -426,7 +426,7 @@ fn Evidence.report(self, timeline: Timeline, clips: Clips) -> List<Placement> {
   List.filled_by(@tracks.size, index => {
     if members[index] { return Placement.placed(spots[index].start - origin) }
     if not has_match(index, @pairs) { return Placement.unmatched }
-    allowed = timeline.firm.allowed_offsets(timeline.anchor, index, @windows)
+    allowed = timeline.firm.allowed_rigidly(timeline.anchor, index, @windows)
     possible = @starts_with_clips(index, timeline, clips).filter(start => allowed.has(start))
     starts = @one_per_peak(index, possible)
     left_out(starts.map(start => start + spots[timeline.anchor].start - origin))

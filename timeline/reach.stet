@@ -125,7 +125,7 @@ fn allowed_by(ties: [Link], pairs: [Pair], windows: [Window?]) -> List<Window> {
   for cut in 0..=joins.size {
     apart = Net(joins[..cut] + joins[min(cut + 1, joins.size)..], windows)
     for at, pair in pairs {
-      allowed[at] = allowed[at].within(apart.allowed_offsets(pair.first, pair.second))
+      allowed[at] = allowed[at].within(apart.allowed_with_give(pair.first, pair.second))
     }
   }
 

@@ -107,8 +107,10 @@ fn Net.pass_on(edit self, start: Link) {
 }
 
 // The whole offsets from one recording to another that the windows allow, if each took its group
-// along. That's any, within a group.
-pub fn Net.allowed_offsets(self, first: Size, second: Size) -> Window {
+// along, and its links could still be rounded either way. That's any, within a group. Use this to
+// rule out a match or a rival, which rounding alone mustn't do. Once the whole starts are chosen,
+// use `Layout.allowed_rigidly`.
+pub fn Net.allowed_with_give(self, first: Size, second: Size) -> Window {
   if @whole.spots[first].group == @whole.spots[second].group { return anywhere }
   (some(a), some(b)) = (@times[first], @times[second]) else return anywhere
   Window { earliest: -samples_in(a.to - b.from), latest: samples_in(b.to - a.from) }

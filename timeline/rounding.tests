@@ -37,7 +37,7 @@ test "a link whose top is on its whole offset stays there" {
 
 test "the offsets that windows allow reach as far as the links between can give" {
   net = Net(chain_of(List.filled(5, 0.4)), pinned(7, 0, 100))
-  expect net.allowed_offsets(5, 6) == Window { earliest: 48, latest: 50 }
-  expect net.allowed_offsets(0, 6) == Window { earliest: 100, latest: 100 }
-  expect net.allowed_offsets(0, 5) == anywhere
+  expect net.allowed_with_give(5, 6) == Window { earliest: 48, latest: 50 }
+  expect net.allowed_with_give(0, 6) == Window { earliest: 100, latest: 100 }
+  expect net.allowed_with_give(0, 5) == anywhere
 }

@@ -1,8 +1,8 @@
-// Takes a second look at a recording, against all the others at once.
+// Measures how well a recording fits several others at once, at any start.
 //
-// Suppose that something happened twice, and a short recording caught just that. It matches an
-// instrument that saw only the first time in just one way, yet it belongs at the second as well.
-// Counting links can't show that, since it favors whichever time more instruments saw.
+// Suppose that something happened twice, and a short recording caught just that. Counting links
+// would favor whichever time more instruments saw. A fit is no higher for having more hosts, so it
+// shows that the recording belongs at either time.
 
 import ../matching/crests { Crest, Height }
 import ../matching/hills
