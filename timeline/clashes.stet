@@ -73,16 +73,12 @@ fn Evidence.allowed_rivals(
 
   rest = Net(ties.filter(tie => tie.first != recording and tie.second != recording), sure)
   var is_allowed = Map<Int, Bool>()
-  for pair in @pairs {
-    (host, sign) = if pair.second == recording { (pair.first, 1) } else { (pair.second, -1) }
-    if not pair.has(recording) or joined.spots[host].group != joined.spots[recording].group {
-      continue
-    }
-
-    allowed = rest.allowed_with_give(host, recording)
-    for found in pair.matches + pair.faint {
-      edit verdict = is_allowed.get_or_insert(joined.spots[host].start + sign * found.offset, false)
-      if allowed.has(sign * found.offset) { verdict = true }
+  for side in sides_of(recording, @pairs) {
+    if joined.spots[side.host].group != joined.spots[recording].group { continue }
+    allowed = rest.allowed_with_give(side.host, recording)
+    for found in side.pair.matches + side.pair.faint {
+      edit verdict = is_allowed.get_or_insert(side.start(found, joined), false)
+      if allowed.has(side.offset(found)) { verdict = true }
     }
   }
 

@@ -107,8 +107,8 @@ fn Evidence.seen_from(
 ) -> Timeline {
   members = firm.group_of(anchor)
   var starts = List.filled(@tracks.size, List<Int>())
-  for link in @links.filter(each => each.first == recording or each.second == recording) {
-    host = if link.first == recording { link.second } else { link.first }
+  for link in layout.links_into(@links, index => index == recording) {
+    host = link.first
     if hosts[host] and not members[host] {
       starts[host] =
         @suggested_starts(host, members, firm).map(start => start - firm.spots[anchor].start)
@@ -122,10 +122,8 @@ fn Evidence.seen_from(
 // seem to settle that. So the clip is tried with that recording at each of its starts. If there are
 // too many, and it's a clip at one that's tried, it's taken to be one at the untried ones too.
 fn Evidence.starts_on_ambiguous(self, recording: Size, timeline: Timeline) -> List<Int> {
-  // Each of these has the host first.
-  ties = @links
-    .filter(link => link.first == recording or link.second == recording)
-    .map(link => if link.first == recording { link.reversed() } else { link })
+  ties = layout
+    .links_into(@links, index => index == recording)
     .filter(
       tie => timeline.is_ambiguous(tie.first)
         and @tracks[tie.first].signal.present > @tracks[recording].signal.present
@@ -184,10 +182,8 @@ fn Evidence.starts_with_clips(
   if clips.get(recording) is some(starts) { return starts }
   if not timeline.starts[recording].is_empty() { return timeline.starts[recording] }
   spots = timeline.firm.spots
-  for each in @links {
-    link = if clips.has(each.second) { each.reversed() } else { each }
-    if clips.get(link.first) is some(starts)
-        and spots[link.second].group == spots[recording].group {
+  for link in layout.links_into(@links, index => spots[index].group == spots[recording].group) {
+    if clips.get(link.first) is some(starts) {
       lag = link.offset + spots[recording].start - spots[link.second].start
       return starts.map(start => start + lag)
     }

@@ -10,6 +10,7 @@ import ../options { Options }
 import ../signal/sliding { Signal, Span }
 import ../signal/track { Shared, Track }
 import ./hums
+import ./sides { sides_of }
 import ./layout { Layout, Members }
 import ./fits { Fits }
 
@@ -58,17 +59,17 @@ pub fn Clues.new(
   hosts[recording] = false
 
   // A hum doesn't make a clip of a recording that has a clear match, even with a shorter one.
-  clear = hums.clearest_match(recording, List.filled(hosts.size, true), pairs)
-  heeded = hums.heeded(recording, hosts, clear, pairs, options.ambiguity_margin)
+  sides = sides_of(recording, pairs)
+  clear = hums.clearest_match(sides, List.filled(hosts.size, true))
+  heeded = hums.heeded(sides, hosts, clear, options.ambiguity_margin)
   var sightings = List<Sighting>()
-  for pair in pairs {
-    if not pair.has(recording) { continue }
-    (host, sign) = if pair.second == recording { (pair.first, 1) } else { (pair.second, -1) }
+  for side in sides {
+    (host, pair) = (side.host, side.pair)
     if not (hosts[host] and heeded[host]) { continue }
     matched: Kind = if pair.matches.size == 1 { :sole } else { :rival }
     for rank, found in pair.matches + pair.faint {
       kind = if rank < pair.matches.size { matched } else { Kind.faint }
-      sightings.push(Sighting { host, found: Match { ..found, offset: sign * found.offset }, kind })
+      sightings.push(Sighting { host, found: Match { ..found, offset: side.offset(found) }, kind })
     }
   }
 

@@ -3,36 +3,28 @@
 // Two recordings that share a hum match in every period, whether they overlap or not. Over a long
 // overlap, that can fit as well as a short one that's exact.
 
-import ../matching/peaks { Pair }
 import ../matching/rivalry
 import ../matching/scoring { Match }
 import ./layout { Members }
+import ./sides { Side }
 
-// The recording's best match that has no rival, with one of `hosts`.
-pub fn clearest_match(recording: Size, hosts: Members, pairs: [Pair]) -> Match? {
-  pairs
-    .filter_map(pair => {
-      host = if pair.first == recording { pair.second } else { pair.first }
-      if pair.has(recording) and hosts[host] and pair.matches is [only] { some(only) } else { none }
+// A recording's best match that has no rival, with one of `hosts`.
+pub fn clearest_match(sides: [Side], hosts: Members) -> Match? {
+  sides
+    .filter_map(side => if hosts[side.host] and side.pair.matches is [only] {
+      some(only)
+    } else {
+      none
     })
     .max_by(found => found.score)
 }
 
 // Leaves out each host whose matches with the recording are a cycle, and are no rivals to `clear`.
-pub fn heeded(
-  recording: Size,
-  take hosts: Members,
-  clear: Match?,
-  pairs: [Pair],
-  margin: F64,
-) -> Members {
+pub fn heeded(sides: [Side], take hosts: Members, clear: Match?, margin: F64) -> Members {
   best = clear else return hosts
-  for pair in pairs {
-    if pair.has(recording)
-        and is_a_cycle(pair.matches)
-        and is_outclassed(pair.matches[0], best, margin) {
-      hosts[if pair.first == recording { pair.second } else { pair.first }] = false
-    }
+  for side in sides {
+    matches = side.pair.matches
+    if is_a_cycle(matches) and is_outclassed(matches[0], best, margin) { hosts[side.host] = false }
   }
 
   hosts

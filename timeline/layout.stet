@@ -26,6 +26,13 @@ pub fn Link.reversed(self) -> Link {
   Link { ..self, first: @second, second: @first, offset: -@offset, leeway, give: @give.reversed() }
 }
 
+// The links that lead to some recordings from the others, in order. Each has its outsider first.
+pub fn links_into(links: [Link], is_inside: fn(Size) -> Bool) -> List<Link> {
+  links
+    .filter(link => is_inside(link.first) != is_inside(link.second))
+    .map(link => if is_inside(link.first) { link.reversed() } else { link })
+}
+
 // The same link, at another whole offset on its peak.
 pub fn Link.shifted(self, shift: Int) -> Link {
   claim result.first == @first and result.second == @second

@@ -156,7 +156,7 @@ fn moves(current: Layout, links: [Link], options: Options) -> List<Move> {
       links.filter(link => members[link.first] != members[link.second] and current.connects(link))
     accepted = crossing.filter(link => is_accepted(current, link, options))
     rejected = crossing.filter(link => not is_accepted(current, link, options))
-    shifts = rejected.map(link => current.misfit(link) * if members[link.second] { 1 } else { -1 })
+    shifts = layout.links_into(rejected, index => members[index]).map(link => current.misfit(link))
     for shift in Set.of(shifts) {
       moved = current.shifted(members, shift)
       mended = votes(rejected.filter(link => is_accepted(moved, link, options)), clear)

@@ -14,6 +14,7 @@ import ./layout { Layout, Link, Members }
 import ./loops
 import ./fits { Fits }
 import ./rounding { Give, Net }
+import ./sides { both_sides, sides_of }
 
 // What became of a recording. Only a placed one is part of the combined curve.
 pub type Placement =
@@ -311,8 +312,8 @@ fn Evidence.rivals_on(self, hosts: Members, recording: Size, joined: Layout) -> 
 fn Evidence.second_look(self, recording: Size, take others: Members, joined: Layout) -> List<Int> {
   others[recording] = false
   start = joined.spots[recording].start
-  clear = hums.clearest_match(recording, others, @pairs)
-  heeded = hums.heeded(recording, others, clear, @pairs, @options.ambiguity_margin)
+  sides = sides_of(recording, @pairs)
+  heeded = hums.heeded(sides, others, hums.clearest_match(sides, others), @options.ambiguity_margin)
   suggested = @suggested_starts(recording, heeded, joined).keys()
   candidates = suggested.filter(each => (each - start).abs() > @options.loop_tolerance)
   if candidates.is_empty() { return [] }
@@ -328,12 +329,9 @@ fn Evidence.second_look(self, recording: Size, take others: Members, joined: Lay
 // convincing come first.
 fn Evidence.suggested_starts(self, recording: Size, others: Members, joined: Layout) -> Set<Int> {
   var starts = List<(Int, F64)>()
-  for pair in @pairs {
-    (host, sign) = if pair.second == recording { (pair.first, 1) } else { (pair.second, -1) }
-    if not (pair.has(recording) and others[host]) { continue }
-    for found in pair.matches {
-      starts.push((joined.spots[host].start + sign * found.offset, found.score))
-    }
+  for side in sides_of(recording, @pairs) {
+    if not others[side.host] { continue }
+    for found in side.pair.matches { starts.push((side.start(found, joined), found.score)) }
   }
 
   Set.of(starts.sorted_by(((_, score)) => -score).map(((start, _)) => start))

@@ -78,13 +78,13 @@ fn Evidence.strong_pulls(self, joined: Layout) -> List<Pull> {
 // A hum gives very many, so they aren't gathered in a list.
 fn Evidence.each_pull(self, joined: Layout, visit: fn(Pull)) {
   for pair in @pairs {
-    (first, second) = (joined.spots[pair.first], joined.spots[pair.second])
-    if first.group != second.group { continue }
+    if joined.spots[pair.first].group != joined.spots[pair.second].group { continue }
     width = max(@options.loop_tolerance, pair.width)
     for found in pair.matches + pair.faint {
-      shift = first.start + found.offset - second.start
-      visit(Pull { host: pair.first, recording: pair.second, found, shift, width })
-      visit(Pull { host: pair.second, recording: pair.first, found, shift: -shift, width })
+      for side in both_sides(pair) {
+        shift = side.start(found, joined) - joined.spots[side.recording].start
+        visit(Pull { host: side.host, recording: side.recording, found, shift, width })
+      }
     }
   }
 }
