@@ -110,8 +110,9 @@ fn Evidence.seen_from(
   for link in layout.links_into(@links, index => index == recording) {
     host = link.first
     if hosts[host] and not members[host] {
-      starts[host] =
-        @suggested_starts(host, members, firm).map(start => start - firm.spots[anchor].start)
+      starts[host] = Guest(host, self, firm)
+        .matched_starts(members)
+        .map(start => start - firm.spots[anchor].start)
     }
   }
 

@@ -3,14 +3,13 @@
 // A pair's matches only rival each other. Here they're compared across pairs, so that it makes no
 // difference whether one instrument saw two places or different ones saw each.
 
-import ../matching/peaks { Pair }
 import ../matching/rivalry
 import ../matching/scoring { Match }
 import ../options { Options }
 import ../signal/sliding { Signal, Span }
 import ../signal/track { Shared, Track }
 import ./hums
-import ./sides { sides_of }
+import ./sides { Side }
 import ./layout { Layout, Members }
 import ./fits { Fits }
 
@@ -46,7 +45,7 @@ pub fn Clues.new(
   recording: Size,
   take hosts: Members,
   tracks: [Track],
-  pairs: [Pair],
+  sides: [Side],
   options: Options,
 ) -> Clues {
   from tracks
@@ -59,7 +58,6 @@ pub fn Clues.new(
   hosts[recording] = false
 
   // A hum doesn't make a clip of a recording that has a clear match, even with a shorter one.
-  sides = sides_of(recording, pairs)
   clear = hums.clearest_match(sides, List.filled(hosts.size, true))
   heeded = hums.heeded(sides, hosts, clear, options.ambiguity_margin)
   var sightings = List<Sighting>()

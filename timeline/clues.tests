@@ -1,4 +1,6 @@
 import random
+import ../matching/peaks { Pair }
+import ./sides { sides_of }
 import ../tests/helpers/scenes
 import ../tests/helpers/tracks { layout_of, track_of }
 
@@ -23,7 +25,7 @@ fn clues_of(tracks: [Track], rows: [Row]) -> Clues {
     if row.is_faint { pair.faint.push(found) } else { pair.matches.push(found) }
   }
 
-  Clues(0, List.filled(tracks.size, true), tracks, pairs[1..], Options {})
+  Clues(0, List.filled(tracks.size, true), tracks, sides_of(0, pairs[1..]), Options {})
 }
 
 // A clip of 100..300, which happened again at 600, and a host that saw all 1,000 moments.

@@ -1,6 +1,6 @@
 // Decides which recordings go on the shared timeline, and where.
 
-part clashes, clips, wavering
+part clips, wavering
 
 import ../matching/peaks { Pair }
 import ../matching/rivalry
@@ -8,12 +8,13 @@ import ../matching/scoring { Match }
 import ../options { Options }
 import ../signal/track { Track }
 import ../windows { Window, offsets_between }
+import ./clashes
 import ./clues { Clues }
-import ./hums
+import ./rounding { Give }
+import ./guests { Guest, rivals_in }
+import ./votes { as_votes }
 import ./layout { Layout, Link, Members }
 import ./loops
-import ./fits { Fits }
-import ./rounding { Give, Net }
 import ./sides { both_sides, sides_of }
 
 // What became of a recording. Only a placed one is part of the combined curve.
@@ -50,16 +51,6 @@ pub fn Placement.start(self) -> Size? {
 // There are two or more, in rising order.
 pub spec fn are_rivals(starts: [Int]) -> Bool {
   starts.size >= 2 and every at in 1..starts.size { starts[at - 1] < starts[at] }
-}
-
-spec fn is_linked(recording: Int, links: [Link]) -> Bool {
-  any link in links { link.has(recording) }
-}
-
-spec fn is_matched(recording: Int, pairs: [Pair]) -> Bool {
-  any pair in pairs {
-    (pair.first == recording or pair.second == recording) and pair.matches.size > 0
-  }
 }
 
 // Whether some other recording is placed.
@@ -104,12 +95,8 @@ spec fn Evidence.backs(self, timeline: Timeline) -> Bool {
     and (is_linked(timeline.anchor, @links) or @is_matched_if_any_is(timeline.anchor))
 }
 
-spec fn Evidence.is_matched_if_any_is(self, recording: Int) -> Bool {
-  is_matched(recording, @pairs) or every index in 0..@tracks.size { not is_matched(index, @pairs) }
-}
-
 // What the decisions go by.
-type Evidence {
+pub data Evidence {
   tracks: [Track],
   // Only those with a match or a faint peak.
   pairs: [Pair],
@@ -117,6 +104,48 @@ type Evidence {
   links: [Link],
   options: Options,
   windows: [Window?] = [],
+}
+
+// How many samples a recording has. Of two recordings, the one with more is the longer.
+pub fn Evidence.samples_of(self, recording: Size) -> Size { @tracks[recording].signal.present }
+
+pub fn Evidence.clues(self, recording: Size, hosts: Members) -> Clues {
+  Clues(recording, hosts, @tracks, sides_of(recording, @pairs), @options)
+}
+
+// A pair with rival matches places nothing.
+pub fn link_of(pair: Pair) -> Link? {
+  [only] = pair.matches else return none
+  Link {
+    first: pair.first,
+    second: pair.second,
+    offset: only.offset,
+    score: only.score,
+    sustained: pair.sustained,
+    width: pair.width,
+    leeway: pair.leeway,
+    give: pair.top.map(top => Give.around(top.fraction, top.doubt())) else Give.around(0.0, 0.5),
+  }
+}
+
+pub fn has_match(recording: Size, pairs: [Pair]) -> Bool {
+  claim result == is_matched(recording, pairs)
+
+  pairs.any(pair => pair.has(recording) and not pair.matches.is_empty())
+}
+
+pub spec fn is_linked(recording: Int, links: [Link]) -> Bool {
+  any link in links { link.has(recording) }
+}
+
+pub spec fn is_matched(recording: Int, pairs: [Pair]) -> Bool {
+  any pair in pairs {
+    (pair.first == recording or pair.second == recording) and pair.matches.size > 0
+  }
+}
+
+pub spec fn Evidence.is_matched_if_any_is(self, recording: Int) -> Bool {
+  is_matched(recording, @pairs) or every index in 0..@tracks.size { not is_matched(index, @pairs) }
 }
 
 type Timeline {
@@ -235,106 +264,16 @@ fn Evidence.timeline(self, aside: Members) -> Timeline {
   count = @tracks.size
   links = @links.filter(link => not aside[link.first] and not aside[link.second])
   draft = Layout.join_within(count, links, @windows)
-  joined = loops.reconcile(count, @as_votes(links, draft), @options, @windows)
-  rivals = @rival_starts(joined, links)
+  joined = loops.reconcile(count, as_votes(links, draft, self), @options, @windows)
+  votes = as_votes(links, joined, self)
+  rivals = rivals_in(joined, links, votes, self)
   sure = rivals.map(starts => starts.is_empty())
-  holding = @unwavering(@uncontested(links, joined, aside), joined, sure)
+  holding = @unwavering(clashes.uncontested(links, votes, joined, aside, self), joined, sure)
   firm = loops.firm_groups(joined, holding, sure, @options, @windows)
   anchor = @choose_anchor(joined, firm, sure, aside)
   prove if is_linked(anchor, links) { is_linked(anchor, @links) }
   prove firm.rests_on(@links, @options.loop_tolerance)
   Timeline { firm, anchor, starts: @possible_starts(joined, firm.group_of(anchor), anchor, rivals) }
-}
-
-// A pair with rival matches places nothing.
-pub fn link_of(pair: Pair) -> Link? {
-  [only] = pair.matches else return none
-  Link {
-    first: pair.first,
-    second: pair.second,
-    offset: only.offset,
-    score: only.score,
-    sustained: pair.sustained,
-    width: pair.width,
-    leeway: pair.leeway,
-    give: pair.top.map(top => Give.around(top.fraction, top.doubt())) else Give.around(0.0, 0.5),
-  }
-}
-
-// If most of a recording fits in two places, its links would vote for dragging those places
-// together. So they keep only enough of their scores to rank among themselves.
-fn Evidence.as_votes(self, links: [Link], joined: Layout) -> List<Link> {
-  claim every index in 0..@tracks.size { is_linked(index, result) == is_linked(index, links) }
-
-  repeated = List.filled_by(
-    @tracks.size,
-    index => @is_mostly_a_repeat(index, joined) or @is_torn(index, joined),
-  )
-  links.map(link => {
-    weight = if repeated[link.first] or repeated[link.second] { 1.0e-6 } else { 1.0 }
-    Link { ..link, score: weight * link.score }
-  })
-}
-
-fn Evidence.is_mostly_a_repeat(self, recording: Size, joined: Layout) -> Bool {
-  covering = @pairs.filter(pair => {
-    pair.has(recording)
-      and pair.matches.first() is some(best)
-      and 2 * best.overlap > @tracks[recording].signal.present
-  })
-
-  not Evidence { ..self, pairs: covering }.second_look(
-    recording,
-    joined.group_of(recording),
-    joined,
-  ).is_empty()
-}
-
-// For each recording, the other starts that are nearly as good as the one that it has.
-fn Evidence.rival_starts(self, joined: Layout, links: [Link]) -> List<List<Int>> {
-  moves = loops.rival_moves(joined, @as_votes(links, joined), @options, @windows)
-  rivals = List.filled_by(@tracks.size, index => {
-    start = joined.spots[index].start
-    moved = moves.filter(move => move.members[index]).map(move => start + move.shift)
-    moved + @rivals_on(joined.group_of(index), index, joined)
-  })
-
-  List.filled_by(@tracks.size, index => @allowed_rivals(index, rivals, joined, links))
-}
-
-// The other starts at which a recording fits some of its group nearly as well.
-fn Evidence.rivals_on(self, hosts: Members, recording: Size, joined: Layout) -> List<Int> {
-  @second_look(recording, hosts, joined) + @clues(recording, hosts).faint_starts(joined)
-}
-
-// Returns the other starts that a recording's matches with `others` suggest, and that fit those
-// nearly as well.
-fn Evidence.second_look(self, recording: Size, take others: Members, joined: Layout) -> List<Int> {
-  others[recording] = false
-  start = joined.spots[recording].start
-  sides = sides_of(recording, @pairs)
-  heeded = hums.heeded(sides, others, hums.clearest_match(sides, others), @options.ambiguity_margin)
-  suggested = @suggested_starts(recording, heeded, joined).keys()
-  candidates = suggested.filter(each => (each - start).abs() > @options.loop_tolerance)
-  if candidates.is_empty() { return [] }
-  fits = Fits(@tracks[recording], @tracks, joined, others)
-  apart = candidates.filter(other => not fits.is_one_hill(min(start, other), max(start, other)))
-  fit_at = fits.at_each(apart + [start], @options.trend_radius)
-  apart.filter(
-    other => rivalry.is_nearly_as_high(fit_at[other], fit_at[start], @options.ambiguity_margin)
-  )
-}
-
-// Where a recording would start, going by each of its matches with one of `others`. The most
-// convincing come first.
-fn Evidence.suggested_starts(self, recording: Size, others: Members, joined: Layout) -> Set<Int> {
-  var starts = List<(Int, F64)>()
-  for side in sides_of(recording, @pairs) {
-    if not others[side.host] { continue }
-    for found in side.pair.matches { starts.push((side.start(found, joined), found.score)) }
-  }
-
-  Set.of(starts.sorted_by(((_, score)) => -score).map(((start, _)) => start))
 }
 
 // Returns a recording of the firm group with the most samples. If no two hold together, one is the
@@ -389,7 +328,8 @@ fn Evidence.possible_starts(
     } else if group[index] and not rivals[index].is_empty() {
       [start] + rivals[index]
     } else {
-      @suggested_starts(index, members, joined).keys() + @clues(index, members).faint_starts(joined)
+      guest = Guest(index, self, joined)
+      guest.matched_starts(members) + guest.faint_starts(members)
     }
 
     Set.of(starts).map(each => each - joined.spots[anchor].start)
@@ -463,14 +403,4 @@ fn left_out(starts: [Int]) -> Placement {
 
   rivals = Set.of(starts).keys().sorted()
   if rivals.size >= 2 { :ambiguous(rivals) } else { :detached }
-}
-
-fn Evidence.clues(self, recording: Size, hosts: Members) -> Clues {
-  Clues(recording, hosts, @tracks, @pairs, @options)
-}
-
-fn has_match(recording: Size, pairs: [Pair]) -> Bool {
-  claim result == is_matched(recording, pairs)
-
-  pairs.any(pair => pair.has(recording) and not pair.matches.is_empty())
 }

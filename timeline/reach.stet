@@ -10,7 +10,7 @@ import ../signal/track { Track }
 import ../windows { Window, anywhere, offsets_between }
 import ./layout { Layout, Link }
 import ./loops
-import ./placement { Placement }
+import ./placement { Placement, link_of }
 import ./rounding { Net }
 
 // Returns the pairs without what's ruled out, and the placements that those give.
@@ -79,7 +79,7 @@ spec fn keeps_to(pair: Pair, windows: [Window?]) -> Bool {
 // Where no pairing may be adjusted, one that has to round the other way needs a stand-in there.
 // Returns the offsets that this leaves each pair.
 fn stand_ins(pairs: [Pair], windows: [Window?]) -> List<Window> {
-  links = pairs.filter_map(placement.link_of).sorted_by(link => -link.score)
+  links = pairs.filter_map(link_of).sorted_by(link => -link.score)
   offsets =
     Map.of(rounding.rerounded(links, windows), link => ((link.first, link.second), link.offset))
   pairs.map(pair => {

@@ -126,6 +126,9 @@ fn Gathering.staying(edit self, pull: Pull, pulled: Set<Size>) -> Members {
 fn Gathering.wavers(edit self, recording: Size, pull: Pull, hosts: Members) -> Bool {
   shifted = @joined.spots[recording].start + pull.shift
   @rivals
-    .get_or_insert_by((recording, hosts), () => @evidence.rivals_on(hosts, recording, @joined))
+    .get_or_insert_by(
+      (recording, hosts),
+      () => Guest(recording, @evidence, @joined).rival_starts(hosts),
+    )
     .any(start => (start - shifted).abs() <= pull.width)
 }
