@@ -16,11 +16,14 @@ type Clips = Map<Size, List<Int>>
 // That can change the timeline, so the rest are judged again.
 fn Evidence.without_clips(self) -> (Timeline, Clips) {
   claim terminates
-  claim @backs(result.0)
+  claim result.0.is_backed_by(self)
   claim is_fullest(result.0.firm, result.0.anchor, @tracks)
 
   // The timeline is the one that's made with just the clips set aside.
-  claim identical(result.0, @timeline(List.filled_by(@tracks.size, index => result.1.has(index))))
+  claim identical(
+    result.0,
+    Timeline(self, List.filled_by(@tracks.size, index => result.1.has(index))),
+  )
 
   var aside = List.filled_by(@tracks.size, index => {
     @clues(index, @tracks.map(host => host.signal.present > @tracks[index].signal.present))
@@ -33,7 +36,7 @@ fn Evidence.without_clips(self) -> (Timeline, Clips) {
     // Only a suspect can be a clip, so each pass lets some back in and sets none aside.
     decreases aside.count(is_aside => is_aside)
 
-    timeline = @timeline(aside)
+    timeline = Timeline(self, aside)
     clips = @clips_among(aside, timeline)
     remaining = List.filled_by(@tracks.size, index => clips.has(index))
     if remaining == aside { return (timeline, clips) }
@@ -159,11 +162,6 @@ fn spread_out(starts: [Int]) -> (List<Int>, List<Int>) {
   rising = starts.sorted()
   picked = List.filled_by(most_tried, step => rising[step * (starts.size - 1) / (most_tried - 1)])
   (picked, rising.filter(start => not picked.has(start)))
-}
-
-// Puts a recording on the timeline, unless it's there already.
-fn Timeline.suppose(edit self, recording: Size, start: Int) {
-  @firm.add(Link { first: @anchor, second: recording, offset: start, score: 0.0 })
 }
 
 // A recording's starts from the anchor's, if the whole of it fits twice on the anchor's group.

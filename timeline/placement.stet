@@ -1,21 +1,19 @@
 // Decides which recordings go on the shared timeline, and where.
 
-part clips, wavering
+part clips
 
 import ../matching/peaks { Pair }
-import ../matching/rivalry
 import ../matching/scoring { Match }
 import ../options { Options }
 import ../signal/track { Track }
 import ../windows { Window, offsets_between }
-import ./clashes
 import ./clues { Clues }
 import ./rounding { Give }
-import ./guests { Guest, rivals_in }
-import ./votes { as_votes }
+import ./guests { Guest }
+import ./timeline { Timeline, is_fullest }
 import ./layout { Layout, Link, Members }
 import ./loops
-import ./sides { both_sides, sides_of }
+import ./sides { sides_of }
 
 // What became of a recording. Only a placed one is part of the combined curve.
 pub type Placement =
@@ -87,14 +85,6 @@ spec fn comes_from(link: Link, pair: Pair) -> Bool {
     and only.offset == link.offset
 }
 
-spec fn Evidence.backs(self, timeline: Timeline) -> Bool {
-  timeline.firm.spots.size == @tracks.size
-    and timeline.anchor < @tracks.size
-    and (not layout.are_valid(@windows) or timeline.firm.fits(@windows))
-    and timeline.firm.rests_on(@links, @options.loop_tolerance)
-    and (is_linked(timeline.anchor, @links) or @is_matched_if_any_is(timeline.anchor))
-}
-
 // What the decisions go by.
 pub data Evidence {
   tracks: [Track],
@@ -143,43 +133,6 @@ pub spec fn is_matched(recording: Int, pairs: [Pair]) -> Bool {
     (pair.first == recording or pair.second == recording) and pair.matches.size > 0
   }
 }
-
-pub spec fn Evidence.is_matched_if_any_is(self, recording: Int) -> Bool {
-  is_matched(recording, @pairs) or every index in 0..@tracks.size { not is_matched(index, @pairs) }
-}
-
-type Timeline {
-  // The groups that hold together with only the recordings whose start is sure.
-  firm: Layout,
-  // This recording's group is the one that's placed.
-  anchor: Size,
-  // Where each recording could start, counting from the anchor's start.
-  starts: List<List<Int>>,
-}
-
-// No group of two or more recordings has more samples than the anchor's, and it's such a group if
-// there's any.
-spec fn is_fullest(firm: Layout, anchor: Int, tracks: [Track]) -> Bool {
-  every index in 0..tracks.size {
-    firm.is_alone(index)
-      or (not firm.is_alone(anchor)
-        and samples_with(index, firm, tracks) <= samples_with(anchor, firm, tracks))
-  }
-}
-
-spec fn samples_with(recording: Int, firm: Layout, tracks: [Track]) -> Int {
-  range_list(0, tracks.size).sum(index => {
-    if firm.spots[index].group == firm.spots[recording].group {
-      tracks[index].signal.present
-    } else {
-      0
-    }
-  })
-}
-
-fn Timeline.members(self) -> Members { @firm.group_of(@anchor) }
-
-fn Timeline.is_ambiguous(self, recording: Size) -> Bool { @starts[recording].size >= 2 }
 
 // What holds of the placements of `count` recordings.
 pub spec fn are_borne_out(
@@ -251,89 +204,6 @@ pub fn place(tracks: [Track], pairs: [Pair], options: Options, windows: [Window?
     placements: evidence.report(timeline, clips),
     ties: loops.ties_of(timeline.firm, links, options),
   }
-}
-
-// The recordings that are set aside have no say in it.
-fn Evidence.timeline(self, aside: Members) -> Timeline {
-  claim @backs(result)
-  claim is_fullest(result.firm, result.anchor, @tracks)
-  claim every index in 0..min(@tracks.size, aside.size) {
-    result.firm.is_alone(index) or not aside[index]
-  }
-
-  count = @tracks.size
-  links = @links.filter(link => not aside[link.first] and not aside[link.second])
-  draft = Layout.join_within(count, links, @windows)
-  joined = loops.reconcile(count, as_votes(links, draft, self), @options, @windows)
-  votes = as_votes(links, joined, self)
-  rivals = rivals_in(joined, links, votes, self)
-  sure = rivals.map(starts => starts.is_empty())
-  holding = @unwavering(clashes.uncontested(links, votes, joined, aside, self), joined, sure)
-  firm = loops.firm_groups(joined, holding, sure, @options, @windows)
-  anchor = @choose_anchor(joined, firm, sure, aside)
-  prove if is_linked(anchor, links) { is_linked(anchor, @links) }
-  prove firm.rests_on(@links, @options.loop_tolerance)
-  Timeline { firm, anchor, starts: @possible_starts(joined, firm.group_of(anchor), anchor, rivals) }
-}
-
-// Returns a recording of the firm group with the most samples. If no two hold together, one is the
-// timeline by itself, so that the others' rival starts mean something.
-fn Evidence.choose_anchor(
-  self,
-  joined: Layout,
-  firm: Layout,
-  sure: Members,
-  aside: Members,
-) -> Size {
-  proved require joined.spots.size == @tracks.size and firm.spots.size == @tracks.size
-  claim result < @tracks.size
-  claim is_fullest(firm, result, @tracks)
-  claim not firm.is_alone(result) or not joined.is_alone(result) or @is_matched_if_any_is(result)
-
-  kept = @pairs.filter(pair => not aside[pair.first] and not aside[pair.second])
-  merits = List.filled_by(@tracks.size, index => {
-    firm_count = firm.group_size(index)
-    full_count = joined.group_size(index)
-    matched = (has_match(index, kept), has_match(index, @pairs))
-    samples = if firm_count >= 2 { @group_samples(index, firm) } else { 0 }
-    (samples, firm_count, full_count, matched, sure[index], @tracks[index].signal.present)
-  })
-
-  merits.find_max_by(merit => merit) else panic("a match has recordings")
-}
-
-fn Evidence.group_samples(self, recording: Size, firm: Layout) -> Int {
-  claim result >= 0 and result == samples_with(recording, firm, @tracks)
-
-  var total = 0
-  for index, track in @tracks {
-    if firm.spots[index].group == firm.spots[recording].group { total += track.signal.present }
-  }
-
-  total
-}
-
-fn Evidence.possible_starts(
-  self,
-  joined: Layout,
-  members: Members,
-  anchor: Size,
-  rivals: [List<Int>],
-) -> List<List<Int>> {
-  group = joined.group_of(anchor)
-  List.filled_by(@tracks.size, index => {
-    start = joined.spots[index].start
-    starts: List<Int> = if members[index] {
-      [start]
-    } else if group[index] and not rivals[index].is_empty() {
-      [start] + rivals[index]
-    } else {
-      guest = Guest(index, self, joined)
-      guest.matched_starts(members) + guest.faint_starts(members)
-    }
-
-    Set.of(starts).map(each => each - joined.spots[anchor].start)
-  })
 }
 
 fn Evidence.report(self, timeline: Timeline, clips: Clips) -> List<Placement> {

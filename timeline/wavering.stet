@@ -4,7 +4,13 @@
 // would move along with it. So the hosts that may settle it are gathered one by one, and each has
 // to be held in place by those before it.
 
-part of placement
+import ../matching/rivalry
+import ../matching/scoring { Match }
+import ./guests { Guest }
+import ./layout { Layout, Link, Members }
+import ./loops
+import ./placement { Evidence }
+import ./sides { both_sides }
 
 // A match or a faint peak that would shift a recording from its start, while its host stayed. A
 // shift that's no further than `width` from this one is on the same peak.
@@ -21,34 +27,39 @@ type Gathering {
 }
 
 // Leaves out each link between recordings that could move together and those that would stay.
-fn Evidence.unwavering(self, links: [Link], joined: Layout, sure: Members) -> List<Link> {
+pub fn unwavering(links: [Link], joined: Layout, sure: Members, evidence: Evidence) -> List<Link> {
   claim every link in result {
     any each in links { identical(each, link) }
   }
 
-  partings = @partings(joined, sure)
+  var gathering = Gathering(joined, evidence)
+  partings = gathering.partings(sure)
   links.filter(link => partings.all(staying => staying[link.first] == staying[link.second]))
 }
 
-// Returns those that would stay, for each way that a sure recording and some others could move.
-fn Evidence.partings(self, joined: Layout, sure: Members) -> List<Members> {
-  var neighbors = List.filled(@tracks.size, List<Size>())
-  for tie in loops.ties_of(joined, @links, @options) {
+fn Gathering.new(joined: Layout, evidence: Evidence) -> Gathering {
+  var neighbors = List.filled(evidence.tracks.size, List<Size>())
+  for tie in loops.ties_of(joined, evidence.links, evidence.options) {
     neighbors[tie.first].push(tie.second)
     neighbors[tie.second].push(tie.first)
   }
 
-  pulls = @strong_pulls(joined).sorted_by(pull => pull.shift)
-  var gathering = Gathering { evidence: self, joined, neighbors }, found = List<Members>()
+  Gathering { evidence, joined, neighbors }
+}
+
+// Returns those that would stay, for each way that a sure recording and some others could move.
+fn Gathering.partings(edit self, sure: Members) -> List<Members> {
+  pulls = @strong_pulls().sorted_by(pull => pull.shift)
+  var found = List<Members>()
   for pull in pulls.filter(each => sure[each.recording]) {
     if found.any(staying => staying[pull.host] and not staying[pull.recording]) { continue }
     from = pulls.partition_point(each => each.shift < pull.shift - pull.width)
     to = pulls.partition_point(each => each.shift <= pull.shift + pull.width)
-    staying = gathering.staying(pull, Set.of(pulls[from..to].map(each => each.recording)))
+    staying = @staying(pull, Set.of(pulls[from..to].map(each => each.recording)))
 
     // One that would move alone has rival starts of its own, which its window may rule out.
     if not staying[pull.recording]
-        and layout.head_count(staying) + 2 <= joined.group_size(pull.host) {
+        and layout.head_count(staying) + 2 <= @joined.group_size(pull.host) {
       found.push(staying)
     }
   }
@@ -57,16 +68,16 @@ fn Evidence.partings(self, joined: Layout, sure: Members) -> List<Members> {
 }
 
 // The pulls that fit about as closely as some match that their recording has where it is.
-fn Evidence.strong_pulls(self, joined: Layout) -> List<Pull> {
-  var met = List.filled(@tracks.size, List<Match>()), pulls = List<Pull>()
-  @each_pull(joined, pull => {
+fn Gathering.strong_pulls(self) -> List<Pull> {
+  var met = List.filled(@neighbors.size, List<Match>()), pulls = List<Pull>()
+  @each_pull(pull => {
     if pull.shift.abs() <= pull.width { met[pull.recording].push(pull.found) }
   })
 
-  @each_pull(joined, pull => {
+  @each_pull(pull => {
     if pull.shift.abs() > pull.width
         and met[pull.recording].any(
-          held => fits_as_closely(pull.found, held, @options.ambiguity_margin)
+          held => fits_as_closely(pull.found, held, @evidence.options.ambiguity_margin)
         ) {
       pulls.push(pull)
     }
@@ -76,13 +87,13 @@ fn Evidence.strong_pulls(self, joined: Layout) -> List<Pull> {
 }
 
 // A hum gives very many, so they aren't gathered in a list.
-fn Evidence.each_pull(self, joined: Layout, visit: fn(Pull)) {
-  for pair in @pairs {
-    if joined.spots[pair.first].group != joined.spots[pair.second].group { continue }
-    width = max(@options.loop_tolerance, pair.width)
+fn Gathering.each_pull(self, visit: fn(Pull)) {
+  for pair in @evidence.pairs {
+    if @joined.spots[pair.first].group != @joined.spots[pair.second].group { continue }
+    width = max(@evidence.options.loop_tolerance, pair.width)
     for found in pair.matches + pair.faint {
       for side in both_sides(pair) {
-        shift = side.start(found, joined) - joined.spots[side.recording].start
+        shift = side.start(found, @joined) - @joined.spots[side.recording].start
         visit(Pull { host: side.host, recording: side.recording, found, shift, width })
       }
     }
