@@ -2,7 +2,7 @@
 
 import ../matching/peaks { Pair }
 import ../windows { Window }
-import ./placement { Evidence, link_of }
+import ./evidence { Evidence, link_of }
 import ./layout { Layout, Link, Members }
 import ./loops
 

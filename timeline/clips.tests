@@ -1,5 +1,7 @@
 import random { Rng }
-import ../lineup { Recording }
+import ../lineup { Options, Placement, Recording }
+import ../matching/peaks
+import ./evidence { link_of }
 import ../tests/helpers/scenes
 import ../tests/helpers/tracks { track_of }
 
@@ -8,7 +10,7 @@ fn clips_in(recordings: [Recording]) -> List<(Size, List<Int>)> {
   tracks = recordings.map(samples => track_of(samples))
   pairs = peaks.match_pairs(tracks, Options {})
   links = pairs.filter_map(link_of).sorted_by(link => -link.score)
-  (timeline, clips) = Evidence { tracks, pairs, links, options: Options {} }.without_clips()
+  (timeline, clips) = without_clips(Evidence { tracks, pairs, links, options: Options {} })
   origin = timeline.starts[0][0]
   clips.map((index, starts) => (index, starts.map(start => start - origin).sorted())).sorted()
 }

@@ -8,7 +8,7 @@
 
 import ../matching/rivalry
 import ./clues { Clues }
-import ./placement { Evidence }
+import ./evidence { Evidence }
 import ./fits { Fits }
 import ./hums
 import ./layout { Layout, Link, Members }

@@ -1,19 +1,14 @@
 // Decides which recordings go on the shared timeline, and where.
 
-part clips
-
 import ../matching/peaks { Pair }
-import ../matching/scoring { Match }
 import ../options { Options }
 import ../signal/track { Track }
-import ../windows { Window, offsets_between }
-import ./clues { Clues }
-import ./rounding { Give }
-import ./guests { Guest }
-import ./timeline { Timeline, is_fullest }
-import ./layout { Layout, Link, Members }
+import ../windows { Window }
+import ./clips { Clips, without_clips }
+import ./evidence { Evidence, has_match, is_matched, link_of }
+import ./layout { Link }
 import ./loops
-import ./sides { sides_of }
+import ./timeline { Timeline }
 
 // What became of a recording. Only a placed one is part of the combined curve.
 pub type Placement =
@@ -85,55 +80,6 @@ spec fn comes_from(link: Link, pair: Pair) -> Bool {
     and only.offset == link.offset
 }
 
-// What the decisions go by.
-pub data Evidence {
-  tracks: [Track],
-  // Only those with a match or a faint peak.
-  pairs: [Pair],
-  // The most convincing come first.
-  links: [Link],
-  options: Options,
-  windows: [Window?] = [],
-}
-
-// How many samples a recording has. Of two recordings, the one with more is the longer.
-pub fn Evidence.samples_of(self, recording: Size) -> Size { @tracks[recording].signal.present }
-
-pub fn Evidence.clues(self, recording: Size, hosts: Members) -> Clues {
-  Clues(recording, hosts, @tracks, sides_of(recording, @pairs), @options)
-}
-
-// A pair with rival matches places nothing.
-pub fn link_of(pair: Pair) -> Link? {
-  [only] = pair.matches else return none
-  Link {
-    first: pair.first,
-    second: pair.second,
-    offset: only.offset,
-    score: only.score,
-    sustained: pair.sustained,
-    width: pair.width,
-    leeway: pair.leeway,
-    give: pair.top.map(top => Give.around(top.fraction, top.doubt())) else Give.around(0.0, 0.5),
-  }
-}
-
-pub fn has_match(recording: Size, pairs: [Pair]) -> Bool {
-  claim result == is_matched(recording, pairs)
-
-  pairs.any(pair => pair.has(recording) and not pair.matches.is_empty())
-}
-
-pub spec fn is_linked(recording: Int, links: [Link]) -> Bool {
-  any link in links { link.has(recording) }
-}
-
-pub spec fn is_matched(recording: Int, pairs: [Pair]) -> Bool {
-  any pair in pairs {
-    (pair.first == recording or pair.second == recording) and pair.matches.size > 0
-  }
-}
-
 // What holds of the placements of `count` recordings.
 pub spec fn are_borne_out(
   placements: [Placement],
@@ -196,25 +142,26 @@ pub fn place(tracks: [Track], pairs: [Pair], options: Options, windows: [Window?
   }
 
   evidence = Evidence { tracks, pairs: telling, links, options, windows }
-  (timeline, clips) = evidence.without_clips()
+  (timeline, clips) = without_clips(evidence)
   prove every index in 0..count { is_matched(index, telling) == is_matched(index, pairs) }
   prove any pair in pairs { pair.first < count and is_matched(pair.first, pairs) }
   prove is_matched(timeline.anchor, pairs)
   Outcome {
-    placements: evidence.report(timeline, clips),
+    placements: report(timeline, clips, evidence),
     ties: loops.ties_of(timeline.firm, links, options),
   }
 }
 
-fn Evidence.report(self, timeline: Timeline, clips: Clips) -> List<Placement> {
-  proved require timeline.firm.spots.size == @tracks.size and timeline.anchor < @tracks.size
-  claim result.size == @tracks.size and result.has(:placed(0))
+fn report(timeline: Timeline, clips: Clips, evidence: Evidence) -> List<Placement> {
+  proved require timeline.firm.spots.size == evidence.tracks.size
+    and timeline.anchor < evidence.tracks.size
+  claim result.size == evidence.tracks.size and result.has(:placed(0))
   claim every each in result {
     if each is :ambiguous(starts) { are_rivals(starts) }
   }
 
   claim every index, each in result {
-    each is :placed(_) or (each == :unmatched) == not is_matched(index, @pairs)
+    each is :placed(_) or (each == :unmatched) == not is_matched(index, evidence.pairs)
   }
 
   // Just the anchor's group is placed, and with the offsets that it has in the layout.
@@ -231,19 +178,41 @@ fn Evidence.report(self, timeline: Timeline, clips: Clips) -> List<Placement> {
   spots = timeline.firm.spots
   members = timeline.members()
   origin = timeline.firm.earliest_start(members)
-  List.filled_by(@tracks.size, index => {
+  List.filled_by(evidence.tracks.size, index => {
     if members[index] { return Placement.placed(spots[index].start - origin) }
-    if not has_match(index, @pairs) { return Placement.unmatched }
-    allowed = timeline.firm.allowed_rigidly(timeline.anchor, index, @windows)
-    possible = @starts_with_clips(index, timeline, clips).filter(start => allowed.has(start))
-    starts = @one_per_peak(index, possible)
+    if not has_match(index, evidence.pairs) { return Placement.unmatched }
+    allowed = timeline.firm.allowed_rigidly(timeline.anchor, index, evidence.windows)
+    possible =
+      starts_of_unplaced(index, timeline, clips, evidence.links).filter(start => allowed.has(start))
+    starts = one_per_peak(possible, index, evidence.pairs)
     left_out(starts.map(start => start + spots[timeline.anchor].start - origin))
   })
 }
 
+// Where a recording that isn't placed could start. If only a clip ties it to the timeline, it has a
+// start for each of the clip's.
+fn starts_of_unplaced(
+  recording: Size,
+  timeline: Timeline,
+  clips: Clips,
+  links: [Link],
+) -> List<Int> {
+  if clips.get(recording) is some(starts) { return starts }
+  if not timeline.starts[recording].is_empty() { return timeline.starts[recording] }
+  spots = timeline.firm.spots
+  for link in layout.links_into(links, index => spots[index].group == spots[recording].group) {
+    if clips.get(link.first) is some(starts) {
+      lag = link.offset + spots[recording].start - spots[link.second].start
+      return starts.map(start => start + lag)
+    }
+  }
+
+  []
+}
+
 // Keeps the first start on each peak. A recording's peaks are as narrow as its narrowest pairing's.
-fn Evidence.one_per_peak(self, recording: Size, starts: [Int]) -> List<Int> {
-  widths = @pairs.filter_map(pair => if pair.has(recording) and not pair.matches.is_empty() {
+fn one_per_peak(starts: [Int], recording: Size, pairs: [Pair]) -> List<Int> {
+  widths = pairs.filter_map(pair => if pair.has(recording) and not pair.matches.is_empty() {
     some(pair.width)
   } else {
     none

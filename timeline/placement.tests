@@ -1,3 +1,4 @@
+import ../matching/scoring { Match }
 import ../signal/sliding { Signal }
 
 // Each row has two recordings, their offsets, and a score. Earlier recordings are longer, and all

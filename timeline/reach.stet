@@ -8,9 +8,10 @@ import ../matching/peaks { Pair }
 import ../options { Options }
 import ../signal/track { Track }
 import ../windows { Window, anywhere, offsets_between }
+import ./evidence { link_of }
 import ./layout { Layout, Link }
 import ./loops
-import ./placement { Placement, link_of }
+import ./placement { Placement }
 import ./rounding { Net }
 
 // Returns the pairs without what's ruled out, and the placements that those give.

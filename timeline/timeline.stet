@@ -5,7 +5,7 @@ import ./clashes
 import ./guests { Guest, rivals_in }
 import ./layout { Layout, Link, Members }
 import ./loops
-import ./placement { Evidence, has_match, is_linked, is_matched }
+import ./evidence { Evidence, has_match, is_linked, is_matched }
 import ./votes { as_votes }
 import ./wavering
 

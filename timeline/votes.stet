@@ -2,7 +2,7 @@
 
 import ../matching/rivalry
 import ./clashes
-import ./placement { Evidence, is_linked }
+import ./evidence { Evidence, is_linked }
 import ./guests { Guest }
 import ./layout { Layout, Link }
 

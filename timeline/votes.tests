@@ -2,7 +2,7 @@ import ../matching/peaks
 import ../options { Options }
 import ../tests/helpers/scenes
 import ../tests/helpers/tracks { layout_of, track_of }
-import ./placement { link_of }
+import ./evidence { link_of }
 
 test "a recording's links lose their votes if most of it fits in two places" {
   repeated = each(140, 160)

@@ -9,7 +9,7 @@ import ../matching/scoring { Match }
 import ./guests { Guest }
 import ./layout { Layout, Link, Members }
 import ./loops
-import ./placement { Evidence }
+import ./evidence { Evidence }
 import ./sides { both_sides }
 
 // A match or a faint peak that would shift a recording from its start, while its host stayed. A
