@@ -41,6 +41,8 @@ pub fn Side.offset(self, found: Match) -> Int {
 
 // Where that puts the recording, if its host stays where it is.
 pub fn Side.start(self, found: Match, layout: Layout) -> Int {
+  require @recording < layout.spots.size
+
   // From either side, a peak leaves the recording where it is just when the layout meets that peak.
   claim (result == layout.spots[@recording].start)
     == (layout.spots[@pair.second].start - layout.spots[@pair.first].start == found.offset)
