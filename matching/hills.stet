@@ -39,6 +39,9 @@ pub fn peaks_among(
 ) -> List<Match> {
   var peaks = List<Match>(), valley = 1.0, previous: Match? = none
   for at, each in matches {
+    // Valleys only matter once there's a peak for them to part from the next.
+    if peaks.is_empty() and not is_high(at, each) { continue }
+
     // A hill goes on past thin offsets, unless they last longer than the signals' memory.
     if previous is some(near) and each.offset - near.offset <= memory {
       if is_thin(F64(each.overlap), F64(near.overlap)) and not is_high(at, each) { continue }
