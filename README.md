@@ -1,10 +1,10 @@
 # lineup
 
-Several instruments recorded the same happenings, but each started at an unknown moment, and some have gaps. This Stet package finds their offsets by correlation. It returns a shared timeline, a combined curve, and the recordings that have rival placements.
+Several instruments recorded the same happenings, but each started at an unknown moment, and some have gaps. This Stet package works out when each one started, by correlating their samples. It puts them on one timeline, combines them into one curve, and tells you which recordings it couldn't place and why.
 
-## Using it
+## Lining up some recordings
 
-Add it to your program with `stet add PATH/TO/THIS/FOLDER local/lineup`.
+Add the package to your program with `stet add PATH/TO/THIS/FOLDER local/lineup`, and pass your recordings to `align`. They must all have the same sample rate, but their baselines, slow drifts and gains can differ.
 
 ```stet
 import local/lineup
@@ -18,54 +18,97 @@ fn main() {
   early = lineup.from_floats(ground[..300])
   var late = lineup.from_floats(ground[120..])
   late[40..60].fill(none)
+  unrelated = lineup.from_floats(List.filled_by(300, _ => rng.normal()))
 
-  alignment = lineup.align([late, early], lineup.Options { min_overlap: 50 })
-  for placement in alignment.placements { Console.print("{placement}") }  // starts at 120, starts at 0
-  Console.print("{alignment.curve.size} moments")  // 500 moments
+  alignment = lineup.align([late, early, unrelated])
+  for index, placement in alignment.placements { Console.print("{index}: {placement}") }
+  Console.print("The curve has {alignment.curve.size} moments.")
 }
 ```
 
-The recordings must have the same sample rate. Every start, offset and length is in whole samples, apart from a [fine offset](#offsets-to-a-fraction-of-a-sample). `align` fails with `BadSample` if a sample is NaN, infinite, or so large that removing its trend overflows.
+```text
+0: starts at 120
+1: starts at 0
+2: left out: it matches nothing
+The curve has 500 moments.
+```
 
-| In an `Alignment` | What it holds |
+The call fails with `BadSample` if a sample is NaN, infinite, or so large that removing its trend overflows. Before you rely on an answer, read the [limits and known faults](#limits-and-known-faults), since some inputs are misplaced with no warning.
+
+[demo/main.stet](demo/main.stet) is a longer example, which draws six recordings on their timeline. You can run it with `stet run demo/main.stet`.
+
+### Reading the answer
+
+The timeline is counted in samples, and its moment 0 is the start of the earliest placed recording. A recording that's given alone is placed at 0. The `placements` say what became of each recording, in the order that you gave them.
+
+| Placement | What it means |
 |-|-|
-| `placements` | For each recording: `placed(start)`, `ambiguous(starts)`, `detached` (it has a match, but nothing ties it to the timeline) or `unmatched` |
-| `offset(a, b)` | How long after recording a recording b started, if both were placed |
-| `fine_offset(a, b)` | The same, to a fraction of a sample. It comes from the `corrections` to their starts |
-| `ambiguous()` | The indexes of the recordings with rival placements |
-| `curve` | For each moment, the mean `value` of the placed recordings without their trends, and the `count` of samples in it |
-| `pairings` | For each pair, its `matches` (offset, overlap, correlation and score), those that windows `ruled_out`, and a `verdict`: `agrees`, `adjusted`, `rejected`, `unused`, `rival_matches` or `no_match` |
-| `moment_zero` | The earliest and latest time of moment 0 on your clock, if a placed recording has a [window](#saying-roughly-when-each-started) |
+| `placed(start)` | It starts at this moment, and is part of the curve. |
+| `ambiguous(starts)` | It fits nearly equally at each of these starts, so it's left out. `alignment.ambiguous()` lists the indexes of such recordings. |
+| `detached` | It has a match, but nothing ties it to the timeline. If the recordings fall into groups that don't overlap, the timeline is the group of two or more with the most samples. |
+| `unmatched` | It matches no other recording. |
 
-Mark a glitch or an out-of-range reading as missing first. Otherwise it counts as a happening: it can hide a match or choose between two, and it spoils the curve within twice `trend_radius`. One sample of 100 times the signal can leave a recording unmatched, and one of 10 times can put a clip at a repeat's other time.
+- `offset(a, b)` says how long after recording a recording b started, if both were placed.
+- `curve` has a point for each moment. Its `value` is the mean of the placed recordings without their slow trends, and its `count` is the number of samples in that mean. Gains do affect the curve, so convert your recordings to one unit if you'll use it.
+- `pairings` has the evidence for each pair. Each of its `matches` has an offset, an overlap, a correlation and a score. Its `verdict` says whether its one match `agrees` with the timeline, was `adjusted` to fit, was `rejected`, or is `unused` because they weren't both placed. Otherwise it has `rival_matches` or `no_match`.
 
-If the recordings fall into groups that don't overlap, the group of two or more with the most samples is the timeline.
+### Options
 
-Offsets don't depend on an instrument's gain. The curve does, so convert to one unit first if you'll use it.
+You can pass options too, as in `lineup.align(recordings, lineup.Options { min_overlap: 50 })`.
 
 | Option | Default | What it sets |
 |-|-|-|
-| `trend_radius` | 50 | A sample's trend is fitted to those within this distance. Keep it well above the length of a happening. Lower it if the drift [bends too sharply](#drifts-that-bend) |
-| `min_overlap` | 30 | The fewest moments at which both recordings must have a sample |
-| `min_score` | 6 | How far above chance a match must be, roughly in standard deviations. Lower it for very short, smooth or ringing recordings, at more risk of a false match |
-| `ambiguity_margin` | 0.1 | Placements within this fraction of each other are nearly equal |
-| `loop_tolerance` | 1 | How many samples a pairing may miss the timeline by, and be `adjusted` rather than `rejected`. Smooth, hissy recordings often miss by a few, and are placed all the same |
-| `trust_lone_event` | false | Whether one event can make a match. **Set it if all you have is a single clap or flash.** It's off because any bang matches any other |
+| `trend_radius` | 50 | A sample's trend is fitted to the samples within this distance. Keep it well above the length of a happening. |
+| `min_overlap` | 30 | A match needs this many moments at which both recordings have a sample. |
+| `min_score` | 6 | A match must be this far above chance, roughly in standard deviations. Raising it above 6 only drops matches, and changes no score. |
+| `ambiguity_margin` | 0.1 | Placements are nearly equal if they're within this fraction of each other. |
+| `loop_tolerance` | 1 | A pairing may miss the timeline by this many samples, and be `adjusted` rather than `rejected`. Smooth, hissy recordings often miss by a few, and are placed all the same. |
+| `trust_lone_event` | false | One event can make a match only if this is set. **Set it if all you have is a single clap or flash.** It's off because any bang matches any other. |
 
-[demo/main.stet](demo/main.stet) is a whole program to start from. Build it with `stet build demo/main.stet -o tmp/demo`, and `tmp/demo` prints:
+## Windows: saying roughly when each started
 
-```text
-roof     ━━━━━━━━━━━━━━━━━━━━━━━━ starts at 0
-cellar              ━━━━··━━━━━━━━━━━━━━━━━━━━ starts at 275
-porch                    ━━━━━━━━━━━━━━━━━━━ starts at 412
-garden                            ━━━━━━━━━━━━━━━━━━━━━━━ starts at 630
-shed     left out: it could start at any of [0, 1100]
-van      left out: it matches nothing
-combined ▆▇█▆▄█████▅▅▄▂▂▂▃▄▄▆█▆█▅█▅▆▃▄▄▂▂▃▄▆▄▇▅██▇▄▃▂▆██▇
-rejected roof and garden at an offset of -470
+If you know roughly when some recordings started, call `align_within` and give each of them a window. That's the earliest and the latest time of its first sample, missing or not. Both are included, and they're whole samples on a clock of your own.
+
+```stet
+import local/lineup { Window }
+import random
+
+fn main() {
+  var rng = random.new(1)
+  pump = List.filled_by(200, _ => rng.normal())
+  ground = pump + List.filled_by(800, _ => rng.normal()) + pump
+  recordings = [lineup.from_floats(ground), lineup.from_floats(pump)]
+  Console.print("Without windows: {lineup.align(recordings).placements[1]}")
+
+  // Each window goes with a recording's index.
+  windows = Map.of_pairs([
+    (0, Window { earliest: 5000, latest: 5200 }),
+    (1, Window { earliest: 5900, latest: 6150 }),
+  ])
+
+  alignment = lineup.align_within(recordings, windows)
+  Console.print("With windows: {alignment.placements[1]}")
+  for found in alignment.pairings[0].ruled_out { Console.print("Ruled out: {found.offset}") }
+  if alignment.moment_zero is some(zero) {
+    Console.print("Moment 0 is from {zero.earliest} to {zero.latest}.")
+  }
+}
 ```
 
-## Offsets to a fraction of a sample
+```text
+Without windows: left out: it could start at any of [0, 1000]
+With windows: starts at 1000
+Ruled out: 0
+Moment 0 is from 5000 to 5150.
+```
+
+- Starts are allowed if one shift onto your clock puts all those recordings inside their windows, so a single window restricts nothing. A recording with no window passes on the limits of those that it's tied to.
+- Windows only rule offsets out. The rest still need `min_overlap` and `min_score`, even with exact starts, so windows never tie recordings together or rescue a match that's too weak or that a glitch or a drift hides.
+- If a pair's best offset is ruled out, an allowed one beside it *stands in* for it, provided that their correlations are within `ambiguity_margin`.
+- `moment_zero` has the times that moment 0 can have on your clock, if a placed recording has a window.
+- The call fails with `BadWindow`, which has the recording's index, if a window ends before it begins, has no recording, or reaches past ±10^18.
+
+## Fine offsets: fractions of a sample
 
 Instruments don't tick at the same instants, so a whole offset can be half a sample out, and that builds up along a chain. `fine_offset` has the fraction too.
 
@@ -74,7 +117,7 @@ import local/lineup
 import random
 
 fn main() {
-  // Smooth ground, with ten values to each sample.
+  // This makes smooth ground, with ten values to each sample.
   var rng = random.new(1), ground = List.filled_by(41_000, _ => rng.normal())
   for _ in 0..2 { ground = List.filled_by(ground.size - 20, at => ground[at..at + 20].sum()) }
 
@@ -86,181 +129,136 @@ fn main() {
   alignment = lineup.align(recordings)
   for other in [1, 5] {
     if alignment.offset(0, other) is some(whole) and alignment.fine_offset(0, other) is some(fine) {
-      Console.print("{whole} {fine.to_fixed(1)}")  // 600 600.4, and then 3000 3002.0
+      Console.print("0 to {other}: whole {whole}, fine {fine.to_fixed(1)}")
     }
   }
 }
 ```
 
-- Any two placed recordings have one, even if they don't overlap, and no others do. It can be more than half a sample from their whole offset. The starts and the curve stay on whole samples.
-- Fine offsets are the best fit to the tops of all the pairings that agree or are adjusted, and a more precise one has more say. So they add up around any loop, apart from rounding.
-- **A pairing with no sound fraction counts at its whole offset, with no warning,** if no sound ones tie its recordings together. That happens if hiss hides its top, if gaps leave the offsets on either side with few moments (as when both loggers kept every other sample), or if it stands in for a top that [windows](#saying-roughly-when-each-started) rule out and that's a sample or more away.
+```text
+0 to 1: whole 600, fine 600.4
+0 to 5: whole 3000, fine 3002.0
+```
 
-These errors, in samples, were measured on pairs that overlap by 2,000 samples, and in brackets by 300. Of the pairs that were placed, 19 in 20 were this close or closer. Hiss is measured against the signal, and each recording has its own.
+Any two placed recordings have a fine offset, even if they don't overlap. It comes from the `corrections` to their starts, which are the best fit to all the pairings that agree or are adjusted, with more say for the more precise ones. So it can be more than half a sample from the whole offset. The starts and the curve stay on whole samples.
+
+## What's proved, and what's only tested
+
+**No proof says that a start is the true one, or that a recording which could be placed is.** Code that found no matches, placed just one recording or found no fractions would meet every claim. The proofs say that an answer is consistent, and the statistical judgments behind it are only tested.
+
+These are proved for every call of `align` or `align_within` that returns:
+- There's one pairing for each pair, in order, and its verdict is the right one for its matches and the timeline.
+- No match has an `overlap` below the minimum. For a pair's first 32 matches, that's the true number of moments that both recorded. Only a cycle or a much repeated clip has more, and those overlaps are only tested.
+- A pair has no matches unless one has `min_score`. Of several recordings, the `unmatched` ones are just those with no match.
+- Something is placed if any pair matches or a recording is given alone, and the earliest start is 0. If two or more are placed, each has a pairing that `agrees` or is `adjusted`. That such pairings connect them all is only tested.
+- Whole offsets add up to zero around any loop of placed recordings.
+- An ambiguous recording has two or more different starts, in rising order.
+- The curve ends with the last placed recording. Each point counts just the placed recordings that have a sample there, and its `value` is the mean of those samples without their trends, or none if there aren't any.
+- The placed recordings' whole starts fit their windows all at once. `moment_zero` has just the times at which they do, or is none if none of them has a window. No match breaks its pair's own two windows, though a fine offset can. A call with a window that ends before it begins, or that has no recording, returns no answer.
+- Two recordings have a fine offset just when they have a whole one, and it's a finite number. That rests on the corrections being in range, which is checked on every call.
+
+These are proved of single stages of a call:
+- Removing a trend, preparing a signal, matching a pair, placing the recordings, making the curve and fitting the fine offsets each come to an end. Neither a whole call nor the passes that windows add have such a claim.
+- Without windows, a `min_score` above the default leaves a pair's matches as they were, or drops them all if none reaches it.
+- The timeline is made with the clips of repeats set aside, and those are tied to no other recording. If any two others hold together, it's the group of two or more with the most samples. Finding the clips and the groups, and counting each recording's samples, are only tested.
+- A pairing has a say in fine offsets only if it has one match, both its recordings are placed, and it's within `loop_tolerance`. That its fraction is under a sample is checked on every call.
+
+The rest is only tested, on made-up recordings:
+- Trends, correlations, fits and the curve are compared with slow, plain versions on input with gaps. That's what shows that missing samples add nothing to a correlation. Straightening a bent drift has no plain version, and is tested by what it leaves.
+- Tests show that the right offsets are found, false pairings are rejected, rivals are noticed with the true start among them, and a clip of a repeat moves nothing. They cover bends, bangs, hums, ringing, bursts and regular gaps.
+- They show that a baseline, a straight drift, a gain or padding changes no placement, and that fine offsets are close to the truth and add up around loops.
+- They show that windows rule out nothing that's allowed, reach through other recordings, cost a true chain nothing and leave only allowed starts in an ambiguous recording's list. They also cover stand-ins and `ruled_out`.
+- They show that a call only fails for a bad sample or window. The scripts in test/ run recordings of a million samples, long hums, and hundreds of recordings and windows.
+
+It isn't proved that a call never panics. Indexes, integer overflow and the options' ranges are checked at run time where they aren't proved.
+
+## Limits and known faults
+
+The wrong answers below come with no warning. A window can cure any false match, but only if it rules that offset out.
+
+### Signals
+
+| Limit | Cure |
+|-|-|
+| A glitch or an out-of-range reading counts as a happening. One sample of 100 times the signal can hide a match, and one of 10 times can put a clip at a repeat's other time. It also spoils the curve within twice `trend_radius`. | Mark it as missing first. |
+| A loud event that both recordings heard can hide their match. | Set `trust_lone_event`. |
+| A match that's very short, faint, smooth or ringing may not convince, and the recording is then unmatched, even if it's a clip that fits twice. | Lower `min_score`, at more risk of a false match. |
+| Unrelated recordings are sometimes placed, if they have only a handful of events, or nearly regular ones such as heartbeats. | Give windows. |
+| A hum has a start in every period, and its list lacks the true one if that overlap is under about half of the longest. A clip of a very long cycle may also lack a start that's beside a bang. | Give two windows that together are well under a period wide. Wider ones shorten the list. |
+| A hum with under about 2.1 samples to a period can be placed a period out, or be unmatched. | Sample it faster. |
+| Hiss can move a smooth signal by a few samples, and can split a very faint peak into rival starts. | There's no cure. |
+| A very smooth, wandering signal can be a sample or two out with no hiss at all, and so can its fine offset. | Lower `trend_radius`. |
+| Rounding can tip a close call, in recordings with no hiss or an enormous bang. The order of the recordings can tip one too, or break a tie. | There's no cure. |
+| Whole offsets drift around a long loop, which can make recordings ambiguous between starts a few samples apart. | Raise `loop_tolerance`. |
+
+### Drifts that bend
+
+A warm-up or a daily swing is straightened out, and does no harm if it's slow enough for its size. These limits were measured on white noise, and a radius is `trend_radius`, or 20 if that's more.
+
+| Drift | It's harmless up to this many times the signal | It's too much at |
+|-|-|-|
+| A swing with a period of 15 radii or more, a warm-up with a time constant of 2 radii or more, or a parabola | 1,000,000 | No size that was tried |
+| A swing of 10 radii, or a warm-up of 1 radius | 10,000 | 100,000 |
+| A swing of 6 radii | 40 | 100 |
+
+**A sharper bend counts as a happening, and can hide a match or make a false one.** So can a baseline that jumps across a gap shorter than `trend_radius`. The cure for both is a smaller `trend_radius`. A burst of under 20 samples is straightened by no more than a cubic, so a drift has to be gentler there.
+
+Straightening has costs of its own, with no cure. A signal that wanders, steps or is very smooth is often straightened though it has no drift, which changes its scores and its curve. A barely convincing match can be lost, most often in smooth recordings of a few hundred samples, or in very smooth bursts under a large drift. A step or a long disturbance can ripple the curve up to 12 radii away.
+
+### Gaps and bursts
+
+Between gaps of `trend_radius` or more, each burst of samples has a trend of its own, which takes in much of a smooth signal. A `trend_radius` that's well above the gaps is the cure for the first three of these.
+- Two loggers in bursts are unmatched unless the bursts share about five samples each, and more if the signal is very smooth or hissy.
+- Short bursts can pull a fine offset out by a quarter of a sample, even on an exact copy.
+- A lone reading between long gaps is its own trend, so it counts as 0 in the curve.
+- A signal that's smooth over a whole burst can be placed a few samples toward where the gaps line up. That was seen mostly with gaps shorter than `trend_radius`, and has no cure.
+
+### Repeats
+
+A short clip of something that happened twice is normally ambiguous, and changes nothing else. Its window settles it if that allows just one time, and what it lies on has a window or is tied to one that has. In these cases a repeat can misplace something instead. Windows cure them if they rule out the wrong time.
+
+| Limit | Another cure |
+|-|-|
+| If nobody else recorded the clip's own time, it's placed at the other. With windows, it's unmatched. | There's none. |
+| If the repeat is the best tie or the only one between two instruments that each saw one time, they're lined up as if they'd seen the same moment. Adding a clip can cause that. | Overlap the long recordings more. |
+| If the clip fits one time clearly better, it's placed there. That happens if the other was much noisier or only partly seen, or if the clip caught more than the repeat. Its matches can then outweigh a short overlap between longer recordings, and leave those ambiguous or misplaced. | Overlap the long recordings more. |
+| If the repeat makes the longer recordings ambiguous, and each time is split between two of them, the clip can change which of them is placed, and where. | Overlap the long recordings more. |
+| Several recordings of one repeat each get a vote, even if they're copies. Together they can outvote the longer recordings' own pairings, and misplace those. | Pass just one of them. |
+| A bell that keeps ringing can leave much of a chain ambiguous and misplace some of it, if it's over about twice as loud as the rest or hundreds of recordings heard it. | There's none, and most of the recordings need a window, not just the ends. |
+| A time that was seen only in pieces goes unnoticed, and the clip is placed at the other, unless one piece has `min_overlap` moments and a fifth of the clip. That piece must also be an almost exact copy, or have two thirds of `min_score`. | There's none. |
+| A time goes unnoticed if the signal is sharper than its samples, and the instruments didn't tick nearly together then. | Sample it faster. |
+| A bang that the clip missed can hide a time, if the clip is barely convincing, its drift bends too sharply, or gaps leave it few samples close together. | Mark the bang as missing. |
+
+### Windows
+
+- **A window that misses the truth by one sample can leave a recording unmatched, or put a clip at a repeat's other time.** `loop_tolerance` never stretches it. So make windows generous, since they only have to be narrower than the time between two repeats. If a recording that should match doesn't, look at its pairings' `ruled_out`, because your clock may be wrong.
+- To fit its windows, a chain may round some pairings the other way, and those are `adjusted`. With a `loop_tolerance` of 0 the chain parts unless they have stand-ins, so leave that at 1 or more.
+- A chain accepts a window that's out by a tenth of a sample or two for each pairing between, or more in hiss. There's no cure.
+
+### Fine offsets
+
+**A pairing with no sound fraction counts at its whole offset,** if no sound ones tie its recordings together. That happens if hiss hides the fraction, if gaps leave the offsets on either side with few moments (as when both loggers kept every other sample), or if its match is a stand-in that's a sample or more from the best fit. The cure is less hiss, fewer gaps or a wider window.
+
+The table has the error, in samples, that 19 in 20 placed pairs stayed within. It's for an overlap of 2,000 samples, and in brackets of 300, so a longer overlap helps. Hiss is measured against the signal.
 
 | Signal | No hiss | Hiss of 0.1 | Hiss of 0.3 | Hiss of 1 |
 |-|-|-|-|-|
-| Smooth over a few samples, like the ground above | 0.01 (0.02) | 0.01 (0.02) | 0.03 (0.06) | 0.12 (0.30) |
-| Very smooth, over about 20 samples | 0.01 (0.03) | 0.07 (0.21) | 0.30 (0.70) | 1.7 (seldom placed) |
+| Smooth over a few samples | 0.01 (0.02) | 0.01 (0.02) | 0.03 (0.06) | 0.12 (0.30) |
+| Smooth over about 20 samples | 0.01 (0.03) | 0.07 (0.21) | 0.30 (0.70) | 1.7 (seldom placed) |
 | Ringing, with a period of 6 samples | 0.04 (0.04) | 0.04 (0.05) | 0.04 (0.07) | 0.08 (0.20) |
 | Sharp: each sample is the mean of white noise since the last | 0.09 (0.12) | 0.09 (0.12) | 0.09 (0.13) | 0.13 (0.21) |
 | A walk, which is sharp close up | 0.10 (0.12) | 0.10 (0.15) | 0.14 (0.25) | 0.85 (seldom placed) |
 
-A sharp signal's fraction is pulled toward the whole offset, so its error can build up along a chain. One that's sharper still says little of what happened between samples, and only matches if the instruments tick nearly together. Scattered gaps cost accuracy too: with 30% missing from each, the errors in the first row were about twice as large, and with 70% they were 0.1 even with no hiss.
+A sharp signal's fraction is pulled toward the whole offset, so its error builds up along a chain. A signal that's sharper than that matches only if the instruments tick nearly together. The cure for both is to sample faster. Scattered gaps cost accuracy too: the first row's errors double with 30% missing, and are 0.1 with 70% missing.
 
-Every call works out the fractions. That took up to 3% longer on most inputs, and 9% on very smooth recordings with no hiss.
+### Time and memory
 
-## Saying roughly when each started
-
-Call `align_within` to give any of the recordings a window: the earliest and latest time of its first sample, missing or not. Both are included, and they're whole samples on a clock of your own.
-
-```stet
-import local/lineup { Window }
-import random
-
-fn main() {
-  var rng = random.new(1)
-  pump = List.filled_by(200, _ => rng.normal())
-  ground = pump + List.filled_by(800, _ => rng.normal()) + pump
-  recordings = [lineup.from_floats(ground), lineup.from_floats(pump)]
-  Console.print("{lineup.align(recordings).placements[1]}")  // left out: it could start at any of [0, 1000]
-
-  // Each window goes with a recording's index.
-  windows = Map.of_pairs([
-    (0, Window { earliest: 5000, latest: 5200 }),
-    (1, Window { earliest: 5900, latest: 6150 }),
-  ])
-
-  alignment = lineup.align_within(recordings, windows)
-  Console.print("{alignment.placements[1]}")  // starts at 1000
-  for found in alignment.pairings[0].ruled_out { Console.print("ruled out {found.offset}") }  // ruled out 0
-  if alignment.moment_zero is some(zero) {
-    Console.print("moment 0 is from {zero.earliest} to {zero.latest}")  // from 5000 to 5150
-  }
-}
-```
-
-**Make windows generous.** They only have to be narrower than the time between two repeats. One that misses the truth by a single sample can leave a recording unmatched, or put a clip at a repeat's other time, and `loop_tolerance` never stretches it. If a recording that should match doesn't, look at its pairings' `ruled_out`: your clock may be wrong.
-
-- Starts are allowed if one shift onto your clock puts all those recordings inside their windows. So a single window restricts nothing.
-- Windows only rule out. An offset that isn't allowed is no match and no rival, and hides nothing. The rest still need `min_overlap` and `min_score`, even with exact starts.
-- If a peak's top is ruled out, its best allowed offset stands in for it, provided that their correlations are within `ambiguity_margin`.
-- Whole offsets drift along a chain, so windows are tested against the pairings' tops. If a chain needs it, its starts are rounded from those, and the pairings that round the other way are `adjusted`. **That needs a `loop_tolerance` of 1 or more,** unless they have stand-ins. Tops are a little uncertain, so a chain also accepts a window that's out by a tenth of a sample or two for each pairing between, or more in hiss.
-- A recording with no window passes on the limits of those that it's tied to. Where pairings together would break two windows, the least convincing is ruled out, as in a loop. If two are nearly equal, neither places anything.
-- The call fails with `BadWindow`, which has the recording's index, if a window ends before it begins, has no recording, or reaches past ±10^18.
-
-| Limit | Do windows cure it? |
-|-|-|
-| A clip of a repeat is ambiguous | Yes, if its window allows just one time, and what it lies on has a window or is tied to one that has |
-| A hum has a start in every period | Yes, if the two windows together are well under a period wide. Wider ones shorten the list |
-| [A repeat that the recordings can't settle](#repeats-that-the-recordings-cant-settle) misplaces something | Yes, if they rule out the wrong time. A clip whose own time nobody else recorded is then unmatched |
-| A loud bell misplaces a chain, and makes it slow | Yes, if most recordings have one. Windows on just its ends aren't enough |
-| A glitch, a sharp bend or a jumping baseline makes a false match | Only if that offset is ruled out |
-| A match is too short, faint or smooth to convince, or something in the recordings hides it | No |
-| Groups that don't overlap are detached | No. Windows never tie recordings together |
-
-A pair is searched again when one of its peaks is ruled out, so windows can make a call take about twice as long. Many wrong ones cost more: 150 recordings that all overlapped, with 50 windows from three clocks that disagreed, took 8 s in place of 1.
+Time grows with the number of pairs, so pass fewer recordings if a call is too slow. On four cores, 300 recordings of 1,000 samples take about 5 s. Ten of a million samples take 12 s and 1.7 GB, or 19 s and 2.4 GB with many gaps. A pair takes about a tenth longer if it's straightened. Windows can double the time, and many wrong ones can multiply it by eight. A loud bell makes a chain of 300 take over two minutes, which windows on most of it cure.
 
 ## How it works
 
-1. **signal/** removes trends with a sliding straight-line fit, after straightening a drift that bends with polynomials. It adds up each pair's overlap at every offset by Fourier transforms.
-2. **matching/** scores each offset by its correlation and by how much independent evidence that rests on. It keeps the best peak, and any that are nearly as good. Peaks that fall just short of `min_score` place nothing, but can still rival a match with another recording. A trend takes in what happened while the other instrument wasn't recording, which can lower a peak or hide it. So the pair is also slid by its changes over a few samples, and a peak that's in doubt is scored again on just the moments that both recorded. If either was straightened, the ways that their raw samples turn or step are slid too, to find a copy that straightening hid. A peak's top is found between whole offsets from its height at three of them, and peaks contend by their tops too. A match of two loggers in short bursts is checked against the changes within the bursts.
-3. **timeline/** joins the most convincing offsets first, and rejects those that don't add up around a loop. Several pairings that agree can outvote a stronger one, unless they match in only a part of their overlaps, as those that share just a bell or a jingle do. Offsets on one broad peak vote together. A tied vote, or a recording that fits the others in two places, is ambiguous, and those that would move with it can't settle that. Starts that fit only a hum don't rival a clearly better match. A short clip that fits in two places is judged on the timeline that's made without it, so it can't move the longer recordings. With windows, the ties that this makes rule out more offsets, and it's all done again until they don't. Last, the fine offsets are fitted to the pairings' tops by least squares.
+1. **signal/** removes each recording's trend, and adds up a pair's overlap at every offset by Fourier transforms.
+2. **matching/** scores each offset by its correlation and the evidence that this rests on, and keeps the best peak and any that are nearly as good. [search.stet](matching/search.stet) has the stages that then look for what trends or gaps have hidden or moved.
+3. **timeline/** joins the most convincing offsets first, votes on those that don't add up around a loop, and leaves out the recordings that have rival starts. [timeline.stet](timeline/timeline.stet) has those steps. Last, it makes the curve and fits the fine offsets.
 
-Time grows with the number of pairs. On four cores, 10 recordings of 100,000 samples took 1 s, 10 of a million took 12 s and 1.7 GB, and 300 of 1,000 took 5 s. With more than a few gaps in each, the 10 of a million took 19 s and 2.4 GB.
-
-## Drifts that bend
-
-A warm-up or a daily swing neither hides a match nor makes one, with or without gaps, if it's slow enough for its size. These limits were measured on white noise of 3,000 samples, and a radius is `trend_radius`, or 20 if that's more:
-
-| Drift | Harmless up to this many times the signal | Too much at |
-|-|-|-|
-| A swing with a period of 15 radii or more, a warm-up with a time constant of 2 radii or more, or a parabola | 1,000,000 | Not found |
-| A swing of 10 radii, or a warm-up of 1 radius | 10,000 | 100,000 |
-| A swing of 6 radii | 40 | 100 |
-
-**A sharper bend counts as a happening.** It can hide a match or make a false one, with no warning. So can a baseline that jumps across gaps shorter than `trend_radius`. A smaller `trend_radius` is the cure for both.
-
-A burst of under 20 samples is straightened by no more than a cubic, so a drift has to be gentler there.
-
-A recording is only straightened if it shows a bend, and a smooth signal looks like one. That has some costs:
-- A match that's barely convincing can still be lost. For smooth recordings of a few hundred samples, up to half were, at the worst sizes of drift. A very smooth signal in short bursts lost more, under a drift of 1,000 times its size.
-- A signal that wanders, steps or is smooth over a whole radius is often straightened though it has no drift. Of barely convincing matches, that cost steps 4% and the smoothest signals 8%, and gained walks 5%.
-- A pair takes about a tenth longer if either is straightened.
-- In a recording that's straightened, a step or a long disturbance can ripple the curve up to 12 radii away.
-
-## Loggers that record in bursts
-
-Between gaps of `trend_radius` or more, each burst has a trend of its own, which takes in much of a smooth signal. **The bursts have to share about five samples each, and more if the signal is very smooth or hissy. Otherwise the recordings are unmatched.** With the smooth ground above, two loggers that kept 10 samples in 60 were placed if their bursts were up to 5 samples out of step, and two that kept 5 in 60 only if they were in step. A `trend_radius` that's well above the gaps is the cure.
-
-A signal that's smooth over a whole burst can still be placed a few samples toward where the gaps line up. That was seen mostly with gaps shorter than `trend_radius`.
-
-## Repeats that the recordings can't settle
-
-A clip of something that happened twice is ambiguous, and changes nothing else, if the longer recordings line up without it and it fits both times nearly equally. Their baseline, drift and gain don't matter, and nor does what happened before the clip began, after it ended or during its gaps. Otherwise it can look just like a clip of something that happened once:
-- **Nobody else recorded one of the times.** The clip is placed at the other.
-- **The repeat is the best tie, or the only one, between two instruments that each saw one time.** They're lined up as if they'd seen the same moment. This can be caused by adding a clip, if they didn't match at all without it.
-- **It fits one time clearly better,** because the other time was much noisier for its loudness or only partly seen, or because the clip caught more than the repeat. It's placed at the better one. Both its matches vote, and can outweigh a short overlap between the longer recordings, which leaves those ambiguous or misplaced.
-- **The repeat makes the longer recordings ambiguous, and each time is split between two of them.** The clip can then change which of them is placed, and where.
-
-A longer overlap between the long recordings is the cure for the last three, and windows can cure all four.
-
-Something that keeps happening, such as a bell, seldom upsets a chain of a few dozen recordings if it's no more than about twice as loud as the rest. If it's louder, or hundreds of recordings heard it, many are left ambiguous and **some can be misplaced with no warning**. So many false pairings are slow too: a chain of 300 took over two minutes.
-
-Even a repeat that was seen whole can go unnoticed, and the clip be placed at the other time:
-- **It was seen only in pieces, and no piece stands out.** One has to have `min_overlap` moments and a fifth of the clip. Unless it's an almost exact copy, it also needs two thirds of `min_score`, which a hissy piece of a smooth signal may lack.
-- **The signal is sharper than its samples,** and at that time the instruments didn't tick nearly together.
-- **A bang that the clip missed hides it, and the changes don't show it.** They may not if the clip is barely convincing, if its drift bends too sharply, or if gaps leave few pairs of samples a short way apart.
-
-A clip that's too short or smooth to convince anywhere is unmatched, not ambiguous. A clip of a cycle with very many periods is ambiguous, but its starts may lack one that's beside a bang.
-
-## Known faults
-
-[REVIEWS.md](REVIEWS.md) has inputs for all but the last.
-- **Short bursts can pull a fine offset out** by a quarter of a sample, even on an exact copy.
-- **A very smooth, wandering signal can be placed a sample or two out,** with no hiss, and so can its fine offset. A smaller `trend_radius` helps.
-- **Several recordings of one repeat each get a vote,** even if they're copies. Together they can outvote the longer recordings' own pairings, and misplace those with no warning.
-- **Rounding around a long loop can make recordings ambiguous** between starts a few samples apart. Raise `loop_tolerance`.
-- **A loud event that both heard can hide their match,** unless you set `trust_lone_event`.
-- **A hum's list of starts lacks the true one** if that overlap is under about half of the longest.
-- **A lone reading between long gaps is its own trend,** so it counts as 0 in the curve.
-- **Unrelated heartbeats, or other nearly regular pulses, are sometimes placed.**
-- **A hum with under about 2.1 samples to a period can be placed a period out,** or be unmatched, since one of its peaks may hardly show at any whole offset.
-
-## What's proved, and what's tested
-
-Proved of `align_within`, for every call that returns, and so of `align`, which is proved to be the same with no windows:
-- **Pairings.** There's one for each pair, in order. Its verdict is the right one for its matches and the whole offsets on the timeline.
-- **Overlaps.** No match has an `overlap` below the minimum, and for a pair's first 32 matches, that's the true number of moments that both recorded. Only a cycle or a much repeated clip has more, and their overlaps are only tested.
-- **Evidence.** A pair has no matches unless one has `min_score`. Of several recordings, the `unmatched` ones are just those with no match. If two or more are placed, each has a pairing that `agrees` or is `adjusted`. That such pairings connect them all is only tested.
-- **The timeline.** An `offset` is the difference of two starts, so whole offsets add up to zero around any loop of placed recordings. The earliest start is 0, and something is placed if any pair matches or a recording is given alone.
-- **Ambiguity.** An ambiguous recording has two or more different starts, in rising order. That every rival is noticed, and that the true start is among them, are only tested.
-- **The curve.** It ends with the last placed recording. Each point's `count` is the number of placed recordings with a sample there, so it includes no missing sample and no ambiguous recording. Its `value` is the mean of just those samples, without their trends, or none if there aren't any. That the trends are right, and that rounding leaves it close to the exact mean, are tested.
-- **Windows.** The placed recordings' whole starts fit their windows all at once, and `moment_zero` has just the times at which they do, or is none if none of them has one. No match breaks its pair's own two windows, though a fine offset can. A call with a window that ends before it begins, or that has no recording, doesn't return an answer.
-
-Proved of any `Alignment`: two recordings have a fine offset just when they have a whole one, and it's a finite number. That rests on the corrections being in range, which is checked on every call. It isn't proved that fine offsets add up around a loop.
-
-**None of this says that a start is the true one, or that a recording which could be placed is.** Code that found no matches, placed just one recording or found no fractions would meet every claim here. Those jobs are only tested, and [REVIEWS.md](REVIEWS.md) has inputs on which they go wrong.
-
-Proved of single stages of a call:
-- Removing a trend, preparing a signal, matching a pair, placing the recordings and making the curve each come to an end. That says nothing of how long they take, and neither `align` nor the passes that windows add have such a claim.
-- Without windows, a `min_score` above the default leaves a pair's matches as they were, or drops them all if none reaches it.
-- If any two recordings hold together without the clips of repeats, the timeline is the group of two or more with the most samples. That the groups are right, and each recording's count of samples, are only tested.
-- The timeline is the one that's made with the clips of repeats set aside, and those are tied to no other recording. Which recordings are clips is only tested, and so is that the longer ones keep their starts.
-- A pairing has a say in fine offsets only if it has one match, both its recordings are placed, and it's within `loop_tolerance`. That its top is less than a sample from its match is checked on every call, and one that's further gives no fraction. Finding a top, and fitting the fine offsets, each come to an end.
-
-Only tested:
-- Trends, correlations and fits, against plain versions on generated input with gaps. That includes the matches that are scored again on their shared moments. This is what shows that missing samples add nothing to a correlation. Straightening has no plain version, and is tested by what it leaves of parabolas, swings and glitches.
-- That a slow bend of up to 10,000 times the signal neither hides a match nor makes one, that a straight drift isn't straightened, and that short, smooth and spiky clips are placed about as often as by straight lines.
-- That starts on one broad peak are one placement, and those on separate peaks rivals. Very faint matches can still be split.
-- That a baseline, a straight drift, a gain or missing samples after a recording's end change no placement. Rounding can still tip a close call, in recordings that have no hiss at all or an enormous bang. The order of the recordings can tip one too, or break a tie.
-- That the right offsets are found, false pairings rejected and ambiguity noticed, that a clip of a repeat moves nothing, and that what a clip didn't record doesn't choose its place, on made-up recordings. These are statistical judgments. Noise can move a smooth signal's offset by a few samples, and recordings with only a handful of events occasionally match by chance.
-- The rest of what windows do: that they rule out nothing that's allowed, reach through other recordings and leave only allowed starts in an ambiguous recording's list, what stands in for a peak, what `ruled_out` lists, and that very wide ones change nothing.
-- How close a fine offset is to the truth, that a baseline, a straight drift or a gain doesn't change it, and that a false pairing, a hissy third recording or a bang outside the overlap leaves it alone, or nearly.
-- That a clip that's the same at two allowed places isn't placed, even where straightening treats them differently.
-- That a copy of an ambiguous recording, or one that overlaps just it, doesn't settle it, that peaks are rivals wherever their tops fall, that a hum doesn't rival a clear match, that gaps between bursts don't choose an offset, and that true windows cost a chain no recording.
-- That a call only fails for a bad sample or window, which it names.
-- That unrelated signals don't match just because they ring, that a too-short overlap isn't swapped for a peak beside it, that regular gaps make no rivals, and that a huge sample changes no straight trend far from it, and a bent one little.
-- Recordings of a million samples, the fine offsets of 300, and the time that long hums and hundreds of windows take, by `stet test --scripts`.
-
-It isn't proved that `align` never panics. Indexes, integer overflow and the options' ranges are checked at run time where they aren't proved.
+[NOTES.md](NOTES.md) has the exact rules, and [AGENTS.md](AGENTS.md) says where the tests go.
