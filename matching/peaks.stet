@@ -103,6 +103,7 @@ spec fn are_in_order(pairs: [(Size, Size)]) -> Bool {
   every at in 1..pairs.size { pairs[at - 1] < pairs[at] }
 }
 
+// Searches two recordings, and measures their best peak if they have a match.
 fn pair_of(
   first: Size,
   second: Size,

@@ -29,10 +29,8 @@ pub fn without_clips(evidence: Evidence) -> (Timeline, Clips) {
   )
 
   var aside = List.filled_by(evidence.tracks.size, index => {
-    evidence.clues(
-      index,
-      evidence.tracks.map(host => host.signal.present > evidence.samples_of(index)),
-    ).may_be_a_repeat()
+    longer = evidence.tracks.map(host => host.signal.present > evidence.samples_of(index))
+    evidence.clues(index, longer).may_be_a_repeat()
   })
 
   loop {

@@ -1,9 +1,9 @@
 import random { Rng }
 import ../lineup { Options, Placement, Recording }
 import ../matching/peaks
-import ./evidence { link_of }
 import ../tests/helpers/scenes
 import ../tests/helpers/tracks { track_of }
+import ./evidence { link_of }
 
 // The recordings that are judged to be clips, with their starts from the first recording's.
 fn clips_in(recordings: [Recording]) -> List<(Size, List<Int>)> {

@@ -8,13 +8,13 @@ import ../matching/scoring { Match }
 import ../options { Options }
 import ../signal/sliding { Signal, Span }
 import ../signal/track { Shared, Track }
-import ./hums
-import ./sides { Side }
-import ./layout { Layout, Members }
 import ./fits { Fits }
+import ./hums
+import ./layout { Layout, Members }
+import ./sides { Side }
 
-// How much of a recording a place covers is counted in this many spans of its samples, so that
-// a host's scattered gaps don't count against it.
+// How much of a recording a place covers is counted in this many spans of its samples, so that a
+// host's scattered gaps don't count against it.
 const span_count = 20
 
 // How many times over a host's overlaps with a recording may cover both, and be compared one by

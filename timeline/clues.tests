@@ -1,8 +1,8 @@
 import random
 import ../matching/peaks { Pair }
-import ./sides { sides_of }
 import ../tests/helpers/scenes
 import ../tests/helpers/tracks { layout_of, track_of }
+import ./sides { sides_of }
 
 // In these tests, recording 0 is a clip and the others are its hosts. Each row says that the clip
 // was sighted on one host.

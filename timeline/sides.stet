@@ -24,11 +24,13 @@ pub fn both_sides(pair: Pair) -> [Side; 2] {
 
 // A recording's side of each pair that it's in, in order.
 pub fn sides_of(recording: Size, pairs: [Pair]) -> List<Side> {
+  claim every side in result { side.recording == recording }
+
   var sides = List<Side>()
   for pair in pairs {
-    if pair.has(recording) {
-      sides.push(both_sides(pair)[if pair.second == recording { 0 } else { 1 }])
-    }
+    if not pair.has(recording) { continue }
+    host = if pair.second == recording { pair.first } else { pair.second }
+    sides.push(Side { recording, host, pair })
   }
 
   sides
