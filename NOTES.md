@@ -2,6 +2,8 @@
 
 These are the package's rules, beyond what SPEC.md and README.md say. No question about the spec is open.
 
+A *peak* is a whole offset at which a pair fits more closely than at those around it. Its *top* is where the correlation is really highest, which may be between two whole offsets.
+
 ## Rules that must always hold
 1. **What wasn't recorded is never evidence.** A missing sample never counts, even beside a curved drift, and never adds to the combined curve. Where the gaps fall never chooses an offset. What happened before a recording began, after it ended or during its gaps never chooses between its placements.
 2. **An overlap below the minimum never wins.**
@@ -69,10 +71,10 @@ These are the package's rules, beyond what SPEC.md and README.md say. No questio
 - Pairings that together would break two windows vote as in a loop. The losers are ruled out, and so is a pairing that would otherwise be rejected, if it breaks two windows together with accepted ones. The weaker gives way even if the stronger has a lesser match that wouldn't break them, which a window on the recording between them brings out.
 - If that vote is nearly equal, both sides keep their matches and are `unused`, and a recording that this leaves out is `detached`. Likewise, a pair whose rival matches would all break two windows isn't ruled out by a pairing that's less convincing or nearly equal, and that pairing places nothing either.
 - A clip of a repeat stays ambiguous unless its own window settles it. It doesn't take on the window of a recording that's tied to it, since that one may have seen a different time of the repeat. If more than two thirds of it fits nearly equally on longer recordings that windows keep apart, it's placed on neither, however many saw each time.
-- A pairing that's rounded the other way to fit a chain's windows is `adjusted` by 1, and its match isn't ruled out. For that, a top is trusted to within three standard errors, and up to 0.1 more if it's off its whole offset. With no sound fraction, it's trusted to within half a sample.
+- If a group's whole offsets don't fit its windows but their tops do, its starts are rounded from the tops. A pairing that's rounded the other way is `adjusted` by 1, and its match isn't ruled out. For that, a top is trusted to within three standard errors, and up to 0.1 more if it's off its whole offset. With no sound fraction, it's trusted to within half a sample.
 
 ### Fine offsets
-- On a clear match of a signal that's smooth over a few samples, a fraction is within 0.1 of the truth.
+- A pairing's fraction comes from its top. On a clear match of a signal that's smooth over a few samples, it's within 0.1 of the truth.
 - A fraction isn't sound if hiss leaves it less certain than a whole offset is, or if a wide `loop_tolerance` has adjusted its pairing onto a separate peak. That pairing counts at the whole offset that its recordings have on the timeline, even if its match was adjusted. Beside sound ones, it has next to no say.
 - A stand-in's fine offset still goes by its peak's top, provided that's less than a sample away. So even two recordings alone can have a fine offset that's more than half a sample from their whole one.
 - A rejected pairing has no say, even if it's rejected only because rounding built up along a chain.
